@@ -1,0 +1,36 @@
+# Notes
+
+## Open questions
+The brief leaves these open. Each has the answer that the app gives today.
+
+- **Which rate applies on the way out, before any place has been reached?** The first stop's. On the way home it's the last stop's, since that's the place last reached.
+- **Is someone away at the very minute that they leave or return?** Leaving on a meal's hour earns the meal, and returning on it doesn't. Reaching a place on the hour earns that place's rate.
+- **Do meal hours differ by destination?** No. There's one set of hours, read on the local clock. Travelers enter each time as the clock showed it where they were, so a date has one breakfast, one lunch and one dinner, even across the date line.
+- **May two trips overlap?** Yes, but a meal belongs to the claim that was submitted first, for as long as that one is waiting or accepted. If it lets the meal go, a claim that's already submitted doesn't grow by itself.
+- **May an administrator approve claims?** Yes, though never their own.
+- **Who may join?** Anyone with an email address, as a traveler. Approvers see that address on each claim. share/joining.stet can make it by invitation only.
+
+## Rules that always hold
+### Who may see and do what
+- A **traveler** sees the rates, and their own trips. They enter a trip, mark the meals that were provided, submit it, withdraw it and answer questions. Everyone is a traveler.
+- An **approver** also sees every claim as it was submitted, and what's to be paid. They accept a claim, or return it with particular meals questioned.
+- An **administrator** also sets the destinations, the rates and the meal hours, and gives out roles.
+- A visitor who hasn't signed in sees nothing.
+
+### Meals
+- A meal is paid only if the traveler was away at its hour and it wasn't provided.
+- A meal is paid at the rate of the place last reached.
+- Nobody is paid for the same meal on two trips, or twice on one.
+
+### Trips and claims
+- Only the traveler can change their itinerary, or what they've claimed.
+- Nobody else sees a trip, or a change to one, until it's submitted.
+- A trip can't change while its claim is waiting or accepted.
+- Only an approver accepts or returns a claim, only while it's waiting, and never their own.
+- An accepted claim never changes, whatever happens to the rates.
+- A claim's history is never rewritten or removed.
+
+### Rates
+- Only an administrator changes the destinations, the rates or the meal hours.
+- A destination is never removed, so every trip can still be priced.
+- The currency doesn't change once a claim has been submitted.
