@@ -31,7 +31,10 @@ test "only staff can tell what a member's email address is" with scenarios {
   })
 }
 
-const only_for_admins = "/_calls/people/* /_calls/destinations/* except /_calls/destinations/list"
+const only_for_admins = """
+  /_calls/people/* /_calls/destinations/* /_calls/office/*
+  except /_calls/destinations/list /_calls/office/current_policy /_calls/office/today
+  """
 
 // This is called for each of two users, on one server. If the test can't make an export work, it
 // prints a line to add here, and a release waits for that.

@@ -4,6 +4,7 @@ import unicode
 import server/members
 import server/saved_state
 import server/store
+import ../share/policy { Policy, first_policy }
 import ../share/rates { Destination }
 import ./roles { Role }
 
@@ -21,6 +22,7 @@ pub DestinationIndexes is store.Indexes<Text, Destination> {
 
 pub type State {
   pub names: store.Table<Text, UserName> = store.Table(),  // by user id
+  pub policy: Policy = first_policy,
   pub destinations: store.Table<Text, Destination, store.InMemory, DestinationIndexes> =
     store.Table(),
 }
@@ -47,15 +49,18 @@ pub State is saved_state.Stored {
   // This runs after every change, whichever mutation, job or sign-up made it. If a rule is broken,
   // nothing is saved. Each `proved require` shows that no mutation can break its rule.
   fn rules(before: State, after: State, edit tx: saved_state.Tx) {
-    State { names, destinations } = after
+    State { names, policy: _, destinations } = after
     is_admin = tx.role >= Role.admin.rank()
 
     only_own_name = names.all_changes(before.names, (member_id, _, _) => member_id == tx.user_id)
     tx.guard_rule("only an administrator sets someone else's name", only_own_name or is_admin)
 
     has_same_rates = destinations.all_changes(before.destinations, (_, _, _) => false)
-    kept_rates =
-      tx.keeps_rule("only an administrator changes the rates", has_same_rates or is_admin)
+      and after.policy == before.policy
+    kept_rates = tx.keeps_rule(
+      "only an administrator changes the rates or the policy",
+      has_same_rates or is_admin,
+    )
     proved require kept_rates
 
     has_every_place =

@@ -28,3 +28,8 @@ test "only an administrator changes the rates, and nobody removes a destination"
   expect not is_allowed("bo", :approver, db => db.destinations.put(id, richer))
   expect not is_allowed("bo", :admin, db => db.destinations.remove("oslo"))
 }
+
+test "only an administrator changes the policy" {
+  role = each(Role.traveler, Role.approver, Role.admin)
+  expect is_allowed("bo", role, db => { db.policy.zone = "Europe/Oslo" }) == (role is :admin)
+}

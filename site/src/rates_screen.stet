@@ -2,9 +2,14 @@
 import fields
 import locale
 import extra/data_table
+import ../../share/meals { Meal, MealHours }
+import ../../src/account
+import ../../src/office
 import ../../share/rates { Amount }
 import ../../src/destinations { Listed }
+import ./policy_form { PolicyForm }
 import ./shell { Shell }
+import ./wording { MealIcon, money }
 
 data RateRow {
   id: Text,
@@ -31,6 +36,9 @@ fn row_for(listed: Listed) -> RateRow {
 
 view RatesScreen() at "/" in Shell {
   live places = await Server.destinations.list()
+  live settings = await Server.office.current_policy()
+  live me = await Server.account.me()
+  var is_setting_policy = false
   live rows = @places.map(row_for)
   live columns = [
     data_table.column("name", "Destination"),
@@ -42,16 +50,41 @@ view RatesScreen() at "/" in Shell {
   live table = data_table.table(@rows, row => row.id, @columns, default_sort: "name")
 
   <title>"Rates"</title>
-  <h1>"Rates"</h1>
+  <header>
+    <hgroup>
+      <h1>"Rates"</h1>
+      <p>
+        "A meal is paid if you were away at its hour, at the rate of the place you last reached."
+      </p>
+    </hgroup>
+    if @me.is_admin {
+      <button on.click={@is_setting_policy = true}>"Hours and settings"</button>
+    }
+  </header>
+  if @is_setting_policy {
+    <PolicyForm saved={@settings} on.close={@is_setting_policy = false}/>
+  }
+  <Hours hours={@settings.hours}/>
   <data_table.DataTable table={@table} label="Rates" empty="There are no destinations yet.">
     view cell(row, field) {
       match field {
         "name" => "{row.name}"
-        "breakfast" => "{locale.money(row.breakfast, "USD")}"
-        "lunch" => "{locale.money(row.lunch, "USD")}"
-        "dinner" => "{locale.money(row.dinner, "USD")}"
-        else => <strong>{locale.money(row.full_day, "USD")}</strong>
+        "breakfast" => "{money(row.breakfast, @settings.currency)}"
+        "lunch" => "{money(row.lunch, @settings.currency)}"
+        "dinner" => "{money(row.dinner, @settings.currency)}"
+        else => <strong>{money(row.full_day, @settings.currency)}</strong>
       }
     }
   </data_table.DataTable>
+}
+
+view Hours(hours: MealHours) {
+  <dl class="stats">
+    for meal in Meal.all {
+      <div>
+        <dt><MealIcon meal={meal}/>"{meal.title} falls at"</dt>
+        <dd>{locale.time(hours.for_meal(meal))}</dd>
+      </div>
+    }
+  </dl>
 }
