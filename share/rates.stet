@@ -1,5 +1,6 @@
 // Destinations, and what a meal is worth in each.
 import json { Json }
+import time
 import ./meals { Meal }
 
 // Every amount is in the organization's one currency.
@@ -22,7 +23,24 @@ pub fn Rates.full_day(self) -> Amount { @breakfast + @lunch + @dinner }
 pub type PlaceName = Text
   where not it.is_blank() and it.char_count() <= 60, "Enter a name of up to 60 characters."
 
-pub data Destination { name: PlaceName, rates: Rates }
+pub data RateChange { key id: Int, starts: time.Date, rates: Rates }
+
+// `rates` hold until the earliest of `changes`, which may be in any order. A destination that's
+// retired can't be added to a trip, but still prices those that have it.
+pub data Destination {
+  name: PlaceName,
+  rates: Rates,
+  changes: List<RateChange> = [],
+  is_retired: Bool = false,
+}
 
 // Everyone may see all of a destination, and an administrator may set all of it.
 pub Destination is Json
+
+pub fn Destination.rates_on(self, day: time.Date) -> Rates {
+  @changes.filter(change => change.starts <= day).max_by(change => change.starts)?.rates else @rates
+}
+
+pub fn Destination.next_change(self, today: time.Date) -> time.Date? {
+  @changes.map(change => change.starts).filter(starts => starts > today).min()
+}

@@ -1,6 +1,7 @@
 // The destinations and their rates. Everyone reads them, and only administrators, who are this
 // app's `Staff`, change them.
-import calls
+import calls { Edit }
+import time
 import unicode
 import server/backend { Staff, Tx, User }
 import ../share/rates { Destination }
@@ -14,12 +15,42 @@ export query list(_user: User, db: State) -> List<Listed> {
     .map(row => Listed { id: row.key(), destination: row.value() })
 }
 
+export query one(_admin: Staff, db: State, id: Text) -> Destination { find(db, id) }
+
 // allow(mass-assignment): An administrator sets all of a destination.
 export mutation add(_admin: Staff, edit db: State, edit tx: Tx, destination: Destination) -> Text {
   id = tx.new_id()
   check_name_is_free(db, id, destination.name)
+  check_dates_differ(destination)
   db.destinations.insert(id, destination)
   id
+}
+
+// allow(mass-assignment): An administrator sets all of a destination.
+export mutation change(
+  _admin: Staff,
+  edit db: State,
+  id: Text,
+  edited: Edit<Destination>,
+) -> Destination {
+  destination = edited.over(find(db, id))
+  check_name_is_free(db, id, destination.name)
+  check_dates_differ(destination)
+  db.destinations.put(id, destination)
+  destination
+}
+
+fn find(db: State, id: Str) -> Destination {
+  db.destinations.get(id) else fail calls.not_found("There's no such destination.")
+}
+
+fn check_dates_differ(destination: Destination) {
+  var seen = Set<time.Date>()
+  for i, later in destination.changes {
+    if not seen.add(later.starts) {
+      fail calls.invalid("Another change starts on that date.", field: "changes[{i}].starts")
+    }
+  }
 }
 
 fn check_name_is_free(db: State, id: Str, name: Str) {

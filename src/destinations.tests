@@ -1,9 +1,10 @@
 import test_tabs { css, open_tab }
 import server/scenarios { anonymous }
-import ../share/rates { Rates }
+import ../share/rates { RateChange, Rates }
 import ./account { join_by_form, signed_in }
 import ./main { play }
 import ./people { invited }
+import ./office
 
 fn oslo() -> Destination {
   Destination { name: "Oslo", rates: Rates { breakfast: 15, lunch: 25, dinner: 45.50 } }
@@ -29,5 +30,51 @@ test "only an administrator adds a destination, and no two share a name" with sc
     _ = admin.send(Server.destinations.add(oslo()))
     expect admin.send(Server.destinations.add(Destination { ..oslo(), name: " OSLO" })) fails e
       and e.message == "Oslo is already a destination."
+  })
+}
+
+test "an administrator adds a destination, schedules new rates and retires it"
+    with scenarios, test_tabs {
+  play(() => {
+    tab = signed_in("admin").open_tab("/")
+    expect tab.is_visible("There are no destinations yet.")
+    tab.click("Add a destination")
+    tab.type("Name", "Oslo")
+    for meal in ["Breakfast", "Lunch", "Dinner"] { tab.type(meal, "10") }
+    tab.type("Lunch", "-1")
+    tab.click("Save")
+    expect tab.is_visible("Enter an amount from 0 to 10,000,000.")
+    tab.type("Lunch", "20.25")
+    tab.click("Change the rates from a date")
+    tab.type("From, change 1", "2027-03-02")
+    for meal in ["Breakfast", "Lunch", "Dinner"] { tab.type("{meal}, change 1", "30") }
+    tab.click("Save")
+    expect tab.is_visible("$40.25") and tab.is_visible("New rates from Mar 2, 2027")
+
+    tab.click("Oslo")
+    tab.type("From, change 1", "2027-03-01")
+    tab.click("Stop offering it for new trips")
+    tab.click("Save")
+    expect tab.is_visible("$90.00") and tab.is_visible("Retired")
+  })
+}
+
+test "a change is refused if it's out of date, or gives one day two sets of rates" with scenarios {
+  play(() => {
+    admin = signed_in("admin")
+    id = admin.send(Server.destinations.add(oslo()))
+    later = RateChange { id: 1, starts: admin.send(Server.office.today()), rates: oslo().rates }
+    twice = Destination { ..oslo(), changes: [later, RateChange { ..later, id: 2 }] }
+    expect admin.send(Server.destinations.change(id, Edit.of(oslo(), twice))) fails e
+      and e.message == "Another change starts on that date."
+
+    _ = admin.send(Server.destinations.change(id, Edit.of(oslo(), Destination {
+      ..oslo(),
+      name: "Bergen",
+    })))
+
+    stale = Edit.of(oslo(), Destination { ..oslo(), name: "Tromsø" })
+    expect admin.send(Server.destinations.change(id, stale)) fails e
+      and e.code == "changed_elsewhere"
   })
 }

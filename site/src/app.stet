@@ -4,6 +4,7 @@ import calls { CallError }
 import site
 import ./layout { Lobby }
 import ./account_screen
+import ./destination_screens
 import ./people_screen
 import ./rates_screen
 import ./reset_screens

@@ -1,6 +1,8 @@
 // What a meal is worth at each destination.
 import fields
+import icons { Icon }
 import locale
+import time
 import extra/data_table
 import ../../share/meals { Meal, MealHours }
 import ../../src/account
@@ -18,12 +20,14 @@ data RateRow {
   lunch: Amount,
   dinner: Amount,
   full_day: Amount,
+  is_retired: Bool,
+  next_change: time.Date?,
 }
 
 RateRow is fields.Fields
 
-fn row_for(listed: Listed) -> RateRow {
-  current = listed.destination.rates
+fn row_for(listed: Listed, today: time.Date) -> RateRow {
+  current = listed.destination.rates_on(today)
   RateRow {
     id: listed.id,
     name: listed.destination.name,
@@ -31,6 +35,8 @@ fn row_for(listed: Listed) -> RateRow {
     lunch: current.lunch,
     dinner: current.dinner,
     full_day: current.full_day(),
+    is_retired: listed.destination.is_retired,
+    next_change: listed.destination.next_change(today),
   }
 }
 
@@ -38,8 +44,9 @@ view RatesScreen() at "/" in Shell {
   live places = await Server.destinations.list()
   live settings = await Server.office.current_policy()
   live me = await Server.account.me()
+  live today = await Server.office.today()
   var is_setting_policy = false
-  live rows = @places.map(row_for)
+  live rows = @places.map(listed => row_for(listed, @today))
   live columns = [
     data_table.column("name", "Destination"),
     data_table.column("breakfast", "Breakfast"),
@@ -59,6 +66,7 @@ view RatesScreen() at "/" in Shell {
     </hgroup>
     if @me.is_admin {
       <button on.click={@is_setting_policy = true}>"Hours and settings"</button>
+      <a class="button primary" href="/rates/new"><Icon name={icons.plus}/>"Add a destination"</a>
     }
   </header>
   if @is_setting_policy {
@@ -68,7 +76,7 @@ view RatesScreen() at "/" in Shell {
   <data_table.DataTable table={@table} label="Rates" empty="There are no destinations yet.">
     view cell(row, field) {
       match field {
-        "name" => "{row.name}"
+        "name" => <NameCell row={row} may_edit={@me.is_admin}/>
         "breakfast" => "{money(row.breakfast, @settings.currency)}"
         "lunch" => "{money(row.lunch, @settings.currency)}"
         "dinner" => "{money(row.dinner, @settings.currency)}"
@@ -87,4 +95,19 @@ view Hours(hours: MealHours) {
       </div>
     }
   </dl>
+}
+
+view NameCell(row: RateRow, may_edit: Bool) {
+  <span class="row">
+    if may_edit {
+      <a class="row-link" href="/rates/{row.id}">{row.name}</a>
+    } else {
+      <span>{row.name}</span>
+    }
+    if row.is_retired {
+      <span class="badge">"Retired"</span>
+    } else if row.next_change is some(day) {
+      <span class="badge primary">"New rates from {locale.date(day)}"</span>
+    }
+  </span>
 }
