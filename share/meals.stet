@@ -1,4 +1,5 @@
 // The three meals of a day, and the hours at which they fall.
+import json { Json }
 import time
 
 pub table Meal | title: Str {
@@ -31,3 +32,16 @@ pub const usual_hours = MealHours {
   lunch: clock_time(12, 30),
   dinner: clock_time(19, 0),
 }
+
+// A date and a time, as the clock showed them wherever the traveler was.
+pub data When { date: time.Date, time: ClockTime }
+
+// A number that's greater for a later date or time.
+pub fn When.position(self) -> Int { @date.day_number() * 1440 + @time.hour * 60 + @time.minute }
+
+// One particular meal, such as lunch on March 2. A person has each of these once.
+pub data Slot { date: time.Date, meal: Meal }
+
+pub Slot is Json
+
+pub fn Slot.falls_at(self, hours: MealHours) -> When { When { date: @date, time: hours.for_meal(@meal) } }

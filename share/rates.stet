@@ -38,6 +38,13 @@ pub data Destination {
 pub Destination is Json
 
 pub fn Destination.rates_on(self, day: time.Date) -> Rates {
+  // The rates are those of the latest change that has started, or the first ones if none has.
+  claim if every change in @changes { day < change.starts } { result == @rates } else {
+    any latest in @changes {
+      result == latest.rates and latest.starts <= day and every other in @changes { other.starts <= latest.starts or day < other.starts }
+    }
+  }
+
   @changes.filter(change => change.starts <= day).max_by(change => change.starts)?.rates else @rates
 }
 

@@ -1,14 +1,11 @@
 import test_tabs { css, open_tab }
 import server/scenarios { anonymous }
-import ../share/rates { RateChange, Rates }
+import ../share/rates { RateChange }
 import ./account { join_by_form, signed_in }
+import ./allowance { oslo }
 import ./main { play }
 import ./people { invited }
 import ./office
-
-fn oslo() -> Destination {
-  Destination { name: "Oslo", rates: Rates { breakfast: 15, lunch: 25, dinner: 45.50 } }
-}
 
 test "a traveler who joins sees each destination's rates, and a visitor doesn't"
     with scenarios, test_tabs {

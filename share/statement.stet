@@ -1,0 +1,31 @@
+// A trip laid out meal by meal.
+import json { Json }
+import ./itinerary { Itinerary }
+import ./meals { MealHours, Slot }
+import ./rates { Amount, Rate }
+
+pub type Outcome = paid | provided | on_other_trip
+
+// A meal that the traveler was away for. `rate` is what it's worth, whether or not it's paid.
+pub data Line { slot: Slot, destination_id: Text, rate: Rate, outcome: Outcome }
+
+pub fn Line.amount(self) -> Amount { if @outcome is :paid { @rate } else { 0 } }
+
+// This has all that's needed to show a trip, so a copy of it outlasts any change to the rates, the
+// hours or a destination's name.
+pub data Statement {
+  itinerary: Itinerary,
+  place_names: Map<Text, Text>,  // by destination id
+  hours: MealHours,
+  lines: List<Line>,
+}
+
+pub Statement is Json
+
+pub fn Statement.total(self) -> Amount { @lines.sum(line => line.amount()) }
+
+pub fn Statement.line(self, slot: Slot) -> Line? { @lines.first_where(line => line.slot == slot) }
+
+pub fn Statement.place_name(self, destination_id: Str) -> Text {
+  @place_names.get(destination_id) else panic("a statement names each of its stops")
+}

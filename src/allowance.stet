@@ -1,0 +1,144 @@
+// Works out what a trip earns. Nothing here reads the store, the clock or who is asking.
+import time
+import ../share/itinerary { Itinerary }
+import ../share/meals { Meal, MealHours, Slot }
+import ../share/rates { Destination, Rate }
+import ../share/statement { Line, Outcome, Statement }
+
+// All that an allowance depends on.
+pub data Facts {
+  itinerary: Itinerary,
+  places: Map<Text, Destination>,  // each stop's destination, by id
+  hours: MealHours,
+  provided: List<Slot>,
+  on_other_trips: List<Slot>,
+}
+
+pub fn statement_for(facts: Facts) -> Statement {
+  var place_names = Map<Text, Text>()
+  for id, place in facts.places { place_names[id] = place.name }
+  Statement { itinerary: facts.itinerary, place_names, hours: facts.hours, lines: lay_out(facts) }
+}
+
+// Gives a line for each meal that the traveler was away for, in order.
+pub fn lay_out(facts: Facts) -> List<Line> {
+  // A meal is paid only if the traveler was away, it wasn't provided, and no other trip has it.
+  claim every line in result {
+    was_away(facts, line.slot) and (line.outcome is :paid) == is_due(facts, line.slot)
+  }
+
+  // Nobody is short of a meal, or has one twice.
+  claim every slot: Slot {
+    if was_away(facts, slot) {
+      any line in result { line.slot == slot }
+    }
+  }
+
+  claim every i, a in result {
+    every j, b in result { i == j or a.slot != b.slot }
+  }
+
+  slots_away(facts).map(slot => line_for(facts, slot))
+}
+
+fn slots_away(facts: Facts) -> List<Slot> {
+  claim every slot: Slot { result.has(slot) == was_away(facts, slot) }
+  claim are_distinct(result)
+
+  slots_on(facts.itinerary.days()).filter(slot => is_away(facts, slot))
+}
+
+fn slots_on(days: [time.Date]) -> List<Slot> {
+  proved require are_distinct(days)
+  claim every slot: Slot { result.has(slot) == days.has(slot.date) }
+  claim are_distinct(result)
+
+  var slots = List<Slot>()
+  for done, date in days {
+    invariant every slot: Slot { slots.has(slot) == days[..done].has(slot.date) }
+    invariant are_distinct(slots)
+
+    slots.push(Slot { date, meal: :breakfast })
+    slots.push(Slot { date, meal: :lunch })
+    slots.push(Slot { date, meal: :dinner })
+  }
+
+  slots
+}
+
+fn is_away(facts: Facts, slot: Slot) -> Bool {
+  claim result == was_away(facts, slot)
+
+  facts.itinerary.is_away_at(slot.falls_at(facts.hours))
+}
+
+fn line_for(facts: Facts, slot: Slot) -> Line {
+  // The rate is that of the place last reached, for that meal on that date.
+  claim any i, stop in facts.itinerary.stops {
+    is_last_reached(facts, i, slot) and result.destination_id == stop.destination_id
+  }
+
+  claim facts.places.get(result.destination_id) is some(reached)
+    and result.rate == rate_of(reached, slot)
+
+  destination_id = facts.itinerary.stop_at(slot.falls_at(facts.hours)).destination_id
+  place = facts.places.get(destination_id) else panic("the facts have each stop's destination")
+  rate = place.rates_on(slot.date).for_meal(slot.meal)
+  Line {
+    slot,
+    destination_id,
+    rate,
+    outcome: outcome_for(facts.on_other_trips.has(slot), facts.provided.has(slot)),
+  }
+}
+
+table outcome_for(is_on_other_trip: Bool, is_provided: Bool) -> Outcome {
+  true  | _     => :on_other_trip
+  false | true  => :provided
+  false | false => :paid
+}
+
+// ## The rules, as the claims state them
+// These go by the standard library's moments, so they don't share the code's arithmetic on times.
+
+spec fn hour_of(facts: Facts, slot: Slot) -> Moment {
+  slot.date.at(match slot.meal {
+    :breakfast => facts.hours.breakfast
+    :lunch => facts.hours.lunch
+    :dinner => facts.hours.dinner
+  })
+}
+
+spec fn rate_of(place: Destination, slot: Slot) -> Rate {
+  match slot.meal {
+    :breakfast => place.rates_on(slot.date).breakfast
+    :lunch => place.rates_on(slot.date).lunch
+    :dinner => place.rates_on(slot.date).dinner
+  }
+}
+
+spec fn was_away(facts: Facts, slot: Slot) -> Bool {
+  Itinerary { left, returned, .. } = facts.itinerary
+  left.date.at(left.time) <= hour_of(facts, slot)
+    and hour_of(facts, slot) < returned.date.at(returned.time)
+}
+
+spec fn is_due(facts: Facts, slot: Slot) -> Bool {
+  not facts.provided.has(slot) and not facts.on_other_trips.has(slot)
+}
+
+spec fn is_reached(facts: Facts, index: Int, slot: Slot) -> Bool {
+  facts.itinerary.stops.get(index) is some(stop)
+    and stop.arrived.date.at(stop.arrived.time) <= hour_of(facts, slot)
+}
+
+spec fn is_last_reached(facts: Facts, index: Int, slot: Slot) -> Bool {
+  (index == 0 or is_reached(facts, index, slot))
+    and every later in index + 1..facts.itinerary.stops.size { not is_reached(facts, later, slot) }
+}
+
+spec fn are_distinct<T: Equal>(items: [T]) -> Bool {
+  every i, a in items {
+    every j, b in items { i == j or a != b }
+  }
+}
