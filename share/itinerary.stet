@@ -8,7 +8,8 @@ pub const max_days = 366
 pub const max_stops = 100
 
 pub type Purpose = Text
-  where not it.is_blank() and it.char_count() <= 100, "Say what the trip was for, in up to 100 characters."
+  where not it.is_blank() and it.char_count() <= 100,
+    "Say what the trip was for, in up to 100 characters."
 
 // `id` only tells the rows of the itinerary's form apart.
 pub data Stop { id: Int, destination_id: Text, arrived: When }
@@ -20,7 +21,9 @@ pub Itinerary is Json
 
 pub fn Itinerary.days(self) -> List<time.Date> { @left.date.through(@returned.date) }
 
-pub fn Itinerary.has_day(self, day: time.Date) -> Bool { @left.date <= day and day <= @returned.date }
+pub fn Itinerary.has_day(self, day: time.Date) -> Bool {
+  @left.date <= day and day <= @returned.date
+}
 
 pub fn Itinerary.is_away_at(self, at: When) -> Bool {
   @left.position() <= at.position() < @returned.position()

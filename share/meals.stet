@@ -44,4 +44,6 @@ pub data Slot { date: time.Date, meal: Meal }
 
 pub Slot is Json
 
-pub fn Slot.falls_at(self, hours: MealHours) -> When { When { date: @date, time: hours.for_meal(@meal) } }
+pub fn Slot.falls_at(self, hours: MealHours) -> When {
+  When { date: @date, time: hours.for_meal(@meal) }
+}

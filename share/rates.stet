@@ -39,9 +39,13 @@ pub Destination is Json
 
 pub fn Destination.rates_on(self, day: time.Date) -> Rates {
   // The rates are those of the latest change that has started, or the first ones if none has.
-  claim if every change in @changes { day < change.starts } { result == @rates } else {
+  claim if every change in @changes { day < change.starts } {
+    result == @rates
+  } else {
     any latest in @changes {
-      result == latest.rates and latest.starts <= day and every other in @changes { other.starts <= latest.starts or day < other.starts }
+      result == latest.rates
+        and latest.starts <= day
+        and every other in @changes { other.starts <= latest.starts or day < other.starts }
     }
   }
 

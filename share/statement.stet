@@ -9,7 +9,9 @@ pub type Outcome = paid | provided | on_other_trip
 // A meal that the traveler was away for. `rate` is what it's worth, whether or not it's paid.
 pub data Line { slot: Slot, destination_id: Text, rate: Rate, outcome: Outcome }
 
-pub fn Line.amount(self) -> Amount { if @outcome is :paid { @rate } else { 0 } }
+pub fn Line.amount(self) -> Amount {
+  if @outcome is :paid { @rate } else { 0 }
+}
 
 // This has all that's needed to show a trip, so a copy of it outlasts any change to the rates, the
 // hours or a destination's name.

@@ -1,5 +1,34 @@
 // Who may see and do what. An export that takes `Staff` is for administrators, and every other test
 // of who the user is belongs here.
+import calls
+import server/backend { Tx, User }
+import server/private_rows { Private }
 import ./roles { Role }
+import ./state { State, Trip }
 
 pub fn is_admin(rank: Int) -> Bool { rank >= Role.admin.rank() }
+
+// Who is asking. Only this module can make one, so an export can't ask as someone else.
+pub check Viewer { pub readonly id: Text }
+
+pub fn viewer(user: User) -> Viewer { Viewer { id: user.id } }
+
+// A mutation goes by its transaction, since that's the user whom `State.rules` is about.
+pub fn writer(tx: Tx) -> Viewer { Viewer { id: tx.user_id } }
+
+// Returns none if the row is someone else's.
+pub fn own<T>(who: Viewer, stored: Private<T>) -> read T? {
+  from stored
+  claim (result is not none) == (stored.owner == who.id)
+
+  stored.read(private_rows.read_as(who.id))
+}
+
+pub fn trip(db: State, who: Viewer, id: Str) -> Trip {
+  if db.trips.get(id) is some(stored) and own(who, stored) is some(found) { return found }
+  fail calls.not_found("You have no such trip. It may have been deleted.")
+}
+
+pub fn trip_ids(db: State, who: Viewer) -> List<Text> {
+  db.trips.all_with_key(it => it.traveler, who.id).keys()
+}

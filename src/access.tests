@@ -1,7 +1,13 @@
 import server/access_test { Customer }
-import server/scenarios { anonymous }
+import server/scenarios { TestClient, anonymous }
 import server/two_worlds
 import ./account { joined, signed_in }
+import ../share/rates { Destination, RateChange }
+import ./allowance { at, february, slot }
+import ./company { stop }
+import ./destinations
+import ./entry { Entry }
+import ./trips
 import ./main { play }
 import ./people { invited }
 
@@ -13,6 +19,7 @@ test "each route keeps users apart" with scenarios {
     :shared("/_calls/account/join"),
     :shared("/_calls/reset/*"),
     :shared("/_calls/destinations/list"),
+    :shared_input("/_calls/trips/*", "destination_id"),
   ])
 }
 
@@ -28,6 +35,7 @@ test "only staff can tell what a member's email address is" with scenarios {
       () => admin.post_call(Server.people.invite("Ann", "ann@example.com", :traveler)),
       () => admin.post_call(Server.people.invite("Ann", "amy@example.com", :traveler)),
     )
+    add_trips("bo", bo, admin)
   })
 }
 
@@ -43,6 +51,7 @@ fn set_up_users(name: Str) -> Customer {
   expect signed_out.post("/_calls/sign_out", "").status() == 204
   ((approver, _), (leaver, leaver_id)) =
     (invited("approver-{name}", :approver), invited("left-{name}", :admin))
+  add_trips(name, user, admin)
   Customer {
     people: [user],
     staff: [copy admin, copy approver],  // They may see every user's data.
@@ -50,4 +59,24 @@ fn set_up_users(name: Str) -> Customer {
     refused: [(signed_out, "/_calls/account/me"), (approver, only_for_admins)],
     leavers: [(leaver, admin.new_call(Server.people.set_disabled(leaver_id, true)))],
   }
+}
+
+fn add_place(name: Str, admin: TestClient) -> Text {
+  amounts = allowance.oslo().rates
+  changes = [1, 2].map(day => RateChange { id: day, starts: february(day), rates: amounts })
+  place = Destination { name: "Port {name.size}", rates: amounts, changes }
+  id = admin.send(Server.destinations.add(place))
+  _ = admin.send(Server.destinations.change(id, calls.Edit.of(place, place)))
+  id
+}
+
+fn day_trip(purpose: Str, place: Str, day: Int) -> Entry {
+  Entry { purpose, left: at(day, 8), stops: [stop(1, place, at(day, 9))], returned: at(day, 20) }
+}
+
+fn add_trips(name: Str, user: TestClient, admin: TestClient) {
+  entered = day_trip("Draft of {name}", add_place(name, admin), 1)
+  id = user.send(Server.trips.add(entered))
+  _ = user.send(Server.trips.change(id, calls.Edit.of(entered, entered)))
+  user.send(Server.trips.set_provided(id, [slot(1, :lunch)], true))
 }

@@ -2,8 +2,11 @@
 // synced to a log on disk before the reply is sent.
 import unicode
 import server/members
+import server/private_rows { Private }
 import server/saved_state
 import server/store
+import ../share/itinerary { Itinerary }
+import ../share/meals { Slot }
 import ../share/policy { Policy, first_policy }
 import ../share/rates { Destination }
 import ./roles { Role }
@@ -20,11 +23,21 @@ pub DestinationIndexes is store.Indexes<Text, Destination> {
   }
 }
 
+// A traveler's own copy of a trip. `revision` goes up with each change.
+pub data Trip { itinerary: Itinerary, provided: List<Slot> = [], revision: Int = 1 }
+
+pub data TripIndexes { traveler: store.Index<Text> }
+
+pub TripIndexes is store.Indexes<Text, Private<Trip>> {
+  fn add_keys(edit self, _id: Text, stored: Private<Trip>) { @traveler.add(stored.owner) }
+}
+
 pub type State {
   pub names: store.Table<Text, UserName> = store.Table(),  // by user id
   pub policy: Policy = first_policy,
   pub destinations: store.Table<Text, Destination, store.InMemory, DestinationIndexes> =
     store.Table(),
+  pub trips: store.Table<Text, Private<Trip>, store.InMemory, TripIndexes> = store.Table(),
 }
 
 pub State is store.Tables
@@ -49,7 +62,7 @@ pub State is saved_state.Stored {
   // This runs after every change, whichever mutation, job or sign-up made it. If a rule is broken,
   // nothing is saved. Each `proved require` shows that no mutation can break its rule.
   fn rules(before: State, after: State, edit tx: saved_state.Tx) {
-    State { names, policy: _, destinations } = after
+    State { names, policy: _, destinations, trips } = after
     is_admin = tx.role >= Role.admin.rank()
 
     only_own_name = names.all_changes(before.names, (member_id, _, _) => member_id == tx.user_id)
@@ -67,5 +80,10 @@ pub State is saved_state.Stored {
       destinations.all_changes(before.destinations, (_, _, place) => place is not none)
     kept_places = tx.keeps_rule("a destination is never removed", has_every_place)
     proved require kept_places
+
+    only_own_trips = trips.all_old_rows(before.trips, stored => stored.owner == tx.user_id)
+      and trips.all_new_values(before.trips, stored => stored.owner, owner => owner == tx.user_id)
+    kept_trips = tx.keeps_rule("only the traveler changes their trip", only_own_trips)
+    proved require kept_trips
   }
 }

@@ -1,15 +1,23 @@
 // These tests break each rule in `State.rules` on purpose. The mutations never do, so nothing else
 // would notice if a rule were weakened or removed.
+import ../share/itinerary { Stop }
 import ../share/rates { Rate, Rates }
+import ./allowance { at }
 
 fn destination(name: Str, rate: Rate) -> Destination {
   Destination { name, rates: Rates { breakfast: rate, lunch: rate, dinner: rate } }
+}
+
+fn day_trip(day: Int) -> Trip {
+  stops: List<Stop> = [Stop { id: 1, destination_id: "oslo", arrived: at(day, 9) }]
+  Trip { itinerary: Itinerary { purpose: "Audit", left: at(day, 8), stops, returned: at(day, 20) } }
 }
 
 // Returns whether the rules let this user make the edit.
 fn is_allowed(user_id: Str, role: Role, make_edit: fn(edit State)) -> Bool {
   var before = State {}
   before.destinations.insert("oslo", destination("Oslo", 10))
+  before.trips.insert("draft", Private("ann", day_trip(1)))
   var after = copy before, tx = saved_state.fake_tx(user_id, Moment.epoch(), role.rank())
   make_edit(edit after)
   saved_state.run_rules(before, after, edit tx)
@@ -32,4 +40,12 @@ test "only an administrator changes the rates, and nobody removes a destination"
 test "only an administrator changes the policy" {
   role = each(Role.traveler, Role.approver, Role.admin)
   expect is_allowed("bo", role, db => { db.policy.zone = "Europe/Oslo" }) == (role is :admin)
+}
+
+test "only the traveler adds, changes or removes their trip" {
+  (user_id, id) = (each("ann", "bo"), each("draft", "new"))
+  expect is_allowed(user_id, :admin, db => db.trips.put(id, Private("ann", day_trip(2))))
+    == (user_id == "ann")
+  expect is_allowed(user_id, :admin, db => db.trips.remove("draft")) == (user_id == "ann")
+  expect not is_allowed(user_id, :admin, db => db.trips.put("draft", Private("bo", day_trip(1))))
 }

@@ -1,0 +1,106 @@
+import server/scenarios { TestClient }
+import ../share/rates { Amount, Destination }
+import ./allowance { at, slot }
+import ./company { Company, stop }
+import ./destinations
+import ./main { play }
+import ./my_trips
+
+with scenarios
+
+pub fn total(traveler: TestClient, id: Str) -> Amount {
+  traveler.send(Server.my_trips.one(id)).statement.total()
+}
+
+test "a provided meal is taken off once, however often it's marked, and can be put back" {
+  play(() => {
+    firm = company.set_up()
+    id = firm.ann.send(Server.trips.add(firm.audit()))
+    expect total(firm.ann, id) == 150.75
+    for _ in 0..2 {
+      firm.ann.send(Server.trips.set_provided(id, [slot(1, :dinner), slot(3, :lunch)], true))
+    }
+
+    expect total(firm.ann, id) == 93.25
+    firm.ann.send(Server.trips.set_provided(id, [slot(3, :lunch)], false))
+    expect total(firm.ann, id) == 105.25
+    expect firm.ann.send(Server.trips.set_provided(id, [slot(4, :lunch)], true)) fails e
+      and e.message.contains("isn't on this trip")
+  })
+}
+
+test "a meal stays provided when the itinerary changes around it" {
+  play(() => {
+    firm = company.set_up()
+    id = firm.ann.send(Server.trips.add(firm.audit()))
+    firm.ann.send(Server.trips.set_provided(id, [slot(1, :dinner)], true))
+    _ = firm.ann.send(
+      Server.trips.change(id, Edit.of(firm.audit(), firm.to_oslo("Audit", at(1, 6), at(1, 22))))
+    )
+    expect total(firm.ann, id) == 40
+  })
+}
+
+fn refusal(firm: Company, spoil: fn(edit Entry)) -> Text {
+  var entered = firm.audit()
+  spoil(edit entered)
+  _ = firm.ann.send(Server.trips.add(entered)) catch e { return e.message }
+  "accepted"
+}
+
+test "an itinerary that can't be right is refused, with the reason" {
+  play(() => {
+    firm = company.set_up()
+    expect refusal(firm, trip => { trip.returned = trip.left })
+      == "Your return has to be after you left."
+    expect refusal(firm, trip => { trip.stops.clear() }) == "Add the place that you went to."
+    expect refusal(firm, trip => { trip.stops[0].destination_id = "atlantis" })
+      == "Choose a destination."
+    expect refusal(firm, trip => { trip.stops[0].arrived = at(1, 7, 59) })
+      == "Stop 1 is before you left."
+    expect refusal(firm, trip => { trip.stops[1].arrived = at(1, 13) })
+      == "Stop 2 is before you reached stop 1."
+    expect refusal(firm, trip => { trip.stops[1].arrived = at(3, 13, 1) })
+      == "Stop 2 is after you returned."
+    for days in [365, 366] {
+      answer = refusal(firm, trip => {
+        trip.returned.date = trip.left.date.plus_days(days) else panic("that's a date")
+      })
+
+      expect answer.contains("up to 366 days") == (days == 366)
+    }
+
+    expect refusal(firm, trip => {
+      trip.stops = List.filled_by(101, i => stop(i, firm.oslo, at(2, 9)))
+    }) == "A trip can have up to 100 stops."
+  })
+}
+
+test "a retired destination stays on the trips that have it, and can't be added to another" {
+  play(() => {
+    firm = company.set_up()
+    id = firm.ann.send(Server.trips.add(firm.audit()))
+    retiring = Edit.of(allowance.riga(), Destination { ..allowance.riga(), is_retired: true })
+    _ = firm.admin.send(Server.destinations.change(firm.riga, retiring))
+    _ = firm.ann.send(Server.trips.change(id, Edit.of(firm.audit(), Entry {
+      ..firm.audit(),
+      purpose: "Review",
+    })))
+
+    expect refusal(firm, _ => {}) == "Riga is no longer offered. Choose another."
+  })
+}
+
+test "not even an approver or an administrator can see or change someone else's trip" {
+  play(() => {
+    firm = company.set_up()
+    id = firm.ann.send(Server.trips.add(firm.audit()))
+    shorter = Edit.of(firm.audit(), Entry { ..firm.audit(), returned: at(3, 6) })
+    for other in [copy firm.pat, copy firm.admin] {
+      expect other.send(Server.my_trips.one(id)) fails e and e.kind is :not_found
+      expect other.send(Server.trips.change(id, shorter)) fails e and e.kind is :not_found
+      expect other.send(Server.trips.set_provided(id, [slot(1, :lunch)], true)) fails e
+        and e.kind is :not_found
+    }
+  })
+}
