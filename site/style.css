@@ -2,6 +2,9 @@
 
 @palette { color: #1d5a85; gray: warm }
 
+:root { --font-heading: Charter, "Bitstream Charter", "Iowan Old Style", Georgia, serif; --radius: 0.625rem }
+
+h1, .trip { overflow-wrap: anywhere }
 .me { display: flex; align-items: center; gap: 0.5rem; color: inherit; text-decoration: none }
 .fields { display: grid; grid-auto-flow: column; grid-auto-columns: minmax(0, 1fr); gap: 0.75rem; align-items: start }
 .stats dt { display: flex; align-items: center; gap: 0.4rem }
@@ -10,6 +13,33 @@
 @media (width < 40rem) { .fields.wrapping { grid-auto-flow: row; grid-template-columns: repeat(2, minmax(0, 1fr)) } }
 .long-form { max-width: 46rem }
 .short-form { max-width: 28rem }
+
+/* A trip or a claim has its meals on one side, and its total and itinerary on the other. */
+.trip { display: grid; grid-template-columns: minmax(0, 1fr) 19rem; gap: 1rem; align-items: start }
+.trip h2 { font-size: 1rem }
+.total { font: 600 2.25rem / 1.2 var(--font-heading); color: var(--primary-text) }
+.sums { display: grid; gap: 0.25rem; font-variant-numeric: tabular-nums }
+.sums > div { display: flex; align-items: baseline; justify-content: space-between; gap: 1rem }
+.sums dt { color: var(--muted-foreground); font-weight: normal }
+@media (width < 60rem) { .trip { grid-template-columns: minmax(0, 1fr) } }
+
+/* An itinerary is a line with a dot for each stop, and a ring for home. */
+.route { margin: 0; padding: 0; list-style: none }
+.route > li { position: relative; margin: 0; padding-block: 0 1rem; padding-inline: 1.5rem 0 }
+.route > li:last-child { padding-bottom: 0 }
+.route > li > small { display: block; color: var(--muted-foreground) }
+.route > li::before, .route > li:not(:last-child)::after { content: ""; position: absolute; box-sizing: border-box }
+.route > li::before { inset-inline-start: 0; top: 5px; width: 12px; height: 12px; border: 2px solid var(--primary); border-radius: 50% }
+.route > li:not(.home)::before { background: var(--primary) }
+.route > li::after { inset-inline-start: 5px; top: 20px; bottom: -2px; width: 2px; background: var(--border) }
+.leg { display: grid; grid-template-columns: 10rem 8rem minmax(0, 1fr) 2.25rem; gap: 0.75rem; align-items: start }
+.leg > .icon { margin-top: 1.6rem }
+.leg + button { margin-top: 0.5rem }
+.leg > .place label > *, .leg > .place input { width: 100% }
+@media (width < 40rem) {
+  .leg { grid-template-columns: minmax(0, 5fr) minmax(0, 3fr) 2.25rem }
+  .leg > :nth-child(2), .leg > .place { grid-column: span 2 }
+}
 
 .sign-in { width: 100%; max-width: 24rem; margin-inline: auto }
 .signed-out { visibility: hidden }

@@ -5,6 +5,8 @@ import site
 import ./layout { Lobby }
 import ./account_screen
 import ./destination_screens
+import ./itinerary_screens
+import ./trip_screen
 import ./people_screen
 import ./rates_screen
 import ./reset_screens

@@ -1,7 +1,9 @@
 // How amounts, dates and meals are shown.
 import icons { Icon }
 import locale
-import ../../share/meals { Meal }
+import time
+import ../../share/meals { Meal, Slot, When }
+import ../../share/statement { Line }
 import ../../share/rates { Amount }
 
 // This keeps both decimals in any currency, so that the amounts on a screen add up to its total.
@@ -12,5 +14,32 @@ pub view MealIcon(meal: Meal) {
     :breakfast => <Icon name={icons.coffee}/>
     :lunch => <Icon name={icons.sandwich}/>
     :dinner => <Icon name={icons.soup}/>
+  }
+}
+
+pub fn day_name(date: time.Date) -> Text {
+  "{locale.date(date, :short_weekday)}, {locale.date(date, :month_and_day)}"
+}
+
+pub fn slot_name(slot: Slot) -> Text { "{slot.meal.title} on {day_name(slot.date)}" }
+
+pub fn date_and_time(moment: When) -> Text { "{day_name(moment.date)}, {locale.time(moment.time)}" }
+
+pub fn date_range(first: time.Date, last: time.Date) -> Text {
+  if first == last { return locale.date(last) }
+  start = if first.year == last.year {
+    locale.date(first, :month_and_day)
+  } else {
+    locale.date(first)
+  }
+
+  "{start} – {locale.date(last)}"
+}
+
+pub fn outcome(line: Line, currency: Str) -> Text {
+  match line.outcome {
+    :paid => money(line.rate, currency)
+    :provided => "Provided"
+    :on_other_trip => "On another trip"
   }
 }

@@ -1,0 +1,60 @@
+// A trip laid out meal by meal, with a row of three tiles for each day.
+import locale
+import ../../share/meals { Meal, Slot }
+import ../../share/statement { Line, Statement }
+import ./wording { MealIcon, money, slot_name }
+
+// `tile` draws a meal that the traveler was away for, and `under_heading` adds to a column's
+// heading.
+pub view MealGrid(laid_out: Statement, currency: Str, tile: view(Line), under_heading: view(Meal)) {
+  <div class="meal-grid" role="table" aria-label="Meals">
+    <div class="headings" role="row">
+      <div class="date" role="columnheader"><span class="sr-only">"Day"</span></div>
+      for meal in Meal.all {
+        <div class={meal.name} role="columnheader">
+          <strong><MealIcon meal={meal}/>{meal.title}</strong>
+          <small>{locale.time(laid_out.hours.for_meal(meal))}</small>
+          under_heading(meal)
+        </div>
+      }
+      <div class="day-total" role="columnheader"><span class="sr-only">"Day's total"</span></div>
+    </div>
+    for date in laid_out.itinerary.days() key date.day_number() {
+      lines = laid_out.lines.filter(line => line.slot.date == date)
+      <div class="day" role="row">
+        <div class="date" role="rowheader">
+          <small>{locale.date(date, :short_weekday)}</small>
+          <strong>{locale.date(date, :month_and_day)}</strong>
+        </div>
+        for meal in Meal.all {
+          <div class={meal.name} role="cell">
+            if lines.first_where(it => it.slot.meal == meal) is some(line) {
+              tile(line)
+            } else {
+              <div class="tile at-home"><small>"Not away"</small></div>
+            }
+          </div>
+        }
+        <div class="day-total" role="cell">{money(lines.sum(line => line.amount()), currency)}</div>
+      </div>
+    }
+  </div>
+}
+
+pub view MealTile(line: Line, laid_out: Statement, currency: Str, ...button) {
+  live id: HtmlName = "meal-{line.slot.date.day_number()}-{line.slot.meal.name}"
+
+  <button
+    type="button"
+    class="plain tile {line.outcome.name}"
+    aria-label={slot_name(line.slot)}
+    aria-describedby={@id}
+    ...
+  >
+    <span id={@id}>
+      <strong>{wording.outcome(line, currency)}</strong>
+      " "
+      <small>{laid_out.place_name(line.destination_id)}</small>
+    </span>
+  </button>
+}

@@ -1,0 +1,76 @@
+// A traveler's own trip, where they mark the meals that were provided.
+import icons { Icon }
+import ../../share/meals { Meal }
+import ../../share/statement { Statement }
+import ../../src/my_trips
+import ../../src/office
+import ../../src/trips
+import ./meal_grid { MealGrid, MealTile }
+import ./shell { Shell }
+import ./trip_parts { Route, Summary }
+import ./wording
+
+view TripScreen(id: Text) at "/trips/{id}" in Shell {
+  live trip = await Server.my_trips.one(id)
+  live settings = await Server.office.current_policy()
+  live laid_out = @trip.statement
+  live currency = @settings.currency
+
+  <title>{@laid_out.itinerary.purpose}</title>
+  <header>
+    <hgroup>
+      <h1>{@laid_out.itinerary.purpose}</h1>
+      <p>{wording.date_range(@laid_out.itinerary.left.date, @laid_out.itinerary.returned.date)}</p>
+    </hgroup>
+    <a class="button" href="/trips/{id}/edit"><Icon name={icons.pencil}/>"Change the itinerary"</a>
+  </header>
+  <div class="trip">
+    <div class="stack">
+      <Meals id={id} laid_out={@laid_out} currency={@currency}/>
+    </div>
+    <aside class="stack">
+      <Summary laid_out={@laid_out} currency={@currency}/>
+      <Route laid_out={@laid_out}/>
+    </aside>
+  </div>
+}
+
+view Meals(id: Str, laid_out: Statement, currency: Str) {
+  <section class="card stack">
+    <hgroup>
+      <h2>"Meal by meal"</h2>
+      <p>"Select each meal that was provided, as by a hotel, a host or an airline."</p>
+    </hgroup>
+    <MealGrid laid_out={laid_out} currency={currency}>
+      view tile(line) {
+        <MealTile
+          line={line}
+          laid_out={laid_out}
+          currency={currency}
+          aria-pressed={line.outcome is :provided}
+          disabled={line.outcome is :on_other_trip}
+          on.click={await Server.trips.set_provided(id, [line.slot], line.outcome is :paid)}
+        />
+      }
+      view under_heading(meal) { <EveryDay id={id} laid_out={laid_out} meal={meal}/> }
+    </MealGrid>
+  </section>
+}
+
+// Marks one meal on every day, as for a hotel that includes breakfast.
+view EveryDay(id: Str, laid_out: Statement, meal: Meal) {
+  live lines =
+    laid_out.lines.filter(line => line.slot.meal == meal and line.outcome is not :on_other_trip)
+  live has_paid = @lines.any(line => line.outcome is :paid)
+  live label = if @has_paid { "Mark all" } else { "Clear all" }
+
+  if @lines.size > 1 {
+    <button
+      class="link small"
+      aria-label="{meal.title}: {@label}"
+      on.click={await Server.trips.set_provided(id, @lines.map(line => line.slot), @has_paid)}
+    >
+      {@label}
+    </button>
+  }
+}

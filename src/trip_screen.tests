@@ -1,0 +1,84 @@
+// A traveler enters a trip and marks its meals, through the page.
+import test_tabs { BrowserTab, css }
+import server/scenarios
+import ./account { joined }
+import ./company
+import ./main { play }
+import ./trips
+
+with scenarios
+
+fn fill_stop(tab: BrowserTab, number: Int, place: Str, date: Str, hour: Str) {
+  tab.type("Arrived on, stop {number}", date)
+  tab.type("Arrived at, stop {number}", hour)
+  tab.type("Stop {number}", place)
+  tab.press("enter")
+}
+
+test "a traveler enters a trip, mends a mistake, and sees it meal by meal" with test_tabs {
+  set_time_limit(2m)
+  play(() => {
+    tab = company.set_up().ann.open_tab("/trips/new")
+    tab.type("What was the trip for?", "Audit")
+    tab.type("Left on", "2027-02-01")
+    tab.type("Left at", "08:00")
+    expect tab.value("Arrived on, stop 1") == "2027-02-01"
+    fill_stop(tab, 1, "osl", "2027-02-01", "14:00")
+    tab.click("Add a stop after stop 1")
+    fill_stop(tab, 2, "rig", "2027-02-04", "16:00")
+    tab.type("Returned on", "2027-02-03")
+    tab.type("Returned at", "13:00")
+    tab.click("Lay out the meals")
+    expect tab.is_visible("Stop 2 is after you returned.")
+    tab.type("Arrived on, stop 2", "2027-02-02")
+    tab.click("Lay out the meals")
+
+    expect tab.texts(css(".tile")).chunks(3).map(day => day.join(" | ")) == [
+      "Not away | $25.00 Oslo | $45.50 Oslo",
+      "$15.00 Oslo | $25.00 Oslo | $20.25 Riga",
+      "$8.00 Riga | $12.00 Riga | Not away",
+    ]
+    expect tab.texts(css(".day .day-total")) == ["$70.50", "$60.25", "$20.00"]
+    expect tab.texts(css(".total")) == ["$150.75"] and tab.is_visible("Feb 1 – Feb 3, 2027")
+    expect tab.texts(css(".route li")) == [
+      "Left Mon, Feb 1, 8:00 AM",
+      "Oslo Mon, Feb 1, 2:00 PM",
+      "Riga Tue, Feb 2, 4:00 PM",
+      "Returned Wed, Feb 3, 1:00 PM",
+    ]
+  })
+}
+
+test "marking meals as provided, singly or for every day, takes them off the total" with test_tabs {
+  play(() => {
+    firm = company.set_up()
+    tab = firm.ann.open_tab("/trips/{firm.ann.send(Server.trips.add(firm.audit()))}")
+    tab.click("Dinner on Mon, Feb 1")
+    tab.click("Breakfast: Mark all")
+    expect tab.texts(css(".provided")) == ["Provided Oslo", "Provided Oslo", "Provided Riga"]
+    expect tab.texts(css(".day .day-total")) == ["$25.00", "$45.25", "$12.00"]
+    expect tab.texts(css(".sums dt")) == ["Away for 7 meals", "3 provided"]
+    expect tab.texts(css(".total, .sums dd")) == ["$82.25", "$150.75", "−$68.50"]
+    tab.click("Breakfast: Clear all")
+    tab.click("Dinner on Mon, Feb 1")
+    expect tab.texts(css(".total, .sums dd")) == ["$150.75", "$150.75"]
+  })
+}
+
+test "removing a stop prices its meals at the stop before" with test_tabs {
+  play(() => {
+    firm = company.set_up()
+    tab = firm.ann.open_tab("/trips/{firm.ann.send(Server.trips.add(firm.audit()))}")
+    tab.click("Change the itinerary")
+    expect tab.value("Stop 2") == "Riga"
+    tab.click("Remove stop 2")
+    tab.click("Save")
+    expect tab.texts(css(".total")) == ["$196.00"]
+  })
+}
+
+test "with no destinations, a traveler is told who has to add one" with test_tabs {
+  play(() => {
+    expect joined("ann").open_tab("/trips/new").has_text(css("main"), "An administrator has to add")
+  })
+}
