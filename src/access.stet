@@ -4,7 +4,8 @@ import calls
 import server/backend { Tx, User }
 import server/private_rows { Private }
 import ./roles { Role }
-import ./state { State, Trip }
+import ./records { Claim, Trip }
+import ./state { State }
 
 pub fn is_admin(rank: Int) -> Bool { rank >= Role.admin.rank() }
 
@@ -31,4 +32,19 @@ pub fn trip(db: State, who: Viewer, id: Str) -> Trip {
 
 pub fn trip_ids(db: State, who: Viewer) -> List<Text> {
   db.trips.all_with_key(it => it.traveler, who.id).keys()
+}
+
+pub fn editable_trip(db: State, who: Viewer, id: Str) -> Trip {
+  found = trip(db, who, id)
+  match own_claim(db, who, id)?.status() else :draft {
+    :waiting => fail calls.invalid("This trip is waiting for approval. Withdraw it first.")
+    :accepted => fail calls.invalid("This claim has been accepted, so its trip can't change.")
+    :draft | :returned | :withdrawn => found
+  }
+}
+
+// The claim for one of the viewer's own trips, if it has ever been submitted.
+pub fn own_claim(db: State, who: Viewer, trip_id: Str) -> Claim? {
+  stored = try db.claims.get(trip_id)
+  own(who, stored) else panic("a trip's claim is its traveler's")
 }

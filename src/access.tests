@@ -7,6 +7,7 @@ import ./allowance { at, february, slot }
 import ./company { stop }
 import ./destinations
 import ./entry { Entry }
+import ./submitting { seen_by, submitted }
 import ./trips
 import ./main { play }
 import ./people { invited }
@@ -75,8 +76,14 @@ fn day_trip(purpose: Str, place: Str, day: Int) -> Entry {
 }
 
 fn add_trips(name: Str, user: TestClient, admin: TestClient) {
-  entered = day_trip("Draft of {name}", add_place(name, admin), 1)
+  place = add_place(name, admin)
+  entered = day_trip("Draft of {name}", place, 1)
   id = user.send(Server.trips.add(entered))
   _ = user.send(Server.trips.change(id, calls.Edit.of(entered, entered)))
   user.send(Server.trips.set_provided(id, [slot(1, :lunch)], true))
+
+  dropped = submitted(user, day_trip("Mistake of {name}", place, 2))
+  user.send(Server.submitting.withdraw(seen_by(user, dropped)))
+  user.send(Server.submitting.delete(seen_by(user, dropped)))
+  _ = submitted(user, day_trip("Claim of {name}", place, 3))
 }

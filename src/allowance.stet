@@ -11,7 +11,7 @@ pub data Facts {
   places: Map<Text, Destination>,  // each stop's destination, by id
   hours: MealHours,
   provided: List<Slot>,
-  on_other_trips: List<Slot>,
+  on_other_trips: Set<Slot>,
 }
 
 pub fn statement_for(facts: Facts) -> Statement {

@@ -32,7 +32,7 @@ fn trip(left: When, stops: [(Str, When)], returned: When) -> Facts {
     places,
     hours: usual_hours,
     provided: [],
-    on_other_trips: [],
+    on_other_trips: Set(),
   }
 }
 
@@ -61,7 +61,7 @@ test "a place that's reached on the hour counts, and of two at once the later st
 test "a meal that was provided, or that another trip has, is listed but not paid" {
   var facts = trip(at(1, 6), [("oslo", at(1, 9))], at(2, 8))
   facts.provided = [slot(1, :lunch), slot(9, :dinner)]
-  facts.on_other_trips = [slot(1, :breakfast)]
+  facts.on_other_trips = Set.of([slot(1, :breakfast)])
   expect lay_out(facts).map(line => line.outcome) == [:on_other_trip, :provided, :paid, :paid]
   expect statement_for(facts).total() == 60.50
 }

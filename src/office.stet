@@ -20,6 +20,13 @@ export mutation set_policy(_admin: Staff, edit db: State, change: Edit<Policy>) 
     fail calls.invalid("Choose a time zone from the list.", field: "zone")
   }
 
+  if wanted.currency != db.policy.currency and db.claims.size() > 0 {
+    fail calls.invalid(
+      "Claims have been submitted in {db.policy.currency}, so that can't change.",
+      field: "currency",
+    )
+  }
+
   db.policy = wanted
   wanted
 }

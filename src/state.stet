@@ -5,10 +5,9 @@ import server/members
 import server/private_rows { Private }
 import server/saved_state
 import server/store
-import ../share/itinerary { Itinerary }
-import ../share/meals { Slot }
 import ../share/policy { Policy, first_policy }
 import ../share/rates { Destination }
+import ./records { Claim, Trip }
 import ./roles { Role }
 
 // A form shows the message that follows each `where`.
@@ -23,13 +22,16 @@ pub DestinationIndexes is store.Indexes<Text, Destination> {
   }
 }
 
-// A traveler's own copy of a trip. `revision` goes up with each change.
-pub data Trip { itinerary: Itinerary, provided: List<Slot> = [], revision: Int = 1 }
-
 pub data TripIndexes { traveler: store.Index<Text> }
 
 pub TripIndexes is store.Indexes<Text, Private<Trip>> {
   fn add_keys(edit self, _id: Text, stored: Private<Trip>) { @traveler.add(stored.owner) }
+}
+
+pub data ClaimIndexes { traveler: store.Index<Text> }
+
+pub ClaimIndexes is store.Indexes<Text, Private<Claim>> {
+  fn add_keys(edit self, _id: Text, stored: Private<Claim>) { @traveler.add(stored.owner) }
 }
 
 pub type State {
@@ -38,6 +40,9 @@ pub type State {
   pub destinations: store.Table<Text, Destination, store.InMemory, DestinationIndexes> =
     store.Table(),
   pub trips: store.Table<Text, Private<Trip>, store.InMemory, TripIndexes> = store.Table(),
+
+  // A claim has the same id as its trip.
+  pub claims: store.Table<Text, Private<Claim>, store.InMemory, ClaimIndexes> = store.Table(),
 }
 
 pub State is store.Tables
@@ -62,7 +67,7 @@ pub State is saved_state.Stored {
   // This runs after every change, whichever mutation, job or sign-up made it. If a rule is broken,
   // nothing is saved. Each `proved require` shows that no mutation can break its rule.
   fn rules(before: State, after: State, edit tx: saved_state.Tx) {
-    State { names, policy: _, destinations, trips } = after
+    State { names, policy: _, destinations, trips, claims } = after
     is_admin = tx.role >= Role.admin.rank()
 
     only_own_name = names.all_changes(before.names, (member_id, _, _) => member_id == tx.user_id)
@@ -85,5 +90,12 @@ pub State is saved_state.Stored {
       and trips.all_new_values(before.trips, stored => stored.owner, owner => owner == tx.user_id)
     kept_trips = tx.keeps_rule("only the traveler changes their trip", only_own_trips)
     proved require kept_trips
+
+    has_same_currency = after.policy.currency == before.policy.currency
+    kept_currency = tx.keeps_rule(
+      "the currency is fixed once there's a claim",
+      has_same_currency or claims.size() == 0,
+    )
+    proved require kept_currency
   }
 }

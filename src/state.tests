@@ -1,6 +1,6 @@
 // These tests break each rule in `State.rules` on purpose. The mutations never do, so nothing else
 // would notice if a rule were weakened or removed.
-import ../share/itinerary { Stop }
+import ../share/itinerary { Itinerary, Stop }
 import ../share/rates { Rate, Rates }
 import ./allowance { at }
 

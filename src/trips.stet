@@ -5,7 +5,8 @@ import server/private_rows { Private }
 import ../share/meals { Slot }
 import ./access
 import ./entry { Entry }
-import ./state { State, Trip }
+import ./records { Trip }
+import ./state { State }
 
 export mutation add(edit db: State, edit tx: Tx, entered: Entry) -> Text {
   id = tx.new_id()
@@ -14,7 +15,7 @@ export mutation add(edit db: State, edit tx: Tx, entered: Entry) -> Text {
 }
 
 export mutation change(edit db: State, edit tx: Tx, id: Text, edited: Edit<Entry>) -> Entry {
-  var trip = access.trip(db, access.writer(tx), id)
+  var trip = access.editable_trip(db, access.writer(tx), id)
   route = edited.over(Entry(trip.itinerary)).checked(db, trip.itinerary.stops)
   trip.provided.retain(slot => route.has_day(slot.date))
   trip.itinerary = route
@@ -31,7 +32,7 @@ export mutation set_provided(
   slots: List<Slot>,
   is_provided: Bool,
 ) {
-  var trip = access.trip(db, access.writer(tx), id)
+  var trip = access.editable_trip(db, access.writer(tx), id)
   if not slots.all(slot => trip.itinerary.has_day(slot.date)) {
     fail calls.invalid("That meal isn't on this trip. Its dates may have changed.")
   }

@@ -1,0 +1,23 @@
+// The private rows: a traveler's own copy of a trip, and the claim that they make from it.
+import ../share/itinerary { Itinerary }
+import ../share/meals { Slot }
+import ../share/rates { Amount }
+import ../share/statement { Statement }
+import ../share/status { Status }
+
+// `revision` goes up with each change.
+pub data Trip { itinerary: Itinerary, provided: List<Slot> = [], revision: Int = 1 }
+
+// Something that was done to a claim, with the status and the total that it then had.
+pub data Step { status: Status, by_id: Text, at: Moment, total: Amount }
+
+// A trip as it was last submitted. `email` is the traveler's, since two people may share a name.
+pub data Claim { email: Text, statement: Statement, earlier: List<Step>, latest: Step }
+
+pub fn Claim.status(self) -> Status { @latest.status }
+
+pub fn Claim.history(self) -> List<Step> { @earlier + [@latest] }
+
+pub fn Claim.followed_by(self, step: Step) -> Claim {
+  Claim { ..self, earlier: @history(), latest: step }
+}

@@ -1,0 +1,120 @@
+import calls { Edit }
+import server/scenarios { TestClient, wait }
+import ../share/meals { When, clock_time }
+import ../share/policy { first_policy }
+import ./allowance { at, slot }
+import ./company { Company }
+import ./destinations
+import ./main { play }
+import ./office
+import ./trips { total }
+import ./entry
+
+with scenarios
+
+pub fn seen_by(traveler: TestClient, id: Str) -> Seen<Version> {
+  Seen.of(traveler.send(Server.my_trips.one(id)).version)
+}
+
+pub fn send_in(traveler: TestClient, id: Str) {
+  traveler.send(Server.submitting.submit(seen_by(traveler, id)))
+}
+
+// Enters a trip, submits it, and returns its id.
+pub fn submitted(traveler: TestClient, entered: entry.Entry) -> Text {
+  id = traveler.send(Server.trips.add(entered))
+  send_in(traveler, id)
+  id
+}
+
+// This adds $10 to the audit, which has two lunches in Oslo.
+pub fn raise_lunch(firm: Company) {
+  var dearer = allowance.oslo()
+  dearer.rates.lunch = 30
+  _ = firm.admin.send(Server.destinations.change(firm.oslo, Edit.of(allowance.oslo(), dearer)))
+}
+
+test "a waiting claim keeps its rates and locks its trip, until it's withdrawn" {
+  play(() => {
+    firm = company.set_up()
+    id = submitted(firm.ann, firm.audit())
+    raise_lunch(firm)
+    expect total(firm.ann, id) == 150.75
+    expect firm.ann.send(Server.trips.change(id, Edit.of(firm.audit(), firm.audit()))) fails e
+      and e.message.contains("Withdraw it first")
+    seen = seen_by(firm.ann, id)
+    for call in [
+      Server.trips.set_provided(id, [slot(1, :lunch)], true),
+      Server.submitting.delete(seen),
+      Server.submitting.submit(seen),
+    ] {
+      expect firm.ann.send(call) fails e and e.message.contains("Withdraw it first")
+    }
+
+    firm.ann.send(Server.submitting.withdraw(seen))
+    expect total(firm.ann, id) == 160.75
+  })
+}
+
+test "a trip isn't submitted for a total that the traveler hasn't seen" {
+  play(() => {
+    firm = company.set_up()
+    seen = seen_by(firm.ann, firm.ann.send(Server.trips.add(firm.audit())))
+    raise_lunch(firm)
+    expect firm.ann.send(Server.submitting.submit(seen)) fails e and e.code == "changed_elsewhere"
+  })
+}
+
+test "a trip can't be submitted before it's over, or with nothing to claim" {
+  play(() => {
+    firm = company.set_up()
+    soon = When { date: firm.ann.send(Server.office.today()), time: clock_time(9, 5) }
+    id = firm.ann.send(Server.trips.add(firm.to_oslo("Fair", at(28, 8), soon)))
+    expect send_in(firm.ann, id) fails e and e.message.contains("once your return has passed")
+    wait(5m)
+    send_in(firm.ann, id)
+    expect submitted(firm.ann, firm.to_oslo("Errand", at(1, 8), at(1, 11))) fails e
+      and e.message.contains("nothing to claim")
+  })
+}
+
+test "a meal that one trip claims or calls provided isn't paid on another, until that lets it go" {
+  play(() => {
+    firm = company.set_up()
+    first = firm.ann.send(Server.trips.add(firm.audit()))
+    fair = firm.to_oslo("Fair", at(3, 6), at(3, 22))
+    second = firm.ann.send(Server.trips.add(fair))
+    firm.ann.send(Server.trips.set_provided(first, [slot(3, :lunch)], true))
+    expect total(firm.ann, second) == 85.50
+    send_in(firm.ann, first)
+    expect total(firm.ann, second) == 45.50
+    expect total(firm.pat, submitted(firm.pat, fair)) == 85.50
+
+    firm.ann.send(Server.submitting.withdraw(seen_by(firm.ann, first)))
+    for id in [copy second, copy first] { send_in(firm.ann, id) }
+    expect total(firm.ann, second) == 85.50 and total(firm.ann, first) == 130.75
+  })
+}
+
+test "moving lunch doesn't pay it again on a later trip that day" {
+  play(() => {
+    firm = company.set_up()
+    expect total(firm.ann, submitted(firm.ann, firm.to_oslo("Morning", at(1, 8), at(1, 13)))) == 25
+    var later = copy first_policy
+    later.hours.lunch = clock_time(14, 0)
+    _ = firm.admin.send(Server.office.set_policy(Edit.of(first_policy, later)))
+    expect total(firm.ann, submitted(firm.ann, firm.to_oslo("Afternoon", at(1, 13, 30), at(1, 22))))
+      == 45.50
+  })
+}
+
+test "the currency is fixed once a claim has been submitted" {
+  play(() => {
+    firm = company.set_up()
+    in_euros = policy.Policy { ..first_policy, currency: "EUR" }
+    _ = firm.admin.send(Server.office.set_policy(Edit.of(first_policy, in_euros)))
+    _ = submitted(firm.ann, firm.audit())
+    expect firm.admin.send(Server.office.set_policy(Edit.of(in_euros, first_policy))) fails e
+      and e.message.contains("submitted in EUR")
+  })
+}
