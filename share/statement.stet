@@ -31,3 +31,14 @@ pub fn Statement.line(self, slot: Slot) -> Line? { @lines.first_where(line => li
 pub fn Statement.place_name(self, destination_id: Str) -> Text {
   @place_names.get(destination_id) else panic("a statement names each of its stops")
 }
+
+pub fn Statement.pays_a_meal_of(self, other: Statement) -> Bool {
+  claim result == any a in @lines {
+    any b in other.lines {
+      a.slot == b.slot and a.outcome is :paid and b.outcome is :paid
+    }
+  }
+
+  paid = Set.of(@lines.filter(line => line.outcome is :paid).map(line => line.slot))
+  other.lines.any(line => line.outcome is :paid and paid.has(line.slot))
+}

@@ -3,20 +3,31 @@ import server/backend { Now, User }
 import ../share/rates { Amount }
 import ../share/statement { Statement }
 import ../share/status { Status }
-import ./access { Viewer }
+import ./access
 import ./entry { Entry }
 import ./office
 import ./pricing
+import ./records { Claim, Trip }
 import ./state { State }
 
-// What a traveler was looking at when they chose to submit, withdraw or delete a trip. The total is
-// here because the rates and their other trips can change it, and `steps` counts the claim's
+// The trip that a traveler was looking at when they chose to act on it. `steps` counts its claim's
 // history.
-pub data Version { id: Text, revision: Int, steps: Int, total: Amount }
+pub data Version { id: Text, revision: Int, steps: Int }
+
+pub fn Version.new(id: Str, trip: Trip, filed: Claim?) -> Version {
+  Version {
+    id,
+    revision: trip.revision,
+    steps: if filed is some(found) { found.earlier.size + 1 } else { 0 },
+  }
+}
+
+// What they agree to submit. The rates, or another trip of theirs, can change the total by itself.
+pub data Quote { version: Version, total: Amount }
 
 // `obstacle` says why the trip can't be submitted yet.
 pub data TripDetail {
-  version: Version,
+  quote: Quote,
   status: Status,
   entered: Entry,
   statement: Statement,
@@ -24,19 +35,11 @@ pub data TripDetail {
 }
 
 export query one(user: User, db: State, now: Now, id: Text) -> TripDetail {
-  describe(db, access.viewer(user), id, now)
-}
-
-pub fn describe(db: State, who: Viewer, id: Str, now: Moment) -> TripDetail {
+  who = access.viewer(user)
   (trip, filed) = (access.trip(db, who, id), access.own_claim(db, who, id))
   laid_out = pricing.current_statement(db, trip, filed, pricing.meals_taken(db, who))
   TripDetail {
-    version: Version {
-      id,
-      revision: trip.revision,
-      steps: filed?.history().size else 0,
-      total: laid_out.total(),
-    },
+    quote: Quote { version: Version(id, trip, filed), total: laid_out.total() },
     status: filed?.status() else :draft,
     entered: Entry(trip.itinerary),
     statement: laid_out,
@@ -44,7 +47,7 @@ pub fn describe(db: State, who: Viewer, id: Str, now: Moment) -> TripDetail {
   }
 }
 
-fn obstacle(db: State, laid_out: Statement, now: Moment) -> Text? {
+pub fn obstacle(db: State, laid_out: Statement, now: Moment) -> Text? {
   (clock, returned) = (office.local_time(db, now), laid_out.itinerary.returned)
   if (clock.date, clock.time) < (returned.date, returned.time) {
     return "You can submit this once your return has passed on the office's clock ({db.policy.zone})."

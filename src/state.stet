@@ -7,6 +7,7 @@ import server/saved_state
 import server/store
 import ../share/policy { Policy, first_policy }
 import ../share/rates { Destination }
+import ./claim_rules
 import ./records { Claim, Trip }
 import ./roles { Role }
 
@@ -68,6 +69,7 @@ pub State is saved_state.Stored {
   // nothing is saved. Each `proved require` shows that no mutation can break its rule.
   fn rules(before: State, after: State, edit tx: saved_state.Tx) {
     State { names, policy: _, destinations, trips, claims } = after
+    is_approver = tx.role >= Role.approver.rank()
     is_admin = tx.role >= Role.admin.rank()
 
     only_own_name = names.all_changes(before.names, (member_id, _, _) => member_id == tx.user_id)
@@ -97,5 +99,45 @@ pub State is saved_state.Stored {
       has_same_currency or claims.size() == 0,
     )
     proved require kept_currency
+
+    kept_statements = tx.keeps_rule(
+      "only the traveler says what they claim",
+      claim_rules.only_traveler_claims(before, after, tx.user_id),
+    )
+    proved require kept_statements
+
+    kept_decisions = tx.keeps_rule(
+      "only another approver decides a waiting claim",
+      claim_rules.only_approver_decides(before, after, tx.user_id, is_approver),
+    )
+    proved require kept_decisions
+
+    kept_accepted =
+      tx.keeps_rule("an accepted claim never changes", claim_rules.accepted_is_final(before, after))
+    proved require kept_accepted
+
+    kept_history = tx.keeps_rule(
+      "a claim's history only grows",
+      claim_rules.history_only_grows(before, after, tx.user_id),
+    )
+    proved require kept_history
+
+    kept_locks = tx.keeps_rule(
+      "a trip is locked while its claim stands",
+      claim_rules.standing_trips_are_locked(before, after),
+    )
+    proved require kept_locks
+
+    kept_meals_due = tx.keeps_rule(
+      "a meal is paid only if the traveler was away and it wasn't provided",
+      claim_rules.pays_only_meals_due(before, after),
+    )
+    proved require kept_meals_due
+
+    kept_meals_once = tx.keeps_rule(
+      "nobody is paid for a meal on two trips",
+      claim_rules.pays_no_meal_twice(before, after),
+    )
+    proved require kept_meals_once
   }
 }

@@ -8,7 +8,7 @@ fn destination(name: Str, rate: Rate) -> Destination {
   Destination { name, rates: Rates { breakfast: rate, lunch: rate, dinner: rate } }
 }
 
-fn day_trip(day: Int) -> Trip {
+pub fn day_trip(day: Int) -> Trip {
   stops: List<Stop> = [Stop { id: 1, destination_id: "oslo", arrived: at(day, 9) }]
   Trip { itinerary: Itinerary { purpose: "Audit", left: at(day, 8), stops, returned: at(day, 20) } }
 }

@@ -13,11 +13,15 @@ import ./entry
 with scenarios
 
 pub fn seen_by(traveler: TestClient, id: Str) -> Seen<Version> {
-  Seen.of(traveler.send(Server.my_trips.one(id)).version)
+  Seen.of(traveler.send(Server.my_trips.one(id)).quote.version)
+}
+
+pub fn quoted_to(traveler: TestClient, id: Str) -> Seen<Quote> {
+  Seen.of(traveler.send(Server.my_trips.one(id)).quote)
 }
 
 pub fn send_in(traveler: TestClient, id: Str) {
-  traveler.send(Server.submitting.submit(seen_by(traveler, id)))
+  traveler.send(Server.submitting.submit(quoted_to(traveler, id)))
 }
 
 // Enters a trip, submits it, and returns its id.
@@ -46,7 +50,7 @@ test "a waiting claim keeps its rates and locks its trip, until it's withdrawn" 
     for call in [
       Server.trips.set_provided(id, [slot(1, :lunch)], true),
       Server.submitting.delete(seen),
-      Server.submitting.submit(seen),
+      Server.submitting.submit(quoted_to(firm.ann, id)),
     ] {
       expect firm.ann.send(call) fails e and e.message.contains("Withdraw it first")
     }
@@ -59,7 +63,7 @@ test "a waiting claim keeps its rates and locks its trip, until it's withdrawn" 
 test "a trip isn't submitted for a total that the traveler hasn't seen" {
   play(() => {
     firm = company.set_up()
-    seen = seen_by(firm.ann, firm.ann.send(Server.trips.add(firm.audit())))
+    seen = quoted_to(firm.ann, firm.ann.send(Server.trips.add(firm.audit())))
     raise_lunch(firm)
     expect firm.ann.send(Server.submitting.submit(seen)) fails e and e.code == "changed_elsewhere"
   })

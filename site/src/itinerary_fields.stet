@@ -93,7 +93,9 @@ view PlaceField(label: Str, edit chosen: Draft<Text?>, places: [Listed]) {
         placeholder="Find a destination"
         value={edit @chosen}
         options={@offered[..min(100, @offered.size)].map(option_for)}
-        saved={places.first_where(listed => listed.id == @chosen.text()).map(option_for)}
+        saved={places
+          .find_where(listed => listed.id == @chosen.text())
+          .map(at => option_for(places[at]))}
         mode={:auto_highlight}
         on.search={@search = value}
         required

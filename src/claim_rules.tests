@@ -1,0 +1,108 @@
+// These break each rule about claims on purpose, and check which rule objects.
+import server/saved_state
+import ../share/status { Status }
+import ./allowance { at, oslo, slot }
+import ./pricing
+import ./records { Step, Trip }
+import ./roles { Role }
+import ./state { day_trip }
+
+fn step(status: Status, by_id: Str) -> Step { Step { status, by_id, at: Moment.epoch(), total: 0 } }
+
+// Saves a trip of Ann's and a claim for lunch and dinner on February 1, with no checks at all.
+fn force_claim(edit db: State, id: Str, latest: Step, trip: Trip = day_trip(1)) {
+  statement = pricing.statement_for(db, day_trip(1), Set())
+  db.trips.put(id, Private("ann", trip))
+  db.claims.put(id, Private("ann", Claim { email: "", statement, earlier: [], latest }))
+}
+
+fn rewrite(edit db: State, make_edit: fn(edit Claim)) {
+  var filed = copy inside(db.claims.get("1") else panic("there's one claim"))
+  make_edit(edit filed)
+  db.claims.put("1", Private("ann", filed))
+}
+
+fn move_to(edit db: State, status: Status, by_id: Str) {
+  rewrite(edit db, filed => { filed = filed.followed_by(step(status, by_id)) })
+}
+
+// Starts from one claim of Ann's that has this status, and returns the rule that the edit breaks.
+fn objection(status: Status, user_id: Str, role: Role, make_edit: fn(edit State)) -> Text? {
+  var before = State {}
+  before.destinations.insert("oslo", oslo())
+  force_claim(edit before, "1", step(status, "someone"))
+  var after = copy before, tx = saved_state.fake_tx(user_id, Moment.epoch(), role.rank())
+  make_edit(edit after)
+  saved_state.run_rules(before, after, edit tx)
+  tx.broken_rule.map(rule => "{rule.text()}")
+}
+
+test "only the traveler says what they claim" {
+  rule = "only the traveler says what they claim"
+  expect objection(:returned, "ann", :traveler, db => move_to(edit db, :waiting, "ann")) is none
+  expect objection(:returned, "pat", :admin, db => move_to(edit db, :waiting, "pat")) == rule
+  expect objection(:waiting, "pat", :admin, db => move_to(edit db, :withdrawn, "pat")) == rule
+  expect objection(:waiting, "pat", :admin, db => {
+    move_to(edit db, :accepted, "pat")
+    rewrite(edit db, filed => { filed.statement.itinerary.returned = at(1, 18) })
+  }) == rule
+}
+
+test "only an approver decides a claim, while it's waiting, and never their own" {
+  (rule, verdict) =
+    ("only another approver decides a waiting claim", each(Status.accepted, Status.returned))
+  expect objection(:waiting, "pat", :approver, db => move_to(edit db, verdict, "pat")) is none
+  expect objection(:waiting, "bo", :traveler, db => move_to(edit db, verdict, "bo")) == rule
+  expect objection(:waiting, "ann", :admin, db => move_to(edit db, verdict, "ann")) == rule
+  expect objection(:withdrawn, "pat", :admin, db => move_to(edit db, verdict, "pat")) == rule
+}
+
+test "an accepted claim never changes" {
+  expect objection(:accepted, "ann", :admin, db => move_to(edit db, :withdrawn, "ann"))
+    == "an accepted claim never changes"
+}
+
+test "a claim's history only grows, in the name of whoever acted" {
+  rule = "a claim's history only grows"
+  expect objection(:returned, "ann", :admin, db => db.claims.remove("1")) == rule
+  expect objection(:returned, "ann", :admin, db => move_to(edit db, :waiting, "pat")) == rule
+  expect objection(:returned, "ann", :admin, db => force_claim(edit db, "1", step(:waiting, "ann")))
+    == rule
+}
+
+test "a trip is locked while its claim is waiting or accepted" {
+  (rule, status) =
+    ("a trip is locked while its claim stands", each(Status.waiting, Status.accepted))
+  expect objection(:returned, "ann", :admin, db => db.trips.remove("1")) is none
+  expect objection(status, "ann", :admin, db => db.trips.remove("1")) == rule
+  expect objection(status, "ann", :admin, db => db.trips.put("1", Private("ann", day_trip(2))))
+    == rule
+}
+
+test "a claim can't have a meal that was provided, or that the traveler was home for" {
+  var home_early = day_trip(1)
+  home_early.itinerary.returned = at(1, 18)
+  trip = each(home_early, Trip { ..day_trip(1), provided: [slot(1, :lunch)] })
+  expect objection(
+    :withdrawn,
+    "ann",
+    :traveler,
+    db => force_claim(edit db, "2", step(:waiting, "ann"), trip),
+  ) == "a meal is paid only if the traveler was away and it wasn't provided"
+}
+
+test "a claim can't have a meal that another standing claim pays" {
+  status = each(Status.waiting, Status.accepted, Status.returned, Status.withdrawn)
+  broken =
+    objection(status, "ann", :traveler, db => force_claim(edit db, "2", step(:waiting, "ann")))
+  expect if status is :waiting | :accepted {
+    broken == "nobody is paid for a meal on two trips"
+  } else {
+    broken is none
+  }
+}
+
+test "the currency is fixed once there's a claim" {
+  expect objection(:withdrawn, "bo", :admin, db => { db.policy.currency = "EUR" })
+    == "the currency is fixed once there's a claim"
+}
