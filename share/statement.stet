@@ -42,3 +42,7 @@ pub fn Statement.pays_a_meal_of(self, other: Statement) -> Bool {
   paid = Set.of(@lines.filter(line => line.outcome is :paid).map(line => line.slot))
   other.lines.any(line => line.outcome is :paid and paid.has(line.slot))
 }
+
+pub fn Statement.route(self) -> Text {
+  @itinerary.stops.map(stop => @place_name(stop.destination_id)).join(" → ")
+}

@@ -11,6 +11,8 @@ h1, .trip { overflow-wrap: anywhere }
 .form-row { display: grid; grid-template-columns: minmax(0, 1fr) auto; gap: 0.5rem; align-items: start }
 .form-row > .icon { margin-top: 1.6rem }
 @media (width < 40rem) { .fields.wrapping { grid-auto-flow: row; grid-template-columns: repeat(2, minmax(0, 1fr)) } }
+.two-lines { display: grid; justify-items: start; padding-block: 0.25rem; overflow-wrap: anywhere }
+.two-lines > small { color: var(--muted-foreground); font-weight: normal }
 .long-form { max-width: 46rem }
 .short-form { max-width: 28rem }
 

@@ -12,10 +12,10 @@ test "a traveler who joins sees each destination's rates, and a visitor doesn't"
   play(() => {
     _ = signed_in("admin").send(Server.destinations.add(oslo()))
     expect anonymous().send(Server.destinations.list()) fails e and e.kind is :signed_out
-    tab = open_tab("/")
+    tab = open_tab("/rates")
     join_by_form(tab, "ann")
     expect tab.texts(css("tbody td")) == ["Oslo", "$15.00", "$25.00", "$45.50", "$85.50"]
-    open_tab("/").click("Sign out")
+    open_tab("/rates").click("Sign out")
     expect tab.is_visible("Sign in") and not tab.is_visible("Oslo")
   })
 }
@@ -33,7 +33,7 @@ test "only an administrator adds a destination, and no two share a name" with sc
 test "an administrator adds a destination, schedules new rates and retires it"
     with scenarios, test_tabs {
   play(() => {
-    tab = signed_in("admin").open_tab("/")
+    tab = signed_in("admin").open_tab("/rates")
     expect tab.is_visible("There are no destinations yet.")
     tab.click("Add a destination")
     tab.type("Name", "Oslo")

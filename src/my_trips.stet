@@ -1,14 +1,47 @@
 // What a traveler sees of their own trips.
+import fields
+import time
 import server/backend { Now, User }
 import ../share/rates { Amount }
 import ../share/statement { Statement }
 import ../share/status { Status }
 import ./access
 import ./entry { Entry }
+import ./history { Event }
 import ./office
 import ./pricing
 import ./records { Claim, Trip }
 import ./state { State }
+
+pub data TripRow {
+  key id: Text,
+  purpose: Text,
+  route: Text,
+  left: time.Date,
+  returned: time.Date,
+  status: Status,
+  total: Amount,
+}
+
+pub TripRow is fields.Fields
+
+export query list(user: User, db: State) -> List<TripRow> {
+  who = access.viewer(user)
+  taken = pricing.meals_taken(db, who)
+  access.trip_ids(db, who).map(id => {
+    filed = access.own_claim(db, who, id)
+    laid_out = pricing.current_statement(db, access.trip(db, who, id), filed, taken)
+    TripRow {
+      id,
+      purpose: laid_out.itinerary.purpose,
+      route: laid_out.route(),
+      left: laid_out.itinerary.left.date,
+      returned: laid_out.itinerary.returned.date,
+      status: filed?.status() else :draft,
+      total: laid_out.total(),
+    }
+  })
+}
 
 // The trip that a traveler was looking at when they chose to act on it. `steps` counts its claim's
 // history.
@@ -32,6 +65,7 @@ pub data TripDetail {
   entered: Entry,
   statement: Statement,
   obstacle: Text?,
+  events: List<Event>,
 }
 
 export query one(user: User, db: State, now: Now, id: Text) -> TripDetail {
@@ -44,6 +78,7 @@ export query one(user: User, db: State, now: Now, id: Text) -> TripDetail {
     entered: Entry(trip.itinerary),
     statement: laid_out,
     obstacle: obstacle(db, laid_out, now),
+    events: if filed is some(found) { history.events(db, found) } else { [] },
   }
 }
 

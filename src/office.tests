@@ -7,7 +7,7 @@ import ./people { invited }
 test "an administrator moves lunch, and a traveler's open screen follows"
     with scenarios, test_tabs {
   play(() => {
-    (tab, anns_tab) = (signed_in("admin").open_tab("/"), invited("ann").0.open_tab("/"))
+    (tab, anns_tab) = (signed_in("admin").open_tab("/rates"), invited("ann").0.open_tab("/rates"))
     expect not anns_tab.is_visible("Hours and settings")
     tab.click("Hours and settings")
     tab.type("Lunch at", "20:00")
@@ -24,7 +24,7 @@ test "the office's time zone has to be a real one, and says what day it is"
     with scenarios, test_tabs {
   play(() => {
     admin = signed_in("admin")
-    tab = admin.open_tab("/")
+    tab = admin.open_tab("/rates")
     tab.click("Hours and settings")
     tab.type("Office time zone", "Atlantis")
     tab.click("Save")

@@ -2,8 +2,10 @@
 import test_tabs { BrowserTab, css }
 import server/scenarios
 import ./account { joined }
+import ./allowance { at }
 import ./company
 import ./main { play }
+import ./submitting { submitted }
 import ./trips
 
 with scenarios
@@ -80,5 +82,43 @@ test "removing a stop prices its meals at the stop before" with test_tabs {
 test "with no destinations, a traveler is told who has to add one" with test_tabs {
   play(() => {
     expect joined("ann").open_tab("/trips/new").has_text(css("main"), "An administrator has to add")
+  })
+}
+
+test "a traveler submits a trip, withdraws it and deletes it" with test_tabs {
+  play(() => {
+    firm = company.set_up()
+    tab = firm.ann.open_tab("/trips/{firm.ann.send(Server.trips.add(firm.audit()))}")
+    tab.click("Lunch on Mon, Feb 1")
+    tab.click("Submit for approval")
+    expect tab.is_visible("Waiting") and tab.is_disabled("Lunch on Mon, Feb 1")
+    expect not tab.is_visible("Change the itinerary") and not tab.is_visible("Delete")
+    tab.click("Withdraw to change it")
+    expect tab.texts(css(".history strong, .history .number"))
+      == ["Submitted by ann", "$125.75", "Withdrawn by ann"]
+    tab.click("Delete")
+    tab.click("Delete the trip")
+    expect tab.address() == "/" and tab.is_visible("No trips yet")
+  })
+}
+
+test "the list has a traveler's own trips, latest first, and adds them up" with test_tabs {
+  play(() => {
+    firm = company.set_up()
+    _ = firm.ann.send(Server.trips.add(firm.to_oslo("Fair", at(3, 6), at(3, 22))))
+    _ = firm.ann.send(Server.trips.add(firm.to_oslo("Visit", at(9, 6), at(9, 14))))
+    for traveler in [copy firm.ann, copy firm.pat] { _ = submitted(traveler, firm.audit()) }
+    tab = firm.ann.open_tab("/")
+    expect tab.texts(css("tbody td")).chunks(4).map(row => row.join(" | ")) == [
+      "Visit Oslo | Feb 9, 2027 | Draft | $40.00",
+      "Fair Oslo | Feb 3, 2027 | Draft | $45.50",
+      "Audit Oslo → Riga | Feb 1 – Feb 3, 2027 | Waiting | $150.75",
+    ]
+    expect tab.texts(css(".stats dd"))
+      == ["$85.50", "2 trips", "$150.75", "1 trip", "$0.00", "0 trips"]
+    tab.click("Fair")
+    expect tab.texts(css(".tile"))
+      == ["On another trip Oslo", "On another trip Oslo", "$45.50 Oslo"]
+    expect tab.texts(css(".total, .sums dd")) == ["$45.50", "$85.50", "−$40.00"]
   })
 }

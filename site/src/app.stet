@@ -7,6 +7,7 @@ import ./account_screen
 import ./destination_screens
 import ./itinerary_screens
 import ./trip_screen
+import ./trips_screen
 import ./people_screen
 import ./rates_screen
 import ./reset_screens
@@ -23,6 +24,6 @@ view ErrorPage(error: CallError) at else in Lobby {
     <SignInForm/>
   } else {
     <h1>{error.message}</h1>
-    <a href="/">"Go to the rates"</a>
+    <a href="/">"Go to my trips"</a>
   }
 }

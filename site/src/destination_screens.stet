@@ -20,7 +20,7 @@ view NewDestination() at "/rates/new" in Shell {
     key={1}
     on.submit={
       _ = await Server.destinations.add(form)
-      router.push("/")
+      router.push("/rates")
     }
   >
     <DestinationFields place={edit @draft} currency={@settings.currency}/>
@@ -41,7 +41,7 @@ view EditDestination(id: Text) at "/rates/{id}" in Shell {
     key={id}
     on.submit={
       await Server.destinations.change(id, form)
-      router.push("/")
+      router.push("/rates")
     }
   >
     <DestinationFields place={edit @draft} currency={@settings.currency}/>
@@ -119,7 +119,7 @@ view RateFields(edit amounts: Draft<Rates>, suffix: Str = "") {
 
 view Buttons() {
   <footer>
-    <button type="button" on.click={router.push("/")}>"Cancel"</button>
+    <button type="button" on.click={router.push("/rates")}>"Cancel"</button>
     <button class="primary">"Save"</button>
   </footer>
 }

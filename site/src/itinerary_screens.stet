@@ -44,6 +44,9 @@ view EditTrip(id: Text) at "/trips/{id}/edit" in Shell {
 
   <title>"Change the itinerary"</title>
   <Heading title="Change the itinerary"/>
+  if @saved.status.is_standing() {
+    <p class="alert warning long-form">"This trip has been submitted, so it's locked."</p>
+  }
   <form
     class="card long-form"
     edits={edit @draft}

@@ -39,6 +39,11 @@ pub view MealGrid(laid_out: Statement, currency: Str, tile: view(Line), under_he
       </div>
     }
   </div>
+  if laid_out.lines.any(line => line.outcome is :on_other_trip) {
+    <p class="alert">
+      "Another claim already covers some of these meals, so they aren't paid here. Check the dates of both trips."
+    </p>
+  }
 }
 
 pub view MealTile(line: Line, laid_out: Statement, currency: Str, ...button) {

@@ -40,7 +40,7 @@ fn row_for(listed: Listed, today: time.Date) -> RateRow {
   }
 }
 
-view RatesScreen() at "/" in Shell {
+view RatesScreen() at "/rates" in Shell {
   live places = await Server.destinations.list()
   live settings = await Server.office.current_policy()
   live me = await Server.account.me()

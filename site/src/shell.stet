@@ -2,6 +2,8 @@
 import avatar { Avatar }
 import icons { Icon }
 import router
+import widgets/dialog
+import widgets/toasts
 import ../../src/account
 import ./layout { Layout }
 
@@ -15,13 +17,10 @@ pub view Shell(children: view()) in Layout {
     <header>
       <a class="brand" href="/"><Icon name={icons.utensils}/>"Daily Allowance"</a>
       <nav>
-        <a href="/" aria-current={if is_open("rates") { "page" }}>
-          <Icon name={icons.map_pin}/>"Rates"
-        </a>
+        <Link href="/" section="trips"><Icon name={icons.luggage}/>"My trips"</Link>
+        <Link href="/rates" section="rates"><Icon name={icons.map_pin}/>"Rates"</Link>
         if @me.is_admin {
-          <a href="/people" aria-current={if is_open("people") { "page" }}>
-            <Icon name={icons.users}/>"People"
-          </a>
+          <Link href="/people" section="people"><Icon name={icons.users}/>"People"</Link>
         }
       </nav>
       <div class="row">
@@ -41,6 +40,12 @@ pub view Shell(children: view()) in Layout {
     </header>
     <main class="flow">children()</main>
   </div>
+  <dialog.ConfirmDialog/>
+  <toasts.ToastList/>
 }
 
-fn is_open(section: Str) -> Bool { router.segments().first() == section }
+view Link(section: Str, children: view(), ...a) {
+  <a aria-current={if (router.segments().first() else "trips") == section { "page" }} ...>
+    children()
+  </a>
+}

@@ -1,5 +1,7 @@
 // What a trip's screen shows around its meals.
+import locale
 import ../../share/statement { Outcome, Statement }
+import ../../src/history { Event }
 import ./wording { money }
 
 // `children` are the buttons that act on the total.
@@ -56,4 +58,25 @@ pub view Route(laid_out: Statement) {
       </li>
     </ol>
   </section>
+}
+
+pub view History(events: [Event], currency: Str) {
+  if not events.is_empty() {
+    <section class="card stack" aria-label="History">
+      <h2>"History"</h2>
+      <ol class="list history">
+        for i, step in events key i {
+          verb = if step.status is :waiting { "Submitted" } else { step.status.title }
+          <li>
+            <div>
+              <strong>"{verb} by {step.person}"</strong><small>{locale.date_time(step.at)}</small>
+            </div>
+            if step.status.is_standing() {
+              <span class="number">{money(step.total, currency)}</span>
+            }
+          </li>
+        }
+      </ol>
+    </section>
+  }
 }

@@ -7,39 +7,56 @@ import ../../src/office
 import ../../src/trips
 import ./meal_grid { MealGrid, MealTile }
 import ./shell { Shell }
-import ./trip_parts { Route, Summary }
-import ./wording
+import ./trip_actions { Delete, NextStep }
+import ./trip_parts { History, Route, Summary }
+import ./wording { StatusBadge }
 
 view TripScreen(id: Text) at "/trips/{id}" in Shell {
   live trip = await Server.my_trips.one(id)
   live settings = await Server.office.current_policy()
   live laid_out = @trip.statement
   live currency = @settings.currency
+  live may_edit = not @trip.status.is_standing()
 
   <title>{@laid_out.itinerary.purpose}</title>
   <header>
     <hgroup>
       <h1>{@laid_out.itinerary.purpose}</h1>
-      <p>{wording.date_range(@laid_out.itinerary.left.date, @laid_out.itinerary.returned.date)}</p>
+      <p class="row">
+        <StatusBadge current={@trip.status}/>
+        <span>
+          {wording.date_range(@laid_out.itinerary.left.date, @laid_out.itinerary.returned.date)}
+        </span>
+      </p>
     </hgroup>
-    <a class="button" href="/trips/{id}/edit"><Icon name={icons.pencil}/>"Change the itinerary"</a>
+    if @may_edit {
+      <div class="row">
+        <Delete version={@trip.quote.version}/>
+        <a class="button" href="/trips/{id}/edit">
+          <Icon name={icons.pencil}/>"Change the itinerary"
+        </a>
+      </div>
+    }
   </header>
   <div class="trip">
     <div class="stack">
-      <Meals id={id} laid_out={@laid_out} currency={@currency}/>
+      <Meals id={id} laid_out={@laid_out} currency={@currency} may_edit={@may_edit}/>
     </div>
     <aside class="stack">
-      <Summary laid_out={@laid_out} currency={@currency}/>
+      <Summary laid_out={@laid_out} currency={@currency}><NextStep trip={@trip}/></Summary>
       <Route laid_out={@laid_out}/>
+      <History events={@trip.events} currency={@currency}/>
     </aside>
   </div>
 }
 
-view Meals(id: Str, laid_out: Statement, currency: Str) {
+view Meals(id: Str, laid_out: Statement, currency: Str, may_edit: Bool) {
   <section class="card stack">
     <hgroup>
       <h2>"Meal by meal"</h2>
-      <p>"Select each meal that was provided, as by a hotel, a host or an airline."</p>
+      if may_edit {
+        <p>"Mark each meal that was provided, as by a hotel, a host or an airline."</p>
+      }
     </hgroup>
     <MealGrid laid_out={laid_out} currency={currency}>
       view tile(line) {
@@ -48,11 +65,13 @@ view Meals(id: Str, laid_out: Statement, currency: Str) {
           laid_out={laid_out}
           currency={currency}
           aria-pressed={line.outcome is :provided}
-          disabled={line.outcome is :on_other_trip}
+          disabled={not may_edit or line.outcome is :on_other_trip}
           on.click={await Server.trips.set_provided(id, [line.slot], line.outcome is :paid)}
         />
       }
-      view under_heading(meal) { <EveryDay id={id} laid_out={laid_out} meal={meal}/> }
+      view under_heading(meal) {
+        if may_edit { <EveryDay id={id} laid_out={laid_out} meal={meal}/> }
+      }
     </MealGrid>
   </section>
 }

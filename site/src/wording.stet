@@ -4,6 +4,7 @@ import locale
 import time
 import ../../share/meals { Meal, Slot, When }
 import ../../share/statement { Line }
+import ../../share/status { Status }
 import ../../share/rates { Amount }
 
 // This keeps both decimals in any currency, so that the amounts on a screen add up to its total.
@@ -43,3 +44,12 @@ pub fn outcome(line: Line, currency: Str) -> Text {
     :on_other_trip => "On another trip"
   }
 }
+
+table tone(current: Status) -> Literal {
+  :draft or :withdrawn => ""
+  :waiting             => "primary"
+  :returned            => "warning"
+  :accepted            => "success"
+}
+
+pub view StatusBadge(current: Status) { <span class="badge {tone(current)}">{current.title}</span> }
