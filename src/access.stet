@@ -7,15 +7,18 @@ import ./roles { Role }
 import ./records { Claim, Trip }
 import ./state { State }
 
+pub fn is_approver(rank: Int) -> Bool { rank >= Role.approver.rank() }
 pub fn is_admin(rank: Int) -> Bool { rank >= Role.admin.rank() }
 
 // Who is asking. Only this module can make one, so an export can't ask as someone else.
-pub check Viewer { pub readonly id: Text }
+pub check Viewer { pub readonly id: Text, rank: Int }
 
-pub fn viewer(user: User) -> Viewer { Viewer { id: user.id } }
+pub fn viewer(user: User) -> Viewer { Viewer { id: user.id, rank: user.role } }
 
 // A mutation goes by its transaction, since that's the user whom `State.rules` is about.
-pub fn writer(tx: Tx) -> Viewer { Viewer { id: tx.user_id } }
+pub fn writer(tx: Tx) -> Viewer { Viewer { id: tx.user_id, rank: tx.role } }
+
+// ## Travelers
 
 // Returns none if the row is someone else's.
 pub fn own<T>(who: Viewer, stored: Private<T>) -> read T? {
@@ -47,4 +50,43 @@ pub fn editable_trip(db: State, who: Viewer, id: Str) -> Trip {
 pub fn own_claim(db: State, who: Viewer, trip_id: Str) -> Claim? {
   stored = try db.claims.get(trip_id)
   own(who, stored) else panic("a trip's claim is its traveler's")
+}
+
+// ## Approvers
+// They read claims, and never trips, so they only see what has been submitted.
+
+pub fn check_is_approver(who: Viewer) {
+  if not is_approver(who.rank) { fail calls.forbidden("Only approvers can review claims.") }
+}
+
+pub fn as_approver(who: Viewer, stored: Private<Claim>) -> read Claim {
+  from stored
+  claim succeeds == (who.rank >= Role.approver.rank())
+
+  check_is_approver(who)
+  stored.read(private_rows.read_as(stored.owner)) else panic("a row's owner can read it")
+}
+
+pub data Filed { traveler_id: Text, record: Claim }
+
+pub fn claim_to_read(db: State, who: Viewer, id: Str) -> Filed {
+  check_is_approver(who)
+  stored = db.claims.get(id) else fail calls.not_found("There's no such claim.")
+  Filed { traveler_id: stored.owner, record: as_approver(who, stored) }
+}
+
+// The claim's screen asks this too, so it offers only what the server would allow.
+pub fn decision_refusal(who: Viewer, filed: Filed) -> calls.CallError? {
+  if filed.traveler_id == who.id {
+    return calls.forbidden("Another approver has to decide your own claim.")
+  }
+
+  if filed.record.status() is :waiting { return none }
+  calls.invalid("This claim has already been {filed.record.status().name}.")
+}
+
+pub fn claim_to_decide(db: State, who: Viewer, id: Str) -> Filed {
+  filed = claim_to_read(db, who, id)
+  if decision_refusal(who, filed) is some(refusal) { fail refusal }
+  filed
 }

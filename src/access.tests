@@ -7,6 +7,7 @@ import ./allowance { at, february, slot }
 import ./company { stop }
 import ./destinations
 import ./entry { Entry }
+import ./review { approve, question }
 import ./submitting { seen_by, submitted }
 import ./trips
 import ./main { play }
@@ -40,6 +41,8 @@ test "only staff can tell what a member's email address is" with scenarios {
   })
 }
 
+const only_for_approvers = "/_calls/review/*"
+
 const only_for_admins = """
   /_calls/people/* /_calls/destinations/* /_calls/office/*
   except /_calls/destinations/list /_calls/office/current_policy /_calls/office/today
@@ -56,7 +59,7 @@ fn set_up_users(name: Str) -> Customer {
   Customer {
     people: [user],
     staff: [copy admin, copy approver],  // They may see every user's data.
-    staff_only: [only_for_admins],
+    staff_only: [only_for_admins, only_for_approvers],
     refused: [(signed_out, "/_calls/account/me"), (approver, only_for_admins)],
     leavers: [(leaver, admin.new_call(Server.people.set_disabled(leaver_id, true)))],
   }
@@ -86,4 +89,7 @@ fn add_trips(name: Str, user: TestClient, admin: TestClient) {
   user.send(Server.submitting.withdraw(seen_by(user, dropped)))
   user.send(Server.submitting.delete(seen_by(user, dropped)))
   _ = submitted(user, day_trip("Claim of {name}", place, 3))
+  approve(admin, submitted(user, day_trip("Accepted for {name}", place, 4)))
+  doubted = submitted(user, day_trip("Returned to {name}", place, 5))
+  question(admin, doubted, [slot(5, :lunch), slot(5, :dinner)])
 }

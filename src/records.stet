@@ -2,14 +2,16 @@
 import ../share/itinerary { Itinerary }
 import ../share/meals { Slot }
 import ../share/rates { Amount }
+import ../share/remarks { Remark }
 import ../share/statement { Statement }
 import ../share/status { Status }
 
 // `revision` goes up with each change.
 pub data Trip { itinerary: Itinerary, provided: List<Slot> = [], revision: Int = 1 }
 
-// Something that was done to a claim, with the status and the total that it then had.
-pub data Step { status: Status, by_id: Text, at: Moment, total: Amount }
+// Something that was done to a claim, with the status and the total that it then had. The
+// `remarks` of a return are its questions, and those of the next submission are the answers.
+pub data Step { status: Status, by_id: Text, at: Moment, total: Amount, remarks: List<Remark> = [] }
 
 // A trip as it was last submitted. `email` is the traveler's, since two people may share a name.
 pub data Claim { email: Text, statement: Statement, earlier: List<Step>, latest: Step }

@@ -8,6 +8,7 @@ import ./my_trips
 import ./office
 import ./people
 import ./reset
+import ./review
 import ./state { database }
 import ./submitting
 import ./trips
@@ -27,6 +28,7 @@ pub fn add(edit router: backend.Router) {
   office.add_routes(edit router)
   people.add_routes(edit router)
   reset.add_routes(edit router)
+  review.add_routes(edit router)
   submitting.add_routes(edit router)
   trips.add_routes(edit router)
   backend.add_sign_out(edit router, database)

@@ -1,0 +1,95 @@
+// An approver reads a claim, and accepts it or returns it with questions.
+import calls { Seen }
+import server/backend { Tx, User }
+import server/private_rows { Private }
+import ../share/meals { Slot }
+import ../share/remarks { Remark, RemarkText }
+import ../share/statement { Statement }
+import ../share/status { Status }
+import ./access { Filed }
+import ./account
+import ./history { Event }
+import ./records { Step }
+import ./state { State }
+
+// The submission that an approver was looking at. Every change to a claim adds a step.
+pub data Submission { id: Text, steps: Int }
+
+fn Submission.new(id: Str, filed: Filed) -> Submission {
+  Submission { id, steps: filed.record.earlier.size + 1 }
+}
+
+pub data ClaimDetail {
+  submission: Submission,
+  traveler: Text,
+  email: Text,
+  status: Status,
+  statement: Statement,
+  events: List<Event>,
+  may_decide: Bool,
+}
+
+pub data Question { slot: Slot, text: RemarkText }
+
+export query one(user: User, db: State, id: Text) -> ClaimDetail {
+  who = access.viewer(user)
+  filed = access.claim_to_read(db, who, id)
+  ClaimDetail {
+    submission: Submission(id, filed),
+    traveler: account.name_of(db, filed.traveler_id),
+    email: filed.record.email,
+    status: filed.record.status(),
+    statement: filed.record.statement,
+    events: history.events(db, filed.record),
+    may_decide: access.decision_refusal(who, filed) is none,
+  }
+}
+
+export mutation accept(edit db: State, edit tx: Tx, seen: Seen<Submission>) {
+  filed = access.claim_to_decide(db, access.writer(tx), seen.value.id)
+  seen.check_unchanged(Submission(seen.value.id, filed))
+  decide(edit db, tx, seen.value.id, filed, :accepted, [])
+}
+
+export mutation send_back(
+  edit db: State,
+  edit tx: Tx,
+  seen: Seen<Submission>,
+  questions: List<Question>,
+) {
+  filed = access.claim_to_decide(db, access.writer(tx), seen.value.id)
+  seen.check_unchanged(Submission(seen.value.id, filed))
+  decide(edit db, tx, seen.value.id, filed, :returned, checked(questions, filed.record.statement))
+}
+
+fn decide(edit db: State, tx: Tx, id: Str, filed: Filed, verdict: Status, asked: List<Remark>) {
+  step = Step {
+    status: verdict,
+    by_id: tx.user_id,
+    at: tx.now,
+    total: filed.record.latest.total,
+    remarks: asked,
+  }
+
+  db.claims.put(id, Private(filed.traveler_id, filed.record.followed_by(step)))
+}
+
+fn checked(questions: [Question], laid_out: Statement) -> List<Remark> {
+  if questions.is_empty() { fail calls.invalid("Choose at least one meal to question.") }
+  var asked = List<Remark>()
+  for question in questions {
+    line = laid_out.line(question.slot)
+      else fail calls.invalid("One of those meals isn't on this claim.")
+    if question.text.is_blank() {
+      fail calls.invalid("Write a question for each meal that you chose.")
+    }
+
+    if asked.any(other => other.slot == line.slot) {
+      fail calls.invalid("Ask one question about each meal.")
+    }
+
+    asked.push(Remark { slot: line.slot, amount: line.amount(), text: question.text })
+  }
+
+  asked
+}

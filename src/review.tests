@@ -1,0 +1,100 @@
+import server/scenarios { TestClient }
+import ./allowance { slot }
+import ./company
+import ./main { play }
+import ./submitting { quoted_to, raise_lunch, seen_by, send_in, submitted }
+import ./trips { total }
+
+with scenarios
+
+pub fn reviewed(approver: TestClient, id: Str) -> Seen<Submission> {
+  Seen.of(approver.send(Server.review.one(id)).submission)
+}
+
+pub fn approve(approver: TestClient, id: Str) {
+  approver.send(Server.review.accept(reviewed(approver, id)))
+}
+
+pub fn question(approver: TestClient, id: Str, slots: [Slot]) {
+  questions = slots.map(meal => Question { slot: meal, text: "Wasn't this provided?" })
+  approver.send(Server.review.send_back(reviewed(approver, id), questions))
+}
+
+test "an accepted claim is final, for the traveler, the approvers and the rates" {
+  play(() => {
+    firm = company.set_up()
+    id = submitted(firm.ann, firm.audit())
+    approve(firm.pat, id)
+    raise_lunch(firm)
+    expect total(firm.ann, id) == 150.75
+    expect question(firm.admin, id, [slot(1, :lunch)]) fails e
+      and e.message == "This claim has already been accepted."
+    attempts = [
+      Server.submitting.withdraw(seen_by(firm.ann, id)),
+      Server.submitting.delete(seen_by(firm.ann, id)),
+      Server.submitting.submit(quoted_to(firm.ann, id)),
+      Server.trips.set_provided(id, [slot(1, :lunch)], true),
+    ]
+    for call in attempts {
+      expect firm.ann.send(call) fails e and e.message.contains("been accepted")
+    }
+  })
+}
+
+test "a traveler can't review any claim, and an approver can't decide their own" {
+  play(() => {
+    firm = company.set_up()
+    id = submitted(firm.pat, firm.audit())
+    (seen, asked) = (reviewed(firm.pat, id), Question { slot: slot(1, :lunch), text: "Why?" })
+    expect firm.ann.send(Server.review.one(id)) fails e and e.kind is :forbidden
+    expect not firm.pat.send(Server.review.one(id)).may_decide
+    for caller in [copy firm.ann, copy firm.pat] {
+      expect caller.send(Server.review.accept(seen)) fails e and e.kind is :forbidden
+      expect caller.send(Server.review.send_back(seen, [asked])) fails e and e.kind is :forbidden
+    }
+
+    approve(firm.admin, id)
+  })
+}
+
+test "a claim is only returned with a question about each of some of its meals" {
+  play(() => {
+    firm = company.set_up()
+    id = submitted(firm.ann, firm.audit())
+    expect question(firm.pat, id, []) fails e and e.message.contains("at least one meal")
+    expect question(firm.pat, id, [slot(1, :breakfast)]) fails e
+      and e.message.contains("isn't on this claim")
+    expect question(firm.pat, id, [slot(1, :lunch), slot(1, :lunch)]) fails e
+      and e.message.contains("one question")
+    blank = Question { slot: slot(1, :lunch), text: " " }
+    expect firm.pat.send(Server.review.send_back(reviewed(firm.pat, id), [blank])) fails e
+      and e.message.contains("Write a question")
+  })
+}
+
+test "a question changes no meal, and approvers don't see changes until they're submitted" {
+  play(() => {
+    firm = company.set_up()
+    id = submitted(firm.ann, firm.audit())
+    question(firm.pat, id, [slot(1, :lunch)])
+    expect total(firm.ann, id) == 150.75
+    firm.ann.send(Server.trips.set_provided(id, [slot(1, :lunch)], true))
+    expect firm.pat.send(Server.review.one(id)).statement.total() == 150.75
+    send_in(firm.ann, id)
+    expect firm.pat.send(Server.review.one(id)).statement.total() == 125.75
+  })
+}
+
+test "an approver can't accept a claim that was withdrawn, or resubmitted, since they read it" {
+  play(() => {
+    firm = company.set_up()
+    id = submitted(firm.ann, firm.audit())
+    accepting = Server.review.accept(reviewed(firm.pat, id))
+    firm.ann.send(Server.submitting.withdraw(seen_by(firm.ann, id)))
+    expect firm.pat.send(accepting) fails e
+      and e.message == "This claim has already been withdrawn."
+    raise_lunch(firm)
+    send_in(firm.ann, id)
+    expect firm.pat.send(accepting) fails e and e.code == "changed_elsewhere"
+  })
+}
