@@ -47,3 +47,6 @@ pub Slot is Json
 pub fn Slot.falls_at(self, hours: MealHours) -> When {
   When { date: @date, time: hours.for_meal(@meal) }
 }
+
+// A number that's greater for a later meal.
+pub fn Slot.position(self) -> Int { @date.day_number() * 3 + Int(@meal) }

@@ -1,5 +1,7 @@
 // A claim's history, as the page is shown it.
 import ../share/rates { Amount }
+import ../share/meals { Slot }
+import ../share/remarks { Remark }
 import ../share/status { Status }
 import ./account
 import ./records { Claim }
@@ -15,4 +17,25 @@ pub fn events(db: State, filed: Claim) -> List<Event> {
     at: step.at,
     total: step.total,
   })
+}
+
+pub data Message { person: Text, is_question: Bool, remark: Remark }
+
+// All that has been said about one meal, oldest first.
+pub data Thread { slot: Slot, messages: List<Message> }
+
+// Gives them in the order of their meals.
+pub fn threads(db: State, filed: Claim) -> List<Thread> {
+  var by_meal = Map<Slot, List<Message>>()
+  for step in filed.history() {
+    person = account.name_of(db, step.by_id)
+    for remark in step.remarks {
+      by_meal.get_or_insert(remark.slot, [])
+        .push(Message { person, is_question: step.status is :returned, remark })
+    }
+  }
+
+  by_meal
+    .map((slot, messages) => Thread { slot, messages })
+    .sorted_by(thread => thread.slot.position())
 }

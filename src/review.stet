@@ -8,7 +8,7 @@ import ../share/statement { Statement }
 import ../share/status { Status }
 import ./access { Filed }
 import ./account
-import ./history { Event }
+import ./history { Event, Thread }
 import ./records { Step }
 import ./state { State }
 
@@ -26,6 +26,7 @@ pub data ClaimDetail {
   status: Status,
   statement: Statement,
   events: List<Event>,
+  threads: List<Thread>,
   may_decide: Bool,
 }
 
@@ -41,6 +42,7 @@ export query one(user: User, db: State, id: Text) -> ClaimDetail {
     status: filed.record.status(),
     statement: filed.record.statement,
     events: history.events(db, filed.record),
+    threads: history.threads(db, filed.record),
     may_decide: access.decision_refusal(who, filed) is none,
   }
 }

@@ -4,6 +4,7 @@ import calls { CallError }
 import site
 import ./layout { Lobby }
 import ./account_screen
+import ./claim_screen
 import ./destination_screens
 import ./itinerary_screens
 import ./trip_screen

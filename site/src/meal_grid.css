@@ -38,6 +38,8 @@
   color: var(--muted-foreground);
 }
 .at-home { border: 1px dashed var(--border); color: var(--muted-foreground) }
+.questioned { border-color: var(--warning-mark); box-shadow: 0 0 0 1.5px var(--warning-mark) }
+.flag { position: absolute; top: 0.4rem; inset-inline-end: 0.4rem }
 
 @media (width < 40rem) {
   .headings, .day { grid-template-columns: repeat(3, minmax(0, 1fr)); gap: 0.25rem 0.375rem }

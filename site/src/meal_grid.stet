@@ -1,4 +1,5 @@
 // A trip laid out meal by meal, with a row of three tiles for each day.
+import icons { Icon }
 import locale
 import ../../share/meals { Meal, Slot }
 import ../../share/statement { Line, Statement }
@@ -46,12 +47,21 @@ pub view MealGrid(laid_out: Statement, currency: Str, tile: view(Line), under_he
   }
 }
 
-pub view MealTile(line: Line, laid_out: Statement, currency: Str, ...button) {
-  live id: HtmlName = "meal-{line.slot.date.day_number()}-{line.slot.meal.name}"
+// A meal `is_questioned` while a question is open, and `has_thread` if one has ever been asked.
+pub view MealTile(
+  line: Line,
+  laid_out: Statement,
+  currency: Str,
+  is_questioned: Bool = false,
+  has_thread: Bool = false,
+  ...button,
+) {
+  live id: HtmlName = "meal-{line.slot.position()}"
 
   <button
     type="button"
     class="plain tile {line.outcome.name}"
+    class.questioned={is_questioned}
     aria-label={slot_name(line.slot)}
     aria-describedby={@id}
     ...
@@ -60,6 +70,11 @@ pub view MealTile(line: Line, laid_out: Statement, currency: Str, ...button) {
       <strong>{wording.outcome(line, currency)}</strong>
       " "
       <small>{laid_out.place_name(line.destination_id)}</small>
+      if is_questioned or has_thread {
+        <span class="flag" role="img" aria-label="Questioned">
+          <Icon name={icons.message_circle}/>
+        </span>
+      }
     </span>
   </button>
 }

@@ -1,0 +1,76 @@
+// An approver reviews a claim, through the page.
+import test_tabs { css }
+import server/scenarios { wait }
+import ./allowance { slot }
+import ./company
+import ./main { play }
+import ./submitting { raise_lunch, seen_by, send_in, submitted }
+import ./trips
+
+with scenarios
+
+test "an approver reads a claim and accepts it, and the traveler's screen follows" with test_tabs {
+  play(() => {
+    firm = company.set_up()
+    id = firm.ann.send(Server.trips.add(firm.audit()))
+    firm.ann.send(Server.trips.set_provided(id, [slot(2, :dinner)], true))
+    send_in(firm.ann, id)
+    (tab, anns_tab) = (firm.pat.open_tab("/claims/{id}"), firm.ann.open_tab("/trips/{id}"))
+    expect tab.is_visible("ann (ann@example.com)")
+      and tab.texts(css(".provided")) == ["Provided Riga"]
+    expect tab.texts(css(".day .day-total, .total")) == ["$70.50", "$40.00", "$20.00", "$130.50"]
+    tab.click("Accept the claim")
+    wait(15s)
+    expect anns_tab.texts(css(".history strong")) == ["Submitted by ann", "Accepted by pat"]
+    expect anns_tab.is_visible("Accepted for payment") and not tab.is_visible("Accept the claim")
+  })
+}
+
+test "an approver returns a claim with just the meals that they chose" with test_tabs {
+  play(() => {
+    firm = company.set_up()
+    id = submitted(firm.ann, firm.audit())
+    tab = firm.pat.open_tab("/claims/{id}")
+    for meal in ["Dinner on Tue, Feb 2", "Lunch on Tue, Feb 2", "Lunch on Mon, Feb 1"] {
+      tab.click(meal)
+      tab.type("Question about {meal}", "{meal}?")
+    }
+
+    tab.click("Don't ask about Lunch on Tue, Feb 2")
+    expect not tab.is_visible("Accept the claim")
+    tab.click("Return with 2 questions")
+    expect tab.texts(css(".message small, .message p")) == [
+      "pat questioned $25.00",
+      "Lunch on Mon, Feb 1?",
+      "pat questioned $20.25",
+      "Dinner on Tue, Feb 2?",
+    ]
+  })
+}
+
+test "Accept is stopped once if the claim was swapped while it was on the screen" with test_tabs {
+  play(() => {
+    firm = company.set_up()
+    id = submitted(firm.ann, firm.audit())
+    tab = firm.pat.open_tab("/claims/{id}")
+    firm.ann.send(Server.submitting.withdraw(seen_by(firm.ann, id)))
+    wait(15s)
+    raise_lunch(firm)
+    send_in(firm.ann, id)
+    wait(15s)
+    tab.click("Accept the claim")
+    expect tab.has_text(css("body"), "has changed since") and tab.is_visible("Waiting")
+    tab.click("Accept the claim")
+    expect tab.is_visible("Accepted by pat") and tab.texts(css(".total")) == ["$160.75"]
+  })
+}
+
+test "an approver's own claim has no buttons, and a traveler can't open it" with test_tabs {
+  play(() => {
+    firm = company.set_up()
+    id = submitted(firm.pat, firm.audit())
+    tab = firm.pat.open_tab("/claims/{id}")
+    expect not tab.is_visible("Accept the claim") and tab.is_disabled("Lunch on Mon, Feb 1")
+    expect firm.ann.open_tab("/claims/{id}").is_visible("Only approvers can review claims.")
+  })
+}
