@@ -4,6 +4,7 @@ import server/two_worlds
 import ./account { joined, signed_in }
 import ../share/rates { Destination, RateChange }
 import ./allowance { at, february, slot }
+import ./answers
 import ./company { stop }
 import ./destinations
 import ./entry { Entry }
@@ -92,4 +93,7 @@ fn add_trips(name: Str, user: TestClient, admin: TestClient) {
   approve(admin, submitted(user, day_trip("Accepted for {name}", place, 4)))
   doubted = submitted(user, day_trip("Returned to {name}", place, 5))
   question(admin, doubted, [slot(5, :lunch), slot(5, :dinner)])
+  _ = user.send(
+    Server.answers.write(doubted, slot(5, :lunch), calls.Edit.of("", "No, says {name}"))
+  )
 }

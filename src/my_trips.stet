@@ -6,8 +6,9 @@ import ../share/rates { Amount }
 import ../share/statement { Statement }
 import ../share/status { Status }
 import ./access
+import ./answers { OpenQuestion }
 import ./entry { Entry }
-import ./history { Event }
+import ./history { Event, Thread }
 import ./office
 import ./pricing
 import ./records { Claim, Trip }
@@ -66,28 +67,37 @@ pub data TripDetail {
   statement: Statement,
   obstacle: Text?,
   events: List<Event>,
+  threads: List<Thread>,
+  questions: List<OpenQuestion>,
 }
 
 export query one(user: User, db: State, now: Now, id: Text) -> TripDetail {
   who = access.viewer(user)
   (trip, filed) = (access.trip(db, who, id), access.own_claim(db, who, id))
   laid_out = pricing.current_statement(db, trip, filed, pricing.meals_taken(db, who))
+  questions = answers.open_questions(trip, filed, laid_out)
   TripDetail {
     quote: Quote { version: Version(id, trip, filed), total: laid_out.total() },
     status: filed?.status() else :draft,
     entered: Entry(trip.itinerary),
     statement: laid_out,
-    obstacle: obstacle(db, laid_out, now),
+    obstacle: obstacle(db, laid_out, questions, now),
     events: if filed is some(found) { history.events(db, found) } else { [] },
+    threads: if filed is some(found) { history.threads(db, found) } else { [] },
+    questions,
   }
 }
 
-pub fn obstacle(db: State, laid_out: Statement, now: Moment) -> Text? {
+pub fn obstacle(db: State, laid_out: Statement, questions: [OpenQuestion], now: Moment) -> Text? {
   (clock, returned) = (office.local_time(db, now), laid_out.itinerary.returned)
   if (clock.date, clock.time) < (returned.date, returned.time) {
     return "You can submit this once your return has passed on the office's clock ({db.policy.zone})."
   }
 
   if laid_out.total() == 0 { return "There's nothing to claim on this trip." }
+  if not questions.all(question => question.is_settled) {
+    return "Answer each question, or stop claiming its meal."
+  }
+
   none
 }

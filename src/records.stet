@@ -2,12 +2,23 @@
 import ../share/itinerary { Itinerary }
 import ../share/meals { Slot }
 import ../share/rates { Amount }
-import ../share/remarks { Remark }
+import ../share/remarks { Remark, RemarkText }
 import ../share/statement { Statement }
 import ../share/status { Status }
 
+pub data Answer { slot: Slot, text: RemarkText }
+
 // `revision` goes up with each change.
-pub data Trip { itinerary: Itinerary, provided: List<Slot> = [], revision: Int = 1 }
+pub data Trip {
+  itinerary: Itinerary,
+  provided: List<Slot> = [],
+  answers: List<Answer> = [],
+  revision: Int = 1,
+}
+
+pub fn Trip.answer_about(self, slot: Slot) -> RemarkText {
+  @answers.first_where(answer => answer.slot == slot)?.text else ""
+}
 
 // Something that was done to a claim, with the status and the total that it then had. The
 // `remarks` of a return are its questions, and those of the next submission are the answers.

@@ -3,22 +3,29 @@ import calls { Seen }
 import server/backend { Tx }
 import server/private_rows { Private }
 import ./access
+import ./answers
 import ./my_trips { Quote, Version }
 import ./pricing
-import ./records { Claim, Step }
+import ./records { Claim, Step, Trip }
 import ./state { State }
+import ./trips
 
 export mutation submit(edit db: State, edit tx: Tx, seen: Seen<Quote>) {
   (who, id) = (access.writer(tx), seen.value.version.id)
   (trip, filed) = (access.editable_trip(db, who, id), access.own_claim(db, who, id))
   statement = pricing.statement_to_submit(db, who, trip)
   seen.check_unchanged(Quote { version: Version(id, trip, filed), total: statement.total() })
-  if my_trips.obstacle(db, statement, tx.now) is some(reason) { fail calls.invalid(reason) }
+  questions = answers.open_questions(trip, filed, statement)
+  if my_trips.obstacle(db, statement, questions, tx.now) is some(reason) {
+    fail calls.invalid(reason)
+  }
 
   email = tx.members.get(who.id)?.name else panic("the caller has an account")
   earlier = filed?.history() else []
-  latest = Step { status: :waiting, by_id: who.id, at: tx.now, total: statement.total() }
+  remarks = questions.map(question => question.answer)
+  latest = Step { status: :waiting, by_id: who.id, at: tx.now, total: statement.total(), remarks }
   db.claims.put(id, Private(who.id, Claim { email, statement, earlier, latest }))
+  trips.save(edit db, tx, id, Trip { ..trip, answers: [] })
 }
 
 export mutation withdraw(edit db: State, edit tx: Tx, seen: Seen<Version>) {

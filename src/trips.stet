@@ -46,6 +46,6 @@ export mutation set_provided(
   save(edit db, tx, id, trip)
 }
 
-fn save(edit db: State, tx: Tx, id: Str, trip: Trip) {
+pub fn save(edit db: State, tx: Tx, id: Str, trip: Trip) {
   db.trips.put(id, Private(tx.user_id, Trip { ..trip, revision: trip.revision + 1 }))
 }

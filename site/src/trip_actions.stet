@@ -6,6 +6,7 @@ import widgets/dialog
 import widgets/toasts
 import ../../src/my_trips { TripDetail, Version }
 import ../../src/submitting
+import ./answer_form
 
 pub view NextStep(trip: TripDetail) {
   match trip.status {
@@ -17,10 +18,15 @@ pub view NextStep(trip: TripDetail) {
 
 view Submit(trip: TripDetail) {
   live decision = calls.deciding_on(trip.quote)
+  live obstacle: Text? = if trip.questions.any(answer_form.is_unsaved) {
+    "Save your answers first."
+  } else {
+    trip.obstacle
+  }
 
   <button
     class="primary"
-    disabled={trip.obstacle is not none}
+    disabled={@obstacle is not none}
     on.click={
       await Server.submitting.submit(@decision.seen)
       toasts.show("Your claim has been submitted.", kind: :success)
@@ -28,7 +34,7 @@ view Submit(trip: TripDetail) {
   >
     <Icon name={icons.send}/>"Submit for approval"
   </button>
-  if trip.obstacle is some(reason) { <small class="muted">{reason}</small> }
+  if @obstacle is some(reason) { <small class="muted">{reason}</small> }
 }
 
 view Withdraw(version: Version) {

@@ -2,11 +2,13 @@
 import icons { Icon }
 import ../../share/meals { Meal }
 import ../../share/statement { Statement }
-import ../../src/my_trips
+import ../../src/my_trips { TripDetail }
 import ../../src/office
 import ../../src/trips
+import ./answer_form { AnswerForm }
 import ./meal_grid { MealGrid, MealTile }
 import ./shell { Shell }
+import ./threads { Threads }
 import ./trip_actions { Delete, NextStep }
 import ./trip_parts { History, Route, Summary }
 import ./wording { StatusBadge }
@@ -40,7 +42,14 @@ view TripScreen(id: Text) at "/trips/{id}" in Shell {
   </header>
   <div class="trip">
     <div class="stack">
-      <Meals id={id} laid_out={@laid_out} currency={@currency} may_edit={@may_edit}/>
+      <Threads threads={@trip.threads} currency={@currency}>
+        view ending(slot) {
+          if @trip.questions.first_where(it => it.answer.slot == slot) is some(open) {
+            <AnswerForm trip_id={id} open={open}/>
+          }
+        }
+      </Threads>
+      <Meals id={id} trip={@trip} currency={@currency} may_edit={@may_edit}/>
     </div>
     <aside class="stack">
       <Summary laid_out={@laid_out} currency={@currency}><NextStep trip={@trip}/></Summary>
@@ -50,7 +59,7 @@ view TripScreen(id: Text) at "/trips/{id}" in Shell {
   </div>
 }
 
-view Meals(id: Str, laid_out: Statement, currency: Str, may_edit: Bool) {
+view Meals(id: Str, trip: TripDetail, currency: Str, may_edit: Bool) {
   <section class="card stack">
     <hgroup>
       <h2>"Meal by meal"</h2>
@@ -58,19 +67,23 @@ view Meals(id: Str, laid_out: Statement, currency: Str, may_edit: Bool) {
         <p>"Mark each meal that was provided, as by a hotel, a host or an airline."</p>
       }
     </hgroup>
-    <MealGrid laid_out={laid_out} currency={currency}>
+    <MealGrid laid_out={trip.statement} currency={currency}>
       view tile(line) {
         <MealTile
           line={line}
-          laid_out={laid_out}
+          laid_out={trip.statement}
           currency={currency}
+          is_questioned={trip.questions.any(it => it.answer.slot == line.slot)}
+          has_thread={trip.threads.any(thread => thread.slot == line.slot)}
           aria-pressed={line.outcome is :provided}
           disabled={not may_edit or line.outcome is :on_other_trip}
           on.click={await Server.trips.set_provided(id, [line.slot], line.outcome is :paid)}
         />
       }
       view under_heading(meal) {
-        if may_edit { <EveryDay id={id} laid_out={laid_out} meal={meal}/> }
+        if may_edit {
+          <EveryDay id={id} laid_out={trip.statement} meal={meal}/>
+        }
       }
     </MealGrid>
   </section>

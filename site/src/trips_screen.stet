@@ -24,6 +24,14 @@ view TripsScreen() at "/" in Shell {
       </p>
     </div>
   } else {
+    for row in @rows if row.status is :returned {
+      <div class="alert warning row">
+        <span><strong>{row.purpose}</strong>" was returned with questions."</span>
+        <a class="end" href="/trips/{row.id}" aria-label="Answer the questions about {row.purpose}">
+          "Answer the questions"
+        </a>
+      </div>
+    }
     <Totals rows={@rows} currency={@settings.currency}/>
     <TripTable rows={@rows} currency={@settings.currency}/>
   }

@@ -1,0 +1,97 @@
+import test_tabs { css }
+import server/scenarios
+import ./allowance { at, slot }
+import ./company
+import ./entry { Entry }
+import ./main { play }
+import ./review { question }
+import ./submitting { seen_by, send_in, submitted }
+
+with scenarios
+
+test "a traveler answers one question and drops the other meal, and the approver reads both"
+    with test_tabs {
+  play(() => {
+    firm = company.set_up()
+    id = submitted(firm.ann, firm.audit())
+    question(firm.pat, id, [slot(1, :lunch), slot(1, :dinner)])
+    tab = firm.ann.open_tab("/")
+    tab.click("Answer the questions about Audit")
+    expect tab.texts(css(".questioned")) == ["$25.00 Oslo", "$45.50 Oslo"]
+    tab.click("Dinner on Mon, Feb 1")
+    expect tab.texts(css(".answer .status")) == ["Needs an answer", "No longer claimed"]
+    expect tab.is_disabled("Submit for approval")
+    tab.type("Answer about Lunch on Mon, Feb 1", "The flight had no food.")
+    tab.click("Save answer about Lunch on Mon, Feb 1")
+    expect firm.pat.send(Server.review.one(id)).threads.all(thread => thread.messages.size == 1)
+    tab.click("Submit for approval")
+
+    pats_tab = firm.pat.open_tab("/claims/{id}")
+    expect pats_tab.texts(css(".message small")) == [
+      "pat questioned $25.00",
+      "ann claimed $25.00",
+      "pat questioned $45.50",
+      "ann left it unclaimed",
+    ]
+    expect pats_tab.is_visible("The flight had no food.")
+    expect pats_tab.texts(css(".history .number")) == ["$150.75", "$105.25"]
+  })
+}
+
+test "a trip can't be submitted while an answer is typed but not saved" with test_tabs {
+  play(() => {
+    firm = company.set_up()
+    id = submitted(firm.ann, firm.audit())
+    question(firm.pat, id, [slot(1, :lunch)])
+    tab = firm.ann.open_tab("/trips/{id}")
+    tab.click("Lunch on Mon, Feb 1")
+    tab.type("Answer about Lunch on Mon, Feb 1", "Sorry.")
+    expect tab.is_disabled("Submit for approval") and tab.is_visible("Save your answers first.")
+    tab.click("Save answer about Lunch on Mon, Feb 1")
+    expect not tab.is_disabled("Submit for approval")
+  })
+}
+
+test "a question that's asked again needs a new answer, or a shorter itinerary" {
+  play(() => {
+    firm = company.set_up()
+    (id, lunch) = (submitted(firm.ann, firm.audit()), slot(3, :lunch))
+    question(firm.pat, id, [lunch])
+    expect send_in(firm.ann, id) fails e and e.message.contains("Answer each question")
+    expect firm.ann.send(Server.answers.write(id, slot(2, :lunch), Edit.of("", "No."))) fails e
+      and e.message.contains("no open question")
+    _ = firm.ann.send(Server.answers.write(id, lunch, Edit.of("", "No.")))
+    send_in(firm.ann, id)
+
+    question(firm.pat, id, [lunch])
+    expect send_in(firm.ann, id) fails e and e.message.contains("Answer each question")
+    _ = firm.ann.send(Server.trips.change(id, Edit.of(firm.audit(), Entry {
+      ..firm.audit(),
+      returned: at(3, 11),
+    })))
+
+    send_in(firm.ann, id)
+  })
+}
+
+test "a question about a meal that wasn't claimed still needs an answer" {
+  play(() => {
+    firm = company.set_up()
+    id = firm.ann.send(Server.trips.add(firm.audit()))
+    firm.ann.send(Server.trips.set_provided(id, [slot(1, :lunch)], true))
+    send_in(firm.ann, id)
+    question(firm.pat, id, [slot(1, :lunch)])
+    expect send_in(firm.ann, id) fails e and e.message.contains("Answer each question")
+  })
+}
+
+test "deleting a returned trip doesn't erase its questions" {
+  play(() => {
+    firm = company.set_up()
+    id = submitted(firm.ann, firm.audit())
+    question(firm.pat, id, [slot(1, :lunch)])
+    firm.ann.send(Server.submitting.delete(seen_by(firm.ann, id)))
+    kept = firm.pat.send(Server.review.one(id))
+    expect kept.status is :withdrawn and kept.threads.size == 1
+  })
+}
