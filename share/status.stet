@@ -14,3 +14,8 @@ pub fn Status.is_standing(self) -> Bool {
 
   self is :waiting | :accepted
 }
+
+// How a list of claims is sorted at first. Whoever has waited longest is at the front of the queue.
+pub fn Status.usual_order(self) -> Str {
+  if self is :waiting { "since" } else { "-since" }
+}

@@ -5,7 +5,7 @@
 :root { --font-heading: Charter, "Bitstream Charter", "Iowan Old Style", Georgia, serif; --radius: 0.625rem }
 
 h1, .trip { overflow-wrap: anywhere }
-.me { display: flex; align-items: center; gap: 0.5rem; color: inherit; text-decoration: none }
+.person { display: flex; align-items: center; gap: 0.5rem; color: inherit; text-decoration: none }
 .fields { display: grid; grid-auto-flow: column; grid-auto-columns: minmax(0, 1fr); gap: 0.75rem; align-items: start }
 .stats dt { display: flex; align-items: center; gap: 0.4rem }
 .form-row { display: grid; grid-template-columns: minmax(0, 1fr) auto; gap: 0.5rem; align-items: start }

@@ -4,6 +4,7 @@ import calls
 import server/backend { Tx, User }
 import server/private_rows { Private }
 import ./roles { Role }
+import ../share/status { Status }
 import ./records { Claim, Trip }
 import ./state { State }
 
@@ -52,6 +53,10 @@ pub fn own_claim(db: State, who: Viewer, trip_id: Str) -> Claim? {
   own(who, stored) else panic("a trip's claim is its traveler's")
 }
 
+pub fn count_own_claims(db: State, who: Viewer, wanted: Status) -> Int {
+  db.claims.count_by(it => it.traveler_and_status, (who.id, wanted.name))
+}
+
 // ## Approvers
 // They read claims, and never trips, so they only see what has been submitted.
 
@@ -89,4 +94,9 @@ pub fn claim_to_decide(db: State, who: Viewer, id: Str) -> Filed {
   filed = claim_to_read(db, who, id)
   if decision_refusal(who, filed) is some(refusal) { fail refusal }
   filed
+}
+
+pub fn count_to_decide(db: State, who: Viewer) -> Int {
+  if not is_approver(who.rank) { return 0 }
+  db.claims.count_by(it => it.status, Status.waiting.name) - count_own_claims(db, who, :waiting)
 }

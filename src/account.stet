@@ -10,10 +10,18 @@ pub type UserName = state.UserName
 
 pub fn name_of(db: State, user_id: Str) -> Text { db.names.get(user_id) else "" }
 
-pub data Me { name: Text, is_admin: Bool }
+// `to_answer` and `to_decide` count the claims that are waiting for this person.
+pub data Me { name: Text, is_approver: Bool, is_admin: Bool, to_answer: Int, to_decide: Int }
 
 export query me(user: User, db: State) -> Me {
-  Me { name: name_of(db, user.id), is_admin: access.is_admin(user.role) }
+  who = access.viewer(user)
+  Me {
+    name: name_of(db, user.id),
+    is_approver: access.is_approver(user.role),
+    is_admin: access.is_admin(user.role),
+    to_answer: access.count_own_claims(db, who, :returned),
+    to_decide: access.count_to_decide(db, who),
+  }
 }
 
 // The page calls this twice: the first call mails a code, and the second brings it. Without that, a

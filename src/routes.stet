@@ -8,6 +8,7 @@ import ./destinations
 import ./my_trips
 import ./office
 import ./people
+import ./queue
 import ./reset
 import ./review
 import ./state { database }
@@ -29,6 +30,7 @@ pub fn add(edit router: backend.Router) {
   my_trips.add_routes(edit router)
   office.add_routes(edit router)
   people.add_routes(edit router)
+  queue.add_routes(edit router)
   reset.add_routes(edit router)
   review.add_routes(edit router)
   submitting.add_routes(edit router)

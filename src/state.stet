@@ -29,10 +29,20 @@ pub TripIndexes is store.Indexes<Text, Private<Trip>> {
   fn add_keys(edit self, _id: Text, stored: Private<Trip>) { @traveler.add(stored.owner) }
 }
 
-pub data ClaimIndexes { traveler: store.Index<Text> }
+// A status is indexed by its name.
+pub data ClaimIndexes {
+  traveler: store.Index<Text>,
+  status: store.Index<Text>,
+  traveler_and_status: store.Index<(Text, Text)>,
+}
 
 pub ClaimIndexes is store.Indexes<Text, Private<Claim>> {
-  fn add_keys(edit self, _id: Text, stored: Private<Claim>) { @traveler.add(stored.owner) }
+  fn add_keys(edit self, _id: Text, stored: Private<Claim>) {
+    current = stored.read_for_index(@status).status()
+    @traveler.add(stored.owner)
+    @status.add(current.name)
+    @traveler_and_status.add((stored.owner, current.name))
+  }
 }
 
 pub type State {

@@ -5,6 +5,7 @@ import site
 import ./layout { Lobby }
 import ./account_screen
 import ./claim_screen
+import ./claims_screen
 import ./destination_screens
 import ./itinerary_screens
 import ./trip_screen

@@ -17,14 +17,21 @@ pub view Shell(children: view()) in Layout {
     <header>
       <a class="brand" href="/"><Icon name={icons.utensils}/>"Daily Allowance"</a>
       <nav>
-        <Link href="/" section="trips"><Icon name={icons.luggage}/>"My trips"</Link>
+        <Link href="/" section="trips">
+          <Icon name={icons.luggage}/>"My trips"<Count number={@me.to_answer}/>
+        </Link>
+        if @me.is_approver {
+          <Link href="/claims" section="claims">
+            <Icon name={icons.inbox}/>"Claims"<Count number={@me.to_decide}/>
+          </Link>
+        }
         <Link href="/rates" section="rates"><Icon name={icons.map_pin}/>"Rates"</Link>
         if @me.is_admin {
           <Link href="/people" section="people"><Icon name={icons.users}/>"People"</Link>
         }
       </nav>
       <div class="row">
-        <a class="me" href="/account" aria-label="Your account">
+        <a class="person" href="/account" aria-label="Your account">
           <Avatar name={@me.name}/>
           <span class="wide-only">{@me.name}</span>
         </a>
@@ -48,4 +55,10 @@ view Link(section: Str, children: view(), ...a) {
   <a aria-current={if (router.segments().first() else "trips") == section { "page" }} ...>
     children()
   </a>
+}
+
+view Count(number: Int) {
+  if number > 0 {
+    <span class="badge warning" title="Waiting for you">"{number}"</span>
+  }
 }

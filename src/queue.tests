@@ -1,0 +1,43 @@
+import test_tabs { css }
+import server/scenarios { wait }
+import ./allowance { at, slot }
+import ./company
+import ./main { play }
+import ./review { approve, question }
+import ./submitting { submitted }
+import ./trips
+
+with scenarios
+
+test "the queue has what's waiting, oldest first, and counts what each person has to do"
+    with test_tabs {
+  play(() => {
+    firm = company.set_up()
+    _ = submitted(firm.ann, firm.to_oslo("Visit", at(9, 6), at(9, 14)))
+    _ = submitted(firm.pat, firm.to_oslo("Board", at(5, 18), at(5, 22)))
+    _ = submitted(firm.ann, firm.audit())
+    _ = firm.ann.send(Server.trips.add(firm.to_oslo("Secret", at(11, 6), at(11, 9))))
+    approve(firm.pat, submitted(firm.ann, firm.to_oslo("Course", at(12, 6), at(12, 9))))
+    question(firm.pat, submitted(firm.ann, firm.to_oslo("Fair", at(13, 9), at(13, 14))), [
+      slot(13, :lunch),
+    ])
+
+    (tab, cells) = (firm.pat.open_tab("/claims"), css("tbody a, tbody strong"))
+    expect tab.texts(cells) == ["Visit", "$40.00", "Board", "$45.50", "Audit", "$150.75"]
+    expect tab.texts(css("nav .badge")) == ["2"]
+    expect firm.ann.open_tab("/").texts(css("nav .badge")) == ["1"]
+    tab.click("Returned")
+    expect tab.texts(cells) == ["Fair", "$25.00"]
+    tab.click("Accepted")
+    expect tab.texts(cells) == ["Course", "$15.00"]
+    tab.click("Waiting")
+    tab.type("Search", "ann riga")
+    wait(2s)
+    expect tab.texts(cells) == ["Audit", "$150.75"]
+
+    second =
+      firm.pat.send(Server.queue.list(:waiting, Query { sort: "-total", page: 2, page_size: 2 }))
+    expect second.total == 3 and second.rows.map(row => row.total) == [40]
+    expect firm.ann.send(Server.queue.list(:withdrawn, Query {})) fails e and e.kind is :forbidden
+  })
+}
