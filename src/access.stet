@@ -2,6 +2,7 @@
 // of who the user is belongs here.
 import calls
 import server/backend { Tx, User }
+import server/http { SignedIn }
 import server/private_rows { Private }
 import ./roles { Role }
 import ../share/status { Status }
@@ -15,6 +16,8 @@ pub fn is_admin(rank: Int) -> Bool { rank >= Role.admin.rank() }
 pub check Viewer { pub readonly id: Text, rank: Int }
 
 pub fn viewer(user: User) -> Viewer { Viewer { id: user.id, rank: user.role } }
+
+pub fn downloader(caller: SignedIn<Text>) -> Viewer { Viewer { id: caller.id, rank: caller.role } }
 
 // A mutation goes by its transaction, since that's the user whom `State.rules` is about.
 pub fn writer(tx: Tx) -> Viewer { Viewer { id: tx.user_id, rank: tx.role } }

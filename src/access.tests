@@ -42,7 +42,7 @@ test "only staff can tell what a member's email address is" with scenarios {
   })
 }
 
-const only_for_approvers = "/_calls/review/* /_calls/queue/*"
+const only_for_approvers = "/_calls/review/* /_calls/queue/* /_calls/payroll/* /payroll/*"
 
 const only_for_admins = """
   /_calls/people/* /_calls/destinations/* /_calls/office/*

@@ -1,12 +1,14 @@
 // The server's routes.
 import server/backend
 import server/http
+import server/verbs { Verbs }
 import ./account
 import ./account_mail
 import ./answers
 import ./destinations
 import ./my_trips
 import ./office
+import ./payroll
 import ./people
 import ./queue
 import ./reset
@@ -29,12 +31,14 @@ pub fn add(edit router: backend.Router) {
   destinations.add_routes(edit router)
   my_trips.add_routes(edit router)
   office.add_routes(edit router)
+  payroll.add_routes(edit router)
   people.add_routes(edit router)
   queue.add_routes(edit router)
   reset.add_routes(edit router)
   review.add_routes(edit router)
   submitting.add_routes(edit router)
   trips.add_routes(edit router)
+  router.read("GET /payroll/:month/sheet", payroll.download)
   backend.add_sign_out(edit router, database)
   router.background(() => account_mail.send_codes(database))
   router.background(() => account_mail.send_links(database))

@@ -34,14 +34,16 @@ pub data ClaimIndexes {
   traveler: store.Index<Text>,
   status: store.Index<Text>,
   traveler_and_status: store.Index<(Text, Text)>,
+  accepted: store.Index<Moment>,
 }
 
 pub ClaimIndexes is store.Indexes<Text, Private<Claim>> {
   fn add_keys(edit self, _id: Text, stored: Private<Claim>) {
-    current = stored.read_for_index(@status).status()
+    latest = stored.read_for_index(@status).latest
     @traveler.add(stored.owner)
-    @status.add(current.name)
-    @traveler_and_status.add((stored.owner, current.name))
+    @status.add(latest.status.name)
+    @traveler_and_status.add((stored.owner, latest.status.name))
+    if latest.status is :accepted { @accepted.add(latest.at) }
   }
 }
 

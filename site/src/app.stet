@@ -10,6 +10,7 @@ import ./destination_screens
 import ./itinerary_screens
 import ./trip_screen
 import ./trips_screen
+import ./payroll_screen
 import ./people_screen
 import ./rates_screen
 import ./reset_screens

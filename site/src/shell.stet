@@ -24,6 +24,7 @@ pub view Shell(children: view()) in Layout {
           <Link href="/claims" section="claims">
             <Icon name={icons.inbox}/>"Claims"<Count number={@me.to_decide}/>
           </Link>
+          <Link href="/payroll" section="payroll"><Icon name={icons.banknote}/>"Payroll"</Link>
         }
         <Link href="/rates" section="rates"><Icon name={icons.map_pin}/>"Rates"</Link>
         if @me.is_admin {
