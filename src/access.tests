@@ -12,6 +12,7 @@ import ./review { approve, question }
 import ./submitting { seen_by, submitted }
 import ./trips
 import ./main { play }
+import ./payroll
 import ./people { invited }
 
 // This fails if a user can see or change what's another's, or use what's only for staff. It finds
@@ -42,6 +43,26 @@ test "only staff can tell what a member's email address is" with scenarios {
   })
 }
 
+test "not even an administrator can tell what's in a trip that hasn't been submitted"
+    with scenarios {
+  set_time_limit(5m)
+  two_worlds.run(play, worlds => {
+    (admin, ann) = (signed_in("admin"), joined("ann"))
+    place = add_place("ann", admin)
+    _ = worlds.secretly_either(
+      owner: ann,
+      outsiders: [admin],
+      () => ann.post_call(Server.trips.add(day_trip("Interview", place, 20))),
+      () => ann.post_call(Server.trips.add(day_trip("Fair", place, 21))),
+    )
+    add_trips("bruno", invited("bruno").0, admin)
+    entered = day_trip("Board", place, 20)
+    _ = admin.send(
+      Server.trips.change(admin.send(Server.trips.add(entered)), calls.Edit.of(entered, entered))
+    )
+  })
+}
+
 const only_for_approvers = "/_calls/review/* /_calls/queue/* /_calls/payroll/* /payroll/*"
 
 const only_for_admins = """
@@ -57,6 +78,8 @@ fn set_up_users(name: Str) -> Customer {
   ((approver, _), (leaver, leaver_id)) =
     (invited("approver-{name}", :approver), invited("left-{name}", :admin))
   add_trips(name, user, admin)
+  _ = approver.send(Server.payroll.for_month(february(1).year_month().plus_months(1)))
+  expect approver.get("/payroll/2027-03/sheet").status() == 200
   Customer {
     people: [user],
     staff: [copy admin, copy approver],  // They may see every user's data.
@@ -66,6 +89,7 @@ fn set_up_users(name: Str) -> Customer {
   }
 }
 
+// Every user sees this, so it's told apart by the length of its user's name, and not by that name.
 fn add_place(name: Str, admin: TestClient) -> Text {
   amounts = allowance.oslo().rates
   changes = [1, 2].map(day => RateChange { id: day, starts: february(day), rates: amounts })

@@ -1,0 +1,105 @@
+// What happens when people act at once, a reply is lost, or the server stops.
+import tasks
+import test_tabs { css }
+import server/scenarios { kill, start, wait }
+import ./allowance { at, slot }
+import ./company { stop }
+import ./main { play }
+import ./my_trips
+import ./payroll
+import ./people { invited }
+import ./review { Question, approve, reviewed }
+import ./submitting { quoted_to, seen_by, submitted }
+import ./trips { total }
+
+with scenarios
+
+test "of three trips with the same meals that are submitted at once, only one gets in" {
+  play(() => {
+    firm = company.set_up()
+    quotes = [1, 2, 3].map(_ => quoted_to(firm.ann, firm.ann.send(Server.trips.add(firm.audit()))))
+    simulate(only: [], () => {
+      replies = tasks.map_index(3, i => firm.ann.post_call(Server.submitting.submit(quotes[i])))
+      expect replies.map(reply => reply.status()).sorted() == [200, 400, 400]
+      expect replies.count(reply => reply.contains("changed_elsewhere")) == 2
+    })
+
+    expect firm.ann.send(Server.my_trips.list()).sum(row => row.total) == 150.75
+  })
+}
+
+test "when a claim is accepted, returned and withdrawn at once, just one of those happens" {
+  play(() => {
+    firm = company.set_up()
+    id = submitted(firm.ann, firm.audit())
+    asked = Question { slot: slot(1, :lunch), text: "Why?" }
+    rivals = [
+      (copy firm.pat, Server.review.accept(reviewed(firm.pat, id)), "accepted"),
+      (copy firm.admin, Server.review.send_back(reviewed(firm.admin, id), [asked]), "returned"),
+      (copy firm.ann, Server.submitting.withdraw(seen_by(firm.ann, id)), "withdrawn"),
+    ]
+    first = each(0..3)
+    simulate(only: [], () => {
+      replies = tasks
+        .map_index(3, i => {
+          (person, call, outcome) = rivals[(first + i) % 3]
+          (person.post_call(call).status(), Text(outcome))
+        })
+        .sorted()
+      ended = firm.ann.send(Server.my_trips.one(id))
+      expect replies.map(reply => reply.0) == [200, 400, 400]
+      expect ended.status.name == replies[0].1 and ended.events.size == 2
+    })
+  })
+}
+
+test "a trip is submitted once, whatever the network does" with test_tabs {
+  play(() => {
+    firm = company.set_up()
+    tab = firm.ann.open_tab("/trips/{firm.ann.send(Server.trips.add(firm.audit()))}")
+    tab.set_network(each(:lost_request(1), :lost_reply(1), :repeat(5s)))
+    tab.click("Submit for approval")
+    wait(45s)
+    expect tab.texts(css(".history strong")) == ["Submitted by ann"]
+    expect not tab.has_text(css("body"), "Withdraw it first")
+  })
+}
+
+test "an acceptance is paid once and keeps its meals, through crashes and a restart" {
+  set_time_limit(2m)
+  play(() => {
+    firm = company.set_up()
+    accepting = Server.review.accept(reviewed(firm.pat, submitted(firm.ann, firm.audit())))
+    same_call = firm.pat.with_header("idempotency-key", "first-acceptance")
+    _ = simulate(() => same_call.post_call(accepting))
+    same_call.send(accepting)
+    kill()
+    start([])
+    expect firm.pat.send(Server.payroll.for_month(none)).payments.map(paid => paid.total)
+      == [150.75]
+    expect total(firm.ann, firm.ann.send(Server.trips.add(firm.audit()))) == 0
+  })
+}
+
+test "an approver who is demoted while reading a claim can't accept it" {
+  play(() => {
+    (firm, (cy, cy_id)) = (company.set_up(), invited("cy", :approver))
+    accepting = Server.review.accept(reviewed(cy, submitted(firm.ann, firm.audit())))
+    firm.admin.send(Server.people.set_role(cy_id, :traveler))
+    expect cy.send(accepting) fails e and e.kind is :forbidden
+  })
+}
+
+test "the longest trip, with the most stops, can be submitted, accepted and shown" with test_tabs {
+  set_time_limit(2m)
+  play(() => {
+    firm = company.set_up()
+    var posting = firm.to_oslo("Posting", at(1, 6), at(1, 22))
+    posting.left.date.year = 2026
+    posting.stops = List.filled_by(100, i => stop(i, firm.oslo, posting.left))
+    id = submitted(firm.ann, posting)
+    approve(firm.pat, id)
+    tab = firm.pat.open_tab("/claims/{id}")
+    expect tab.texts(css(".total")) == ["$31,293.00"] and tab.count(css(".day")) == 366
+  })
+}
