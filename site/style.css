@@ -4,21 +4,31 @@
 
 :root { --font-heading: Charter, "Bitstream Charter", "Iowan Old Style", Georgia, serif; --radius: 0.625rem }
 
+/* Each meal has the color of the sky at its hour. */
+.breakfast { --tint: light-dark(#fdf0d8, #3d2f16); --ink: light-dark(#7a4a06, #f5cd8a) }
+.lunch { --tint: light-dark(#def0f7, #16333f); --ink: light-dark(#10546f, #9bd6ee) }
+.dinner { --tint: light-dark(#e8e6f8, #2b284a); --ink: light-dark(#433c8f, #c4bff7) }
+
 h1, .trip { overflow-wrap: anywhere }
 .person { display: flex; align-items: center; gap: 0.5rem; color: inherit; text-decoration: none }
 .fields { display: grid; grid-auto-flow: column; grid-auto-columns: minmax(0, 1fr); gap: 0.75rem; align-items: start }
+.stats { margin-block: 0.5rem 1.25rem }
+.shell nav .badge { background: var(--primary); color: var(--primary-foreground) }
 .stats dt { display: flex; align-items: center; gap: 0.4rem }
 .form-row { display: grid; grid-template-columns: minmax(0, 1fr) auto; gap: 0.5rem; align-items: start }
 .form-row > .icon { margin-top: 1.6rem }
 @media (width < 40rem) { .fields.wrapping { grid-auto-flow: row; grid-template-columns: repeat(2, minmax(0, 1fr)) } }
 .two-lines { display: grid; justify-items: start; padding-block: 0.25rem; overflow-wrap: anywhere }
 .two-lines > small { color: var(--muted-foreground); font-weight: normal }
+.payments button[aria-expanded] { padding: 0 }
 .long-form { max-width: 46rem }
 .short-form { max-width: 28rem }
 
 /* A trip or a claim has its meals on one side, and its total and itinerary on the other. */
 .trip { display: grid; grid-template-columns: minmax(0, 1fr) 19rem; gap: 1rem; align-items: start }
 .trip h2 { font-size: 1rem }
+.summary > button, .summary form > button { width: 100% }
+.answer { gap: 0.5rem }
 .total { font: 600 2.25rem / 1.2 var(--font-heading); color: var(--primary-text) }
 .sums { display: grid; gap: 0.25rem; font-variant-numeric: tabular-nums }
 .sums > div { display: flex; align-items: baseline; justify-content: space-between; gap: 1rem }
@@ -44,6 +54,7 @@ h1, .trip { overflow-wrap: anywhere }
 }
 
 .sign-in { width: 100%; max-width: 24rem; margin-inline: auto }
+.sign-in button { width: 100% }
 .signed-out { visibility: hidden }
 .sign-in-again { width: 26rem; border: 0; background: none; box-shadow: none }
 .sign-in-again[open] { display: grid; gap: 1rem }

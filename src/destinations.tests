@@ -33,7 +33,8 @@ test "only an administrator adds a destination, and no two share a name" with sc
 test "an administrator adds a destination, schedules new rates and retires it"
     with scenarios, test_tabs {
   play(() => {
-    tab = signed_in("admin").open_tab("/rates")
+    tab = signed_in("admin").open_tab("/")
+    tab.click("Set up the rates")
     expect tab.is_visible("There are no destinations yet.")
     tab.click("Add a destination")
     tab.type("Name", "Oslo")

@@ -3,6 +3,7 @@ import editing { Draft }
 import icons { Icon }
 import router
 import ../../share/rates { Destination, Rates }
+import ../../src/account
 import ../../src/destinations
 import ../../src/office
 import ./layout { Field }
@@ -10,10 +11,15 @@ import ./shell { Shell }
 
 view NewDestination() at "/rates/new" in Shell {
   live settings = await Server.office.current_policy()
+  live me = await Server.account.me()
   var draft = Draft<Destination>.blank()
 
   <title>"New destination"</title>
   <h1>"New destination"</h1>
+  if not @me.is_admin {
+    <p class="empty">"Only an administrator can add a destination."</p>
+    return
+  }
   <form
     class="card long-form"
     edits={edit @draft}
@@ -55,7 +61,9 @@ view EditDestination(id: Text) at "/rates/{id}" in Shell {
 
 view DestinationFields(edit place: Draft<Destination>, currency: Str) {
   <Field label="Name" value={edit @place.name} required/>
-  <h2>"Rates in {currency}"</h2>
+  <h2>
+    if @place.changes.is_empty() { "Rates in {currency}" } else { "Earliest rates, in {currency}" }
+  </h2>
   <div class="fields"><RateFields amounts={edit @place.rates}/></div>
   <hgroup>
     <h2>"Later rates"</h2>

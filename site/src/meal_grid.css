@@ -1,8 +1,3 @@
-/* Each meal has the color of the sky at its hour. */
-.breakfast { --tint: light-dark(#fdf0d8, #3d2f16); --ink: light-dark(#7a4a06, #f5cd8a) }
-.lunch { --tint: light-dark(#def0f7, #16333f); --ink: light-dark(#10546f, #9bd6ee) }
-.dinner { --tint: light-dark(#e8e6f8, #2b284a); --ink: light-dark(#433c8f, #c4bff7) }
-
 .meal-grid { display: grid; gap: 0.5rem; font-variant-numeric: tabular-nums }
 .headings, .day { display: grid; grid-template-columns: 3.75rem repeat(3, minmax(0, 1fr)) 6rem; gap: 0.5rem }
 .headings > div { display: grid; align-content: start; justify-items: start; padding-inline: 0.75rem }
@@ -30,7 +25,7 @@
 .tile > span { display: grid }
 .tile small { color: inherit }
 .tile:disabled { opacity: 1; cursor: default }
-.tile:enabled:hover { border-color: var(--ink); cursor: pointer }
+.tile:enabled:not(.questioned):hover { border-color: var(--ink); cursor: pointer }
 .paid { background: var(--tint); color: var(--ink) }
 .provided, .on_other_trip {
   border-color: var(--border);

@@ -65,6 +65,7 @@ view Payments(payments: List<Payment>, currency: Str) {
 
   <data_table.GroupedTable
     table={@table}
+    class="payments"
     label="Payments"
     group_by="email"
     empty="No claims were accepted in this month."
@@ -73,6 +74,7 @@ view Payments(payments: List<Payment>, currency: Str) {
     view cell(paid, field) {
       match field {
         "purpose" => <a class="row-link" href="/claims/{paid.id}">{paid.purpose}</a>
+        "accepted_on" => "{locale.date(paid.accepted_on)}"
         "total" => <span class="amount">{money(paid.total, currency)}</span>
         else => "{@table.cell_text(paid, field)}"
       }

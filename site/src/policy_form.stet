@@ -23,7 +23,7 @@ pub view PolicyForm(saved: Policy, on.close) {
         <h2>"Meal hours and settings"</h2>
         <p>"Claims that have been submitted keep the hours that they had."</p>
       </hgroup>
-      <div class="fields">
+      <div class="fields wrapping">
         <Field label="Breakfast at" type="time" value={edit @draft.hours.breakfast} required/>
         <Field label="Lunch at" type="time" value={edit @draft.hours.lunch} required/>
         <Field label="Dinner at" type="time" value={edit @draft.hours.dinner} required/>

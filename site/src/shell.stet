@@ -60,6 +60,6 @@ view Link(section: Str, children: view(), ...a) {
 
 view Count(number: Int) {
   if number > 0 {
-    <span class="badge warning" title="Waiting for you">"{number}"</span>
+    <span class="badge" title="Waiting for you">"{number}"</span>
   }
 }

@@ -1,6 +1,8 @@
 // The first screen, which lists a traveler's own trips.
 import icons { Icon }
 import extra/data_table
+import ../../src/account
+import ../../src/destinations
 import ../../src/my_trips { TripRow }
 import ../../src/office
 import ./shell { Shell }
@@ -9,12 +11,14 @@ import ./wording { StatusBadge, money }
 view TripsScreen() at "/" in Shell {
   live rows = await Server.my_trips.list()
   live settings = await Server.office.current_policy()
+  live me = await Server.account.me()
 
   <title>"My trips"</title>
   <header>
     <h1>"My trips"</h1>
     <a class="button primary" href="/trips/new"><Icon name={icons.plus}/>"New trip"</a>
   </header>
+  if @me.is_admin { <SetUpHint/> }
   if @rows.is_empty() {
     <div class="empty">
       <Icon name={icons.luggage}/>
@@ -34,6 +38,17 @@ view TripsScreen() at "/" in Shell {
     }
     <Totals rows={@rows} currency={@settings.currency}/>
     <TripTable rows={@rows} currency={@settings.currency}/>
+  }
+}
+
+view SetUpHint() {
+  live places = Server.destinations.list()
+
+  if @places is some(found) and found.is_empty() {
+    <div class="alert primary row">
+      <span>"Nobody can enter a trip until there's a destination."</span>
+      <a class="end" href="/rates">"Set up the rates"</a>
+    </div>
   }
 }
 
