@@ -122,3 +122,29 @@ test "the currency is fixed once a claim has been submitted" {
       and e.message.contains("submitted in EUR")
   })
 }
+
+test "it's the office's clock that says whether a trip is over" {
+  play(() => {
+    firm = company.set_up()
+    noon = When { date: firm.ann.send(Server.office.today()), time: clock_time(12, 0) }
+    id = firm.ann.send(Server.trips.add(firm.to_oslo("Fair", at(28, 8), noon)))
+    expect send_in(firm.ann, id) fails e and e.message.contains("(UTC)")
+    in_tokyo = policy.Policy { ..first_policy, zone: "Asia/Tokyo" }
+    _ = firm.admin.send(Server.office.set_policy(Edit.of(first_policy, in_tokyo)))
+    send_in(firm.ann, id)
+  })
+}
+
+test "a late Delete or Withdraw doesn't undo what the traveler has done since" {
+  play(() => {
+    firm = company.set_up()
+    id = submitted(firm.ann, firm.audit())
+    withdrawing = Server.submitting.withdraw(seen_by(firm.ann, id))
+    firm.ann.send(withdrawing)
+    deleting = Server.submitting.delete(seen_by(firm.ann, id))
+    firm.ann.send(Server.trips.set_provided(id, [slot(1, :lunch)], true))
+    expect firm.ann.send(deleting) fails e and e.code == "changed_elsewhere"
+    send_in(firm.ann, id)
+    expect firm.ann.send(withdrawing) fails e and e.code == "changed_elsewhere"
+  })
+}

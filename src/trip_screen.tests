@@ -1,9 +1,11 @@
 // A traveler enters a trip and marks its meals, through the page.
+import calls
 import test_tabs { BrowserTab, css }
 import server/scenarios
 import ./account { joined }
 import ./allowance { at }
 import ./company
+import ./destinations
 import ./main { play }
 import ./submitting { submitted }
 import ./trips
@@ -120,5 +122,24 @@ test "the list has a traveler's own trips, latest first, and adds them up" with 
     expect tab.texts(css(".tile"))
       == ["On another trip Oslo", "On another trip Oslo", "$45.50 Oslo"]
     expect tab.texts(css(".total, .sums dd")) == ["$45.50", "$85.50", "−$40.00"]
+  })
+}
+
+test "a stop that's added in the middle leaves the others alone, even a retired one"
+    with test_tabs {
+  set_time_limit(2m)
+  play(() => {
+    firm = company.set_up()
+    id = firm.ann.send(Server.trips.add(firm.audit()))
+    var retired = allowance.riga()
+    retired.is_retired = true
+    _ = firm.admin.send(
+      Server.destinations.change(firm.riga, calls.Edit.of(allowance.riga(), retired))
+    )
+    tab = firm.ann.open_tab("/trips/{id}/edit")
+    tab.click("Add a stop after stop 1")
+    fill_stop(tab, 2, "osl", "2027-02-02", "09:00")
+    tab.click("Save")
+    expect tab.texts(css(".route strong")) == ["Left", "Oslo", "Oslo", "Riga", "Returned"]
   })
 }
