@@ -20,7 +20,7 @@ h1, .trip { overflow-wrap: anywhere }
 @media (width < 40rem) { .fields.wrapping { grid-auto-flow: row; grid-template-columns: repeat(2, minmax(0, 1fr)) } }
 .two-lines { display: grid; justify-items: start; padding-block: 0.25rem; overflow-wrap: anywhere }
 .two-lines > small { color: var(--muted-foreground); font-weight: normal }
-.payments button[aria-expanded] { padding: 0 }
+.table-group .table-icon { opacity: 1; visibility: visible }
 .long-form { max-width: 46rem }
 .short-form { max-width: 28rem }
 

@@ -4,9 +4,9 @@ import calls
 import server/backend { Tx, User }
 import server/http { SignedIn }
 import server/private_rows { Private }
-import ./roles { Role }
 import ../share/status { Status }
 import ./records { Claim, Trip }
+import ./roles { Role }
 import ./state { State }
 
 pub fn is_approver(rank: Int) -> Bool { rank >= Role.approver.rank() }

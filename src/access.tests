@@ -1,19 +1,19 @@
 import server/access_test { Customer }
 import server/scenarios { TestClient, anonymous }
 import server/two_worlds
-import ./account { joined, signed_in }
 import ../share/rates { Destination, RateChange }
+import ./account { joined, signed_in }
 import ./allowance { at, february, slot }
 import ./answers
 import ./company { stop }
 import ./destinations
 import ./entry { Entry }
-import ./review { approve, question }
-import ./submitting { seen_by, submitted }
-import ./trips
 import ./main { play }
 import ./payroll
 import ./people { invited }
+import ./review { approve, question }
+import ./submitting { seen_by, submitted }
+import ./trips
 
 // This fails if a user can see or change what's another's, or use what's only for staff. It finds
 // each export by itself, and what's meant for everyone is listed here.

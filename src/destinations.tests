@@ -4,8 +4,8 @@ import ../share/rates { RateChange }
 import ./account { join_by_form, signed_in }
 import ./allowance { oslo }
 import ./main { play }
-import ./people { invited }
 import ./office
+import ./people { invited }
 
 test "a traveler who joins sees each destination's rates, and a visitor doesn't"
     with scenarios, test_tabs {

@@ -1,6 +1,6 @@
 // A claim's history, as the page is shown it.
-import ../share/rates { Amount }
 import ../share/meals { Slot }
+import ../share/rates { Amount }
 import ../share/remarks { Remark }
 import ../share/status { Status }
 import ./account

@@ -1,7 +1,7 @@
 // Gathers from the store what a trip's allowance depends on.
+import ../share/meals { Slot }
 import ../share/rates { Destination }
 import ../share/statement { Statement }
-import ../share/meals { Slot }
 import ./access { Viewer }
 import ./allowance { Facts }
 import ./records { Claim, Trip }

@@ -5,10 +5,10 @@ import ../share/policy { first_policy }
 import ./allowance { at, slot }
 import ./company { Company }
 import ./destinations
+import ./entry
 import ./main { play }
 import ./office
 import ./trips { total }
-import ./entry
 
 with scenarios
 

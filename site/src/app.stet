@@ -2,18 +2,18 @@
 // import that file here.
 import calls { CallError }
 import site
-import ./layout { Lobby }
 import ./account_screen
 import ./claim_screen
 import ./claims_screen
 import ./destination_screens
 import ./itinerary_screens
-import ./trip_screen
-import ./trips_screen
+import ./layout { Lobby }
 import ./payroll_screen
 import ./people_screen
 import ./rates_screen
 import ./reset_screens
+import ./trip_screen
+import ./trips_screen
 import ./welcome { Welcome }
 
 // The page's settings, which an ordinary app leaves as they are.

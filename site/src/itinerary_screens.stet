@@ -1,12 +1,12 @@
 // The screens on which a traveler enters a trip, and changes its itinerary.
 import editing { Draft }
 import router
+import ../../src/destinations
 import ../../src/entry { Entry }
 import ../../src/my_trips
 import ../../src/trips
 import ./itinerary_fields { ItineraryFields }
 import ./shell { Shell }
-import ../../src/destinations
 
 view NewTrip() at "/trips/new" in Shell {
   live places = await Server.destinations.list()

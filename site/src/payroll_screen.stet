@@ -65,7 +65,6 @@ view Payments(payments: List<Payment>, currency: Str) {
 
   <data_table.GroupedTable
     table={@table}
-    class="payments"
     label="Payments"
     group_by="email"
     empty="No claims were accepted in this month."

@@ -5,10 +5,10 @@ import locale
 import time
 import extra/data_table
 import ../../share/meals { Meal, MealHours }
-import ../../src/account
-import ../../src/office
 import ../../share/rates { Amount }
+import ../../src/account
 import ../../src/destinations { Listed }
+import ../../src/office
 import ./policy_form { PolicyForm }
 import ./shell { Shell }
 import ./wording { MealIcon, money }

@@ -3,9 +3,9 @@ import icons { Icon }
 import locale
 import time
 import ../../share/meals { Meal, Slot, When }
+import ../../share/rates { Amount }
 import ../../share/statement { Line }
 import ../../share/status { Status }
-import ../../share/rates { Amount }
 
 // This keeps both decimals in any currency, so that the amounts on a screen add up to its total.
 pub fn money(amount: Amount, currency: Str) -> Text { locale.money(amount, currency, decimals: 2) }
