@@ -34,3 +34,16 @@ The brief leaves these open. Each has the answer that the app gives today.
 - Only an administrator changes the destinations, the rates or the meal hours.
 - A destination is never removed, so every trip can still be priced.
 - The currency doesn't change once a claim has been submitted.
+
+## Other rules that a user would notice
+- A trip has from 1 to 100 stops, in the order that they were reached, and covers up to 366 days. A day trip's stop is the place that was visited.
+- A trip can be planned ahead, but is only submitted once its return has passed on the office's clock, and if it comes to more than nothing.
+- A trip follows the present rates and meal hours until it's submitted, and again if it's returned or withdrawn.
+- A meal that a waiting or accepted claim says was provided isn't paid on another trip either.
+- Provided meals go by date, so a mark is dropped if its day leaves the trip.
+- A claim is returned with at least one question. A question changes no amount.
+- Before submitting again, the traveler answers each question or stops claiming its meal.
+- A traveler can withdraw a waiting claim, and delete any trip that isn't waiting or accepted. Approvers still see what was submitted, as withdrawn.
+- A retired destination can't be added to a trip, but stays on those that have it. No two destinations share a name.
+- All rates are in one currency, with two decimals. Changing the currency converts nothing.
+- A claim is on the payroll of the month in which it was accepted, by UTC.
