@@ -15,12 +15,24 @@ pub fn is_admin(rank: Int) -> Bool { rank >= Role.admin.rank() }
 // Who is asking. Only this module can make one, so an export can't ask as someone else.
 pub check Viewer { pub readonly id: Text, rank: Int }
 
-pub fn viewer(user: User) -> Viewer { Viewer { id: user.id, rank: user.role } }
+pub fn viewer(user: User) -> Viewer {
+  claim result.id == user.id and result.rank == user.role
 
-pub fn downloader(caller: SignedIn<Text>) -> Viewer { Viewer { id: caller.id, rank: caller.role } }
+  Viewer { id: user.id, rank: user.role }
+}
+
+pub fn downloader(caller: SignedIn<Text>) -> Viewer {
+  claim result.id == caller.id and result.rank == caller.role
+
+  Viewer { id: caller.id, rank: caller.role }
+}
 
 // A mutation goes by its transaction, since that's the user whom `State.rules` is about.
-pub fn writer(tx: Tx) -> Viewer { Viewer { id: tx.user_id, rank: tx.role } }
+pub fn writer(tx: Tx) -> Viewer {
+  claim result.id == tx.user_id and result.rank == tx.role
+
+  Viewer { id: tx.user_id, rank: tx.role }
+}
 
 // ## Travelers
 

@@ -38,6 +38,9 @@ pub fn lay_out(facts: Facts) -> List<Line> {
     every j, b in result { i == j or a.slot != b.slot }
   }
 
+  // The rate is that of the place last reached, for that meal on that date.
+  claim every line in result { has_right_rate(facts, line) }
+
   slots_away(facts).map(slot => line_for(facts, slot))
 }
 
@@ -73,13 +76,7 @@ fn is_away(facts: Facts, slot: Slot) -> Bool {
 }
 
 fn line_for(facts: Facts, slot: Slot) -> Line {
-  // The rate is that of the place last reached, for that meal on that date.
-  claim any i, stop in facts.itinerary.stops {
-    is_last_reached(facts, i, slot) and result.destination_id == stop.destination_id
-  }
-
-  claim facts.places.get(result.destination_id) is some(reached)
-    and result.rate == rate_of(reached, slot)
+  claim result.slot == slot and has_right_rate(facts, result)
 
   destination_id = facts.itinerary.stop_at(slot.falls_at(facts.hours)).destination_id
   place = facts.places.get(destination_id) else panic("the facts have each stop's destination")
@@ -135,6 +132,16 @@ spec fn is_reached(facts: Facts, index: Int, slot: Slot) -> Bool {
 spec fn is_last_reached(facts: Facts, index: Int, slot: Slot) -> Bool {
   (index == 0 or is_reached(facts, index, slot))
     and every later in index + 1..facts.itinerary.stops.size { not is_reached(facts, later, slot) }
+}
+
+spec fn has_right_rate(facts: Facts, line: Line) -> Bool {
+  is_right_place = any i, stop in facts.itinerary.stops {
+    is_last_reached(facts, i, line.slot) and line.destination_id == stop.destination_id
+  }
+
+  is_right_place
+    and facts.places.get(line.destination_id) is some(place)
+    and line.rate == rate_of(place, line.slot)
 }
 
 spec fn are_distinct<T: Equal>(items: [T]) -> Bool {

@@ -33,11 +33,8 @@ pub fn history_only_grows(before: State, after: State, user_id: Str) -> Bool {
   after.claims.all_changes(before.claims, (_, old_row, new_row) => {
     filed = inside(new_row else return false)
     if filed.latest.by_id != user_id { return false }
-    if old_row is some(was) {
-      filed.earlier == inside(was).history()
-    } else {
-      filed.earlier.is_empty()
-    }
+    was = inside(old_row else return filed.earlier.is_empty())
+    filed.earlier == was.earlier + [was.latest]
   })
 }
 
