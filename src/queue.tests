@@ -25,7 +25,10 @@ test "the queue has what's waiting, oldest first, and counts what each person ha
     (tab, cells) = (firm.pat.open_tab("/claims"), css("tbody a, tbody strong"))
     expect tab.texts(cells) == ["Visit", "$40.00", "Board", "$45.50", "Audit", "$150.75"]
     expect tab.texts(css("nav .badge")) == ["2"]
-    expect firm.ann.open_tab("/").texts(css("nav .badge")) == ["1"]
+    anns_tab = firm.ann.open_tab("/")
+    expect anns_tab.texts(css("nav .badge")) == ["1"]
+    expect anns_tab.texts(css(".stats dd"))
+      == ["$40.00", "2 trips", "$190.75", "2 trips", "$15.00", "1 trip"]
     tab.click("Returned")
     expect tab.texts(cells) == ["Fair", "$25.00"]
     tab.click("Accepted")

@@ -41,6 +41,18 @@ test "a meal stays provided when the itinerary changes around it" {
   })
 }
 
+test "a mark is dropped when its day leaves the trip" {
+  play(() => {
+    firm = company.set_up()
+    id = firm.ann.send(Server.trips.add(firm.audit()))
+    firm.ann.send(Server.trips.set_provided(id, [slot(3, :lunch)], true))
+    shorter = firm.to_oslo("Audit", at(1, 6), at(1, 22))
+    _ = firm.ann.send(Server.trips.change(id, Edit.of(firm.audit(), shorter)))
+    _ = firm.ann.send(Server.trips.change(id, Edit.of(shorter, firm.audit())))
+    expect total(firm.ann, id) == 150.75
+  })
+}
+
 fn refusal(firm: Company, spoil: fn(edit Entry)) -> Text {
   var entered = firm.audit()
   spoil(edit entered)
