@@ -25,6 +25,28 @@ pub fn only_approver_decides(before: State, after: State, user_id: Str, is_appro
   })
 }
 
+// Only a submission can put anything in front of an approver, and a claim that's waiting has to be
+// withdrawn or returned before the next one.
+pub fn stays_as_submitted(before: State, after: State) -> Bool {
+  after.claims.all_changes(before.claims, (_, old_row, new_row) => {
+    filed = inside(new_row else return true)
+    was = inside(old_row else return filed.status() is :waiting)
+    match filed.status() {
+      :draft => false
+      :waiting => was.status() is not :waiting
+      :returned | :accepted | :withdrawn =>
+        filed.statement == was.statement and filed.email == was.email
+    }
+  })
+}
+
+// An acceptance with an earlier date could land on a payroll that has already been paid.
+pub fn steps_are_dated_now(before: State, after: State, now: Moment) -> Bool {
+  after.claims.all_changes(before.claims, (_, _, new_row) => {
+    inside(new_row else return true).latest.at == now
+  })
+}
+
 pub fn accepted_is_final(before: State, after: State) -> Bool {
   after.claims.all_old_rows(before.claims, stored => inside(stored).status() is not :accepted)
 }

@@ -70,6 +70,37 @@ test "a claim's history only grows, in the name of whoever acted" {
     == rule
 }
 
+test "a traveler can't replace a claim that's waiting, or one that they withdraw" {
+  (rule, status) = ("a claim stays as it was submitted", each(Status.waiting, Status.returned))
+  expect objection(status, "ann", :traveler, db => move_to(edit db, :withdrawn, "ann")) is none
+  expect objection(:waiting, "ann", :traveler, db => move_to(edit db, :waiting, "ann")) == rule
+  expect objection(status, "ann", :traveler, db => {
+    move_to(edit db, :withdrawn, "ann")
+    rewrite(edit db, filed => filed.statement.lines.clear())
+  }) == rule
+}
+
+test "an approver can't have a claim paid to another address" {
+  expect objection(:waiting, "pat", :approver, db => {
+    move_to(edit db, :accepted, "pat")
+    rewrite(edit db, filed => { filed.email = "pat@example.com" })
+  }) == "a claim stays as it was submitted"
+}
+
+test "a claim begins by being submitted, and is never a draft again" {
+  (rule, first) = ("a claim stays as it was submitted", step(:withdrawn, "ann"))
+  expect objection(:withdrawn, "ann", :traveler, db => force_claim(edit db, "2", first)) == rule
+  expect objection(:waiting, "ann", :traveler, db => move_to(edit db, :draft, "ann")) == rule
+}
+
+test "an acceptance can't be dated earlier or later than it's made" {
+  shift = each(-1ms, 1ms)
+  expect objection(:waiting, "pat", :approver, db => {
+    move_to(edit db, :accepted, "pat")
+    rewrite(edit db, filed => { filed.latest.at = filed.latest.at + shift })
+  }) == "a step is dated when it's taken"
+}
+
 test "a trip is locked while its claim is waiting or accepted" {
   (rule, status) =
     ("a trip is locked while its claim stands", each(Status.waiting, Status.accepted))

@@ -134,6 +134,18 @@ pub State is saved_state.Stored {
     )
     proved require kept_history
 
+    kept_as_submitted = tx.keeps_rule(
+      "a claim stays as it was submitted",
+      claim_rules.stays_as_submitted(before, after),
+    )
+    proved require kept_as_submitted
+
+    kept_dates = tx.keeps_rule(
+      "a step is dated when it's taken",
+      claim_rules.steps_are_dated_now(before, after, tx.now),
+    )
+    proved require kept_dates
+
     kept_locks = tx.keeps_rule(
       "a trip is locked while its claim stands",
       claim_rules.standing_trips_are_locked(before, after),

@@ -55,7 +55,9 @@ export mutation delete(edit db: State, edit tx: Tx, seen: Seen<Version>) {
 fn withdrawn(filed: Claim, tx: Tx) -> Claim {
   claim result.status() is :withdrawn
     and result.latest.by_id == tx.user_id
+    and result.latest.at == tx.now
     and result.earlier == filed.history()
+  claim identical(result.statement, filed.statement) and result.email == filed.email
 
   filed.followed_by(Step {
     status: :withdrawn,
