@@ -24,7 +24,12 @@ pub data Statement {
 
 pub Statement is Json
 
-pub fn Statement.total(self) -> Amount { @lines.sum(line => line.amount()) }
+pub fn Statement.total(self) -> Amount {
+  // A total is the sum of the paid meals' rates, to the cent.
+  claim result.units == @lines.filter(line => line.outcome is :paid).sum(line => line.rate.units)
+
+  @lines.sum(line => line.amount())
+}
 
 pub fn Statement.line(self, slot: Slot) -> Line? { @lines.first_where(line => line.slot == slot) }
 

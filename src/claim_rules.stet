@@ -1,5 +1,5 @@
-// The tests that `State.rules` makes of trips and claims. Each compares the State before a change
-// with the State after it.
+// The tests that State's rules and invariants make of trips and claims. Each compares the State
+// before a change with the State after it.
 import server/private_rows { Private }
 import ./records { Claim }
 import ./state { State }
@@ -44,6 +44,14 @@ pub fn stays_as_submitted(before: State, after: State) -> Bool {
 pub fn steps_are_dated_now(before: State, after: State, now: Moment) -> Bool {
   after.claims.all_changes(before.claims, (_, _, new_row) => {
     inside(new_row else return true).latest.at == now
+  })
+}
+
+// The queue and the history show a step's total, while the payroll adds up the statement.
+pub fn totals_agree(before: State, after: State) -> Bool {
+  after.claims.all_changes(before.claims, (_, _, new_row) => {
+    filed = inside(new_row else return true)
+    filed.latest.total == filed.statement.total()
   })
 }
 
@@ -111,7 +119,7 @@ fn repeats_a_meal(db: State, id: Str, stored: Private<Claim>) -> Bool {
 
 fn is_decided(filed: Claim) -> Bool { filed.status() is :accepted | :returned }
 
-// The claim in main.stet keeps anything but `State.rules` from reaching this.
+// The claim in main.stet keeps anything but State's rules and invariants from reaching this.
 fn inside<T>(stored: Private<T>) -> read T {
   from stored
 

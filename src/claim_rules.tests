@@ -1,5 +1,6 @@
 // These break each rule about claims on purpose, and check which rule objects.
 import server/saved_state
+import ../share/rates { Amount }
 import ../share/status { Status }
 import ./allowance { at, oslo, slot }
 import ./pricing
@@ -7,7 +8,9 @@ import ./records { Step, Trip }
 import ./roles { Role }
 import ./state { day_trip }
 
-fn step(status: Status, by_id: Str) -> Step { Step { status, by_id, at: Moment.epoch(), total: 0 } }
+fn step(status: Status, by_id: Str) -> Step {
+  Step { status, by_id, at: Moment.epoch(), total: 70.50 }
+}
 
 // Saves a trip of Ann's and a claim for lunch and dinner on February 1, with no checks at all.
 fn force_claim(edit db: State, id: Str, latest: Step, trip: Trip = day_trip(1)) {
@@ -99,6 +102,21 @@ test "an acceptance can't be dated earlier or later than it's made" {
     move_to(edit db, :accepted, "pat")
     rewrite(edit db, filed => { filed.latest.at = filed.latest.at + shift })
   }) == "a step is dated when it's taken"
+}
+
+test "no step can have a total that's a cent away from its statement's" {
+  (was, next, user_id) = each(
+    (Status.returned, Status.waiting, "ann"),
+    (Status.waiting, Status.withdrawn, "ann"),
+    (Status.waiting, Status.returned, "pat"),
+    (Status.waiting, Status.accepted, "pat"),
+  )
+
+  total: Amount = each(70.49, 70.51)
+  expect objection(was, user_id, :approver, db => {
+    move_to(edit db, next, user_id)
+    rewrite(edit db, filed => { filed.latest.total = total })
+  }) == "a claim's total is the sum of its paid meals"
 }
 
 test "a trip is locked while its claim is waiting or accepted" {

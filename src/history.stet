@@ -11,6 +11,8 @@ pub data Event { status: Status, person: Text, at: Moment, total: Amount }
 
 // Gives the oldest first.
 pub fn events(db: State, filed: Claim) -> List<Event> {
+  claim result.map(event => event.total) == (filed.earlier + [filed.latest]).map(step => step.total)
+
   filed.history().map(step => Event {
     status: step.status,
     person: account.name_of(db, step.by_id),

@@ -43,6 +43,8 @@ export query list(user: User, db: State, wanted: Status, query: Query) -> Server
 }
 
 fn row_for(db: State, who: Viewer, id: Str, stored: Private<Claim>) -> ClaimRow {
+  claim if succeeds { result.total == access.as_approver(who, stored).latest.total }
+
   filed = access.as_approver(who, stored)
   trip = filed.statement.itinerary
   ClaimRow {

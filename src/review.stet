@@ -69,7 +69,7 @@ fn decide(edit db: State, tx: Tx, id: Str, filed: Filed, verdict: Status, asked:
     status: verdict,
     by_id: tx.user_id,
     at: tx.now,
-    total: filed.record.latest.total,
+    total: filed.record.statement.total(),
     remarks: asked,
   }
 

@@ -164,4 +164,13 @@ pub State is saved_state.Stored {
     )
     proved require kept_meals_once
   }
+
+  // This runs after every change too, and a new release also tests it on the rows that it finds.
+  fn invariants(before: State, after: State, edit checks: saved_state.Checks) {
+    kept_totals = checks.keeps_rule(
+      "a claim's total is the sum of its paid meals",
+      claim_rules.totals_agree(before, after),
+    )
+    proved require kept_totals
+  }
 }

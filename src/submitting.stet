@@ -56,6 +56,7 @@ fn withdrawn(filed: Claim, tx: Tx) -> Claim {
   claim result.status() is :withdrawn
     and result.latest.by_id == tx.user_id
     and result.latest.at == tx.now
+    and result.latest.total == filed.statement.total()
     and result.earlier == filed.history()
   claim identical(result.statement, filed.statement) and result.email == filed.email
 
@@ -63,6 +64,6 @@ fn withdrawn(filed: Claim, tx: Tx) -> Claim {
     status: :withdrawn,
     by_id: tx.user_id,
     at: tx.now,
-    total: filed.latest.total,
+    total: filed.statement.total(),
   })
 }
