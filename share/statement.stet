@@ -13,6 +13,12 @@ pub fn Line.amount(self) -> Amount {
   if @outcome is :paid { @rate } else { 0 }
 }
 
+// Whether these lines pay for the meal, or say that it was provided.
+pub spec fn accounts_for(lines: [Line], slot: Slot) -> Bool {
+  opaque
+  any line in lines { line.slot == slot and line.outcome is :paid | :provided }
+}
+
 // This has all that's needed to show a trip, so a copy of it outlasts any change to the rates, the
 // hours or a destination's name.
 pub data Statement {

@@ -27,6 +27,10 @@ pub fn lay_out(facts: Facts) -> List<Line> {
     was_away(facts, line.slot) and (line.outcome is :paid) == is_due(facts, line.slot)
   }
 
+  claim every line in result {
+    (line.outcome is :on_other_trip) == facts.on_other_trips.has(line.slot)
+  }
+
   // Nobody is short of a meal, or has one twice.
   claim every slot: Slot {
     if was_away(facts, slot) {

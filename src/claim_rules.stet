@@ -1,6 +1,8 @@
 // The tests that State's rules and invariants make of trips and claims. Each compares the State
 // before a change with the State after it.
 import server/private_rows { Private }
+import ../share/meals { Slot }
+import ../share/statement { Line, accounts_for }
 import ./records { Claim }
 import ./state { State }
 
@@ -115,6 +117,77 @@ fn repeats_a_meal(db: State, id: Str, stored: Private<Claim>) -> Bool {
   }
 
   false
+}
+
+// A meal belongs to the standing claim that has it first, whether that pays it or says that it was
+// provided. No other meal is put down to another trip.
+pub fn leaves_out_meals_taken(before: State, after: State) -> Bool {
+  after.claims.all_changes(before.claims, (id, _, new_row) => {
+    stored = new_row else return true
+    inside(stored).status() is not :waiting
+      or leaves_out_others(after, id, stored.owner, inside(stored).statement.lines)
+  })
+}
+
+fn leaves_out_others(db: State, id: Str, owner: Text, lines: [Line]) -> Bool {
+  claim result == fits_other_claims(db, id, owner, lines)
+
+  taken = meals_elsewhere(db, id, owner)
+  lines.all(line => (line.outcome is :on_other_trip) == taken.has(line.slot))
+}
+
+// This doesn't call `pricing.meals_taken`, or a mistake there would change the rule too.
+fn meals_elsewhere(db: State, id: Str, owner: Text) -> Set<Slot> {
+  claim every slot: Slot { result.has(slot) == is_elsewhere(db, id, owner, slot) }
+
+  var taken = Set<Slot>()
+  ids = db.claims.all_with_key(it => it.traveler, owner).keys()
+  for done, row in ids {
+    invariant every slot: Slot {
+      taken.has(slot) == any i in 0..done {
+        ids[i] != id and has_meal(db.claims.row(ids[i]), owner, slot)
+      }
+    }
+
+    found = db.claims.get(row) else continue
+    if row != id and inside(found).status().is_standing() {
+      add_meals(edit taken, inside(found).statement.lines)
+    }
+  }
+
+  taken
+}
+
+fn add_meals(edit taken: Set<Slot>, lines: [Line]) {
+  claim every slot: Slot {
+    taken.has(slot) == ((old taken).has(slot) or accounts_for(lines, slot))
+  }
+
+  for line in lines {
+    if line.outcome is :paid | :provided { taken.add(line.slot) }
+  }
+}
+
+pub spec fn fits_other_claims(db: State, id: Str, owner: Str, lines: [Line]) -> Bool {
+  opaque
+  every line in lines {
+    (line.outcome is :on_other_trip) == is_elsewhere(db, id, owner, line.slot)
+  }
+}
+
+spec fn is_elsewhere(db: State, id: Str, owner: Str, slot: Slot) -> Bool {
+  any other_id: Text {
+    other_id != id and has_meal(db.claims.row(other_id), owner, slot)
+  }
+}
+
+// Whether the row is a standing claim of this person's that pays the meal or calls it provided.
+pub spec fn has_meal(row: Private<Claim>?, owner: Str, slot: Slot) -> Bool {
+  opaque
+  row is some(stored)
+    and stored.owner == owner
+    and inside(stored).status().is_standing()
+    and accounts_for(inside(stored).statement.lines, slot)
 }
 
 fn is_decided(filed: Claim) -> Bool { filed.status() is :accepted | :returned }

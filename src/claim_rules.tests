@@ -19,6 +19,14 @@ fn force_claim(edit db: State, id: Str, latest: Step, trip: Trip = day_trip(1)) 
   db.claims.put(id, Private("ann", Claim { email: "", statement, earlier: [], latest }))
 }
 
+// Submits a trip of Ann's, priced as if her other claims had the meals in `taken`.
+fn force_submit(edit db: State, id: Str, trip: Trip, taken: [Slot] = []) {
+  statement = pricing.statement_for(db, trip, Set.of(taken))
+  latest = Step { ..step(:waiting, "ann"), total: statement.total() }
+  db.trips.put(id, Private("ann", trip))
+  db.claims.put(id, Private("ann", Claim { email: "", statement, earlier: [], latest }))
+}
+
 fn rewrite(edit db: State, make_edit: fn(edit Claim)) {
   var filed = copy inside(db.claims.get("1") else panic("there's one claim"))
   make_edit(edit filed)
@@ -34,6 +42,10 @@ fn objection(status: Status, user_id: Str, role: Role, make_edit: fn(edit State)
   var before = State {}
   before.destinations.insert("oslo", oslo())
   force_claim(edit before, "1", step(status, "someone"))
+  objection_from(before, user_id, role, make_edit)
+}
+
+fn objection_from(before: State, user_id: Str, role: Role, make_edit: fn(edit State)) -> Text? {
   var after = copy before, tx = saved_state.fake_tx(user_id, Moment.epoch(), role.rank())
   make_edit(edit after)
   saved_state.run_rules(before, after, edit tx)
@@ -149,6 +161,33 @@ test "a claim can't have a meal that another standing claim pays" {
   } else {
     broken is none
   }
+}
+
+const rule_on_meals_taken = "a claim leaves out just the meals that another pays or calls provided"
+
+test "a meal that a standing claim says was provided isn't paid on another trip" {
+  (status, lunch) =
+    (each(Status.waiting, Status.accepted, Status.returned, Status.withdrawn), slot(1, :lunch))
+  var before = State {}, morning = Trip { ..day_trip(1), provided: [lunch] }
+  morning.itinerary.returned = at(1, 14)
+  before.destinations.insert("oslo", oslo())
+  force_submit(edit before, "1", morning)
+  move_to(edit before, status, "someone")
+  paying = objection_from(before, "ann", :traveler, db => force_submit(edit db, "2", day_trip(1)))
+  leaving =
+    objection_from(before, "ann", :traveler, db => force_submit(edit db, "2", day_trip(1), [lunch]))
+  if status is :waiting | :accepted {
+    expect paying == rule_on_meals_taken and leaving is none
+  } else {
+    expect paying is none and leaving == rule_on_meals_taken
+  }
+}
+
+test "a claim can't say that a meal was provided while another pays it" {
+  hosted = Trip { ..day_trip(1), provided: [slot(1, :lunch)] }
+  expect objection(:waiting, "ann", :traveler, db => {
+    force_submit(edit db, "2", hosted, [slot(1, :dinner)])
+  }) == rule_on_meals_taken
 }
 
 test "the currency is fixed once there's a claim" {

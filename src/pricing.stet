@@ -1,9 +1,10 @@
 // Gathers from the store what a trip's allowance depends on.
 import ../share/meals { Slot }
 import ../share/rates { Destination }
-import ../share/statement { Statement }
+import ../share/statement { Statement, accounts_for }
 import ./access { Viewer }
 import ./allowance { Facts }
+import ./claim_rules { has_meal }
 import ./records { Claim, Trip }
 import ./state { State }
 
@@ -22,18 +23,27 @@ pub fn statement_to_submit(db: State, who: Viewer, trip: Trip) -> Statement {
     }
   }
 
+  claim every line in result.lines {
+    (line.outcome is :on_other_trip)
+      == any id: Text { has_meal(db.claims.row(id), who.id, line.slot) }
+  }
+
   statement_for(db, trip, meals_taken(db, who))
 }
 
 // The meals that the traveler's standing claims account for. That includes those that were
 // provided, or a second trip could claim a meal that the first says was free.
 pub fn meals_taken(db: State, who: Viewer) -> Set<Slot> {
-  claim every claim_id: Text { is_covered(db, who, claim_id, result) }
+  claim every slot: Slot {
+    result.has(slot) == any claim_id: Text { has_meal(db.claims.row(claim_id), who.id, slot) }
+  }
 
   var taken = Set<Slot>()
   ids = db.claims.all_with_key(it => it.traveler, who.id).keys()
   for done, id in ids {
-    invariant every i in 0..done { is_covered(db, who, ids[i], taken) }
+    invariant every slot: Slot {
+      taken.has(slot) == any i in 0..done { has_meal(db.claims.row(ids[i]), who.id, slot) }
+    }
 
     filed = access.own_claim(db, who, id) else continue
     if filed.status().is_standing() { add_meals(edit taken, filed.statement) }
@@ -43,23 +53,12 @@ pub fn meals_taken(db: State, who: Viewer) -> Set<Slot> {
 }
 
 fn add_meals(edit taken: Set<Slot>, laid_out: Statement) {
-  claim every slot in old taken { taken.has(slot) }
-  claim has_meals_of(taken, laid_out)
+  claim every slot: Slot {
+    taken.has(slot) == ((old taken).has(slot) or accounts_for(laid_out.lines, slot))
+  }
 
   for line in laid_out.lines {
     if line.outcome is not :on_other_trip { taken.add(line.slot) }
-  }
-}
-
-spec fn has_meals_of(taken: Set<Slot>, laid_out: Statement) -> Bool {
-  every line in laid_out.lines { line.outcome is :on_other_trip or taken.has(line.slot) }
-}
-
-spec fn is_covered(db: State, who: Viewer, id: Str, taken: Set<Slot>) -> Bool {
-  if db.claims.row(id) is some(stored)
-      and access.own(who, stored) is some(filed)
-      and filed.status().is_standing() {
-    has_meals_of(taken, filed.statement)
   }
 }
 
@@ -71,6 +70,8 @@ pub fn statement_for(db: State, trip: Trip, taken: Set<Slot>) -> Statement {
         and not taken.has(line.slot)
     }
   }
+
+  claim every line in result.lines { (line.outcome is :on_other_trip) == taken.has(line.slot) }
 
   allowance.statement_for(Facts {
     itinerary: trip.itinerary,

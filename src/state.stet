@@ -163,6 +163,12 @@ pub State is saved_state.Stored {
       claim_rules.pays_no_meal_twice(before, after),
     )
     proved require kept_meals_once
+
+    kept_meals_taken = tx.keeps_rule(
+      "a claim leaves out just the meals that another pays or calls provided",
+      claim_rules.leaves_out_meals_taken(before, after),
+    )
+    proved require kept_meals_taken
   }
 
   // This runs after every change too, and a new release also tests it on the rows that it finds.

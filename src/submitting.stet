@@ -4,6 +4,7 @@ import server/backend { Tx }
 import server/private_rows { Private }
 import ./access
 import ./answers
+import ./claim_rules
 import ./my_trips { Quote, Version }
 import ./pricing
 import ./records { Claim, Step, Trip }
@@ -24,8 +25,12 @@ export mutation submit(edit db: State, edit tx: Tx, seen: Seen<Quote>) {
   earlier = filed?.history() else []
   remarks = questions.map(question => question.answer)
   latest = Step { status: :waiting, by_id: who.id, at: tx.now, total: statement.total(), remarks }
+  spec lines = statement.lines
   db.claims.put(id, Private(who.id, Claim { email, statement, earlier, latest }))
   trips.save(edit db, tx, id, Trip { ..trip, answers: [] })
+
+  // The other claims are as they were when the trip was priced.
+  prove claim_rules.fits_other_claims(db, id, who.id, lines)
 }
 
 export mutation withdraw(edit db: State, edit tx: Tx, seen: Seen<Version>) {
