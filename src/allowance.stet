@@ -4,6 +4,7 @@ import ../share/itinerary { Itinerary }
 import ../share/meals { Meal, MealHours, Slot }
 import ../share/rates { Destination, Rate }
 import ../share/statement { Line, Outcome, Statement }
+import ./meal_rules { hour_of, was_away }
 
 // All that an allowance depends on.
 pub data Facts {
@@ -15,6 +16,10 @@ pub data Facts {
 }
 
 pub fn statement_for(facts: Facts) -> Statement {
+  claim result.itinerary == facts.itinerary and result.hours == facts.hours
+  claim meal_rules.is_complete(result.lines, facts.itinerary, facts.hours)
+  claim meal_rules.follows_marks(result.lines, facts.provided)
+
   var place_names = Map<Text, Text>()
   for id, place in facts.places { place_names[id] = place.name }
   Statement { itinerary: facts.itinerary, place_names, hours: facts.hours, lines: lay_out(facts) }
@@ -24,7 +29,7 @@ pub fn statement_for(facts: Facts) -> Statement {
 pub fn lay_out(facts: Facts) -> List<Line> {
   // A meal is paid only if the traveler was away, it wasn't provided, and no other trip has it.
   claim every line in result {
-    was_away(facts, line.slot) and (line.outcome is :paid) == is_due(facts, line.slot)
+    was_away(facts.itinerary, facts.hours, line.slot) and (line.outcome is :paid) == is_due(facts, line.slot)
   }
 
   claim every line in result {
@@ -33,7 +38,7 @@ pub fn lay_out(facts: Facts) -> List<Line> {
 
   // Nobody is short of a meal, or has one twice.
   claim every slot: Slot {
-    if was_away(facts, slot) {
+    if was_away(facts.itinerary, facts.hours, slot) {
       any line in result { line.slot == slot }
     }
   }
@@ -49,7 +54,7 @@ pub fn lay_out(facts: Facts) -> List<Line> {
 }
 
 fn slots_away(facts: Facts) -> List<Slot> {
-  claim every slot: Slot { result.has(slot) == was_away(facts, slot) }
+  claim every slot: Slot { result.has(slot) == was_away(facts.itinerary, facts.hours, slot) }
   claim are_distinct(result)
 
   slots_on(facts.itinerary.days()).filter(slot => is_away(facts, slot))
@@ -74,7 +79,7 @@ fn slots_on(days: [time.Date]) -> List<Slot> {
 }
 
 fn is_away(facts: Facts, slot: Slot) -> Bool {
-  claim result == was_away(facts, slot)
+  claim result == was_away(facts.itinerary, facts.hours, slot)
 
   facts.itinerary.is_away_at(slot.falls_at(facts.hours))
 }
@@ -102,14 +107,6 @@ table outcome_for(is_on_other_trip: Bool, is_provided: Bool) -> Outcome {
 // ## The rules, as the claims state them
 // These go by the standard library's moments, so they don't share the code's arithmetic on times.
 
-spec fn hour_of(facts: Facts, slot: Slot) -> Moment {
-  slot.date.at(match slot.meal {
-    :breakfast => facts.hours.breakfast
-    :lunch => facts.hours.lunch
-    :dinner => facts.hours.dinner
-  })
-}
-
 spec fn rate_of(place: Destination, slot: Slot) -> Rate {
   match slot.meal {
     :breakfast => place.rates_on(slot.date).breakfast
@@ -118,19 +115,13 @@ spec fn rate_of(place: Destination, slot: Slot) -> Rate {
   }
 }
 
-spec fn was_away(facts: Facts, slot: Slot) -> Bool {
-  Itinerary { left, returned, .. } = facts.itinerary
-  left.date.at(left.time) <= hour_of(facts, slot)
-    and hour_of(facts, slot) < returned.date.at(returned.time)
-}
-
 spec fn is_due(facts: Facts, slot: Slot) -> Bool {
   not facts.provided.has(slot) and not facts.on_other_trips.has(slot)
 }
 
 spec fn is_reached(facts: Facts, index: Int, slot: Slot) -> Bool {
   facts.itinerary.stops.get(index) is some(stop)
-    and stop.arrived.date.at(stop.arrived.time) <= hour_of(facts, slot)
+    and stop.arrived.date.at(stop.arrived.time) <= hour_of(facts.hours, slot)
 }
 
 spec fn is_last_reached(facts: Facts, index: Int, slot: Slot) -> Bool {

@@ -2,7 +2,8 @@
 // before a change with the State after it.
 import server/private_rows { Private }
 import ../share/meals { Slot }
-import ../share/statement { Line, accounts_for }
+import ../share/statement { Line, Statement, accounts_for }
+import ./meal_rules
 import ./records { Claim }
 import ./state { State }
 
@@ -88,6 +89,26 @@ pub fn pays_only_meals_due(before: State, after: State) -> Bool {
         or (trip.itinerary.is_away_at(line.slot.falls_at(after.policy.hours))
           and not trip.provided.has(line.slot))
     })
+  })
+}
+
+pub fn copies_its_trip(before: State, after: State) -> Bool {
+  after.claims.all_changes(before.claims, (id, _, new_row) => {
+    stored = new_row else return true
+    if inside(stored).status() is not :waiting { return true }
+    stored_trip = after.trips.get(id) else return false
+    stored_trip.owner == stored.owner
+      and inside(stored).statement.itinerary == inside(stored_trip).itinerary
+      and inside(stored).statement.hours == after.policy.hours
+      and meal_rules.follows_marks(inside(stored).statement.lines, inside(stored_trip).provided)
+  })
+}
+
+pub fn lists_each_meal_once(before: State, after: State) -> Bool {
+  after.claims.all_changes(before.claims, (_, _, new_row) => {
+    filed = inside(new_row else return true)
+    Statement { lines, itinerary, hours, .. } = filed.statement
+    filed.status() is not :waiting or meal_rules.lists_each_meal_once(lines, itinerary, hours)
   })
 }
 

@@ -163,6 +163,51 @@ test "a claim can't have a meal that another standing claim pays" {
   }
 }
 
+// Ann submits her returned claim again, with this edit, and a total to match.
+fn objection_to_statement(spoil: fn(edit Statement)) -> Text? {
+  objection(:returned, "ann", :traveler, db => {
+    move_to(edit db, :waiting, "ann")
+    rewrite(edit db, filed => {
+      spoil(edit filed.statement)
+      filed.latest.total = filed.statement.total()
+    })
+  })
+}
+
+test "a claim has its own trip's itinerary and marks, and the saved meal hours" {
+  rule = "a claim has its own trip's itinerary and marks, and the saved meal hours"
+  expect objection_to_statement(_ => {}) is none
+  expect objection_to_statement(shown => { shown.itinerary.left = at(1, 7, 30) }) == rule
+  expect objection_to_statement(shown => { shown.hours.lunch = at(1, 13).time }) == rule
+  expect objection_to_statement(shown => { shown.lines[0].outcome = :provided }) == rule
+}
+
+test "nobody claims for someone else's trip" {
+  var before = State {}
+  before.destinations.insert("oslo", oslo())
+  before.trips.insert("1", Private("bo", day_trip(1)))
+  expect objection_from(before, "ann", :admin, db => {
+    force_submit(edit db, "1", day_trip(1))
+    db.trips.put("1", Private("bo", day_trip(1)))
+  }) == "a claim has its own trip's itinerary and marks, and the saved meal hours"
+}
+
+test "a claim can't list a meal twice, leave one out, or list one from outside its trip" {
+  rule = "a claim lists each meal of its trip once"
+  which = each(0, 1)
+  expect objection_to_statement(shown => shown.lines.push(shown.lines[which])) == rule
+  expect objection_to_statement(shown => { _ = shown.lines.remove(which) }) == rule
+  expect objection_to_statement(shown => { shown.lines[which] = shown.lines[1 - which] }) == rule
+  at_home = Line {
+    slot: slot(1, :breakfast),
+    destination_id: "oslo",
+    rate: 15,
+    outcome: :on_other_trip,
+  }
+
+  expect objection_to_statement(shown => shown.lines.push(at_home)) == rule
+}
+
 const rule_on_meals_taken = "a claim leaves out just the meals that another pays or calls provided"
 
 test "a meal that a standing claim says was provided isn't paid on another trip" {

@@ -5,6 +5,7 @@ import ../share/statement { Statement, accounts_for }
 import ./access { Viewer }
 import ./allowance { Facts }
 import ./claim_rules { has_meal }
+import ./meal_rules
 import ./records { Claim, Trip }
 import ./state { State }
 
@@ -63,6 +64,9 @@ fn add_meals(edit taken: Set<Slot>, laid_out: Statement) {
 }
 
 pub fn statement_for(db: State, trip: Trip, taken: Set<Slot>) -> Statement {
+  claim result.itinerary == trip.itinerary and result.hours == db.policy.hours
+  claim meal_rules.is_complete(result.lines, trip.itinerary, db.policy.hours)
+  claim meal_rules.follows_marks(result.lines, trip.provided)
   claim every line in result.lines {
     if line.outcome is :paid {
       trip.itinerary.is_away_at(line.slot.falls_at(db.policy.hours))

@@ -158,6 +158,18 @@ pub State is saved_state.Stored {
     )
     proved require kept_meals_due
 
+    kept_copies = tx.keeps_rule(
+      "a claim has its own trip's itinerary and marks, and the saved meal hours",
+      claim_rules.copies_its_trip(before, after),
+    )
+    proved require kept_copies
+
+    kept_meals_listed = tx.keeps_rule(
+      "a claim lists each meal of its trip once",
+      claim_rules.lists_each_meal_once(before, after),
+    )
+    proved require kept_meals_listed
+
     kept_meals_once = tx.keeps_rule(
       "nobody is paid for a meal on two trips",
       claim_rules.pays_no_meal_twice(before, after),
