@@ -4,7 +4,7 @@ import ../share/itinerary { Itinerary }
 import ../share/meals { Meal, MealHours, Slot }
 import ../share/rates { Destination, Rate }
 import ../share/statement { Line, Outcome, Statement }
-import ./meal_rules { hour_of, was_away }
+import ./meal_rules { rate_of, was_away }
 
 // All that an allowance depends on.
 pub data Facts {
@@ -19,6 +19,8 @@ pub fn statement_for(facts: Facts) -> Statement {
   claim result.itinerary == facts.itinerary and result.hours == facts.hours
   claim meal_rules.is_complete(result.lines, facts.itinerary, facts.hours)
   claim meal_rules.follows_marks(result.lines, facts.provided)
+  claim every line in result.lines { has_right_rate(facts, line) }
+  claim every id, place in facts.places { result.place_names.get(id) == place.name }
 
   var place_names = Map<Text, Text>()
   for id, place in facts.places { place_names[id] = place.name }
@@ -105,36 +107,14 @@ table outcome_for(is_on_other_trip: Bool, is_provided: Bool) -> Outcome {
 }
 
 // ## The rules, as the claims state them
-// These go by the standard library's moments, so they don't share the code's arithmetic on times.
-
-spec fn rate_of(place: Destination, slot: Slot) -> Rate {
-  match slot.meal {
-    :breakfast => place.rates_on(slot.date).breakfast
-    :lunch => place.rates_on(slot.date).lunch
-    :dinner => place.rates_on(slot.date).dinner
-  }
-}
+// The rest are in meal_rules.stet.
 
 spec fn is_due(facts: Facts, slot: Slot) -> Bool {
   not facts.provided.has(slot) and not facts.on_other_trips.has(slot)
 }
 
-spec fn is_reached(facts: Facts, index: Int, slot: Slot) -> Bool {
-  facts.itinerary.stops.get(index) is some(stop)
-    and stop.arrived.date.at(stop.arrived.time) <= hour_of(facts.hours, slot)
-}
-
-spec fn is_last_reached(facts: Facts, index: Int, slot: Slot) -> Bool {
-  (index == 0 or is_reached(facts, index, slot))
-    and every later in index + 1..facts.itinerary.stops.size { not is_reached(facts, later, slot) }
-}
-
 spec fn has_right_rate(facts: Facts, line: Line) -> Bool {
-  is_right_place = any i, stop in facts.itinerary.stops {
-    is_last_reached(facts, i, line.slot) and line.destination_id == stop.destination_id
-  }
-
-  is_right_place
+  meal_rules.is_at_right_place(facts.itinerary, facts.hours, line)
     and facts.places.get(line.destination_id) is some(place)
     and line.rate == rate_of(place, line.slot)
 }

@@ -1,11 +1,15 @@
 // The tests that State's rules and invariants make of trips and claims. Each compares the State
 // before a change with the State after it.
 import server/private_rows { Private }
+import server/store
 import ../share/meals { Slot }
+import ../share/rates { Destination }
 import ../share/statement { Line, Statement, accounts_for }
 import ./meal_rules
 import ./records { Claim }
-import ./state { State }
+import ./state { DestinationIndexes, State }
+
+pub type Destinations = store.Table<Text, Destination, store.InMemory, DestinationIndexes>
 
 pub fn only_traveler_claims(before: State, after: State, user_id: Str) -> Bool {
   after.claims.all_changes(before.claims, (_, old_row, new_row) => {
@@ -110,6 +114,45 @@ pub fn lists_each_meal_once(before: State, after: State) -> Bool {
     Statement { lines, itinerary, hours, .. } = filed.statement
     filed.status() is not :waiting or meal_rules.lists_each_meal_once(lines, itinerary, hours)
   })
+}
+
+pub fn has_saved_rates(before: State, after: State) -> Bool {
+  after.claims.all_changes(before.claims, (_, _, new_row) => {
+    filed = inside(new_row else return true)
+    filed.status() is not :waiting or agrees_with_places(after.destinations, filed.statement)
+  })
+}
+
+fn agrees_with_places(places: Destinations, laid_out: Statement) -> Bool {
+  claim result == is_at_saved_rates(places, laid_out)
+
+  laid_out.itinerary.stops.all(stop => is_named(places, laid_out, stop.destination_id))
+    and laid_out.lines.all(line => {
+      meal_rules.has_right_place(laid_out.itinerary, laid_out.hours, line)
+        and has_rate(places, line)
+    })
+}
+
+pub spec fn is_at_saved_rates(places: Destinations, laid_out: Statement) -> Bool {
+  opaque
+  has_names = every stop in laid_out.itinerary.stops {
+    is_named(places, laid_out, stop.destination_id)
+  }
+
+  has_names and every line in laid_out.lines {
+    meal_rules.is_at_right_place(laid_out.itinerary, laid_out.hours, line)
+      and has_rate(places, line)
+  }
+}
+
+// An approver knows a destination only by its name.
+fn is_named(places: Destinations, laid_out: Statement, id: Str) -> Bool {
+  places.get(id) is some(place) and laid_out.place_names.get(id) == place.name
+}
+
+fn has_rate(places: Destinations, line: Line) -> Bool {
+  places.get(line.destination_id) is some(place)
+    and line.rate == meal_rules.rate_of(place, line.slot)
 }
 
 pub fn pays_no_meal_twice(before: State, after: State) -> Bool {

@@ -1,8 +1,9 @@
 // These break each rule about claims on purpose, and check which rule objects.
 import server/saved_state
-import ../share/rates { Amount }
+import ../share/itinerary { Stop }
+import ../share/rates { Amount, Destination, Rate, RateChange, Rates }
 import ../share/status { Status }
-import ./allowance { at, oslo, slot }
+import ./allowance { at, february, oslo, riga, slot }
 import ./pricing
 import ./records { Step, Trip }
 import ./roles { Role }
@@ -206,6 +207,39 @@ test "a claim can't list a meal twice, leave one out, or list one from outside i
   }
 
   expect objection_to_statement(shown => shown.lines.push(at_home)) == rule
+}
+
+const rule_on_rates = "a meal has the saved rate of the place last reached"
+
+test "a claim can't have a rate or a place's name other than the saved one" {
+  rate: Rate = each(24.99, 25.01, 45.50)
+  expect objection_to_statement(shown => { shown.lines[0].rate = rate }) == rule_on_rates
+  expect objection_to_statement(shown => { shown.place_names["oslo"] = "Riga" }) == rule_on_rates
+}
+
+test "a meal can't have the rate of a place that was left, or one from another date" {
+  var before = State {}, trip = day_trip(1)
+  changes: List<RateChange> = [
+    RateChange { id: 1, starts: february(2), rates: Rates { ..riga().rates, dinner: 40 } },
+    RateChange { id: 2, starts: february(1), rates: Rates { ..riga().rates, dinner: 30 } },
+  ]
+  before.destinations.insert("oslo", oslo())
+  before.destinations.insert("riga", Destination { ..riga(), changes })
+  trip.itinerary.stops = [
+    trip.itinerary.stops[0],
+    Stop { id: 2, destination_id: "riga", arrived: at(1, 19) },
+  ]
+  dinner: (Str, Rate) = each(("riga", 30), ("oslo", 45.50), ("riga", 20.25), ("riga", 40))
+  broken = objection_from(before, "ann", :traveler, db => {
+    force_submit(edit db, "1", trip)
+    rewrite(edit db, filed => {
+      filed.statement.lines[1].destination_id = dinner.0
+      filed.statement.lines[1].rate = dinner.1
+      filed.latest.total = filed.statement.total()
+    })
+  })
+
+  expect if dinner.1 == 30 { broken is none } else { broken == rule_on_rates }
 }
 
 const rule_on_meals_taken = "a claim leaves out just the meals that another pays or calls provided"

@@ -1,8 +1,9 @@
 // What the lines of a statement have to be. The claims in allowance.stet and the rules on every
 // change both use these, and the code that prices a trip mustn't. They go by the standard library's
 // moments, so they don't share its arithmetic on times.
-import ../share/itinerary { Itinerary }
+import ../share/itinerary { Itinerary, Stop }
 import ../share/meals { MealHours, Slot }
+import ../share/rates { Destination, Rate }
 import ../share/statement { Line }
 
 // There's one line for each meal that the traveler was away for, and none for any other.
@@ -57,10 +58,39 @@ pub fn was_away(route: Itinerary, hours: MealHours, slot: Slot) -> Bool {
     and hour_of(hours, slot) < route.returned.date.at(route.returned.time)
 }
 
-pub fn hour_of(hours: MealHours, slot: Slot) -> Moment {
+fn hour_of(hours: MealHours, slot: Slot) -> Moment {
   slot.date.at(match slot.meal {
     :breakfast => hours.breakfast
     :lunch => hours.lunch
     :dinner => hours.dinner
   })
+}
+
+// The line's destination is the last stop reached by the meal's hour, or else the first stop.
+pub fn has_right_place(route: Itinerary, hours: MealHours, line: Line) -> Bool {
+  claim result == is_at_right_place(route, hours, line)
+
+  hour = hour_of(hours, line.slot)
+  index = route.stops.find_last_where(stop => is_reached(stop, hour)) else 0
+  line.destination_id == route.stops[index].destination_id
+}
+
+pub spec fn is_at_right_place(route: Itinerary, hours: MealHours, line: Line) -> Bool {
+  opaque
+  hour = hour_of(hours, line.slot)
+  any i, stop in route.stops {
+    line.destination_id == stop.destination_id
+      and (i == 0 or is_reached(stop, hour))
+      and every later in i + 1..route.stops.size { not is_reached(route.stops[later], hour) }
+  }
+}
+
+fn is_reached(stop: Stop, hour: Moment) -> Bool { stop.arrived.date.at(stop.arrived.time) <= hour }
+
+pub fn rate_of(place: Destination, slot: Slot) -> Rate {
+  match slot.meal {
+    :breakfast => place.rates_on(slot.date).breakfast
+    :lunch => place.rates_on(slot.date).lunch
+    :dinner => place.rates_on(slot.date).dinner
+  }
 }

@@ -67,6 +67,7 @@ pub fn statement_for(db: State, trip: Trip, taken: Set<Slot>) -> Statement {
   claim result.itinerary == trip.itinerary and result.hours == db.policy.hours
   claim meal_rules.is_complete(result.lines, trip.itinerary, db.policy.hours)
   claim meal_rules.follows_marks(result.lines, trip.provided)
+  claim claim_rules.is_at_saved_rates(db.destinations, result)
   claim every line in result.lines {
     if line.outcome is :paid {
       trip.itinerary.is_away_at(line.slot.falls_at(db.policy.hours))
@@ -87,6 +88,9 @@ pub fn statement_for(db: State, trip: Trip, taken: Set<Slot>) -> Statement {
 }
 
 fn places_on(db: State, trip: Trip) -> Map<Text, Destination> {
+  claim every id, place in result { db.destinations.row(id) == place }
+  claim every stop in trip.itinerary.stops { result.has(stop.destination_id) }
+
   Map.of(trip.itinerary.stops, stop => {
     place = db.destinations.get(stop.destination_id) else panic("a destination is never removed")
     (copy stop.destination_id, place)

@@ -170,6 +170,12 @@ pub State is saved_state.Stored {
     )
     proved require kept_meals_listed
 
+    kept_prices = tx.keeps_rule(
+      "a meal has the saved rate of the place last reached",
+      claim_rules.has_saved_rates(before, after),
+    )
+    proved require kept_prices
+
     kept_meals_once = tx.keeps_rule(
       "nobody is paid for a meal on two trips",
       claim_rules.pays_no_meal_twice(before, after),
