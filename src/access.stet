@@ -13,7 +13,7 @@ pub fn is_approver(rank: Int) -> Bool { rank >= Role.approver.rank() }
 pub fn is_admin(rank: Int) -> Bool { rank >= Role.admin.rank() }
 
 // Who is asking. Only this module can make one, so an export can't ask as someone else.
-pub check Viewer { pub readonly id: Text, rank: Int }
+pub check Viewer { pub readonly id: Text, pub readonly rank: Int }
 
 pub fn viewer(user: User) -> Viewer {
   claim result.id == user.id and result.rank == user.role

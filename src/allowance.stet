@@ -31,7 +31,8 @@ pub fn statement_for(facts: Facts) -> Statement {
 pub fn lay_out(facts: Facts) -> List<Line> {
   // A meal is paid only if the traveler was away, it wasn't provided, and no other trip has it.
   claim every line in result {
-    was_away(facts.itinerary, facts.hours, line.slot) and (line.outcome is :paid) == is_due(facts, line.slot)
+    was_away(facts.itinerary, facts.hours, line.slot)
+      and (line.outcome is :paid) == is_due(facts, line.slot)
   }
 
   claim every line in result {
@@ -56,7 +57,10 @@ pub fn lay_out(facts: Facts) -> List<Line> {
 }
 
 fn slots_away(facts: Facts) -> List<Slot> {
-  claim every slot: Slot { result.has(slot) == was_away(facts.itinerary, facts.hours, slot) }
+  claim every slot: Slot {
+    result.has(slot) == was_away(facts.itinerary, facts.hours, slot)
+  }
+
   claim are_distinct(result)
 
   slots_on(facts.itinerary.days()).filter(slot => is_away(facts, slot))

@@ -12,7 +12,10 @@ pub fn lists_each_meal_once(lines: [Line], route: Itinerary, hours: MealHours) -
 
   var listed = Set<Slot>()
   for done, line in lines {
-    invariant every slot: Slot { listed.has(slot) == any i in 0..done { lines[i].slot == slot } }
+    invariant every slot: Slot {
+      listed.has(slot) == any i in 0..done { lines[i].slot == slot }
+    }
+
     invariant every j in 0..done {
       was_away(route, hours, lines[j].slot) and every i in 0..j { lines[i].slot != lines[j].slot }
     }
@@ -39,8 +42,11 @@ fn misses_no_meal(listed: Set<Slot>, route: Itinerary, hours: MealHours) -> Bool
   claim result == every slot: Slot { listed.has(slot) or not was_away(route, hours, slot) }
 
   route.left.date.through(route.returned.date).all(date => {
-    [Slot { date, meal: :breakfast }, Slot { date, meal: :lunch }, Slot { date, meal: :dinner }]
-      .all(slot => listed.has(slot) or not was_away(route, hours, slot))
+    [
+      Slot { date, meal: :breakfast },
+      Slot { date, meal: :lunch },
+      Slot { date, meal: :dinner },
+    ].all(slot => listed.has(slot) or not was_away(route, hours, slot))
   })
 }
 

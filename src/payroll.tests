@@ -1,9 +1,18 @@
+import calls { Edit, Seen }
 import test_tabs { css }
-import server/scenarios { anonymous }
-import ./allowance { at }
+import server/private_rows { Private }
+import server/saved_state { fake_tx }
+import server/scenarios { TestClient, anonymous, checkpoint, move_clock }
+import ../share/policy { Policy, first_policy }
+import ./allowance { at, oslo }
 import ./company { Company }
 import ./main { play }
-import ./review { approve }
+import ./office
+import ./pricing
+import ./records { Step }
+import ./review { Submission, approve }
+import ./roles { Role }
+import ./state { day_trip }
 import ./submitting { submitted }
 
 with scenarios
@@ -47,5 +56,88 @@ test "the sheet has the same claims, runs no formula, and is only for approvers"
     expect firm.ann.get("/payroll/2027-03/sheet").status() == 403
     expect anonymous().get("/payroll/2027-03/sheet").status() == 401
     expect firm.ann.send(Server.payroll.for_month(none)) fails e and e.kind is :forbidden
+  })
+}
+
+fn moment(text: Str) -> Moment { time.parse(text) else panic("that's a time") }
+fn month_named(text: Str) -> YearMonth { YearMonth.parse(text) else panic("that's a month") }
+
+// A scene's requests take time to arrive, so this calls the mutations itself to get an exact
+// moment.
+fn with_acceptance(now: Moment, zone: Str) -> State {
+  var db = State {}
+  db.policy.zone = zone
+  db.destinations.insert("oslo", oslo())
+  db.trips.insert("1", Private("ann", day_trip(1)))
+  statement = pricing.statement_for(db, day_trip(1), Set())
+  latest = Step { status: :waiting, by_id: "ann", at: moment("2027-02-02T09:00:00Z"), total: 70.50 }
+  db.claims.insert("1", Private("ann", Claim { email: "", statement, earlier: [], latest }))
+  var tx = fake_tx("pat", now, Role.approver.rank())
+  review.accept(edit db, edit tx, Seen.of(Submission { id: "1", steps: 1 }))
+  db
+}
+
+test "a claim accepted at a month's last moment, or the next one's first, is on one payroll" {
+  (ending, next) = each(
+    ("2027-02", "2027-03"),
+    ("2027-03", "2027-04"),
+    ("2027-04", "2027-05"),
+    ("2027-12", "2028-01"),
+    ("2028-02", "2028-03"),
+  )
+
+  midnight = moment("{next}-01T00:00:00Z")
+  (now, expected) = each((midnight - 0.001ms, ending), (midnight, next))
+  db = with_acceptance(now, each("UTC", "Pacific/Kiritimati", "Pacific/Pago_Pago"))
+  pat = access.writer(fake_tx("pat", now, Role.approver.rank()))
+  months = month_named("2027-01").through(month_named("2028-04"))
+    + [month_named("0000-01"), month_named("9999-12")]
+  paid =
+    months.flat_map(month => payments_in(db, pat, month).map(payment => (month, payment.total)))
+  expect paid == [(month_named(expected), 70.50)]
+}
+
+fn set_clock(text: Str) {
+  move_clock(Duration.from_ms(moment(text).ms() - checkpoint().at))
+}
+
+fn sheet_rows(approver: TestClient, month: Str) -> List<Text> {
+  approver.get("/payroll/{month}/sheet").body.replace(`"`, "").lines()[1..].map(row => Text(row))
+}
+
+test "a month closes at midnight UTC, wherever the office is or moves to" {
+  (home, later) =
+    each(("Pacific/Kiritimati", "Pacific/Pago_Pago"), ("Pacific/Pago_Pago", "Pacific/Kiritimati"))
+  play(() => {
+    set_clock("2027-03-31T23:00:00Z")
+    (firm, march) = (company.set_up(), month_named("2027-03"))
+    at_home = Policy { ..first_policy, zone: home }
+    _ = firm.admin.send(Server.office.set_policy(Edit.of(first_policy, at_home)))
+    audit = submitted(firm.ann, firm.audit())
+    visit = submitted(firm.ann, firm.to_oslo("Visit", at(9, 6), at(9, 14)))
+
+    set_clock("2027-03-31T23:59:58Z")
+    approve(firm.pat, audit)
+    closing = firm.pat.send(Server.payroll.for_month(none))
+    expect closing.month == march and not closing.is_closed
+
+    set_clock("2027-04-01T00:00:00Z")
+    approve(firm.pat, visit)
+    _ = firm.admin.send(Server.office.set_policy(Edit.of(at_home, Policy {
+      ..at_home,
+      zone: later,
+    })))
+
+    (closed, opened) = (
+      firm.pat.send(Server.payroll.for_month(march)),
+      firm.pat.send(Server.payroll.for_month(none)),
+    )
+    expect closed.is_closed and closed.payments == closing.payments
+    expect opened.month == month_named("2027-04") and not opened.is_closed
+    expect closed.payments.map(paid => paid.total) == [150.75]
+    expect opened.payments.map(paid => paid.total) == [40]
+    expect sheet_rows(firm.pat, "2027-03")
+      == ["ann,ann@example.com,Audit,2027-03-31,pat,150.75,USD"]
+    expect sheet_rows(firm.pat, "2027-04") == ["ann,ann@example.com,Visit,2027-04-01,pat,40.00,USD"]
   })
 }
