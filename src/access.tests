@@ -1,7 +1,9 @@
 import server/access_test { Customer }
 import server/scenarios { TestClient, anonymous }
 import server/two_worlds
+import ../share/meals { Slot }
 import ../share/rates { Destination, RateChange }
+import ../share/status { Status }
 import ./account { joined, signed_in }
 import ./allowance { at, february, slot }
 import ./answers
@@ -55,12 +57,96 @@ test "not even an administrator can tell what's in a trip that hasn't been submi
       () => ann.post_call(Server.trips.add(day_trip("Interview", place, 20))),
       () => ann.post_call(Server.trips.add(day_trip("Fair", place, 21))),
     )
-    add_trips("bruno", invited("bruno").0, admin)
-    entered = day_trip("Board", place, 20)
-    _ = admin.send(
-      Server.trips.change(admin.send(Server.trips.add(entered)), calls.Edit.of(entered, entered))
-    )
+    use_each_export(admin, place)
   })
+}
+
+// Submits a day trip, which has to be on February 20, and has it returned or withdrawn.
+fn taken_back(status: Status, traveler: TestClient, admin: TestClient, entered: Entry) -> Text {
+  id = submitted(traveler, entered)
+  if status is :returned {
+    question(admin, id, [slot(20, :lunch), slot(20, :dinner)])
+  } else {
+    traveler.send(Server.submitting.withdraw(seen_by(traveler, id)))
+  }
+
+  id
+}
+
+test "nobody can tell how a returned or withdrawn trip has been changed, or answered"
+    with scenarios {
+  set_time_limit(10m)
+  two_worlds.run(play, worlds => {
+    (admin, ann) = (signed_in("admin"), joined("ann"))
+    place = add_place("ann", admin)
+    entered = day_trip("Audit", place, 20)
+    (withdrawn, returned) =
+      (taken_back(:withdrawn, ann, admin, entered), taken_back(:returned, ann, admin, entered))
+    _ = worlds.secretly_either(
+      owner: ann,
+      outsiders: [admin],
+      () => {
+        revise(
+          ann,
+          [withdrawn, returned],
+          calls.Edit.of(entered, day_trip("Interview", place, 20)),
+          slot(20, :lunch),
+        )
+        ann.post_call(
+          Server.answers.write(returned, slot(20, :lunch), calls.Edit.of("", "It was."))
+        )
+      },
+      () => {
+        revise(
+          ann,
+          [withdrawn, returned],
+          calls.Edit.of(entered, day_trip("Fair", place, 21)),
+          slot(21, :dinner),
+        )
+        ann.post_call(
+          Server.answers.write(returned, slot(20, :dinner), calls.Edit.of("", "I paid."))
+        )
+      },
+    )
+    use_each_export(admin, place)
+  })
+}
+
+fn revise(traveler: TestClient, ids: [Str], change: calls.Edit<Entry>, provided: Slot) {
+  for id in ids {
+    _ = traveler.send(Server.trips.change(id, change))
+    traveler.send(Server.trips.set_provided(id, [provided], true))
+  }
+}
+
+// Deleting adds a step to the claim, which is the one way in for such text besides submitting.
+test "deleting a returned trip doesn't show its changes or its answers" with scenarios {
+  play(() => {
+    firm = company.set_up()
+    entered = day_trip("Audit", firm.oslo, 20)
+    id = taken_back(:returned, firm.ann, firm.admin, entered)
+    was = firm.pat.send(Server.review.one(id))
+    revise(
+      firm.ann,
+      [id],
+      calls.Edit.of(entered, day_trip("Interview", firm.riga, 20)),
+      slot(20, :lunch),
+    )
+    _ = firm.ann.send(Server.answers.write(id, slot(20, :dinner), calls.Edit.of("", "I paid.")))
+    firm.ann.send(Server.submitting.delete(seen_by(firm.ann, id)))
+    kept = firm.pat.send(Server.review.one(id))
+    expect kept.statement == was.statement and kept.threads == was.threads
+    expect kept.events.map(event => event.total) == [70.50, 70.50, 70.50]
+  })
+}
+
+// The outsiders make up their own calls from these.
+fn use_each_export(admin: TestClient, place: Str) {
+  add_trips("bruno", invited("bruno").0, admin)
+  entered = day_trip("Board", place, 20)
+  _ = admin.send(
+    Server.trips.change(admin.send(Server.trips.add(entered)), calls.Edit.of(entered, entered))
+  )
 }
 
 const only_for_approvers = "/_calls/review/* /_calls/queue/* /_calls/payroll/* /payroll/*"
