@@ -1,0 +1,144 @@
+// A plain model of the rules in SPEC.md and NOTES.md, which long_runs.tests compares the server with.
+// It calls none of the app's code. A time is a count of hours from the start of February 1, a meal
+// is a count of meals from that day's breakfast, and money is in cents.
+import ../share/statement { Outcome }
+import ../share/status { Status }
+
+// Ann is a traveler, and Pat is an approver.
+pub type Person = ann | pat | admin
+
+pub data Visit { place: Int, arrived: Int }
+pub data Plan { left: Int, visits: List<Visit>, returned: Int }
+
+// A rate for each of a day's three meals. The `later` ones apply from `later_day`.
+pub data Tariff { first: List<Int>, later_day: Int, later: List<Int> }
+
+pub data Row { meal: Int, place: Int, cents: Int, outcome: Outcome }
+
+// `claimed` is what was last submitted, and `month` is the one in which that was accepted.
+pub data Journey {
+  owner: Person,
+  plan: Plan,
+  provided: List<Int> = [],
+  questioned: List<Int> = [],
+  answered: List<Int> = [],
+  is_deleted: Bool = false,
+  claimed: List<Row> = [],
+  history: List<(Status, Int)> = [],
+  month: Int? = none,
+}
+
+pub data Model {
+  hours: List<Int>,
+  tariffs: List<Tariff>,
+  month: Int,
+  journeys: List<Journey> = [],
+}
+
+pub type Request =
+  | change(Plan)
+  | mark(meal: Int, is_provided: Bool)
+  | answer(meal: Int)
+  | submit
+  | withdraw
+  | delete
+  | accept
+  | send_back(meals: List<Int>)
+
+pub fn total_of(rows: [Row]) -> Int {
+  rows.filter(row => row.outcome is :paid).sum(row => row.cents)
+}
+
+fn paid_for(rows: [Row], meal: Int) -> Int { total_of(rows.filter(row => row.meal == meal)) }
+
+pub fn Journey.status(self) -> Status { @history.last().map(step => step.0) else :draft }
+
+pub fn Journey.stands(self) -> Bool { @status() is :waiting | :accepted }
+
+// The meals that the traveler is shown.
+pub fn Model.rows(self, trip: Journey) -> List<Row> {
+  if trip.stands() { return trip.claimed }
+  var rows = List<Row>()
+  for hour in trip.plan.left..trip.plan.returned {
+    course = @hours.find(hour % 24) else continue
+    var place = trip.plan.visits[0].place
+    for visit in trip.plan.visits {
+      if visit.arrived <= hour { place = visit.place }
+    }
+
+    (day, tariff) = (hour / 24, @tariffs[place])
+    cents = if day < tariff.later_day { tariff.first[course] } else { tariff.later[course] }
+    meal = day * 3 + course
+    rows.push(Row { meal, place, cents, outcome: @outcome(trip, meal) })
+  }
+
+  rows
+}
+
+fn Model.outcome(self, trip: Journey, meal: Int) -> Outcome {
+  for other in @journeys {
+    has_it = other.claimed.any(row => row.meal == meal and row.outcome is :paid | :provided)
+    if has_it and other.owner == trip.owner and other.stands() { return :on_other_trip }
+  }
+
+  if trip.provided.has(meal) { :provided } else { :paid }
+}
+
+pub fn Model.allows(self, actor: Person, trip: Journey, request: Request) -> Bool {
+  may_edit = actor == trip.owner and not trip.stands()
+  may_decide = actor != trip.owner and actor is not :ann and trip.status() is :waiting
+  match request {
+    :change(_) | :delete => may_edit
+    :mark(meal, _) => may_edit and trip.plan.has_day_of(meal)
+    :answer(meal) => may_edit and trip.questioned.has(meal)
+    :submit => may_edit and total_of(@rows(trip)) > 0 and @is_settled(trip)
+    :withdraw => actor == trip.owner and trip.status() is :waiting
+    :accept => may_decide
+    :send_back(meals) =>
+      may_decide and not meals.is_empty() and meals.all(meal => trip.claimed.any(row => row.meal == meal))
+  }
+}
+
+fn Plan.has_day_of(self, meal: Int) -> Bool { @left / 24 <= meal / 3 <= @returned / 24 }
+
+fn Model.is_settled(self, trip: Journey) -> Bool {
+  trip.questioned.all(meal => {
+    trip.answered.has(meal) or (paid_for(trip.claimed, meal) > 0 and paid_for(@rows(trip), meal) == 0)
+  })
+}
+
+pub fn Model.apply(edit self, index: Int, request: Request) {
+  var trip = copy @journeys[index]
+  match request {
+    :change(plan) => {
+      trip.plan = plan
+      trip.provided.retain(meal => plan.has_day_of(meal))
+    }
+    :mark(meal, true) => trip.provided.push(meal)
+    :mark(meal, false) => trip.provided.retain(other => other != meal)
+    :answer(meal) => trip.answered.push(meal)
+    :submit => {
+      trip.claimed = @rows(trip)
+      trip.questioned.clear()
+      trip.answered.clear()
+      trip.record(:waiting)
+    }
+    :withdraw => trip.record(:withdrawn)
+    :delete => {
+      trip.is_deleted = true
+      if trip.status() is :returned { trip.record(:withdrawn) }
+    }
+    :accept => {
+      trip.month = @month
+      trip.record(:accepted)
+    }
+    :send_back(meals) => {
+      trip.questioned = meals
+      trip.record(:returned)
+    }
+  }
+
+  @journeys[index] = trip
+}
+
+fn Journey.record(edit self, status: Status) { @history.push((status, total_of(@claimed))) }
