@@ -68,6 +68,7 @@ test "an itinerary that can't be right is refused, with the reason" {
     expect refusal(firm, trip => { trip.stops.clear() }) == "Add the place that you went to."
     expect refusal(firm, trip => { trip.stops[0].destination_id = "atlantis" })
       == "Choose a destination."
+    expect refusal(firm, trip => { trip.stops[0].destination_id = none }) == "Choose a destination."
     expect refusal(firm, trip => { trip.stops[0].arrived = at(1, 7, 59) })
       == "Stop 1 is before you left."
     expect refusal(firm, trip => { trip.stops[1].arrived = at(1, 13) })
