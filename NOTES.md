@@ -7,6 +7,7 @@ The brief leaves these open. Each has the answer that the app gives today.
 - **Is someone away at the very minute that they leave or return?** Leaving on a meal's hour earns the meal, and returning on it doesn't. Reaching a place on the hour earns that place's rate.
 - **Do meal hours differ by destination?** No. There's one set of hours, read on the local clock. Travelers enter each time as the clock showed it where they were, so a date has one breakfast, one lunch and one dinner, even across the date line.
 - **May two trips overlap?** Yes, but a meal belongs to the claim that was submitted first, for as long as that one is waiting or accepted. If it lets the meal go, a claim that's already submitted doesn't grow by itself.
+- **What if a trip marks a meal as provided, when an earlier claim already has it?** The later claim lists it as on another trip, and approvers don't see the mark. So the earlier claim can still pay it, even if that's withdrawn and submitted again. The stricter answer would be to refuse the later claim until the two agree.
 - **May an administrator approve claims?** Yes, though never their own.
 - **Who may join?** Anyone with an email address, as a traveler. Approvers see that address on each claim. share/joining.stet can make it by invitation only.
 

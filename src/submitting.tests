@@ -100,6 +100,23 @@ test "a meal that one trip claims or calls provided isn't paid on another, until
   })
 }
 
+// This is an open question in NOTES.md.
+test "a mark on a meal that another claim already has isn't submitted, and takes nothing off that one" {
+  play(() => {
+    firm = company.set_up()
+    first = submitted(firm.ann, firm.audit())
+    second = firm.ann.send(Server.trips.add(firm.to_oslo("Fair", at(3, 6), at(3, 22))))
+    firm.ann.send(Server.trips.set_provided(second, [slot(3, :lunch)], true))
+    send_in(firm.ann, second)
+    expect firm.ann.send(Server.my_trips.one(second)).statement.lines.map(line => line.outcome)
+      == [:on_other_trip, :on_other_trip, :paid]
+
+    firm.ann.send(Server.submitting.withdraw(seen_by(firm.ann, first)))
+    send_in(firm.ann, first)
+    expect total(firm.ann, first) == 150.75
+  })
+}
+
 test "moving lunch doesn't pay it again on a later trip that day" {
   play(() => {
     firm = company.set_up()
