@@ -23,7 +23,9 @@ pub fn Entry.new(saved: Itinerary) -> Entry {
 pub fn Entry.checked(self, db: State, earlier_stops: [Stop] = []) -> Itinerary {
   // It's the trip that was entered.
   claim if succeeds {
-    result.left == @left and result.returned == @returned and result.stops.size == @stops.size
+    result.left == @left
+      and result.returned == @returned
+      and result.stops.size == @stops.size
       and every i, stop in result.stops { is_entered_as(stop, @stops[i]) }
   }
 
@@ -36,7 +38,9 @@ pub fn Entry.checked(self, db: State, earlier_stops: [Stop] = []) -> Itinerary {
   var stops = List<Stop>()
   for i, stop in @stops {
     invariant stops.size == i
-    invariant every done in 0..i { is_entered_as(stops[done], @stops[done]) and is_in_order(self, done) }
+    invariant every done in 0..i {
+      is_entered_as(stops[done], @stops[done]) and is_in_order(self, done)
+    }
 
     destination_id = checked_place(db, stop, earlier_stops, "stops[{i}].destination_id")
     check_arrival(self, i)

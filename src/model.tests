@@ -1,6 +1,6 @@
-// A plain model of the rules in SPEC.md and NOTES.md, which long_runs.tests compares the server with.
-// It calls none of the app's code. A time is a count of hours from the start of February 1, a meal
-// is a count of meals from that day's breakfast, and money is in cents.
+// A plain model of the rules in SPEC.md and NOTES.md, which long_runs.tests compares the server
+// with. It calls none of the app's code. A time is a count of hours from the start of February 1, a
+// meal is a count of meals from that day's breakfast, and money is in cents.
 import ../share/statement { Outcome }
 import ../share/status { Status }
 
@@ -28,12 +28,7 @@ pub data Journey {
   month: Int? = none,
 }
 
-pub data Model {
-  hours: List<Int>,
-  tariffs: List<Tariff>,
-  month: Int,
-  journeys: List<Journey> = [],
-}
+pub data Model { hours: List<Int>, tariffs: List<Tariff>, month: Int, journeys: List<Journey> = [] }
 
 pub type Request =
   | change(Plan)
@@ -94,8 +89,9 @@ pub fn Model.allows(self, actor: Person, trip: Journey, request: Request) -> Boo
     :submit => may_edit and total_of(@rows(trip)) > 0 and @is_settled(trip)
     :withdraw => actor == trip.owner and trip.status() is :waiting
     :accept => may_decide
-    :send_back(meals) =>
-      may_decide and not meals.is_empty() and meals.all(meal => trip.claimed.any(row => row.meal == meal))
+    :send_back(meals) => may_decide
+      and not meals.is_empty()
+      and meals.all(meal => trip.claimed.any(row => row.meal == meal))
   }
 }
 
@@ -103,7 +99,8 @@ fn Plan.has_day_of(self, meal: Int) -> Bool { @left / 24 <= meal / 3 <= @returne
 
 fn Model.is_settled(self, trip: Journey) -> Bool {
   trip.questioned.all(meal => {
-    trip.answered.has(meal) or (paid_for(trip.claimed, meal) > 0 and paid_for(@rows(trip), meal) == 0)
+    trip.answered.has(meal)
+      or (paid_for(trip.claimed, meal) > 0 and paid_for(@rows(trip), meal) == 0)
   })
 }
 
