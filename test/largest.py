@@ -46,6 +46,10 @@ def submit_year(year, place):
     return time.monotonic() - started
 
 
+# play.sh starts beside this, and takes a second or two. Under this load it sometimes fails to remove
+# Chromium's folder, so let it finish first.
+time.sleep(10)
+
 admin = {"ADMIN_EMAIL": "admin@example.com", "ADMIN_PASSWORD": "a-long-password"}
 server = subprocess.Popen([os.environ["PROGRAM"]], env=os.environ | admin)
 try:
