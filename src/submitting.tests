@@ -100,20 +100,34 @@ test "a meal that one trip claims or calls provided isn't paid on another, until
   })
 }
 
-// This is an open question in NOTES.md.
-test "a mark on a meal that another claim already has isn't submitted, and takes nothing off that one" {
+// This shares breakfast and lunch with the audit, and has lunch marked as provided.
+fn hosted_fair(firm: Company) -> Text {
+  id = firm.ann.send(Server.trips.add(firm.to_oslo("Fair", at(3, 6), at(3, 22))))
+  firm.ann.send(Server.trips.set_provided(id, [slot(3, :lunch)], true))
+  id
+}
+
+test "a trip isn't submitted while another claim pays a meal that it marks as provided" {
   play(() => {
     firm = company.set_up()
-    first = submitted(firm.ann, firm.audit())
-    second = firm.ann.send(Server.trips.add(firm.to_oslo("Fair", at(3, 6), at(3, 22))))
-    firm.ann.send(Server.trips.set_provided(second, [slot(3, :lunch)], true))
-    send_in(firm.ann, second)
-    expect firm.ann.send(Server.my_trips.one(second)).statement.lines.map(line => line.outcome)
-      == [:on_other_trip, :on_other_trip, :paid]
+    (fair, _) = (hosted_fair(firm), submitted(firm.ann, firm.audit()))
+    expect send_in(firm.ann, fair) fails e and e.message.contains("Lunch on 2027-02-03")
+    firm.ann.send(Server.trips.set_provided(fair, [slot(3, :lunch)], false))
+    send_in(firm.ann, fair)
+    expect total(firm.ann, fair) == 45.50
+  })
+}
 
-    firm.ann.send(Server.submitting.withdraw(seen_by(firm.ann, first)))
-    send_in(firm.ann, first)
-    expect total(firm.ann, first) == 150.75
+test "a meal that two claims call provided stays unpaid when one of them takes that back" {
+  play(() => {
+    firm = company.set_up()
+    (fair, audit) = (hosted_fair(firm), firm.ann.send(Server.trips.add(firm.audit())))
+    firm.ann.send(Server.trips.set_provided(audit, [slot(3, :lunch)], true))
+    for id in [copy audit, copy fair] { send_in(firm.ann, id) }
+    firm.ann.send(Server.submitting.withdraw(seen_by(firm.ann, audit)))
+    firm.ann.send(Server.trips.set_provided(audit, [slot(3, :lunch)], false))
+    send_in(firm.ann, audit)
+    expect total(firm.ann, audit) == 138.75
   })
 }
 
