@@ -54,6 +54,18 @@ pub fn Statement.pays_a_meal_of(self, other: Statement) -> Bool {
   other.lines.any(line => line.outcome is :paid and paid.has(line.slot))
 }
 
+// The first meal that this says was provided, and the other pays.
+pub fn Statement.provided_but_paid_by(self, other: Statement) -> Slot? {
+  claim (result is not none) == any a in @lines {
+    any b in other.lines {
+      a.slot == b.slot and a.outcome is :provided and b.outcome is :paid
+    }
+  }
+
+  provided = Set.of(@lines.filter(line => line.outcome is :provided).map(line => line.slot))
+  other.lines.first_where(line => line.outcome is :paid and provided.has(line.slot))?.slot
+}
+
 pub fn Statement.route(self) -> Text {
   @itinerary.stops.map(stop => @place_name(stop.destination_id)).join(" → ")
 }

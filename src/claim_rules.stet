@@ -183,8 +183,42 @@ fn repeats_a_meal(db: State, id: Str, stored: Private<Claim>) -> Bool {
   false
 }
 
+pub fn provided_meals_are_unpaid(before: State, after: State) -> Bool {
+  after.claims.all_changes(before.claims, (id, _, new_row) => {
+    stored = new_row else return true
+    inside(stored).status() is not :waiting
+      or not is_paid_elsewhere(after, id, stored.owner, inside(stored).statement)
+  })
+}
+
+fn is_paid_elsewhere(db: State, id: Str, owner: Text, laid_out: Statement) -> Bool {
+  claim result == any other_id: Text {
+    other_id != id and pays_provided_meal(db.claims.row(other_id), owner, laid_out)
+  }
+
+  for row in db.claims.all_with_key(it => it.traveler, owner).keys() {
+    found = db.claims.get(row) else continue
+    if row != id
+        and inside(found).status().is_standing()
+        and laid_out.provided_but_paid_by(inside(found).statement) is not none {
+      return true
+    }
+  }
+
+  false
+}
+
+// Whether the row is a standing claim of this person's that pays a meal which `laid_out` says was
+// provided.
+pub spec fn pays_provided_meal(row: Private<Claim>?, owner: Str, laid_out: Statement) -> Bool {
+  row is some(stored)
+    and stored.owner == owner
+    and inside(stored).status().is_standing()
+    and laid_out.provided_but_paid_by(inside(stored).statement) is not none
+}
+
 // A meal belongs to the standing claim that has it first, whether that pays it or says that it was
-// provided. No other meal is put down to another trip.
+// provided. No other meal is put down to another trip. Any number of claims may call it provided.
 pub fn leaves_out_meals_taken(before: State, after: State) -> Bool {
   after.claims.all_changes(before.claims, (id, _, new_row) => {
     stored = new_row else return true
@@ -197,7 +231,9 @@ fn leaves_out_others(db: State, id: Str, owner: Text, lines: [Line]) -> Bool {
   claim result == fits_other_claims(db, id, owner, lines)
 
   taken = meals_elsewhere(db, id, owner)
-  lines.all(line => (line.outcome is :on_other_trip) == taken.has(line.slot))
+  lines.all(line => {
+    line.outcome is :provided or (line.outcome is :on_other_trip) == taken.has(line.slot)
+  })
 }
 
 // This doesn't call `pricing.meals_taken`, or a mistake there would change the rule too.
@@ -235,7 +271,8 @@ fn add_meals(edit taken: Set<Slot>, lines: [Line]) {
 pub spec fn fits_other_claims(db: State, id: Str, owner: Str, lines: [Line]) -> Bool {
   opaque
   every line in lines {
-    (line.outcome is :on_other_trip) == is_elsewhere(db, id, owner, line.slot)
+    line.outcome is :provided
+      or (line.outcome is :on_other_trip) == is_elsewhere(db, id, owner, line.slot)
   }
 }
 

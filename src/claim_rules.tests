@@ -263,10 +263,18 @@ test "a meal that a standing claim says was provided isn't paid on another trip"
 }
 
 test "a claim can't say that a meal was provided while another pays it" {
-  hosted = Trip { ..day_trip(1), provided: [slot(1, :lunch)] }
-  expect objection(:waiting, "ann", :traveler, db => {
+  (hosted, status) =
+    (Trip { ..day_trip(1), provided: [slot(1, :lunch)] }, each(Status.waiting, Status.accepted))
+  expect objection(status, "ann", :traveler, db => {
     force_submit(edit db, "2", hosted, [slot(1, :dinner)])
-  }) == rule_on_meals_taken
+  }) == "no other claim pays a meal that this one calls provided"
+}
+
+test "a claim can't hide a mark by putting its meal down to another trip" {
+  expect objection(:waiting, "ann", :traveler, db => {
+    force_submit(edit db, "2", day_trip(1), [slot(1, :lunch), slot(1, :dinner)])
+    db.trips.put("2", Private("ann", Trip { ..day_trip(1), provided: [slot(1, :lunch)] }))
+  }) == "a claim has its own trip's itinerary and marks, and the saved meal hours"
 }
 
 test "the currency is fixed once there's a claim" {

@@ -50,13 +50,9 @@ fn misses_no_meal(listed: Set<Slot>, route: Itinerary, hours: MealHours) -> Bool
   })
 }
 
-// A meal that no other trip has is paid, unless the traveler marked it as provided.
+// A meal is listed as provided just if the traveler marked it, whatever another trip says.
 pub fn follows_marks(lines: [Line], provided: [Slot]) -> Bool {
-  lines.all(line => match line.outcome {
-    :paid => not provided.has(line.slot)
-    :provided => provided.has(line.slot)
-    :on_other_trip => true
-  })
+  lines.all(line => (line.outcome is :provided) == provided.has(line.slot))
 }
 
 pub fn was_away(route: Itinerary, hours: MealHours, slot: Slot) -> Bool {

@@ -182,6 +182,12 @@ pub State is saved_state.Stored {
     )
     proved require kept_meals_once
 
+    kept_provided = tx.keeps_rule(
+      "no other claim pays a meal that this one calls provided",
+      claim_rules.provided_meals_are_unpaid(before, after),
+    )
+    proved require kept_provided
+
     kept_meals_taken = tx.keeps_rule(
       "a claim leaves out just the meals that another pays or calls provided",
       claim_rules.leaves_out_meals_taken(before, after),
