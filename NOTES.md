@@ -7,7 +7,7 @@ The brief leaves these open. Each has the answer that the app gives today.
 - **Is someone away at the very minute that they leave or return?** Leaving on a meal's hour earns the meal, and returning on it doesn't. Reaching a place on the hour earns that place's rate.
 - **Do meal hours differ by destination?** No. There's one set of hours, read on the local clock. Travelers enter each time as the clock showed it where they were, so a date has one breakfast, one lunch and one dinner, even across the date line.
 - **May two trips overlap?** Yes, but a meal belongs to the claim that was submitted first, for as long as that one is waiting or accepted. If it lets the meal go, a claim that's already submitted doesn't grow by itself.
-- **What if a trip marks a meal as provided, when an earlier claim already has it?** The later claim lists it as on another trip, and approvers don't see the mark. So the earlier claim can still pay it, even if that's withdrawn and submitted again. The stricter answer would be to refuse the later claim until the two agree.
+- **What if an accepted claim paid a meal that turns out to have been provided?** Nothing takes the money back. A later trip that marks the meal can't be submitted until that mark is cleared, and the traveler is asked to tell an approver. The alternative is a correction on the next payroll.
 - **May an administrator approve claims?** Yes, though never their own.
 - **Who may join?** Anyone with an email address, as a traveler. Approvers see that address on each claim. share/joining.stet can make it by invitation only.
 
@@ -22,6 +22,7 @@ The brief leaves these open. Each has the answer that the app gives today.
 - A meal is paid only if the traveler was away at its hour and it wasn't provided.
 - A meal is paid at the rate of the place last reached.
 - Nobody is paid for the same meal on two trips, or twice on one.
+- No waiting or accepted claim pays a meal that another of that person's says was provided. If the mark was submitted first, the meal is left unpaid. If the payment was, the trip with the mark is refused until the two agree.
 
 ### Trips and claims
 - Only the traveler can change their itinerary, or what they've claimed.
@@ -40,7 +41,6 @@ The brief leaves these open. Each has the answer that the app gives today.
 - A trip has from 1 to 100 stops, in the order that they were reached, and covers up to 366 days. A day trip's stop is the place that was visited.
 - A trip can be planned ahead, but is only submitted once its return has passed on the office's clock, and if it comes to more than nothing.
 - A trip follows the present rates and meal hours until it's submitted, and again if it's returned or withdrawn.
-- A meal that a waiting or accepted claim says was provided isn't paid on another trip either.
 - Provided meals go by date, so a mark is dropped if its day leaves the trip.
 - A claim is returned with at least one question. A question changes no amount.
 - Before submitting again, the traveler answers each question or stops claiming its meal.

@@ -35,9 +35,7 @@ pub fn lay_out(facts: Facts) -> List<Line> {
       and (line.outcome is :paid) == is_due(facts, line.slot)
   }
 
-  claim every line in result {
-    (line.outcome is :on_other_trip) == facts.on_other_trips.has(line.slot)
-  }
+  claim every line in result { (line.outcome is :provided) == facts.provided.has(line.slot) }
 
   // Nobody is short of a meal, or has one twice.
   claim every slot: Slot {
@@ -104,9 +102,10 @@ fn line_for(facts: Facts, slot: Slot) -> Line {
   }
 }
 
+// A mark always shows, or another claim could pay a meal that the traveler has said was free.
 table outcome_for(is_on_other_trip: Bool, is_provided: Bool) -> Outcome {
-  true  | _     => :on_other_trip
-  false | true  => :provided
+  _     | true  => :provided
+  true  | false => :on_other_trip
   false | false => :paid
 }
 

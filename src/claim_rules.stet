@@ -211,6 +211,7 @@ fn is_paid_elsewhere(db: State, id: Str, owner: Text, laid_out: Statement) -> Bo
 // Whether the row is a standing claim of this person's that pays a meal which `laid_out` says was
 // provided.
 pub spec fn pays_provided_meal(row: Private<Claim>?, owner: Str, laid_out: Statement) -> Bool {
+  opaque
   row is some(stored)
     and stored.owner == owner
     and inside(stored).status().is_standing()

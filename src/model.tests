@@ -71,12 +71,20 @@ pub fn Model.rows(self, trip: Journey) -> List<Row> {
 }
 
 fn Model.outcome(self, trip: Journey, meal: Int) -> Outcome {
+  if trip.provided.has(meal) { return :provided }
   for other in @journeys {
     has_it = other.claimed.any(row => row.meal == meal and row.outcome is :paid | :provided)
     if has_it and other.owner == trip.owner and other.stands() { return :on_other_trip }
   }
 
-  if trip.provided.has(meal) { :provided } else { :paid }
+  :paid
+}
+
+fn Model.agrees_with_others(self, trip: Journey) -> Bool {
+  free = @rows(trip).filter(row => row.outcome is :provided).map(row => row.meal)
+  @journeys
+    .filter(other => other.owner == trip.owner and other.stands())
+    .all(other => not other.claimed.any(row => row.outcome is :paid and free.has(row.meal)))
 }
 
 pub fn Model.allows(self, actor: Person, trip: Journey, request: Request) -> Bool {
@@ -86,7 +94,8 @@ pub fn Model.allows(self, actor: Person, trip: Journey, request: Request) -> Boo
     :change(_) | :delete => may_edit
     :mark(meal, _) => may_edit and trip.plan.has_day_of(meal)
     :answer(meal) => may_edit and trip.questioned.has(meal)
-    :submit => may_edit and total_of(@rows(trip)) > 0 and @is_settled(trip)
+    :submit =>
+      may_edit and total_of(@rows(trip)) > 0 and @is_settled(trip) and @agrees_with_others(trip)
     :withdraw => actor == trip.owner and trip.status() is :waiting
     :accept => may_decide
     :send_back(meals) => may_decide

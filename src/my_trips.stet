@@ -5,12 +5,13 @@ import server/backend { Now, User }
 import ../share/rates { Amount }
 import ../share/statement { Statement }
 import ../share/status { Status }
-import ./access
+import ./access { Viewer }
 import ./answers { OpenQuestion }
+import ./claim_rules
 import ./entry { Entry }
 import ./history { Event, Thread }
 import ./office
-import ./pricing
+import ./pricing { Disagreement }
 import ./records { Claim, Trip }
 import ./state { State }
 
@@ -81,23 +82,47 @@ export query one(user: User, db: State, now: Now, id: Text) -> TripDetail {
     status: filed?.status() else :draft,
     entered: Entry(trip.itinerary),
     statement: laid_out,
-    obstacle: obstacle(db, laid_out, questions, now),
+    obstacle: obstacle(db, who, laid_out, questions, now),
     events: if filed is some(found) { history.events(db, found) } else { [] },
     threads: if filed is some(found) { history.threads(db, found) } else { [] },
     questions,
   }
 }
 
-pub fn obstacle(db: State, laid_out: Statement, questions: [OpenQuestion], now: Moment) -> Text? {
+pub fn obstacle(
+  db: State,
+  who: Viewer,
+  laid_out: Statement,
+  questions: [OpenQuestion],
+  now: Moment,
+) -> Text? {
+  claim if result is none {
+    every id: Text {
+      not claim_rules.pays_provided_meal(db.claims.row(id), who.id, laid_out)
+    }
+  }
+
   (clock, returned) = (office.local_time(db, now), laid_out.itinerary.returned)
   if (clock.date, clock.time) < (returned.date, returned.time) {
     return "You can submit this once your return has passed on the office's clock ({db.policy.zone})."
   }
 
+  if pricing.disagreement(db, who, laid_out) is some(found) { return advice_on(found) }
   if laid_out.total() == 0 { return "There's nothing to claim on this trip." }
   if not questions.all(question => question.is_settled) {
     return "Answer each question, or stop claiming its meal."
   }
 
   none
+}
+
+fn advice_on(found: Disagreement) -> Text {
+  (slot, purpose) = (found.slot, found.paid_by.statement.itinerary.purpose)
+  remedy = if found.paid_by.status() is :accepted {
+    "That one is final, so clear the mark here, and tell an approver if it was paid by mistake."
+  } else {
+    "Withdraw that one and mark it there too, or clear the mark here."
+  }
+
+  "{slot.meal.title} on {slot.date} is marked as provided, but your claim for {purpose} pays it. {remedy}"
 }

@@ -4,7 +4,7 @@ import ../share/rates { Destination }
 import ../share/statement { Statement, accounts_for }
 import ./access { Viewer }
 import ./allowance { Facts }
-import ./claim_rules { has_meal }
+import ./claim_rules { has_meal, pays_provided_meal }
 import ./meal_rules
 import ./records { Claim, Trip }
 import ./state { State }
@@ -25,8 +25,9 @@ pub fn statement_to_submit(db: State, who: Viewer, trip: Trip) -> Statement {
   }
 
   claim every line in result.lines {
-    (line.outcome is :on_other_trip)
-      == any id: Text { has_meal(db.claims.row(id), who.id, line.slot) }
+    line.outcome is :provided
+      or (line.outcome is :on_other_trip)
+        == any id: Text { has_meal(db.claims.row(id), who.id, line.slot) }
   }
 
   statement_for(db, trip, meals_taken(db, who))
@@ -63,6 +64,24 @@ fn add_meals(edit taken: Set<Slot>, laid_out: Statement) {
   }
 }
 
+// A meal that a trip marks as provided, and a standing claim that pays it.
+pub data Disagreement { slot: Slot, paid_by: Claim }
+
+pub fn disagreement(db: State, who: Viewer, laid_out: Statement) -> Disagreement? {
+  claim (result is not none)
+    == any id: Text { pays_provided_meal(db.claims.row(id), who.id, laid_out) }
+
+  for claim_id in db.claims.all_with_key(it => it.traveler, who.id).keys() {
+    filed = access.own_claim(db, who, claim_id) else continue
+    if filed.status().is_standing()
+        and laid_out.provided_but_paid_by(filed.statement) is some(slot) {
+      return Disagreement { slot, paid_by: filed }
+    }
+  }
+
+  none
+}
+
 pub fn statement_for(db: State, trip: Trip, taken: Set<Slot>) -> Statement {
   claim result.itinerary == trip.itinerary and result.hours == db.policy.hours
   claim meal_rules.is_complete(result.lines, trip.itinerary, db.policy.hours)
@@ -76,7 +95,9 @@ pub fn statement_for(db: State, trip: Trip, taken: Set<Slot>) -> Statement {
     }
   }
 
-  claim every line in result.lines { (line.outcome is :on_other_trip) == taken.has(line.slot) }
+  claim every line in result.lines {
+    line.outcome is :provided or (line.outcome is :on_other_trip) == taken.has(line.slot)
+  }
 
   allowance.statement_for(Facts {
     itinerary: trip.itinerary,

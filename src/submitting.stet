@@ -17,7 +17,7 @@ export mutation submit(edit db: State, edit tx: Tx, seen: Seen<Quote>) {
   statement = pricing.statement_to_submit(db, who, trip)
   seen.check_unchanged(Quote { version: Version(id, trip, filed), total: statement.total() })
   questions = answers.open_questions(trip, filed, statement)
-  if my_trips.obstacle(db, statement, questions, tx.now) is some(reason) {
+  if my_trips.obstacle(db, who, statement, questions, tx.now) is some(reason) {
     fail calls.invalid(reason)
   }
 

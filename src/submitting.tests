@@ -95,7 +95,10 @@ test "a meal that one trip claims or calls provided isn't paid on another, until
     expect total(firm.pat, submitted(firm.pat, fair)) == 85.50
 
     firm.ann.send(Server.submitting.withdraw(seen_by(firm.ann, first)))
-    for id in [copy second, copy first] { send_in(firm.ann, id) }
+    send_in(firm.ann, second)
+    expect send_in(firm.ann, first) fails e and e.message.contains("your claim for Fair pays it")
+    firm.ann.send(Server.trips.set_provided(first, [slot(3, :lunch)], false))
+    send_in(firm.ann, first)
     expect total(firm.ann, second) == 85.50 and total(firm.ann, first) == 130.75
   })
 }

@@ -4,6 +4,7 @@ import test_tabs { BrowserTab, css }
 import server/scenarios
 import ./account { joined }
 import ./allowance { at }
+import ./review { approve }
 import ./company
 import ./destinations
 import ./main { play }
@@ -122,6 +123,23 @@ test "the list has a traveler's own trips, latest first, and adds them up" with 
     expect tab.texts(css(".tile"))
       == ["On another trip Oslo", "On another trip Oslo", "$45.50 Oslo"]
     expect tab.texts(css(".total, .sums dd")) == ["$45.50", "$85.50", "−$40.00"]
+  })
+}
+
+test "a traveler is told what to do about a provided meal that another claim pays" with test_tabs {
+  (is_accepted, advice) = each((false, "Withdraw that one"), (true, "tell an approver"))
+  play(() => {
+    firm = company.set_up()
+    audit = submitted(firm.ann, firm.audit())
+    if is_accepted { approve(firm.pat, audit) }
+    fair = firm.ann.send(Server.trips.add(firm.to_oslo("Fair", at(3, 6), at(3, 22))))
+    tab = firm.ann.open_tab("/trips/{fair}")
+    tab.click("Lunch on Wed, Feb 3")
+    expect tab.has_text(css(".summary"), "your claim for Audit pays it")
+    expect tab.has_text(css(".summary"), advice) and tab.is_disabled("Submit for approval")
+    tab.click("Lunch on Wed, Feb 3")
+    tab.click("Submit for approval")
+    expect tab.texts(css(".history .number")) == ["$45.50"]
   })
 }
 

@@ -76,8 +76,8 @@ view Meals(id: Str, trip: TripDetail, currency: Str, may_edit: Bool) {
           is_questioned={trip.questions.any(it => it.answer.slot == line.slot)}
           has_thread={trip.threads.any(thread => thread.slot == line.slot)}
           aria-pressed={line.outcome is :provided}
-          disabled={not may_edit or line.outcome is :on_other_trip}
-          on.click={await Server.trips.set_provided(id, [line.slot], line.outcome is :paid)}
+          disabled={not may_edit}
+          on.click={await Server.trips.set_provided(id, [line.slot], line.outcome is not :provided)}
         />
       }
       view under_heading(meal) {
