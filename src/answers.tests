@@ -95,3 +95,32 @@ test "deleting a returned trip doesn't erase its questions" {
     expect kept.status is :withdrawn and kept.threads.size == 1
   })
 }
+
+test "a questioned meal that was dropped needs an answer before it's claimed again" with test_tabs {
+  play(() => {
+    firm = company.set_up()
+    id = submitted(firm.ann, firm.audit())
+    question(firm.pat, id, [slot(1, :dinner)])
+    (tab, dinner) = (firm.ann.open_tab("/trips/{id}"), "Dinner on Mon, Feb 1")
+    for label in [dinner, "Submit for approval", "Withdraw to change it", dinner] {
+      tab.click(label)
+    }
+
+    expect tab.is_disabled("Submit for approval") and tab.is_visible("Needs an answer")
+    tab.type("Answer about {dinner}", "I did pay, after all.")
+    tab.click("Save answer about {dinner}")
+    tab.click("Submit for approval")
+    expect firm.pat.open_tab("/claims/{id}").texts(css(".message small"))
+      == ["pat questioned $45.50", "ann left it unclaimed", "ann claimed $45.50"]
+  })
+}
+
+test "moving a questioned meal to another trip doesn't count as giving it up" {
+  play(() => {
+    firm = company.set_up()
+    id = submitted(firm.ann, firm.audit())
+    question(firm.pat, id, [slot(1, :dinner)])
+    _ = submitted(firm.ann, firm.to_oslo("Evening", at(1, 18), at(1, 20)))
+    expect send_in(firm.ann, id) fails e and e.message.contains("Answer each question")
+  })
+}
