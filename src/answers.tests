@@ -1,11 +1,12 @@
 import test_tabs { css }
 import server/scenarios
 import ./allowance { at, slot }
-import ./company
+import ./company { Company, stop }
 import ./entry { Entry }
 import ./main { play }
 import ./review { question }
 import ./submitting { seen_by, send_in, submitted }
+import ./my_trips
 
 with scenarios
 
@@ -123,4 +124,66 @@ test "moving a questioned meal to another trip doesn't count as giving it up" {
     _ = submitted(firm.ann, firm.to_oslo("Evening", at(1, 18), at(1, 20)))
     expect send_in(firm.ann, id) fails e and e.message.contains("Answer each question")
   })
+}
+
+// ## Any run of questions and changes
+
+type Comeback = withdrawn | asked_about_dinner | asked_about_lunch
+type Dinner = in_riga | in_oslo | provided | at_home | on_second_trip
+
+// The claim comes back, and the traveler changes its dinner and submits it again.
+data Round { comeback: Comeback, dinner: Dinner, answers_unasked: Bool }
+
+type Rounds = List<Round> where it.size <= 8
+
+test "an approver never reads that a questioned meal is claimed for less than it is" (
+  rounds: Rounds,
+) {
+  set_time_limit(5m)
+  play(() => {
+    firm = company.set_up()
+    id = submitted(firm.ann, firm.to_oslo("Audit", at(1, 6), at(1, 22)))
+    for round in rounds {
+      match round.comeback {
+        :withdrawn => firm.ann.send(Server.submitting.withdraw(seen_by(firm.ann, id)))
+        :asked_about_dinner => question(firm.pat, id, [slot(1, :dinner)])
+        :asked_about_lunch => question(firm.pat, id, [slot(1, :lunch)])
+      }
+
+      second = change_dinner(firm, id, round.dinner)
+      shown = firm.ann.send(Server.my_trips.one(id))
+      for open in shown.questions.filter(it => round.answers_unasked or not it.is_settled) {
+        _ = firm.ann.send(Server.answers.write(id, open.answer.slot, Edit.of("", "It's right.")))
+      }
+
+      send_in(firm.ann, id)
+      check_last_words(firm, id)
+      if second is some(other) {
+        firm.ann.send(Server.submitting.withdraw(seen_by(firm.ann, other)))
+      }
+    }
+  })
+}
+
+// Returns the second trip's id, if it submits one.
+fn change_dinner(firm: Company, id: Str, dinner: Dinner) -> Text? {
+  var entered = firm.to_oslo("Audit", at(1, 6), at(1, if dinner is :at_home { 18 } else { 22 }))
+  if dinner is :in_riga { entered.stops = [stop(1, firm.riga, at(1, 6))] }
+  was = firm.ann.send(Server.my_trips.one(id)).entered
+  _ = firm.ann.send(Server.trips.change(id, Edit.of(was, entered)))
+  firm.ann.send(Server.trips.set_provided(id, [slot(1, :dinner)], dinner is :provided))
+  if dinner is not :on_second_trip { return none }
+  submitted(firm.ann, firm.to_oslo("Evening", at(1, 18), at(1, 20)))
+}
+
+// Each thread ends with the traveler's reply, which has words unless the meal was given up.
+fn check_last_words(firm: Company, id: Str) {
+  filed = firm.pat.send(Server.review.one(id))
+  for thread in filed.threads {
+    last = thread.messages.last() else panic("a thread starts with a question")
+    expect not last.is_question
+    line = filed.statement.line(thread.slot) else continue
+    expect line.amount() <= last.remark.amount
+    expect line.outcome is :provided or not last.remark.text.is_blank()
+  }
 }
