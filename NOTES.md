@@ -8,6 +8,7 @@ The brief leaves these open. Each has the answer that the app gives today.
 - **Do meal hours differ by destination?** No. There's one set of hours, read on the local clock. Travelers enter each time as the clock showed it where they were, so a date has one breakfast, one lunch and one dinner, even across the date line.
 - **May two trips overlap?** Yes, but a meal belongs to the claim that was submitted first, for as long as that one is waiting or accepted. If it lets the meal go, a claim that's already submitted doesn't grow by itself.
 - **What if an accepted claim paid a meal that turns out to have been provided?** Nothing takes the money back. A later trip that marks the meal can't be submitted until that mark is cleared, and the traveler is asked to tell an approver. The alternative is a correction on the next payroll.
+- **Should a question follow its meal to another claim?** It doesn't. A traveler can delete a returned trip and enter it afresh, and the new claim shows none of the questions, which stay on the old one under Withdrawn. The alternative is to show, and require answers to, the questions from all of that person's claims.
 - **May an administrator approve claims?** Yes, though never their own.
 - **Who may join?** Anyone with an email address, as a traveler. Approvers see that address on each claim. share/joining.stet can make it by invitation only.
 
@@ -43,7 +44,8 @@ The brief leaves these open. Each has the answer that the app gives today.
 - A trip follows the present rates and meal hours until it's submitted, and again if it's returned or withdrawn.
 - Provided meals go by date, so a mark is dropped if its day leaves the trip.
 - A claim is returned with at least one question. A question changes no amount.
-- Before submitting again, the traveler answers each question or stops claiming its meal.
+- Before submitting again, the traveler answers each question or stops claiming its meal. A meal that has gone to another trip still needs an answer.
+- A question opens again if its meal is later claimed for more than the last reply said, even if that's because a rate rose.
 - A traveler can withdraw a waiting claim, and delete any trip that isn't waiting or accepted. Approvers still see what was submitted, as withdrawn.
 - A retired destination can't be added to a trip, but stays on those that have it. No two destinations share a name.
 - All rates are in one currency, with two decimals. Changing the currency converts nothing.

@@ -1,4 +1,4 @@
-// A traveler's answers to the questions on a returned claim.
+// A traveler's answers to the questions on their claim.
 import calls { Edit }
 import server/backend { Tx }
 import ../share/meals { Slot }
@@ -12,21 +12,36 @@ import ./trips
 // `answer` is what the approver would be sent if the trip were submitted now.
 pub data OpenQuestion { answer: Remark, is_settled: Bool }
 
-// A question is settled by answering it, or by no longer claiming its meal.
+// A question is settled by answering it, or by giving its meal up. It opens again if the meal is
+// then claimed for more, since approvers would still be reading the old reply.
 pub fn open_questions(trip: Trip, filed: Claim?, laid_out: Statement) -> List<OpenQuestion> {
-  asked(filed).map(question => {
-    amount = laid_out.line(question.slot)?.amount() else 0
-    text = trip.answer_about(question.slot)
-    is_dropped = question.amount > 0 and amount == 0
-    OpenQuestion {
-      answer: Remark { slot: question.slot, amount, text },
-      is_settled: is_dropped or not text.is_blank(),
-    }
+  last_words(filed).filter_map(last => {
+    Remark { slot, amount: amount_then, .. } = last.remark
+    line = laid_out.line(slot)
+    answer = Remark { slot, amount: line?.amount() else 0, text: trip.answer_about(slot) }
+    is_answered = not answer.text.is_blank()
+    if not (last.is_question or answer.amount > amount_then or is_answered) { return none }
+
+    // A meal that has gone to another trip may be claimed there.
+    is_given_up = amount_then > 0 and answer.amount == 0 and line?.outcome != :on_other_trip
+    some(OpenQuestion { answer, is_settled: is_answered or is_given_up })
   })
 }
 
-fn asked(filed: Claim?) -> List<Remark> {
-  if filed is some(found) and found.status() is :returned { found.latest.remarks } else { [] }
+data LastWord { remark: Remark, is_question: Bool }
+
+// The last thing that was said about each questioned meal, if the claim is back with its traveler.
+fn last_words(filed: Claim?) -> List<LastWord> {
+  var by_meal = Map<Slot, LastWord>()
+  if filed is some(found) and not found.status().is_standing() {
+    for step in found.history() {
+      for remark in step.remarks {
+        by_meal[remark.slot] = LastWord { remark, is_question: step.status is :returned }
+      }
+    }
+  }
+
+  by_meal.values()
 }
 
 // An answer stays with the trip, where no approver sees it, until that's submitted again.
@@ -39,7 +54,7 @@ export mutation write(
 ) -> RemarkText {
   who = access.writer(tx)
   var trip = access.editable_trip(db, who, id)
-  if not asked(access.own_claim(db, who, id)).any(question => question.slot == slot) {
+  if not last_words(access.own_claim(db, who, id)).any(last => last.remark.slot == slot) {
     fail calls.invalid("There's no open question about that meal.")
   }
 

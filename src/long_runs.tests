@@ -211,7 +211,7 @@ fn draw_kind(edit dice: random.Rng, status: Status) -> Kind {
 
 fn draw_request(edit dice: random.Rng, kind: Kind, trip: Journey) -> Request {
   nearby = trip.plan.left / 24 * 3 + dice.below(6)
-  meal = pick(edit dice, trip.questioned + [nearby])
+  meal = pick(edit dice, trip.questioned + trip.replied.keys() + [nearby])
   match kind {
     :change => :change(draw_plan(edit dice, trip.plan.left / 24))
     :mark => :mark(meal, dice.below(4) > 0)

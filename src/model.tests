@@ -16,12 +16,14 @@ pub data Tariff { first: List<Int>, later_day: Int, later: List<Int> }
 pub data Row { meal: Int, place: Int, cents: Int, outcome: Outcome }
 
 // `claimed` is what was last submitted, and `month` is the one in which that was accepted.
+// `replied` has what each questioned meal came to when the traveler last replied about it.
 pub data Journey {
   owner: Person,
   plan: Plan,
   provided: List<Int> = [],
   questioned: List<Int> = [],
   answered: List<Int> = [],
+  replied: Map<Int, Int> = Map(),
   is_deleted: Bool = false,
   claimed: List<Row> = [],
   history: List<(Status, Int)> = [],
@@ -93,7 +95,7 @@ pub fn Model.allows(self, actor: Person, trip: Journey, request: Request) -> Boo
   match request {
     :change(_) | :delete => may_edit
     :mark(meal, _) => may_edit and trip.plan.has_day_of(meal)
-    :answer(meal) => may_edit and trip.questioned.has(meal)
+    :answer(meal) => may_edit and (trip.questioned.has(meal) or trip.replied.has(meal))
     :submit =>
       may_edit and total_of(@rows(trip)) > 0 and @is_settled(trip) and @agrees_with_others(trip)
     :withdraw => actor == trip.owner and trip.status() is :waiting
@@ -107,9 +109,15 @@ pub fn Model.allows(self, actor: Person, trip: Journey, request: Request) -> Boo
 fn Plan.has_day_of(self, meal: Int) -> Bool { @left / 24 <= meal / 3 <= @returned / 24 }
 
 fn Model.is_settled(self, trip: Journey) -> Bool {
+  rows = @rows(trip)
+  for meal, cents in trip.replied {
+    if paid_for(rows, meal) > cents and not trip.answered.has(meal) { return false }
+  }
+
   trip.questioned.all(meal => {
+    has_moved = rows.any(row => row.meal == meal and row.outcome is :on_other_trip)
     trip.answered.has(meal)
-      or (paid_for(trip.claimed, meal) > 0 and paid_for(@rows(trip), meal) == 0)
+      or (paid_for(trip.claimed, meal) > 0 and paid_for(rows, meal) == 0 and not has_moved)
   })
 }
 
@@ -125,6 +133,10 @@ pub fn Model.apply(edit self, index: Int, request: Request) {
     :answer(meal) => trip.answered.push(meal)
     :submit => {
       trip.claimed = @rows(trip)
+      for meal in trip.questioned + trip.answered {
+        trip.replied[meal] = paid_for(trip.claimed, meal)
+      }
+
       trip.questioned.clear()
       trip.answered.clear()
       trip.record(:waiting)

@@ -21,7 +21,7 @@ pub fn Trip.answer_about(self, slot: Slot) -> RemarkText {
 }
 
 // Something that was done to a claim, with the status and the total that it then had. The
-// `remarks` of a return are its questions, and those of the next submission are the answers.
+// `remarks` of a return are its questions, and those of a submission are its answers.
 pub data Step { status: Status, by_id: Text, at: Moment, total: Amount, remarks: List<Remark> = [] }
 
 // A trip as it was last submitted. `email` is the traveler's, since two people may share a name.
