@@ -2,7 +2,7 @@ import test_tabs { css, open_tab }
 import server/scenarios { anonymous }
 import ../share/rates { RateChange }
 import ./account { join_by_form, signed_in }
-import ./allowance { oslo }
+import ./allowance { february, oslo }
 import ./main { play }
 import ./office
 import ./people { invited }
@@ -74,5 +74,19 @@ test "a change is refused if it's out of date, or gives one day two sets of rate
     stale = Edit.of(oslo(), Destination { ..oslo(), name: "Tromsø" })
     expect admin.send(Server.destinations.change(id, stale)) fails e
       and e.code == "changed_elsewhere"
+  })
+}
+
+test "new rates can't start in a year that was typed short" with scenarios {
+  play(() => {
+    admin = signed_in("admin")
+    var later = RateChange { id: 1, starts: february(1), rates: oslo().rates }
+    later.starts.year = 28
+    mistyped = Destination { ..oslo(), changes: [later] }
+    expect admin.send(Server.destinations.add(mistyped)) fails e
+      and e.message == "Enter all four digits of the year."
+    id = admin.send(Server.destinations.add(oslo()))
+    expect admin.send(Server.destinations.change(id, Edit.of(oslo(), mistyped))) fails e
+      and e.message == "Enter all four digits of the year."
   })
 }

@@ -89,6 +89,18 @@ test "an itinerary that can't be right is refused, with the reason" {
   })
 }
 
+test "a trip's year has to be written in full" {
+  year = each(0, 27, 202, 999, 1000)
+  play(() => {
+    answer = refusal(company.set_up(), trip => {
+      (trip.left.date.year, trip.returned.date.year) = (year, year)
+      for edit reached in trip.stops { reached.arrived.date.year = year }
+    })
+
+    expect answer == if year < 1000 { "Enter all four digits of the year." } else { "accepted" }
+  })
+}
+
 test "a retired destination stays on the trips that have it, and can't be added to another" {
   play(() => {
     firm = company.set_up()
