@@ -116,6 +116,14 @@ pub fn lists_each_meal_once(before: State, after: State) -> Bool {
   })
 }
 
+// The year 27 is shown as "27", so a meal in it could pass for one that's already been paid.
+pub fn has_full_years(before: State, after: State) -> Bool {
+  after.claims.all_changes(before.claims, (_, _, new_row) => {
+    filed = inside(new_row else return true)
+    filed.status() is not :waiting or filed.statement.itinerary.left.date.year >= 1000
+  })
+}
+
 pub fn has_saved_rates(before: State, after: State) -> Bool {
   after.claims.all_changes(before.claims, (_, _, new_row) => {
     filed = inside(new_row else return true)

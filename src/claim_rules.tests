@@ -209,6 +209,13 @@ test "a claim can't list a meal twice, leave one out, or list one from outside i
   expect objection_to_statement(shown => shown.lines.push(at_home)) == rule
 }
 
+test "a claim can't be for a year that was typed short" {
+  var trip = day_trip(1)
+  (trip.itinerary.left.date.year, trip.itinerary.returned.date.year) = (27, 27)
+  expect objection(:accepted, "ann", :traveler, db => force_submit(edit db, "2", trip))
+    == "a claim's trip starts in a four-digit year"
+}
+
 const rule_on_rates = "a meal has the saved rate of the place last reached"
 
 test "a claim can't have a rate or a place's name other than the saved one" {

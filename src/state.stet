@@ -100,6 +100,14 @@ pub State is saved_state.Stored {
     kept_places = tx.keeps_rule("a destination is never removed", has_every_place)
     proved require kept_places
 
+    has_full_years = destinations.all_changes(before.destinations, (_, _, new_row) => {
+      place = new_row else return true
+      place.changes.all(change => change.starts.year >= 1000)
+    })
+
+    kept_rate_years = tx.keeps_rule("new rates start in a four-digit year", has_full_years)
+    proved require kept_rate_years
+
     only_own_trips = trips.all_old_rows(before.trips, stored => stored.owner == tx.user_id)
       and trips.all_new_values(before.trips, stored => stored.owner, owner => owner == tx.user_id)
     kept_trips = tx.keeps_rule("only the traveler changes their trip", only_own_trips)
@@ -169,6 +177,12 @@ pub State is saved_state.Stored {
       claim_rules.lists_each_meal_once(before, after),
     )
     proved require kept_meals_listed
+
+    kept_years = tx.keeps_rule(
+      "a claim's trip starts in a four-digit year",
+      claim_rules.has_full_years(before, after),
+    )
+    proved require kept_years
 
     kept_prices = tx.keeps_rule(
       "a meal has the saved rate of the place last reached",

@@ -1,8 +1,8 @@
 // These tests break each rule in `State.rules` on purpose. The mutations never do, so nothing else
 // would notice if a rule were weakened or removed.
 import ../share/itinerary { Itinerary, Stop }
-import ../share/rates { Rate, Rates }
-import ./allowance { at }
+import ../share/rates { Rate, RateChange, Rates }
+import ./allowance { at, february }
 
 fn destination(name: Str, rate: Rate) -> Destination {
   Destination { name, rates: Rates { breakfast: rate, lunch: rate, dinner: rate } }
@@ -35,6 +35,13 @@ test "only an administrator changes the rates, and nobody removes a destination"
   expect is_allowed("bo", :admin, db => db.destinations.put(id, richer))
   expect not is_allowed("bo", :approver, db => db.destinations.put(id, richer))
   expect not is_allowed("bo", :admin, db => db.destinations.remove("oslo"))
+}
+
+test "new rates start in a four-digit year" {
+  var place = destination("Oslo", 10), starts = february(1)
+  starts.year = each(999, 1000)
+  place.changes.push(RateChange { id: 1, starts, rates: place.rates })
+  expect is_allowed("bo", :admin, db => db.destinations.put("oslo", place)) == (starts.year == 1000)
 }
 
 test "only an administrator changes the policy" {
