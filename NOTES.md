@@ -9,6 +9,7 @@ The brief leaves these open. Each has the answer that the app gives today.
 - **May two trips overlap?** Yes, but a meal belongs to the claim that was submitted first, for as long as that one is waiting or accepted. If it lets the meal go, a claim that's already submitted doesn't grow by itself.
 - **What if an accepted claim paid a meal that turns out to have been provided?** Nothing takes the money back. A later trip that marks the meal can't be submitted until that mark is cleared, and the traveler is asked to tell an approver. The alternative is a correction on the next payroll.
 - **Should a question follow its meal to another claim?** It doesn't. A traveler can delete a returned trip and enter it afresh, and the new claim shows none of the questions, which stay on the old one under Withdrawn. The alternative is to show, and require answers to, the questions from all of that person's claims.
+- **How late may a trip be claimed?** There's no deadline. Rates go by the meal's date, but the meal hours are today's, so moving an hour can earn one more meal for a trip that was already paid.
 - **May an administrator approve claims?** Yes, though never their own.
 - **Who may join?** Anyone with an email address, as a traveler. Approvers see that address on each claim. share/joining.stet can make it by invitation only.
 
@@ -40,6 +41,7 @@ The brief leaves these open. Each has the answer that the app gives today.
 
 ## Other rules that a user would notice
 - A trip has from 1 to 100 stops, in the order that they were reached, and covers up to 366 days. A day trip's stop is the place that was visited.
+- A trip's year, and that of a change of rates, has to have four digits.
 - A trip can be planned ahead, but is only submitted once its return has passed on the office's clock, and if it comes to more than nothing.
 - A trip follows the present rates and meal hours until it's submitted, and again if it's returned or withdrawn.
 - Provided meals go by date, so a mark is dropped if its day leaves the trip.

@@ -6,6 +6,7 @@ import unicode
 import server/backend { Staff, Tx, User }
 import ../share/rates { Destination }
 import ./state { State }
+import ./years
 
 pub data Listed { key id: Text, destination: Destination }
 
@@ -21,7 +22,7 @@ export query one(_admin: Staff, db: State, id: Text) -> Destination { find(db, i
 export mutation add(_admin: Staff, edit db: State, edit tx: Tx, destination: Destination) -> Text {
   id = tx.new_id()
   check_name_is_free(db, id, destination.name)
-  check_dates_differ(destination)
+  check_dates(destination)
   db.destinations.insert(id, destination)
   id
 }
@@ -35,7 +36,7 @@ export mutation change(
 ) -> Destination {
   destination = edited.over(find(db, id))
   check_name_is_free(db, id, destination.name)
-  check_dates_differ(destination)
+  check_dates(destination)
   db.destinations.put(id, destination)
   destination
 }
@@ -44,9 +45,10 @@ fn find(db: State, id: Str) -> Destination {
   db.destinations.get(id) else fail calls.not_found("There's no such destination.")
 }
 
-fn check_dates_differ(destination: Destination) {
+fn check_dates(destination: Destination) {
   var seen = Set<time.Date>()
   for i, later in destination.changes {
+    years.check_is_full(later.starts, "changes[{i}].starts")
     if not seen.add(later.starts) {
       fail calls.invalid("Another change starts on that date.", field: "changes[{i}].starts")
     }

@@ -4,6 +4,7 @@ import time
 import ../share/itinerary { Itinerary, Purpose, Stop, max_days, max_stops }
 import ../share/meals { When }
 import ./state { State }
+import ./years
 
 pub data StopEntry { key id: Int, destination_id: Text?, arrived: When }
 pub data Entry { purpose: Purpose, left: When, stops: List<StopEntry>, returned: When }
@@ -34,6 +35,7 @@ pub fn Entry.checked(self, db: State, earlier_stops: [Stop] = []) -> Itinerary {
     moment(@left) < moment(@returned) and every i in 0..@stops.size { is_in_order(self, i) }
   }
 
+  years.check_is_full(@left.date, "left.date")
   check_length(self)
   var stops = List<Stop>()
   for i, stop in @stops {

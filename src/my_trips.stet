@@ -14,6 +14,7 @@ import ./office
 import ./pricing { Disagreement }
 import ./records { Claim, Trip }
 import ./state { State }
+import ./years
 
 pub data TripRow {
   key id: Text,
@@ -100,6 +101,11 @@ pub fn obstacle(
     every id: Text {
       not claim_rules.pays_provided_meal(db.claims.row(id), who.id, laid_out)
     }
+  }
+
+  // Earlier releases saved such trips.
+  if years.is_short(laid_out.itinerary.left.date) {
+    return "Change the itinerary, and enter all four digits of the year."
   }
 
   (clock, returned) = (office.local_time(db, now), laid_out.itinerary.returned)
