@@ -1,0 +1,45 @@
+// What one account can pile up without an approver's help.
+import server/scenarios
+import ./allowance { at }
+import ./company
+import ./main { play }
+import ./review { approve }
+import ./submitting { seen_by, send_in, submitted }
+import ./trips
+
+with scenarios
+
+test "a person has up to 500 trips that aren't accepted, counting claims that they gave up" {
+  set_time_limit(5m)
+  play(() => {
+    firm = company.set_up()
+    given_up = submitted(firm.ann, firm.audit())
+    firm.ann.send(Server.submitting.withdraw(seen_by(firm.ann, given_up)))
+    firm.ann.send(Server.submitting.delete(seen_by(firm.ann, given_up)))
+    waiting = submitted(firm.ann, firm.audit())
+    adding = Server.trips.add(firm.to_oslo("Visit", at(9, 6), at(9, 14)))
+    drafts = List.filled_by(498, _ => firm.ann.send(adding))
+    expect firm.ann.send(adding) fails e and e.message.contains("500 trips")
+    _ = firm.pat.send(adding)
+
+    approve(firm.pat, waiting)
+    firm.ann.send(Server.submitting.delete(seen_by(firm.ann, drafts[0])))
+    for _ in 0..2 { _ = firm.ann.send(adding) }
+    expect firm.ann.send(adding) fails e and e.message.contains("500 trips")
+  })
+}
+
+test "a trip is submitted up to 50 times, and can still be deleted after that" {
+  set_time_limit(5m)
+  play(() => {
+    firm = company.set_up()
+    id = firm.ann.send(Server.trips.add(firm.audit()))
+    for _ in 0..50 {
+      send_in(firm.ann, id)
+      firm.ann.send(Server.submitting.withdraw(seen_by(firm.ann, id)))
+    }
+
+    expect send_in(firm.ann, id) fails e and e.message.contains("50 times")
+    firm.ann.send(Server.submitting.delete(seen_by(firm.ann, id)))
+  })
+}
