@@ -6,6 +6,7 @@ import ../share/meals { Slot }
 import ../share/rates { Destination }
 import ../share/statement { Line, Statement, accounts_for }
 import ./meal_rules
+import ./quotas
 import ./records { Claim }
 import ./state { DestinationIndexes, State }
 
@@ -72,6 +73,22 @@ pub fn history_only_grows(before: State, after: State, user_id: Str) -> Bool {
     if filed.latest.by_id != user_id { return false }
     was = inside(old_row else return filed.earlier.is_empty())
     filed.earlier == was.earlier + [was.latest]
+  })
+}
+
+// Someone who is already over a quota can still change and delete what they have.
+pub fn stays_within_quotas(before: State, after: State) -> Bool {
+  has_room_for_trips = after.trips.all_new_values(
+    before.trips,
+    stored => stored.owner,
+    owner => {
+      quotas.count_unaccepted(after, owner) <= quotas.max_unaccepted
+    },
+  )
+
+  has_room_for_trips and after.claims.all_changes(before.claims, (_, _, new_row) => {
+    filed = inside(new_row else return true)
+    filed.status() is not :waiting or quotas.count_submissions(filed) <= quotas.max_submissions
   })
 }
 

@@ -132,6 +132,27 @@ test "no step can have a total that's a cent away from its statement's" {
   }) == "a claim's total is the sum of its paid meals"
 }
 
+const rule_on_quotas = "nobody goes over their quota of trips or submissions"
+
+test "no change gives someone over 500 trips that aren't accepted" {
+  status = each(Status.accepted, Status.withdrawn)
+  broken = objection(status, "ann", :traveler, db => {
+    for i in 0..500 { db.trips.insert("draft {i}", Private("ann", day_trip(2))) }
+  })
+
+  expect if status is :accepted { broken is none } else { broken == rule_on_quotas }
+}
+
+test "no change submits a trip for the 51st time" {
+  var before = State {}
+  before.destinations.insert("oslo", oslo())
+  force_claim(edit before, "1", step(:withdrawn, "ann"))
+  times = each(49, 50)
+  rewrite(edit before, filed => { filed.earlier = List.filled(times, step(:waiting, "ann")) })
+  broken = objection_from(before, "ann", :traveler, db => move_to(edit db, :waiting, "ann"))
+  expect if times == 49 { broken is none } else { broken == rule_on_quotas }
+}
+
 test "a trip is locked while its claim is waiting or accepted" {
   (rule, status) =
     ("a trip is locked while its claim stands", each(Status.waiting, Status.accepted))

@@ -154,6 +154,12 @@ pub State is saved_state.Stored {
     )
     proved require kept_dates
 
+    kept_quotas = tx.keeps_rule(
+      "nobody goes over their quota of trips or submissions",
+      claim_rules.stays_within_quotas(before, after),
+    )
+    proved require kept_quotas
+
     kept_locks = tx.keeps_rule(
       "a trip is locked while its claim stands",
       claim_rules.standing_trips_are_locked(before, after),
