@@ -11,7 +11,7 @@ The brief leaves these open. Each has the answer that the app gives today.
 - **Should a question follow its meal to another claim?** It doesn't. A traveler can delete a returned trip and enter it afresh, and the new claim shows none of the questions, which stay on the old one under Withdrawn. The alternative is to show, and require answers to, the questions from all of that person's claims.
 - **How late may a trip be claimed?** There's no deadline. Rates go by the meal's date, but the meal hours are today's, so moving an hour can earn one more meal for a trip that was already paid.
 - **May an administrator approve claims?** Yes, though never their own.
-- **Who may join?** Anyone with an email address, as a traveler. Approvers see that address on each claim. share/joining.stet can make it by invitation only.
+- **Who may join, and who counts as one person?** Anyone with an email address joins as a traveler, and a person is an account. So someone with two addresses can be paid for a meal twice and has two quotas, and an administrator can invite a second address of their own to approve their claims. Approvers see the address on each claim. share/joining.stet can make it by invitation only, which stops all but the administrator.
 
 ## Rules that always hold
 ### Who may see and do what
@@ -41,6 +41,7 @@ The brief leaves these open. Each has the answer that the app gives today.
 
 ## Other rules that a user would notice
 - A trip has from 1 to 100 stops, in the order that they were reached, and covers up to 366 days. A day trip's stop is the place that was visited.
+- A person has up to 500 trips that haven't been accepted, counting any that they submitted and then deleted. A trip can be submitted up to 50 times.
 - A trip's year, and that of a change of rates, has to have four digits.
 - A trip can be planned ahead, but is only submitted once its return has passed on the office's clock, and if it comes to more than nothing.
 - A trip follows the present rates and meal hours until it's submitted, and again if it's returned or withdrawn.

@@ -10,7 +10,8 @@ pub const max_submissions = 50
 
 // A deleted trip still counts if it left a claim behind.
 pub fn count_unaccepted(db: State, traveler_id: Text) -> Int {
-  drafts = db.trips.all_with_key(it => it.traveler, traveler_id).keys().count(id => not db.claims.has(id))
+  drafts =
+    db.trips.all_with_key(it => it.traveler, traveler_id).keys().count(id => not db.claims.has(id))
   accepted = db.claims.count_by(it => it.traveler_and_status, (traveler_id, Status.accepted.name))
   drafts + db.claims.count_by(it => it.traveler, traveler_id) - accepted
 }

@@ -7,6 +7,7 @@ import ./answers
 import ./claim_rules
 import ./my_trips { Quote, Version }
 import ./pricing
+import ./quotas
 import ./records { Claim, Step, Trip }
 import ./state { State }
 import ./trips
@@ -26,7 +27,14 @@ export mutation submit(edit db: State, edit tx: Tx, seen: Seen<Quote>) {
   remarks = questions.map(question => question.answer)
   latest = Step { status: :waiting, by_id: who.id, at: tx.now, total: statement.total(), remarks }
   spec lines = statement.lines
-  db.claims.put(id, Private(who.id, Claim { email, statement, earlier, latest }))
+  waiting = Claim { email, statement, earlier, latest }
+  if quotas.count_submissions(waiting) > quotas.max_submissions {
+    fail calls.invalid(
+      "This trip has been submitted {quotas.max_submissions} times. Delete it, and enter it afresh."
+    )
+  }
+
+  db.claims.put(id, Private(who.id, waiting))
   trips.save(edit db, tx, id, Trip { ..trip, answers: [] })
 
   // The other claims are as they were when the trip was priced.

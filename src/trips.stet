@@ -5,12 +5,19 @@ import server/private_rows { Private }
 import ../share/meals { Slot }
 import ./access
 import ./entry { Entry }
+import ./quotas
 import ./records { Trip }
 import ./state { State }
 
 export mutation add(edit db: State, edit tx: Tx, entered: Entry) -> Text {
   id = tx.new_id()
   db.trips.insert(id, Private(tx.user_id, Trip { itinerary: entered.checked(db) }))
+  if quotas.count_unaccepted(db, tx.user_id) > quotas.max_unaccepted {
+    fail calls.invalid(
+      "You already have {quotas.max_unaccepted} trips that haven't been accepted. Delete a draft, or wait for an approver."
+    )
+  }
+
   id
 }
 

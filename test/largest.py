@@ -1,7 +1,8 @@
 #!/usr/bin/env python3
-# Has one person submit 100 trips of a year and 100 stops each to the built server. The rules on
-# every change read all of that person's claims, and a scene can't show that they fit a request's
-# limit on time.
+# Fills one person's quota on the built server: 400 day trips, and then 100 trips of a year and 100
+# stops each. The rules on every change read all of that person's claims, and a scene can't show
+# that they fit a request's limit on time.
+import datetime
 import json
 import os
 import subprocess
@@ -34,9 +35,9 @@ def wait_for_server():
     raise SystemExit("the server didn't start")
 
 
-def submit_year(year, place):
-    left = {"date": f"{year}-01-01", "time": "00:00:00"}
-    returned = {"date": f"{year}-12-31", "time": "23:59:00"}
+def submit(first_day, last_day, place):
+    left = {"date": f"{first_day}", "time": "00:00:00"}
+    returned = {"date": f"{last_day}", "time": "23:59:00"}
     # No stop is reached until the end, so each meal has to look through them all.
     stops = [{"id": i, "destination_id": place, "arrived": returned} for i in range(100)]
     entered = {"purpose": "Posting", "left": left, "stops": stops, "returned": returned}
@@ -57,10 +58,12 @@ try:
     call("account/sign_in", email=admin["ADMIN_EMAIL"], password=admin["ADMIN_PASSWORD"])
     oslo = {"name": "Oslo", "rates": {"breakfast": 15, "lunch": 25, "dinner": 45.5}}
     place = call("destinations/add", destination=oslo)
-    slowest = max(submit_year(year, place) for year in range(1901, 2001))
+    years = [(f"{year}-01-01", f"{year}-12-31") for year in range(1901, 2001)]
+    days = [datetime.date(2001, 1, 1) + datetime.timedelta(i) for i in range(400)]
+    slowest = max(submit(first, last, place) for first, last in list(zip(days, days)) + years)
     trips = call("my_trips/list")
-    assert [trip["status"] for trip in trips] == ["waiting"] * 100
-    assert sum(trip["total"] for trip in trips) == 36_525 * 85.5
+    assert [trip["status"] for trip in trips] == ["waiting"] * 500
+    assert sum(trip["total"] for trip in trips) == (36_525 + 400) * 85.5
     print(f"The slowest submission took {slowest * 1000:.0f} ms.")
 finally:
     server.terminate()
