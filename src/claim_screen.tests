@@ -5,6 +5,7 @@ import ./allowance { slot }
 import ./company
 import ./main { play }
 import ./submitting { raise_lunch, seen_by, send_in, submitted }
+import ./trip_screen { Detour, make_detour }
 import ./trips
 
 with scenarios
@@ -45,6 +46,23 @@ test "an approver returns a claim with just the meals that they chose" with test
       "pat questioned $20.25",
       "Dinner on Tue, Feb 2?",
     ]
+  })
+}
+
+test "an approver's unsent questions are still there after a detour" with test_tabs {
+  detour = each(Detour.reload, Detour.link_and_back)
+  play(() => {
+    firm = company.set_up()
+    tab = firm.pat.open_tab("/claims/{submitted(firm.ann, firm.audit())}")
+    for meal in ["Lunch on Mon, Feb 1", "Dinner on Tue, Feb 2"] {
+      tab.click(meal)
+      tab.type("Question about {meal}", "{meal}?")
+    }
+
+    make_detour(tab, detour)
+    expect tab.texts(css(".questioned")) == ["$25.00 Oslo", "$20.25 Riga"]
+    tab.click("Return with 2 questions")
+    expect tab.texts(css(".message p")) == ["Lunch on Mon, Feb 1?", "Dinner on Tue, Feb 2?"]
   })
 }
 

@@ -6,6 +6,7 @@ import ./allowance { february, oslo }
 import ./main { play }
 import ./office
 import ./people { invited }
+import ./trip_screen { Detour, make_detour }
 
 test "a traveler who joins sees each destination's rates, and a visitor doesn't"
     with scenarios, test_tabs {
@@ -88,5 +89,23 @@ test "new rates can't start in a year that was typed short" with scenarios {
     id = admin.send(Server.destinations.add(oslo()))
     expect admin.send(Server.destinations.change(id, Edit.of(oslo(), mistyped))) fails e
       and e.message == "Enter all four digits of the year."
+  })
+}
+
+test "half-entered rates are still there after a detour" with scenarios, test_tabs {
+  set_time_limit(2m)
+  (detour, is_new) = (each(Detour.reload, Detour.link_and_back), each(true, false))
+  play(() => {
+    admin = signed_in("admin")
+    id: Text = if is_new { "new" } else { admin.send(Server.destinations.add(oslo())) }
+    tab = admin.open_tab("/rates/{id}")
+    tab.type("Name", "Bergen")
+    for meal in ["Breakfast", "Lunch", "Dinner"] { tab.type(meal, "10") }
+    tab.click("Change the rates from a date")
+    tab.type("From, change 1", "2027-03-01")
+    for meal in ["Breakfast", "Lunch", "Dinner"] { tab.type("{meal}, change 1", "30") }
+    make_detour(tab, detour)
+    tab.click("Save")
+    expect tab.texts(css("tbody td")) == ["Bergen", "$30.00", "$30.00", "$30.00", "$90.00"]
   })
 }

@@ -1,7 +1,7 @@
 // A traveler enters a trip and marks its meals, through the page.
 import calls
 import test_tabs { BrowserTab, css }
-import server/scenarios
+import server/scenarios { wait }
 import ./account { joined }
 import ./allowance { at }
 import ./review { approve }
@@ -51,6 +51,41 @@ test "a traveler enters a trip, mends a mistake, and sees it meal by meal" with 
       "Riga Tue, Feb 2, 4:00 PM",
       "Returned Wed, Feb 3, 1:00 PM",
     ]
+  })
+}
+
+// These are the ways to leave a form by accident, or to look something up.
+pub type Detour = reload | link_and_back
+
+pub fn make_detour(tab: BrowserTab, detour: Detour) {
+  wait(2s)
+  match detour {
+    :reload => tab.reload()
+    :link_and_back => {
+      tab.click("Rates")
+      tab.back()
+    }
+  }
+}
+
+test "a half-entered itinerary is still there after a detour" with test_tabs {
+  set_time_limit(2m)
+  (detour, is_new) = (each(Detour.reload, Detour.link_and_back), each(true, false))
+  play(() => {
+    firm = company.set_up()
+    id = firm.ann.send(Server.trips.add(firm.to_oslo("Visit", at(9, 6), at(9, 14))))
+    tab = firm.ann.open_tab(if is_new { "/trips/new" } else { "/trips/{id}/edit" })
+    tab.type("What was the trip for?", "Audit")
+    tab.type("Left on", "2027-02-01")
+    tab.type("Left at", "08:00")
+    fill_stop(tab, 1, "osl", "2027-02-01", "14:00")
+    tab.click("Add a stop after stop 1")
+    fill_stop(tab, 2, "rig", "2027-02-02", "16:00")
+    make_detour(tab, detour)
+    tab.type("Returned on", "2027-02-03")
+    tab.type("Returned at", "13:00")
+    tab.click(if is_new { "Lay out the meals" } else { "Save" })
+    expect tab.texts(css("h1, .total")) == ["Audit", "$150.75"]
   })
 }
 
