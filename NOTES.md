@@ -53,3 +53,4 @@ The brief leaves these open. Each has the answer that the app gives today.
 - A retired destination can't be added to a trip, but stays on those that have it. No two destinations share a name.
 - All rates are in one currency, with two decimals. Changing the currency converts nothing.
 - A claim is on the payroll of the month in which it was accepted, by UTC.
+- An unsaved itinerary, destination or set of questions stays on the device until it's saved or canceled, even through a sign-out. Only the same account is shown it.

@@ -66,6 +66,24 @@ test "an approver's unsent questions are still there after a detour" with test_t
   })
 }
 
+test "unsent questions outlast a withdrawal, and Return is stopped once" with test_tabs {
+  play(() => {
+    firm = company.set_up()
+    id = submitted(firm.ann, firm.audit())
+    tab = firm.pat.open_tab("/claims/{id}")
+    tab.click("Lunch on Mon, Feb 1")
+    tab.type("Question about Lunch on Mon, Feb 1", "On the plane?")
+    firm.ann.send(Server.submitting.withdraw(seen_by(firm.ann, id)))
+    wait(15s)
+    send_in(firm.ann, id)
+    wait(15s)
+    tab.click("Return with 1 question")
+    expect tab.has_text(css("body"), "has changed since") and tab.is_visible("Waiting")
+    tab.click("Return with 1 question")
+    expect tab.texts(css(".message p")) == ["On the plane?"]
+  })
+}
+
 test "Accept is stopped once if the claim was swapped while it was on the screen" with test_tabs {
   play(() => {
     firm = company.set_up()

@@ -30,7 +30,7 @@ pub data ClaimDetail {
   may_decide: Bool,
 }
 
-pub data Question { slot: Slot, text: RemarkText }
+pub data Question { key slot: Slot, text: RemarkText }
 
 export query one(user: User, db: State, id: Text) -> ClaimDetail {
   who = access.viewer(user)

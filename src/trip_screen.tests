@@ -2,7 +2,7 @@
 import calls
 import test_tabs { BrowserTab, css }
 import server/scenarios { wait }
-import ./account { joined }
+import ./account { joined, sign_in_by_form }
 import ./allowance { at }
 import ./review { approve }
 import ./company
@@ -86,6 +86,22 @@ test "a half-entered itinerary is still there after a detour" with test_tabs {
     tab.type("Returned at", "13:00")
     tab.click(if is_new { "Lay out the meals" } else { "Save" })
     expect tab.texts(css("h1, .total")) == ["Audit", "$150.75"]
+    tab.visit("/trips/new")
+    expect tab.value("What was the trip for?") == ""
+  })
+}
+
+test "a half-entered itinerary is gone after Cancel, and isn't shown to the next to sign in"
+    with test_tabs {
+  is_canceled = each(true, false)
+  play(() => {
+    tab = company.set_up().ann.open_tab("/trips/new")
+    tab.type("What was the trip for?", "Interview")
+    wait(2s)
+    tab.click(if is_canceled { "Cancel" } else { "Sign out" })
+    if not is_canceled { sign_in_by_form(tab, "pat", "a-password") }
+    tab.click("New trip")
+    expect tab.value("What was the trip for?") == "" and not tab.screen().contains("Interview")
   })
 }
 

@@ -1,5 +1,7 @@
 // A claim as an approver sees it, with the means to accept it or question its meals.
-import calls
+import calls { Seen }
+import drafts
+import editing { Draft }
 import icons { Icon }
 import widgets/toasts
 import ../../share/meals { Slot }
@@ -12,15 +14,13 @@ import ./threads { Threads }
 import ./trip_parts { History, Route, Summary }
 import ./wording { StatusBadge, slot_name }
 
-// A question that's being written.
-data Doubt { slot: Slot, text: Text = "" }
-
 view ClaimScreen(id: Text) at "/claims/{id}" in Shell {
   live detail = await Server.review.one(id)
   live settings = await Server.office.current_policy()
   live laid_out = @detail.statement
   live currency = @settings.currency
-  var doubts: List<Doubt> = []
+  live decision = calls.deciding_on(@detail.submission)
+  var doubts = Draft<List<Question>>.blank()
 
   <title>"{@detail.traveler}: {@laid_out.itinerary.purpose}"</title>
   <header>
@@ -42,12 +42,27 @@ view ClaimScreen(id: Text) at "/claims/{id}" in Shell {
     </div>
     <aside class="stack">
       <Summary laid_out={@laid_out} currency={@currency}>
-        <Decision
-          submission={@detail.submission}
-          is_open={@detail.may_decide}
-          doubts={edit @doubts}
-        />
-        if @detail.status is :waiting and not @detail.may_decide {
+        if @detail.may_decide {
+          <form
+            edits={edit @doubts}
+            key={id}
+            on.submit={
+              await Server.review.send_back(@decision.seen, form)
+              form.reset()
+              toasts.show("The claim has been returned.", kind: :success)
+            }
+          >
+            <drafts.Autosave name="questions"/>
+            if @doubts.is_empty() {
+              <Accept seen={@decision.seen}/>
+            } else {
+              <DoubtFields doubts={edit @doubts}/>
+              <button class="primary">
+                "Return with {@doubts.size.with_noun("question", "questions")}"
+              </button>
+            }
+          </form>
+        } else if @detail.status is :waiting {
           <small class="muted">"Another approver has to decide your own claim."</small>
         }
       </Summary>
@@ -57,12 +72,12 @@ view ClaimScreen(id: Text) at "/claims/{id}" in Shell {
   </div>
 }
 
-view Meals(detail: ClaimDetail, currency: Str, edit doubts: List<Doubt>) {
-  fn is_doubted(slot: Slot) -> Bool { @doubts.any(doubt => doubt.slot == slot) }
+view Meals(detail: ClaimDetail, currency: Str, edit doubts: Draft<List<Question>>) {
+  fn is_doubted(slot: Slot) -> Bool { @doubts.any(doubt => doubt.slot.value() == slot) }
 
   fn toggle(slot: Slot) {
-    if is_doubted(slot) { return @doubts.retain(doubt => doubt.slot != slot) }
-    @doubts.push(Doubt { slot })
+    if is_doubted(slot) { return @doubts.retain(doubt => doubt.slot.value() != slot) }
+    @doubts.add().slot.set(slot)
   }
 
   <section class="card stack">
@@ -88,44 +103,23 @@ view Meals(detail: ClaimDetail, currency: Str, edit doubts: List<Doubt>) {
   </section>
 }
 
-// This stays drawn while the claim is withdrawn, so that it notices if a new version comes back.
-view Decision(submission: Submission, is_open: Bool, edit doubts: List<Doubt>) {
-  live decision = calls.deciding_on(submission)
-
-  if not is_open { return }
-  if @doubts.is_empty() {
-    <button
-      class="primary"
-      on.click={
-        await Server.review.accept(@decision.seen)
-        toasts.show("The claim has been accepted.", kind: :success)
-      }
-    >
-      <Icon name={icons.check}/>"Accept the claim"
-    </button>
-    <small class="muted">
-      "Accepting is final. To return the claim, select a meal to question."
-    </small>
-  } else {
-    <form
-      on.submit={
-        questions = @doubts.map(doubt => Question { slot: doubt.slot, text: doubt.text })
-        await Server.review.send_back(@decision.seen, questions)
-        @doubts.clear()
-        toasts.show("The claim has been returned.", kind: :success)
-      }
-    >
-      <DoubtFields doubts={edit @doubts}/>
-      <button class="primary">
-        "Return with {@doubts.size.with_noun("question", "questions")}"
-      </button>
-    </form>
-  }
+view Accept(seen: Seen<Submission>) {
+  <button
+    type="button"
+    class="primary"
+    on.click={
+      await Server.review.accept(seen)
+      toasts.show("The claim has been accepted.", kind: :success)
+    }
+  >
+    <Icon name={icons.check}/>"Accept the claim"
+  </button>
+  <small class="muted">"Accepting is final. To return the claim, select a meal to question."</small>
 }
 
-view DoubtFields(edit doubts: List<Doubt>) {
-  for i, doubt in @doubts key doubt.slot.position() {
-    name = slot_name(doubt.slot)
+view DoubtFields(edit doubts: Draft<List<Question>>) {
+  for i, doubt in @doubts {
+    name = slot_name(doubt.slot.value() else panic("a question is added with its meal"))
     <div>
       <label>
         {name}

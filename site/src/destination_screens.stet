@@ -1,4 +1,5 @@
 // The screens on which an administrator adds a destination, and changes one.
+import drafts
 import editing { Draft }
 import icons { Icon }
 import router
@@ -29,8 +30,14 @@ view NewDestination() at "/rates/new" in Shell {
       router.push("/rates")
     }
   >
+    <drafts.Autosave name="destination"/>
     <DestinationFields place={edit @draft} currency={@settings.currency}/>
-    <Buttons/>
+    <Buttons
+      on.click={
+        form.reset()
+        router.push("/rates")
+      }
+    />
   </form>
 }
 
@@ -50,12 +57,18 @@ view EditDestination(id: Text) at "/rates/{id}" in Shell {
       router.push("/rates")
     }
   >
+    <drafts.Autosave name="destination"/>
     <DestinationFields place={edit @draft} currency={@settings.currency}/>
     <label>
       <input type="checkbox" role="switch" checked={edit @draft.is_retired}/>
       "Stop offering it for new trips"
     </label>
-    <Buttons/>
+    <Buttons
+      on.click={
+        form.reset()
+        router.push("/rates")
+      }
+    />
   </form>
 }
 
@@ -125,9 +138,10 @@ view RateFields(edit amounts: Draft<Rates>, suffix: Str = "") {
   />
 }
 
-view Buttons() {
+// The attributes go to Cancel, since only a form's own view can reset it.
+view Buttons(...button) {
   <footer>
-    <button type="button" on.click={router.push("/rates")}>"Cancel"</button>
+    <button type="button" ...>"Cancel"</button>
     <button class="primary">"Save"</button>
   </footer>
 }

@@ -1,4 +1,5 @@
 // The screens on which a traveler enters a trip, and changes its itinerary.
+import drafts
 import editing { Draft }
 import router
 import ../../src/destinations
@@ -28,9 +29,18 @@ view NewTrip() at "/trips/new" in Shell {
         router.push("/trips/{id}")
       }
     >
+      <drafts.Autosave name="itinerary"/>
       <ItineraryFields trip={edit @draft} places={@places}/>
       <footer>
-        <button type="button" on.click={router.push("/")}>"Cancel"</button>
+        <button
+          type="button"
+          on.click={
+            form.reset()
+            router.push("/")
+          }
+        >
+          "Cancel"
+        </button>
         <button class="primary">"Lay out the meals"</button>
       </footer>
     </form>
@@ -56,6 +66,7 @@ view EditTrip(id: Text) at "/trips/{id}/edit" in Shell {
       router.push("/trips/{id}")
     }
   >
+    <drafts.Autosave name="itinerary"/>
     <ItineraryFields trip={edit @draft} places={@places}/>
     if @saved.statement.lines.any(line => line.outcome is :provided) {
       <p class="muted">
@@ -63,7 +74,15 @@ view EditTrip(id: Text) at "/trips/{id}/edit" in Shell {
       </p>
     }
     <footer>
-      <button type="button" on.click={router.push("/trips/{id}")}>"Cancel"</button>
+      <button
+        type="button"
+        on.click={
+          form.reset()
+          router.push("/trips/{id}")
+        }
+      >
+        "Cancel"
+      </button>
       <button class="primary">"Save"</button>
     </footer>
   </form>
