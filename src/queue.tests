@@ -44,3 +44,17 @@ test "the queue has what's waiting, oldest first, and counts what each person ha
     expect firm.ann.send(Server.queue.list(:withdrawn, Query {})) fails e and e.kind is :forbidden
   })
 }
+
+test "the keyboard can find out what the menu's count and its sign-out icon mean" with test_tabs {
+  set_time_limit(2m)
+  play(() => {
+    firm = company.set_up()
+    _ = submitted(firm.ann, firm.audit())
+    tab = firm.pat.open_tab("/account")
+    for (previous, tip) in [("My trips", "1 waiting for you"), ("Your account", "Sign out")] {
+      tab.press_in(previous, "tab")
+      wait(1s)
+      expect tab.texts(css("[role=tooltip]")) == [tip]
+    }
+  })
+}
