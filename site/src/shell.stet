@@ -5,6 +5,7 @@ import icons { Icon }
 import router
 import widgets/dialog
 import widgets/toasts
+import widgets/tooltips
 import ../../src/account
 import ./layout { Layout }
 
@@ -18,12 +19,12 @@ pub view Shell(children: view()) in Layout {
     <header>
       <a class="brand" href="/"><Icon name={icons.utensils}/>"Daily Allowance"</a>
       <nav>
-        <Link href="/" section="trips">
-          <Icon name={icons.luggage}/>"My trips"<Count number={@me.to_answer}/>
+        <Link href="/" section="trips" waiting={@me.to_answer}>
+          <Icon name={icons.luggage}/>"My trips"
         </Link>
         if @me.is_approver {
-          <Link href="/claims" section="claims">
-            <Icon name={icons.inbox}/>"Claims"<Count number={@me.to_decide}/>
+          <Link href="/claims" section="claims" waiting={@me.to_decide}>
+            <Icon name={icons.inbox}/>"Claims"
           </Link>
           <Link href="/payroll" section="payroll"><Icon name={icons.banknote}/>"Payroll"</Link>
         }
@@ -40,7 +41,7 @@ pub view Shell(children: view()) in Layout {
         <button
           class="ghost icon"
           aria-label="Sign out"
-          title="Sign out"
+          data-tip="Sign out"
           on.click={Server.sign_out("/")}
         >
           <Icon name={icons.log_out}/>
@@ -54,16 +55,16 @@ pub view Shell(children: view()) in Layout {
   </div>
   <dialog.ConfirmDialog/>
   <toasts.ToastList/>
+  <tooltips.Tooltips/>
 }
 
-view Link(section: Str, children: view(), ...a) {
-  <a aria-current={if (router.segments().first() else "trips") == section { "page" }} ...>
+view Link(section: Str, children: view(), waiting: Int = 0, ...a) {
+  <a
+    aria-current={if (router.segments().first() else "trips") == section { "page" }}
+    data-tip={if waiting > 0 { "{waiting} waiting for you" }}
+    ...
+  >
     children()
+    if waiting > 0 { <span class="badge">"{waiting}"</span> }
   </a>
-}
-
-view Count(number: Int) {
-  if number > 0 {
-    <span class="badge" title="Waiting for you">"{number}"</span>
-  }
 }
