@@ -10,6 +10,7 @@ The brief leaves these open. Each has the answer that the app gives today.
 - **What if an accepted claim paid a meal that turns out to have been provided?** Nothing takes the money back. A later trip that marks the meal can't be submitted until that mark is cleared, and the traveler is asked to tell an approver. The alternative is a correction on the next payroll.
 - **Should a question follow its meal to another claim?** It doesn't. A traveler can delete a returned trip and enter it afresh, and the new claim shows none of the questions, which stay on the old one under Withdrawn. The alternative is to show, and require answers to, the questions from all of that person's claims.
 - **How late may a trip be claimed?** There's no deadline. Rates go by the meal's date, but the meal hours are today's, so moving an hour can earn one more meal for a trip that was already paid.
+- **Should a month's payroll be closed by hand?** It closes by the server's clock. If that's set back over the start of a month, an acceptance lands on the month before, which may have been paid already. The alternative is a Close button, after which acceptances go on the next month.
 - **May an administrator approve claims?** Yes, though never their own.
 - **Who may join, and who counts as one person?** Anyone with an email address joins as a traveler, and a person is an account. So someone with two addresses can be paid for a meal twice and has two quotas, and an administrator can invite a second address of their own to approve their claims. Approvers see the address on each claim. share/joining.stet can make it by invitation only, which stops all but the administrator.
 
@@ -45,7 +46,7 @@ The brief leaves these open. Each has the answer that the app gives today.
 - A trip's year, and that of a change of rates, has to have four digits.
 - A trip can be planned ahead, but is only submitted once its return has passed on the office's clock, and if it comes to more than nothing.
 - A trip follows the present rates and meal hours until it's submitted, and again if it's returned or withdrawn.
-- Provided meals go by date, so a mark is dropped if its day leaves the trip.
+- Provided meals go by date, so a mark is dropped if its day leaves the trip. It's only submitted if the traveler was away for its meal.
 - A claim is returned with at least one question. A question changes no amount.
 - Before submitting again, the traveler answers each question or stops claiming its meal. A meal that has gone to another trip still needs an answer.
 - A question opens again if its meal is later claimed for more than the last reply said, even if that's because a rate rose.
