@@ -144,10 +144,11 @@ test "an approver never reads that a questioned meal is claimed for less than it
     firm = company.set_up()
     id = submitted(firm.ann, firm.to_oslo("Audit", at(1, 6), at(1, 22)))
     for round in rounds {
+      has_dinner = firm.pat.send(Server.review.one(id)).statement.line(slot(1, :dinner)) is not none
       match round.comeback {
         :withdrawn => firm.ann.send(Server.submitting.withdraw(seen_by(firm.ann, id)))
-        :asked_about_dinner => question(firm.pat, id, [slot(1, :dinner)])
-        :asked_about_lunch => question(firm.pat, id, [slot(1, :lunch)])
+        :asked_about_dinner if has_dinner => question(firm.pat, id, [slot(1, :dinner)])
+        :asked_about_dinner | :asked_about_lunch => question(firm.pat, id, [slot(1, :lunch)])
       }
 
       second = change_dinner(firm, id, round.dinner)
