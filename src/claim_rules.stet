@@ -190,10 +190,7 @@ pub fn pays_no_meal_twice(before: State, after: State) -> Bool {
 fn repeats_a_meal(db: State, id: Str, stored: Private<Claim>) -> Bool {
   claim result == any other_id: Text {
     other_id != id
-      and db.claims.row(other_id) is some(other)
-      and other.owner == stored.owner
-      and inside(other).status().is_standing()
-      and inside(stored).statement.pays_a_meal_of(inside(other).statement)
+      and pays_same_meal(db.claims.row(other_id), stored.owner, inside(stored).statement)
   }
 
   for row in db.claims.all_with_key(it => it.traveler, stored.owner).keys() {
@@ -206,6 +203,15 @@ fn repeats_a_meal(db: State, id: Str, stored: Private<Claim>) -> Bool {
   }
 
   false
+}
+
+// Whether the row is a standing claim of this person's that pays a meal which `laid_out` pays too.
+pub spec fn pays_same_meal(row: Private<Claim>?, owner: Str, laid_out: Statement) -> Bool {
+  opaque
+  row is some(stored)
+    and stored.owner == owner
+    and inside(stored).status().is_standing()
+    and laid_out.pays_a_meal_of(inside(stored).statement)
 }
 
 pub fn provided_meals_are_unpaid(before: State, after: State) -> Bool {

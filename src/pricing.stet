@@ -4,7 +4,7 @@ import ../share/rates { Destination }
 import ../share/statement { Statement, accounts_for }
 import ./access { Viewer }
 import ./allowance { Facts }
-import ./claim_rules { has_meal, pays_provided_meal }
+import ./claim_rules { has_meal, pays_provided_meal, pays_same_meal }
 import ./meal_rules
 import ./records { Claim, Trip }
 import ./state { State }
@@ -16,13 +16,7 @@ pub fn current_statement(db: State, trip: Trip, filed: Claim?, taken: Set<Slot>)
 }
 
 pub fn statement_to_submit(db: State, who: Viewer, trip: Trip) -> Statement {
-  claim every id: Text {
-    if db.claims.row(id) is some(stored)
-        and access.own(who, stored) is some(filed)
-        and filed.status().is_standing() {
-      not result.pays_a_meal_of(filed.statement)
-    }
-  }
+  claim every id: Text { not pays_same_meal(db.claims.row(id), who.id, result) }
 
   claim every line in result.lines {
     line.outcome is :provided
