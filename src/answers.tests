@@ -126,6 +126,20 @@ test "moving a questioned meal to another trip doesn't count as giving it up" {
   })
 }
 
+test "a meal that was given up needs an answer if it later turns up on another trip" {
+  play(() => {
+    firm = company.set_up()
+    (id, dinner) = (submitted(firm.ann, firm.audit()), slot(1, :dinner))
+    question(firm.pat, id, [dinner])
+    firm.ann.send(Server.trips.set_provided(id, [dinner], true))
+    send_in(firm.ann, id)
+    firm.ann.send(Server.submitting.withdraw(seen_by(firm.ann, id)))
+    firm.ann.send(Server.trips.set_provided(id, [dinner], false))
+    _ = submitted(firm.ann, firm.to_oslo("Evening", at(1, 18), at(1, 20)))
+    expect send_in(firm.ann, id) fails e and e.message.contains("Answer each question")
+  })
+}
+
 // ## Any run of questions and changes
 
 type Comeback = withdrawn | asked_about_dinner | asked_about_lunch
