@@ -13,17 +13,17 @@ import ./trips
 pub data OpenQuestion { answer: Remark, is_settled: Bool }
 
 // A question is settled by answering it, or by giving its meal up. It opens again if the meal is
-// then claimed for more, since approvers would still be reading the old reply.
+// then claimed for more, since approvers would still be reading the old reply. A meal that's on
+// another trip may be claimed there, so it doesn't count as given up.
 pub fn open_questions(trip: Trip, filed: Claim?, laid_out: Statement) -> List<OpenQuestion> {
   last_words(filed).filter_map(last => {
     Remark { slot, amount: amount_then, .. } = last.remark
     line = laid_out.line(slot)
     answer = Remark { slot, amount: line?.amount() else 0, text: trip.answer_about(slot) }
-    is_answered = not answer.text.is_blank()
-    if not (last.is_question or answer.amount > amount_then or is_answered) { return none }
-
-    // A meal that has gone to another trip may be claimed there.
-    is_given_up = amount_then > 0 and answer.amount == 0 and line?.outcome != :on_other_trip
+    (is_answered, has_moved) = (not answer.text.is_blank(), line?.outcome == :on_other_trip)
+    is_outdated = answer.amount > amount_then or (has_moved and last.remark.text.is_blank())
+    if not (last.is_question or is_outdated or is_answered) { return none }
+    is_given_up = amount_then > 0 and answer.amount == 0 and not has_moved
     some(OpenQuestion { answer, is_settled: is_answered or is_given_up })
   })
 }

@@ -16,7 +16,8 @@ pub data Tariff { first: List<Int>, later_day: Int, later: List<Int> }
 pub data Row { meal: Int, place: Int, cents: Int, outcome: Outcome }
 
 // `claimed` is what was last submitted, and `month` is the one in which that was accepted.
-// `replied` has what each questioned meal came to when the traveler last replied about it.
+// `replied` has what each questioned meal came to when the traveler last replied about it, and
+// `given_up` has those whose reply had no words.
 pub data Journey {
   owner: Person,
   plan: Plan,
@@ -24,6 +25,7 @@ pub data Journey {
   questioned: List<Int> = [],
   answered: List<Int> = [],
   replied: Map<Int, Int> = Map(),
+  given_up: List<Int> = [],
   is_deleted: Bool = false,
   claimed: List<Row> = [],
   history: List<(Status, Int)> = [],
@@ -114,10 +116,14 @@ fn Model.is_settled(self, trip: Journey) -> Bool {
     if paid_for(rows, meal) > cents and not trip.answered.has(meal) { return false }
   }
 
+  for row in rows {
+    lacks_words =
+      (trip.questioned + trip.given_up).has(row.meal) and not trip.answered.has(row.meal)
+    if lacks_words and row.outcome is :on_other_trip { return false }
+  }
+
   trip.questioned.all(meal => {
-    has_moved = rows.any(row => row.meal == meal and row.outcome is :on_other_trip)
-    trip.answered.has(meal)
-      or (paid_for(trip.claimed, meal) > 0 and paid_for(rows, meal) == 0 and not has_moved)
+    trip.answered.has(meal) or (paid_for(trip.claimed, meal) > 0 and paid_for(rows, meal) == 0)
   })
 }
 
@@ -137,6 +143,7 @@ pub fn Model.apply(edit self, index: Int, request: Request) {
         trip.replied[meal] = paid_for(trip.claimed, meal)
       }
 
+      trip.given_up = (trip.given_up + trip.questioned).filter(meal => not trip.answered.has(meal))
       trip.questioned.clear()
       trip.answered.clear()
       trip.record(:waiting)
