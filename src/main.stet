@@ -4,12 +4,15 @@
 import cores
 import settings
 import system
+import server/account as accounts
 import server/backend
 import server/built_page
 import server/compression
 import server/config
 import server/earlier_pages
 import server/http
+import server/members
+import server/password_reset
 import server/private_rows
 import server/saved_state
 import ./access
@@ -25,6 +28,16 @@ claim never uses private_rows.read_as except [
   state.State.rules,
   state.State.invariants,
 ]
+
+// Nobody signs themselves up, whether with a password, with another site's account or as a guest.
+claim never uses accounts.sign_up_with_rules
+claim never uses members.sign_up_with_identity
+claim never uses members.sign_up_as_guest
+
+// An account comes only from the server's settings, or from an administrator's invitation.
+claim never uses members.add_account except [people.add_first_admin, people.Invitation.save]
+claim never uses password_reset.invite except [people.Invitation.save]
+claim never uses password_reset.invite_by_hand
 
 fn main() {
   system.private_file_modes()  // so that this machine's other users can't read what it saves
