@@ -12,7 +12,6 @@ The brief leaves these open. Each has the answer that the app gives today.
 - **How late may a trip be claimed?** There's no deadline. Rates go by the meal's date, but the meal hours are today's, so moving an hour can earn one more meal for a trip that was already paid.
 - **Should a month's payroll be closed by hand?** It closes by the server's clock. If that's set back over the start of a month, an acceptance lands on the month before, which may have been paid already. The alternative is a Close button, after which acceptances go on the next month.
 - **May an administrator approve claims?** Yes, though never their own.
-- **Who may join, and who counts as one person?** Anyone with an email address joins as a traveler, and a person is an account. So someone with two addresses can be paid for a meal twice and has two quotas, and an administrator can invite a second address of their own to approve their claims. Approvers see the address on each claim. share/joining.stet can make it by invitation only, which stops all but the administrator.
 
 ## Rules that always hold
 ### Who may see and do what
@@ -20,6 +19,7 @@ The brief leaves these open. Each has the answer that the app gives today.
 - An **approver** also sees every claim as it was submitted, and what's to be paid. They accept a claim, or return it with particular meals questioned.
 - An **administrator** also sets the destinations, the rates and the meal hours, and gives out roles.
 - A visitor who hasn't signed in sees nothing.
+- Nobody can make an account for themselves by joining. One comes only from an administrator's invitation, or from the server's setting for adding an administrator. A request to join is refused, and sends no mail.
 
 ### Meals
 - A meal is paid only if the traveler was away at its hour and it wasn't provided.

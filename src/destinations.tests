@@ -1,20 +1,20 @@
 import test_tabs { css, open_tab }
 import server/scenarios { anonymous }
 import ../share/rates { RateChange }
-import ./account { join_by_form, signed_in }
+import ./account { joined, sign_in_by_form, signed_in }
 import ./allowance { february, oslo }
 import ./main { play }
 import ./office
 import ./people { invited }
 import ./trip_screen { Detour, make_detour }
 
-test "a traveler who joins sees each destination's rates, and a visitor doesn't"
+test "a traveler who signs in sees each destination's rates, and a visitor doesn't"
     with scenarios, test_tabs {
   play(() => {
     _ = signed_in("admin").send(Server.destinations.add(oslo()))
     expect anonymous().send(Server.destinations.list()) fails e and e.kind is :signed_out
-    tab = open_tab("/rates")
-    join_by_form(tab, "ann")
+    (_, tab) = (joined("ann"), open_tab("/rates"))
+    sign_in_by_form(tab, "ann", "a-password")
     expect tab.texts(css("tbody td")) == ["Oslo", "$15.00", "$25.00", "$45.50", "$85.50"]
     open_tab("/rates").click("Sign out")
     expect tab.is_visible("Sign in") and not tab.is_visible("Oslo")

@@ -40,7 +40,6 @@ pub fn add(edit router: backend.Router) {
   trips.add_routes(edit router)
   router.read("GET /payroll/:month/sheet", payroll.download)
   backend.add_sign_out(edit router, database)
-  router.background(() => account_mail.send_codes(database))
   router.background(() => account_mail.send_links(database))
 }
 
