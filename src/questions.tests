@@ -1,16 +1,20 @@
 // A question stays with its meal, whichever of the traveler's trips that's on.
 import calls { Edit }
+import random
 import test_tabs { BrowserTab, css }
 import time
-import server/scenarios
+import server/scenarios { TestClient, move_clock }
 import ../share/meals { Slot, When, clock_time }
+import ../share/rates { Amount }
+import ../share/status { Status }
 import ./answers
 import ./company { Company }
 import ./entry { Entry }
+import ./history { Thread }
 import ./main { play }
-import ./my_trips
+import ./my_trips { TripDetail }
 import ./people { invited }
-import ./review { Question, reviewed }
+import ./review { Question, approve, reviewed }
 import ./submitting { seen_by, send_in, submitted }
 import ./trips { total }
 
@@ -193,4 +197,131 @@ test "an answer that's never submitted is shown to nobody, and goes with its tri
     expect read_by_ann(firm, afresh) == from_audit
     expect_held_up(firm, afresh)
   })
+}
+
+// ## Any run of trips with the same dinner
+// This goes by a diary of what each person did, so it can't share a mistake with the model.
+
+type Move =
+  | enter_afresh
+  | to_riga
+  | to_oslo
+  | mark
+  | unmark
+  | write
+  | submit
+  | withdraw
+  | ask
+  | accept
+  | rewind
+
+// `turn` is when it was written. It's also in the text, so that no two are alike.
+data Note { turn: Int, text: Text, is_question: Bool = false, amount: Amount = 0 }
+
+// `written` is the answer that's saved on the trip, and `heard` is how much had been said when its
+// claim was accepted.
+data Attempt { id: Text, written: Note? = none, is_filed: Bool = false, heard: Int? = none }
+
+data Diary { traveler: TestClient, trips: List<Attempt>, said: List<Note> = [] }
+
+test "whichever trip pays a questioned dinner, it's been answered, and everyone reads that" (
+  seed: u32,
+) {
+  set_time_limit(5m)
+  play(() => {
+    var dice = random.new(seed)
+    firm = company.set_up()
+    var diaries = [copy firm.ann, invited("bo").0].map(traveler => {
+      Diary { traveler, trips: List.filled_by(3, _ => attempt(firm, traveler)) }
+    })
+
+    for turn in 0..200 {
+      edit diary = diaries[dice.below(4) / 3]
+      index = dice.below(3)
+      diary.make(firm, index, draw_move(edit dice, diary.shown(index).status), turn)
+      diary.check_threads(firm)
+    }
+  })
+}
+
+fn attempt(firm: Company, traveler: TestClient) -> Attempt {
+  Attempt { id: traveler.send(Server.trips.add(day_in(firm.oslo, "Visit"))) }
+}
+
+// An acceptance is rare, since no other trip can pay the dinner after it.
+fn draw_move(edit dice: random.Rng, status: Status) -> Move {
+  if status is :accepted or dice.below(20) == 0 { return :rewind }
+  if status is :waiting and dice.below(25) == 0 { return :accept }
+  choices: List<Move> = if status is :waiting {
+    [:withdraw, :ask]
+  } else {
+    [:enter_afresh, :to_riga, :to_oslo, :mark, :unmark, :unmark, :write, :write, :submit, :submit]
+  }
+
+  choices[dice.below(choices.size)]
+}
+
+fn Diary.shown(self, index: Int) -> TripDetail {
+  @traveler.send(Server.my_trips.one(@trips[index].id))
+}
+
+fn Diary.make(edit self, firm: Company, index: Int, move: Move, turn: Int) {
+  (id, shown, text) = (copy @trips[index].id, @shown(index), Text("Said on turn {turn}"))
+  match move {
+    :enter_afresh => {
+      @traveler.send(Server.submitting.delete(seen_by(@traveler, id)))
+      @trips[index] = attempt(firm, @traveler)
+    }
+    :to_riga | :to_oslo => {
+      entered = day_in(if move is :to_riga { firm.riga } else { firm.oslo }, "Visit")
+      _ = @traveler.send(Server.trips.change(id, Edit.of(shown.entered, entered)))
+    }
+    :mark | :unmark => @traveler.send(Server.trips.set_provided(id, [dinner()], move is :mark))
+    :write => if not @said.is_empty() {
+      was = @trips[index].written?.text else ""
+      _ = @traveler.send(Server.answers.write(id, dinner(), Edit.of(was, text)))
+      @trips[index].written = Note { turn, text }
+    }
+    :submit => @submit(index, shown.statement.line(dinner())?.amount() else 0)
+    :withdraw => @traveler.send(Server.submitting.withdraw(seen_by(@traveler, id)))
+    :ask => {
+      ask(firm, id, text)
+      @said.push(Note { turn, text, is_question: true })
+    }
+    :accept => {
+      approve(firm.pat, id)
+      @trips[index].heard = @said.size
+    }
+    :rewind => move_clock(-2m)
+  }
+}
+
+fn Diary.submit(edit self, index: Int, amount: Amount) {
+  send_in(@traveler, @trips[index].id) catch refusal {
+    expect refusal.kind is :invalid
+    expect not (@said.is_empty() and refusal.message.contains("Answer each question"))
+    return
+  }
+
+  @trips[index].is_filed = true
+  if @trips[index].written.take() is some(note) { @said.push(Note { ..note, amount }) }
+  asked = @said.last_where(note => note.is_question) else return
+  expect amount == 0 or @said.any(note => note.turn > asked.turn and note.amount >= amount)
+}
+
+// Each screen has all of this person's words that were submitted, in order, and no others.
+fn Diary.check_threads(self, firm: Company) {
+  for index, trip in @trips {
+    expected = @said[..trip.heard else @said.size].map(note => note.text)
+    expect words_in(@shown(index).threads) == expected
+    if trip.is_filed {
+      expect words_in(firm.pat.send(Server.review.one(trip.id)).threads) == expected
+    }
+  }
+}
+
+fn words_in(threads: [Thread]) -> List<Text> {
+  threads
+    .flat_map(thread => thread.messages.map(message => Text(message.remark.text)))
+    .filter(text => not text.is_blank())
 }
