@@ -55,6 +55,14 @@ pub fn steps_are_dated_now(before: State, after: State, now: Moment) -> Bool {
   })
 }
 
+// Otherwise a new question could pass for one that's already been answered on another claim.
+pub fn steps_are_numbered(before: State, after: State) -> Bool {
+  before.steps_taken <= after.steps_taken
+    and after.claims.all_changes(before.claims, (_, _, new_row) => {
+      before.steps_taken < inside(new_row else return true).latest.number <= after.steps_taken
+    })
+}
+
 // The queue and the history show a step's total, while the payroll adds up the statement.
 pub fn totals_agree(before: State, after: State) -> Bool {
   after.claims.all_changes(before.claims, (_, _, new_row) => {

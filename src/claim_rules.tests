@@ -10,7 +10,7 @@ import ./roles { Role }
 import ./state { day_trip }
 
 fn step(status: Status, by_id: Str) -> Step {
-  Step { status, by_id, at: Moment.epoch(), total: 70.50 }
+  Step { status, by_id, at: Moment.epoch(), total: 70.50, number: 1 }
 }
 
 // Saves a trip of Ann's and a claim for lunch and dinner on February 1, with no checks at all.
@@ -48,6 +48,7 @@ fn objection(status: Status, user_id: Str, role: Role, make_edit: fn(edit State)
 
 fn objection_from(before: State, user_id: Str, role: Role, make_edit: fn(edit State)) -> Text? {
   var after = copy before, tx = saved_state.fake_tx(user_id, Moment.epoch(), role.rank())
+  after.steps_taken += 1
   make_edit(edit after)
   saved_state.run_rules(before, after, edit tx)
   tx.broken_rule.map(rule => "{rule.text()}")
@@ -115,6 +116,16 @@ test "an acceptance can't be dated earlier or later than it's made" {
     move_to(edit db, :accepted, "pat")
     rewrite(edit db, filed => { filed.latest.at = filed.latest.at + shift })
   }) == "a step is dated when it's taken"
+}
+
+test "a step can't take a number that's been used or is still to come, and the count can't go back" {
+  (rule, number) = ("a step is numbered after every earlier one", each(0, 2))
+  expect objection(:waiting, "pat", :approver, db => {
+    move_to(edit db, :returned, "pat")
+    rewrite(edit db, filed => { filed.latest.number = number })
+  }) == rule
+
+  expect objection(:waiting, "pat", :admin, db => { db.steps_taken = -1 }) == rule
 }
 
 test "no step can have a total that's a cent away from its statement's" {

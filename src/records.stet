@@ -22,7 +22,17 @@ pub fn Trip.answer_about(self, slot: Slot) -> RemarkText {
 
 // Something that was done to a claim, with the status and the total that it then had. The
 // `remarks` of a return are its questions, and those of a submission are its answers.
-pub data Step { status: Status, by_id: Text, at: Moment, total: Amount, remarks: List<Remark> = [] }
+//
+// `number` counts the steps of all claims. It says which of two came first, where their times may
+// be equal, or reversed by a clock that was set back. It's 0 in steps that earlier releases saved.
+pub data Step {
+  status: Status,
+  by_id: Text,
+  at: Moment,
+  total: Amount,
+  remarks: List<Remark> = [],
+  number: Int = 0,
+}
 
 // A trip as it was last submitted. `email` is the traveler's, since two people may share a name.
 pub data Claim { email: Text, statement: Statement, earlier: List<Step>, latest: Step }

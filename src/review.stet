@@ -71,6 +71,7 @@ fn decide(edit db: State, tx: Tx, id: Str, filed: Filed, verdict: Status, asked:
     at: tx.now,
     total: filed.record.statement.total(),
     remarks: asked,
+    number: db.next_step_number(),
   }
 
   db.claims.put(id, Private(filed.traveler_id, filed.record.followed_by(step)))

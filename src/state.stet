@@ -56,9 +56,15 @@ pub type State {
 
   // A claim has the same id as its trip.
   pub claims: store.Table<Text, Private<Claim>, store.InMemory, ClaimIndexes> = store.Table(),
+  pub steps_taken: Int = 0,
 }
 
 pub State is store.Tables
+
+pub fn State.next_step_number(edit self) -> Int {
+  @steps_taken += 1
+  @steps_taken
+}
 
 pub const database = saved_state.Database<State>.new()
 
@@ -80,7 +86,7 @@ pub State is saved_state.Stored {
   // This runs after every change, whichever mutation, job or sign-up made it. If a rule is broken,
   // nothing is saved. Each `proved require` shows that no mutation can break its rule.
   fn rules(before: State, after: State, edit tx: saved_state.Tx) {
-    State { names, policy: _, destinations, trips, claims } = after
+    State { names, policy: _, destinations, trips, claims, steps_taken: _ } = after
     is_approver = tx.role >= Role.approver.rank()
     is_admin = tx.role >= Role.admin.rank()
 
@@ -153,6 +159,12 @@ pub State is saved_state.Stored {
       claim_rules.steps_are_dated_now(before, after, tx.now),
     )
     proved require kept_dates
+
+    kept_order = tx.keeps_rule(
+      "a step is numbered after every earlier one",
+      claim_rules.steps_are_numbered(before, after),
+    )
+    proved require kept_order
 
     kept_quotas = tx.keeps_rule(
       "nobody goes over their quota of trips or submissions",

@@ -25,7 +25,15 @@ export mutation submit(edit db: State, edit tx: Tx, seen: Seen<Quote>) {
   email = tx.members.get(who.id)?.name else panic("the caller has an account")
   earlier = filed?.history() else []
   remarks = questions.map(question => question.answer)
-  latest = Step { status: :waiting, by_id: who.id, at: tx.now, total: statement.total(), remarks }
+  latest = Step {
+    status: :waiting,
+    by_id: who.id,
+    at: tx.now,
+    total: statement.total(),
+    remarks,
+    number: db.next_step_number(),
+  }
+
   spec lines = statement.lines
   waiting = Claim { email, statement, earlier, latest }
   if quotas.count_submissions(waiting) > quotas.max_submissions {
@@ -50,7 +58,8 @@ export mutation withdraw(edit db: State, edit tx: Tx, seen: Seen<Version>) {
   }
 
   seen.check_unchanged(Version(id, trip, filed))
-  db.claims.put(id, Private(who.id, withdrawn(filed, tx)))
+  number = db.next_step_number()
+  db.claims.put(id, Private(who.id, withdrawn(filed, tx, number)))
 }
 
 // The trip's claim stays, so that deleting a trip doesn't erase an approver's questions.
@@ -59,16 +68,18 @@ export mutation delete(edit db: State, edit tx: Tx, seen: Seen<Version>) {
   (trip, filed) = (access.editable_trip(db, who, id), access.own_claim(db, who, id))
   seen.check_unchanged(Version(id, trip, filed))
   if filed is some(found) and found.status() is :returned {
-    db.claims.put(id, Private(who.id, withdrawn(found, tx)))
+    number = db.next_step_number()
+    db.claims.put(id, Private(who.id, withdrawn(found, tx, number)))
   }
 
   db.trips.remove(id)
 }
 
-fn withdrawn(filed: Claim, tx: Tx) -> Claim {
+fn withdrawn(filed: Claim, tx: Tx, number: Int) -> Claim {
   claim result.status() is :withdrawn
     and result.latest.by_id == tx.user_id
     and result.latest.at == tx.now
+    and result.latest.number == number
     and result.latest.total == filed.statement.total()
     and result.earlier == filed.history()
   claim identical(result.statement, filed.statement) and result.email == filed.email
@@ -78,5 +89,6 @@ fn withdrawn(filed: Claim, tx: Tx) -> Claim {
     by_id: tx.user_id,
     at: tx.now,
     total: filed.statement.total(),
+    number,
   })
 }
