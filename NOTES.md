@@ -35,6 +35,12 @@ The brief leaves these open. Each has the answer that the app gives today.
 - An accepted claim never changes, whatever happens to the rates.
 - A claim's history is never rewritten or removed.
 
+### Questions
+A question belongs to that person's meal: the traveler, the date, and breakfast, lunch or dinner.
+- No claim is submitted that pays a questioned meal, unless the traveler has answered in words since it was last questioned, for at least that amount, whichever trip it's on.
+- A traveler never sees, or is held up by, questions about someone else's meals.
+- An answer stays private until it's submitted.
+
 ### Rates
 - Only an administrator changes the destinations, the rates or the meal hours.
 - A destination is never removed, so every trip can still be priced.

@@ -4,10 +4,11 @@ import server/private_rows { Private }
 import server/store
 import ../share/meals { Slot }
 import ../share/rates { Destination }
+import ../share/remarks { Remark }
 import ../share/statement { Line, Statement, accounts_for }
 import ./meal_rules
 import ./quotas
-import ./records { Claim }
+import ./records { Claim, Said }
 import ./state { DestinationIndexes, State }
 
 pub type Destinations = store.Table<Text, Destination, store.InMemory, DestinationIndexes>
@@ -329,6 +330,44 @@ pub spec fn has_meal(row: Private<Claim>?, owner: Str, slot: Slot) -> Bool {
     and stored.owner == owner
     and inside(stored).status().is_standing()
     and accounts_for(inside(stored).statement.lines, slot)
+}
+
+// A meal that has been questioned on any of a person's claims is only paid with an answer, which
+// is either in this submission or has come since the last question.
+pub fn pays_only_answered_meals(before: State, after: State) -> Bool {
+  after.claims.all_changes(before.claims, (_, _, new_row) => {
+    stored = new_row else return true
+    inside(stored).status() is not :waiting or has_answers(before, stored.owner, inside(stored))
+  })
+}
+
+fn has_answers(db: State, owner: Text, filed: Claim) -> Bool {
+  threads = records.by_meal(said_so_far(db, owner))
+  filed.statement.lines.all(line => {
+    thread = threads.get(line.slot) else return true
+    line.amount() == 0
+      or filed.latest.remarks.any(answer => covers(answer, line))
+      or was_answered(thread, line)
+  })
+}
+
+fn said_so_far(db: State, owner: Text) -> List<Said> {
+  var said = List<Said>()
+  for id in db.claims.all_with_key(it => it.traveler, owner).keys() {
+    found = db.claims.get(id) else continue
+    said.append(inside(found).said(id))
+  }
+
+  said
+}
+
+fn was_answered(thread: [Said], line: Line) -> Bool {
+  asked = thread.filter(it => it.is_question).max_by(it => it.order) else return true
+  thread.any(it => not it.is_question and it.order >= asked.order and covers(it.remark, line))
+}
+
+fn covers(answer: Remark, line: Line) -> Bool {
+  answer.slot == line.slot and not answer.text.is_blank() and answer.amount >= line.amount()
 }
 
 fn is_decided(filed: Claim) -> Bool { filed.status() is :accepted | :returned }

@@ -2,6 +2,7 @@
 import server/saved_state
 import ../share/itinerary { Stop }
 import ../share/rates { Amount, Destination, Rate, RateChange, Rates }
+import ../share/remarks { Remark }
 import ../share/status { Status }
 import ./allowance { at, february, oslo, riga, slot }
 import ./pricing
@@ -314,6 +315,70 @@ test "a claim can't hide a mark by putting its meal down to another trip" {
     force_submit(edit db, "2", day_trip(1), [slot(1, :lunch), slot(1, :dinner)])
     db.trips.put("2", Private("ann", Trip { ..day_trip(1), provided: [slot(1, :lunch)] }))
   }) == "a claim has its own trip's itinerary and marks, and the saved meal hours"
+}
+
+const rule_on_answers = "a questioned meal is only paid once it's been answered"
+
+fn about_dinner(status: Status, number: Int, amount: Amount = 45.50, text: Str = "Words") -> Step {
+  Step {
+    ..step(status, "someone"),
+    number,
+    remarks: [Remark { slot: slot(1, :dinner), amount, text }],
+  }
+}
+
+// Starts from a withdrawn claim for each step. Ann then submits another trip, with these answers.
+fn objection_after(
+  steps: [Step],
+  answers: [Remark] = [],
+  trip: Trip = day_trip(1),
+  owner: Str = "ann",
+) -> Text? {
+  var before = State {}
+  before.destinations.insert("oslo", oslo())
+  statement = pricing.statement_for(before, day_trip(1), Set())
+  for i, said in steps {
+    filed = Claim { email: "", statement, earlier: [said], latest: step(:withdrawn, owner) }
+    before.claims.put("earlier {i}", Private(owner, filed))
+  }
+
+  objection_from(before, "ann", :traveler, db => {
+    force_submit(edit db, "1", trip)
+    rewrite(edit db, filed => { filed.latest.remarks = answers })
+  })
+}
+
+test "a claim that pays a questioned meal answers it in words, for at least that much" {
+  (asked, answer) = (about_dinner(:returned, 1), about_dinner(:waiting, 2).remarks[0])
+  expect objection_after([asked], answers: [answer]) is none
+  expect objection_after([asked]) == rule_on_answers
+  poor = each(
+    Remark { ..answer, text: " " },
+    Remark { ..answer, amount: 45.49 },
+    Remark { ..answer, slot: slot(1, :lunch) },
+  )
+
+  expect objection_after([asked], answers: [poor]) == rule_on_answers
+}
+
+test "an answer on another claim will do, if it's as good and came after the last question" {
+  asked = about_dinner(:returned, 2)
+  expect objection_after([about_dinner(:waiting, 3), asked]) is none
+  poor = each(
+    about_dinner(:waiting, 1),
+    about_dinner(:waiting, 3, amount: 45.49),
+    about_dinner(:waiting, 3, text: ""),
+  )
+
+  expect objection_after([about_dinner(:returned, 0), asked, poor]) == rule_on_answers
+}
+
+test "no answer is needed for a meal that isn't paid, or for someone else's" {
+  (asked, hosted) =
+    (about_dinner(:returned, 1), Trip { ..day_trip(1), provided: [slot(1, :dinner)] })
+  expect objection_after([asked], trip: hosted) is none
+  expect objection_after([asked], trip: day_trip(2)) is none
+  expect objection_after([asked], owner: "bo") is none
 }
 
 test "the currency is fixed once there's a claim" {

@@ -44,3 +44,44 @@ pub fn Claim.history(self) -> List<Step> { @earlier + [@latest] }
 pub fn Claim.followed_by(self, step: Step) -> Claim {
   Claim { ..self, earlier: @history(), latest: step }
 }
+
+// A step's place among those of all claims. Steps that have no number go by their times.
+pub type Order = (Int, Moment)
+
+// A question or a reply that has been submitted. `purpose` is that of its claim's trip.
+pub data Said {
+  claim_id: Text,
+  purpose: Text,
+  by_id: Text,
+  is_question: Bool,
+  remark: Remark,
+  order: Order,
+}
+
+pub fn Claim.said(self, claim_id: Str) -> List<Said> {
+  var said = List<Said>()
+  for index, step in @history() {
+    if step.remarks.is_empty() { continue }
+    (order, is_question) = (@order_of(index), step.status is :returned)
+    purpose = @statement.itinerary.purpose
+    for remark in step.remarks {
+      said.push(Said { claim_id, purpose, by_id: step.by_id, is_question, remark, order })
+    }
+  }
+
+  said
+}
+
+// A step never counts as older than one before it in the history, whatever the clock said.
+pub fn Claim.order_of(self, index: Int) -> Order {
+  step = if index == @earlier.size { @latest } else { @earlier[index] }
+  var at = step.at
+  for before in @earlier[..index] { at = max(at, before.at) }
+  (step.number, at)
+}
+
+pub fn by_meal(said: [Said]) -> Map<Slot, List<Said>> {
+  var threads = Map<Slot, List<Said>>()
+  for one in said { threads.get_or_insert(one.remark.slot, []).push(one) }
+  threads
+}

@@ -225,6 +225,11 @@ pub State is saved_state.Stored {
       claim_rules.leaves_out_meals_taken(before, after),
     )
     proved require kept_meals_taken
+
+    tx.guard_rule(
+      "a questioned meal is only paid once it's been answered",
+      claim_rules.pays_only_answered_meals(before, after),
+    )
   }
 
   // This runs after every change too, and a new release also tests it on the rows that it finds.
