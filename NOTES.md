@@ -54,6 +54,8 @@ A question belongs to that person's meal: the traveler, the date, and breakfast,
 - A trip follows the present rates and meal hours until it's submitted, and again if it's returned or withdrawn.
 - Provided meals go by date, so a mark is dropped if its day leaves the trip. It's only submitted if the traveler was away for its meal.
 - A claim is returned with at least one question. A question changes no amount.
+- A trip or a claim shows every question and reply that's been submitted about its meals on any of that person's claims, even those of deleted trips, oldest first. Its meals are those that it lists, and any that its claim already has a message about. An accepted claim shows nothing said after its acceptance.
+- A message from another claim names that claim's trip, as it was last submitted.
 - Before submitting again, the traveler answers each question or stops claiming its meal. A meal that has gone to another trip still needs an answer.
 - A question opens again if its meal is later claimed for more than the last reply said, even if that's because a rate rose.
 - A traveler can withdraw a waiting claim, and delete any trip that isn't waiting or accepted. Approvers still see what was submitted, as withdrawn.

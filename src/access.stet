@@ -87,6 +87,12 @@ pub fn as_approver(who: Viewer, stored: Private<Claim>) -> read Claim {
   stored.read(private_rows.read_as(stored.owner)) else panic("a row's owner can read it")
 }
 
+pub fn as_traveler_or_approver(who: Viewer, stored: Private<Claim>) -> read Claim {
+  from stored
+
+  own(who, stored) else as_approver(who, stored)
+}
+
 pub data Filed { traveler_id: Text, record: Claim }
 
 pub fn claim_to_read(db: State, who: Viewer, id: Str) -> Filed {

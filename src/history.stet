@@ -4,7 +4,7 @@ import ../share/rates { Amount }
 import ../share/remarks { Remark }
 import ../share/status { Status }
 import ./account
-import ./records { Claim }
+import ./records { Claim, Said }
 import ./state { State }
 
 pub data Event { status: Status, person: Text, at: Moment, total: Amount }
@@ -21,23 +21,25 @@ pub fn events(db: State, filed: Claim) -> List<Event> {
   })
 }
 
-pub data Message { person: Text, is_question: Bool, remark: Remark }
+// `other_trip` names the trip that it was said on, unless that's the one being shown.
+pub data Message { person: Text, is_question: Bool, remark: Remark, other_trip: Text? }
 
 // All that has been said about one meal, oldest first.
 pub data Thread { slot: Slot, messages: List<Message> }
 
-// Gives them in the order of their meals.
-pub fn threads(db: State, filed: Claim) -> List<Thread> {
-  var by_meal = Map<Slot, List<Message>>()
-  for step in filed.history() {
-    person = account.name_of(db, step.by_id)
-    for remark in step.remarks {
-      by_meal.get_or_insert(remark.slot, [])
-        .push(Message { person, is_question: step.status is :returned, remark })
-    }
-  }
-
-  by_meal
-    .map((slot, messages) => Thread { slot, messages })
+// Gives them in the order of their meals, for the trip or the claim that has this id.
+pub fn threads(db: State, id: Str, said: [Said]) -> List<Thread> {
+  records
+    .by_meal(said)
+    .map((slot, thread) => Thread { slot, messages: thread.map(it => message(db, id, it)) })
     .sorted_by(thread => thread.slot.position())
+}
+
+fn message(db: State, id: Str, said: Said) -> Message {
+  Message {
+    person: account.name_of(db, said.by_id),
+    is_question: said.is_question,
+    remark: said.remark,
+    other_trip: if said.claim_id == id { none } else { said.purpose },
+  }
 }

@@ -8,6 +8,7 @@ import ../share/status { Status }
 import ./access { Viewer }
 import ./answers { OpenQuestion }
 import ./claim_rules
+import ./discussion
 import ./entry { Entry }
 import ./history { Event, Thread }
 import ./office
@@ -77,6 +78,7 @@ export query one(user: User, db: State, now: Now, id: Text) -> TripDetail {
   who = access.viewer(user)
   (trip, filed) = (access.trip(db, who, id), access.own_claim(db, who, id))
   laid_out = pricing.current_statement(db, trip, filed, pricing.meals_taken(db, who))
+  said = discussion.about(db, who, who.id, id, filed, laid_out)
   questions = answers.open_questions(trip, filed, laid_out)
   TripDetail {
     quote: Quote { version: Version(id, trip, filed), total: laid_out.total() },
@@ -85,7 +87,7 @@ export query one(user: User, db: State, now: Now, id: Text) -> TripDetail {
     statement: laid_out,
     obstacle: obstacle(db, who, laid_out, questions, now),
     events: if filed is some(found) { history.events(db, found) } else { [] },
-    threads: if filed is some(found) { history.threads(db, found) } else { [] },
+    threads: history.threads(db, id, said),
     questions,
   }
 }

@@ -199,6 +199,39 @@ test "an answer that's never submitted is shown to nobody, and goes with its tri
   })
 }
 
+test "a message names its trip as that was submitted, and a trip shows only its own meals'"
+    with test_tabs {
+  play(() => {
+    (firm, audit) = returned_audit()
+    change(firm, audit, day_in(firm.oslo, "Interview"))
+    (morning, evening) =
+      (submitted(firm.ann, day_in(firm.oslo, "Morning", to: 9)), enter(firm, evening_in(firm.oslo)))
+    mark_dinner(firm, evening)
+    expect read_by_ann(firm, evening) == from_audit
+    expect read_by_ann(firm, morning).is_empty() and read_by_pat(firm, morning).is_empty()
+  })
+}
+
+test "a question doesn't stop another claim's acceptance, and that claim shows nothing said later"
+    with test_tabs {
+  play(() => {
+    firm = company.set_up()
+    evening = submitted(firm.ann, evening_in(firm.oslo))
+    accepting = Server.review.accept(reviewed(firm.pat, evening))
+    audit = submitted(firm.ann, day_in(firm.oslo, "Audit"))
+    ask(firm, audit, "Why two trips?")
+    firm.pat.send(accepting)
+    move_clock(-1h)
+    answer(firm, audit, "I went out again.")
+    send_in(firm.ann, audit)
+    for shown in [read_by_ann(firm, evening), read_by_pat(firm, evening)] {
+      expect shown == ["pat asked (from Audit)", "Why two trips?"]
+    }
+
+    expect total(firm.ann, evening) == 45.50 and read_by_pat(firm, audit).size == 4
+  })
+}
+
 // ## Any run of trips with the same dinner
 // This goes by a diary of what each person did, so it can't share a mistake with the model.
 

@@ -8,6 +8,7 @@ import ../share/statement { Statement }
 import ../share/status { Status }
 import ./access { Filed }
 import ./account
+import ./discussion
 import ./history { Event, Thread }
 import ./records { Step }
 import ./state { State }
@@ -35,6 +36,7 @@ pub data Question { key slot: Slot, text: RemarkText }
 export query one(user: User, db: State, id: Text) -> ClaimDetail {
   who = access.viewer(user)
   filed = access.claim_to_read(db, who, id)
+  said = discussion.about(db, who, filed.traveler_id, id, filed.record, filed.record.statement)
   ClaimDetail {
     submission: Submission(id, filed),
     traveler: account.name_of(db, filed.traveler_id),
@@ -42,7 +44,7 @@ export query one(user: User, db: State, id: Text) -> ClaimDetail {
     status: filed.record.status(),
     statement: filed.record.statement,
     events: history.events(db, filed.record),
-    threads: history.threads(db, filed.record),
+    threads: history.threads(db, id, said),
     may_decide: access.decision_refusal(who, filed) is none,
   }
 }

@@ -24,7 +24,10 @@ view Said(message: Message, currency: Str) {
   <div class="message">
     <Avatar name={message.person}/>
     <div>
-      <small class="muted">{caption(message, currency)}</small>
+      <small class="muted">
+        {caption(message, currency)}
+        if message.other_trip is some(purpose) { " (from {purpose})" }
+      </small>
       if not message.remark.text.is_blank() { <p>{message.remark.text}</p> }
     </div>
   </div>
