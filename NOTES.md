@@ -56,8 +56,11 @@ A question belongs to that person's meal: the traveler, the date, and breakfast,
 - A claim is returned with at least one question. A question changes no amount.
 - A trip or a claim shows every question and reply that's been submitted about its meals on any of that person's claims, even those of deleted trips, oldest first. Its meals are those that it lists, and any that its claim already has a message about. An accepted claim shows nothing said after its acceptance.
 - A message from another claim names that claim's trip, as it was last submitted.
-- Before submitting again, the traveler answers each question or stops claiming its meal. A meal that has gone to another trip still needs an answer.
-- A question opens again if its meal is later claimed for more than the last reply said, even if that's because a rate rose.
+- If the last thing said about a meal, on any of that person's claims, is a question or a reply for less than a trip would pay, then that trip can't be submitted until the traveler answers on it. Otherwise the earlier reply stands. A trip that pays nothing for the meal needs no answer to another claim's question, and adds no reply unless one is written.
+- An answer that was saved before the meal was questioned again has to be saved again, if the trip needs it in order to pay the meal.
+- A claim's own questions also have to be settled on that claim. Before submitting again, the traveler answers each or stops claiming its meal. A meal that has gone to another trip still needs an answer.
+- A claim's own question opens again if it later claims the meal for more than its last reply said, even if that's because a rate rose.
+- A question on one claim doesn't stop another that's waiting from being accepted.
 - A traveler can withdraw a waiting claim, and delete any trip that isn't waiting or accepted. Approvers still see what was submitted, as withdrawn.
 - A retired destination can't be added to a trip, but stays on those that have it. No two destinations share a name.
 - All rates are in one currency, with two decimals. Changing the currency converts nothing.

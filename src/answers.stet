@@ -1,50 +1,74 @@
-// A traveler's answers to the questions on their claim.
+// A traveler's answers to the questions about their meals.
 import calls { Edit }
 import server/backend { Tx }
 import ../share/meals { Slot }
+import ../share/rates { Amount }
 import ../share/remarks { Remark, RemarkText }
-import ../share/statement { Statement }
+import ../share/statement { Line, Statement }
 import ./access
-import ./records { Answer, Claim, Trip }
+import ./discussion
+import ./pricing
+import ./records { Answer, Said, Trip }
 import ./state { State }
 import ./trips
 
 // `answer` is what the approver would be sent if the trip were submitted now.
 pub data OpenQuestion { answer: Remark, is_settled: Bool }
 
-// A question is settled by answering it, or by giving its meal up. It opens again if the meal is
-// then claimed for more, since approvers would still be reading the old reply. A meal that's on
-// another trip may be claimed there, so it doesn't count as given up.
-pub fn open_questions(trip: Trip, filed: Claim?, laid_out: Statement) -> List<OpenQuestion> {
-  last_words(filed).filter_map(last => {
-    Remark { slot, amount: amount_then, .. } = last.remark
-    line = laid_out.line(slot)
-    answer = Remark { slot, amount: line?.amount() else 0, text: trip.answer_about(slot) }
-    (is_answered, has_moved) = (not answer.text.is_blank(), line?.outcome == :on_other_trip)
-    is_outdated = answer.amount > amount_then or (has_moved and last.remark.text.is_blank())
-    if not (last.is_question or is_outdated or is_answered) { return none }
-    is_given_up = amount_then > 0 and answer.amount == 0 and not has_moved
-    some(OpenQuestion { answer, is_settled: is_answered or is_given_up })
-  })
-}
-
-data LastWord { remark: Remark, is_question: Bool }
-
-// The last thing that was said about each questioned meal, if the claim is back with its traveler.
-fn last_words(filed: Claim?) -> List<LastWord> {
-  var by_meal = Map<Slot, LastWord>()
-  if filed is some(found) and not found.status().is_standing() {
-    for step in found.history() {
-      for remark in step.remarks {
-        by_meal[remark.slot] = LastWord { remark, is_question: step.status is :returned }
-      }
+// `said` is the trip's discussion.
+pub fn open_questions(
+  id: Str,
+  trip: Trip,
+  laid_out: Statement,
+  said: [Said],
+) -> List<OpenQuestion> {
+  var questions = List<OpenQuestion>()
+  for slot, thread in records.by_meal(said) {
+    if open_question(id, trip.answer_about(slot), laid_out.line(slot), thread) is some(open) {
+      questions.push(open)
     }
   }
 
-  by_meal.values()
+  questions
 }
 
-// An answer stays with the trip, where no approver sees it, until that's submitted again.
+fn open_question(id: Str, saved: Answer, line: Line?, thread: [Said]) -> OpenQuestion? {
+  answer = Remark { slot: saved.slot, amount: line?.amount() else 0, text: saved.text }
+  is_answered = not answer.text.is_blank()
+
+  // An answer that was saved before another claim's question wasn't written in reply to it.
+  if needs_words(thread, answer.amount) {
+    is_current = saved.asked_elsewhere == count_asked_elsewhere(id, thread)
+    return OpenQuestion { answer, is_settled: is_answered and is_current }
+  }
+
+  if is_answered { return OpenQuestion { answer, is_settled: true } }
+  own_question(thread.filter(it => it.claim_id == id), answer, line?.outcome == :on_other_trip)
+}
+
+// Whether a trip needs an answer to pay this much for the meal, wherever that was questioned.
+fn needs_words(thread: [Said], amount: Amount) -> Bool {
+  last = thread.last() else return false
+  amount > 0 and (last.is_question or last.remark.amount < amount)
+}
+
+// A claim's own question has to be settled on that claim, whatever others say. With no answer, that
+// takes giving its meal up. It opens again if the meal is then claimed for more. A meal that's on
+// another trip may be claimed there, so it doesn't count as given up.
+fn own_question(on_claim: [Said], blank: Remark, has_moved: Bool) -> OpenQuestion? {
+  if not on_claim.any(it => it.is_question) { return none }
+  last = try on_claim.last()
+  is_outdated = blank.amount > last.remark.amount or (has_moved and last.remark.text.is_blank())
+  if not (last.is_question or is_outdated) { return none }
+  is_given_up = last.remark.amount > 0 and blank.amount == 0 and not has_moved
+  OpenQuestion { answer: blank, is_settled: is_given_up }
+}
+
+fn count_asked_elsewhere(id: Str, thread: [Said]) -> Int {
+  thread.count(it => it.is_question and it.claim_id != id)
+}
+
+// An answer stays with the trip, where no approver sees it, until that's submitted.
 export mutation write(
   edit db: State,
   edit tx: Tx,
@@ -54,13 +78,16 @@ export mutation write(
 ) -> RemarkText {
   who = access.writer(tx)
   var trip = access.editable_trip(db, who, id)
-  if not last_words(access.own_claim(db, who, id)).any(last => last.remark.slot == slot) {
+  (filed, laid_out) = (access.own_claim(db, who, id), pricing.statement_for(db, trip, Set()))
+  thread =
+    discussion.about(db, who, who.id, id, filed, laid_out).filter(it => it.remark.slot == slot)
+  if thread.is_empty() {
     fail calls.invalid("There's no open question about that meal.")
   }
 
-  text = edited.over(trip.answer_about(slot))
+  text = edited.over(trip.answer_about(slot).text)
   trip.answers.retain(answer => answer.slot != slot)
-  trip.answers.push(Answer { slot, text })
+  trip.answers.push(Answer { slot, text, asked_elsewhere: count_asked_elsewhere(id, thread) })
   trips.save(edit db, tx, id, trip)
   text
 }

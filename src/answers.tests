@@ -116,12 +116,23 @@ test "a questioned meal that was dropped needs an answer before it's claimed aga
   })
 }
 
+// Submits a second trip that pays the dinner, with an answer if it needs one.
+fn submit_evening(firm: Company) -> Text {
+  id = firm.ann.send(Server.trips.add(firm.to_oslo("Evening", at(1, 18), at(1, 20))))
+  for open in firm.ann.send(Server.my_trips.one(id)).questions {
+    _ = firm.ann.send(Server.answers.write(id, open.answer.slot, Edit.of("", "I paid.")))
+  }
+
+  send_in(firm.ann, id)
+  id
+}
+
 test "moving a questioned meal to another trip doesn't count as giving it up" {
   play(() => {
     firm = company.set_up()
     id = submitted(firm.ann, firm.audit())
     question(firm.pat, id, [slot(1, :dinner)])
-    _ = submitted(firm.ann, firm.to_oslo("Evening", at(1, 18), at(1, 20)))
+    _ = submit_evening(firm)
     expect send_in(firm.ann, id) fails e and e.message.contains("Answer each question")
   })
 }
@@ -135,7 +146,7 @@ test "a meal that was given up needs an answer if it later turns up on another t
     send_in(firm.ann, id)
     firm.ann.send(Server.submitting.withdraw(seen_by(firm.ann, id)))
     firm.ann.send(Server.trips.set_provided(id, [dinner], false))
-    _ = submitted(firm.ann, firm.to_oslo("Evening", at(1, 18), at(1, 20)))
+    _ = submit_evening(firm)
     expect send_in(firm.ann, id) fails e and e.message.contains("Answer each question")
   })
 }
@@ -188,7 +199,7 @@ fn change_dinner(firm: Company, id: Str, dinner: Dinner) -> Text? {
   _ = firm.ann.send(Server.trips.change(id, Edit.of(was, entered)))
   firm.ann.send(Server.trips.set_provided(id, [slot(1, :dinner)], dinner is :provided))
   if dinner is not :on_second_trip { return none }
-  submitted(firm.ann, firm.to_oslo("Evening", at(1, 18), at(1, 20)))
+  submit_evening(firm)
 }
 
 // Each thread ends with the traveler's reply, which has words unless the meal was given up.

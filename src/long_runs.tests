@@ -42,6 +42,10 @@ test "a long run has each request allowed and refused, and claims that overlap" 
     for month in [3, 4] { expect accepted.any(trip => trip.month == month) }
     expect accepted.any(trip => trip.history.any(step => step.0 is :returned))
     expect accepted.any(trip => trip.claimed.any(row => row.outcome is :provided))
+    expect run.model.journeys.any(trip => {
+      trip.discussed.any(meal => not trip.questioned.has(meal) and not trip.replied.has(meal))
+    })
+
     expect accepted.any(trip => trip.claimed.any(row => row.outcome is :on_other_trip))
   })
 }
@@ -140,8 +144,14 @@ fn Run.change_rates(edit self, place: Int) {
 fn Run.act_on(edit self, index: Int) {
   trip = copy @model.journeys[index]
   if trip.is_deleted { return }
-  kind = draw_kind(edit @dice, trip.status())
-  request = draw_request(edit @dice, kind, trip)
+  uncovered = @model.uncovered(trip)
+  kind = if uncovered.is_empty() or @dice.below(3) > 0 {
+    draw_kind(edit @dice, trip.status())
+  } else {
+    :answer
+  }
+
+  request = draw_request(edit @dice, kind, trip, uncovered)
   is_by_anyone = kind is :accept | :send_back or @dice.below(10) == 0
   actor = if is_by_anyone { pick(edit @dice, Person.all) } else { trip.owner }
   is_allowed = @model.allows(actor, trip, request)
@@ -209,9 +219,9 @@ fn draw_kind(edit dice: random.Rng, status: Status) -> Kind {
   }
 }
 
-fn draw_request(edit dice: random.Rng, kind: Kind, trip: Journey) -> Request {
+fn draw_request(edit dice: random.Rng, kind: Kind, trip: Journey, uncovered: List<Int>) -> Request {
   nearby = trip.plan.left / 24 * 3 + dice.below(6)
-  meal = pick(edit dice, trip.questioned + trip.replied.keys() + [nearby])
+  meal = pick(edit dice, trip.questioned + trip.replied.keys() + uncovered + [nearby])
   match kind {
     :change => :change(draw_plan(edit dice, trip.plan.left / 24))
     :mark => :mark(meal, dice.below(4) > 0)

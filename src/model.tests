@@ -17,7 +17,9 @@ pub data Row { meal: Int, place: Int, cents: Int, outcome: Outcome }
 
 // `claimed` is what was last submitted, and `month` is the one in which that was accepted.
 // `replied` has what each questioned meal came to when the traveler last replied about it, and
-// `given_up` has those whose reply had no words.
+// `given_up` has those whose reply had no words. Those two and `questioned` are about the questions
+// on its own claim. `overtaken` has the meals that have been questioned since they were `answered`,
+// and `discussed` has all that its claim has a message about.
 pub data Journey {
   owner: Person,
   plan: Plan,
@@ -26,13 +28,23 @@ pub data Journey {
   answered: List<Int> = [],
   replied: Map<Int, Int> = Map(),
   given_up: List<Int> = [],
+  overtaken: List<Int> = [],
+  discussed: List<Int> = [],
   is_deleted: Bool = false,
   claimed: List<Row> = [],
   history: List<(Status, Int)> = [],
   month: Int? = none,
 }
 
-pub data Model { hours: List<Int>, tariffs: List<Tariff>, month: Int, journeys: List<Journey> = [] }
+// `covered` has each meal that has been questioned on any claim. It gives the amount of the last
+// reply, or 0 if there's been a question since.
+pub data Model {
+  hours: List<Int>,
+  tariffs: List<Tariff>,
+  month: Int,
+  journeys: List<Journey> = [],
+  covered: Map<(Person, Int), Int> = Map(),
+}
 
 pub type Request =
   | change(Plan)
@@ -97,7 +109,7 @@ pub fn Model.allows(self, actor: Person, trip: Journey, request: Request) -> Boo
   match request {
     :change(_) | :delete => may_edit
     :mark(meal, _) => may_edit and trip.plan.has_day_of(meal)
-    :answer(meal) => may_edit and (trip.questioned.has(meal) or trip.replied.has(meal))
+    :answer(meal) => may_edit and @shows_thread(trip, meal)
     :submit =>
       may_edit and total_of(@rows(trip)) > 0 and @is_settled(trip) and @agrees_with_others(trip)
     :withdraw => actor == trip.owner and trip.status() is :waiting
@@ -110,7 +122,24 @@ pub fn Model.allows(self, actor: Person, trip: Journey, request: Request) -> Boo
 
 fn Plan.has_day_of(self, meal: Int) -> Bool { @left / 24 <= meal / 3 <= @returned / 24 }
 
+fn Model.shows_thread(self, trip: Journey, meal: Int) -> Bool {
+  @covered.has((trip.owner, meal))
+    and (trip.discussed.has(meal) or @rows(trip).any(row => row.meal == meal))
+}
+
+// The meals that the trip would pay more for than the last word on any claim covers.
+pub fn Model.uncovered(self, trip: Journey) -> List<Int> {
+  rows = @rows(trip)
+  rows
+    .map(row => row.meal)
+    .filter(meal => @covered.get((trip.owner, meal)) is some(cents) and paid_for(rows, meal) > cents)
+}
+
 fn Model.is_settled(self, trip: Journey) -> Bool {
+  for meal in @uncovered(trip) {
+    if not trip.answered.has(meal) or trip.overtaken.has(meal) { return false }
+  }
+
   rows = @rows(trip)
   for meal, cents in trip.replied {
     if paid_for(rows, meal) > cents and not trip.answered.has(meal) { return false }
@@ -136,11 +165,17 @@ pub fn Model.apply(edit self, index: Int, request: Request) {
     }
     :mark(meal, true) => trip.provided.push(meal)
     :mark(meal, false) => trip.provided.retain(other => other != meal)
-    :answer(meal) => trip.answered.push(meal)
+    :answer(meal) => {
+      trip.answered.push(meal)
+      trip.overtaken.retain(other => other != meal)
+    }
     :submit => {
       trip.claimed = @rows(trip)
-      for meal in trip.questioned + trip.answered {
-        trip.replied[meal] = paid_for(trip.claimed, meal)
+      for meal in (trip.questioned + trip.answered).filter(it => @shows_thread(trip, it)) {
+        cents = paid_for(trip.claimed, meal)
+        if trip.questioned.has(meal) or trip.replied.has(meal) { trip.replied[meal] = cents }
+        @covered[(trip.owner, meal)] = cents
+        trip.discussed.push(meal)
       }
 
       trip.given_up = (trip.given_up + trip.questioned).filter(meal => not trip.answered.has(meal))
@@ -158,6 +193,12 @@ pub fn Model.apply(edit self, index: Int, request: Request) {
       trip.record(:accepted)
     }
     :send_back(meals) => {
+      for meal in meals { @covered[(trip.owner, meal)] = 0 }
+      for edit other in @journeys {
+        if other.owner == trip.owner { other.overtaken.extend(meals) }
+      }
+
+      trip.discussed.extend(meals)
       trip.questioned = meals
       trip.record(:returned)
     }

@@ -79,10 +79,11 @@ export query one(user: User, db: State, now: Now, id: Text) -> TripDetail {
   (trip, filed) = (access.trip(db, who, id), access.own_claim(db, who, id))
   laid_out = pricing.current_statement(db, trip, filed, pricing.meals_taken(db, who))
   said = discussion.about(db, who, who.id, id, filed, laid_out)
-  questions = answers.open_questions(trip, filed, laid_out)
+  status = filed?.status() else :draft
+  questions: List<OpenQuestion> = if status.is_standing() { [] } else { answers.open_questions(id, trip, laid_out, said) }
   TripDetail {
     quote: Quote { version: Version(id, trip, filed), total: laid_out.total() },
-    status: filed?.status() else :draft,
+    status,
     entered: Entry(trip.itinerary),
     statement: laid_out,
     obstacle: obstacle(db, who, laid_out, questions, now),

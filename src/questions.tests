@@ -232,6 +232,65 @@ test "a question doesn't stop another claim's acceptance, and that claim shows n
   })
 }
 
+test "an answer that was saved before a new question has to be saved again" with test_tabs {
+  play(() => {
+    (firm, audit) = returned_audit()
+    evening = enter(firm, evening_in(firm.oslo))
+    for id in [copy audit, copy evening] { answer(firm, id) }
+    send_in(firm.ann, audit)
+    move_clock(-1h)
+    ask(firm, audit, "The host says otherwise.")
+    expect_held_up(firm, evening)
+    tab = firm.ann.open_tab("/trips/{evening}")
+    expect tab.texts(css(".answer .status")) == ["Asked again, so save it again"]
+    expect tab.value("Answer about {dinner_name}") == "I paid for it."
+    tab.click("Save answer about {dinner_name}")
+    tab.click("Submit for approval")
+    expect tab.is_visible("Waiting")
+  })
+}
+
+test "a later reply for more stands for any trip but the one that was questioned" {
+  play(() => {
+    (firm, audit) = returned_audit()
+    change(firm, audit, day_in(firm.riga, "Audit"))
+    (cheap, dear) = (enter(firm, evening_in(firm.riga)), enter(firm, evening_in(firm.oslo)))
+    for id in [copy audit, copy cheap, copy dear] {
+      answer(firm, id)
+      send_in(firm.ann, id)
+      withdraw(firm, id)
+    }
+
+    change(firm, audit, day_in(firm.oslo, "Audit"))
+    expect_held_up(firm, audit)
+    change(firm, cheap, evening_in(firm.oslo))
+    send_in(firm.ann, cheap)
+  })
+}
+
+test "a trip that leaves the meal out says nothing about it, so an earlier reply still stands" {
+  is_marked = each(true, false)
+  play(() => {
+    (firm, audit) = returned_audit()
+    answer(firm, audit)
+    send_in(firm.ann, audit)
+    withdraw(firm, audit)
+    visit = enter(firm, day_in(firm.oslo, "Visit"))
+    if is_marked {
+      mark_dinner(firm, visit)
+    } else {
+      answer(firm, visit, "Never sent.")
+      change(firm, visit, day_in(firm.oslo, "Visit", to: 18))
+    }
+
+    send_in(firm.ann, visit)
+    withdraw(firm, visit)
+    expect words_in(firm.pat.send(Server.review.one(audit)).threads)
+      == ["Wasn't this hosted?", "I paid for it."]
+    expect total(firm.ann, submitted(firm.ann, evening_in(firm.oslo))) == 45.50
+  })
+}
+
 // ## Any run of trips with the same dinner
 // This goes by a diary of what each person did, so it can't share a mistake with the model.
 

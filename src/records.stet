@@ -6,7 +6,8 @@ import ../share/remarks { Remark, RemarkText }
 import ../share/statement { Statement }
 import ../share/status { Status }
 
-pub data Answer { slot: Slot, text: RemarkText }
+// `asked_elsewhere` is how many questions other claims had had about the meal when this was saved.
+pub data Answer { slot: Slot, text: RemarkText, asked_elsewhere: Int = 0 }
 
 // `revision` goes up with each change.
 pub data Trip {
@@ -16,8 +17,8 @@ pub data Trip {
   revision: Int = 1,
 }
 
-pub fn Trip.answer_about(self, slot: Slot) -> RemarkText {
-  @answers.first_where(answer => answer.slot == slot)?.text else ""
+pub fn Trip.answer_about(self, slot: Slot) -> Answer {
+  @answers.first_where(answer => answer.slot == slot) else Answer { slot, text: "" }
 }
 
 // Something that was done to a claim, with the status and the total that it then had. The

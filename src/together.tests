@@ -53,6 +53,20 @@ test "when a claim is accepted, returned and withdrawn at once, just one of thos
   })
 }
 
+test "a second trip that's submitted as the first is questioned doesn't get its meal unanswered" {
+  play(() => {
+    firm = company.set_up()
+    evening = firm.ann.send(Server.trips.add(firm.to_oslo("Evening", at(1, 18), at(1, 20))))
+    submitting = Server.submitting.submit(quoted_to(firm.ann, evening))
+    asked = Question { slot: slot(1, :dinner), text: "Why?" }
+    asking = Server.review.send_back(reviewed(firm.pat, submitted(firm.ann, firm.audit())), [asked])
+    rivals = [(copy firm.pat, asking), (copy firm.ann, submitting)]
+    simulate(only: [], () => {
+      expect tasks.map_index(2, i => rivals[i].0.post_call(rivals[i].1).status()) == [200, 400]
+    })
+  })
+}
+
 test "a trip is submitted once, whatever the network does" with test_tabs {
   play(() => {
     firm = company.set_up()

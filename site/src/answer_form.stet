@@ -26,7 +26,9 @@ pub view AnswerForm(trip_id: Str, open: OpenQuestion) {
           if open.answer.text.is_blank() { "No longer claimed" } else { "Answered" }
         </span>
       } else {
-        <span class="status warning">"Needs an answer"</span>
+        <span class="status warning">
+          if open.answer.text.is_blank() { "Needs an answer" } else { "Asked again, so save it again" }
+        </span>
       }
       <button class="small end" aria-label="Save answer about {@name}">"Save answer"</button>
     </div>
