@@ -80,7 +80,7 @@ export mutation write(
   var trip = access.editable_trip(db, who, id)
   (filed, laid_out) = (access.own_claim(db, who, id), pricing.statement_for(db, trip, Set()))
   thread =
-    discussion.about(db, who, who.id, id, filed, laid_out).filter(it => it.remark.slot == slot)
+    discussion.about(db, who, who.id, filed, laid_out).filter(it => it.remark.slot == slot)
   if thread.is_empty() {
     fail calls.invalid("There's no open question about that meal.")
   }

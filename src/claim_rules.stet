@@ -342,7 +342,8 @@ pub fn pays_only_answered_meals(before: State, after: State) -> Bool {
 }
 
 fn has_answers(db: State, owner: Text, filed: Claim) -> Bool {
-  threads = records.by_meal(said_so_far(db, owner))
+  meals = Set.of(filed.statement.lines.map(line => line.slot))
+  threads = records.by_meal(said_so_far(db, owner, meals))
   filed.statement.lines.all(line => {
     thread = threads.get(line.slot) else return true
     line.amount() == 0
@@ -351,11 +352,11 @@ fn has_answers(db: State, owner: Text, filed: Claim) -> Bool {
   })
 }
 
-fn said_so_far(db: State, owner: Text) -> List<Said> {
+fn said_so_far(db: State, owner: Text, meals: Set<Slot>) -> List<Said> {
   var said = List<Said>()
   for id in db.claims.all_with_key(it => it.traveler, owner).keys() {
     found = db.claims.get(id) else continue
-    said.append(inside(found).said(id))
+    said.append(inside(found).said(id, meals))
   }
 
   said

@@ -1,5 +1,6 @@
 // Gathers what's been said about a trip's meals. A question belongs to a person's meal, so that
 // takes all of their claims, including those of deleted trips.
+import ../share/meals { Slot }
 import ../share/statement { Statement }
 import ./access { Viewer }
 import ./records { Claim, Said }
@@ -11,14 +12,15 @@ pub fn about(
   db: State,
   who: Viewer,
   traveler_id: Text,
-  id: Str,
   filed: Claim?,
   laid_out: Statement,
 ) -> List<Said> {
   var meals = Set.of(laid_out.lines.map(line => line.slot))
-  for own in filed?.said(id) else [] { meals.add(own.remark.slot) }
-  var said = on_any_claim(db, who, traveler_id)
-  said.retain(it => meals.has(it.remark.slot))
+  for step in filed?.history() else [] {
+    for remark in step.remarks { meals.add(remark.slot) }
+  }
+
+  var said = on_any_claim(db, who, traveler_id, meals)
   if filed is some(found) and found.status() is :accepted {
     acceptance = found.order_of(found.earlier.size)
     said.retain(it => it.order <= acceptance)
@@ -27,11 +29,11 @@ pub fn about(
   said.sorted_by(it => it.order)
 }
 
-fn on_any_claim(db: State, who: Viewer, traveler_id: Text) -> List<Said> {
+fn on_any_claim(db: State, who: Viewer, traveler_id: Text, meals: Set<Slot>) -> List<Said> {
   var said = List<Said>()
   for id in db.claims.all_with_key(it => it.traveler, traveler_id).keys() {
     stored = db.claims.get(id) else continue
-    said.append(access.as_traveler_or_approver(who, stored).said(id))
+    said.append(access.as_traveler_or_approver(who, stored).said(id, meals))
   }
 
   said

@@ -1,5 +1,4 @@
 // Earlier releases saved steps without a number, which a scene can't do.
-import server/backend
 import server/private_rows { Private }
 import server/saved_state
 import ../share/remarks { Remark }
@@ -25,7 +24,7 @@ fn shown(histories: [List<Step>]) -> List<Text> {
   }
 
   who = access.writer(saved_state.fake_tx("ann", Moment.epoch(), 0))
-  about(db, who, "ann", "0", access.own_claim(db, who, "0"), statement).map(it => it.remark.text)
+  about(db, who, "ann", access.own_claim(db, who, "0"), statement).map(it => it.remark.text)
 }
 
 test "messages that earlier releases saved go by their times, and come before any newer one" {

@@ -29,8 +29,7 @@ pub data Thread { slot: Slot, messages: List<Message> }
 
 // Gives them in the order of their meals, for the trip or the claim that has this id.
 pub fn threads(db: State, id: Str, said: [Said]) -> List<Thread> {
-  records
-    .by_meal(said)
+  records.by_meal(said)
     .map((slot, thread) => Thread { slot, messages: thread.map(it => message(db, id, it)) })
     .sorted_by(thread => thread.slot.position())
 }

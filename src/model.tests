@@ -132,7 +132,9 @@ pub fn Model.uncovered(self, trip: Journey) -> List<Int> {
   rows = @rows(trip)
   rows
     .map(row => row.meal)
-    .filter(meal => @covered.get((trip.owner, meal)) is some(cents) and paid_for(rows, meal) > cents)
+    .filter(
+      meal => @covered.get((trip.owner, meal)) is some(cents) and paid_for(rows, meal) > cents
+    )
 }
 
 fn Model.is_settled(self, trip: Journey) -> Bool {

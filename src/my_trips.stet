@@ -78,9 +78,14 @@ export query one(user: User, db: State, now: Now, id: Text) -> TripDetail {
   who = access.viewer(user)
   (trip, filed) = (access.trip(db, who, id), access.own_claim(db, who, id))
   laid_out = pricing.current_statement(db, trip, filed, pricing.meals_taken(db, who))
-  said = discussion.about(db, who, who.id, id, filed, laid_out)
+  said = discussion.about(db, who, who.id, filed, laid_out)
   status = filed?.status() else :draft
-  questions: List<OpenQuestion> = if status.is_standing() { [] } else { answers.open_questions(id, trip, laid_out, said) }
+  questions: List<OpenQuestion> = if status.is_standing() {
+    []
+  } else {
+    answers.open_questions(id, trip, laid_out, said)
+  }
+
   TripDetail {
     quote: Quote { version: Version(id, trip, filed), total: laid_out.total() },
     status,

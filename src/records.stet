@@ -59,26 +59,36 @@ pub data Said {
   order: Order,
 }
 
-pub fn Claim.said(self, claim_id: Str) -> List<Said> {
+// What's been said on this claim about any of these meals.
+pub fn Claim.said(self, claim_id: Str, meals: Set<Slot>) -> List<Said> {
   var said = List<Said>()
-  for index, step in @history() {
-    if step.remarks.is_empty() { continue }
-    (order, is_question) = (@order_of(index), step.status is :returned)
-    purpose = @statement.itinerary.purpose
+  for index in 0..=@earlier.size {
+    (step, order) = (@step(index), @order_of(index))
     for remark in step.remarks {
-      said.push(Said { claim_id, purpose, by_id: step.by_id, is_question, remark, order })
+      if not meals.has(remark.slot) { continue }
+      said.push(Said {
+        claim_id,
+        purpose: @statement.itinerary.purpose,
+        by_id: step.by_id,
+        is_question: step.status is :returned,
+        remark,
+        order,
+      })
     }
   }
 
   said
 }
 
+fn Claim.step(self, index: Int) -> read Step {
+  if index == @earlier.size { @latest } else { @earlier[index] }
+}
+
 // A step never counts as older than one before it in the history, whatever the clock said.
 pub fn Claim.order_of(self, index: Int) -> Order {
-  step = if index == @earlier.size { @latest } else { @earlier[index] }
-  var at = step.at
+  var at = @step(index).at
   for before in @earlier[..index] { at = max(at, before.at) }
-  (step.number, at)
+  (@step(index).number, at)
 }
 
 pub fn by_meal(said: [Said]) -> Map<Slot, List<Said>> {

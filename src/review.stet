@@ -36,7 +36,7 @@ pub data Question { key slot: Slot, text: RemarkText }
 export query one(user: User, db: State, id: Text) -> ClaimDetail {
   who = access.viewer(user)
   filed = access.claim_to_read(db, who, id)
-  said = discussion.about(db, who, filed.traveler_id, id, filed.record, filed.record.statement)
+  said = discussion.about(db, who, filed.traveler_id, filed.record, filed.record.statement)
   ClaimDetail {
     submission: Submission(id, filed),
     traveler: account.name_of(db, filed.traveler_id),

@@ -27,7 +27,11 @@ pub view AnswerForm(trip_id: Str, open: OpenQuestion) {
         </span>
       } else {
         <span class="status warning">
-          if open.answer.text.is_blank() { "Needs an answer" } else { "Asked again, so save it again" }
+          if open.answer.text.is_blank() {
+            "Needs an answer"
+          } else {
+            "Asked again, so save it again"
+          }
         </span>
       }
       <button class="small end" aria-label="Save answer about {@name}">"Save answer"</button>
