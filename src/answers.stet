@@ -5,15 +5,58 @@ import ../share/meals { Slot }
 import ../share/rates { Amount }
 import ../share/remarks { Remark, RemarkText }
 import ../share/statement { Line, Statement }
-import ./access
+import ./access { Viewer }
+import ./claim_rules { covers, has_every_answer, is_answered, was_said }
 import ./discussion
+import ./meal_rules
 import ./pricing
-import ./records { Answer, Said, Trip }
+import ./records { Answer, Claim, Said, Trip }
 import ./state { State }
 import ./trips
 
 // `answer` is what the approver would be sent if the trip were submitted now.
 pub data OpenQuestion { answer: Remark, is_settled: Bool }
+
+// Once these are all settled, their answers are enough for the rule about questioned meals.
+pub fn to_submit(
+  db: State,
+  who: Viewer,
+  id: Str,
+  trip: Trip,
+  filed: Claim?,
+  laid_out: Statement,
+) -> List<OpenQuestion> {
+  proved require filed?.status() != :accepted
+  proved require meal_rules.is_complete(laid_out.lines, trip.itinerary, db.policy.hours)
+  claim if succeeds and result.all(open => open.is_settled) {
+    has_every_answer(db, who.id, laid_out.lines, result.map(open => open.answer))
+  }
+
+  said = discussion.about(db, who, who.id, filed, laid_out)
+  prove every line in laid_out.lines { laid_out.line(line.slot) == line }
+  prove every line in laid_out.lines {
+    line.amount() == 0
+      or needs_words(said.filter(it => it.remark.slot == line.slot), line.amount())
+      or is_answered(db, who.id, line)
+  } by {
+    reply_stands(db, who.id, said.filter(it => it.remark.slot == line.slot), line)
+  }
+
+  open_questions(id, trip, laid_out, said)
+}
+
+// A last word that needs no answer is a good enough reply to every question before it.
+proof fn reply_stands(db: State, owner: Str, thread: [Said], line: Line) {
+  require every one: Said {
+    thread.has(one) == (was_said(db, owner, one) and one.remark.slot == line.slot)
+  }
+
+  require every i in 0..thread.size {
+    every j in 0..i { thread[j].order <= thread[i].order }
+  }
+
+  claim line.amount() == 0 or needs_words(thread, line.amount()) or is_answered(db, owner, line)
+}
 
 // `said` is the trip's discussion.
 pub fn open_questions(
@@ -22,6 +65,13 @@ pub fn open_questions(
   laid_out: Statement,
   said: [Said],
 ) -> List<OpenQuestion> {
+  claim every slot: Slot {
+    if laid_out.line(slot) is some(line)
+        and needs_words(said.filter(it => it.remark.slot == slot), line.amount()) {
+      any open in result { not open.is_settled or covers(open.answer, line) }
+    }
+  }
+
   var questions = List<OpenQuestion>()
   for slot, thread in records.by_meal(said) {
     if open_question(id, trip.answer_about(slot), laid_out.line(slot), thread) is some(open) {
@@ -34,22 +84,22 @@ pub fn open_questions(
 
 fn open_question(id: Str, saved: Answer, line: Line?, thread: [Said]) -> OpenQuestion? {
   answer = Remark { slot: saved.slot, amount: line?.amount() else 0, text: saved.text }
-  is_answered = not answer.text.is_blank()
+  has_words = not answer.text.is_blank()
 
   // An answer that was saved before another claim's question wasn't written in reply to it.
   if needs_words(thread, answer.amount) {
     is_current = saved.asked_elsewhere == count_asked_elsewhere(id, thread)
-    return OpenQuestion { answer, is_settled: is_answered and is_current }
+    return OpenQuestion { answer, is_settled: has_words and is_current }
   }
 
-  if is_answered { return OpenQuestion { answer, is_settled: true } }
+  if has_words { return OpenQuestion { answer, is_settled: true } }
   own_question(thread.filter(it => it.claim_id == id), answer, line?.outcome == :on_other_trip)
 }
 
 // Whether a trip needs an answer to pay this much for the meal, wherever that was questioned.
 fn needs_words(thread: [Said], amount: Amount) -> Bool {
   last = thread.last() else return false
-  amount > 0 and (last.is_question or last.remark.amount < amount)
+  amount > 0 and (last.is_question or last.remark.text.is_blank() or last.remark.amount < amount)
 }
 
 // A claim's own question has to be settled on that claim, whatever others say. With no answer, that
@@ -79,8 +129,7 @@ export mutation write(
   who = access.writer(tx)
   var trip = access.editable_trip(db, who, id)
   (filed, laid_out) = (access.own_claim(db, who, id), pricing.statement_for(db, trip, Set()))
-  thread =
-    discussion.about(db, who, who.id, filed, laid_out).filter(it => it.remark.slot == slot)
+  thread = discussion.about(db, who, who.id, filed, laid_out).filter(it => it.remark.slot == slot)
   if thread.is_empty() {
     fail calls.invalid("There's no open question about that meal.")
   }

@@ -342,6 +342,8 @@ pub fn pays_only_answered_meals(before: State, after: State) -> Bool {
 }
 
 fn has_answers(db: State, owner: Text, filed: Claim) -> Bool {
+  claim result == has_every_answer(db, owner, filed.statement.lines, filed.latest.remarks)
+
   meals = Set.of(filed.statement.lines.map(line => line.slot))
   threads = records.by_meal(said_so_far(db, owner, meals))
   filed.statement.lines.all(line => {
@@ -352,9 +354,52 @@ fn has_answers(db: State, owner: Text, filed: Claim) -> Bool {
   })
 }
 
+pub spec fn has_every_answer(db: State, owner: Str, lines: [Line], answers: [Remark]) -> Bool {
+  opaque
+  every line in lines {
+    line.amount() == 0
+      or answers.any(answer => covers(answer, line))
+      or is_answered(db, owner, line)
+  }
+}
+
+// Whether every question about the line's meal has been followed by a reply that covers it.
+pub spec fn is_answered(db: State, owner: Str, line: Line) -> Bool {
+  every asked: Said {
+    if was_said(db, owner, asked) and asked.is_question and asked.remark.slot == line.slot {
+      any reply: Said {
+        was_said(db, owner, reply) and replies_to(reply, asked, line)
+      }
+    }
+  }
+}
+
+pub spec fn was_said(db: State, owner: Str, one: Said) -> Bool {
+  opaque
+  any id: Text { has_said(db.claims.row(id), id, owner, one) }
+}
+
+// Whether the row is a claim of this person's that has this question or reply.
+pub spec fn has_said(row: Private<Claim>?, id: Str, owner: Str, one: Said) -> Bool {
+  opaque
+  row is some(stored) and stored.owner == owner and inside(stored).has(id, one)
+}
+
+// This doesn't call `discussion.about`, or a mistake there would change the rule too.
 fn said_so_far(db: State, owner: Text, meals: Set<Slot>) -> List<Said> {
+  claim every one: Said {
+    result.has(one) == (meals.has(one.remark.slot) and was_said(db, owner, one))
+  }
+
   var said = List<Said>()
-  for id in db.claims.all_with_key(it => it.traveler, owner).keys() {
+  ids = db.claims.all_with_key(it => it.traveler, owner).keys()
+  for done, id in ids {
+    invariant every one: Said {
+      said.has(one)
+        == (meals.has(one.remark.slot)
+          and any i in 0..done { has_said(db.claims.row(ids[i]), ids[i], owner, one) })
+    }
+
     found = db.claims.get(id) else continue
     said.append(inside(found).said(id, meals))
   }
@@ -363,11 +408,19 @@ fn said_so_far(db: State, owner: Text, meals: Set<Slot>) -> List<Said> {
 }
 
 fn was_answered(thread: [Said], line: Line) -> Bool {
-  asked = thread.filter(it => it.is_question).max_by(it => it.order) else return true
-  thread.any(it => not it.is_question and it.order >= asked.order and covers(it.remark, line))
+  claim result == every asked in thread {
+    not asked.is_question or any reply in thread { replies_to(reply, asked, line) }
+  }
+
+  last = thread.filter(it => it.is_question).max_by(it => it.order) else return true
+  thread.any(reply => replies_to(reply, last, line))
 }
 
-fn covers(answer: Remark, line: Line) -> Bool {
+fn replies_to(reply: Said, asked: Said, line: Line) -> Bool {
+  not reply.is_question and reply.order >= asked.order and covers(reply.remark, line)
+}
+
+pub fn covers(answer: Remark, line: Line) -> Bool {
   answer.slot == line.slot and not answer.text.is_blank() and answer.amount >= line.amount()
 }
 

@@ -3,6 +3,7 @@
 import ../share/meals { Slot }
 import ../share/statement { Statement }
 import ./access { Viewer }
+import ./claim_rules { has_said, was_said }
 import ./records { Claim, Said }
 import ./state { State }
 
@@ -15,6 +16,25 @@ pub fn about(
   filed: Claim?,
   laid_out: Statement,
 ) -> List<Said> {
+  claim if succeeds {
+    every one in result { was_said(db, traveler_id, one) }
+  }
+
+  claim if succeeds and filed?.status() != :accepted {
+    every one: Said {
+      if was_said(db, traveler_id, one)
+          and laid_out.lines.any(line => line.slot == one.remark.slot) {
+        result.has(one)
+      }
+    }
+  }
+
+  claim if succeeds {
+    every i in 0..result.size {
+      every j in 0..i { result[j].order <= result[i].order }
+    }
+  }
+
   var meals = Set.of(laid_out.lines.map(line => line.slot))
   for step in filed?.history() else [] {
     for remark in step.remarks { meals.add(remark.slot) }
@@ -30,8 +50,21 @@ pub fn about(
 }
 
 fn on_any_claim(db: State, who: Viewer, traveler_id: Text, meals: Set<Slot>) -> List<Said> {
+  claim if succeeds {
+    every one: Said {
+      result.has(one) == (meals.has(one.remark.slot) and was_said(db, traveler_id, one))
+    }
+  }
+
   var said = List<Said>()
-  for id in db.claims.all_with_key(it => it.traveler, traveler_id).keys() {
+  ids = db.claims.all_with_key(it => it.traveler, traveler_id).keys()
+  for done, id in ids {
+    invariant every one: Said {
+      said.has(one)
+        == (meals.has(one.remark.slot)
+          and any i in 0..done { has_said(db.claims.row(ids[i]), ids[i], traveler_id, one) })
+    }
+
     stored = db.claims.get(id) else continue
     said.append(access.as_traveler_or_approver(who, stored).said(id, meals))
   }

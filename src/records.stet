@@ -61,23 +61,52 @@ pub data Said {
 
 // What's been said on this claim about any of these meals.
 pub fn Claim.said(self, claim_id: Str, meals: Set<Slot>) -> List<Said> {
+  claim every one: Said {
+    result.has(one) == (meals.has(one.remark.slot) and @has(claim_id, one))
+  }
+
   var said = List<Said>()
   for index in 0..=@earlier.size {
-    (step, order) = (@step(index), @order_of(index))
-    for remark in step.remarks {
-      if not meals.has(remark.slot) { continue }
-      said.push(Said {
-        claim_id,
-        purpose: @statement.itinerary.purpose,
-        by_id: step.by_id,
-        is_question: step.status is :returned,
-        remark,
-        order,
-      })
+    invariant every one: Said {
+      said.has(one)
+        == (meals.has(one.remark.slot) and any i in 0..index { @has_at(claim_id, i, one) })
     }
+
+    said.append(@said_at(claim_id, index, meals))
   }
 
   said
+}
+
+fn Claim.said_at(self, claim_id: Str, index: Int, meals: Set<Slot>) -> List<Said> {
+  claim every one: Said {
+    result.has(one) == (meals.has(one.remark.slot) and @has_at(claim_id, index, one))
+  }
+
+  (step, order) = (@step(index), @order_of(index))
+  step.remarks.filter(remark => meals.has(remark.slot)).map(remark => Said {
+    claim_id,
+    purpose: @statement.itinerary.purpose,
+    by_id: step.by_id,
+    is_question: step.status is :returned,
+    remark,
+    order,
+  })
+}
+
+// Whether this question or reply is in the claim's history.
+pub spec fn Claim.has(self, claim_id: Str, one: Said) -> Bool {
+  any index in 0..=@earlier.size { @has_at(claim_id, index, one) }
+}
+
+spec fn Claim.has_at(self, claim_id: Str, index: Int, one: Said) -> Bool {
+  opaque
+  @step(index).remarks.has(one.remark)
+    and one.is_question == (@step(index).status is :returned)
+    and one.order == @order_of(index)
+    and one.by_id == @step(index).by_id
+    and one.claim_id == claim_id
+    and one.purpose == @statement.itinerary.purpose
 }
 
 fn Claim.step(self, index: Int) -> read Step {
@@ -92,6 +121,10 @@ pub fn Claim.order_of(self, index: Int) -> Order {
 }
 
 pub fn by_meal(said: [Said]) -> Map<Slot, List<Said>> {
+  claim every slot: Slot {
+    (result.get(slot) else []) == said.filter(it => it.remark.slot == slot)
+  }
+
   var threads = Map<Slot, List<Said>>()
   for one in said { threads.get_or_insert(one.remark.slot, []).push(one) }
   threads

@@ -226,10 +226,11 @@ pub State is saved_state.Stored {
     )
     proved require kept_meals_taken
 
-    tx.guard_rule(
+    kept_answers = tx.keeps_rule(
       "a questioned meal is only paid once it's been answered",
       claim_rules.pays_only_answered_meals(before, after),
     )
+    proved require kept_answers
   }
 
   // This runs after every change too, and a new release also tests it on the rows that it finds.

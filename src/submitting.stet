@@ -5,7 +5,6 @@ import server/private_rows { Private }
 import ./access
 import ./answers
 import ./claim_rules
-import ./discussion
 import ./my_trips { Quote, Version }
 import ./pricing
 import ./quotas
@@ -18,8 +17,7 @@ export mutation submit(edit db: State, edit tx: Tx, seen: Seen<Quote>) {
   (trip, filed) = (access.editable_trip(db, who, id), access.own_claim(db, who, id))
   statement = pricing.statement_to_submit(db, who, trip)
   seen.check_unchanged(Quote { version: Version(id, trip, filed), total: statement.total() })
-  said = discussion.about(db, who, who.id, filed, statement)
-  questions = answers.open_questions(id, trip, statement, said)
+  questions = answers.to_submit(db, who, id, trip, filed, statement)
   if my_trips.obstacle(db, who, statement, questions, tx.now) is some(reason) {
     fail calls.invalid(reason)
   }
