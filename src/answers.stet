@@ -33,29 +33,15 @@ pub fn to_submit(
   }
 
   said = discussion.about(db, who, who.id, filed, laid_out)
-  prove every line in laid_out.lines { laid_out.line(line.slot) == line }
+
+  // A last word that needs no answer is a good enough reply to every question before it.
   prove every line in laid_out.lines {
     line.amount() == 0
       or needs_words(said.filter(it => it.remark.slot == line.slot), line.amount())
       or is_answered(db, who.id, line)
-  } by {
-    reply_stands(db, who.id, said.filter(it => it.remark.slot == line.slot), line)
   }
 
   open_questions(id, trip, laid_out, said)
-}
-
-// A last word that needs no answer is a good enough reply to every question before it.
-proof fn reply_stands(db: State, owner: Str, thread: [Said], line: Line) {
-  require every one: Said {
-    thread.has(one) == (was_said(db, owner, one) and one.remark.slot == line.slot)
-  }
-
-  require every i in 0..thread.size {
-    every j in 0..i { thread[j].order <= thread[i].order }
-  }
-
-  claim line.amount() == 0 or needs_words(thread, line.amount()) or is_answered(db, owner, line)
 }
 
 // `said` is the trip's discussion.

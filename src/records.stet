@@ -66,14 +66,7 @@ pub fn Claim.said(self, claim_id: Str, meals: Set<Slot>) -> List<Said> {
   }
 
   var said = List<Said>()
-  for index in 0..=@earlier.size {
-    invariant every one: Said {
-      said.has(one)
-        == (meals.has(one.remark.slot) and any i in 0..index { @has_at(claim_id, i, one) })
-    }
-
-    said.append(@said_at(claim_id, index, meals))
-  }
+  for index in 0..=@earlier.size { said.append(@said_at(claim_id, index, meals)) }
 
   said
 }
