@@ -1,23 +1,10 @@
 # Notes
 
-## Open questions
-The brief leaves these open. Each has the answer that the app gives today.
-
-- **Which rate applies on the way out, before any place has been reached?** The first stop's. On the way home it's the last stop's, since that's the place last reached.
-- **Is someone away at the very minute that they leave or return?** Leaving on a meal's hour earns the meal, and returning on it doesn't. Reaching a place on the hour earns that place's rate.
-- **Do meal hours differ by destination?** No. There's one set of hours, read on the local clock. Travelers enter each time as the clock showed it where they were, so a date has one breakfast, one lunch and one dinner, even across the date line.
-- **May two trips overlap?** Yes, but a meal belongs to the claim that was submitted first, for as long as that one is waiting or accepted. If it lets the meal go, a claim that's already submitted doesn't grow by itself.
-- **What if an accepted claim paid a meal that turns out to have been provided?** Nothing takes the money back. A later trip that marks the meal can't be submitted until that mark is cleared, and the traveler is asked to tell an approver. The alternative is a correction on the next payroll.
-- **Should a question follow its meal to another claim?** It doesn't. A traveler can delete a returned trip and enter it afresh, and the new claim shows none of the questions, which stay on the old one under Withdrawn. The alternative is to show, and require answers to, the questions from all of that person's claims.
-- **How late may a trip be claimed?** There's no deadline. Rates go by the meal's date, but the meal hours are today's, so moving an hour can earn one more meal for a trip that was already paid.
-- **Should a month's payroll be closed by hand?** It closes by the server's clock. If that's set back over the start of a month, an acceptance lands on the month before, which may have been paid already. The alternative is a Close button, after which acceptances go on the next month.
-- **May an administrator approve claims?** Yes, though never their own.
-
 ## Rules that always hold
 ### Who may see and do what
 - A **traveler** sees the rates, and their own trips. They enter a trip, mark the meals that were provided, submit it, withdraw it and answer questions. Everyone is a traveler.
 - An **approver** also sees every claim as it was submitted, and what's to be paid. They accept a claim, or return it with particular meals questioned.
-- An **administrator** also sets the destinations, the rates and the meal hours, and gives out roles.
+- An **administrator** also sets the destinations, the rates and the meal hours, invites people and gives out roles. They may approve claims, except their own.
 - A visitor who hasn't signed in sees nothing.
 - Nobody can make an account for themselves by joining. One comes only from an administrator's invitation, or from the server's setting for adding an administrator. A request to join is refused, and sends no mail.
 
@@ -32,7 +19,7 @@ The brief leaves these open. Each has the answer that the app gives today.
 - Nobody else sees a trip, or a change to one, until it's submitted.
 - A trip can't change while its claim is waiting or accepted.
 - Only an approver accepts or returns a claim, only while it's waiting, and never their own.
-- An accepted claim never changes, whatever happens to the rates.
+- An accepted claim never changes, whatever happens to the rates. Nothing takes back a meal that it paid.
 - A claim's history is never rewritten or removed.
 
 ### Questions
@@ -48,10 +35,15 @@ A question belongs to that person's meal: the traveler, the date, and breakfast,
 
 ## Other rules that a user would notice
 - A trip has from 1 to 100 stops, in the order that they were reached, and covers up to 366 days. A day trip's stop is the place that was visited.
+- On the way out, before any place has been reached, the first stop's rate applies. On the way home it's the last stop's.
+- Leaving on a meal's hour earns the meal, and returning on it doesn't. Reaching a place on the hour earns that place's rate.
+- There's one set of meal hours, read on the local clock. Travelers enter each time as the clock showed it where they were, so a date has one breakfast, one lunch and one dinner, even across the date line.
+- Trips may overlap. A meal belongs to the claim that was submitted first, for as long as that one is waiting or accepted. If it lets the meal go, a claim that's already submitted doesn't grow by itself.
+- Two claims may both call a meal provided. If an accepted claim paid it, a later trip can't be submitted until its mark is cleared, and the traveler is asked to tell an approver.
 - A person has up to 500 trips that haven't been accepted, counting any that they submitted and then deleted. A trip can be submitted up to 50 times.
 - A trip's year, and that of a change of rates, has to have four digits.
 - A trip can be planned ahead, but is only submitted once its return has passed on the office's clock, and if it comes to more than nothing.
-- A trip follows the present rates and meal hours until it's submitted, and again if it's returned or withdrawn.
+- There's no deadline for claims. A trip follows the present rates for its dates, and today's meal hours, until it's submitted, and again if it's returned or withdrawn.
 - Provided meals go by date, so a mark is dropped if its day leaves the trip. It's only submitted if the traveler was away for its meal.
 - A claim is returned with at least one question. A question changes no amount.
 - A trip or a claim shows every question and reply that's been submitted about its meals on any of that person's claims, even those of deleted trips, oldest first. Its meals are those that it lists, and any that its claim already has a message about. An accepted claim shows nothing said after its acceptance.
@@ -64,5 +56,5 @@ A question belongs to that person's meal: the traveler, the date, and breakfast,
 - A traveler can withdraw a waiting claim, and delete any trip that isn't waiting or accepted. Approvers still see what was submitted, as withdrawn.
 - A retired destination can't be added to a trip, but stays on those that have it. No two destinations share a name.
 - All rates are in one currency, with two decimals. Changing the currency converts nothing.
-- A claim is on the payroll of the month in which it was accepted, by UTC.
+- A claim is on the payroll of the month in which it was accepted, by UTC. A month closes by the server's clock.
 - An unsaved itinerary, destination or set of questions stays on the device until it's saved or canceled, even through a sign-out. Only the same account is shown it.
