@@ -9,7 +9,6 @@ import ./access { Viewer }
 import ./claim_rules { covers, has_every_answer, is_answered, was_said }
 import ./discussion
 import ./meal_rules
-import ./pricing
 import ./records { Answer, Claim, Said, Trip }
 import ./state { State }
 import ./trips
@@ -114,9 +113,9 @@ export mutation write(
 ) -> RemarkText {
   who = access.writer(tx)
   var trip = access.editable_trip(db, who, id)
-  (filed, laid_out) = (access.own_claim(db, who, id), pricing.statement_for(db, trip, Set()))
-  thread = discussion.about(db, who, who.id, filed, laid_out).filter(it => it.remark.slot == slot)
-  if thread.is_empty() {
+  thread = discussion.on_any_claim(db, who, who.id, Set.of([slot]))
+  is_listed = trip.itinerary.is_away_at(slot.falls_at(db.policy.hours))
+  if not thread.any(it => is_listed or it.claim_id == id) {
     fail calls.invalid("There's no open question about that meal.")
   }
 

@@ -49,7 +49,8 @@ pub fn about(
   said.sorted_by(it => it.order)
 }
 
-fn on_any_claim(db: State, who: Viewer, traveler_id: Text, meals: Set<Slot>) -> List<Said> {
+// Gives them a claim at a time, and not in the order that they were said.
+pub fn on_any_claim(db: State, who: Viewer, traveler_id: Text, meals: Set<Slot>) -> List<Said> {
   claim if succeeds {
     every one: Said {
       result.has(one) == (meals.has(one.remark.slot) and was_said(db, traveler_id, one))
