@@ -1,16 +1,19 @@
 #!/usr/bin/env python3
 # Fills one person's quota on the built server: 400 day trips, and then 100 trips of a year and 100
 # stops each. The rules on every change read all of that person's claims, and a scene can't show
-# that they fit a request's limit on time.
+# that they fit a request's limit on time. Every meal of those years is then questioned, and one
+# year is entered afresh, with its dinners answered and its other meals marked as provided.
 import datetime
 import json
 import os
+import re
 import subprocess
 import time
 import urllib.error
 import urllib.request
 import uuid
 
+password = "a-long-password"
 browser = urllib.request.build_opener(
     urllib.request.ProxyHandler({}), urllib.request.HTTPCookieProcessor()
 )
@@ -35,35 +38,80 @@ def wait_for_server():
     raise SystemExit("the server didn't start")
 
 
-def submit(first_day, last_day, place):
+def sign_in(name):
+    call("account/sign_in", email=f"{name}@example.com", password=password)
+
+
+def invite(name, role):
+    call("people/invite", name=name, email=f"{name}@example.com", role=role)
+    for _ in range(300):
+        with open("server.log") as log:
+            if link := re.search(r"/reset#([\w-]+)", log.read()):
+                return call("reset/set_password", code=link[1], password=password)
+        time.sleep(0.1)
+    raise SystemExit("the invitation wasn't mailed")
+
+
+def enter(first_day, last_day, place):
     left = {"date": f"{first_day}", "time": "00:00:00"}
     returned = {"date": f"{last_day}", "time": "23:59:00"}
     # No stop is reached until the end, so each meal has to look through them all.
     stops = [{"id": i, "destination_id": place, "arrived": returned} for i in range(100)]
     entered = {"purpose": "Posting", "left": left, "stops": stops, "returned": returned}
-    quote = call("my_trips/one", id=call("trips/add", entered=entered))["quote"]
+    return call("trips/add", entered=entered)
+
+
+def submit(trip):
+    quote = call("my_trips/one", id=trip)["quote"]
     started = time.monotonic()
     call("submitting/submit", seen=quote)
     return time.monotonic() - started
+
+
+def question_every_meal(trip):
+    claim = call("review/one", id=trip)
+    questions = [{"slot": line["slot"], "text": "?" * 500} for line in claim["statement"]["lines"]]
+    call("review/send_back", seen=claim["submission"], questions=questions)
 
 
 # play.sh starts beside this, and takes a second or two. Under this load it sometimes fails to remove
 # Chromium's folder, so let it finish first.
 time.sleep(10)
 
-admin = {"ADMIN_EMAIL": "admin@example.com", "ADMIN_PASSWORD": "a-long-password"}
-server = subprocess.Popen([os.environ["PROGRAM"]], env=os.environ | admin)
+settings = {"ADMIN_EMAIL": "admin@example.com", "ADMIN_PASSWORD": password, "SMTP": "log"}
+with open("server.log", "w") as log:
+    server = subprocess.Popen([os.environ["PROGRAM"]], env=os.environ | settings, stderr=log)
 try:
     wait_for_server()
-    call("account/sign_in", email=admin["ADMIN_EMAIL"], password=admin["ADMIN_PASSWORD"])
+    sign_in("admin")
+    invite("pat", "approver")
     oslo = {"name": "Oslo", "rates": {"breakfast": 15, "lunch": 25, "dinner": 45.5}}
     place = call("destinations/add", destination=oslo)
     years = [(f"{year}-01-01", f"{year}-12-31") for year in range(1901, 2001)]
     days = [datetime.date(2001, 1, 1) + datetime.timedelta(i) for i in range(400)]
-    slowest = max(submit(first, last, place) for first, last in list(zip(days, days)) + years)
+    ids = [enter(first, last, place) for first, last in list(zip(days, days)) + years]
+    slowest = max(submit(trip) for trip in ids)
     trips = call("my_trips/list")
     assert [trip["status"] for trip in trips] == ["waiting"] * 500
     assert sum(trip["total"] for trip in trips) == (36_525 + 400) * 85.5
+
+    sign_in("pat")
+    call("review/accept", seen=call("review/one", id=ids[0])["submission"])  # to make room
+    for trip in ids[400:]:
+        question_every_meal(trip)
+    sign_in("admin")
+    afresh = enter(*years[-1], place)
+    questions = call("my_trips/one", id=afresh)["questions"]
+    assert [question["is_settled"] for question in questions] == [False] * 1098
+    slots = [question["answer"]["slot"] for question in questions]
+    provided = [slot for slot in slots if slot["meal"] != "dinner"]
+    call("trips/set_provided", id=afresh, slots=provided, is_provided=True)
+    for slot in [slot for slot in slots if slot["meal"] == "dinner"]:
+        call("answers/write", id=afresh, slot=slot, edited={"was": "", "now": "!" * 500})
+    slowest = max(slowest, submit(afresh))
+    sign_in("pat")
+    threads = call("review/one", id=afresh)["threads"]
+    assert [len(thread["messages"]) for thread in threads] == [1, 1, 2] * 366
     print(f"The slowest submission took {slowest * 1000:.0f} ms.")
 finally:
     server.terminate()
