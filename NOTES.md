@@ -1,5 +1,8 @@
 # Notes
 
+## Open questions
+- **Should there be a limit on the replies about one meal?** There's none but the limits on trips and submissions, and every reply is shown. So once a meal has been questioned, its traveler could add 25,000 replies about it, which makes their own trips and claims with that meal slow to open.
+
 ## Rules that always hold
 ### Who may see and do what
 - A **traveler** sees the rates, and their own trips. They enter a trip, mark the meals that were provided, submit it, withdraw it and answer questions. Everyone is a traveler.
