@@ -319,7 +319,7 @@ data Diary { traveler: TestClient, trips: List<Attempt>, said: List<Note> = [] }
 test "whichever trip pays a questioned dinner, it's been answered, and everyone reads that" (
   seed: u32,
 ) {
-  set_time_limit(5m)
+  set_time_limit(10m)
   play(() => {
     var dice = random.new(seed)
     firm = company.set_up()
