@@ -1,11 +1,11 @@
 # Notes
 
 ## Open questions
-- **Should there be a limit on the replies about one meal?** There's none but the limits on trips and submissions, and every reply is shown. So once a meal has been questioned, its traveler could add 25,000 replies about it, which makes their own trips and claims with that meal slow to open.
+- **How should an approver turn down a correction that has no meal to question?** A claim is only returned with a question about a meal. If a trip has been corrected to no meals, and a further correction lists none either, it can only be accepted, or withdrawn by its traveler. No money depends on it.
 
 ## Rules that always hold
 ### Who may see and do what
-- A **traveler** sees the rates, and their own trips. They enter a trip, mark the meals that were provided, submit it, withdraw it and answer questions. Everyone is a traveler.
+- A **traveler** sees the rates, and their own trips. They enter a trip, mark the meals that were provided, submit it, withdraw it, answer questions and correct it once it's accepted. Everyone is a traveler.
 - An **approver** also sees every claim as it was submitted, and what's to be paid. They accept a claim, or return it with particular meals questioned.
 - An **administrator** also sets the destinations, the rates and the meal hours, invites people and gives out roles. They may approve claims, except their own.
 - A visitor who hasn't signed in sees nothing.
@@ -15,15 +15,24 @@
 - A meal is paid only if the traveler was away at its hour and it wasn't provided.
 - A meal is paid at the rate of the place last reached.
 - Nobody is paid for the same meal on two trips, or twice on one.
-- No waiting or accepted claim pays a meal that another of that person's says was provided. If the mark was submitted first, the meal is left unpaid. If the payment was, the trip with the mark is refused until the two agree.
+- No waiting or accepted claim pays a meal that another of that person's trips says was provided. If the mark was submitted first, the meal is left unpaid. If the payment was, the trip with the mark is refused until the two agree.
 
 ### Trips and claims
 - Only the traveler can change their itinerary, or what they've claimed.
 - Nobody else sees a trip, or a change to one, until it's submitted.
-- A trip can't change while its claim is waiting or accepted.
+- A trip can't change while its claim or a correction is waiting. Once it's accepted, it only changes by a correction, and is never deleted.
 - Only an approver accepts or returns a claim, only while it's waiting, and never their own.
-- An accepted claim never changes, whatever happens to the rates. Nothing takes back a meal that it paid.
+- An accepted version never changes, whatever happens to the rates, and its traveler and the approvers can always read it.
 - A claim's history is never rewritten or removed.
+
+### Corrections
+The original claim is version 1, and each correction that's accepted is the next. A correction is a claim, so the other rules hold for it too. A trip's *accepted version* is its latest.
+- Only the traveler corrects a claim, and nothing paid changes until someone else who may approve accepts the correction.
+- However each correction ends, the latest accepted versions of a person's trips never pay the same meal twice. So the accepted version holds its meals against other trips until a correction is accepted, and a waiting correction holds its own too.
+- A trip's payroll rows, over all months, add up to its latest accepted version's total, and no row's month or amount ever changes.
+- A trip has one open correction at a time. It needs a written reason, and its itinerary or meals have to differ from the accepted version's.
+- A correction uses the accepted version's meal hours. A meal that the accepted version lists at the same destination keeps its rate, and any other takes the present rate for its date.
+- A trip's own earlier versions take no meals from its correction. Other trips do, as they stand now.
 
 ### Questions
 A question belongs to that person's meal: the traveler, the date, and breakfast, lunch or dinner.
@@ -42,22 +51,29 @@ A question belongs to that person's meal: the traveler, the date, and breakfast,
 - Leaving on a meal's hour earns the meal, and returning on it doesn't. Reaching a place on the hour earns that place's rate.
 - There's one set of meal hours, read on the local clock. Travelers enter each time as the clock showed it where they were, so a date has one breakfast, one lunch and one dinner, even across the date line.
 - Trips may overlap. A meal belongs to the claim that was submitted first, for as long as that one is waiting or accepted. If it lets the meal go, a claim that's already submitted doesn't grow by itself.
-- Two claims may both call a meal provided. If an accepted claim paid it, a later trip can't be submitted until its mark is cleared, and the traveler is asked to tell an approver.
-- A person has up to 500 trips that haven't been accepted, counting any that they submitted and then deleted. A trip can be submitted up to 50 times.
+- Two claims may both call a meal provided. If an accepted claim paid it, a later trip can't be submitted until its mark is cleared or a correction of that claim is accepted, and the traveler is told so.
+- A person has up to 500 trips that haven't been accepted, counting any that they submitted and then deleted. A trip can be submitted up to 50 times, counting its corrections. A trip that's being corrected still counts as accepted.
 - A trip's year, and that of a change of rates, has to have four digits.
-- A trip can be planned ahead, but is only submitted once its return has passed on the office's clock, and if it comes to more than nothing.
+- A trip can be planned ahead, but is only submitted once its return has passed on the office's clock, and if it comes to more than nothing. A correction may come to nothing.
 - There's no deadline for claims. A trip follows the present rates for its dates, and today's meal hours, until it's submitted, and again if it's returned or withdrawn.
 - Provided meals go by date, so a mark is dropped if its day leaves the trip. It's only submitted if the traveler was away for its meal.
-- A claim is returned with at least one question. A question changes no amount.
-- A trip or a claim shows every question and reply that's been submitted about its meals on any of that person's claims, even those of deleted trips, oldest first. Its meals are those that it lists, and any that its claim already has a message about. An accepted claim shows nothing said after its acceptance.
+- A claim is returned with at least one question. A question changes no amount. On a correction, it may be about any meal that either version lists, and one about a meal that's dropped needs an answer in words.
+- A trip or a claim shows every question and reply that's been submitted about its meals on any of that person's claims, even those of deleted trips, oldest first. Its meals are those that it lists, those of the version that it corrects, and any that its claim already has a message about. An accepted version shows nothing said after its acceptance. There's no limit on replies but those on trips and submissions.
 - A message from another claim names that claim's trip, as it was last submitted.
 - If the last thing said about a meal, on any of that person's claims, is a question or a reply for less than a trip would pay, then that trip can't be submitted until the traveler answers on it. Otherwise the earlier reply stands. A trip that pays nothing for the meal needs no answer to another claim's question, and adds no reply unless one is written.
 - An answer that was saved before the meal was questioned again has to be saved again, if the trip needs it in order to pay the meal.
-- A claim's own questions also have to be settled on that claim. Before submitting again, the traveler answers each or stops claiming its meal. A meal that has gone to another trip still needs an answer.
+- A claim's own questions, including those on a correction that was discarded, also have to be settled on that claim. Before submitting again, the traveler answers each or stops claiming its meal. A meal that has gone to another trip still needs an answer.
 - A claim's own question opens again if it later claims the meal for more than its last reply said, even if that's because a rate rose.
 - A question on one claim doesn't stop another that's waiting from being accepted.
-- A traveler can withdraw a waiting claim, and delete any trip that isn't waiting or accepted. Approvers still see what was submitted, as withdrawn.
+- A traveler can withdraw a waiting claim, and delete any trip that isn't waiting and has never been accepted. Approvers still see what was submitted, as withdrawn.
+- A correction begins as the accepted version. Unless it's waiting, the traveler can discard it, and the accepted version stands. If it had been submitted, approvers still see it as withdrawn until the next is submitted, and its steps, totals and reasons stay in the history for good.
+- A correction's reason is up to 500 characters, as a question or an answer is. A new name for the trip counts as a change to the itinerary, but a destination's new name doesn't.
+- Both screens show a correction's reason, what changed in the itinerary, each meal that changed with its old and new amounts, and the difference in total.
+- The approvers' list marks a correction as one, with its difference. A trip stays under Accepted, as its accepted version, while a correction is listed under another status.
+- The traveler's list shows a trip's accepted version, and the state of any open correction. Its sums leave out corrections that haven't been accepted.
 - A retired destination can't be added to a trip, but stays on those that have it. No two destinations share a name.
 - All rates are in one currency, with two decimals. Changing the currency converts nothing.
 - A claim is on the payroll of the month in which it was accepted, by UTC. A month closes by the server's clock.
+- Each accepted correction is a payroll row of its own, in the month of its acceptance, for its total less the previous version's. A row, a traveler's sum and a month's may be zero or negative, and nothing is carried forward. Each row has its own version's trip name and dates.
+- The CSV ends with Left on, Returned on, Reference and Version, and a negative amount is a plain number. The reference is the trip's id, which its screens show.
 - An unsaved itinerary, destination or set of questions stays on the device until it's saved or canceled, even through a sign-out. Only the same account is shown it.
