@@ -72,8 +72,14 @@ pub fn totals_agree(before: State, after: State) -> Bool {
   })
 }
 
+// Every step keeps the versions that had been accepted, and only a correction follows an
+// acceptance.
 pub fn accepted_is_final(before: State, after: State) -> Bool {
-  after.claims.all_old_rows(before.claims, stored => inside(stored).status() is not :accepted)
+  after.claims.all_changes(before.claims, (_, old_row, new_row) => {
+    was = inside(old_row else return inside(new_row else return true).prior.is_empty())
+    filed = inside(new_row else return was.count_versions() == 0)
+    filed.prior == was.versions() and (was.status() is not :accepted or filed.status() is :waiting)
+  })
 }
 
 pub fn history_only_grows(before: State, after: State, user_id: Str) -> Bool {

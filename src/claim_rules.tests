@@ -75,9 +75,33 @@ test "only an approver decides a claim, while it's waiting, and never their own"
   expect objection(:withdrawn, "pat", :admin, db => move_to(edit db, verdict, "pat")) == rule
 }
 
-test "an accepted claim never changes" {
+const rule_on_versions = "an accepted version never changes"
+
+test "an accepted claim can't be withdrawn or removed" {
   expect objection(:accepted, "ann", :admin, db => move_to(edit db, :withdrawn, "ann"))
-    == "an accepted claim never changes"
+    == rule_on_versions
+  expect objection(:accepted, "ann", :admin, db => db.claims.remove("1")) == rule_on_versions
+}
+
+test "no later step drops, alters or makes up an accepted version" {
+  var before = State {}
+  before.destinations.insert("oslo", oslo())
+  force_claim(edit before, "1", step(:accepted, "pat"))
+  move_to(edit before, :waiting, "ann")
+  (next, user_id) = each((Status.withdrawn, "ann"), (Status.accepted, "pat"))
+  spoiling = each(0..5)
+  broken = objection_from(before, user_id, :approver, db => {
+    move_to(edit db, next, user_id)
+    rewrite(edit db, filed => match spoiling {
+      0 => {}
+      1 => filed.prior.clear()
+      2 => filed.prior.push(filed.prior[0])
+      3 => filed.prior[0].step.at = Moment.epoch() + 1000h
+      else => filed.prior[0].statement.edit_value(shown => shown.lines.clear())
+    })
+  })
+
+  expect if spoiling == 0 { broken is none } else { broken == rule_on_versions }
 }
 
 test "a claim's history only grows, in the name of whoever acted" {

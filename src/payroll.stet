@@ -1,5 +1,5 @@
-// What's to be paid for the claims that were accepted in a month. Months go by UTC, so that a
-// change of the office's time zone can't move a claim into a second month's payroll.
+// What's to be paid for the claims and corrections that were accepted in a month. Months go by UTC,
+// so that a change of the office's time zone can't move a claim into a second month's payroll.
 import csv
 import error
 import fields
@@ -11,15 +11,19 @@ import server/sheets
 import ../share/rates { Amount }
 import ./access { Viewer }
 import ./account
-import ./records { Claim }
+import ./records { Accepted }
 import ./roles { Role }
 import ./state { database, State }
 
+// `id` is the trip's, and is its reference. `total` is this version's, less the previous one's.
 pub data Payment {
-  key id: Text,
+  id: Text,
+  version: Int,
   traveler: Text,
   email: Text,
   purpose: Text,
+  left: time.Date,
+  returned: time.Date,
   accepted_on: time.Date,
   approver: Text,
   total: Amount,
@@ -47,64 +51,44 @@ export query for_month(user: User, db: State, now: Now, wanted: YearMonth?) -> P
   }
 }
 
+// Gives them in the order that they were accepted.
 fn payments_in(db: State, who: Viewer, month: YearMonth) -> List<Payment> {
   claim succeeds == (who.rank >= Role.approver.rank())
   claim if succeeds { is_payroll(result, db, month) }
 
   access.check_is_approver(who)
-  accepted_in(db, month).into_list().map(id => payment_for(db, who, id))
+  due = accepted_in(db, who, month).into_list().sorted()
+  due.map(((_, id, version)) => payment_for(db, who, id, version))
 }
 
-fn accepted_in(db: State, month: YearMonth) -> Set<Text> {
-  claim every id: Text { result.has(id) == was_accepted_in(db, id, month) }
-
-  (start, end) = bounds(month)
-  Set.of(accepted_between(db, start, end))
-}
-
-fn accepted_between(db: State, start: Moment, end: Moment) -> List<Text> {
-  claim every id in result {
-    any at: Moment { is_indexed_at(db, id, at) and start <= at and at < end }
-  }
-
-  claim every id: Text {
-    every at: Moment {
-      if is_indexed_at(db, id, at) and start <= at and at < end { result.has(id) }
+// Gives each version's time of acceptance, its claim's id and its number.
+fn accepted_in(db: State, who: Viewer, month: YearMonth) -> Set<(Moment, Text, Int)> {
+  var found = Set<(Moment, Text, Int)>()
+  for id in db.claims.all_with_key(it => it.accepted_in, (month.year, month.month)).keys() {
+    for i, kept in access.claim_to_read(db, who, id).record.versions() {
+      if time.date(kept.step.at).year_month() == month { found.add((kept.step.at, copy id, i + 1)) }
     }
   }
 
-  // The index has each accepted claim under the moment of its acceptance, and nothing else.
-  claim every id: Text {
-    every at: Moment { is_indexed_at(db, id, at) == (accepted_at(db, id) == at) }
-  }
-
-  claim every id: Text {
-    if accepted_at(db, id) is some(at) { is_indexed_at(db, id, at) }
-  }
-
-  db.claims.all_by(it => it.accepted).from(start).before(end).keys()
+  found
 }
 
-// Gives the month's first moment, and the next month's.
-fn bounds(month: YearMonth) -> (Moment, Moment) {
-  claim every at: Moment { (result.0 <= at and at < result.1) == is_in(at, month) }
-
-  (month.first_day().start_of_day(), month.last_day().start_of_day() + 24h)
-}
-
-fn payment_for(db: State, who: Viewer, id: Str) -> Payment {
-  claim succeeds == (who.rank >= Role.approver.rank() and db.claims.row(id) is not none)
-  claim if succeeds { result.id == id and pays_its_claim(db, result) }
-
+fn payment_for(db: State, who: Viewer, id: Str, version: Int) -> Payment {
   filed = access.claim_to_read(db, who, id)
+  versions = filed.record.versions()
+  kept = versions[version - 1]
+  paid_before: Amount = if version == 1 { 0 } else { versions[version - 2].statement.total() }
   Payment {
     id,
+    version,
     traveler: account.name_of(db, filed.traveler_id),
-    email: filed.record.email,
-    purpose: filed.record.statement.itinerary.purpose,
-    accepted_on: time.date(filed.record.latest.at),
-    approver: account.name_of(db, filed.record.latest.by_id),
-    total: filed.record.statement.total(),
+    email: kept.email,
+    purpose: kept.statement.itinerary.purpose,
+    left: kept.statement.itinerary.left.date,
+    returned: kept.statement.itinerary.returned.date,
+    accepted_on: time.date(kept.step.at),
+    approver: account.name_of(db, kept.step.by_id),
+    total: kept.statement.total() - paid_before,
   }
 }
 
@@ -114,9 +98,12 @@ pub fn download(caller: SignedIn<Text>, request: Request, month: YearMonth) -> h
       fail error.forbidden("Only approvers can download the payroll.")
     }
 
-    var sheet = csv.Writer.for_people(',', [:words, :words, :words, :general, :words])
+    var sheet = csv.Writer.for_people(',', [
+      :words, :words, :words, :general, :words, :general, :general, :general, :general, :words,
+    ])
     sheet.write_row([
       "Traveler", "Email", "Trip", "Accepted on", "Accepted by", "Amount", "Currency",
+      "Left on", "Returned on", "Reference", "Version",
     ])
     for paid in payments {
       cells: List<Text> = [
@@ -127,6 +114,10 @@ pub fn download(caller: SignedIn<Text>, request: Request, month: YearMonth) -> h
         paid.approver,
         "{paid.total}",
         db.policy.currency,
+        "{paid.left}",
+        "{paid.returned}",
+        paid.id,
+        "{paid.version}",
       ]
       sheet.write_row(cells)
     }
@@ -137,46 +128,43 @@ pub fn download(caller: SignedIn<Text>, request: Request, month: YearMonth) -> h
 
 // ## The rules, as the claims state them
 
-// It has each claim that was accepted in the month, once, and no other.
+// It has each version that was accepted in the month, once, and no other.
 spec fn is_payroll(payments: [Payment], db: State, month: YearMonth) -> Bool {
   has_just_those = every id: Text {
-    was_accepted_in(db, id, month) == any paid in payments { paid.id == id }
+    every version: Int {
+      was_accepted_in(db, id, version, month)
+        == any paid in payments { paid.id == id and paid.version == version }
+    }
   }
 
   has_just_those and every j, paid in payments {
-    pays_its_claim(db, paid) and every i in 0..j { payments[i].id != paid.id }
+    pays_its_version(db, paid) and every i in 0..j {
+      payments[i].id != paid.id or payments[i].version != paid.version
+    }
   }
 }
 
-spec fn pays_its_claim(db: State, paid: Payment) -> Bool {
-  saved_claim(db, paid.id) is some(filed)
-    and paid.email == filed.email
-    and paid.total == filed.statement.total()
-}
-
-spec fn was_accepted_in(db: State, id: Str, month: YearMonth) -> Bool {
+spec fn pays_its_version(db: State, paid: Payment) -> Bool {
   opaque
-  accepted_at(db, id) is some(at) and is_in(at, month)
+  saved_version(db, paid.id, paid.version) is some(kept)
+    and paid.email == kept.email
+    and paid.purpose == kept.statement.itinerary.purpose
+    and paid.left == kept.statement.itinerary.left.date
+    and paid.returned == kept.statement.itinerary.returned.date
+    and paid.total.units == cents(db, paid.id, paid.version) - cents(db, paid.id, paid.version - 1)
 }
 
-spec fn accepted_at(db: State, id: Str) -> Moment? {
-  opaque
-  filed = try saved_claim(db, id)
-  if filed.status() is :accepted { filed.latest.at } else { none }
+// There's no version 0, so that comes to nothing.
+spec fn cents(db: State, id: Str, version: Int) -> Int {
+  if saved_version(db, id, version) is some(kept) { kept.statement.total().units } else { 0 }
 }
 
-spec fn is_indexed_at(db: State, id: Text, at: Moment) -> Bool {
-  db.claims.rows_with(it => it.accepted, at).has(id)
+spec fn was_accepted_in(db: State, id: Str, version: Int, month: YearMonth) -> Bool {
+  saved_version(db, id, version) is some(kept) and time.date(kept.step.at).year_month() == month
 }
 
-// A moment that's outside the calendar's years, 0 to 9999, is in no month.
-spec fn is_in(at: Moment, month: YearMonth) -> Bool {
-  opaque
-  time.min_millis * 1000 <= at.micros() < (time.max_millis + 1) * 1000
-    and time.date(at).year_month() == month
-}
-
-spec fn saved_claim(db: State, id: Str) -> Claim? {
+spec fn saved_version(db: State, id: Str, version: Int) -> Accepted? {
   stored = try db.claims.row(id)
-  try stored.read(private_rows.read_as(stored.owner))
+  filed = try stored.read(private_rows.read_as(stored.owner))
+  try filed.versions().get(version - 1)
 }

@@ -4,12 +4,13 @@ import server/private_rows { Private }
 import server/saved_state { fake_tx }
 import server/scenarios { TestClient, anonymous, checkpoint, move_clock }
 import ../share/policy { Policy, first_policy }
-import ./allowance { at, oslo }
+import ./allowance { at, oslo, slot }
 import ./company { Company }
 import ./main { play }
+import ./my_trips
 import ./office
 import ./pricing
-import ./records { Step }
+import ./records { Claim, Step, Trip }
 import ./review { Submission, approve }
 import ./roles { Role }
 import ./state { day_trip }
@@ -48,10 +49,14 @@ test "the payroll adds up each person's claims in the month that they were accep
 test "the sheet has the same claims, runs no formula, and is only for approvers" {
   play(() => {
     firm = busy_month()
-    expect firm.pat.get("/payroll/2027-03/sheet").body.replace(`"`, "").lines()[1..] == [
-      "ann,ann@example.com,Audit,2027-03-01,pat,150.75,USD",
-      "pat,pat@example.com,'=Board,2027-03-01,Admin,45.50,USD",
-      "ann,ann@example.com,Visit,2027-03-01,pat,40.00,USD",
+    (anns, pats) = (firm.ann.send(Server.my_trips.list()), firm.pat.send(Server.my_trips.list()))
+    expect firm.pat.get("/payroll/2027-03/sheet").body.contains(
+      "Traveler,Email,Trip,Accepted on,Accepted by,Amount,Currency,Left on,Returned on,Reference,Version\r\n"
+    )
+    expect sheet_rows(firm.pat, "2027-03") == [
+      "ann,ann@example.com,Audit,2027-03-01,pat,150.75,USD,2027-02-01,2027-02-03,{anns[0].id},1",
+      "pat,pat@example.com,'=Board,2027-03-01,Admin,45.50,USD,2027-02-05,2027-02-05,{pats[0].id},1",
+      "ann,ann@example.com,Visit,2027-03-01,pat,40.00,USD,2027-02-09,2027-02-09,{anns[1].id},1",
     ]
     expect firm.ann.get("/payroll/2027-03/sheet").status() == 403
     expect anonymous().get("/payroll/2027-03/sheet").status() == 401
@@ -97,11 +102,36 @@ test "a claim accepted at a month's last moment, or the next one's first, is on 
   expect paid == [(month_named(expected), 70.50)]
 }
 
+// Adds a version for a day trip, which is accepted at that moment.
+fn accept_correction(edit db: State, trip: Trip, now: Moment) {
+  var tx = fake_tx("pat", now, Role.approver.rank())
+  was = access.claim_to_read(db, access.writer(tx), "1").record
+  statement = pricing.statement_for(db, trip, Set())
+  step = Step { status: :waiting, by_id: "ann", at: now, total: statement.total() }
+  db.claims.put("1", Private("ann", Claim { ..was.followed_by(step), statement }))
+  review.accept(edit db, edit tx, Seen.of(Submission { id: "1", steps: was.earlier.size + 2 }))
+}
+
+test "each version is a row for its difference, even in one moment or after the clock goes back" {
+  (march, april) = (moment("2027-03-31T09:00:00Z"), moment("2027-04-01T09:00:00Z"))
+  var db = with_acceptance(march, "UTC")
+  accept_correction(edit db, Trip { ..day_trip(2), provided: [slot(2, :dinner)] }, april)
+  accept_correction(edit db, Trip { ..day_trip(3), provided: [slot(3, :dinner)] }, april)
+  accept_correction(edit db, Trip { ..day_trip(4), provided: [slot(4, :lunch)] }, march - 1h)
+  pat = access.writer(fake_tx("pat", april, Role.approver.rank()))
+  rows = ["2027-03", "2027-04", "2027-05"].map(month => {
+    payments_in(db, pat, month_named(month)).map(paid => (paid.version, paid.left.day, paid.total))
+  })
+
+  expect rows[0] == [(4, 4, 20.50), (1, 1, 70.50)]
+  expect rows[1] == [(2, 2, -45.50), (3, 3, 0)] and rows[2].is_empty()
+}
+
 fn set_clock(text: Str) {
   move_clock(Duration.from_ms(moment(text).ms() - checkpoint().at))
 }
 
-fn sheet_rows(approver: TestClient, month: Str) -> List<Text> {
+pub fn sheet_rows(approver: TestClient, month: Str) -> List<Text> {
   approver.get("/payroll/{month}/sheet").body.replace(`"`, "").lines()[1..].map(row => Text(row))
 }
 
@@ -137,7 +167,8 @@ test "a month closes at midnight UTC, wherever the office is or moves to" {
     expect closed.payments.map(paid => paid.total) == [150.75]
     expect opened.payments.map(paid => paid.total) == [40]
     expect sheet_rows(firm.pat, "2027-03")
-      == ["ann,ann@example.com,Audit,2027-03-31,pat,150.75,USD"]
-    expect sheet_rows(firm.pat, "2027-04") == ["ann,ann@example.com,Visit,2027-04-01,pat,40.00,USD"]
+      == ["ann,ann@example.com,Audit,2027-03-31,pat,150.75,USD,2027-02-01,2027-02-03,{audit},1"]
+    expect sheet_rows(firm.pat, "2027-04")
+      == ["ann,ann@example.com,Visit,2027-04-01,pat,40.00,USD,2027-02-09,2027-02-09,{visit},1"]
   })
 }

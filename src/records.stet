@@ -35,15 +35,50 @@ pub data Step {
   number: Int = 0,
 }
 
+// A version of a claim, as it was accepted by `step`. Its statement is frozen so that reading a
+// claim doesn't copy every version's meals.
+pub data Accepted { email: Text, statement: Frozen<Statement>, step: Step, steps_before: Size }
+
 // A trip as it was last submitted. `email` is the traveler's, since two people may share a name.
-pub data Claim { email: Text, statement: Statement, earlier: List<Step>, latest: Step }
+// `prior` has the versions that were accepted before that submission, which corrects the last one.
+pub data Claim {
+  email: Text,
+  statement: Statement,
+  earlier: List<Step>,
+  latest: Step,
+  prior: List<Accepted> = [],
+}
 
 pub fn Claim.status(self) -> Status { @latest.status }
 
 pub fn Claim.history(self) -> List<Step> { @earlier + [@latest] }
 
 pub fn Claim.followed_by(self, step: Step) -> Claim {
-  Claim { ..self, earlier: @history(), latest: step }
+  Claim { ..self, earlier: @history(), latest: step, prior: @versions() }
+}
+
+// Gives every version that has been accepted, starting with version 1.
+pub fn Claim.versions(self) -> List<Accepted> {
+  if @status() is not :accepted { return @prior }
+  statement = Frozen.of(@statement)
+  @prior + [Accepted { email: @email, statement, step: @latest, steps_before: @earlier.size }]
+}
+
+pub fn Claim.count_versions(self) -> Int {
+  if @status() is :accepted { @prior.size + 1 } else { @prior.size }
+}
+
+// The claim as it stood when that version had just been accepted.
+pub fn Claim.version(self, number: Int) -> Claim? {
+  if not (1 <= number <= @count_versions()) { return none }
+  kept = @prior.get(number - 1) else return self
+  Claim {
+    email: kept.email,
+    statement: kept.statement.value,
+    earlier: @earlier[..kept.steps_before],
+    latest: kept.step,
+    prior: @prior[..number - 1],
+  }
 }
 
 // A step's place among those of all claims. Steps that have no number go by their times.

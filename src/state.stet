@@ -1,5 +1,6 @@
 // What the server saves, and the rules that it follows. Rows are held in memory, and each change is
 // synced to a log on disk before the reply is sent.
+import time
 import unicode
 import server/members
 import server/private_rows { Private }
@@ -7,6 +8,7 @@ import server/saved_state
 import server/store
 import ../share/policy { Policy, first_policy }
 import ../share/rates { Destination }
+import ../share/status { Status }
 import ./claim_rules
 import ./records { Claim, Trip }
 import ./roles { Role }
@@ -29,23 +31,32 @@ pub TripIndexes is store.Indexes<Text, Private<Trip>> {
   fn add_keys(edit self, _id: Text, stored: Private<Trip>) { @traveler.add(stored.owner) }
 }
 
-// A status is indexed by its name.
+// A status is indexed by its name. A claim that's being corrected is also still accepted.
 pub data ClaimIndexes {
   traveler: store.Index<Text>,
   status: store.Index<Text>,
   traveler_and_status: store.Index<(Text, Text)>,
-  accepted: store.Index<Moment>,
+  accepted_in: store.Index<(Int, Int)>,  // the year and month of each version, by UTC
 }
 
 pub ClaimIndexes is store.Indexes<Text, Private<Claim>> {
   fn add_keys(edit self, _id: Text, stored: Private<Claim>) {
-    latest = stored.read_for_index(@status).latest
+    filed = stored.read_for_index(@status)
     @traveler.add(stored.owner)
-    @status.add(latest.status.name)
-    @traveler_and_status.add((stored.owner, latest.status.name))
-    if latest.status is :accepted { @accepted.add(latest.at) }
+    @status.add(filed.status().name)
+    @traveler_and_status.add((stored.owner, filed.status().name))
+    if filed.status() is :accepted {
+      @accepted_in.add(month_key(filed.latest.at))
+    } else if not filed.prior.is_empty() {
+      @status.add(Status.accepted.name)
+      @traveler_and_status.add((stored.owner, Status.accepted.name))
+    }
+
+    for kept in filed.prior { @accepted_in.add(month_key(kept.step.at)) }
   }
 }
+
+pub fn month_key(at: Moment) -> (Int, Int) { (time.date(at).year, time.date(at).month) }
 
 pub type State {
   pub names: store.Table<Text, UserName> = store.Table(),  // by user id
@@ -138,8 +149,10 @@ pub State is saved_state.Stored {
     )
     proved require kept_decisions
 
-    kept_accepted =
-      tx.keeps_rule("an accepted claim never changes", claim_rules.accepted_is_final(before, after))
+    kept_accepted = tx.keeps_rule(
+      "an accepted version never changes",
+      claim_rules.accepted_is_final(before, after),
+    )
     proved require kept_accepted
 
     kept_history = tx.keeps_rule(

@@ -35,7 +35,7 @@ export mutation submit(edit db: State, edit tx: Tx, seen: Seen<Quote>) {
   }
 
   spec lines = statement.lines
-  waiting = Claim { email, statement, earlier, latest }
+  waiting = Claim { email, statement, earlier, latest, prior: filed?.versions() else [] }
   if quotas.count_submissions(waiting) > quotas.max_submissions {
     fail calls.invalid(
       "This trip has been submitted {quotas.max_submissions} times. Delete it, and enter it afresh."
@@ -82,6 +82,7 @@ fn withdrawn(filed: Claim, tx: Tx, number: Int) -> Claim {
     and result.latest.number == number
     and result.latest.total == filed.statement.total()
     and result.earlier == filed.history()
+    and result.prior == filed.versions()
   claim identical(result.statement, filed.statement) and result.email == filed.email
 
   filed.followed_by(Step {
