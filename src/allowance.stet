@@ -6,13 +6,14 @@ import ../share/rates { Destination, Rate }
 import ../share/statement { Line, Outcome, Statement }
 import ./meal_rules { rate_of, was_away }
 
-// All that an allowance depends on.
+// All that an allowance depends on. A correction has `kept_rates`, by meal and destination id.
 pub data Facts {
   itinerary: Itinerary,
   places: Map<Text, Destination>,  // each stop's destination, by id
   hours: MealHours,
   provided: List<Slot>,
   on_other_trips: Set<Slot>,
+  kept_rates: Map<(Slot, Text), Rate> = Map(),
 }
 
 pub fn statement_for(facts: Facts) -> Statement {
@@ -48,7 +49,7 @@ pub fn lay_out(facts: Facts) -> List<Line> {
     every j, b in result { i == j or a.slot != b.slot }
   }
 
-  // The rate is that of the place last reached, for that meal on that date.
+  // The rate is that of the place last reached, for that meal on that date, unless one is kept.
   claim every line in result { has_right_rate(facts, line) }
 
   slots_away(facts).map(slot => line_for(facts, slot))
@@ -93,7 +94,8 @@ fn line_for(facts: Facts, slot: Slot) -> Line {
 
   destination_id = facts.itinerary.stop_at(slot.falls_at(facts.hours)).destination_id
   place = facts.places.get(destination_id) else panic("the facts have each stop's destination")
-  rate = place.rates_on(slot.date).for_meal(slot.meal)
+  rate =
+    facts.kept_rates.get((slot, destination_id)) else place.rates_on(slot.date).for_meal(slot.meal)
   Line {
     slot,
     destination_id,
@@ -119,7 +121,8 @@ spec fn is_due(facts: Facts, slot: Slot) -> Bool {
 spec fn has_right_rate(facts: Facts, line: Line) -> Bool {
   meal_rules.is_at_right_place(facts.itinerary, facts.hours, line)
     and facts.places.get(line.destination_id) is some(place)
-    and line.rate == rate_of(place, line.slot)
+    and line.rate
+      == (facts.kept_rates.get((line.slot, line.destination_id)) else rate_of(place, line.slot))
 }
 
 spec fn are_distinct<T: Equal>(items: [T]) -> Bool {

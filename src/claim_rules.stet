@@ -2,8 +2,8 @@
 // before a change with the State after it.
 import server/private_rows { Private }
 import server/store
-import ../share/meals { Slot }
-import ../share/rates { Destination }
+import ../share/meals { MealHours, Slot }
+import ../share/rates { Destination, Rate }
 import ../share/remarks { Remark }
 import ../share/statement { Line, Statement, accounts_for }
 import ./meal_rules
@@ -122,7 +122,7 @@ pub fn pays_only_meals_due(before: State, after: State) -> Bool {
     trip = inside(stored_trip)
     filed.statement.lines.all(line => {
       line.outcome is not :paid
-        or (trip.itinerary.is_away_at(line.slot.falls_at(after.policy.hours))
+        or (trip.itinerary.is_away_at(line.slot.falls_at(hours_due(after, filed)))
           and not trip.provided.has(line.slot))
     })
   })
@@ -135,9 +135,14 @@ pub fn copies_its_trip(before: State, after: State) -> Bool {
     stored_trip = after.trips.get(id) else return false
     stored_trip.owner == stored.owner
       and inside(stored).statement.itinerary == inside(stored_trip).itinerary
-      and inside(stored).statement.hours == after.policy.hours
+      and inside(stored).statement.hours == hours_due(after, inside(stored))
       and meal_rules.follows_marks(inside(stored).statement.lines, inside(stored_trip).provided)
   })
+}
+
+// A correction has the hours of the version that it corrects.
+fn hours_due(db: State, filed: Claim) -> MealHours {
+  if filed.prior.last() is some(kept) { kept.statement.hours } else { db.policy.hours }
 }
 
 pub fn lists_each_meal_once(before: State, after: State) -> Bool {
@@ -159,21 +164,31 @@ pub fn has_full_years(before: State, after: State) -> Bool {
 pub fn has_saved_rates(before: State, after: State) -> Bool {
   after.claims.all_changes(before.claims, (_, _, new_row) => {
     filed = inside(new_row else return true)
-    filed.status() is not :waiting or agrees_with_places(after.destinations, filed.statement)
+    if filed.status() is not :waiting { return true }
+    kept =
+      filed.prior.last() else return agrees_with_places(after.destinations, filed.statement, [])
+    agrees_with_places(after.destinations, filed.statement, kept.statement.lines)
   })
 }
 
-fn agrees_with_places(places: Destinations, laid_out: Statement) -> Bool {
-  claim result == is_at_saved_rates(places, laid_out)
+// `accepted` has the lines of the version that this corrects, if there is one.
+fn agrees_with_places(places: Destinations, laid_out: Statement, accepted: [Line]) -> Bool {
+  claim result == is_at_saved_rates(places, laid_out, accepted)
 
+  listed = Set.of(accepted.map(line => (line.slot, copy line.destination_id)))
+  priced = Set.of(accepted.map(line => (line.slot, copy line.destination_id, line.rate)))
   laid_out.itinerary.stops.all(stop => is_named(places, laid_out, stop.destination_id))
     and laid_out.lines.all(line => {
       meal_rules.has_right_place(laid_out.itinerary, laid_out.hours, line)
-        and has_rate(places, line)
+        and if listed.has((line.slot, line.destination_id)) {
+          priced.has((line.slot, line.destination_id, line.rate))
+        } else {
+          has_rate(places, line)
+        }
     })
 }
 
-pub spec fn is_at_saved_rates(places: Destinations, laid_out: Statement) -> Bool {
+pub spec fn is_at_saved_rates(places: Destinations, laid_out: Statement, accepted: [Line]) -> Bool {
   opaque
   has_names = every stop in laid_out.itinerary.stops {
     is_named(places, laid_out, stop.destination_id)
@@ -181,8 +196,16 @@ pub spec fn is_at_saved_rates(places: Destinations, laid_out: Statement) -> Bool
 
   has_names and every line in laid_out.lines {
     meal_rules.is_at_right_place(laid_out.itinerary, laid_out.hours, line)
-      and has_rate(places, line)
+      and if accepted.any(kept => is_same_meal_and_place(kept, line)) {
+        accepted.any(kept => is_same_meal_and_place(kept, line) and kept.rate == line.rate)
+      } else {
+        has_rate(places, line)
+      }
   }
+}
+
+spec fn is_same_meal_and_place(a: Line, b: Line) -> Bool {
+  a.slot == b.slot and a.destination_id == b.destination_id
 }
 
 // An approver knows a destination only by its name.
@@ -211,8 +234,7 @@ fn repeats_a_meal(db: State, id: Str, stored: Private<Claim>) -> Bool {
   for row in db.claims.all_with_key(it => it.traveler, stored.owner).keys() {
     found = db.claims.get(row) else continue
     if row != id
-        and inside(found).status().is_standing()
-        and inside(stored).statement.pays_a_meal_of(inside(found).statement) {
+        and any_standing(inside(found), held => inside(stored).statement.pays_a_meal_of(held)) {
       return true
     }
   }
@@ -220,13 +242,21 @@ fn repeats_a_meal(db: State, id: Str, stored: Private<Claim>) -> Bool {
   false
 }
 
+// Tests what holds a claim's meals: its latest accepted version, and a submission that's waiting.
+// This doesn't call `Claim.accepted`, or a mistake there would change the rules too.
+fn any_standing(filed: Claim, is_so: fn(Statement) -> Bool) -> Bool {
+  (filed.status().is_standing() and is_so(filed.statement))
+    or (filed.status() is not :accepted
+      and filed.prior.last() is some(kept)
+      and is_so(kept.statement.value))
+}
+
 // Whether the row is a standing claim of this person's that pays a meal which `laid_out` pays too.
 pub spec fn pays_same_meal(row: Private<Claim>?, owner: Str, laid_out: Statement) -> Bool {
   opaque
   row is some(stored)
     and stored.owner == owner
-    and inside(stored).status().is_standing()
-    and laid_out.pays_a_meal_of(inside(stored).statement)
+    and any_standing(inside(stored), held => laid_out.pays_a_meal_of(held))
 }
 
 pub fn provided_meals_are_unpaid(before: State, after: State) -> Bool {
@@ -245,8 +275,7 @@ fn is_paid_elsewhere(db: State, id: Str, owner: Text, laid_out: Statement) -> Bo
   for row in db.claims.all_with_key(it => it.traveler, owner).keys() {
     found = db.claims.get(row) else continue
     if row != id
-        and inside(found).status().is_standing()
-        and laid_out.provided_but_paid_by(inside(found).statement) is not none {
+        and any_standing(inside(found), held => laid_out.provided_but_paid_by(held) is not none) {
       return true
     }
   }
@@ -260,8 +289,7 @@ pub spec fn pays_provided_meal(row: Private<Claim>?, owner: Str, laid_out: State
   opaque
   row is some(stored)
     and stored.owner == owner
-    and inside(stored).status().is_standing()
-    and laid_out.provided_but_paid_by(inside(stored).statement) is not none
+    and any_standing(inside(stored), held => laid_out.provided_but_paid_by(held) is not none)
 }
 
 // A meal belongs to the standing claim that has it first, whether that pays it or says that it was
@@ -297,8 +325,11 @@ fn meals_elsewhere(db: State, id: Str, owner: Text) -> Set<Slot> {
     }
 
     found = db.claims.get(row) else continue
-    if row != id and inside(found).status().is_standing() {
-      add_meals(edit taken, inside(found).statement.lines)
+    if row == id { continue }
+    other = inside(found)
+    if other.status().is_standing() { add_meals(edit taken, other.statement.lines) }
+    if other.status() is not :accepted and other.prior.last() is some(kept) {
+      add_meals(edit taken, kept.statement.lines)
     }
   }
 
@@ -334,8 +365,7 @@ pub spec fn has_meal(row: Private<Claim>?, owner: Str, slot: Slot) -> Bool {
   opaque
   row is some(stored)
     and stored.owner == owner
-    and inside(stored).status().is_standing()
-    and accounts_for(inside(stored).statement.lines, slot)
+    and any_standing(inside(stored), held => accounts_for(held.lines, slot))
 }
 
 // A meal that has been questioned on any of a person's claims is only paid with an answer, which

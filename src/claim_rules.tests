@@ -341,6 +341,86 @@ test "a claim can't hide a mark by putting its meal down to another trip" {
   }) == "a claim has its own trip's itinerary and marks, and the saved meal hours"
 }
 
+// ## Corrections
+
+// Ann's day trip has been accepted. Since then, Oslo's lunch has risen to $30 and moved to 13:00.
+fn after_acceptance() -> State {
+  var db = State {}, dearer = oslo()
+  db.destinations.insert("oslo", oslo())
+  force_claim(edit db, "1", step(:accepted, "pat"))
+  dearer.rates.lunch = 30
+  db.destinations.put("oslo", dearer)
+  db.destinations.insert("riga", riga())
+  db.policy.hours.lunch = at(1, 13).time
+  db
+}
+
+fn force_correct(edit db: State, trip: Trip, spoil: fn(edit Statement)) {
+  was = copy inside(db.claims.get("1") else panic("there's one claim"))
+  var statement = pricing.statement_for(db, trip, Set(), was.accepted())
+  spoil(edit statement)
+  latest = Step { ..step(:waiting, "ann"), total: statement.total() }
+  db.claims.put("1", Private("ann", Claim { ..was.followed_by(latest), statement }))
+}
+
+fn two_days() -> Trip {
+  var trip = day_trip(1)
+  trip.itinerary.returned = at(2, 14)
+  trip
+}
+
+fn objection_to_correction(trip: Trip, spoil: fn(edit Statement)) -> Text? {
+  var before = after_acceptance()
+  before.trips.put("1", Private("ann", trip))
+  objection_from(before, "ann", :traveler, db => force_correct(edit db, trip, spoil))
+}
+
+test "a correction keeps its hours, and the rate of each meal that stays at its destination" {
+  expect objection_to_correction(two_days(), shown => {
+    expect shown.lines.map(line => line.rate) == [25, 45.50, 15, 30]
+  }) is none
+
+  expect objection_to_correction(two_days(), shown => { shown.lines[0].rate = 30 }) == rule_on_rates
+  expect objection_to_correction(two_days(), shown => { shown.lines[3].rate = 25 }) == rule_on_rates
+  expect objection_to_correction(two_days(), shown => { shown.hours.lunch = at(1, 13).time })
+    == "a claim has its own trip's itinerary and marks, and the saved meal hours"
+
+  var moved = day_trip(1)
+  moved.itinerary.stops[0].destination_id = "riga"
+  expect objection_to_correction(moved, _ => {}) is none
+  expect objection_to_correction(moved, shown => { shown.lines[0].rate = 25 }) == rule_on_rates
+}
+
+test "an accepted version holds its meals until it's replaced, and a waiting correction holds its own" {
+  (status, day) =
+    (each(Status.waiting, Status.returned, Status.withdrawn, Status.accepted), each(1, 2))
+  is_held = status is :waiting or (day == 2) == (status is :accepted)
+  var before = after_acceptance()
+  force_correct(edit before, day_trip(2), _ => {})
+  if status is not :waiting { move_to(edit before, status, "someone") }
+  (lunch, dinner) = (slot(day, :lunch), slot(day, :dinner))
+  paying = objection_from(before, "ann", :traveler, db => force_submit(edit db, "2", day_trip(day)))
+  leaving = objection_from(
+    before,
+    "ann",
+    :traveler,
+    db => force_submit(edit db, "2", day_trip(day), [lunch, dinner]),
+  )
+  marking = objection_from(before, "ann", :traveler, db => force_submit(edit db, "2", Trip {
+    ..day_trip(day),
+    provided: [lunch, dinner],
+  }))
+
+  if is_held {
+    expect paying == "nobody is paid for a meal on two trips" and leaving is none
+    expect marking == "no other claim pays a meal that this one calls provided"
+  } else {
+    expect paying is none and leaving == rule_on_meals_taken and marking is none
+  }
+}
+
+// ## Questions
+
 const rule_on_answers = "a questioned meal is only paid once it's been answered"
 
 fn about_dinner(status: Status, number: Int, amount: Amount = 45.50, text: Str = "Words") -> Step {

@@ -91,7 +91,7 @@ export query one(user: User, db: State, now: Now, id: Text) -> TripDetail {
     status,
     entered: Entry(trip.itinerary),
     statement: laid_out,
-    obstacle: obstacle(db, who, laid_out, questions, now),
+    obstacle: obstacle(db, who, id, laid_out, questions, now),
     events: if filed is some(found) { history.events(db, found) } else { [] },
     threads: history.threads(db, id, said),
     questions,
@@ -101,13 +101,15 @@ export query one(user: User, db: State, now: Now, id: Text) -> TripDetail {
 pub fn obstacle(
   db: State,
   who: Viewer,
+  id: Str,
   laid_out: Statement,
   questions: [OpenQuestion],
   now: Moment,
 ) -> Text? {
   claim if result is none {
-    every id: Text {
-      not claim_rules.pays_provided_meal(db.claims.row(id), who.id, laid_out)
+    every other_id: Text {
+      other_id == id
+        or not claim_rules.pays_provided_meal(db.claims.row(other_id), who.id, laid_out)
     }
   }
 
@@ -121,7 +123,7 @@ pub fn obstacle(
     return "You can submit this once your return has passed on the office's clock ({db.policy.zone})."
   }
 
-  if pricing.disagreement(db, who, laid_out) is some(found) { return advice_on(found) }
+  if pricing.disagreement(db, who, id, laid_out) is some(found) { return advice_on(found) }
   if laid_out.total() == 0 { return "There's nothing to claim on this trip." }
   if not questions.all(question => question.is_settled) {
     return "Answer each question, or stop claiming its meal."
@@ -131,8 +133,8 @@ pub fn obstacle(
 }
 
 fn advice_on(found: Disagreement) -> Text {
-  (slot, purpose) = (found.slot, found.paid_by.statement.itinerary.purpose)
-  remedy = if found.paid_by.status() is :accepted {
+  (slot, purpose) = (found.slot, found.purpose)
+  remedy = if found.is_accepted {
     "That one is final, so clear the mark here, and tell an approver if it was paid by mistake."
   } else {
     "Withdraw that one and mark it there too, or clear the mark here."

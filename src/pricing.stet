@@ -1,7 +1,7 @@
 // Gathers from the store what a trip's allowance depends on.
-import ../share/meals { Slot }
-import ../share/rates { Destination }
-import ../share/statement { Statement, accounts_for }
+import ../share/meals { MealHours, Slot }
+import ../share/rates { Destination, Rate }
+import ../share/statement { Line, Statement, accounts_for }
 import ./access { Viewer }
 import ./allowance { Facts }
 import ./claim_rules { has_meal, pays_provided_meal, pays_same_meal }
@@ -15,34 +15,50 @@ pub fn current_statement(db: State, trip: Trip, filed: Claim?, taken: Set<Slot>)
   statement_for(db, trip, taken)
 }
 
-pub fn statement_to_submit(db: State, who: Viewer, trip: Trip) -> Statement {
-  claim every id: Text { not pays_same_meal(db.claims.row(id), who.id, result) }
+// `accepted` is the version that this corrects, if it's a correction.
+pub fn statement_to_submit(
+  db: State,
+  who: Viewer,
+  id: Str,
+  trip: Trip,
+  accepted: Statement?,
+) -> Statement {
+  claim every other_id: Text {
+    other_id == id or not pays_same_meal(db.claims.row(other_id), who.id, result)
+  }
 
   claim every line in result.lines {
     line.outcome is :provided
-      or (line.outcome is :on_other_trip)
-        == any id: Text { has_meal(db.claims.row(id), who.id, line.slot) }
+      or (line.outcome is :on_other_trip) == any other_id: Text {
+        other_id != id and has_meal(db.claims.row(other_id), who.id, line.slot)
+      }
   }
 
-  statement_for(db, trip, meals_taken(db, who))
+  statement_for(db, trip, meals_taken(db, who, apart_from: id), accepted)
 }
 
-// The meals that the traveler's standing claims account for. That includes those that were
-// provided, or a second trip could claim a meal that the first says was free.
-pub fn meals_taken(db: State, who: Viewer) -> Set<Slot> {
+// The meals that the traveler's waiting claims and accepted versions account for. That includes
+// those that were provided, or a second trip could claim a meal that the first says was free.
+pub fn meals_taken(db: State, who: Viewer, apart_from: Str = "") -> Set<Slot> {
   claim every slot: Slot {
-    result.has(slot) == any claim_id: Text { has_meal(db.claims.row(claim_id), who.id, slot) }
+    result.has(slot) == any claim_id: Text {
+      claim_id != apart_from and has_meal(db.claims.row(claim_id), who.id, slot)
+    }
   }
 
   var taken = Set<Slot>()
   ids = db.claims.all_with_key(it => it.traveler, who.id).keys()
   for done, id in ids {
     invariant every slot: Slot {
-      taken.has(slot) == any i in 0..done { has_meal(db.claims.row(ids[i]), who.id, slot) }
+      taken.has(slot) == any i in 0..done {
+        ids[i] != apart_from and has_meal(db.claims.row(ids[i]), who.id, slot)
+      }
     }
 
+    if id == apart_from { continue }
     filed = access.own_claim(db, who, id) else continue
-    if filed.status().is_standing() { add_meals(edit taken, filed.statement) }
+    if filed.accepted() is some(accepted) { add_meals(edit taken, accepted) }
+    if filed.status() is :waiting { add_meals(edit taken, filed.statement) }
   }
 
   taken
@@ -58,32 +74,48 @@ fn add_meals(edit taken: Set<Slot>, laid_out: Statement) {
   }
 }
 
-// A meal that a trip marks as provided, and a standing claim that pays it.
-pub data Disagreement { slot: Slot, paid_by: Claim }
+// A meal that a trip marks as provided, and the name of another trip whose claim pays it.
+pub data Disagreement { slot: Slot, purpose: Text, is_accepted: Bool }
 
-pub fn disagreement(db: State, who: Viewer, laid_out: Statement) -> Disagreement? {
-  claim (result is not none)
-    == any id: Text { pays_provided_meal(db.claims.row(id), who.id, laid_out) }
+pub fn disagreement(db: State, who: Viewer, id: Str, laid_out: Statement) -> Disagreement? {
+  claim (result is not none) == any other_id: Text {
+    other_id != id and pays_provided_meal(db.claims.row(other_id), who.id, laid_out)
+  }
 
-  for claim_id in db.claims.all_with_key(it => it.traveler, who.id).keys() {
-    filed = access.own_claim(db, who, claim_id) else continue
-    if filed.status().is_standing()
-        and laid_out.provided_but_paid_by(filed.statement) is some(slot) {
-      return Disagreement { slot, paid_by: filed }
+  for other_id in db.claims.all_with_key(it => it.traveler, who.id).keys() {
+    if other_id == id { continue }
+    filed = access.own_claim(db, who, other_id) else continue
+    if filed.accepted() is some(accepted)
+        and laid_out.provided_but_paid_by(accepted) is some(slot) {
+      return Disagreement { slot, purpose: accepted.itinerary.purpose, is_accepted: true }
+    }
+
+    if filed.status() is :waiting and laid_out.provided_but_paid_by(filed.statement) is some(slot) {
+      return Disagreement { slot, purpose: filed.statement.itinerary.purpose, is_accepted: false }
     }
   }
 
   none
 }
 
-pub fn statement_for(db: State, trip: Trip, taken: Set<Slot>) -> Statement {
-  claim result.itinerary == trip.itinerary and result.hours == db.policy.hours
-  claim meal_rules.is_complete(result.lines, trip.itinerary, db.policy.hours)
+pub fn hours_for(db: State, accepted: Statement?) -> MealHours {
+  accepted?.hours else db.policy.hours
+}
+
+pub fn statement_for(
+  db: State,
+  trip: Trip,
+  taken: Set<Slot>,
+  accepted: Statement? = none,
+) -> Statement {
+  spec hours = accepted?.hours else db.policy.hours
+  claim result.itinerary == trip.itinerary and result.hours == hours
+  claim meal_rules.is_complete(result.lines, trip.itinerary, hours)
   claim meal_rules.follows_marks(result.lines, trip.provided)
-  claim claim_rules.is_at_saved_rates(db.destinations, result)
+  claim claim_rules.is_at_saved_rates(db.destinations, result, accepted?.lines else [])
   claim every line in result.lines {
     if line.outcome is :paid {
-      trip.itinerary.is_away_at(line.slot.falls_at(db.policy.hours))
+      trip.itinerary.is_away_at(line.slot.falls_at(hours))
         and not trip.provided.has(line.slot)
         and not taken.has(line.slot)
     }
@@ -96,10 +128,15 @@ pub fn statement_for(db: State, trip: Trip, taken: Set<Slot>) -> Statement {
   allowance.statement_for(Facts {
     itinerary: trip.itinerary,
     places: places_on(db, trip),
-    hours: db.policy.hours,
+    hours: hours_for(db, accepted),
     provided: trip.provided,
     on_other_trips: taken,
+    kept_rates: rates_in(accepted?.lines else []),
   })
+}
+
+fn rates_in(lines: [Line]) -> Map<(Slot, Text), Rate> {
+  Map.of(lines, line => ((line.slot, copy line.destination_id), line.rate))
 }
 
 fn places_on(db: State, trip: Trip) -> Map<Text, Destination> {

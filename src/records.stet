@@ -68,6 +68,18 @@ pub fn Claim.count_versions(self) -> Int {
   if @status() is :accepted { @prior.size + 1 } else { @prior.size }
 }
 
+// The latest accepted version, which stands until a correction is accepted.
+pub fn Claim.accepted(self) -> read Statement? {
+  if @status() is :accepted { return @statement }
+  @corrects()
+}
+
+// The version that was standing when this was last submitted.
+pub fn Claim.corrects(self) -> read Statement? {
+  kept = try @prior.last()
+  kept.statement.value
+}
+
 // The claim as it stood when that version had just been accepted.
 pub fn Claim.version(self, number: Int) -> Claim? {
   if not (1 <= number <= @count_versions()) { return none }

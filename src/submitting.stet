@@ -15,10 +15,10 @@ import ./trips
 export mutation submit(edit db: State, edit tx: Tx, seen: Seen<Quote>) {
   (who, id) = (access.writer(tx), seen.value.version.id)
   (trip, filed) = (access.editable_trip(db, who, id), access.own_claim(db, who, id))
-  statement = pricing.statement_to_submit(db, who, trip)
+  statement = pricing.statement_to_submit(db, who, id, trip, filed?.accepted())
   seen.check_unchanged(Quote { version: Version(id, trip, filed), total: statement.total() })
   questions = answers.to_submit(db, who, id, trip, filed, statement)
-  if my_trips.obstacle(db, who, statement, questions, tx.now) is some(reason) {
+  if my_trips.obstacle(db, who, id, statement, questions, tx.now) is some(reason) {
     fail calls.invalid(reason)
   }
 

@@ -61,7 +61,8 @@ view Payments(payments: List<Payment>, currency: Str) {
     data_table.column("approver", "Accepted by"),
     data_table.column("total", "Amount"),
   ]
-  live table = data_table.table(payments, paid => "{paid.id}/{paid.version}", @columns, is_paged: false)
+  live table =
+    data_table.table(payments, paid => "{paid.id}/{paid.version}", @columns, is_paged: false)
 
   <data_table.GroupedTable
     table={@table}
