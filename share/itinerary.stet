@@ -29,6 +29,13 @@ pub fn Itinerary.is_away_at(self, at: When) -> Bool {
   @left.position() <= at.position() < @returned.position()
 }
 
+// A stop that's removed and entered again gets a new id, which isn't a change.
+pub fn Itinerary.is_same_as(self, other: Itinerary) -> Bool {
+  (@purpose, @left, @returned) == (other.purpose, other.left, other.returned)
+    and @stops.map(stop => Stop { ..stop, id: 0 })
+      == other.stops.map(stop => Stop { ..stop, id: 0 })
+}
+
 // The stop last reached. On the way out, that's taken to be the first.
 pub fn Itinerary.stop_at(self, at: When) -> Stop {
   @stops.last_where(stop => stop.arrived.position() <= at.position()) else @stops[0]

@@ -55,9 +55,10 @@ pub fn trip_ids(db: State, who: Viewer) -> List<Text> {
 
 pub fn editable_trip(db: State, who: Viewer, id: Str) -> Trip {
   found = trip(db, who, id)
-  match own_claim(db, who, id)?.status() else :draft {
+  match found.status(own_claim(db, who, id)) {
     :waiting => fail calls.invalid("This trip is waiting for approval. Withdraw it first.")
-    :accepted => fail calls.invalid("This claim has been accepted, so its trip can't change.")
+    :accepted =>
+      fail calls.invalid("This claim has been accepted. To change it, start a correction.")
     :draft | :returned | :withdrawn => found
   }
 }

@@ -8,13 +8,14 @@ import ./account { joined, signed_in }
 import ./allowance { at, february, slot }
 import ./answers
 import ./company { stop }
+import ./corrections { correct, give_reason }
 import ./destinations
 import ./entry { Entry }
 import ./main { play }
 import ./payroll
 import ./people { invited }
 import ./review { approve, question }
-import ./submitting { seen_by, submitted }
+import ./submitting { seen_by, send_in, submitted }
 import ./trips
 
 // This fails if a user can see or change what's another's, or use what's only for staff. It finds
@@ -201,6 +202,13 @@ fn add_trips(name: Str, user: TestClient, admin: TestClient) {
   user.send(Server.submitting.delete(seen_by(user, dropped)))
   _ = submitted(user, day_trip("Claim of {name}", place, 3))
   approve(admin, submitted(user, day_trip("Accepted for {name}", place, 4)))
+  corrected = submitted(user, day_trip("Corrected by {name}", place, 6))
+  approve(admin, corrected)
+  correct(user, corrected)
+  user.send(Server.corrections.discard(seen_by(user, corrected)))
+  correct(user, corrected)
+  user.send(Server.trips.set_provided(corrected, [slot(6, :lunch)], true))
+  give_reason(user, corrected, "Hosted, says {name}")
   doubted = submitted(user, day_trip("Returned to {name}", place, 5))
   question(admin, doubted, [slot(5, :lunch), slot(5, :dinner)])
   _ = user.send(

@@ -107,11 +107,30 @@ pub fn stays_within_quotas(before: State, after: State) -> Bool {
   })
 }
 
+// Once a trip has been accepted, a change to it has to start, edit or discard a correction.
 pub fn standing_trips_are_locked(before: State, after: State) -> Bool {
-  after.trips.all_changes(before.trips, (id, old_row, _) => {
+  after.trips.all_changes(before.trips, (id, old_row, new_row) => {
     stored = before.claims.get(id) else return true
-    old_row is none or not inside(stored).status().is_standing()
+    (filed, was) = (inside(stored), inside(old_row else return true))
+    if filed.status() is :waiting { return false }
+    if filed.count_versions() == 0 { return true }
+    trip = inside(new_row else return false)
+    was.correction?.of_version == filed.count_versions()
+      or trip.correction?.of_version == filed.count_versions()
   })
+}
+
+pub fn corrections_are_explained(before: State, after: State) -> Bool {
+  after.claims.all_changes(before.claims, (_, _, new_row) => {
+    filed = inside(new_row else return true)
+    kept = filed.prior.last() else return true
+    filed.status() is not :waiting
+      or (not filed.latest.reason.is_blank() and differs(filed.statement, kept.statement.value))
+  })
+}
+
+fn differs(now: Statement, was: Statement) -> Bool {
+  now.lines != was.lines or not now.itinerary.is_same_as(was.itinerary)
 }
 
 pub fn pays_only_meals_due(before: State, after: State) -> Bool {

@@ -6,7 +6,7 @@ import ../share/remarks { Remark }
 import ../share/status { Status }
 import ./allowance { at, february, oslo, riga, slot }
 import ./pricing
-import ./records { Step, Trip }
+import ./records { Correction, Step, Trip }
 import ./roles { Role }
 import ./state { day_trip }
 
@@ -359,7 +359,7 @@ fn force_correct(edit db: State, trip: Trip, spoil: fn(edit Statement)) {
   was = copy inside(db.claims.get("1") else panic("there's one claim"))
   var statement = pricing.statement_for(db, trip, Set(), was.accepted())
   spoil(edit statement)
-  latest = Step { ..step(:waiting, "ann"), total: statement.total() }
+  latest = Step { ..step(:waiting, "ann"), total: statement.total(), reason: "My mistake." }
   db.claims.put("1", Private("ann", Claim { ..was.followed_by(latest), statement }))
 }
 
@@ -417,6 +417,34 @@ test "an accepted version holds its meals until it's replaced, and a waiting cor
   } else {
     expect paying is none and leaving == rule_on_meals_taken and marking is none
   }
+}
+
+test "a correction has a reason, and differs by more than a stop's id" {
+  rule = "a correction changes something, and says why"
+  var renumbered = day_trip(1), before = after_acceptance()
+  renumbered.itinerary.stops[0].id = 7
+  expect objection_to_correction(each(day_trip(1), renumbered), _ => {}) == rule
+  before.trips.put("1", Private("ann", two_days()))
+  expect objection_from(before, "ann", :traveler, db => {
+    force_correct(edit db, two_days(), _ => {})
+    rewrite(edit db, filed => { filed.latest.reason = " " })
+  }) == rule
+}
+
+test "an accepted trip only changes by a correction of its latest version, and is never removed" {
+  (rule, status) = (
+    "a trip is locked while its claim stands",
+    each(Status.waiting, Status.returned, Status.accepted),
+  )
+  var before = after_acceptance()
+  force_correct(edit before, two_days(), _ => {})
+  if status is not :waiting { move_to(edit before, status, "pat") }
+  correcting = Trip { ..two_days(), correction: Correction { of_version: 1 } }
+  broken =
+    objection_from(before, "ann", :admin, db => db.trips.put("1", Private("ann", correcting)))
+  expect if status is :returned { broken is none } else { broken == rule }
+  before.trips.put("1", Private("ann", correcting))
+  expect objection_from(before, "ann", :admin, db => db.trips.remove("1")) == rule
 }
 
 // ## Questions

@@ -17,6 +17,7 @@ import ./records { Claim, Trip }
 import ./state { State }
 import ./years
 
+// A trip that has been accepted is listed as its accepted version, with any open `correction`.
 pub data TripRow {
   key id: Text,
   purpose: Text,
@@ -25,6 +26,7 @@ pub data TripRow {
   returned: time.Date,
   status: Status,
   total: Amount,
+  correction: Status?,
 }
 
 pub TripRow is fields.Fields
@@ -33,16 +35,18 @@ export query list(user: User, db: State) -> List<TripRow> {
   who = access.viewer(user)
   taken = pricing.meals_taken(db, who)
   access.trip_ids(db, who).map(id => {
-    filed = access.own_claim(db, who, id)
-    laid_out = pricing.current_statement(db, access.trip(db, who, id), filed, taken)
+    (trip, filed) = (access.trip(db, who, id), access.own_claim(db, who, id))
+    laid_out = filed?.accepted() else pricing.current_statement(db, trip, filed, taken)
+    is_correcting = trip.open_correction(filed) is not none
     TripRow {
       id,
       purpose: laid_out.itinerary.purpose,
       route: laid_out.route(),
       left: laid_out.itinerary.left.date,
       returned: laid_out.itinerary.returned.date,
-      status: filed?.status() else :draft,
+      status: if is_correcting { :accepted } else { trip.status(filed) },
       total: laid_out.total(),
+      correction: if is_correcting { trip.status(filed) } else { none },
     }
   })
 }
@@ -77,9 +81,10 @@ pub data TripDetail {
 export query one(user: User, db: State, now: Now, id: Text) -> TripDetail {
   who = access.viewer(user)
   (trip, filed) = (access.trip(db, who, id), access.own_claim(db, who, id))
-  laid_out = pricing.current_statement(db, trip, filed, pricing.meals_taken(db, who))
+  laid_out =
+    pricing.current_statement(db, trip, filed, pricing.meals_taken(db, who, apart_from: id))
   said = discussion.about(db, who, who.id, filed, laid_out)
-  status = filed?.status() else :draft
+  status = trip.status(filed)
   questions: List<OpenQuestion> = if status.is_standing() {
     []
   } else {
@@ -91,7 +96,7 @@ export query one(user: User, db: State, now: Now, id: Text) -> TripDetail {
     status,
     entered: Entry(trip.itinerary),
     statement: laid_out,
-    obstacle: obstacle(db, who, id, laid_out, questions, now),
+    obstacle: obstacle(db, who, id, trip, filed, laid_out, questions, now),
     events: if filed is some(found) { history.events(db, found) } else { [] },
     threads: history.threads(db, id, said),
     questions,
@@ -102,6 +107,8 @@ pub fn obstacle(
   db: State,
   who: Viewer,
   id: Str,
+  trip: Trip,
+  filed: Claim?,
   laid_out: Statement,
   questions: [OpenQuestion],
   now: Moment,
@@ -124,7 +131,18 @@ pub fn obstacle(
   }
 
   if pricing.disagreement(db, who, id, laid_out) is some(found) { return advice_on(found) }
-  if laid_out.total() == 0 { return "There's nothing to claim on this trip." }
+  if filed?.accepted() is some(accepted) {
+    if laid_out.lines == accepted.lines and laid_out.itinerary.is_same_as(accepted.itinerary) {
+      return "Nothing has changed since the accepted version."
+    }
+
+    if (trip.open_correction(filed)?.reason else "").is_blank() {
+      return "Give a reason for the correction."
+    }
+  } else if laid_out.total() == 0 {
+    return "There's nothing to claim on this trip."
+  }
+
   if not questions.all(question => question.is_settled) {
     return "Answer each question, or stop claiming its meal."
   }
@@ -135,7 +153,7 @@ pub fn obstacle(
 fn advice_on(found: Disagreement) -> Text {
   (slot, purpose) = (found.slot, found.purpose)
   remedy = if found.is_accepted {
-    "That one is final, so clear the mark here, and tell an approver if it was paid by mistake."
+    "Correct {purpose} and wait for that to be accepted, or clear the mark here."
   } else {
     "Withdraw that one and mark it there too, or clear the mark here."
   }

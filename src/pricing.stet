@@ -11,8 +11,11 @@ import ./state { State }
 
 // A claim that stands keeps the statement that was submitted. Any other trip is priced afresh.
 pub fn current_statement(db: State, trip: Trip, filed: Claim?, taken: Set<Slot>) -> Statement {
-  if filed is some(found) and found.status().is_standing() { return found.statement }
-  statement_for(db, trip, taken)
+  match (trip.status(filed), filed) {
+    (:waiting, some(found)) => found.statement
+    (:accepted, some(found)) => found.accepted() else panic("an accepted trip has a version")
+    else => statement_for(db, trip, taken, filed?.accepted())
+  }
 }
 
 // `accepted` is the version that this corrects, if it's a correction.

@@ -9,12 +9,30 @@ import ../share/status { Status }
 // `asked_elsewhere` is how many questions other claims had had about the meal when this was saved.
 pub data Answer { slot: Slot, text: RemarkText, asked_elsewhere: Int = 0 }
 
+// An approver can't change a trip, so a correction isn't removed when it's accepted. It's open for
+// as long as the version that it corrects is the latest.
+pub data Correction { of_version: Int, reason: RemarkText = "", was_submitted: Bool = false }
+
 // `revision` goes up with each change.
 pub data Trip {
   itinerary: Itinerary,
   provided: List<Slot> = [],
   answers: List<Answer> = [],
   revision: Int = 1,
+  correction: Correction? = none,
+}
+
+pub fn Trip.open_correction(self, filed: Claim?) -> Correction? {
+  started = try @correction
+  if started.of_version == filed?.count_versions() { started } else { none }
+}
+
+// While a correction is open, this is the correction's status.
+pub fn Trip.status(self, filed: Claim?) -> Status {
+  found = filed else return :draft
+  if found.status() is :waiting or found.count_versions() == 0 { return found.status() }
+  open = @open_correction(filed) else return :accepted
+  if open.was_submitted { found.status() } else { :draft }
 }
 
 pub fn Trip.answer_about(self, slot: Slot) -> Answer {
@@ -22,7 +40,8 @@ pub fn Trip.answer_about(self, slot: Slot) -> Answer {
 }
 
 // Something that was done to a claim, with the status and the total that it then had. The
-// `remarks` of a return are its questions, and those of a submission are its answers.
+// `remarks` of a return are its questions, and those of a submission are its answers. A
+// submission has a `reason` if it's a correction.
 //
 // `number` counts the steps of all claims. It says which of two came first, where their times may
 // be equal, or reversed by a clock that was set back. It's 0 in steps that earlier releases saved.
@@ -33,6 +52,7 @@ pub data Step {
   total: Amount,
   remarks: List<Remark> = [],
   number: Int = 0,
+  reason: RemarkText = "",
 }
 
 // A version of a claim, as it was accepted by `step`. Its statement is frozen so that reading a

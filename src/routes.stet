@@ -5,6 +5,7 @@ import server/verbs { Verbs }
 import ./account
 import ./account_mail
 import ./answers
+import ./corrections
 import ./destinations
 import ./my_trips
 import ./office
@@ -28,6 +29,7 @@ pub fn config() -> http.Config {
 pub fn add(edit router: backend.Router) {
   account.add_routes(edit router)
   answers.add_routes(edit router)
+  corrections.add_routes(edit router)
   destinations.add_routes(edit router)
   my_trips.add_routes(edit router)
   office.add_routes(edit router)

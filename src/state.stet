@@ -191,6 +191,12 @@ pub State is saved_state.Stored {
     )
     proved require kept_locks
 
+    kept_reasons = tx.keeps_rule(
+      "a correction changes something, and says why",
+      claim_rules.corrections_are_explained(before, after),
+    )
+    proved require kept_reasons
+
     kept_meals_due = tx.keeps_rule(
       "a meal is paid only if the traveler was away and it wasn't provided",
       claim_rules.pays_only_meals_due(before, after),

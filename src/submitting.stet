@@ -8,7 +8,7 @@ import ./claim_rules
 import ./my_trips { Quote, Version }
 import ./pricing
 import ./quotas
-import ./records { Claim, Step, Trip }
+import ./records { Claim, Correction, Step, Trip }
 import ./state { State }
 import ./trips
 
@@ -18,13 +18,14 @@ export mutation submit(edit db: State, edit tx: Tx, seen: Seen<Quote>) {
   statement = pricing.statement_to_submit(db, who, id, trip, filed?.accepted())
   seen.check_unchanged(Quote { version: Version(id, trip, filed), total: statement.total() })
   questions = answers.to_submit(db, who, id, trip, filed, statement)
-  if my_trips.obstacle(db, who, id, statement, questions, tx.now) is some(reason) {
+  if my_trips.obstacle(db, who, id, trip, filed, statement, questions, tx.now) is some(reason) {
     fail calls.invalid(reason)
   }
 
   email = tx.members.get(who.id)?.name else panic("the caller has an account")
   earlier = filed?.history() else []
   remarks = questions.map(question => question.answer)
+  open = trip.open_correction(filed)
   latest = Step {
     status: :waiting,
     by_id: who.id,
@@ -32,18 +33,24 @@ export mutation submit(edit db: State, edit tx: Tx, seen: Seen<Quote>) {
     total: statement.total(),
     remarks,
     number: db.next_step_number(),
+    reason: open?.reason else "",
   }
 
   spec lines = statement.lines
   waiting = Claim { email, statement, earlier, latest, prior: filed?.versions() else [] }
   if quotas.count_submissions(waiting) > quotas.max_submissions {
-    fail calls.invalid(
-      "This trip has been submitted {quotas.max_submissions} times. Delete it, and enter it afresh."
-    )
+    remedy = if open is none {
+      "Delete it, and enter it afresh."
+    } else {
+      "It can't be corrected again."
+    }
+
+    fail calls.invalid("This trip has been submitted {quotas.max_submissions} times. {remedy}")
   }
 
   db.claims.put(id, Private(who.id, waiting))
-  trips.save(edit db, tx, id, Trip { ..trip, answers: [] })
+  correction = open.map(it => Correction { ..it, was_submitted: true })
+  trips.save(edit db, tx, id, Trip { ..trip, answers: [], correction })
 
   // The other claims are as they were when the trip was priced.
   prove claim_rules.fits_other_claims(db, id, who.id, lines)
@@ -66,13 +73,21 @@ export mutation withdraw(edit db: State, edit tx: Tx, seen: Seen<Version>) {
 export mutation delete(edit db: State, edit tx: Tx, seen: Seen<Version>) {
   (who, id) = (access.writer(tx), seen.value.id)
   (trip, filed) = (access.editable_trip(db, who, id), access.own_claim(db, who, id))
-  seen.check_unchanged(Version(id, trip, filed))
-  if filed is some(found) and found.status() is :returned {
-    number = db.next_step_number()
-    db.claims.put(id, Private(who.id, withdrawn(found, tx, number)))
+  if filed?.accepted() is not none {
+    fail calls.invalid("This claim has been accepted, so its trip can't be deleted.")
   }
 
+  seen.check_unchanged(Version(id, trip, filed))
+  give_up(edit db, tx, id, filed)
   db.trips.remove(id)
+}
+
+// Withdraws a claim that was returned, so that nobody is left waiting for its answers.
+pub fn give_up(edit db: State, tx: Tx, id: Str, filed: Claim?) {
+  if filed is some(found) and found.status() is :returned {
+    number = db.next_step_number()
+    db.claims.put(id, Private(tx.user_id, withdrawn(found, tx, number)))
+  }
 }
 
 fn withdrawn(filed: Claim, tx: Tx, number: Int) -> Claim {

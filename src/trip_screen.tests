@@ -178,7 +178,7 @@ test "the list has a traveler's own trips, latest first, and adds them up" with 
 }
 
 test "a traveler is told what to do about a provided meal that another claim pays" with test_tabs {
-  (is_accepted, advice) = each((false, "Withdraw that one"), (true, "tell an approver"))
+  (is_accepted, advice) = each((false, "Withdraw that one"), (true, "Correct Audit"))
   play(() => {
     firm = company.set_up()
     audit = submitted(firm.ann, firm.audit())

@@ -1,0 +1,266 @@
+import time
+import server/scenarios { TestClient, day, move_clock }
+import ../share/meals { Meal, Slot, When, clock_time }
+import ../share/policy { first_policy }
+import ../share/rates { Amount, Destination, Rates }
+import ./company { Company }
+import ./destinations
+import ./entry { Entry }
+import ./main { play }
+import ./office
+import ./payroll { sheet_rows }
+import ./people { invited }
+import ./review { approve, question }
+import ./submitting { seen_by, send_in, submitted }
+import ./trips { total }
+import ./allowance
+
+with scenarios
+
+// These trips are in 2026, and in February unless they say otherwise.
+pub fn on(date: Int, hour: Int, month: Int = 2) -> When {
+  When {
+    date: time.Date.of(2026, month, date) else panic("that's a date"),
+    time: clock_time(hour, 0),
+  }
+}
+
+pub fn meal_on(date: Int, meal: Meal) -> Slot { Slot { date: on(date, 0).date, meal } }
+
+pub fn day_in(place: Str, purpose: Str, date: Int = 2) -> Entry {
+  Entry {
+    purpose,
+    left: on(date, 6),
+    stops: [company.stop(1, place, on(date, 6))],
+    returned: on(date, 22),
+  }
+}
+
+// Ann's Audit was accepted for $85.50 in March 2027, and it's now April.
+pub fn accepted_audit() -> (Company, Text) {
+  move_clock(day * 30)
+  firm = company.set_up()
+  audit = submitted(firm.ann, day_in(firm.oslo, "Audit"))
+  approve(firm.pat, audit)
+  move_clock(day)
+  (firm, audit)
+}
+
+pub fn correct(traveler: TestClient, id: Str) {
+  traveler.send(Server.corrections.start(seen_by(traveler, id)))
+}
+
+pub fn give_reason(traveler: TestClient, id: Str, reason: Str = "My mistake.") {
+  _ = traveler.send(Server.corrections.explain(id, Edit.of("", reason)))
+}
+
+pub fn discard_it(traveler: TestClient, id: Str) {
+  traveler.send(Server.corrections.discard(seen_by(traveler, id)))
+}
+
+pub fn change_to(traveler: TestClient, id: Str, entered: Entry) {
+  was = traveler.send(Server.my_trips.one(id)).entered
+  _ = traveler.send(Server.trips.change(id, Edit.of(was, entered)))
+}
+
+pub fn submit_correction(traveler: TestClient, id: Str, entered: Entry) {
+  correct(traveler, id)
+  change_to(traveler, id, entered)
+  give_reason(traveler, id)
+  send_in(traveler, id)
+}
+
+pub fn correct_dinner(firm: Company, id: Str, is_provided: Bool = true) {
+  correct(firm.ann, id)
+  firm.ann.send(Server.trips.set_provided(id, [meal_on(2, :dinner)], is_provided))
+  give_reason(firm.ann, id)
+  send_in(firm.ann, id)
+}
+
+pub fn paid_in_april(firm: Company) -> List<Amount> {
+  firm.pat.send(Server.payroll.for_month(none)).payments.map(paid => paid.total)
+}
+
+fn expect_refused(traveler: TestClient, id: Str, words: Str) {
+  expect send_in(traveler, id) fails e and e.message.contains(words)
+}
+
+test "a correction needs a reason, and each that's accepted is a payroll row for its difference" {
+  play(() => {
+    (firm, audit) = accepted_audit()
+    before = firm.pat.send(Server.review.one(audit))
+    correct(firm.ann, audit)
+    firm.ann.send(Server.trips.set_provided(audit, [meal_on(2, :dinner)], true))
+    expect total(firm.ann, audit) == 40
+    expect_refused(firm.ann, audit, "Give a reason")
+    give_reason(firm.ann, audit, "The host paid.")
+    expect firm.pat.send(Server.review.one(audit)) == before
+    send_in(firm.ann, audit)
+    expect paid_in_april(firm).is_empty()
+    approve(firm.pat, audit)
+
+    correct(firm.ann, audit)
+    expect total(firm.ann, audit) == 40
+    firm.ann.send(Server.trips.set_provided(audit, [meal_on(2, :dinner)], false))
+    expect_refused(firm.ann, audit, "Give a reason")
+    give_reason(firm.ann, audit)
+    send_in(firm.ann, audit)
+    approve(firm.pat, audit)
+    trip: Text = "USD,2026-02-02,2026-02-02,{audit}"
+    expect sheet_rows(firm.pat, "2027-03")
+      == ["ann,ann@example.com,Audit,2027-03-31,pat,85.50,{trip},1"]
+    expect sheet_rows(firm.pat, "2027-04") == [
+      "ann,ann@example.com,Audit,2027-04-01,pat,-45.50,{trip},2",
+      "ann,ann@example.com,Audit,2027-04-01,pat,45.50,{trip},3",
+    ]
+  })
+}
+
+test "a trip that's being moved holds both days' meals, until that's withdrawn or accepted" {
+  is_accepted = each(false, true)
+  play(() => {
+    (firm, audit) = accepted_audit()
+    submit_correction(firm.ann, audit, day_in(firm.oslo, "Stocktake", date: 3))
+    others = [day_in(firm.oslo, "Visit"), day_in(firm.oslo, "Fair", date: 3)].map(
+      entered => firm.ann.send(Server.trips.add(entered))
+    )
+    expect others.map(id => total(firm.ann, id)) == [0, 0]
+    if is_accepted {
+      approve(firm.pat, audit)
+      expect others.map(id => total(firm.ann, id)) == [85.50, 0]
+      expect sheet_rows(firm.pat, "2027-04")
+        == ["ann,ann@example.com,Stocktake,2027-04-01,pat,0.00,USD,2026-02-03,2026-02-03,{audit},2"]
+    } else {
+      firm.ann.send(Server.submitting.withdraw(seen_by(firm.ann, audit)))
+      expect others.map(id => total(firm.ann, id)) == [0, 85.50]
+    }
+
+    expect sheet_rows(firm.pat, "2027-03")
+      == ["ann,ann@example.com,Audit,2027-03-31,pat,85.50,USD,2026-02-02,2026-02-02,{audit},1"]
+  })
+}
+
+test "a correction keeps its hours and its meals' rates, and other meals take the present rates" {
+  play(() => {
+    (firm, audit) = accepted_audit()
+    dearer = Destination {
+      name: "Oslo, Norway",
+      rates: Rates { breakfast: 20, lunch: 30, dinner: 50 },
+    }
+
+    _ = firm.admin.send(Server.destinations.change(firm.oslo, Edit.of(allowance.oslo(), dearer)))
+    var earlier = copy first_policy
+    earlier.hours.breakfast = clock_time(5, 0)
+    _ = firm.admin.send(Server.office.set_policy(Edit.of(first_policy, earlier)))
+
+    correct(firm.ann, audit)
+    give_reason(firm.ann, audit)
+    expect total(firm.ann, audit) == 85.50
+    expect_refused(firm.ann, audit, "Nothing has changed")
+    change_to(firm.ann, audit, firm.to_oslo("Audit", on(2, 6), on(3, 8)))
+    expect total(firm.ann, audit) == 105.50
+    change_to(firm.ann, audit, day_in(firm.riga, "Audit"))
+    expect total(firm.ann, audit) == 40.25
+    change_to(firm.ann, audit, Entry {
+      ..day_in(firm.oslo, "Audit"),
+      stops: [company.stop(9, firm.oslo, on(2, 6))],
+    })
+
+    expect_refused(firm.ann, audit, "Nothing has changed")
+  })
+}
+
+test "a correction with no edits gains the meals that another trip has let go" {
+  play(() => {
+    (firm, _) = accepted_audit()
+    plan = submitted(firm.ann, firm.to_oslo("Plan", on(1, 6, month: 6), on(2, 22, month: 6)))
+    tour = submitted(firm.ann, firm.to_oslo("Tour", on(1, 6, month: 6), on(3, 8, month: 6)))
+    expect total(firm.ann, plan) == 171 and total(firm.ann, tour) == 15
+    firm.ann.send(Server.submitting.withdraw(seen_by(firm.ann, plan)))
+    firm.ann.send(Server.submitting.delete(seen_by(firm.ann, plan)))
+    approve(firm.pat, tour)
+    correct(firm.ann, tour)
+    expect total(firm.ann, tour) == 186
+    give_reason(firm.ann, tour)
+    send_in(firm.ann, tour)
+    approve(firm.pat, tour)
+    expect paid_in_april(firm) == [15, 171]
+  })
+}
+
+test "a mark that clashes with an accepted claim waits until that claim's correction is accepted" {
+  play(() => {
+    (firm, audit) = accepted_audit()
+    evening = firm.ann.send(Server.trips.add(firm.to_oslo("Evening", on(2, 18), on(3, 8))))
+    firm.ann.send(Server.trips.set_provided(evening, [meal_on(2, :dinner)], true))
+    expect_refused(firm.ann, evening, "Correct Audit")
+    correct_dinner(firm, audit)
+    expect_refused(firm.ann, evening, "Correct Audit")
+    approve(firm.pat, audit)
+    send_in(firm.ann, evening)
+    expect total(firm.ann, evening) == 15
+
+    // Evening now says that it was provided, so Audit can't have it back.
+    correct_dinner(firm, audit, is_provided: false)
+    expect total(firm.ann, audit) == 40
+  })
+}
+
+test "a discarded correction leaves the accepted version, and the next begins as that" {
+  play(() => {
+    (firm, audit) = accepted_audit()
+    submit_correction(firm.ann, audit, day_in(firm.riga, "Stocktake", date: 3))
+    firm.ann.send(Server.submitting.withdraw(seen_by(firm.ann, audit)))
+    expect firm.ann.send(Server.submitting.delete(seen_by(firm.ann, audit))) fails e
+      and e.message.contains("can't be deleted")
+    discard_it(firm.ann, audit)
+    standing = firm.ann.send(Server.my_trips.one(audit))
+    expect standing.status is :accepted and standing.statement.total() == 85.50
+    expect standing.events.map(event => event.total) == [85.50, 85.50, 40.25, 40.25]
+    expect_refused(firm.ann, audit, "been accepted")
+
+    correct(firm.ann, audit)
+    afresh = firm.ann.send(Server.my_trips.one(audit))
+    expect afresh.status is :draft and afresh.entered == day_in(firm.oslo, "Audit")
+  })
+}
+
+test "only the traveler corrects a claim, one correction at a time, and another approver decides it" {
+  play(() => {
+    ((firm, audit), (bo, _)) = (accepted_audit(), invited("bo"))
+    others = [bo, copy firm.pat, copy firm.admin]
+    for other in others {
+      expect other.send(Server.corrections.start(seen_by(firm.ann, audit))) fails e
+        and e.kind is :not_found
+    }
+
+    correct_dinner(firm, audit)
+    expect correct(firm.ann, audit) fails e and e.message.contains("already has an open correction")
+    expect attempts(firm, firm.ann, audit) == [400, 400, 400, 400, 400]
+    firm.ann.send(Server.submitting.withdraw(seen_by(firm.ann, audit)))
+    expect correct(firm.ann, audit) fails e and e.message.contains("already has an open correction")
+    for other in others {
+      expect attempts(firm, other, audit) == [404, 404, 404, 404, 404]
+    }
+
+    board = submitted(firm.pat, day_in(firm.oslo, "Board"))
+    expect correct(firm.pat, board) fails e and e.message.contains("Only an accepted claim")
+    approve(firm.admin, board)
+    submit_correction(firm.pat, board, day_in(firm.riga, "Board"))
+    expect approve(firm.pat, board) fails e and e.kind is :forbidden
+    expect question(firm.pat, board, [meal_on(2, :lunch)]) fails e and e.kind is :forbidden
+  })
+}
+
+// Tries each way to change, submit or discard Ann's correction, and gives the replies' statuses.
+fn attempts(firm: Company, person: TestClient, id: Str) -> List<Int> {
+  shown = firm.ann.send(Server.my_trips.one(id))
+  replies = [
+    person.post_call(Server.trips.change(id, Edit.of(shown.entered, day_in(firm.riga, "Audit")))),
+    person.post_call(Server.trips.set_provided(id, [meal_on(2, :lunch)], true)),
+    person.post_call(Server.corrections.explain(id, Edit.of("My mistake.", "No reason."))),
+    person.post_call(Server.submitting.submit(Seen.of(shown.quote))),
+    person.post_call(Server.corrections.discard(Seen.of(shown.quote.version))),
+  ]
+  replies.map(reply => reply.status())
+}
