@@ -9,6 +9,7 @@ import ./access { Viewer }
 import ./claim_rules { covers, has_every_answer, is_answered, was_said }
 import ./discussion
 import ./meal_rules
+import ./pricing
 import ./records { Answer, Claim, Said, Trip }
 import ./state { State }
 import ./trips
@@ -25,13 +26,12 @@ pub fn to_submit(
   filed: Claim?,
   laid_out: Statement,
 ) -> List<OpenQuestion> {
-  proved require filed?.status() != :accepted
-  proved require meal_rules.is_complete(laid_out.lines, trip.itinerary, db.policy.hours)
+  proved require meal_rules.is_complete(laid_out.lines, trip.itinerary, laid_out.hours)
   claim if succeeds and result.all(open => open.is_settled) {
     has_every_answer(db, who.id, laid_out.lines, result.map(open => open.answer))
   }
 
-  said = discussion.about(db, who, who.id, filed, laid_out)
+  said = discussion.about(db, who, who.id, filed, laid_out, filed?.accepted())
 
   // A last word that needs no answer is a good enough reply to every question before it.
   prove every line in laid_out.lines {
@@ -114,7 +114,10 @@ export mutation write(
   who = access.writer(tx)
   var trip = access.editable_trip(db, who, id)
   thread = discussion.on_any_claim(db, who, who.id, Set.of([slot]))
-  is_listed = trip.itinerary.is_away_at(slot.falls_at(db.policy.hours))
+  filed = access.own_claim(db, who, id)
+  accepted = filed?.accepted()
+  is_listed = trip.itinerary.is_away_at(slot.falls_at(pricing.hours_for(db, accepted)))
+    or accepted?.line(slot) is not none
   if not thread.any(it => is_listed or it.claim_id == id) {
     fail calls.invalid("There's no open question about that meal.")
   }

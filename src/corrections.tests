@@ -13,7 +13,9 @@ import ./people { invited }
 import ./review { approve, question }
 import ./submitting { seen_by, send_in, submitted }
 import ./trips { total }
+import ./account
 import ./allowance
+import ./answers
 
 with scenarios
 
@@ -263,4 +265,95 @@ fn attempts(firm: Company, person: TestClient, id: Str) -> List<Int> {
     person.post_call(Server.corrections.discard(Seen.of(shown.quote.version))),
   ]
   replies.map(reply => reply.status())
+}
+
+// ## Questions
+
+pub fn answer_on(traveler: TestClient, id: Str, slot: Slot) {
+  _ = traveler.send(Server.answers.write(id, slot, Edit.of("", "That's right.")))
+}
+
+fn words_shown(traveler: TestClient, id: Str) -> List<Text> {
+  threads = traveler.send(Server.my_trips.one(id)).threads
+  threads.flat_map(thread => thread.messages.map(message => Text(message.remark.text)))
+}
+
+test "a question on a discarded correction holds up a new one, and any trip that pays its meal" {
+  is_separate = each(false, true)
+  play(() => {
+    (firm, audit) = accepted_audit()
+    longer = firm.to_oslo("Audit", on(2, 6), on(3, 13))
+    submit_correction(firm.ann, audit, longer)
+    expect total(firm.ann, audit) == 125.50
+    question(firm.pat, audit, [meal_on(3, :lunch)])
+    discard_it(firm.ann, audit)
+    expect total(firm.ann, audit) == 85.50 and paid_in_april(firm).is_empty()
+    expect words_shown(firm.ann, audit).is_empty()
+    expect firm.ann.send(Server.account.me()).to_answer == 0
+
+    id = if is_separate {
+      firm.ann.send(Server.trips.add(day_in(firm.oslo, "Fair", date: 3)))
+    } else {
+      correct(firm.ann, audit)
+      change_to(firm.ann, audit, longer)
+      give_reason(firm.ann, audit)
+      audit
+    }
+
+    expect words_shown(firm.ann, id) == ["Wasn't this provided?"]
+    expect_refused(firm.ann, id, "Answer each question")
+    answer_on(firm.ann, id, meal_on(3, :lunch))
+    send_in(firm.ann, id)
+  })
+}
+
+// This leaves April with -$85.50 for Ann, and $40.25 for Bo.
+pub fn corrected_to_nothing() -> Company {
+  ((firm, audit), (bo, _)) = (accepted_audit(), invited("bo"))
+  submit_correction(firm.ann, audit, firm.to_oslo("Audit", on(2, 8), on(2, 9)))
+  expect firm.pat.send(Server.review.one(audit)).statement.lines.is_empty()
+  expect question(firm.pat, audit, [meal_on(3, :dinner)]) fails e
+    and e.message.contains("isn't on this claim")
+  question(firm.pat, audit, [meal_on(2, :dinner)])
+  expect_refused(firm.ann, audit, "Answer each question")
+  answer_on(firm.ann, audit, meal_on(2, :dinner))
+  send_in(firm.ann, audit)
+  approve(firm.pat, audit)
+  approve(firm.pat, submitted(bo, day_in(firm.riga, "Visit")))
+  firm
+}
+
+test "a correction may come to nothing, and a question about a meal that it drops needs an answer" {
+  play(() => {
+    firm = corrected_to_nothing()
+    expect paid_in_april(firm) == [-85.50, 40.25]
+    expect sheet_rows(firm.pat, "2027-05").is_empty()
+  })
+}
+
+test "a correction needs an answer for a meal that it keeps, if that's been questioned since" {
+  play(() => {
+    (firm, audit) = accepted_audit()
+    evening = submitted(firm.ann, firm.to_oslo("Evening", on(2, 18), on(3, 8)))
+    question(firm.pat, evening, [meal_on(2, :dinner)])
+    var later = copy first_policy
+    later.hours.dinner = clock_time(23, 0)
+    _ = firm.admin.send(Server.office.set_policy(Edit.of(first_policy, later)))
+    expect words_shown(firm.ann, audit).is_empty()
+    expect submit_correction(firm.ann, audit, day_in(firm.oslo, "Stocktake")) fails e
+      and e.message.contains("Answer each question")
+    answer_on(firm.ann, audit, meal_on(2, :dinner))
+    send_in(firm.ann, audit)
+  })
+}
+
+test "a correction shows what's been said about a meal that it drops" {
+  play(() => {
+    (firm, audit) = accepted_audit()
+    evening = submitted(firm.ann, firm.to_oslo("Evening", on(2, 18), on(3, 8)))
+    question(firm.pat, evening, [meal_on(2, :dinner)])
+    submit_correction(firm.ann, audit, firm.to_oslo("Audit", on(2, 6), on(2, 17)))
+    expect words_shown(firm.ann, audit) == ["Wasn't this provided?"]
+    expect firm.pat.send(Server.review.one(audit)).threads.size == 1
+  })
 }

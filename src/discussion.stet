@@ -7,20 +7,21 @@ import ./claim_rules { has_said, was_said }
 import ./records { Claim, Said }
 import ./state { State }
 
-// Gives the oldest first. It covers the meals that the trip lists, and any that its claim has a
-// message about. For an accepted claim, it stops at the acceptance.
+// Gives the oldest first. It covers the meals that the trip lists, those of any version that it
+// `corrects`, and any that its claim has a message about.
 pub fn about(
   db: State,
   who: Viewer,
   traveler_id: Text,
   filed: Claim?,
   laid_out: Statement,
+  corrects: Statement?,
 ) -> List<Said> {
   claim if succeeds {
     every one in result { was_said(db, traveler_id, one) }
   }
 
-  claim if succeeds and filed?.status() != :accepted {
+  claim if succeeds {
     every one: Said {
       if was_said(db, traveler_id, one)
           and laid_out.lines.any(line => line.slot == one.remark.slot) {
@@ -36,17 +37,39 @@ pub fn about(
   }
 
   var meals = Set.of(laid_out.lines.map(line => line.slot))
+  for line in corrects?.lines else [] { meals.add(line.slot) }
   for step in filed?.history() else [] {
     for remark in step.remarks { meals.add(remark.slot) }
   }
 
-  var said = on_any_claim(db, who, traveler_id, meals)
-  if filed is some(found) and found.status() is :accepted {
-    acceptance = found.order_of(found.earlier.size)
-    said.retain(it => it.order <= acceptance)
+  on_any_claim(db, who, traveler_id, meals).sorted_by(it => it.order)
+}
+
+// The same for a claim as it was submitted. For an accepted one, it stops at the acceptance.
+pub fn about_claim(db: State, who: Viewer, traveler_id: Text, filed: Claim) -> List<Said> {
+  claim if succeeds {
+    every one in result { was_said(db, traveler_id, one) }
   }
 
-  said.sorted_by(it => it.order)
+  claim if succeeds and filed.status() is not :accepted {
+    every one: Said {
+      if was_said(db, traveler_id, one)
+          and filed.statement.lines.any(line => line.slot == one.remark.slot) {
+        result.has(one)
+      }
+    }
+  }
+
+  claim if succeeds {
+    every i in 0..result.size {
+      every j in 0..i { result[j].order <= result[i].order }
+    }
+  }
+
+  said = about(db, who, traveler_id, filed, filed.statement, filed.corrects())
+  if filed.status() is not :accepted { return said }
+  acceptance = filed.order_of(filed.earlier.size)
+  said.filter(it => it.order <= acceptance)
 }
 
 // Gives them a claim at a time, and not in the order that they were said.

@@ -24,7 +24,8 @@ fn shown(histories: [List<Step>]) -> List<Text> {
   }
 
   who = access.writer(saved_state.fake_tx("ann", Moment.epoch(), 0))
-  about(db, who, "ann", access.own_claim(db, who, "0"), statement).map(it => it.remark.text)
+  filed = access.own_claim(db, who, "0") else panic("there's a first claim")
+  about_claim(db, who, "ann", filed).map(it => it.remark.text)
 }
 
 test "messages that earlier releases saved go by their times, and come before any newer one" {

@@ -83,8 +83,13 @@ export query one(user: User, db: State, now: Now, id: Text) -> TripDetail {
   (trip, filed) = (access.trip(db, who, id), access.own_claim(db, who, id))
   laid_out =
     pricing.current_statement(db, trip, filed, pricing.meals_taken(db, who, apart_from: id))
-  said = discussion.about(db, who, who.id, filed, laid_out)
   status = trip.status(filed)
+  said = if status is :accepted and filed?.version(filed?.count_versions() else 0) is some(accepted) {
+    discussion.about_claim(db, who, who.id, accepted)
+  } else {
+    discussion.about(db, who, who.id, filed, laid_out, filed?.accepted())
+  }
+
   questions: List<OpenQuestion> = if status.is_standing() {
     []
   } else {

@@ -2,6 +2,7 @@
 import server/scenarios
 import ./allowance { at }
 import ./company
+import ./corrections { discard_it, submit_correction }
 import ./main { play }
 import ./review { approve }
 import ./submitting { seen_by, send_in, submitted }
@@ -23,6 +24,9 @@ test "a person has up to 500 trips that aren't accepted, counting claims that th
     _ = firm.pat.send(adding)
 
     approve(firm.pat, waiting)
+
+    // It's still accepted.
+    submit_correction(firm.ann, waiting, firm.to_oslo("Audit", at(1, 6), at(1, 22)))
     firm.ann.send(Server.submitting.delete(seen_by(firm.ann, drafts[0])))
     for _ in 0..2 { _ = firm.ann.send(adding) }
     expect firm.ann.send(adding) fails e and e.message.contains("500 trips")
@@ -41,5 +45,24 @@ test "a trip is submitted up to 50 times, and can still be deleted after that" {
 
     expect send_in(firm.ann, id) fails e and e.message.contains("50 times")
     firm.ann.send(Server.submitting.delete(seen_by(firm.ann, id)))
+  })
+}
+
+test "a correction's submissions count toward its trip's 50, and it can still be discarded" {
+  set_time_limit(5m)
+  play(() => {
+    firm = company.set_up()
+    id = submitted(firm.ann, firm.audit())
+    approve(firm.pat, id)
+    shorter = firm.to_oslo("Audit", at(1, 6), at(1, 22))
+    for _ in 0..49 {
+      submit_correction(firm.ann, id, shorter)
+      firm.ann.send(Server.submitting.withdraw(seen_by(firm.ann, id)))
+      discard_it(firm.ann, id)
+    }
+
+    expect submit_correction(firm.ann, id, shorter) fails e
+      and e.message == "This trip has been submitted 50 times. It can't be corrected again."
+    discard_it(firm.ann, id)
   })
 }

@@ -10,7 +10,7 @@ import ./access { Filed }
 import ./account
 import ./discussion
 import ./history { Event, Thread }
-import ./records { Step }
+import ./records { Claim, Step }
 import ./state { State }
 
 // The submission that an approver was looking at. Every change to a claim adds a step.
@@ -36,7 +36,7 @@ pub data Question { key slot: Slot, text: RemarkText }
 export query one(user: User, db: State, id: Text) -> ClaimDetail {
   who = access.viewer(user)
   filed = access.claim_to_read(db, who, id)
-  said = discussion.about(db, who, filed.traveler_id, filed.record, filed.record.statement)
+  said = discussion.about_claim(db, who, filed.traveler_id, filed.record)
   ClaimDetail {
     submission: Submission(id, filed),
     traveler: account.name_of(db, filed.traveler_id),
@@ -63,7 +63,7 @@ export mutation send_back(
 ) {
   filed = access.claim_to_decide(db, access.writer(tx), seen.value.id)
   seen.check_unchanged(Submission(seen.value.id, filed))
-  decide(edit db, tx, seen.value.id, filed, :returned, checked(questions, filed.record.statement))
+  decide(edit db, tx, seen.value.id, filed, :returned, checked(questions, filed.record))
 }
 
 fn decide(edit db: State, tx: Tx, id: Str, filed: Filed, verdict: Status, asked: List<Remark>) {
@@ -79,21 +79,24 @@ fn decide(edit db: State, tx: Tx, id: Str, filed: Filed, verdict: Status, asked:
   db.claims.put(id, Private(filed.traveler_id, filed.record.followed_by(step)))
 }
 
-fn checked(questions: [Question], laid_out: Statement) -> List<Remark> {
+fn checked(questions: [Question], filed: Claim) -> List<Remark> {
   if questions.is_empty() { fail calls.invalid("Choose at least one meal to question.") }
   var asked = List<Remark>()
   for question in questions {
-    line = laid_out.line(question.slot)
-      else fail calls.invalid("One of those meals isn't on this claim.")
+    (slot, line) = (question.slot, filed.statement.line(question.slot))
+    if line is none and filed.corrects()?.line(slot) is none {
+      fail calls.invalid("One of those meals isn't on this claim.")
+    }
+
     if question.text.is_blank() {
       fail calls.invalid("Write a question for each meal that you chose.")
     }
 
-    if asked.any(other => other.slot == line.slot) {
+    if asked.any(other => other.slot == slot) {
       fail calls.invalid("Ask one question about each meal.")
     }
 
-    asked.push(Remark { slot: line.slot, amount: line.amount(), text: question.text })
+    asked.push(Remark { slot, amount: line?.amount() else 0, text: question.text })
   }
 
   asked
