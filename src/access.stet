@@ -34,6 +34,11 @@ pub fn writer(tx: Tx) -> Viewer {
   Viewer { id: tx.user_id, rank: tx.role }
 }
 
+// Whoever may read a claim may read each of its accepted versions.
+pub fn version_of(filed: Claim?, number: Int) -> Claim {
+  filed?.version(number) else fail calls.not_found("This claim has no such version.")
+}
+
 // ## Travelers
 
 // Returns none if the row is someone else's.

@@ -8,15 +8,16 @@ import ./account { joined, signed_in }
 import ./allowance { at, february, slot }
 import ./answers
 import ./company { stop }
-import ./corrections { correct, give_reason }
+import ./corrections { change_to, correct, discard_it, give_reason }
 import ./destinations
 import ./entry { Entry }
 import ./main { play }
 import ./payroll
 import ./people { invited }
 import ./review { approve, question }
-import ./submitting { seen_by, send_in, submitted }
+import ./submitting { seen_by, submitted }
 import ./trips
+import ./my_trips
 
 // This fails if a user can see or change what's another's, or use what's only for staff. It finds
 // each export by itself, and what's meant for everyone is listed here.
@@ -107,6 +108,27 @@ test "nobody can tell how a returned or withdrawn trip has been changed, or answ
         ann.post_call(
           Server.answers.write(returned, slot(20, :dinner), calls.Edit.of("", "I paid."))
         )
+      },
+    )
+    use_each_export(admin, place)
+  })
+}
+
+test "nobody can tell that a correction has been started, or what's in it" with scenarios {
+  set_time_limit(10m)
+  two_worlds.run(play, worlds => {
+    (admin, ann) = (signed_in("admin"), joined("ann"))
+    place = add_place("ann", admin)
+    id = submitted(ann, day_trip("Audit", place, 20))
+    approve(admin, id)
+    correct(ann, id)
+    _ = worlds.secretly_either(
+      owner: ann,
+      outsiders: [admin],
+      () => ann.post_call(Server.corrections.discard(seen_by(ann, id))),
+      () => {
+        change_to(ann, id, day_trip("Interview", place, 21))
+        ann.post_call(Server.corrections.explain(id, calls.Edit.of("", "It was an interview.")))
       },
     )
     use_each_export(admin, place)
@@ -205,10 +227,11 @@ fn add_trips(name: Str, user: TestClient, admin: TestClient) {
   corrected = submitted(user, day_trip("Corrected by {name}", place, 6))
   approve(admin, corrected)
   correct(user, corrected)
-  user.send(Server.corrections.discard(seen_by(user, corrected)))
+  discard_it(user, corrected)
   correct(user, corrected)
   user.send(Server.trips.set_provided(corrected, [slot(6, :lunch)], true))
   give_reason(user, corrected, "Hosted, says {name}")
+  _ = (user.send(Server.my_trips.one(corrected, 1)), admin.send(Server.review.one(corrected, 1)))
   doubted = submitted(user, day_trip("Returned to {name}", place, 5))
   question(admin, doubted, [slot(5, :lunch), slot(5, :dinner)])
   _ = user.send(

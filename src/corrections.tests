@@ -267,6 +267,41 @@ fn attempts(firm: Company, person: TestClient, id: Str) -> List<Int> {
   replies.map(reply => reply.status())
 }
 
+test "each accepted version reads as it did, to the traveler and the approvers, whatever follows" {
+  play(() => {
+    (firm, audit) = accepted_audit()
+    var originals: List<review.ClaimDetail> = [firm.pat.send(Server.review.one(audit))]
+    for (date, place) in [(2, copy firm.riga), (3, copy firm.oslo)] {
+      submit_correction(firm.ann, audit, day_in(place, "Audit of day {date}", date: date))
+      question(firm.pat, audit, [meal_on(2, :dinner)])
+      answer_on(firm.ann, audit, meal_on(2, :dinner))
+      send_in(firm.ann, audit)
+      approve(firm.pat, audit)
+      originals.push(firm.pat.send(Server.review.one(audit)))
+    }
+
+    submit_correction(firm.ann, audit, day_in(firm.riga, "Audit", date: 4))
+    expect originals.map(it => it.statement.total()) == [85.50, 40.25, 85.50]
+    expect originals.map(it => it.amendment?.was.total()) == [none, 85.50, 40.25]
+    for i, was in originals {
+      pats = firm.pat.send(Server.review.one(audit, i + 1))
+      anns = firm.ann.send(Server.my_trips.one(audit, i + 1))
+      expected = (was.status, was.statement, was.threads, was.amendment)
+      expect (pats.status, pats.statement, pats.threads, pats.amendment) == expected
+      expect (anns.status, anns.statement, anns.threads, anns.amendment) == expected
+      expect anns.versions == pats.versions and pats.versions.shown == i + 1 and not pats.may_decide
+    }
+
+    for number in [0, 4, Int.min_value(), Int.max_value()] {
+      expect firm.pat.send(Server.review.one(audit, number)) fails e and e.kind is :not_found
+      expect firm.ann.send(Server.my_trips.one(audit, number)) fails e and e.kind is :not_found
+    }
+
+    expect firm.ann.send(Server.review.one(audit, 1)) fails e and e.kind is :forbidden
+    expect firm.pat.send(Server.my_trips.one(audit, 1)) fails e and e.kind is :not_found
+  })
+}
+
 // ## Questions
 
 pub fn answer_on(traveler: TestClient, id: Str, slot: Slot) {

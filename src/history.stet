@@ -2,12 +2,14 @@
 import ../share/meals { Slot }
 import ../share/rates { Amount }
 import ../share/remarks { Remark }
+import ../share/statement { Statement }
 import ../share/status { Status }
 import ./account
 import ./records { Claim, Said }
 import ./state { State }
 
-pub data Event { status: Status, person: Text, at: Moment, total: Amount }
+// Only a correction's submission has a `reason`.
+pub data Event { status: Status, person: Text, at: Moment, total: Amount, reason: Text }
 
 // Gives the oldest first.
 pub fn events(db: State, filed: Claim) -> List<Event> {
@@ -18,7 +20,34 @@ pub fn events(db: State, filed: Claim) -> List<Event> {
     person: account.name_of(db, step.by_id),
     at: step.at,
     total: step.total,
+    reason: step.reason,
   })
+}
+
+pub data Acceptance { key version: Int, at: Moment, total: Amount }
+
+// `shown` is the accepted version that's on the screen, if one is. `correction` is the status of
+// any that has followed the last of them.
+pub data Versions { accepted: List<Acceptance>, shown: Int?, correction: Status? }
+
+pub fn acceptances(filed: Claim?) -> List<Acceptance> {
+  var listed = List<Acceptance>()
+  for i, kept in filed?.versions() else [] {
+    listed.push(Acceptance { version: i + 1, at: kept.step.at, total: kept.step.total })
+  }
+
+  listed
+}
+
+// Why a correction was made, and the version that it's to be compared with.
+pub data Amendment { reason: Text, was: Statement }
+
+// Returns none unless what was last submitted is a correction.
+pub fn amendment(filed: Claim) -> Amendment? {
+  was = try filed.corrects()
+  submission = filed.history().last_where(step => step.status is :waiting)
+    else panic("a claim begins by being submitted")
+  Amendment { reason: submission.reason, was }
 }
 
 // `other_trip` names the trip that it was said on, unless that's the one being shown.

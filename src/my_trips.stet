@@ -10,7 +10,7 @@ import ./answers { OpenQuestion }
 import ./claim_rules
 import ./discussion
 import ./entry { Entry }
-import ./history { Event, Thread }
+import ./history { Amendment, Event, Thread, Versions }
 import ./office
 import ./pricing { Disagreement }
 import ./records { Claim, Trip }
@@ -37,16 +37,16 @@ export query list(user: User, db: State) -> List<TripRow> {
   access.trip_ids(db, who).map(id => {
     (trip, filed) = (access.trip(db, who, id), access.own_claim(db, who, id))
     laid_out = filed?.accepted() else pricing.current_statement(db, trip, filed, taken)
-    is_correcting = trip.open_correction(filed) is not none
+    correction = correction_status(trip, filed)
     TripRow {
       id,
       purpose: laid_out.itinerary.purpose,
       route: laid_out.route(),
       left: laid_out.itinerary.left.date,
       returned: laid_out.itinerary.returned.date,
-      status: if is_correcting { :accepted } else { trip.status(filed) },
+      status: if correction is none { trip.status(filed) } else { :accepted },
       total: laid_out.total(),
-      correction: if is_correcting { trip.status(filed) } else { none },
+      correction,
     }
   })
 }
@@ -76,16 +76,21 @@ pub data TripDetail {
   events: List<Event>,
   threads: List<Thread>,
   questions: List<OpenQuestion>,
+  versions: Versions,
+  amendment: Amendment?,
 }
 
-export query one(user: User, db: State, now: Now, id: Text) -> TripDetail {
+// With no `version`, this gives the open correction if there is one, and else the latest version.
+export query one(user: User, db: State, now: Now, id: Text, version: Int? = none) -> TripDetail {
   who = access.viewer(user)
   (trip, filed) = (access.trip(db, who, id), access.own_claim(db, who, id))
-  laid_out =
-    pricing.current_statement(db, trip, filed, pricing.meals_taken(db, who, apart_from: id))
-  status = trip.status(filed)
-  said = if status is :accepted and filed?.version(filed?.count_versions() else 0) is some(accepted) {
-    discussion.about_claim(db, who, who.id, accepted)
+  shown = if version is none and trip.status(filed) is :accepted { filed?.count_versions() } else { version }
+  accepted: Claim? = if shown is some(number) { access.version_of(filed, number) } else { none }
+  status = accepted?.status() else trip.status(filed)
+  laid_out = accepted?.statement
+    else pricing.current_statement(db, trip, filed, pricing.meals_taken(db, who, apart_from: id))
+  said = if accepted is some(found) {
+    discussion.about_claim(db, who, who.id, found)
   } else {
     discussion.about(db, who, who.id, filed, laid_out, filed?.accepted())
   }
@@ -105,7 +110,18 @@ export query one(user: User, db: State, now: Now, id: Text) -> TripDetail {
     events: if filed is some(found) { history.events(db, found) } else { [] },
     threads: history.threads(db, id, said),
     questions,
+    versions: Versions { accepted: history.acceptances(filed), shown, correction: correction_status(trip, filed) },
+    amendment: if accepted is some(found) { history.amendment(found) } else { open_amendment(trip, filed) },
   }
+}
+
+fn correction_status(trip: Trip, filed: Claim?) -> Status? {
+  if trip.open_correction(filed) is none { none } else { trip.status(filed) }
+}
+
+fn open_amendment(trip: Trip, filed: Claim?) -> Amendment? {
+  open = try trip.open_correction(filed)
+  Amendment { reason: open.reason, was: try filed?.accepted() }
 }
 
 pub fn obstacle(

@@ -9,13 +9,11 @@ import ./meal_rules
 import ./records { Claim, Trip }
 import ./state { State }
 
-// A claim that stands keeps the statement that was submitted. Any other trip is priced afresh.
+// For a trip that hasn't been accepted, or for a correction. One that's waiting keeps the statement
+// that was submitted, and any other is priced afresh.
 pub fn current_statement(db: State, trip: Trip, filed: Claim?, taken: Set<Slot>) -> Statement {
-  match (trip.status(filed), filed) {
-    (:waiting, some(found)) => found.statement
-    (:accepted, some(found)) => found.accepted() else panic("an accepted trip has a version")
-    else => statement_for(db, trip, taken, filed?.accepted())
-  }
+  if filed is some(found) and found.status() is :waiting { return found.statement }
+  statement_for(db, trip, taken, filed?.accepted())
 }
 
 // `accepted` is the version that this corrects, if it's a correction.

@@ -31,12 +31,13 @@ pub fn claim_shows_no_trip(
   change: TripChange,
   user: User,
   id: Text,
+  version: Int?,
 ) -> ProofOnly<Bool> fails nothing {
   claim result
 
-  before = outcome(() => review.one(user, db, id))
+  before = outcome(() => review.one(user, db, id, version))
   change.apply(edit db)
-  after = outcome(() => review.one(user, db, id))
+  after = outcome(() => review.one(user, db, id, version))
   proof_only(identical(before, after))
 }
 

@@ -4,7 +4,6 @@ import text_search
 import time
 import extra/data_table { Query, ServerPage }
 import server/backend { User }
-import server/private_rows { Private }
 import ../share/rates { Amount }
 import ../share/status { Status }
 import ./access { Viewer }
@@ -12,7 +11,8 @@ import ./account
 import ./records { Claim }
 import ./state { State }
 
-// `since` is when the claim got its present status.
+// `since` is when the claim got its present status. An accepted one has its `version`, and a
+// correction has its `difference` from the version before.
 pub data ClaimRow {
   key id: Text,
   traveler: Text,
@@ -23,6 +23,8 @@ pub data ClaimRow {
   since: Moment,
   total: Amount,
   is_own: Bool,
+  version: Int?,
+  difference: Amount?,
 }
 
 pub ClaimRow is fields.Fields
@@ -33,7 +35,16 @@ export query list(user: User, db: State, wanted: Status, query: Query) -> Server
   words = query.search_words()
   var rows = List<ClaimRow>()
   for found in db.claims.all_with_key(it => it.status, wanted.name) {
-    row = row_for(db, who, found.key(), found.value())
+    stored = found.value()
+    filed = access.as_approver(who, stored)
+
+    // While a claim is being corrected, the version that stands is still listed as accepted.
+    row = if filed.status() == wanted {
+      row_for(db, who, found.key(), stored.owner, filed)
+    } else {
+      row_for(db, who, found.key(), stored.owner, access.version_of(filed, filed.count_versions()))
+    }
+
     searched: Text = "{row.traveler} {row.purpose} {row.route}"
     if words.all(word => text_search.contains(searched, word)) { rows.push(row) }
   }
@@ -42,21 +53,22 @@ export query list(user: User, db: State, wanted: Status, query: Query) -> Server
   query.page_of(rows)
 }
 
-fn row_for(db: State, who: Viewer, id: Str, stored: Private<Claim>) -> ClaimRow {
-  claim if succeeds { result.total == access.as_approver(who, stored).latest.total }
+fn row_for(db: State, who: Viewer, id: Str, traveler_id: Str, filed: Claim) -> ClaimRow {
+  claim result.total == filed.latest.total
 
-  filed = access.as_approver(who, stored)
   trip = filed.statement.itinerary
   ClaimRow {
     id,
-    traveler: account.name_of(db, stored.owner),
+    traveler: account.name_of(db, traveler_id),
     purpose: trip.purpose,
     route: filed.statement.route(),
     left: trip.left.date,
     returned: trip.returned.date,
     since: filed.latest.at,
     total: filed.latest.total,
-    is_own: stored.owner == who.id,
+    is_own: traveler_id == who.id,
+    version: if filed.status() is :accepted { filed.count_versions() } else { none },
+    difference: filed.prior.last().map(kept => filed.latest.total - kept.step.total),
   }
 }
 

@@ -9,7 +9,7 @@ import ../share/status { Status }
 import ./access { Filed }
 import ./account
 import ./discussion
-import ./history { Event, Thread }
+import ./history { Amendment, Event, Thread, Versions }
 import ./records { Claim, Step }
 import ./state { State }
 
@@ -28,24 +28,35 @@ pub data ClaimDetail {
   statement: Statement,
   events: List<Event>,
   threads: List<Thread>,
+  versions: Versions,
+  amendment: Amendment?,
   may_decide: Bool,
 }
 
 pub data Question { key slot: Slot, text: RemarkText }
 
-export query one(user: User, db: State, id: Text) -> ClaimDetail {
+// With no `version`, this gives what was last submitted.
+export query one(user: User, db: State, id: Text, version: Int? = none) -> ClaimDetail {
   who = access.viewer(user)
   filed = access.claim_to_read(db, who, id)
-  said = discussion.about_claim(db, who, filed.traveler_id, filed.record)
+  shown = if version is some(number) { access.version_of(filed.record, number) } else { filed.record }
+  said = discussion.about_claim(db, who, filed.traveler_id, shown)
+  is_being_corrected = filed.record.status() is not :accepted and filed.record.count_versions() > 0
   ClaimDetail {
     submission: Submission(id, filed),
     traveler: account.name_of(db, filed.traveler_id),
-    email: filed.record.email,
-    status: filed.record.status(),
-    statement: filed.record.statement,
+    email: shown.email,
+    status: shown.status(),
+    statement: shown.statement,
     events: history.events(db, filed.record),
     threads: history.threads(db, id, said),
-    may_decide: access.decision_refusal(who, filed) is none,
+    versions: Versions {
+      accepted: history.acceptances(filed.record),
+      shown: if shown.status() is :accepted { shown.count_versions() } else { none },
+      correction: if is_being_corrected { filed.record.status() } else { none },
+    },
+    amendment: history.amendment(shown),
+    may_decide: version is none and access.decision_refusal(who, filed) is none,
   }
 }
 
