@@ -33,6 +33,10 @@ h1, .trip { overflow-wrap: anywhere }
 .sums { display: grid; gap: 0.25rem; font-variant-numeric: tabular-nums }
 .sums > div { display: flex; align-items: baseline; justify-content: space-between; gap: 1rem }
 .sums dt { color: var(--muted-foreground); font-weight: normal }
+.difference { padding-top: 0.75rem; border-top: 1px solid var(--border) }
+.reason { white-space: pre-wrap }
+.reference { overflow-wrap: anywhere }
+.versions [aria-current] { color: inherit; font-weight: 600; text-decoration: none }
 @media (width < 60rem) { .trip { grid-template-columns: minmax(0, 1fr) } }
 
 /* An itinerary is a line with a dot for each stop, and a ring for home. */

@@ -1,7 +1,7 @@
 // A claim's history, as the page is shown it.
 import ../share/meals { Slot }
 import ../share/rates { Amount }
-import ../share/remarks { Remark }
+import ../share/remarks { Remark, RemarkText }
 import ../share/statement { Statement }
 import ../share/status { Status }
 import ./account
@@ -40,7 +40,7 @@ pub fn acceptances(filed: Claim?) -> List<Acceptance> {
 }
 
 // Why a correction was made, and the version that it's to be compared with.
-pub data Amendment { reason: Text, was: Statement }
+pub data Amendment { reason: RemarkText, was: Statement }
 
 // Returns none unless what was last submitted is a correction.
 pub fn amendment(filed: Claim) -> Amendment? {

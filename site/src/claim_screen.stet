@@ -41,7 +41,7 @@ view ClaimScreen(id: Text) at "/claims/{id}" in Shell {
       <Meals detail={@detail} currency={@currency} doubts={edit @doubts}/>
     </div>
     <aside class="stack">
-      <Summary laid_out={@laid_out} currency={@currency}>
+      <Summary laid_out={@laid_out} amendment={@detail.amendment} currency={@currency}>
         if @detail.may_decide {
           <form
             edits={edit @doubts}

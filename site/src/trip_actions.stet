@@ -1,9 +1,13 @@
-// The buttons with which a traveler submits, withdraws or deletes a trip.
+// The buttons with which a traveler submits, withdraws, deletes or corrects a trip.
 import calls
+import editing { Draft }
+import form_state
 import icons { Icon }
 import router
 import widgets/dialog
 import widgets/toasts
+import ../../share/remarks { RemarkText }
+import ../../src/corrections
 import ../../src/my_trips { TripDetail, Version }
 import ../../src/submitting
 import ./answer_form
@@ -20,10 +24,15 @@ view Submit(trip: TripDetail) {
   live decision = calls.deciding_on(trip.quote)
   live obstacle: Text? = if trip.questions.any(answer_form.is_unsaved) {
     "Save your answers first."
+  } else if form_state.is_dirty("reason") {
+    "Save your reason first."
   } else {
     trip.obstacle
   }
 
+  if trip.amendment is some(amendment) {
+    <ReasonForm id={trip.quote.version.id} reason={amendment.reason}/>
+  }
   <button
     class="primary"
     disabled={@obstacle is not none}
@@ -35,6 +44,21 @@ view Submit(trip: TripDetail) {
     <Icon name={icons.send}/>"Submit for approval"
   </button>
   if @obstacle is some(reason) { <small class="muted">{reason}</small> }
+}
+
+view ReasonForm(id: Str, reason: RemarkText) {
+  var draft = Draft.of(reason)
+
+  <form
+    id="reason"
+    class="answer"
+    edits={edit @draft}
+    key={id}
+    on.submit={await Server.corrections.explain(id, form)}
+  >
+    <label>"Reason for the correction" <textarea value={edit @draft}></textarea></label>
+    <div class="row"><button class="small end">"Save reason"</button></div>
+  </form>
 }
 
 view Withdraw(version: Version) {
@@ -68,5 +92,43 @@ pub view Delete(version: Version) {
     }
   >
     "Delete"
+  </button>
+}
+
+pub view Correct(version: Version) {
+  live decision = calls.deciding_on(version)
+
+  <button
+    on.click={
+      await Server.corrections.start(@decision.seen)
+      router.replace("/trips/{version.id}")
+    }
+  >
+    <Icon name={icons.pencil}/>"Correct this claim"
+  </button>
+}
+
+pub view Discard(version: Version, is_draft: Bool) {
+  live decision = calls.deciding_on(version)
+  live detail = if is_draft {
+    "The accepted version will stand."
+  } else {
+    "The accepted version will stand. Approvers will still see what you submitted, marked as withdrawn."
+  }
+
+  <button
+    class="ghost"
+    on.click={
+      if await dialog.confirm(
+        "Discard this correction?",
+        detail: @detail,
+        accept: "Discard the correction",
+        is_destructive: true,
+      ) {
+        await Server.corrections.discard(@decision.seen)
+      }
+    }
+  >
+    "Discard"
   </button>
 }

@@ -1,11 +1,11 @@
 // What a trip's screen shows around its meals.
 import locale
 import ../../share/statement { Outcome, Statement }
-import ../../src/history { Event }
-import ./wording { money }
+import ../../src/history { Amendment, Event, Versions }
+import ./wording { StatusBadge, money }
 
 // `children` are the buttons that act on the total.
-pub view Summary(laid_out: Statement, currency: Str, children: view()) {
+pub view Summary(laid_out: Statement, amendment: Amendment?, currency: Str, children: view()) {
   <section class="card stack summary" aria-label="Allowance">
     <div>
       <h2>"Allowance"</h2>
@@ -24,6 +24,15 @@ pub view Summary(laid_out: Statement, currency: Str, children: view()) {
         currency={currency}
       />
     </dl>
+    if amendment is some(corrected) {
+      <dl class="sums difference">
+        <div><dt>"Accepted before"</dt><dd>{money(corrected.was.total(), currency)}</dd></div>
+        <div>
+          <dt>"Difference"</dt>
+          <dd><strong>{money(laid_out.total() - corrected.was.total(), currency)}</strong></dd>
+        </div>
+      </dl>
+    }
     children()
   </section>
 }
@@ -60,16 +69,70 @@ pub view Route(laid_out: Statement) {
   </section>
 }
 
+// Says which version or correction is on the screen. A claim that's never been corrected has no need.
+pub view VersionBadge(versions: Versions) {
+  if versions.shown is some(number) {
+    if versions.accepted.size > 1 or versions.correction is not none {
+      <span class="badge">"Version {number} of {versions.accepted.size}"</span>
+    }
+  } else if versions.correction is not none {
+    <span class="badge">"Correction of version {versions.accepted.size}"</span>
+  }
+}
+
+pub view Reference(id: Str) { <p class="reference"><small>"Reference {id}"</small></p> }
+
+// `section` is the first part of the screen's address.
+pub view VersionList(versions: Versions, section: Str, id: Str, currency: Str) {
+  if versions.accepted.size > 1 or versions.correction is not none {
+    <section class="card stack" aria-label="Versions">
+      <h2>"Versions"</h2>
+      <ol class="list versions">
+        for kept in versions.accepted {
+          <li>
+            <div>
+              <a
+                href="/{section}/{id}?version={kept.version}"
+                aria-current={if versions.shown == kept.version { "page" }}
+              >
+                "Version {kept.version}"
+              </a>
+              <small>
+                "Accepted {locale.moment_date(kept.at)}"
+                if kept.version == versions.accepted.size { ", and still stands" }
+              </small>
+            </div>
+            <span class="number">{money(kept.total, currency)}</span>
+          </li>
+        }
+        if versions.correction is some(current) {
+          <li>
+            <div>
+              <a href="/{section}/{id}" aria-current={if versions.shown is none { "page" }}>"Correction"</a>
+            </div>
+            <StatusBadge current={current}/>
+          </li>
+        }
+      </ol>
+    </section>
+  }
+}
+
 pub view History(events: [Event], currency: Str) {
   if not events.is_empty() {
     <section class="card stack" aria-label="History">
       <h2>"History"</h2>
       <ol class="list history">
         for i, step in events key i {
-          verb = if step.status is :waiting { "Submitted" } else { step.status.title }
+          verb = match step.status {
+            :waiting if step.reason.is_empty() => "Submitted"
+            :waiting => "Correction submitted"
+            else => step.status.title
+          }
           <li>
             <div>
               <strong>"{verb} by {step.person}"</strong><small>{locale.date_time(step.at)}</small>
+              if not step.reason.is_empty() { <small class="reason">{step.reason}</small> }
             </div>
             if step.status.is_standing() {
               <span class="number">{money(step.total, currency)}</span>

@@ -6,15 +6,16 @@ import ../../src/my_trips { TripDetail }
 import ../../src/office
 import ../../src/trips
 import ./answer_form { AnswerForm }
+import ./changes { Changes }
 import ./meal_grid { MealGrid, MealTile }
 import ./shell { Shell }
 import ./threads { Threads }
-import ./trip_actions { Delete, NextStep }
-import ./trip_parts { History, Route, Summary }
+import ./trip_actions { Correct, Delete, Discard, NextStep }
+import ./trip_parts { History, Reference, Route, Summary, VersionBadge, VersionList }
 import ./wording { StatusBadge }
 
-view TripScreen(id: Text) at "/trips/{id}" in Shell {
-  live trip = await Server.my_trips.one(id)
+view TripScreen(id: Text, version: Int? = none) at "/trips/{id}" in Shell {
+  live trip = await Server.my_trips.one(id, version)
   live settings = await Server.office.current_policy()
   live laid_out = @trip.statement
   live currency = @settings.currency
@@ -26,22 +27,33 @@ view TripScreen(id: Text) at "/trips/{id}" in Shell {
       <h1>{@laid_out.itinerary.purpose}</h1>
       <p class="row">
         <StatusBadge current={@trip.status}/>
+        <VersionBadge versions={@trip.versions}/>
         <span>
           {wording.date_range(@laid_out.itinerary.left.date, @laid_out.itinerary.returned.date)}
         </span>
       </p>
+      <Reference id={id}/>
     </hgroup>
     if @may_edit {
       <div class="row">
-        <Delete version={@trip.quote.version}/>
+        if @trip.amendment is none {
+          <Delete version={@trip.quote.version}/>
+        } else {
+          <Discard version={@trip.quote.version} is_draft={@trip.status is :draft}/>
+        }
         <a class="button" href="/trips/{id}/edit">
           <Icon name={icons.pencil}/>"Change the itinerary"
         </a>
       </div>
+    } else if @trip.versions.shown == @trip.versions.accepted.size and @trip.versions.correction is none {
+      <Correct version={@trip.quote.version}/>
     }
   </header>
   <div class="trip">
     <div class="stack">
+      if not @may_edit and @trip.amendment is some(amendment) {
+        <Changes amendment={amendment} laid_out={@laid_out} currency={@currency}/>
+      }
       <Threads threads={@trip.threads} currency={@currency}>
         view ending(slot) {
           if @trip.questions.first_where(it => it.answer.slot == slot) is some(open) {
@@ -50,9 +62,15 @@ view TripScreen(id: Text) at "/trips/{id}" in Shell {
         }
       </Threads>
       <Meals id={id} trip={@trip} currency={@currency} may_edit={@may_edit}/>
+
+      // Above the meals, this would move them each time that one is marked.
+      if @may_edit and @trip.amendment is some(amendment) {
+        <Changes amendment={amendment} laid_out={@laid_out} currency={@currency}/>
+      }
     </div>
     <aside class="stack">
-      <Summary laid_out={@laid_out} currency={@currency}><NextStep trip={@trip}/></Summary>
+      <Summary laid_out={@laid_out} amendment={@trip.amendment} currency={@currency}><NextStep trip={@trip}/></Summary>
+      <VersionList versions={@trip.versions} section="trips" id={id} currency={@currency}/>
       <Route laid_out={@laid_out}/>
       <History events={@trip.events} currency={@currency}/>
     </aside>

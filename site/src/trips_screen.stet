@@ -28,9 +28,9 @@ view TripsScreen() at "/" in Shell {
       </p>
     </div>
   } else {
-    for row in @rows if row.status is :returned {
+    for row in @rows if (row.correction else row.status) is :returned {
       <div class="alert warning row">
-        <span><strong>{row.purpose}</strong>" was returned with questions."</span>
+        <span>if row.correction is not none { "Your correction of " }<strong>{row.purpose}</strong>" was returned with questions."</span>
         <a class="end" href="/trips/{row.id}" aria-label="Answer the questions about {row.purpose}">
           "Answer the questions"
         </a>
@@ -96,7 +96,10 @@ view TripTable(rows: List<TripRow>, currency: Str) {
           <a class="row-link" href="/trips/{row.id}">{row.purpose}</a>" "<small>{row.route}</small>
         </div>
         "left" => "{wording.date_range(row.left, row.returned)}"
-        "status" => <StatusBadge current={row.status}/>
+        "status" => <div class="two-lines">
+          <StatusBadge current={row.status}/>
+          if row.correction is some(current) { " " <small>"Correction: {current.title}"</small> }
+        </div>
         else => <strong>{money(row.total, currency)}</strong>
       }
     }

@@ -1,0 +1,108 @@
+// What a correction changes, compared with the version before it.
+import fields
+import locale
+import extra/data_table
+import ../../share/meals { Slot, When }
+import ../../share/statement { Line, Statement }
+import ../../src/history { Amendment }
+import ./wording
+
+// `beside_meal` adds to the name of a meal that changed.
+pub view Changes(amendment: Amendment, laid_out: Statement, currency: Str, beside_meal: view(Slot)) {
+  live legs = itinerary_changes(amendment.was, laid_out)
+  live meals = meal_changes(amendment.was, laid_out, currency)
+
+  <section class="card stack changes" aria-label="What changed">
+    <h2>"What changed"</h2>
+    if not amendment.reason.is_blank() {
+      <p class="reason"><strong>"Reason: "</strong>{amendment.reason}</p>
+    }
+    if @legs.is_empty() and @meals.is_empty() { <p class="muted">"Nothing has changed yet."</p> }
+    if not @legs.is_empty() { <ChangeTable rows={@legs} heading="Itinerary" beside_meal={beside_meal}/> }
+    if not @meals.is_empty() { <ChangeTable rows={@meals} heading="Meal" beside_meal={beside_meal}/> }
+  </section>
+}
+
+// Each side has what it says, and then where that was, if anywhere.
+data Change { name: Text, was: (Text, Text), now: (Text, Text), slot: Slot? = none }
+
+Change is fields.Fields
+
+view ChangeTable(rows: List<Change>, heading: Str, beside_meal: view(Slot)) {
+  live columns = [
+    data_table.column("name", heading, sortable: false, cell_class: "wrap"),
+    data_table.column("old", "Was", sortable: false, cell_class: "wrap", has_data: false),
+    data_table.column("new", "Now", sortable: false, cell_class: "wrap", has_data: false),
+  ]
+  live table = data_table.table(rows, row => row.name, @columns)
+
+  <data_table.Table table={@table} label="{heading} changes">
+    view cell(row, field) {
+      if field == "name" {
+        <div class="two-lines">
+          <span>{row.name}</span>
+          if row.slot is some(slot) { beside_meal(slot) }
+        </div>
+      } else {
+        (said, place) = if field == "old" { row.was } else { row.now }
+        <div class="two-lines">
+          <span>{said}</span>
+          if not place.is_empty() { " " <small>{place}</small> }
+        </div>
+      }
+    }
+  </data_table.Table>
+  if @table.page_count > 1 { <data_table.Footer table={@table} label="{heading} changes"/> }
+}
+
+fn itinerary_changes(before: Statement, after: Statement) -> List<Change> {
+  (was, now) = (before.itinerary, after.itinerary)
+  var changes = List<Change>()
+  if was.purpose != now.purpose {
+    changes.push(Change { name: "Trip", was: (was.purpose, ""), now: (now.purpose, "") })
+  }
+
+  if was.left != now.left { changes.push(time_change("Left", was.left, now.left)) }
+  for i in 0..max(was.stops.size, now.stops.size) {
+    (a, b) = (was.stops.get(i), now.stops.get(i))
+    if a?.destination_id != b?.destination_id or a?.arrived != b?.arrived {
+      changes.push(Change { name: "Stop {i + 1}", was: stop_in(before, i), now: stop_in(after, i) })
+    }
+  }
+
+  if was.returned != now.returned { changes.push(time_change("Returned", was.returned, now.returned)) }
+  changes
+}
+
+fn time_change(name: Str, was: When, now: When) -> Change {
+  Change { name, was: (in_full(was), ""), now: (in_full(now), "") }
+}
+
+fn stop_in(laid_out: Statement, index: Int) -> (Text, Text) {
+  stop = laid_out.itinerary.stops.get(index) else return ("No stop", "")
+  (in_full(stop.arrived), laid_out.place_name(stop.destination_id))
+}
+
+// Dates here have their years, since that may be all that's being corrected.
+fn in_full(at: When) -> Text { "{locale.date(at.date)}, {locale.time(at.time)}" }
+
+fn meal_changes(before: Statement, after: Statement, currency: Str) -> List<Change> {
+  (was, now) = (by_slot(before), by_slot(after))
+  Set.of(was.keys() + now.keys())
+    .into_list()
+    .filter(slot => was.get(slot) != now.get(slot))
+    .sorted_by(slot => slot.position())
+    .map(slot => Change {
+      name: "{slot.meal.title} on {locale.date(slot.date)}",
+      was: meal_in(before, was.get(slot), currency),
+      now: meal_in(after, now.get(slot), currency),
+      slot,
+    })
+}
+
+fn by_slot(laid_out: Statement) -> Map<Slot, Line> { Map.of(laid_out.lines, line => (line.slot, copy line)) }
+
+fn meal_in(laid_out: Statement, listed: Line?, currency: Str) -> (Text, Text) {
+  line = listed else return ("Not away", "")
+  (wording.outcome(line, currency), laid_out.place_name(line.destination_id))
+}

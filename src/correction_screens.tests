@@ -1,0 +1,106 @@
+// Corrections, through the page.
+import test_tabs { BrowserTab, css }
+import server/scenarios
+import ./company
+import ./corrections {
+  accepted_audit, change_to, correct, correct_dinner, day_in, meal_on, on, submit_correction,
+}
+import ./entry { Entry }
+import ./main { play }
+import ./review { approve, question }
+
+with scenarios
+
+fn changes(tab: BrowserTab) -> List<Text> {
+  tab.texts(css(".changes td")).chunks(3).map(row => row.join(" | "))
+}
+
+// The total, the total that was accepted before, and the difference.
+fn figures(tab: BrowserTab) -> List<Text> { tab.texts(css(".total, .difference dd")) }
+
+test "a traveler corrects a dinner, gives a reason, and can then read both versions"
+    with test_tabs {
+  set_time_limit(2m)
+  play(() => {
+    (firm, audit) = accepted_audit()
+    tab = firm.ann.open_tab("/trips/{audit}?version=1")
+    expect tab.is_visible("Reference {audit}") and tab.is_disabled("Dinner on Mon, Feb 2")
+    tab.click("Correct this claim")
+    expect tab.is_visible("Nothing has changed yet.") and not tab.is_visible("Delete")
+    tab.click("Dinner on Mon, Feb 2")
+    expect figures(tab) == ["$40.00", "$85.50", "-$45.50"]
+    expect changes(tab) == ["Dinner on Feb 2, 2026 | $45.50 Oslo | Provided Oslo"]
+    expect tab.is_disabled("Submit for approval")
+      and tab.is_visible("Give a reason for the correction.")
+    tab.type("Reason for the correction", "The host paid.")
+    expect tab.is_visible("Save your reason first.")
+    tab.click("Save reason")
+    tab.click("Submit for approval")
+    expect tab.is_visible("Reason: The host paid.") and tab.is_disabled("Dinner on Mon, Feb 2")
+    expect not tab.is_visible("Discard") and not tab.is_visible("Correct this claim")
+
+    approve(firm.pat, audit)
+    tab.reload()
+    expect tab.is_visible("Version 2 of 2") and figures(tab) == ["$40.00", "$85.50", "-$45.50"]
+    expect tab.texts(css(".versions .number")) == ["$85.50", "$40.00"]
+    expect tab.is_visible("Correct this claim")
+    tab.click("Version 1")
+    expect figures(tab) == ["$85.50"] and not tab.is_visible("Correct this claim")
+  })
+}
+
+test "a correction shows each part of the itinerary that changed, and each meal" with test_tabs {
+  play(() => {
+    (firm, audit) = accepted_audit()
+    correct(firm.ann, audit)
+    stops = [company.stop(5, firm.oslo, on(2, 6)), company.stop(6, firm.riga, on(2, 17))]
+    change_to(firm.ann, audit, Entry {
+      purpose: "Stocktake",
+      left: on(2, 5),
+      stops,
+      returned: on(3, 8),
+    })
+
+    tab = firm.ann.open_tab("/trips/{audit}")
+    expect changes(tab) == [
+      "Trip | Audit | Stocktake",
+      "Left | Feb 2, 2026, 6:00 AM | Feb 2, 2026, 5:00 AM",
+      "Stop 2 | No stop | Feb 2, 2026, 5:00 PM Riga",
+      "Returned | Feb 2, 2026, 10:00 PM | Feb 3, 2026, 8:00 AM",
+      "Dinner on Feb 2, 2026 | $45.50 Oslo | $20.25 Riga",
+      "Breakfast on Feb 3, 2026 | Not away | $8.00 Riga",
+    ]
+    expect figures(tab) == ["$68.25", "$85.50", "-$17.25"]
+  })
+}
+
+test "the list has the accepted version and its correction's state, until that's discarded"
+    with test_tabs {
+  set_time_limit(2m)
+  play(() => {
+    (firm, audit) = accepted_audit()
+    submit_correction(firm.ann, audit, day_in(firm.riga, "Stocktake", date: 3))
+    (tab, cells) = (firm.ann.open_tab("/"), css("tbody td"))
+    expect tab.texts(cells)
+      == ["Audit Oslo", "Feb 2, 2026", "Accepted Correction: Waiting", "$85.50"]
+    expect tab.texts(css(".stats dd"))
+      == ["$0.00", "0 trips", "$0.00", "0 trips", "$85.50", "1 trip"]
+    question(firm.pat, audit, [meal_on(3, :lunch)])
+    tab.reload()
+    expect tab.texts(cells)[2] == "Accepted Correction: Returned"
+    tab.click("Answer the questions about Audit")
+    tab.click("Discard")
+    tab.click("Discard the correction")
+    expect tab.texts(css("h1, .total")) == ["Audit", "$85.50"]
+      and tab.is_visible("Correct this claim")
+    expect tab.texts(css(".history strong, .history .reason, .history .number"))[4..] == [
+      "Correction submitted by ann",
+      "My mistake.",
+      "$40.25",
+      "Returned by pat",
+      "Withdrawn by ann",
+    ]
+    tab.click("My trips")
+    expect tab.texts(cells)[2] == "Accepted" and not tab.screen().contains("returned")
+  })
+}
