@@ -3,7 +3,8 @@ import test_tabs { BrowserTab, css }
 import server/scenarios
 import ./company
 import ./corrections {
-  accepted_audit, change_to, correct, correct_dinner, day_in, meal_on, on, submit_correction,
+  accepted_audit, change_to, correct, correct_dinner, corrected_to_nothing, day_in, meal_on, on,
+  submit_correction,
 }
 import ./entry { Entry }
 import ./main { play }
@@ -102,5 +103,73 @@ test "the list has the accepted version and its correction's state, until that's
     ]
     tab.click("My trips")
     expect tab.texts(cells)[2] == "Accepted" and not tab.screen().contains("returned")
+  })
+}
+
+test "an approver finds a correction with its difference, reads what changed, and accepts it"
+    with test_tabs {
+  set_time_limit(2m)
+  play(() => {
+    (firm, audit) = accepted_audit()
+    correct_dinner(firm, audit)
+    (tab, cells) = (firm.pat.open_tab("/claims?show=accepted"), css("tbody .badge, tbody strong"))
+    expect tab.texts(cells) == ["$85.50"]
+    tab.click("Audit")
+    expect figures(tab) == ["$85.50"] and not tab.screen().contains("Accept the")
+    tab.visit("/claims")
+    expect tab.texts(cells) == ["Correction, difference -$45.50", "$40.00"]
+    tab.click("Audit")
+    expect tab.is_visible("Reason: My mistake.") and tab.is_visible("Reference {audit}")
+    expect changes(tab) == ["Dinner on Feb 2, 2026 Ask about it | $45.50 Oslo | Provided Oslo"]
+    expect figures(tab) == ["$40.00", "$85.50", "-$45.50"]
+    tab.click("Accept the correction")
+    expect tab.is_visible("Version 2 of 2")
+    tab.visit("/claims?show=accepted")
+    expect tab.texts(cells) == ["Correction, difference -$45.50", "$40.00"]
+
+    correct_dinner(firm, audit, is_provided: false)
+    approve(firm.pat, audit)
+    tab.visit("/payroll")
+    expect tab.texts(css("tbody strong, .amount")) == ["$0.00", "-$45.50", "$45.50"]
+    expect tab.texts(css(".stats dd")) == ["$0.00", "2", "1"]
+    tab.click("March")
+    tab.click("Audit")
+    expect tab.is_visible("Version 1 of 3") and figures(tab) == ["$85.50"]
+    expect tab.texts(css(".versions .number")) == ["$85.50", "$40.00", "$85.50"]
+  })
+}
+
+test "an approver questions a meal that a correction drops, and the traveler answers"
+    with test_tabs {
+  set_time_limit(2m)
+  play(() => {
+    (firm, audit) = accepted_audit()
+    submit_correction(firm.ann, audit, firm.to_oslo("Audit", on(3, 8), on(3, 9)))
+    (tab, dinner) = (firm.pat.open_tab("/claims/{audit}"), "Dinner on Mon, Feb 2")
+    expect figures(tab) == ["$0.00", "$85.50", "-$85.50"]
+    tab.click("Ask about {dinner}")
+    tab.type("Question about {dinner}", "Weren't you there?")
+    tab.click("Return with 1 question")
+
+    anns_tab = firm.ann.open_tab("/trips/{audit}")
+    expect anns_tab.is_visible("Needs an answer")
+      and anns_tab.value("Reason for the correction") == "My mistake."
+    anns_tab.type("Answer about {dinner}", "It was called off.")
+    anns_tab.click("Save answer about {dinner}")
+    anns_tab.click("Submit for approval")
+    tab.reload()
+    expect tab.texts(css(".message p")) == ["Weren't you there?", "It was called off."]
+  })
+}
+
+test "a traveler's sum and the month's may be negative, and nothing is carried forward"
+    with test_tabs {
+  set_time_limit(2m)
+  play(() => {
+    tab = corrected_to_nothing().pat.open_tab("/payroll")
+    expect tab.texts(css("tbody strong, .amount")) == ["-$85.50", "-$85.50", "$40.25", "$40.25"]
+    expect tab.texts(css(".stats dd")) == ["-$45.25", "2", "2"]
+    tab.visit("/payroll?month=2027-05")
+    expect tab.texts(css(".stats dd")) == ["$0.00", "0", "0"]
   })
 }

@@ -8,18 +8,20 @@ import ../../share/meals { Slot }
 import ../../share/remarks
 import ../../src/office
 import ../../src/review { ClaimDetail, Question, Submission }
+import ./changes { Changes }
 import ./meal_grid { MealGrid, MealTile }
 import ./shell { Shell }
 import ./threads { Threads }
-import ./trip_parts { History, Route, Summary }
+import ./trip_parts { History, Reference, Route, Summary, VersionBadge, VersionList }
 import ./wording { StatusBadge, slot_name }
 
-view ClaimScreen(id: Text) at "/claims/{id}" in Shell {
-  live detail = await Server.review.one(id)
+view ClaimScreen(id: Text, version: Int? = none) at "/claims/{id}" in Shell {
+  live detail = await Server.review.one(id, version)
   live settings = await Server.office.current_policy()
   live laid_out = @detail.statement
   live currency = @settings.currency
   live decision = calls.deciding_on(@detail.submission)
+  live noun = if @detail.amendment is none { "claim" } else { "correction" }
   var doubts = Draft<List<Question>>.blank()
 
   <title>"{@detail.traveler}: {@laid_out.itinerary.purpose}"</title>
@@ -28,16 +30,17 @@ view ClaimScreen(id: Text) at "/claims/{id}" in Shell {
       <h1>{@laid_out.itinerary.purpose}</h1>
       <p class="row">
         <StatusBadge current={@detail.status}/>
+        <VersionBadge versions={@detail.versions}/>
         <span><strong>{@detail.traveler}</strong>" ({@detail.email})"</span>
         <span>
           {wording.date_range(@laid_out.itinerary.left.date, @laid_out.itinerary.returned.date)}
         </span>
       </p>
+      <Reference id={id}/>
     </hgroup>
   </header>
   <div class="trip">
     <div class="stack">
-      <Threads threads={@detail.threads} currency={@currency}/>
       <Meals detail={@detail} currency={@currency} doubts={edit @doubts}/>
     </div>
     <aside class="stack">
@@ -49,12 +52,12 @@ view ClaimScreen(id: Text) at "/claims/{id}" in Shell {
             on.submit={
               await Server.review.send_back(@decision.seen, form)
               form.reset()
-              toasts.show("The claim has been returned.", kind: :success)
+              toasts.show("The {@noun} has been returned.", kind: :success)
             }
           >
             <drafts.Autosave name="questions"/>
             if @doubts.is_empty() {
-              <Accept seen={@decision.seen}/>
+              <Accept seen={@decision.seen} noun={@noun}/>
             } else {
               <DoubtFields doubts={edit @doubts}/>
               <button class="primary">
@@ -66,12 +69,14 @@ view ClaimScreen(id: Text) at "/claims/{id}" in Shell {
           <small class="muted">"Another approver has to decide your own claim."</small>
         }
       </Summary>
+      <VersionList versions={@detail.versions} section="claims" id={id} currency={@currency}/>
       <Route laid_out={@laid_out}/>
       <History events={@detail.events} currency={@currency}/>
     </aside>
   </div>
 }
 
+// A meal that a correction drops has no tile, so it's selected from among the changes.
 view Meals(detail: ClaimDetail, currency: Str, edit doubts: Draft<List<Question>>) {
   fn is_doubted(slot: Slot) -> Bool { @doubts.any(doubt => doubt.slot.value() == slot) }
 
@@ -80,6 +85,24 @@ view Meals(detail: ClaimDetail, currency: Str, edit doubts: Draft<List<Question>
     @doubts.add().slot.set(slot)
   }
 
+  if detail.amendment is some(amendment) {
+    <Changes amendment={amendment} laid_out={detail.statement} currency={currency}>
+      view beside_meal(slot) {
+        if detail.may_decide {
+          <button
+            type="button"
+            class="link small"
+            aria-label="Ask about {slot_name(slot)}"
+            aria-pressed={is_doubted(slot)}
+            on.click={toggle(slot)}
+          >
+            if is_doubted(slot) { "Selected to ask about" } else { "Ask about it" }
+          </button>
+        }
+      }
+    </Changes>
+  }
+  <Threads threads={detail.threads} currency={currency}/>
   <section class="card stack">
     <hgroup>
       <h2>"Meal by meal"</h2>
@@ -103,18 +126,18 @@ view Meals(detail: ClaimDetail, currency: Str, edit doubts: Draft<List<Question>
   </section>
 }
 
-view Accept(seen: Seen<Submission>) {
+view Accept(seen: Seen<Submission>, noun: Str) {
   <button
     type="button"
     class="primary"
     on.click={
       await Server.review.accept(seen)
-      toasts.show("The claim has been accepted.", kind: :success)
+      toasts.show("The {noun} has been accepted.", kind: :success)
     }
   >
-    <Icon name={icons.check}/>"Accept the claim"
+    <Icon name={icons.check}/>"Accept the {noun}"
   </button>
-  <small class="muted">"Accepting is final. To return the claim, select a meal to question."</small>
+  <small class="muted">"You can't take this back. To return the {noun}, select a meal to question."</small>
 }
 
 view DoubtFields(edit doubts: Draft<List<Question>>) {

@@ -69,7 +69,15 @@ view ClaimsScreen(
 view Cell(row: ClaimRow, field: Str, currency: Str) {
   match field {
     "purpose" => <div class="two-lines">
-      <a class="row-link" href="/claims/{row.id}">{row.purpose}</a>" "<small>{row.route}</small>
+      if row.version is some(number) {
+        <a class="row-link" href="/claims/{row.id}?version={number}">{row.purpose}</a>
+      } else {
+        <a class="row-link" href="/claims/{row.id}">{row.purpose}</a>
+      }
+      " "<small>{row.route}</small>
+      if row.difference is some(difference) {
+        " "<span class="badge">"Correction, difference {money(difference, currency)}"</span>
+      }
     </div>
     "traveler" => <span class="person">
       <Avatar name={row.traveler} class="wide-only"/>

@@ -17,7 +17,7 @@ view PayrollScreen(month: YearMonth? = none) at "/payroll" in Shell {
     <hgroup>
       <h1>"Payroll for {locale.date(@due.month.first_day(), :month_and_year)}"</h1>
       <p>
-        "Each claim is in the month that it was accepted, by UTC. "
+        "Each claim or correction is in the month that it was accepted, by UTC. "
         if @due.is_closed {
           "This month is closed."
         } else {
@@ -73,7 +73,14 @@ view Payments(payments: List<Payment>, currency: Str) {
   >
     view cell(paid, field) {
       match field {
-        "purpose" => <a class="row-link" href="/claims/{paid.id}">{paid.purpose}</a>
+        "purpose" => <div class="two-lines">
+          <a class="row-link" href="/claims/{paid.id}?version={paid.version}">{paid.purpose}</a>
+          " "
+          <small>
+            {wording.date_range(paid.left, paid.returned)}
+            if paid.version > 1 { ", corrected (version {paid.version})" }
+          </small>
+        </div>
         "accepted_on" => "{locale.date(paid.accepted_on)}"
         "total" => <span class="amount">{money(paid.total, currency)}</span>
         else => "{@table.cell_text(paid, field)}"

@@ -97,10 +97,8 @@ pub view VersionList(versions: Versions, section: Str, id: Str, currency: Str) {
               >
                 "Version {kept.version}"
               </a>
-              <small>
-                "Accepted {locale.moment_date(kept.at)}"
-                if kept.version == versions.accepted.size { ", and still stands" }
-              </small>
+              <small>"Accepted {locale.moment_date(kept.at)}"</small>
+              if kept.version == versions.accepted.size { <small>"This version stands."</small> }
             </div>
             <span class="number">{money(kept.total, currency)}</span>
           </li>
