@@ -13,6 +13,7 @@ import ../share/status { Status }
 import ./allowance { at, february, slot }
 import ./answers
 import ./company { stop }
+import ./corrections
 import ./destinations
 import ./entry { Entry }
 import ./main { play }
@@ -36,10 +37,10 @@ test "the server agrees with the model through a long run" (seed: u32) {
 test "a long run has each request allowed and refused, and claims that overlap" {
   set_time_limit(5m)
   play(() => {
-    run = long_run(1, length: 400)
+    run = long_run(1, length: 700)
     expect run.tried.size == Kind.all.size * 2
     accepted = run.model.journeys.filter(trip => trip.status() is :accepted)
-    for month in [3, 4] { expect accepted.any(trip => trip.month == month) }
+    for month in [3, 4] { expect accepted.any(trip => trip.versions[0].month == month) }
     expect accepted.any(trip => trip.history.any(step => step.0 is :returned))
     expect accepted.any(trip => trip.claimed.any(row => row.outcome is :provided))
     expect run.model.journeys.any(trip => {
@@ -47,10 +48,26 @@ test "a long run has each request allowed and refused, and claims that overlap" 
     })
 
     expect accepted.any(trip => trip.claimed.any(row => row.outcome is :on_other_trip))
+
+    corrected = run.model.journeys.filter(trip => trip.versions.size > 1)
+    expect corrected.any(trip => trip.versions.size > 2)
+    expect corrected.any(trip => trip.versions[0].month < trip.versions[1].month)
+    expect corrected.any(trip => trip.correction is none and trip.status() is :withdrawn)
   })
 }
 
-type Kind = change | mark | answer | submit | withdraw | delete | accept | send_back
+type Kind =
+  | change
+  | mark
+  | answer
+  | submit
+  | withdraw
+  | delete
+  | accept
+  | send_back
+  | correct
+  | explain
+  | discard
 
 // `places` and `ids` are the server's ids for the model's tariffs and journeys. `tried` has each
 // kind of request that was made, with whether it was allowed.
@@ -64,7 +81,7 @@ data Run {
 }
 
 // The first half is on March 31, and the second is on April 1, after a restart.
-fn long_run(seed: u32, length: Int = 150) -> Run {
+fn long_run(seed: u32, length: Int = 240) -> Run {
   move_clock(day * 30)
   firm = company.set_up()
   var dice = random.new(seed)
@@ -88,22 +105,30 @@ fn long_run(seed: u32, length: Int = 150) -> Run {
 
     run.take_turn()
     run.compare_lists()
+    if turn % 10 == 9 { run.check_what_is_paid() }
   }
 
   for index in 0..run.ids.size { run.compare_trip(index) }
-  run.check_no_meal_is_paid_twice()
   run
 }
 
 // ## Actions
 
 fn Run.take_turn(edit self) {
-  var open = List<Int>()
+  var open = List<Int>(), accepted = List<Int>()
   for index, trip in @model.journeys {
-    if not trip.is_deleted and trip.status() is not :accepted { open.push(index) }
+    if trip.correction is none and not trip.versions.is_empty() {
+      accepted.push(index)
+    } else if not trip.is_deleted {
+      open.push(index)
+    }
   }
 
-  if open.size < 4 { return @add_trip() }
+  if open.size < 4 {
+    if accepted.is_empty() or @dice.below(2) == 0 { return @add_trip() }
+    return @act_on(pick(edit @dice, accepted))
+  }
+
   match @dice.below(16) {
     0 => @change_hours()
     1 => @change_rates(@dice.below(2))
@@ -116,7 +141,7 @@ fn Run.add_trip(edit self) {
   (owner, plan) =
     (pick(edit @dice, [Person.ann, :ann, :pat, :admin]), draw_plan(edit @dice, @ids.size / 3))
   @ids.push(@client(owner).send(Server.trips.add(@entry(plan))))
-  @model.journeys.push(Journey { owner, plan })
+  @model.journeys.push(Journey { number: @model.journeys.size, owner, plan })
 }
 
 fn Run.change_hours(edit self) {
@@ -145,8 +170,10 @@ fn Run.act_on(edit self, index: Int) {
   trip = copy @model.journeys[index]
   if trip.is_deleted { return }
   uncovered = @model.uncovered(trip)
-  kind = if uncovered.is_empty() or @dice.below(3) > 0 {
-    draw_kind(edit @dice, trip.status())
+  kind = if trip.correction is not none and not trip.has_reason and @dice.below(3) == 0 {
+    Kind.explain
+  } else if uncovered.is_empty() or @dice.below(3) > 0 {
+    draw_kind(edit @dice, trip)
   } else {
     :answer
   }
@@ -193,6 +220,12 @@ fn Run.send(self, actor: Person, index: Int, request: Request) -> Int {
     :submit => client.post_call(Server.submitting.submit(Seen.of(shown.quote)))
     :withdraw => client.post_call(Server.submitting.withdraw(Seen.of(shown.quote.version)))
     :delete => client.post_call(Server.submitting.delete(Seen.of(shown.quote.version)))
+    :correct => client.post_call(Server.corrections.start(Seen.of(shown.quote.version)))
+    :explain => {
+      was = if trip.has_reason { "My mistake." } else { "" }
+      client.post_call(Server.corrections.explain(id, Edit.of(was, "My mistake.")))
+    }
+    :discard => client.post_call(Server.corrections.discard(Seen.of(shown.quote.version)))
     :accept => client.post_call(Server.review.accept(submission))
     :send_back(doubted) => {
       questions = doubted.map(meal => Question { slot: slot_of(meal), text: "Why?" })
@@ -208,14 +241,17 @@ fn Run.send(self, actor: Person, index: Int, request: Request) -> Int {
 fn pick<T: Copy>(edit dice: random.Rng, choices: [T]) -> T { choices[dice.below(choices.size)] }
 
 // Most requests suit the trip's status, so that a run gets somewhere.
-fn draw_kind(edit dice: random.Rng, status: Status) -> Kind {
+fn draw_kind(edit dice: random.Rng, trip: Journey) -> Kind {
   if dice.below(4) == 0 { return pick(edit dice, Kind.all) }
-  if dice.below(20) == 0 { return :delete }
-  match status {
+  if dice.below(20) == 0 {
+    return if trip.versions.is_empty() { :delete } else { :discard }
+  }
+
+  match trip.shown_status() {
     :draft | :withdrawn => pick(edit dice, [Kind.change, :mark, :mark, :submit, :submit, :submit])
     :waiting => pick(edit dice, [Kind.accept, :accept, :send_back, :send_back, :withdraw])
     :returned => pick(edit dice, [Kind.change, :mark, :answer, :answer, :submit, :submit])
-    :accepted => pick(edit dice, Kind.all)
+    :accepted => :correct
   }
 }
 
@@ -230,8 +266,11 @@ fn draw_request(edit dice: random.Rng, kind: Kind, trip: Journey, uncovered: Lis
     :withdraw => :withdraw
     :delete => :delete
     :accept => :accept
+    :correct => :correct
+    :explain => :explain
+    :discard => :discard
     :send_back => {
-      choices = trip.claimed.map(row => row.meal) + [nearby]
+      choices = (trip.claimed + trip.accepted_rows()).map(row => row.meal) + [nearby]
       :send_back(Set.of([pick(edit dice, choices), pick(edit dice, choices)]).into_list())
     }
   }
@@ -267,6 +306,7 @@ fn Run.compare_trip(self, index: Int) {
   (id, trip) = (@ids[index], @model.journeys[index])
   if not trip.is_deleted {
     shown = @client(trip.owner).send(Server.my_trips.one(id))
+    expect shown.status == trip.shown_status()
     expect shown.entered == @entry(trip.plan)
     expect shown.statement.lines == @lines(@model.rows(trip))
     expect shown.quote.total.units == total_of(@model.rows(trip))
@@ -278,26 +318,54 @@ fn Run.compare_trip(self, index: Int) {
     expect filed.statement.lines == @lines(trip.claimed)
     expect filed.events.map(event => (event.status, event.total.units)) == trip.history
   }
+
+  for i, paid in trip.versions {
+    expect @client(:pat).send(Server.review.one(id, i + 1)).statement.lines == @lines(paid.rows)
+  }
 }
 
 fn Run.compare_lists(self) {
   for person in Person.all {
     listed = @client(person).send(Server.my_trips.list())
-    expect listed.map(row => (row.id, row.total.units)).sorted()
-      == @totals(trip => trip.owner == person and not trip.is_deleted, trip => @model.rows(trip))
+    expect listed.map(row => (row.id, row.total.units)).sorted() == @totals(
+      trip => trip.owner == person and not trip.is_deleted,
+      trip => trip.versions.last()?.rows else @model.rows(trip),
+    )
+    expect listed.all(row => row.correction == @journey(row.id).correction)
   }
 
   for status in [Status.waiting, :returned, :accepted, :withdrawn] {
     queued = @client(:pat).send(Server.queue.list(status, Query { page_size: 100 })).rows
     expect queued.map(row => (row.id, row.total.units)).sorted()
-      == @totals(trip => trip.status() == status, trip => trip.claimed)
+      == if status is :accepted {
+        @totals(trip => not trip.versions.is_empty(), trip => trip.accepted_rows())
+      } else {
+        @totals(trip => trip.status() == status, trip => trip.claimed)
+      }
+
+    for row in queued {
+      earlier = @journey(row.id).versions.reversed().get(if status is :accepted { 1 } else { 0 })
+      expect row.difference?.units == earlier.map(paid => row.total.units - total_of(paid.rows))
+    }
   }
 
   for month in [3, 4] {
     due = @client(:pat).send(Server.payroll.for_month(YearMonth { year: 2027, month })).payments
-    expect due.map(paid => (paid.id, paid.total.units)).sorted()
-      == @totals(trip => trip.month == month, trip => trip.claimed)
+    expect due.map(paid => (paid.id, paid.version, paid.total.units)).sorted() == @payments(month)
   }
+}
+
+fn Run.payments(self, month: Int) -> List<(Text, Int, Int)> {
+  var due = List<(Text, Int, Int)>()
+  for index, trip in @model.journeys {
+    var so_far = 0
+    for i, paid in trip.versions {
+      if paid.month == month { due.push((@ids[index], i + 1, total_of(paid.rows) - so_far)) }
+      so_far = total_of(paid.rows)
+    }
+  }
+
+  due.sorted()
 }
 
 fn Run.totals(
@@ -314,14 +382,19 @@ fn Run.totals(
 }
 
 // This goes only by what the server says, in case the model shares a mistake with it.
-fn Run.check_no_meal_is_paid_twice(self) {
+fn Run.check_what_is_paid(self) {
+  payments = [3, 4].flat_map(month => {
+    @client(:pat).send(Server.payroll.for_month(YearMonth { year: 2027, month })).payments
+  })
+
   var paid_meals = List<(Text, Slot)>()
-  for month in [3, 4] {
-    for paid in @client(:pat)
-        .send(Server.payroll.for_month(YearMonth { year: 2027, month })).payments {
-      for line in @client(:pat).send(Server.review.one(paid.id)).statement.lines {
-        if line.outcome is :paid { paid_meals.push((paid.email, line.slot)) }
-      }
+  for id in Set.of(payments.map(paid => copy paid.id)) {
+    rows = payments.filter(paid => paid.id == id)
+    latest = @client(:pat).send(Server.review.one(id, rows.size))
+    expect latest.versions.accepted.size == rows.size
+    expect rows.sum(paid => paid.total) == latest.statement.total()
+    for line in latest.statement.lines {
+      if line.outcome is :paid { paid_meals.push((latest.email, line.slot)) }
     }
   }
 
@@ -329,6 +402,10 @@ fn Run.check_no_meal_is_paid_twice(self) {
 }
 
 // ## From the model's terms to the server's
+
+fn Run.journey(self, id: Str) -> Journey {
+  @model.journeys[@ids.find(id) else panic("the run added that trip")]
+}
 
 fn Run.client(self, person: Person) -> TestClient { @clients[Int(person)] }
 

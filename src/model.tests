@@ -15,12 +15,17 @@ pub data Tariff { first: List<Int>, later_day: Int, later: List<Int> }
 
 pub data Row { meal: Int, place: Int, cents: Int, outcome: Outcome }
 
-// `claimed` is what was last submitted, and `month` is the one in which that was accepted.
+// What was accepted, with the meal hours that it had and the month of its acceptance.
+pub data Paid { plan: Plan, hours: List<Int>, rows: List<Row>, month: Int }
+
+// `claimed` is what was last submitted, with `claimed_hours`. `correction` is the status of one
+// that's open.
 // `replied` has what each questioned meal came to when the traveler last replied about it, and
 // `given_up` has those whose reply had no words. Those two and `questioned` are about the questions
 // on its own claim. `overtaken` has the meals that have been questioned since they were `answered`,
 // and `discussed` has all that its claim has a message about.
 pub data Journey {
+  number: Int,
   owner: Person,
   plan: Plan,
   provided: List<Int> = [],
@@ -33,7 +38,10 @@ pub data Journey {
   is_deleted: Bool = false,
   claimed: List<Row> = [],
   history: List<(Status, Int)> = [],
-  month: Int? = none,
+  claimed_hours: List<Int> = [],
+  versions: List<Paid> = [],
+  correction: Status? = none,
+  has_reason: Bool = false,
 }
 
 // `covered` has each meal that has been questioned on any claim. It gives the amount of the last
@@ -55,6 +63,9 @@ pub type Request =
   | delete
   | accept
   | send_back(meals: List<Int>)
+  | correct
+  | explain
+  | discard
 
 pub fn total_of(rows: [Row]) -> Int {
   rows.filter(row => row.outcome is :paid).sum(row => row.cents)
@@ -64,22 +75,47 @@ fn paid_for(rows: [Row], meal: Int) -> Int { total_of(rows.filter(row => row.mea
 
 pub fn Journey.status(self) -> Status { @history.last().map(step => step.0) else :draft }
 
-pub fn Journey.stands(self) -> Bool { @status() is :waiting | :accepted }
+pub fn Journey.shown_status(self) -> Status {
+  if @versions.is_empty() { @status() } else { @correction else :accepted }
+}
+
+pub fn Journey.is_locked(self) -> Bool {
+  @shown_status() is :waiting | :accepted
+}
+
+pub fn Journey.accepted_rows(self) -> List<Row> { @versions.last()?.rows else [] }
+
+fn Journey.held(self) -> List<Row> {
+  if @status() is :waiting { @accepted_rows() + @claimed } else { @accepted_rows() }
+}
+
+fn Model.held_by_others(self, trip: Journey) -> List<Row> {
+  @journeys
+    .filter(other => other.owner == trip.owner and other.number != trip.number)
+    .flat_map(other => other.held())
+}
+
+fn Model.hours_of(self, trip: Journey) -> List<Int> { trip.versions.last()?.hours else @hours }
 
 // The meals that the traveler is shown.
 pub fn Model.rows(self, trip: Journey) -> List<Row> {
-  if trip.stands() { return trip.claimed }
+  if trip.status() is :waiting { return trip.claimed }
+  if trip.is_locked() { return trip.accepted_rows() }
   var rows = List<Row>()
   for hour in trip.plan.left..trip.plan.returned {
-    course = @hours.find(hour % 24) else continue
+    course = @hours_of(trip).find(hour % 24) else continue
     var place = trip.plan.visits[0].place
     for visit in trip.plan.visits {
       if visit.arrived <= hour { place = visit.place }
     }
 
     (day, tariff) = (hour / 24, @tariffs[place])
-    cents = if day < tariff.later_day { tariff.first[course] } else { tariff.later[course] }
+    var cents = if day < tariff.later_day { tariff.first[course] } else { tariff.later[course] }
     meal = day * 3 + course
+    for kept in trip.accepted_rows() {
+      if kept.meal == meal and kept.place == place { cents = kept.cents }
+    }
+
     rows.push(Row { meal, place, cents, outcome: @outcome(trip, meal) })
   }
 
@@ -88,35 +124,37 @@ pub fn Model.rows(self, trip: Journey) -> List<Row> {
 
 fn Model.outcome(self, trip: Journey, meal: Int) -> Outcome {
   if trip.provided.has(meal) { return :provided }
-  for other in @journeys {
-    has_it = other.claimed.any(row => row.meal == meal and row.outcome is :paid | :provided)
-    if has_it and other.owner == trip.owner and other.stands() { return :on_other_trip }
-  }
-
-  :paid
+  is_taken = @held_by_others(trip).any(row => row.meal == meal and row.outcome is :paid | :provided)
+  if is_taken { :on_other_trip } else { :paid }
 }
 
 fn Model.agrees_with_others(self, trip: Journey) -> Bool {
   free = @rows(trip).filter(row => row.outcome is :provided).map(row => row.meal)
-  @journeys
-    .filter(other => other.owner == trip.owner and other.stands())
-    .all(other => not other.claimed.any(row => row.outcome is :paid and free.has(row.meal)))
+  not @held_by_others(trip).any(row => row.outcome is :paid and free.has(row.meal))
+}
+
+fn Model.is_worth_submitting(self, trip: Journey) -> Bool {
+  was = trip.versions.last() else return total_of(@rows(trip)) > 0
+  trip.has_reason and (trip.plan != was.plan or @rows(trip) != was.rows)
 }
 
 pub fn Model.allows(self, actor: Person, trip: Journey, request: Request) -> Bool {
-  may_edit = actor == trip.owner and not trip.stands()
+  may_edit = actor == trip.owner and not trip.is_locked()
   may_decide = actor != trip.owner and actor is not :ann and trip.status() is :waiting
   match request {
-    :change(_) | :delete => may_edit
+    :change(_) => may_edit
+    :delete => may_edit and trip.versions.is_empty()
+    :correct => actor == trip.owner and trip.correction is none and not trip.versions.is_empty()
+    :explain | :discard => may_edit and trip.correction is not none
     :mark(meal, _) => may_edit and trip.plan.has_day_of(meal)
     :answer(meal) => may_edit and @shows_thread(trip, meal)
     :submit =>
-      may_edit and total_of(@rows(trip)) > 0 and @is_settled(trip) and @agrees_with_others(trip)
+      may_edit and @is_worth_submitting(trip) and @is_settled(trip) and @agrees_with_others(trip)
     :withdraw => actor == trip.owner and trip.status() is :waiting
     :accept => may_decide
     :send_back(meals) => may_decide
       and not meals.is_empty()
-      and meals.all(meal => trip.claimed.any(row => row.meal == meal))
+      and meals.all(meal => (trip.claimed + trip.accepted_rows()).any(row => row.meal == meal))
   }
 }
 
@@ -124,7 +162,7 @@ fn Plan.has_day_of(self, meal: Int) -> Bool { @left / 24 <= meal / 3 <= @returne
 
 fn Model.shows_thread(self, trip: Journey, meal: Int) -> Bool {
   @covered.has((trip.owner, meal))
-    and (trip.discussed.has(meal) or @rows(trip).any(row => row.meal == meal))
+    and (trip.discussed.has(meal) or (@rows(trip) + trip.accepted_rows()).any(row => row.meal == meal))
 }
 
 // The meals that the trip would pay more for than the last word on any claim covers.
@@ -173,6 +211,7 @@ pub fn Model.apply(edit self, index: Int, request: Request) {
     }
     :submit => {
       trip.claimed = @rows(trip)
+      trip.claimed_hours = @hours_of(trip)
       for meal in (trip.questioned + trip.answered).filter(it => @shows_thread(trip, it)) {
         cents = paid_for(trip.claimed, meal)
         if trip.questioned.has(meal) or trip.replied.has(meal) { trip.replied[meal] = cents }
@@ -191,8 +230,19 @@ pub fn Model.apply(edit self, index: Int, request: Request) {
       if trip.status() is :returned { trip.record(:withdrawn) }
     }
     :accept => {
-      trip.month = @month
+      trip.versions.push(Paid { plan: trip.plan, hours: trip.claimed_hours, rows: trip.claimed, month: @month })
       trip.record(:accepted)
+      trip.correction = none
+    }
+    :correct => {
+      trip.restore()
+      trip.correction = :draft
+    }
+    :explain => trip.has_reason = true
+    :discard => {
+      if trip.status() is :returned { trip.record(:withdrawn) }
+      trip.restore()
+      trip.correction = none
     }
     :send_back(meals) => {
       for meal in meals { @covered[(trip.owner, meal)] = 0 }
@@ -209,4 +259,14 @@ pub fn Model.apply(edit self, index: Int, request: Request) {
   @journeys[index] = trip
 }
 
-fn Journey.record(edit self, status: Status) { @history.push((status, total_of(@claimed))) }
+fn Journey.record(edit self, status: Status) {
+  @history.push((status, total_of(@claimed)))
+  if @correction is not none { @correction = status }
+}
+
+fn Journey.restore(edit self) {
+  @plan = @versions.last()?.plan else panic("only an accepted trip is corrected")
+  @provided = @accepted_rows().filter(row => row.outcome is :provided).map(row => row.meal)
+  @answered.clear()
+  @has_reason = false
+}

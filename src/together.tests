@@ -4,6 +4,9 @@ import test_tabs { css }
 import server/scenarios { kill, start, wait }
 import ./allowance { at, slot }
 import ./company { stop }
+import ./corrections {
+  accepted_audit, change_to, correct, correct_dinner, day_in, give_reason, paid_in_april,
+}
 import ./main { play }
 import ./my_trips
 import ./payroll
@@ -64,6 +67,66 @@ test "a second trip that's submitted as the first is questioned doesn't get its 
     simulate(only: [], () => {
       expect tasks.map_index(2, i => rivals[i].0.post_call(rivals[i].1).status()) == [200, 400]
     })
+  })
+}
+
+test "of a correction and a trip that reach for the same meals at once, only one gets them" {
+  play(() => {
+    (firm, audit) = accepted_audit()
+    correct(firm.ann, audit)
+    change_to(firm.ann, audit, day_in(firm.oslo, "Audit", date: 3))
+    give_reason(firm.ann, audit)
+    fair = firm.ann.send(Server.trips.add(day_in(firm.oslo, "Fair", date: 3)))
+    quotes = [quoted_to(firm.ann, audit), quoted_to(firm.ann, fair)]
+    first = each(0, 1)
+    simulate(only: [], () => {
+      replies = tasks.map_index(
+        2,
+        i => firm.ann.post_call(Server.submitting.submit(quotes[(first + i) % 2])),
+      )
+      expect replies.map(reply => reply.status()).sorted() == [200, 400]
+    })
+
+    expect total(firm.ann, audit) + total(firm.ann, fair) == 85.50
+  })
+}
+
+test "a correction that's accepted twice and withdrawn at once is paid once, or not at all" {
+  play(() => {
+    (firm, audit) = accepted_audit()
+    correct_dinner(firm, audit)
+    accepting = Server.review.accept(reviewed(firm.pat, audit))
+    rivals = [
+      (copy firm.pat, copy accepting),
+      (copy firm.admin, accepting),
+      (copy firm.ann, Server.submitting.withdraw(seen_by(firm.ann, audit))),
+    ]
+    first = each(0..3)
+    simulate(only: [], () => {
+      replies = tasks.map_index(
+        3,
+        i => rivals[(first + i) % 3].0.post_call(rivals[(first + i) % 3].1).status(),
+      )
+      expect replies.sorted() == [200, 400, 400]
+      was_withdrawn = replies[2 - first] == 200
+      expect paid_in_april(firm) == if was_withdrawn { [] } else { [-45.50] }
+    })
+  })
+}
+
+test "a late Accept, Correct or Discard doesn't act on a correction that its sender hasn't seen" {
+  play(() => {
+    (firm, audit) = accepted_audit()
+    accepting = Server.review.accept(reviewed(firm.pat, audit))
+    starting = Server.corrections.start(seen_by(firm.ann, audit))
+    firm.ann.send(starting)
+    discarding = Server.corrections.discard(seen_by(firm.ann, audit))
+    firm.ann.send(discarding)
+    expect firm.ann.send(starting) fails e and e.code == "changed_elsewhere"
+    correct_dinner(firm, audit)
+    expect firm.pat.send(accepting) fails e and e.code == "changed_elsewhere"
+    firm.ann.send(Server.submitting.withdraw(seen_by(firm.ann, audit)))
+    expect firm.ann.send(discarding) fails e and e.code == "changed_elsewhere"
   })
 }
 
