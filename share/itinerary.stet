@@ -31,6 +31,16 @@ pub fn Itinerary.is_away_at(self, at: When) -> Bool {
 
 // A stop that's removed and entered again gets a new id, which isn't a change.
 pub fn Itinerary.is_same_as(self, other: Itinerary) -> Bool {
+  claim result
+    == (@purpose == other.purpose
+      and @left == other.left
+      and @returned == other.returned
+      and @stops.size == other.stops.size
+      and every i, stop in @stops {
+        stop.destination_id == other.stops[i].destination_id
+          and stop.arrived == other.stops[i].arrived
+      })
+
   (@purpose, @left, @returned) == (other.purpose, other.left, other.returned)
     and @stops.map(stop => Stop { ..stop, id: 0 })
       == other.stops.map(stop => Stop { ..stop, id: 0 })

@@ -21,6 +21,11 @@ pub fn statement_for(facts: Facts) -> Statement {
   claim meal_rules.is_complete(result.lines, facts.itinerary, facts.hours)
   claim meal_rules.follows_marks(result.lines, facts.provided)
   claim every line in result.lines { has_right_rate(facts, line) }
+  claim every line in result.lines {
+    was_away(facts.itinerary, facts.hours, line.slot)
+      and (line.outcome is :paid) == is_due(facts, line.slot)
+  }
+
   claim every id, place in facts.places { result.place_names.get(id) == place.name }
 
   var place_names = Map<Text, Text>()

@@ -8,45 +8,65 @@ import ../share/remarks { Remark }
 import ../share/statement { Line, Statement, accounts_for }
 import ./meal_rules
 import ./quotas
-import ./records { Claim, Said }
+import ./records { Accepted, Claim, Said }
 import ./state { DestinationIndexes, State }
 
 pub type Destinations = store.Table<Text, Destination, store.InMemory, DestinationIndexes>
 
 pub fn only_traveler_claims(before: State, after: State, user_id: Str) -> Bool {
-  after.claims.all_changes(before.claims, (_, old_row, new_row) => {
-    stored = new_row else return true
-    was = old_row else return stored.owner == user_id
-    was.owner == stored.owner
-      and (stored.owner == user_id
-        or (is_decided(inside(stored)) and inside(stored).statement == inside(was).statement))
-  })
+  after.claims.all_changes(
+    before.claims,
+    (_, old_row, new_row) => is_for_own_claim(old_row, new_row, user_id),
+  )
+}
+
+fn is_for_own_claim(old_row: Private<Claim>?, new_row: Private<Claim>?, user_id: Str) -> Bool {
+  stored = new_row else return true
+  was = old_row else return stored.owner == user_id
+  was.owner == stored.owner
+    and (stored.owner == user_id
+      or (is_decided(inside(stored)) and inside(stored).statement == inside(was).statement))
 }
 
 pub fn only_approver_decides(before: State, after: State, user_id: Str, is_approver: Bool) -> Bool {
-  after.claims.all_changes(before.claims, (_, old_row, new_row) => {
-    stored = new_row else return true
-    if not is_decided(inside(stored)) { return true }
-    is_approver
-      and stored.owner != user_id
-      and old_row is some(was)
-      and inside(was).status() is :waiting
-  })
+  after.claims.all_changes(
+    before.claims,
+    (_, old_row, new_row) => is_proper_decision(old_row, new_row, user_id, is_approver),
+  )
+}
+
+fn is_proper_decision(
+  old_row: Private<Claim>?,
+  new_row: Private<Claim>?,
+  user_id: Str,
+  is_approver: Bool,
+) -> Bool {
+  stored = new_row else return true
+  if not is_decided(inside(stored)) { return true }
+  is_approver
+    and stored.owner != user_id
+    and old_row is some(was)
+    and inside(was).status() is :waiting
 }
 
 // Only a submission can put anything in front of an approver, and a claim that's waiting has to be
 // withdrawn or returned before the next one.
 pub fn stays_as_submitted(before: State, after: State) -> Bool {
-  after.claims.all_changes(before.claims, (_, old_row, new_row) => {
-    filed = inside(new_row else return true)
-    was = inside(old_row else return filed.status() is :waiting)
-    match filed.status() {
-      :draft => false
-      :waiting => was.status() is not :waiting
-      :returned | :accepted | :withdrawn =>
-        filed.statement == was.statement and filed.email == was.email
-    }
-  })
+  after.claims.all_changes(
+    before.claims,
+    (_, old_row, new_row) => keeps_submission(old_row, new_row),
+  )
+}
+
+fn keeps_submission(old_row: Private<Claim>?, new_row: Private<Claim>?) -> Bool {
+  filed = inside(new_row else return true)
+  was = inside(old_row else return filed.status() is :waiting)
+  match filed.status() {
+    :draft => false
+    :waiting => was.status() is not :waiting
+    :returned | :accepted | :withdrawn =>
+      filed.statement == was.statement and filed.email == was.email
+  }
 }
 
 // An acceptance with an earlier date could land on a payroll that has already been paid.
@@ -75,11 +95,13 @@ pub fn totals_agree(before: State, after: State) -> Bool {
 // Every step keeps the versions that had been accepted, and only a correction follows an
 // acceptance.
 pub fn accepted_is_final(before: State, after: State) -> Bool {
-  after.claims.all_changes(before.claims, (_, old_row, new_row) => {
-    was = inside(old_row else return inside(new_row else return true).prior.is_empty())
-    filed = inside(new_row else return was.count_versions() == 0)
-    filed.prior == was.versions() and (was.status() is not :accepted or filed.status() is :waiting)
-  })
+  after.claims.all_changes(before.claims, (_, old_row, new_row) => keeps_versions(old_row, new_row))
+}
+
+pub fn keeps_versions(old_row: Private<Claim>?, new_row: Private<Claim>?) -> Bool {
+  was = inside(old_row else return inside(new_row else return true).prior.is_empty())
+  filed = inside(new_row else return was.count_versions() == 0)
+  filed.prior == was.versions() and (was.status() is not :accepted or filed.status() is :waiting)
 }
 
 pub fn history_only_grows(before: State, after: State, user_id: Str) -> Bool {
@@ -124,13 +146,10 @@ pub fn corrections_are_explained(before: State, after: State) -> Bool {
   after.claims.all_changes(before.claims, (_, _, new_row) => {
     filed = inside(new_row else return true)
     kept = filed.prior.last() else return true
-    filed.status() is not :waiting
-      or (not filed.latest.reason.is_blank() and differs(filed.statement, kept.statement.value))
+    is_same = filed.statement.lines == kept.statement.lines
+      and filed.statement.itinerary.is_same_as(kept.statement.itinerary)
+    filed.status() is not :waiting or not (is_same or filed.latest.reason.is_blank())
   })
-}
-
-fn differs(now: Statement, was: Statement) -> Bool {
-  now.lines != was.lines or not now.itinerary.is_same_as(was.itinerary)
 }
 
 pub fn pays_only_meals_due(before: State, after: State) -> Bool {
@@ -250,7 +269,19 @@ fn repeats_a_meal(db: State, id: Str, stored: Private<Claim>) -> Bool {
       and pays_same_meal(db.claims.row(other_id), stored.owner, inside(stored).statement)
   }
 
-  for row in db.claims.all_with_key(it => it.traveler, stored.owner).keys() {
+  claim result or pays_only_free_meals(db, id, stored)
+
+  ids = db.claims.all_with_key(it => it.traveler, stored.owner).keys()
+  for done, row in ids {
+    invariant every i in 0..done {
+      ids[i] == id
+        or not pays_same_meal(db.claims.row(ids[i]), stored.owner, inside(stored).statement)
+    }
+
+    invariant every i in 0..done {
+      ids[i] == id or shares_no_meal(db.claims.row(ids[i]), stored)
+    }
+
     found = db.claims.get(row) else continue
     if row != id
         and any_standing(inside(found), held => inside(stored).statement.pays_a_meal_of(held)) {
@@ -478,6 +509,160 @@ fn replies_to(reply: Said, asked: Said, line: Line) -> Bool {
 pub fn covers(answer: Remark, line: Line) -> Bool {
   answer.slot == line.slot and not answer.text.is_blank() and answer.amount >= line.amount()
 }
+
+// ## What mustn't go wrong
+
+pub spec fn saved_versions(db: State, id: Str) -> List<Accepted> {
+  opaque
+  stored = db.claims.row(id) else return []
+  versions_in(inside(stored))
+}
+
+pub spec fn versions_in(filed: Claim) -> List<Accepted> {
+  if filed.status() is not :accepted { return filed.prior }
+  statement = Frozen.of(filed.statement)
+  filed.prior + [
+    Accepted {
+      email: filed.email,
+      statement,
+      step: filed.latest,
+      steps_before: filed.earlier.size,
+    },
+  ]
+}
+
+// However a correction ends, nobody's latest accepted versions come to pay a meal twice.
+pub proof fn no_meal_is_ever_paid_twice(
+  before: State,
+  after: State,
+  user_id: Text,
+  is_approver: Bool,
+) {
+  require every id: Text {
+    passes_rules(before.claims.row(id), after, id, user_id, is_approver)
+  }
+
+  require holds_no_meal_twice(before)
+  claim holds_no_meal_twice(after)
+
+  prove every id: Text {
+    every owner: Text {
+      every slot: Slot {
+        is_kept_or_free(before.claims.row(id), after, id, owner, slot)
+      }
+    }
+  } by {
+    gains_only_free_meals(before.claims.row(id), after, id, user_id, is_approver, owner, slot)
+  }
+}
+
+// The row is unchanged, or passes the tests that five of `State.rules` make of each changed row.
+spec fn passes_rules(
+  old_row: Private<Claim>?,
+  after: State,
+  id: Text,
+  user_id: Str,
+  is_approver: Bool,
+) -> Bool {
+  opaque
+  new_row = after.claims.row(id)
+  identical(old_row, new_row)
+    or (is_for_own_claim(old_row, new_row, user_id)
+      and is_proper_decision(old_row, new_row, user_id, is_approver)
+      and keeps_submission(old_row, new_row)
+      and keeps_versions(old_row, new_row)
+      and repeats_no_meal(after, id, new_row))
+}
+
+// This is what `pays_no_meal_twice` tests, by the claim on `repeats_a_meal`.
+spec fn repeats_no_meal(after: State, id: Str, new_row: Private<Claim>?) -> Bool {
+  stored = new_row else return true
+  inside(stored).status() is not :waiting or pays_only_free_meals(after, id, stored)
+}
+
+spec fn pays_only_free_meals(db: State, id: Str, stored: Private<Claim>) -> Bool {
+  every other_id: Text {
+    other_id == id or shares_no_meal(db.claims.row(other_id), stored)
+  }
+}
+
+spec fn shares_no_meal(row: Private<Claim>?, stored: Private<Claim>) -> Bool {
+  opaque
+  every slot: Slot {
+    not (pays(inside(stored).statement.lines, slot) and is_or_may_be_paid(row, stored.owner, slot))
+  }
+}
+
+// A claim only gains a meal by being submitted, and then no other claim has that meal.
+proof fn gains_only_free_meals(
+  old_row: Private<Claim>?,
+  after: State,
+  id: Text,
+  user_id: Text,
+  is_approver: Bool,
+  owner: Text,
+  slot: Slot,
+) {
+  require passes_rules(old_row, after, id, user_id, is_approver)
+  claim is_kept_or_free(old_row, after, id, owner, slot)
+
+  if is_or_may_be_paid(after.claims.row(id), owner, slot)
+      and not is_or_may_be_paid(old_row, owner, slot)
+      and after.claims.row(id) is some(stored) {
+    prove inside(stored).status() is :waiting
+      and pays(inside(stored).statement.lines, slot)
+      and stored.owner == owner
+  }
+}
+
+spec fn is_kept_or_free(
+  old_row: Private<Claim>?,
+  after: State,
+  id: Text,
+  owner: Str,
+  slot: Slot,
+) -> Bool {
+  if is_or_may_be_paid(after.claims.row(id), owner, slot)
+      and not is_or_may_be_paid(old_row, owner, slot) {
+    every other_id: Text {
+      other_id == id or not is_or_may_be_paid(after.claims.row(other_id), owner, slot)
+    }
+  } else {
+    true
+  }
+}
+
+pub proof fn a_new_server_holds_no_meal_twice() { claim holds_no_meal_twice(State {}) }
+
+spec fn holds_no_meal_twice(db: State) -> Bool {
+  every a: Text {
+    every b: Text {
+      every owner: Text {
+        every slot: Slot {
+          a == b
+            or not (is_or_may_be_paid(db.claims.row(a), owner, slot)
+              and is_or_may_be_paid(db.claims.row(b), owner, slot))
+        }
+      }
+    }
+  }
+}
+
+// Whether the row is this person's, and its latest accepted version or a waiting one pays the meal.
+spec fn is_or_may_be_paid(row: Private<Claim>?, owner: Str, slot: Slot) -> Bool {
+  opaque
+  stored = row else return false
+  filed = inside(stored)
+  stored.owner == owner
+    and ((versions_in(filed).last() is some(latest) and pays(latest.statement.lines, slot))
+      or (filed.status() is :waiting and pays(filed.statement.lines, slot)))
+}
+
+spec fn pays(lines: [Line], slot: Slot) -> Bool {
+  any line in lines { line.slot == slot and line.outcome is :paid }
+}
+
+// ## Helpers
 
 fn is_decided(filed: Claim) -> Bool { filed.status() is :accepted | :returned }
 

@@ -36,12 +36,10 @@ pub fn about(
     }
   }
 
-  var meals = Set.of(laid_out.lines.map(line => line.slot))
-  for line in corrects?.lines else [] { meals.add(line.slot) }
-  for step in filed?.history() else [] {
-    for remark in step.remarks { meals.add(remark.slot) }
-  }
-
+  listed = laid_out.lines.map(line => line.slot)
+  listed_before = (corrects?.lines else []).map(line => line.slot)
+  discussed = (filed?.history() else []).flat_map(step => step.remarks.map(remark => remark.slot))
+  meals = Set.of(listed + listed_before + discussed)
   on_any_claim(db, who, traveler_id, meals).sorted_by(it => it.order)
 }
 

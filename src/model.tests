@@ -79,9 +79,7 @@ pub fn Journey.shown_status(self) -> Status {
   if @versions.is_empty() { @status() } else { @correction else :accepted }
 }
 
-pub fn Journey.is_locked(self) -> Bool {
-  @shown_status() is :waiting | :accepted
-}
+pub fn Journey.is_locked(self) -> Bool { @shown_status() is :waiting | :accepted }
 
 pub fn Journey.accepted_rows(self) -> List<Row> { @versions.last()?.rows else [] }
 
@@ -162,7 +160,8 @@ fn Plan.has_day_of(self, meal: Int) -> Bool { @left / 24 <= meal / 3 <= @returne
 
 fn Model.shows_thread(self, trip: Journey, meal: Int) -> Bool {
   @covered.has((trip.owner, meal))
-    and (trip.discussed.has(meal) or (@rows(trip) + trip.accepted_rows()).any(row => row.meal == meal))
+    and (trip.discussed.has(meal)
+      or (@rows(trip) + trip.accepted_rows()).any(row => row.meal == meal))
 }
 
 // The meals that the trip would pay more for than the last word on any claim covers.
@@ -230,7 +229,13 @@ pub fn Model.apply(edit self, index: Int, request: Request) {
       if trip.status() is :returned { trip.record(:withdrawn) }
     }
     :accept => {
-      trip.versions.push(Paid { plan: trip.plan, hours: trip.claimed_hours, rows: trip.claimed, month: @month })
+      trip.versions.push(Paid {
+        plan: trip.plan,
+        hours: trip.claimed_hours,
+        rows: trip.claimed,
+        month: @month,
+      })
+
       trip.record(:accepted)
       trip.correction = none
     }

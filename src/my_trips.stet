@@ -84,7 +84,12 @@ pub data TripDetail {
 export query one(user: User, db: State, now: Now, id: Text, version: Int? = none) -> TripDetail {
   who = access.viewer(user)
   (trip, filed) = (access.trip(db, who, id), access.own_claim(db, who, id))
-  shown = if version is none and trip.status(filed) is :accepted { filed?.count_versions() } else { version }
+  shown = if version is none and trip.status(filed) is :accepted {
+    filed?.count_versions()
+  } else {
+    version
+  }
+
   accepted: Claim? = if shown is some(number) { access.version_of(filed, number) } else { none }
   status = accepted?.status() else trip.status(filed)
   laid_out = accepted?.statement
@@ -110,8 +115,16 @@ export query one(user: User, db: State, now: Now, id: Text, version: Int? = none
     events: if filed is some(found) { history.events(db, found) } else { [] },
     threads: history.threads(db, id, said),
     questions,
-    versions: Versions { accepted: history.acceptances(filed), shown, correction: correction_status(trip, filed) },
-    amendment: if accepted is some(found) { history.amendment(found) } else { open_amendment(trip, filed) },
+    versions: Versions {
+      accepted: history.acceptances(filed),
+      shown,
+      correction: correction_status(trip, filed),
+    },
+    amendment: if accepted is some(found) {
+      history.amendment(found)
+    } else {
+      open_amendment(trip, filed)
+    },
   }
 }
 

@@ -137,6 +137,13 @@ pub fn statement_for(
 }
 
 fn rates_in(lines: [Line]) -> Map<(Slot, Text), Rate> {
+  claim every line in lines { result.has((line.slot, line.destination_id)) }
+  claim every place, rate in result {
+    any line in lines {
+      (line.slot, line.destination_id) == place and line.rate == rate
+    }
+  }
+
   Map.of(lines, line => ((line.slot, copy line.destination_id), line.rate))
 }
 

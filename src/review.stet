@@ -39,7 +39,12 @@ pub data Question { key slot: Slot, text: RemarkText }
 export query one(user: User, db: State, id: Text, version: Int? = none) -> ClaimDetail {
   who = access.viewer(user)
   filed = access.claim_to_read(db, who, id)
-  shown = if version is some(number) { access.version_of(filed.record, number) } else { filed.record }
+  shown = if version is some(number) {
+    access.version_of(filed.record, number)
+  } else {
+    filed.record
+  }
+
   said = discussion.about_claim(db, who, filed.traveler_id, shown)
   is_being_corrected = filed.record.status() is not :accepted and filed.record.count_versions() > 0
   ClaimDetail {

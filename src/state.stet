@@ -45,14 +45,30 @@ pub ClaimIndexes is store.Indexes<Text, Private<Claim>> {
     @traveler.add(stored.owner)
     @status.add(filed.status().name)
     @traveler_and_status.add((stored.owner, filed.status().name))
-    if filed.status() is :accepted {
-      @accepted_in.add(month_key(filed.latest.at))
-    } else if not filed.prior.is_empty() {
+    if filed.status() is not :accepted and not filed.prior.is_empty() {
       @status.add(Status.accepted.name)
       @traveler_and_status.add((stored.owner, Status.accepted.name))
     }
 
-    for kept in filed.prior { @accepted_in.add(month_key(kept.step.at)) }
+    add_months(edit @accepted_in, filed)
+  }
+}
+
+fn add_months(edit index: store.Index<(Int, Int)>, filed: Claim) {
+  claim every month: (Int, Int) {
+    index.has(month)
+      == ((old index).has(month)
+        or any kept in claim_rules.versions_in(filed) { month_key(kept.step.at) == month })
+  }
+
+  versions = filed.versions()
+  for done, kept in versions {
+    invariant every month: (Int, Int) {
+      index.has(month)
+        == ((old index).has(month) or any i in 0..done { month_key(versions[i].step.at) == month })
+    }
+
+    index.add(month_key(kept.step.at))
   }
 }
 

@@ -8,7 +8,12 @@ import ../../src/history { Amendment }
 import ./wording
 
 // `beside_meal` adds to the name of a meal that changed.
-pub view Changes(amendment: Amendment, laid_out: Statement, currency: Str, beside_meal: view(Slot)) {
+pub view Changes(
+  amendment: Amendment,
+  laid_out: Statement,
+  currency: Str,
+  beside_meal: view(Slot),
+) {
   live legs = itinerary_changes(amendment.was, laid_out)
   live meals = meal_changes(amendment.was, laid_out, currency)
 
@@ -18,8 +23,12 @@ pub view Changes(amendment: Amendment, laid_out: Statement, currency: Str, besid
       <p class="reason"><strong>"Reason: "</strong>{amendment.reason}</p>
     }
     if @legs.is_empty() and @meals.is_empty() { <p class="muted">"Nothing has changed yet."</p> }
-    if not @legs.is_empty() { <ChangeTable rows={@legs} heading="Itinerary" beside_meal={beside_meal}/> }
-    if not @meals.is_empty() { <ChangeTable rows={@meals} heading="Meal" beside_meal={beside_meal}/> }
+    if not @legs.is_empty() {
+      <ChangeTable rows={@legs} heading="Itinerary" beside_meal={beside_meal}/>
+    }
+    if not @meals.is_empty() {
+      <ChangeTable rows={@meals} heading="Meal" beside_meal={beside_meal}/>
+    }
   </section>
 }
 
@@ -52,7 +61,9 @@ view ChangeTable(rows: List<Change>, heading: Str, beside_meal: view(Slot)) {
       }
     }
   </data_table.Table>
-  if @table.page_count > 1 { <data_table.Footer table={@table} label="{heading} changes"/> }
+  if @table.page_count > 1 {
+    <data_table.Footer table={@table} label="{heading} changes"/>
+  }
 }
 
 fn itinerary_changes(before: Statement, after: Statement) -> List<Change> {
@@ -70,7 +81,10 @@ fn itinerary_changes(before: Statement, after: Statement) -> List<Change> {
     }
   }
 
-  if was.returned != now.returned { changes.push(time_change("Returned", was.returned, now.returned)) }
+  if was.returned != now.returned {
+    changes.push(time_change("Returned", was.returned, now.returned))
+  }
+
   changes
 }
 
@@ -100,7 +114,9 @@ fn meal_changes(before: Statement, after: Statement, currency: Str) -> List<Chan
     })
 }
 
-fn by_slot(laid_out: Statement) -> Map<Slot, Line> { Map.of(laid_out.lines, line => (line.slot, copy line)) }
+fn by_slot(laid_out: Statement) -> Map<Slot, Line> {
+  Map.of(laid_out.lines, line => (line.slot, copy line))
+}
 
 fn meal_in(laid_out: Statement, listed: Line?, currency: Str) -> (Text, Text) {
   line = listed else return ("Not away", "")

@@ -137,7 +137,9 @@ view Accept(seen: Seen<Submission>, noun: Str) {
   >
     <Icon name={icons.check}/>"Accept the {noun}"
   </button>
-  <small class="muted">"You can't take this back. To return the {noun}, select a meal to question."</small>
+  <small class="muted">
+    "You can't take this back. To return the {noun}, select a meal to question."
+  </small>
 }
 
 view DoubtFields(edit doubts: Draft<List<Question>>) {

@@ -69,7 +69,8 @@ pub view Route(laid_out: Statement) {
   </section>
 }
 
-// Says which version or correction is on the screen. A claim that's never been corrected has no need.
+// Says which version or correction is on the screen. A claim that's never been corrected has no
+// need.
 pub view VersionBadge(versions: Versions) {
   if versions.shown is some(number) {
     if versions.accepted.size > 1 or versions.correction is not none {
@@ -106,7 +107,9 @@ pub view VersionList(versions: Versions, section: Str, id: Str, currency: Str) {
         if versions.correction is some(current) {
           <li>
             <div>
-              <a href="/{section}/{id}" aria-current={if versions.shown is none { "page" }}>"Correction"</a>
+              <a href="/{section}/{id}" aria-current={if versions.shown is none { "page" }}>
+                "Correction"
+              </a>
             </div>
             <StatusBadge current={current}/>
           </li>

@@ -45,7 +45,8 @@ view TripScreen(id: Text, version: Int? = none) at "/trips/{id}" in Shell {
           <Icon name={icons.pencil}/>"Change the itinerary"
         </a>
       </div>
-    } else if @trip.versions.shown == @trip.versions.accepted.size and @trip.versions.correction is none {
+    } else if @trip.versions.shown == @trip.versions.accepted.size
+        and @trip.versions.correction is none {
       <Correct version={@trip.quote.version}/>
     }
   </header>
@@ -69,7 +70,9 @@ view TripScreen(id: Text, version: Int? = none) at "/trips/{id}" in Shell {
       }
     </div>
     <aside class="stack">
-      <Summary laid_out={@laid_out} amendment={@trip.amendment} currency={@currency}><NextStep trip={@trip}/></Summary>
+      <Summary laid_out={@laid_out} amendment={@trip.amendment} currency={@currency}>
+        <NextStep trip={@trip}/>
+      </Summary>
       <VersionList versions={@trip.versions} section="trips" id={id} currency={@currency}/>
       <Route laid_out={@laid_out}/>
       <History events={@trip.events} currency={@currency}/>

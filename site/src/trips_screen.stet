@@ -30,7 +30,11 @@ view TripsScreen() at "/" in Shell {
   } else {
     for row in @rows if (row.correction else row.status) is :returned {
       <div class="alert warning row">
-        <span>if row.correction is not none { "Your correction of " }<strong>{row.purpose}</strong>" was returned with questions."</span>
+        <span>
+          if row.correction is not none { "Your correction of " }
+          <strong>{row.purpose}</strong>
+          " was returned with questions."
+        </span>
         <a class="end" href="/trips/{row.id}" aria-label="Answer the questions about {row.purpose}">
           "Answer the questions"
         </a>
