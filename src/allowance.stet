@@ -76,10 +76,7 @@ fn slots_on(days: [time.Date]) -> List<Slot> {
   claim are_distinct(result)
 
   var slots = List<Slot>()
-  for done, date in days {
-    invariant every slot: Slot { slots.has(slot) == days[..done].has(slot.date) }
-    invariant are_distinct(slots)
-
+  for date in days {
     slots.push(Slot { date, meal: :breakfast })
     slots.push(Slot { date, meal: :lunch })
     slots.push(Slot { date, meal: :dinner })

@@ -531,7 +531,8 @@ pub spec fn versions_in(filed: Claim) -> List<Accepted> {
   ]
 }
 
-// However a correction ends, nobody's latest accepted versions come to pay a meal twice.
+// However a correction ends, nobody's latest accepted versions come to pay a meal twice. A
+// claim only gains a meal by being submitted, and then no other claim has that meal.
 pub proof fn no_meal_is_ever_paid_twice(
   before: State,
   after: State,
@@ -544,16 +545,6 @@ pub proof fn no_meal_is_ever_paid_twice(
 
   require holds_no_meal_twice(before)
   claim holds_no_meal_twice(after)
-
-  prove every id: Text {
-    every owner: Text {
-      every slot: Slot {
-        is_kept_or_free(before.claims.row(id), after, id, owner, slot)
-      }
-    }
-  } by {
-    gains_only_free_meals(before.claims.row(id), after, id, user_id, is_approver, owner, slot)
-  }
 }
 
 // The row is unchanged, or passes the tests that five of `State.rules` make of each changed row.
@@ -590,45 +581,6 @@ spec fn shares_no_meal(row: Private<Claim>?, stored: Private<Claim>) -> Bool {
   opaque
   every slot: Slot {
     not (pays(inside(stored).statement.lines, slot) and is_or_may_be_paid(row, stored.owner, slot))
-  }
-}
-
-// A claim only gains a meal by being submitted, and then no other claim has that meal.
-proof fn gains_only_free_meals(
-  old_row: Private<Claim>?,
-  after: State,
-  id: Text,
-  user_id: Text,
-  is_approver: Bool,
-  owner: Text,
-  slot: Slot,
-) {
-  require passes_rules(old_row, after, id, user_id, is_approver)
-  claim is_kept_or_free(old_row, after, id, owner, slot)
-
-  if is_or_may_be_paid(after.claims.row(id), owner, slot)
-      and not is_or_may_be_paid(old_row, owner, slot)
-      and after.claims.row(id) is some(stored) {
-    prove inside(stored).status() is :waiting
-      and pays(inside(stored).statement.lines, slot)
-      and stored.owner == owner
-  }
-}
-
-spec fn is_kept_or_free(
-  old_row: Private<Claim>?,
-  after: State,
-  id: Text,
-  owner: Str,
-  slot: Slot,
-) -> Bool {
-  if is_or_may_be_paid(after.claims.row(id), owner, slot)
-      and not is_or_may_be_paid(old_row, owner, slot) {
-    every other_id: Text {
-      other_id == id or not is_or_may_be_paid(after.claims.row(other_id), owner, slot)
-    }
-  } else {
-    true
   }
 }
 

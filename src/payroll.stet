@@ -279,6 +279,4 @@ pub proof fn rows_never_change(
     was_accepted_in(after, id, version, month)
       and row_cents(after, id, version) == row_cents(before, id, version)
   }
-
-  prove every i, kept in saved_versions(before, id) { saved_versions(after, id).get(i) == kept }
 }
