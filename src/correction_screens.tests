@@ -148,6 +148,7 @@ test "an approver questions a meal that a correction drops, and the traveler ans
     (tab, dinner) = (firm.pat.open_tab("/claims/{audit}"), "Dinner on Mon, Feb 2")
     expect figures(tab) == ["$0.00", "$85.50", "-$85.50"]
     tab.click("Ask about {dinner}")
+    expect tab.attribute("Ask about {dinner}", "aria-pressed") == "true"
     tab.type("Question about {dinner}", "Weren't you there?")
     tab.click("Return with 1 question")
 

@@ -7,12 +7,13 @@ import ../../share/statement { Line, Statement }
 import ../../src/history { Amendment }
 import ./wording
 
-// `beside_meal` adds to the name of a meal that changed.
+// For an approver who may ask about the meals, `selected` has those that they've chosen so far.
 pub view Changes(
   amendment: Amendment,
   laid_out: Statement,
   currency: Str,
-  beside_meal: view(Slot),
+  selected: List<Slot>? = none,
+  on.toggle: Slot,
 ) {
   live legs = itinerary_changes(amendment.was, laid_out)
   live meals = meal_changes(amendment.was, laid_out, currency)
@@ -24,10 +25,10 @@ pub view Changes(
     }
     if @legs.is_empty() and @meals.is_empty() { <p class="muted">"Nothing has changed yet."</p> }
     if not @legs.is_empty() {
-      <ChangeTable rows={@legs} heading="Itinerary" beside_meal={beside_meal}/>
+      <ChangeTable rows={@legs} heading="Itinerary"/>
     }
     if not @meals.is_empty() {
-      <ChangeTable rows={@meals} heading="Meal" beside_meal={beside_meal}/>
+      <ChangeTable rows={@meals} heading="Meal" selected={selected} on.toggle={on.toggle(value)}/>
     }
   </section>
 }
@@ -37,7 +38,7 @@ data Change { name: Text, was: (Text, Text), now: (Text, Text), slot: Slot? = no
 
 Change is fields.Fields
 
-view ChangeTable(rows: List<Change>, heading: Str, beside_meal: view(Slot)) {
+view ChangeTable(rows: List<Change>, heading: Str, selected: List<Slot>? = none, on.toggle: Slot) {
   live columns = [
     data_table.column("name", heading, sortable: false, cell_class: "wrap"),
     data_table.column("old", "Was", sortable: false, cell_class: "wrap", has_data: false),
@@ -50,7 +51,17 @@ view ChangeTable(rows: List<Change>, heading: Str, beside_meal: view(Slot)) {
       if field == "name" {
         <div class="two-lines">
           <span>{row.name}</span>
-          if row.slot is some(slot) { beside_meal(slot) }
+          if row.slot is some(slot) and selected is some(chosen) {
+            <button
+              type="button"
+              class="link small"
+              aria-label="Ask about {wording.slot_name(slot)}"
+              aria-pressed={chosen.has(slot)}
+              on.click={on.toggle(slot)}
+            >
+              if chosen.has(slot) { "Selected to ask about" } else { "Ask about it" }
+            </button>
+          }
         </div>
       } else {
         (said, place) = if field == "old" { row.was } else { row.now }

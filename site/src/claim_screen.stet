@@ -86,21 +86,13 @@ view Meals(detail: ClaimDetail, currency: Str, edit doubts: Draft<List<Question>
   }
 
   if detail.amendment is some(amendment) {
-    <Changes amendment={amendment} laid_out={detail.statement} currency={currency}>
-      view beside_meal(slot) {
-        if detail.may_decide {
-          <button
-            type="button"
-            class="link small"
-            aria-label="Ask about {slot_name(slot)}"
-            aria-pressed={is_doubted(slot)}
-            on.click={toggle(slot)}
-          >
-            if is_doubted(slot) { "Selected to ask about" } else { "Ask about it" }
-          </button>
-        }
-      }
-    </Changes>
+    <Changes
+      amendment={amendment}
+      laid_out={detail.statement}
+      currency={currency}
+      selected={if detail.may_decide { @doubts.filter_map(doubt => doubt.slot.value()) } else { none }}
+      on.toggle={toggle(value)}
+    />
   }
   <Threads threads={detail.threads} currency={currency}/>
   <section class="card stack">
