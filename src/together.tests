@@ -6,6 +6,7 @@ import ./allowance { at, slot }
 import ./company { stop }
 import ./corrections {
   accepted_audit, change_to, correct, correct_dinner, day_in, give_reason, paid_in_april,
+  submit_correction,
 }
 import ./main { play }
 import ./my_trips
@@ -167,7 +168,7 @@ test "an approver who is demoted while reading a claim can't accept it" {
   })
 }
 
-test "the longest trip, with the most stops, can be submitted, accepted and shown" with test_tabs {
+test "the longest trip, with the most stops, can be accepted, corrected and shown" with test_tabs {
   set_time_limit(2m)
   play(() => {
     firm = company.set_up()
@@ -178,5 +179,13 @@ test "the longest trip, with the most stops, can be submitted, accepted and show
     approve(firm.pat, id)
     tab = firm.pat.open_tab("/claims/{id}")
     expect tab.texts(css(".total")) == ["$31,293.00"] and tab.count(css(".day")) == 366
+
+    (posting.left.date.year, posting.returned.date.year) = (2024, 2025)
+    posting.left.date.day = 2
+    posting.stops = List.filled_by(100, i => stop(i, firm.riga, posting.left))
+    submit_correction(firm.ann, id, posting)
+    tab.reload()
+    expect tab.texts(css(".total, .difference strong")) == ["$14,731.50", "-$16,561.50"]
+    expect tab.has_text(css(".changes"), "of 102") and tab.has_text(css(".changes"), "of 2,196")
   })
 }

@@ -2,7 +2,8 @@
 # Fills one person's quota on the built server: 400 day trips, and then 100 trips of a year and 100
 # stops each. The rules on every change read all of that person's claims, and a scene can't show
 # that they fit a request's limit on time. Every meal of those years is then questioned, and one
-# year is entered afresh, with its dinners answered and its other meals marked as provided.
+# year is entered afresh, with its dinners answered and its other meals marked as provided. Once
+# that's accepted, it's corrected as often as it may be, each time to another year.
 import datetime
 import json
 import os
@@ -52,13 +53,27 @@ def invite(name, role):
     raise SystemExit("the invitation wasn't mailed")
 
 
-def enter(first_day, last_day, place):
+def itinerary(first_day, last_day, place):
     left = {"date": f"{first_day}", "time": "00:00:00"}
     returned = {"date": f"{last_day}", "time": "23:59:00"}
     # No stop is reached until the end, so each meal has to look through them all.
     stops = [{"id": i, "destination_id": place, "arrived": returned} for i in range(100)]
-    entered = {"purpose": "Posting", "left": left, "stops": stops, "returned": returned}
-    return call("trips/add", entered=entered)
+    return {"purpose": "Posting", "left": left, "stops": stops, "returned": returned}
+
+
+def enter(first_day, last_day, place):
+    return call("trips/add", entered=itinerary(first_day, last_day, place))
+
+
+def correct(trip, entered):
+    shown = call("my_trips/one", id=trip)
+    call("corrections/start", seen=shown["quote"]["version"])
+    call("trips/change", id=trip, edited={"was": shown["entered"], "now": entered})
+    call("corrections/explain", id=trip, edited={"was": "", "now": "!" * 500})
+
+
+def accept(trip):
+    call("review/accept", seen=call("review/one", id=trip)["submission"])
 
 
 def submit(trip):
@@ -96,7 +111,7 @@ try:
     assert sum(trip["total"] for trip in trips) == (36_525 + 400) * 85.5
 
     sign_in("pat")
-    call("review/accept", seen=call("review/one", id=ids[0])["submission"])  # to make room
+    accept(ids[0])  # to make room
     for trip in ids[400:]:
         question_every_meal(trip)
     sign_in("admin")
@@ -112,6 +127,20 @@ try:
     sign_in("pat")
     threads = call("review/one", id=afresh)["threads"]
     assert [len(thread["messages"]) for thread in threads] == [1, 1, 2] * 366
+
+    accept(afresh)
+    for year in range(1801, 1850):
+        sign_in("admin")
+        correct(afresh, itinerary(f"{year}-01-01", f"{year}-12-31", place))
+        slowest = max(slowest, submit(afresh))
+        sign_in("pat")
+        accept(afresh)
+    # The clock may pass into a new month meanwhile.
+    accepted = call("review/one", id=afresh, version=1)["versions"]["accepted"]
+    months = {version["at"][:7] for version in accepted}
+    payments = [paid for month in months for paid in call("payroll/for_month", wanted=month)["payments"]]
+    amounts = [paid["total"] for paid in payments if paid["id"] == afresh]
+    assert len(amounts) == 50 and sum(amounts) == 365 * 85.5
     print(f"The slowest submission took {slowest * 1000:.0f} ms.")
 finally:
     server.terminate()
