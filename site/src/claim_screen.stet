@@ -90,7 +90,9 @@ view Meals(detail: ClaimDetail, currency: Str, edit doubts: Draft<List<Question>
       amendment={amendment}
       laid_out={detail.statement}
       currency={currency}
-      selected={if detail.may_decide { @doubts.filter_map(doubt => doubt.slot.value()) } else { none }}
+      selected={
+        if detail.may_decide { @doubts.filter_map(doubt => doubt.slot.value()) } else { none }
+      }
       on.toggle={toggle(value)}
     />
   }
