@@ -1,7 +1,7 @@
 # Notes
 
 ## Open questions
-- **How should an approver turn down a correction that has no meal to question?** A claim is only returned with a question about a meal. If a trip has been corrected to no meals, and a further correction lists none either, it can only be accepted, or withdrawn by its traveler. No money depends on it.
+- **Should an approver's card of overlapping trips show what hasn't been submitted?** The ticket asks for each trip "whatever its status, as it stands now", and for no deleted ones. But nobody else may see a trip, or a change to one, until it's submitted, and that rule was kept. So an approver's card leaves out drafts, and has a returned or withdrawn trip as it was last submitted. It also still lists, as withdrawn, a trip that was withdrawn and then deleted, or a correction that was withdrawn and then discarded. None of these holds a meal. The traveler's own card is just as the ticket asks.
 
 ## Rules that always hold
 ### Who may see and do what
@@ -40,6 +40,11 @@ A question belongs to that person's meal: the traveler, the date, and breakfast,
 - A traveler never sees, or is held up by, questions about someone else's meals.
 - An answer stays private until it's submitted.
 
+### Overlapping trips
+- Any other trip of that traveler's that now holds one of the meals on a trip's or a claim's screen is on its card of overlapping trips.
+- The card never lists the trip itself, or another traveler's.
+- The card changes no amount, and stops no submission or decision.
+
 ### Rates
 - Only an administrator changes the destinations, the rates or the meal hours.
 - A destination is never removed, so every trip can still be priced.
@@ -51,13 +56,17 @@ A question belongs to that person's meal: the traveler, the date, and breakfast,
 - Leaving on a meal's hour earns the meal, and returning on it doesn't. Reaching a place on the hour earns that place's rate.
 - There's one set of meal hours, read on the local clock. Travelers enter each time as the clock showed it where they were, so a date has one breakfast, one lunch and one dinner, even across the date line.
 - Trips may overlap. A meal belongs to the claim that was submitted first, for as long as that one is waiting or accepted. If it lets the meal go, a claim that's already submitted doesn't grow by itself.
+- A traveler's screen for a trip has a card of their other trips that overlap it, as they stand now, unless there are none. Each line has a name that links to the trip, its departure and return, its status and its total. Lines go by departure, and then by reference. A deleted trip isn't listed.
+- Two trips overlap if each leaves before the other returns, or if both list the same meal. Leaving on the minute that the other returns isn't enough. A screen goes by the times and meals of the version or the correction that it shows.
+- On that card, an accepted trip counts as its latest accepted version. An open correction is a line of its own, marked as one. Each is listed only if it overlaps, and the accepted version comes first in a tie.
+- An approver's screen for a claim has the same card, made from what was last submitted. It leaves out a trip that was deleted, or a correction that was discarded, straight after being returned, since the claim's history already shows that.
 - Two claims may both call a meal provided. If an accepted claim paid it, a later trip can't be submitted until its mark is cleared or a correction of that claim is accepted, and the traveler is told so.
 - A person has up to 500 trips that haven't been accepted, counting any that they submitted and then deleted. A trip can be submitted up to 50 times, counting its corrections. A trip that's being corrected still counts as accepted.
 - A trip's year, and that of a change of rates, has to have four digits.
 - A trip can be planned ahead, but is only submitted once its return has passed on the office's clock, and if it comes to more than nothing. A correction may come to nothing.
 - There's no deadline for claims. A trip follows the present rates for its dates, and today's meal hours, until it's submitted, and again if it's returned or withdrawn.
 - Provided meals go by date, so a mark is dropped if its day leaves the trip. It's only submitted if the traveler was away for its meal.
-- A claim is returned with at least one question. A question changes no amount. On a correction, it may be about any meal that either version lists, and one about a meal that's dropped needs an answer in words.
+- A claim is returned with at least one question. A question changes no amount. On a correction, it may be about any meal that either version lists, and one about a meal that's dropped needs an answer in words. A correction with no meal to question can't be returned.
 - A trip or a claim shows every question and reply that's been submitted about its meals on any of that person's claims, even those of deleted trips, oldest first. Its meals are those that it lists, those of the version that it corrects, and any that its claim already has a message about. An accepted version shows nothing said after its acceptance. There's no limit on replies but those on trips and submissions.
 - A message from another claim names that claim's trip, as it was last submitted.
 - If the last thing said about a meal, on any of that person's claims, is a question or a reply for less than a trip would pay, then that trip can't be submitted until the traveler answers on it. Otherwise the earlier reply stands. A trip that pays nothing for the meal needs no answer to another claim's question, and adds no reply unless one is written.
