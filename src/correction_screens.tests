@@ -174,3 +174,22 @@ test "a traveler's sum and the month's may be negative, and nothing is carried f
     expect tab.texts(css(".stats dd")) == ["$0.00", "0", "0"]
   })
 }
+
+// Ann has moved Audit's departure to 05:00, and marked its dinner as provided.
+fn earlier_and_hosted() -> BrowserTab {
+  (firm, audit) = accepted_audit()
+  correct(firm.ann, audit)
+  change_to(firm.ann, audit, Entry { ..day_in(firm.oslo, "Audit"), left: on(2, 5) })
+  tab = firm.ann.open_tab("/trips/{audit}")
+  tab.click("Dinner on Mon, Feb 2")
+  tab
+}
+
+test "a provided meal and a difference have the same minus sign" with test_tabs {
+  play(() => {
+    tab = earlier_and_hosted()
+    expect tab.texts(css(".sums dt"))
+      == ["Away for 3 meals", "1 provided", "Accepted before", "Difference"]
+    expect tab.texts(css(".sums dd")) == ["$85.50", "-$45.50", "$85.50", "-$45.50"]
+  })
+}

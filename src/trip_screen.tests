@@ -114,7 +114,7 @@ test "marking meals as provided, singly or for every day, takes them off the tot
     expect tab.texts(css(".provided")) == ["Provided Oslo", "Provided Oslo", "Provided Riga"]
     expect tab.texts(css(".day .day-total")) == ["$25.00", "$45.25", "$12.00"]
     expect tab.texts(css(".sums dt")) == ["Away for 7 meals", "3 provided"]
-    expect tab.texts(css(".total, .sums dd")) == ["$82.25", "$150.75", "−$68.50"]
+    expect tab.texts(css(".total, .sums dd")) == ["$82.25", "$150.75", "-$68.50"]
     tab.click("Breakfast: Clear all")
     tab.click("Dinner on Mon, Feb 1")
     expect tab.texts(css(".total, .sums dd")) == ["$150.75", "$150.75"]
@@ -173,7 +173,7 @@ test "the list has a traveler's own trips, latest first, and adds them up" with 
     tab.click("Fair")
     expect tab.texts(css(".tile"))
       == ["On another trip Oslo", "On another trip Oslo", "$45.50 Oslo"]
-    expect tab.texts(css(".total, .sums dd")) == ["$45.50", "$85.50", "−$40.00"]
+    expect tab.texts(css(".total, .sums dd")) == ["$45.50", "$85.50", "-$40.00"]
   })
 }
 

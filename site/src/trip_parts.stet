@@ -43,7 +43,7 @@ view Deduction(laid_out: Statement, outcome: Outcome, reason: Str, currency: Str
   if not @lines.is_empty() {
     <div>
       <dt>"{@lines.size} {reason}"</dt>
-      <dd>"−{money(@lines.sum(line => line.rate), currency)}"</dd>
+      <dd>{money(-@lines.sum(line => line.rate), currency)}</dd>
     </div>
   }
 }
