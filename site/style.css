@@ -34,6 +34,7 @@ h1, .trip { overflow-wrap: anywhere }
 .sums > div { display: flex; align-items: baseline; justify-content: space-between; gap: 1rem }
 .sums dt { color: var(--muted-foreground); font-weight: normal }
 .difference { padding-top: 0.75rem; border-top: 1px solid var(--border) }
+.changes table { table-layout: fixed; width: 100% }  /* so that the columns of its two tables line up */
 .reason { white-space: pre-wrap }
 .reference { overflow-wrap: anywhere }
 .versions [aria-current] { color: inherit; font-weight: 600; text-decoration: none }

@@ -193,3 +193,16 @@ test "a provided meal and a difference have the same minus sign" with test_tabs 
     expect tab.texts(css(".sums dd")) == ["$85.50", "-$45.50", "$85.50", "-$45.50"]
   })
 }
+
+test "the columns of the two tables of changes line up" with test_tabs {
+  set_time_limit(2m)
+  play(() => {
+    tab = earlier_and_hosted()
+    for width in [1280, 1000, 390] {
+      tab.resize(width, 1000)
+      edges = tab.bounding_boxes(css(".changes td")).map(cell => cell.x)
+      expect edges.size == 6 and edges[..3] == edges[3..]
+      expect edges[1] < edges[2]
+    }
+  })
+}
