@@ -10,6 +10,7 @@ import ./access { Filed }
 import ./account
 import ./discussion
 import ./history { Amendment, Event, Thread, Versions }
+import ./overlaps { Overlap }
 import ./records { Claim, Step }
 import ./state { State }
 
@@ -30,6 +31,7 @@ pub data ClaimDetail {
   threads: List<Thread>,
   versions: Versions,
   amendment: Amendment?,
+  overlapping: List<Overlap>,
   may_decide: Bool,
 }
 
@@ -61,6 +63,7 @@ export query one(user: User, db: State, id: Text, version: Int? = none) -> Claim
       correction: if is_being_corrected { filed.record.status() } else { none },
     },
     amendment: history.amendment(shown),
+    overlapping: overlaps.with_claim(db, who, filed.traveler_id, id, shown.statement),
     may_decide: version is none and access.decision_refusal(who, filed) is none,
   }
 }

@@ -5,7 +5,7 @@ import extra/data_table
 import ../../share/meals { Slot, When }
 import ../../share/statement { Line, Statement }
 import ../../src/history { Amendment }
-import ./wording
+import ./wording { in_full }
 
 // For an approver who may ask about the meals, `selected` has those that they've chosen so far.
 pub view Changes(
@@ -107,9 +107,6 @@ fn stop_in(laid_out: Statement, index: Int) -> (Text, Text) {
   stop = laid_out.itinerary.stops.get(index) else return ("No stop", "")
   (in_full(stop.arrived), laid_out.place_name(stop.destination_id))
 }
-
-// Dates here have their years, since that may be all that's being corrected.
-fn in_full(at: When) -> Text { "{locale.date(at.date)}, {locale.time(at.time)}" }
 
 fn meal_changes(before: Statement, after: Statement, currency: Str) -> List<Change> {
   (was, now) = (by_slot(before), by_slot(after))

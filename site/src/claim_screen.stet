@@ -10,6 +10,7 @@ import ../../src/office
 import ../../src/review { ClaimDetail, Question, Submission }
 import ./changes { Changes }
 import ./meal_grid { MealGrid, MealTile }
+import ./overlap_card { OverlapCard }
 import ./shell { Shell }
 import ./threads { Threads }
 import ./trip_parts { History, Reference, Route, Summary, VersionBadge, VersionList }
@@ -42,6 +43,7 @@ view ClaimScreen(id: Text, version: Int? = none) at "/claims/{id}" in Shell {
   <div class="trip">
     <div class="stack">
       <Meals detail={@detail} currency={@currency} doubts={edit @doubts}/>
+      <OverlapCard rows={@detail.overlapping} section="claims" currency={@currency}/>
     </div>
     <aside class="stack">
       <Summary laid_out={@laid_out} amendment={@detail.amendment} currency={@currency}>

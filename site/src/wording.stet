@@ -26,6 +26,9 @@ pub fn slot_name(slot: Slot) -> Text { "{slot.meal.title} on {day_name(slot.date
 
 pub fn date_and_time(moment: When) -> Text { "{day_name(moment.date)}, {locale.time(moment.time)}" }
 
+// This has the year, since that may be all that tells two dates apart.
+pub fn in_full(at: When) -> Text { "{locale.date(at.date)}, {locale.time(at.time)}" }
+
 pub fn date_range(first: time.Date, last: time.Date) -> Text {
   if first == last { return locale.date(last) }
   start = if first.year == last.year {

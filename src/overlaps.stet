@@ -1,0 +1,99 @@
+// Finds a traveler's other trips that overlap the one on a screen.
+import fields
+import ../share/meals { Slot, When }
+import ../share/rates { Amount }
+import ../share/statement { Statement }
+import ../share/status { Status }
+import ./access { Viewer }
+import ./records { Claim }
+import ./state { State }
+
+// One line of the card. An accepted trip has the number of its latest `version`.
+pub data Overlap {
+  id: Text,
+  purpose: Text,
+  left: When,
+  returned: When,
+  status: Status,
+  total: Amount,
+  version: Int?,
+  is_correction: Bool,
+}
+
+pub Overlap is fields.Fields
+
+// For an approver. This reads no trip, so it only has what was submitted.
+pub fn with_claim(
+  db: State,
+  who: Viewer,
+  traveler_id: Text,
+  id: Str,
+  shown: Statement,
+) -> List<Overlap> {
+  in_order(among_claims(db, who, traveler_id, id, Span(shown)))
+}
+
+fn in_order(lines: [Overlap]) -> List<Overlap> {
+  lines.sorted_by(line => (line.left.position(), line.id[..], line.is_correction))
+}
+
+// The times and meals of the trip that's on the screen.
+data Span { left: When, returned: When, meals: Set<Slot> }
+
+fn Span.new(shown: Statement) -> Span {
+  meals = Set.of(shown.lines.map(line => line.slot))
+  Span { left: shown.itinerary.left, returned: shown.itinerary.returned, meals }
+}
+
+// Trips whose times are apart can list the same meal, if its hour was moved in between.
+fn Span.overlaps(self, other: Statement) -> Bool {
+  (@left.position() < other.itinerary.returned.position()
+      and other.itinerary.left.position() < @returned.position())
+    or other.lines.any(line => @meals.has(line.slot))
+}
+
+fn among_claims(db: State, who: Viewer, traveler_id: Text, id: Str, span: Span) -> List<Overlap> {
+  var found = List<Overlap>()
+  for other_id in db.claims.all_with_key(it => it.traveler, traveler_id).keys() {
+    if other_id == id { continue }
+    stored = db.claims.get(other_id) else continue
+    found.append(lines_for(other_id, access.as_traveler_or_approver(who, stored), span))
+  }
+
+  found
+}
+
+fn lines_for(id: Str, filed: Claim, span: Span) -> List<Overlap> {
+  var found = List<Overlap>()
+  if filed.accepted() is some(accepted) and span.overlaps(accepted) {
+    found.push(line_for(id, accepted, :accepted, filed.count_versions()))
+  }
+
+  if filed.status() is not :accepted
+      and not was_given_up(filed)
+      and span.overlaps(filed.statement) {
+    found.push(line_for(id, filed.statement, filed.status(), filed.count_versions()))
+  }
+
+  found
+}
+
+// A returned claim is only withdrawn by deleting its trip or discarding its correction. Doing that
+// to one that's already withdrawn adds no step, so approvers aren't told of it.
+fn was_given_up(filed: Claim) -> Bool {
+  filed.status() is :withdrawn and filed.earlier.last()?.status == Status.returned
+}
+
+// `versions` is how many the trip has had accepted.
+fn line_for(id: Str, laid_out: Statement, status: Status, versions: Int) -> Overlap {
+  Overlap {
+    id,
+    purpose: laid_out.itinerary.purpose,
+    left: laid_out.itinerary.left,
+    returned: laid_out.itinerary.returned,
+    status,
+    total: laid_out.total(),
+    version: if status is :accepted { versions } else { none },
+    is_correction: status is not :accepted and versions > 0,
+  }
+}
