@@ -191,6 +191,7 @@ test "a provided meal and a difference have the same minus sign" with test_tabs 
     expect tab.texts(css(".sums dt"))
       == ["Away for 3 meals", "1 provided", "Accepted before", "Difference"]
     expect tab.texts(css(".sums dd")) == ["$85.50", "-$45.50", "$85.50", "-$45.50"]
+    expect not tab.screen().contains("Overlapping trips")
   })
 }
 

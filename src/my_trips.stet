@@ -12,6 +12,7 @@ import ./discussion
 import ./entry { Entry }
 import ./history { Amendment, Event, Thread, Versions }
 import ./office
+import ./overlaps { Overlap }
 import ./pricing { Disagreement }
 import ./records { Claim, Trip }
 import ./state { State }
@@ -78,6 +79,7 @@ pub data TripDetail {
   questions: List<OpenQuestion>,
   versions: Versions,
   amendment: Amendment?,
+  overlapping: List<Overlap>,
 }
 
 // With no `version`, this gives the open correction if there is one, and else the latest version.
@@ -125,6 +127,7 @@ export query one(user: User, db: State, now: Now, id: Text, version: Int? = none
     } else {
       open_amendment(trip, filed)
     },
+    overlapping: overlaps.with_trip(db, who, id, laid_out),
   }
 }
 

@@ -1,10 +1,12 @@
 // Finds a traveler's other trips that overlap the one on a screen.
 import fields
+import ../share/itinerary { Itinerary }
 import ../share/meals { Slot, When }
 import ../share/rates { Amount }
 import ../share/statement { Statement }
 import ../share/status { Status }
 import ./access { Viewer }
+import ./pricing
 import ./records { Claim }
 import ./state { State }
 
@@ -21,6 +23,13 @@ pub data Overlap {
 }
 
 pub Overlap is fields.Fields
+
+// For the traveler. A trip that they can edit counts as it is now, and not as it was submitted.
+pub fn with_trip(db: State, who: Viewer, id: Str, shown: Statement) -> List<Overlap> {
+  span = Span(shown)
+  standing = among_claims(db, who, who.id, id, span).filter(line => line.status.is_standing())
+  in_order(standing + among_editable(db, who, id, span))
+}
 
 // For an approver. This reads no trip, so it only has what was submitted.
 pub fn with_claim(
@@ -50,6 +59,29 @@ fn Span.overlaps(self, other: Statement) -> Bool {
   (@left.position() < other.itinerary.returned.position()
       and other.itinerary.left.position() < @returned.position())
     or other.lines.any(line => @meals.has(line.slot))
+}
+
+// Trips that overlap have a day in common, so no other has to be priced.
+fn Span.shares_a_day(self, other: Itinerary) -> Bool {
+  @left.date <= other.returned.date and other.left.date <= @returned.date
+}
+
+fn among_editable(db: State, who: Viewer, id: Str, span: Span) -> List<Overlap> {
+  var found = List<Overlap>()
+  for other_id in access.trip_ids(db, who) {
+    trip = access.trip(db, who, other_id)
+    if other_id == id or not span.shares_a_day(trip.itinerary) { continue }
+    filed = access.own_claim(db, who, other_id)
+    status = trip.status(filed)
+    if status.is_standing() { continue }
+    taken = pricing.meals_taken(db, who, apart_from: other_id)
+    laid_out = pricing.statement_for(db, trip, taken, filed?.accepted())
+    if span.overlaps(laid_out) {
+      found.push(line_for(other_id, laid_out, status, filed?.count_versions() else 0))
+    }
+  }
+
+  found
 }
 
 fn among_claims(db: State, who: Viewer, traveler_id: Text, id: Str, span: Span) -> List<Overlap> {

@@ -1,15 +1,20 @@
 // The card of overlapping trips, through the page.
+import calls { Edit }
 import test_tabs { BrowserTab, css }
 import server/scenarios { TestClient }
+import ../share/meals { MealHours, When, clock_time }
+import ../share/policy { Policy, first_policy }
+import ./account { joined }
 import ./company { Company }
 import ./corrections {
   accepted_audit, change_to, correct, day_in, discard_it, meal_on, on, submit_correction,
 }
 import ./entry { Entry }
 import ./main { play }
+import ./office
 import ./review { approve, question }
 import ./submitting { seen_by, submitted }
-import ./trips
+import ./trips { total }
 
 with scenarios
 
@@ -22,6 +27,17 @@ fn card(tab: BrowserTab) -> List<Text> {
 fn card_at(tab: BrowserTab, address: Str) -> List<Text> {
   tab.visit(address)
   card(tab)
+}
+
+// Ann's screen for a trip and Pat's have the same card, which this returns.
+fn card_on_both(firm: Company, id: Str) -> List<Text> {
+  lines = card(firm.ann.open_tab("/trips/{id}"))
+  expect card(firm.pat.open_tab("/claims/{id}")) == lines
+  lines
+}
+
+fn past(hour: When, minutes: Int) -> When {
+  When { ..hour, time: clock_time(hour.time.hour, minutes) }
 }
 
 fn evening(firm: Company) -> Entry { firm.to_oslo("Evening", on(2, 18), on(3, 8)) }
@@ -87,5 +103,123 @@ test "an approver isn't told that a withdrawn trip was deleted" with test_tabs {
     expect card(tab) == [evening_line("Withdrawn")]
     delete(firm.ann, id)
     expect card_at(tab, "/claims/{audit}") == [evening_line("Withdrawn")]
+  })
+}
+
+test "a draft and an accepted trip list each other, until the draft is deleted" with test_tabs {
+  set_time_limit(2m)
+  play(() => {
+    (firm, audit) = accepted_audit()
+    id = firm.ann.send(Server.trips.add(evening(firm)))
+    tab = firm.ann.open_tab("/trips/{id}")
+    expect card(tab) == [audit_line]
+    tab.click("Audit")
+    expect tab.is_visible("Reference {audit}") and card(tab) == [evening_line("Draft")]
+    delete(firm.ann, id)
+    expect card_at(tab, "/trips/{audit}").is_empty()
+  })
+}
+
+test "leaving on the minute of a return isn't an overlap, and nor is someone else's trip"
+    with test_tabs {
+  set_time_limit(2m)
+  play(() => {
+    (firm, _) = accepted_audit()
+    id = firm.ann.send(Server.trips.add(firm.to_oslo("Late", on(2, 22), on(3, 8))))
+    tab = firm.ann.open_tab("/trips/{id}")
+    expect card(tab).is_empty() and total(firm.ann, id) == 15
+    change_to(firm.ann, id, firm.to_oslo("Late", past(on(2, 21), 59), on(3, 8)))
+    expect card_at(tab, "/trips/{id}") == [audit_line] and total(firm.ann, id) == 15
+
+    bo = joined("bo")
+    bos = submitted(bo, day_in(firm.oslo, "Visit"))
+    expect card(bo.open_tab("/trips/{bos}")).is_empty()
+    expect card(firm.pat.open_tab("/claims/{bos}")).is_empty()
+  })
+}
+
+test "lines go by departure, and trips that only overlap a third don't list each other"
+    with test_tabs {
+  set_time_limit(2m)
+  play(() => {
+    (firm, _) = accepted_audit()
+    fair = submitted(firm.ann, day_in(firm.oslo, "Fair", date: 3))
+    tour = submitted(firm.ann, firm.to_oslo("Tour", on(1, 18), on(4, 8)))
+    expect card_on_both(firm, tour)
+      == [audit_line, "Fair | Feb 3, 2026, 6:00 AM | Feb 3, 2026, 10:00 PM | Waiting | $85.50"]
+    expect card_on_both(firm, fair)
+      == ["Tour | Feb 1, 2026, 6:00 PM | Feb 4, 2026, 8:00 AM | Waiting | $60.50"]
+  })
+}
+
+test "a correction is a line of its own, and each version has its own card" with test_tabs {
+  set_time_limit(2m)
+  play(() => {
+    (firm, audit) = accepted_audit()
+    fair = submitted(firm.ann, firm.to_oslo("Fair", on(3, 12), on(3, 22)))
+    submit_correction(firm.ann, audit, firm.to_oslo("Audit", on(2, 6), on(3, 13)))
+    longer = "Feb 2, 2026, 6:00 AM | Feb 3, 2026, 1:00 PM"
+    correction_line: Text = "Audit Correction | {longer} | Waiting | $100.50"
+    expect card_on_both(firm, fair) == [correction_line]
+
+    supper = firm.ann.send(Server.trips.add(firm.to_oslo("Supper", on(2, 18), on(2, 21))))
+    tab = firm.ann.open_tab("/trips/{supper}")
+    expect card(tab) == [audit_line, correction_line]
+    tab.click(css(".overlaps tr:first-child a"))
+    expect tab.texts(css(".total")) == ["$85.50"]
+    tab.back()
+    tab.click(css(".overlaps tr:last-child a"))
+    expect tab.texts(css(".total")) == ["$100.50"]
+
+    approve(firm.pat, audit)
+    expect card_at(tab, "/trips/{supper}") == ["Audit | {longer} | Accepted | $100.50"]
+    supper_line = "Supper | Feb 2, 2026, 6:00 PM | Feb 2, 2026, 9:00 PM | Draft | $0.00"
+    fair_line = "Fair | Feb 3, 2026, 12:00 PM | Feb 3, 2026, 10:00 PM | Waiting | $70.50"
+    expect card_at(tab, "/trips/{audit}?version=1") == [supper_line]
+    expect card_at(tab, "/trips/{audit}?version=2") == [supper_line, fair_line]
+    pats_tab = firm.pat.open_tab("/claims/{audit}?version=1")
+    expect card(pats_tab).is_empty()
+    expect card_at(pats_tab, "/claims/{audit}?version=2") == [fair_line]
+  })
+}
+
+test "trips overlap if they list the same meal, though their times are apart" with test_tabs {
+  set_time_limit(2m)
+  play(() => {
+    (firm, _) = accepted_audit()
+    dawn = submitted(firm.ann, firm.to_oslo("Dawn", on(5, 6), past(on(5, 7), 30)))
+    hours = MealHours { ..first_policy.hours, breakfast: clock_time(8, 0) }
+    later = Edit.of(first_policy, Policy { ..first_policy, hours })
+    _ = firm.admin.send(Server.office.set_policy(later))
+    id = firm.ann.send(Server.trips.add(firm.to_oslo("Morning", past(on(5, 7), 45), on(5, 13))))
+    tab = firm.ann.open_tab("/trips/{id}")
+    expect tab.texts(css(".total, .sums dt")) == ["$25.00", "Away for 2 meals", "1 on another trip"]
+    expect card(tab) == ["Dawn | Feb 5, 2026, 6:00 AM | Feb 5, 2026, 7:30 AM | Waiting | $15.00"]
+    expect card_at(tab, "/trips/{dawn}")
+      == ["Morning | Feb 5, 2026, 7:45 AM | Feb 5, 2026, 1:00 PM | Draft | $25.00"]
+  })
+}
+
+test "a traveler sees a returned correction as they've changed it, until it's discarded"
+    with test_tabs {
+  set_time_limit(2m)
+  play(() => {
+    (firm, audit) = accepted_audit()
+    id = submitted(firm.ann, evening(firm))
+    submit_correction(firm.ann, audit, day_in(firm.oslo, "Stocktake"))
+    question(firm.pat, audit, [meal_on(2, :lunch)])
+    change_to(firm.ann, audit, firm.to_oslo("Count", on(2, 5), past(on(2, 18), 30)))
+
+    // The accepted version takes no meals from its own correction.
+    expect card(firm.ann.open_tab("/trips/{id}")) == [
+      "Count Correction | Feb 2, 2026, 5:00 AM | Feb 2, 2026, 6:30 PM | Returned | $40.00",
+      audit_line,
+    ]
+    expect card(firm.pat.open_tab("/claims/{id}")) == [
+      audit_line,
+      "Stocktake Correction | Feb 2, 2026, 6:00 AM | Feb 2, 2026, 10:00 PM | Returned | $85.50",
+    ]
+    discard_it(firm.ann, audit)
+    expect card_on_both(firm, id) == [audit_line]
   })
 }

@@ -8,6 +8,7 @@ import ../../src/trips
 import ./answer_form { AnswerForm }
 import ./changes { Changes }
 import ./meal_grid { MealGrid, MealTile }
+import ./overlap_card { OverlapCard }
 import ./shell { Shell }
 import ./threads { Threads }
 import ./trip_actions { Correct, Delete, Discard, NextStep }
@@ -68,6 +69,7 @@ view TripScreen(id: Text, version: Int? = none) at "/trips/{id}" in Shell {
       if @may_edit and @trip.amendment is some(amendment) {
         <Changes amendment={amendment} laid_out={@laid_out} currency={@currency}/>
       }
+      <OverlapCard rows={@trip.overlapping} section="trips" currency={@currency}/>
     </div>
     <aside class="stack">
       <Summary laid_out={@laid_out} amendment={@trip.amendment} currency={@currency}>
