@@ -20,6 +20,7 @@ import ./main { play }
 import ./model { Journey, Model, Person, Plan, Request, Row, Tariff, Visit, total_of }
 import ./my_trips
 import ./office
+import ./overlaps { Overlap }
 import ./payroll
 import ./queue
 import ./review { Question, Submission }
@@ -311,16 +312,22 @@ fn Run.compare_trip(self, index: Int) {
     expect shown.statement.lines == @lines(@model.rows(trip))
     expect shown.quote.total.units == total_of(@model.rows(trip))
     expect shown.events.map(event => (event.status, event.total.units)) == trip.history
+    expect shown.overlapping == @card(trip, trip.plan, @model.rows(trip))
   }
 
-  if trip.status() is not :draft {
+  if trip.claimed_plan is some(plan) {
     filed = @client(:pat).send(Server.review.one(id))
     expect filed.statement.lines == @lines(trip.claimed)
     expect filed.events.map(event => (event.status, event.total.units)) == trip.history
+    expect filed.overlapping == @card(trip, plan, trip.claimed, is_for_approver: true)
   }
 
   for i, paid in trip.versions {
-    expect @client(:pat).send(Server.review.one(id, i + 1)).statement.lines == @lines(paid.rows)
+    filed = @client(:pat).send(Server.review.one(id, i + 1))
+    expect filed.statement.lines == @lines(paid.rows)
+    expect filed.overlapping == @card(trip, paid.plan, paid.rows, is_for_approver: true)
+    shown = @client(trip.owner).send(Server.my_trips.one(id, i + 1))
+    expect shown.overlapping == @card(trip, paid.plan, paid.rows)
   }
 }
 
@@ -423,6 +430,29 @@ fn Run.lines(self, rows: [Row]) -> List<Line> {
     destination_id: @places[row.place],
     rate: Amount.units(row.cents),
     outcome: row.outcome,
+  })
+}
+
+fn Run.card(
+  self,
+  trip: Journey,
+  plan: Plan,
+  rows: [Row],
+  is_for_approver: Bool = false,
+) -> List<Overlap> {
+  @model.card(trip, plan, rows, is_for_approver).map(line => Overlap {
+    id: @ids[line.number],
+    purpose: "Audit",
+    left: time_of(line.plan.left),
+    returned: time_of(line.plan.returned),
+    status: line.status,
+    total: Amount.units(total_of(line.rows)),
+    version: if line.status is :accepted {
+      @model.journeys[line.number].versions.size
+    } else {
+      none
+    },
+    is_correction: line.is_correction,
   })
 }
 

@@ -18,8 +18,8 @@ pub data Row { meal: Int, place: Int, cents: Int, outcome: Outcome }
 // What was accepted, with the meal hours that it had and the month of its acceptance.
 pub data Paid { plan: Plan, hours: List<Int>, rows: List<Row>, month: Int }
 
-// `claimed` is what was last submitted, with `claimed_hours`. `correction` is the status of one
-// that's open.
+// `claimed` is what was last submitted, with `claimed_hours` and `claimed_plan`. It `is_dropped` if
+// it was deleted or discarded while it was returned. `correction` is the status of one that's open.
 // `replied` has what each questioned meal came to when the traveler last replied about it, and
 // `given_up` has those whose reply had no words. Those two and `questioned` are about the questions
 // on its own claim. `overtaken` has the meals that have been questioned since they were `answered`,
@@ -39,6 +39,8 @@ pub data Journey {
   claimed: List<Row> = [],
   history: List<(Status, Int)> = [],
   claimed_hours: List<Int> = [],
+  claimed_plan: Plan? = none,
+  is_dropped: Bool = false,
   versions: List<Paid> = [],
   correction: Status? = none,
   has_reason: Bool = false,
@@ -211,6 +213,8 @@ pub fn Model.apply(edit self, index: Int, request: Request) {
     :submit => {
       trip.claimed = @rows(trip)
       trip.claimed_hours = @hours_of(trip)
+      trip.claimed_plan = trip.plan
+      trip.is_dropped = false
       for meal in (trip.questioned + trip.answered).filter(it => @shows_thread(trip, it)) {
         cents = paid_for(trip.claimed, meal)
         if trip.questioned.has(meal) or trip.replied.has(meal) { trip.replied[meal] = cents }
@@ -226,7 +230,7 @@ pub fn Model.apply(edit self, index: Int, request: Request) {
     :withdraw => trip.record(:withdrawn)
     :delete => {
       trip.is_deleted = true
-      if trip.status() is :returned { trip.record(:withdrawn) }
+      trip.drop_if_returned()
     }
     :accept => {
       trip.versions.push(Paid {
@@ -245,7 +249,7 @@ pub fn Model.apply(edit self, index: Int, request: Request) {
     }
     :explain => trip.has_reason = true
     :discard => {
-      if trip.status() is :returned { trip.record(:withdrawn) }
+      trip.drop_if_returned()
       trip.restore()
       trip.correction = none
     }
@@ -269,9 +273,63 @@ fn Journey.record(edit self, status: Status) {
   if @correction is not none { @correction = status }
 }
 
+fn Journey.drop_if_returned(edit self) {
+  if @status() is not :returned { return }
+  @record(:withdrawn)
+  @is_dropped = true
+}
+
 fn Journey.restore(edit self) {
   @plan = @versions.last()?.plan else panic("only an accepted trip is corrected")
   @provided = @accepted_rows().filter(row => row.outcome is :provided).map(row => row.meal)
   @answered.clear()
   @has_reason = false
+}
+
+// ## Overlapping trips
+
+// A line of the card.
+pub data Listed { number: Int, plan: Plan, rows: List<Row>, status: Status, is_correction: Bool }
+
+// The card on a screen that shows this plan and these rows of the trip.
+pub fn Model.card(
+  self,
+  trip: Journey,
+  plan: Plan,
+  rows: [Row],
+  is_for_approver: Bool,
+) -> List<Listed> {
+  @journeys
+    .filter(other => other.owner == trip.owner and other.number != trip.number)
+    .flat_map(other => @listings(other, is_for_approver))
+    .filter(other => {
+      (plan.left < other.plan.returned and other.plan.left < plan.returned)
+        or rows.any(row => other.rows.any(theirs => theirs.meal == row.meal))
+    })
+    .sorted_by(line => (line.plan.left, line.number, line.is_correction))
+}
+
+fn Model.listings(self, trip: Journey, is_for_approver: Bool) -> List<Listed> {
+  (number, is_correction) = (trip.number, not trip.versions.is_empty())
+  var lines = List<Listed>()
+  if trip.versions.last() is some(paid) {
+    lines.push(Listed {
+      number,
+      plan: paid.plan,
+      rows: paid.rows,
+      status: :accepted,
+      is_correction: false,
+    })
+  }
+
+  if is_for_approver {
+    if trip.claimed_plan is some(plan) and trip.status() is not :accepted and not trip.is_dropped {
+      lines.push(Listed { number, plan, rows: trip.claimed, status: trip.status(), is_correction })
+    }
+  } else if not trip.is_deleted and trip.shown_status() is not :accepted {
+    status = trip.shown_status()
+    lines.push(Listed { number, plan: trip.plan, rows: @rows(trip), status, is_correction })
+  }
+
+  lines
 }
