@@ -70,7 +70,7 @@ fn slots_away(facts: Facts) -> List<Slot> {
   slots_on(facts.itinerary.days()).filter(slot => is_away(facts, slot))
 }
 
-fn slots_on(days: [time.Date]) -> List<Slot> {
+pub fn slots_on(days: [time.Date]) -> List<Slot> {
   proved require are_distinct(days)
   claim every slot: Slot { result.has(slot) == days.has(slot.date) }
   claim are_distinct(result)

@@ -67,17 +67,22 @@ fn Span.shares_a_day(self, other: Itinerary) -> Bool {
 }
 
 fn among_editable(db: State, who: Viewer, id: Str, span: Span) -> List<Overlap> {
-  var found = List<Overlap>()
-  for other_id in access.trip_ids(db, who) {
+  nearby = access.trip_ids(db, who).filter(other_id => {
     trip = access.trip(db, who, other_id)
-    if other_id == id or not span.shares_a_day(trip.itinerary) { continue }
-    filed = access.own_claim(db, who, other_id)
-    status = trip.status(filed)
-    if status.is_standing() { continue }
-    taken = pricing.meals_taken(db, who, apart_from: other_id)
+    other_id != id
+      and span.shares_a_day(trip.itinerary)
+      and not trip.status(access.own_claim(db, who, other_id)).is_standing()
+  })
+
+  if nearby.is_empty() { return [] }
+  holders = pricing.meal_holders(db, who)
+  var found = List<Overlap>()
+  for other_id in nearby {
+    (trip, filed) = (access.trip(db, who, other_id), access.own_claim(db, who, other_id))
+    taken = pricing.taken_from(other_id, trip, holders)
     laid_out = pricing.statement_for(db, trip, taken, filed?.accepted())
     if span.overlaps(laid_out) {
-      found.push(line_for(other_id, laid_out, status, filed?.count_versions() else 0))
+      found.push(line_for(other_id, laid_out, trip.status(filed), filed?.count_versions() else 0))
     }
   }
 

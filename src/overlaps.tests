@@ -15,6 +15,7 @@ import ./office
 import ./review { approve, question }
 import ./submitting { seen_by, submitted }
 import ./trips { total }
+import ./my_trips
 
 with scenarios
 
@@ -221,5 +222,20 @@ test "a traveler sees a returned correction as they've changed it, until it's di
     ]
     discard_it(firm.ann, audit)
     expect card_on_both(firm, id) == [audit_line]
+  })
+}
+
+test "a correction's line leaves out a meal that another trip also said was provided" {
+  play(() => {
+    (firm, audit) = accepted_audit()
+    corrections.correct_dinner(firm, audit)
+    approve(firm.pat, audit)
+    id = firm.ann.send(Server.trips.add(evening(firm)))
+    firm.ann.send(Server.trips.set_provided(id, [meal_on(2, :dinner)], true))
+    submitting.send_in(firm.ann, id)
+    correct(firm.ann, audit)
+    firm.ann.send(Server.trips.set_provided(audit, [meal_on(2, :dinner)], false))
+    lines = firm.ann.send(Server.my_trips.one(id)).overlapping
+    expect lines.map(line => (line.status, line.total)) == [(:accepted, 40), (:draft, 40)]
   })
 }

@@ -58,11 +58,36 @@ pub fn meals_taken(db: State, who: Viewer, apart_from: Str = "") -> Set<Slot> {
 
     if id == apart_from { continue }
     filed = access.own_claim(db, who, id) else continue
-    if filed.accepted() is some(accepted) { add_meals(edit taken, accepted) }
-    if filed.status() is :waiting { add_meals(edit taken, filed.statement) }
+    add_held(edit taken, filed)
   }
 
   taken
+}
+
+// The ids of the trips that account for each meal. To price many trips, this reads the claims once,
+// where `meals_taken` would read them again for each correction.
+pub fn meal_holders(db: State, who: Viewer) -> Map<Slot, List<Text>> {
+  var holders = Map<Slot, List<Text>>()
+  for id in db.claims.all_with_key(it => it.traveler, who.id).keys() {
+    filed = access.own_claim(db, who, id) else continue
+    var held = Set<Slot>()
+    add_held(edit held, filed)
+    for slot in held { holders.get_or_insert(slot, []).push(id) }
+  }
+
+  holders
+}
+
+// The meals on this trip's days that another trip accounts for.
+pub fn taken_from(id: Str, trip: Trip, holders: Map<Slot, List<Text>>) -> Set<Slot> {
+  Set.of(allowance.slots_on(trip.itinerary.days()).filter(slot => {
+    holders.get(slot) is some(ids) and ids.any(holder => holder != id)
+  }))
+}
+
+fn add_held(edit taken: Set<Slot>, filed: Claim) {
+  if filed.accepted() is some(accepted) { add_meals(edit taken, accepted) }
+  if filed.status() is :waiting { add_meals(edit taken, filed.statement) }
 }
 
 fn add_meals(edit taken: Set<Slot>, laid_out: Statement) {
