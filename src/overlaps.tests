@@ -239,3 +239,18 @@ test "a correction's line leaves out a meal that another trip also said was prov
     expect lines.map(line => (line.status, line.total)) == [(:accepted, 40), (:draft, 40)]
   })
 }
+
+test "a long card has a second page, and lines that leave together go by reference" with test_tabs {
+  set_time_limit(2m)
+  play(() => {
+    (firm, audit) = accepted_audit()
+    for n in reverse 1..=27 {
+      _ = firm.ann.send(Server.trips.add(day_in(firm.oslo, "Copy {n}")))
+    }
+
+    (tab, names) = (firm.ann.open_tab("/trips/{audit}"), css(".overlaps td a"))
+    expect tab.texts(names) == List.filled_by(25, i => "Copy {27 - i}")
+    tab.click("Next page")
+    expect tab.texts(names) == ["Copy 2", "Copy 1"]
+  })
+}

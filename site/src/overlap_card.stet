@@ -7,8 +7,8 @@ import ./wording { StatusBadge, in_full, money }
 pub view OverlapCard(rows: List<Overlap>, section: Str, currency: Str) {
   live columns = [
     data_table.column("purpose", "Trip", sortable: false, cell_class: "wrap"),
-    data_table.column("departure", "Left", sortable: false, cell_class: "wrap", has_data: false),
-    data_table.column("return", "Returned", sortable: false, cell_class: "wrap", has_data: false),
+    data_table.column("departure", "Left", sortable: false, has_data: false),
+    data_table.column("return", "Returned", sortable: false, has_data: false),
     data_table.column("status", "Status", sortable: false),
     data_table.column("total", "Allowance", sortable: false),
   ]
