@@ -16,8 +16,11 @@ import server/password_reset
 import server/private_rows
 import server/saved_state
 import ./access
+import ./my_trips
+import ./overlaps
 import ./people
 import ./privacy
+import ./review
 import ./routes
 import ./state { database }
 
@@ -38,6 +41,10 @@ claim never uses members.sign_up_as_guest
 claim never uses members.add_account except [people.add_first_admin, people.Invitation.save]
 claim never uses password_reset.invite except [people.Invitation.save]
 claim never uses password_reset.invite_by_hand
+
+// Only the two screens ask which trips overlap, so no amount, submission or decision depends on it.
+claim never uses overlaps.with_trip except [my_trips.one]
+claim never uses overlaps.with_claim except [review.one]
 
 fn main() {
   system.private_file_modes()  // so that this machine's other users can't read what it saves

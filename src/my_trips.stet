@@ -84,6 +84,11 @@ pub data TripDetail {
 
 // With no `version`, this gives the open correction if there is one, and else the latest version.
 export query one(user: User, db: State, now: Now, id: Text, version: Int? = none) -> TripDetail {
+  claim if succeeds {
+    overlaps.has_every_holder(db, user.id, id, result.statement, result.overlapping)
+      and overlaps.has_only_other_trips(db, user.id, id, result.overlapping)
+  }
+
   who = access.viewer(user)
   (trip, filed) = (access.trip(db, who, id), access.own_claim(db, who, id))
   shown = if version is none and trip.status(filed) is :accepted {

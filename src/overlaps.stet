@@ -6,6 +6,7 @@ import ../share/rates { Amount }
 import ../share/statement { Statement }
 import ../share/status { Status }
 import ./access { Viewer }
+import ./claim_rules { has_meal }
 import ./pricing
 import ./records { Claim }
 import ./state { State }
@@ -26,6 +27,9 @@ pub Overlap is fields.Fields
 
 // For the traveler. A trip that they can edit counts as it is now, and not as it was submitted.
 pub fn with_trip(db: State, who: Viewer, id: Str, shown: Statement) -> List<Overlap> {
+  claim if succeeds { has_every_holder(db, who.id, id, shown, result) }
+  claim if succeeds { has_only_other_trips(db, who.id, id, result) }
+
   span = Span(shown)
   standing = among_claims(db, who, who.id, id, span).filter(line => line.status.is_standing())
   in_order(standing + among_editable(db, who, id, span))
@@ -39,6 +43,9 @@ pub fn with_claim(
   id: Str,
   shown: Statement,
 ) -> List<Overlap> {
+  claim if succeeds { has_every_holder(db, traveler_id, id, shown, result) }
+  claim if succeeds { has_only_other_trips(db, traveler_id, id, result) }
+
   in_order(among_claims(db, who, traveler_id, id, Span(shown)))
 }
 
@@ -67,17 +74,23 @@ fn Span.shares_a_day(self, other: Itinerary) -> Bool {
 }
 
 fn among_editable(db: State, who: Viewer, id: Str, span: Span) -> List<Overlap> {
-  nearby = access.trip_ids(db, who).filter(other_id => {
+  claim if succeeds { has_only_other_trips(db, who.id, id, result) }
+
+  var nearby = List<Text>()
+  for other_id in access.trip_ids(db, who) {
+    invariant not nearby.has(id)
+
     trip = access.trip(db, who, other_id)
-    other_id != id
-      and span.shares_a_day(trip.itinerary)
-      and not trip.status(access.own_claim(db, who, other_id)).is_standing()
-  })
+    if other_id == id or not span.shares_a_day(trip.itinerary) { continue }
+    if not trip.status(access.own_claim(db, who, other_id)).is_standing() { nearby.push(other_id) }
+  }
 
   if nearby.is_empty() { return [] }
   holders = pricing.meal_holders(db, who)
   var found = List<Overlap>()
   for other_id in nearby {
+    invariant has_only_other_trips(db, who.id, id, found)
+
     (trip, filed) = (access.trip(db, who, other_id), access.own_claim(db, who, other_id))
     taken = pricing.taken_from(other_id, trip, holders)
     laid_out = pricing.statement_for(db, trip, taken, filed?.accepted())
@@ -90,8 +103,21 @@ fn among_editable(db: State, who: Viewer, id: Str, span: Span) -> List<Overlap> 
 }
 
 fn among_claims(db: State, who: Viewer, traveler_id: Text, id: Str, span: Span) -> List<Overlap> {
+  claim if succeeds { has_only_other_trips(db, traveler_id, id, result) }
+  claim if succeeds {
+    every other_id: Text {
+      other_id == id or lists_if_holder(db, traveler_id, other_id, span, result)
+    }
+  }
+
   var found = List<Overlap>()
-  for other_id in db.claims.all_with_key(it => it.traveler, traveler_id).keys() {
+  ids = db.claims.all_with_key(it => it.traveler, traveler_id).keys()
+  for done, other_id in ids {
+    invariant has_only_other_trips(db, traveler_id, id, found)
+    invariant every i in 0..done {
+      ids[i] == id or lists_if_holder(db, traveler_id, ids[i], span, found)
+    }
+
     if other_id == id { continue }
     stored = db.claims.get(other_id) else continue
     found.append(lines_for(other_id, access.as_traveler_or_approver(who, stored), span))
@@ -101,6 +127,8 @@ fn among_claims(db: State, who: Viewer, traveler_id: Text, id: Str, span: Span) 
 }
 
 fn lines_for(id: Str, filed: Claim, span: Span) -> List<Overlap> {
+  claim every line in result { line.id == id }
+
   var found = List<Overlap>()
   if filed.accepted() is some(accepted) and span.overlaps(accepted) {
     found.push(line_for(id, accepted, :accepted, filed.count_versions()))
@@ -132,5 +160,39 @@ fn line_for(id: Str, laid_out: Statement, status: Status, versions: Int) -> Over
     total: laid_out.total(),
     version: if status is :accepted { versions } else { none },
     is_correction: status is not :accepted and versions > 0,
+  }
+}
+
+// ## The rules, as the claims state them
+
+// Nobody is left to guess which trip has a meal.
+pub spec fn has_every_holder(
+  db: State,
+  owner: Str,
+  id: Str,
+  shown: Statement,
+  card: [Overlap],
+) -> Bool {
+  every other_id: Text {
+    every meal in shown.lines {
+      if other_id != id and has_meal(db.claims.row(other_id), owner, meal.slot) {
+        any line in card { line.id == other_id }
+      }
+    }
+  }
+}
+
+pub spec fn has_only_other_trips(db: State, owner: Str, id: Str, card: [Overlap]) -> Bool {
+  every line in card {
+    line.id != id
+      and (db.trips.row(line.id)?.owner == owner or db.claims.row(line.id)?.owner == owner)
+  }
+}
+
+spec fn lists_if_holder(db: State, owner: Str, id: Str, span: Span, card: [Overlap]) -> Bool {
+  every slot in span.meals {
+    if has_meal(db.claims.row(id), owner, slot) {
+      any line in card { line.id == id and line.status.is_standing() }
+    }
   }
 }

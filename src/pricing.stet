@@ -67,15 +67,50 @@ pub fn meals_taken(db: State, who: Viewer, apart_from: Str = "") -> Set<Slot> {
 // The ids of the trips that account for each meal. To price many trips, this reads the claims once,
 // where `meals_taken` would read them again for each correction.
 pub fn meal_holders(db: State, who: Viewer) -> Map<Slot, List<Text>> {
+  claim every slot: Slot {
+    every id: Text {
+      (result.get(slot) else []).has(id) == has_meal(db.claims.row(id), who.id, slot)
+    }
+  }
+
   var holders = Map<Slot, List<Text>>()
-  for id in db.claims.all_with_key(it => it.traveler, who.id).keys() {
+  ids = db.claims.all_with_key(it => it.traveler, who.id).keys()
+  for done, id in ids {
+    invariant every slot: Slot {
+      every holder: Text {
+        (holders.get(slot) else []).has(holder)
+          == (ids[..done].has(holder) and has_meal(db.claims.row(holder), who.id, slot))
+      }
+    }
+
     filed = access.own_claim(db, who, id) else continue
     var held = Set<Slot>()
     add_held(edit held, filed)
-    for slot in held { holders.get_or_insert(slot, []).push(id) }
+    add_holder(edit holders, id, held)
   }
 
   holders
+}
+
+fn add_holder(edit holders: Map<Slot, List<Text>>, id: Text, held: Set<Slot>) {
+  claim every slot: Slot {
+    every holder: Text {
+      (holders.get(slot) else []).has(holder)
+        == (((old holders).get(slot) else []).has(holder) or (holder == id and held.has(slot)))
+    }
+  }
+
+  for meal in held {
+    invariant every slot: Slot {
+      every holder: Text {
+        (holders.get(slot) else []).has(holder)
+          == (((old holders).get(slot) else []).has(holder)
+            or (holder == id and held.has(slot) and not _rest.has(slot)))
+      }
+    }
+
+    holders.get_or_insert(meal, []).push(id)
+  }
 }
 
 // The meals on this trip's days that another trip accounts for.

@@ -39,6 +39,12 @@ pub data Question { key slot: Slot, text: RemarkText }
 
 // With no `version`, this gives what was last submitted.
 export query one(user: User, db: State, id: Text, version: Int? = none) -> ClaimDetail {
+  claim if succeeds {
+    db.claims.row(id) is some(stored)
+      and overlaps.has_every_holder(db, stored.owner, id, result.statement, result.overlapping)
+      and overlaps.has_only_other_trips(db, stored.owner, id, result.overlapping)
+  }
+
   who = access.viewer(user)
   filed = access.claim_to_read(db, who, id)
   shown = if version is some(number) {
