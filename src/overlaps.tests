@@ -254,3 +254,20 @@ test "a long card has a second page, and lines that leave together go by referen
     expect tab.texts(names) == ["Copy 2", "Copy 1"]
   })
 }
+
+test "an unsent question stays with its claim when an approver follows the card" with test_tabs {
+  set_time_limit(2m)
+  play(() => {
+    firm = company.set_up()
+    _ = submitted(firm.ann, day_in(firm.oslo, "Audit"))
+    tab = firm.pat.open_tab("/claims/{submitted(firm.ann, evening(firm))}")
+    tab.click("Dinner on Mon, Feb 2")
+    tab.type("Question about Dinner on Mon, Feb 2", "Is this the audit's?")
+    tab.click("Audit")
+    expect not tab.is_visible("Return with 1 question")
+    tab.click("Accept the claim")
+    tab.click("Evening")
+    expect card(tab) == [audit_line]
+    expect tab.value("Question about Dinner on Mon, Feb 2") == "Is this the audit's?"
+  })
+}
