@@ -41,9 +41,9 @@ fn past(hour: When, minutes: Int) -> When {
   When { ..hour, time: clock_time(hour.time.hour, minutes) }
 }
 
-fn evening(firm: Company) -> Entry { firm.to_oslo("Evening", on(2, 18), on(3, 8)) }
+pub fn evening(firm: Company) -> Entry { firm.to_oslo("Evening", on(2, 18), on(3, 8)) }
 
-fn withdraw(traveler: TestClient, id: Str) {
+pub fn withdraw(traveler: TestClient, id: Str) {
   traveler.send(Server.submitting.withdraw(seen_by(traveler, id)))
 }
 

@@ -1,0 +1,101 @@
+// A meal that one trip shows as provided isn't paid on another, whatever the first one's status.
+import test_tabs { css }
+import server/scenarios { TestClient }
+import ./account { joined }
+import ./company { Company }
+import ./corrections { answer_on, change_to, correct, day_in, give_reason, meal_on, on }
+import ./main { play }
+import ./overlaps { evening, withdraw }
+import ./review { approve, question }
+import ./submitting { seen_by, send_in, submitted }
+import ./trips { total }
+import ./my_trips
+
+with scenarios
+
+fn mark_dinner(traveler: TestClient, id: Str, is_provided: Bool = true) {
+  traveler.send(Server.trips.set_provided(id, [meal_on(2, :dinner)], is_provided))
+}
+
+// A draft of Ann's, which has its dinner marked as provided.
+fn hosted_audit(firm: Company) -> Text {
+  id = firm.ann.send(Server.trips.add(day_in(firm.oslo, "Audit")))
+  mark_dinner(firm.ann, id)
+  id
+}
+
+const marked_on_audit =
+  "Dinner on 2026-02-02 is marked as provided on Audit. Mark it here too, or clear the mark there."
+
+test "a dinner that was provided isn't paid elsewhere when its claim is returned over lunch"
+    with test_tabs {
+  set_time_limit(2m)
+  play(() => {
+    firm = company.set_up()
+    audit = hosted_audit(firm)
+    send_in(firm.ann, audit)
+    id = firm.ann.send(Server.trips.add(evening(firm)))
+    expect total(firm.ann, audit) == 40 and total(firm.ann, id) == 15
+    question(firm.pat, audit, [meal_on(2, :lunch)])
+    expect send_in(firm.ann, id) fails e and e.message == marked_on_audit
+
+    tab = firm.ann.open_tab("/trips/{id}")
+    expect tab.texts(css(".total")) == ["$60.50"]
+    expect tab.is_visible(marked_on_audit) and tab.is_disabled("Submit for approval")
+    tab.click("Dinner on Mon, Feb 2")
+    tab.click("Submit for approval")
+    expect tab.texts(css(".history .number")) == ["$15.00"]
+    answer_on(firm.ann, audit, meal_on(2, :lunch))
+    send_in(firm.ann, audit)
+    expect total(firm.ann, audit) == 40
+  })
+}
+
+type Remedy = clear_the_mark | delete_the_trip | return_before_dinner
+
+test "a mark on a draft or a withdrawn trip holds up its own traveler, for as long as it's shown" {
+  set_time_limit(2m)
+  (was_submitted, remedy) = (each(false, true), each(Remedy.all))
+  play(() => {
+    (firm, bo) = (company.set_up(), joined("bo"))
+    (id, audit) = (firm.ann.send(Server.trips.add(evening(firm))), hosted_audit(firm))
+    if was_submitted {
+      send_in(firm.ann, audit)
+      withdraw(firm.ann, audit)
+    }
+
+    expect send_in(firm.ann, id) fails e and e.message == marked_on_audit
+    expect total(bo, submitted(bo, evening(firm))) == 60.50
+    match remedy {
+      :clear_the_mark => mark_dinner(firm.ann, audit, is_provided: false)
+      :delete_the_trip => firm.ann.send(Server.submitting.delete(seen_by(firm.ann, audit)))
+      :return_before_dinner =>
+        change_to(firm.ann, audit, firm.to_oslo("Audit", on(2, 6), on(2, 18)))
+    }
+
+    send_in(firm.ann, id)
+    expect total(firm.ann, id) == 60.50
+  })
+}
+
+test "a later mark leaves a submitted claim alone, and holds up its correction" {
+  play(() => {
+    firm = company.set_up()
+    id = submitted(firm.ann, evening(firm))
+    before = firm.pat.send(Server.review.one(id))
+    _ = hosted_audit(firm)
+    expect firm.pat.send(Server.review.one(id)) == before
+    expect firm.ann.send(Server.my_trips.one(id)).obstacle is none
+    approve(firm.pat, id)
+    expect total(firm.ann, id) == 60.50
+
+    correct(firm.ann, id)
+    change_to(firm.ann, id, firm.to_oslo("Evening", on(2, 18), on(3, 13)))
+    give_reason(firm.ann, id)
+    expect total(firm.ann, id) == 85.50
+    expect send_in(firm.ann, id) fails e and e.message == marked_on_audit
+    mark_dinner(firm.ann, id)
+    send_in(firm.ann, id)
+    expect total(firm.ann, id) == 40
+  })
+}
