@@ -8,7 +8,7 @@ import ../share/remarks { Remark }
 import ../share/statement { Line, Statement, accounts_for }
 import ./meal_rules
 import ./quotas
-import ./records { Accepted, Claim, Said }
+import ./records { Accepted, Claim, Said, Trip }
 import ./state { DestinationIndexes, State }
 
 pub type Destinations = store.Table<Text, Destination, store.InMemory, DestinationIndexes>
@@ -416,6 +416,74 @@ pub spec fn has_meal(row: Private<Claim>?, owner: Str, slot: Slot) -> Bool {
   row is some(stored)
     and stored.owner == owner
     and any_standing(inside(stored), held => accounts_for(held.lines, slot))
+}
+
+// A mark on a trip that the traveler can still edit holds no meal, so the rule above passes over
+// it.
+pub fn pays_no_marked_meal(before: State, after: State) -> Bool {
+  after.claims.all_changes(before.claims, (id, _, new_row) => {
+    stored = new_row else return true
+    inside(stored).status() is not :waiting
+      or not is_marked_elsewhere(after, id, stored.owner, inside(stored).statement.lines)
+  })
+}
+
+fn is_marked_elsewhere(db: State, id: Str, owner: Text, lines: [Line]) -> Bool {
+  claim result == any other_id: Text { other_id != id and has_mark_on(db, other_id, owner, lines) }
+
+  paid = Set.of(lines.filter(line => line.outcome is :paid).map(line => line.slot))
+  prove every slot: Slot { paid.has(slot) == pays(lines, slot) }
+  ids = db.trips.all_with_key(it => it.traveler, owner).keys()
+  for done, row in ids {
+    invariant every i in 0..done { ids[i] == id or not has_mark_on(db, ids[i], owner, lines) }
+
+    found = db.trips.get(row) else continue
+    if row != id and marks_one_of(inside(found), db.claims.get(row), db.policy.hours, paid) {
+      return true
+    }
+  }
+
+  false
+}
+
+fn marks_one_of(
+  trip: Trip,
+  its_claim: Private<Claim>?,
+  saved_hours: MealHours,
+  meals: Set<Slot>,
+) -> Bool {
+  hours = hours_if_editable(trip, its_claim, saved_hours) else return false
+  trip.provided.any(slot => meals.has(slot) and meal_rules.was_away(trip.itinerary, hours, slot))
+}
+
+// Whether this person can edit that trip, or its open correction, and it shows as provided a meal
+// which `lines` pay. A mark doesn't show unless they were away for its meal.
+pub spec fn has_mark_on(db: State, id: Str, owner: Str, lines: [Line]) -> Bool {
+  db.trips.row(id) is some(stored)
+    and stored.owner == owner
+    and hours_if_editable(inside(stored), db.claims.row(id), db.policy.hours) is some(hours)
+    and marks_paid_meal(inside(stored), hours, lines)
+}
+
+spec fn marks_paid_meal(trip: Trip, hours: MealHours, lines: [Line]) -> Bool {
+  opaque
+  any slot in trip.provided {
+    pays(lines, slot) and meal_rules.was_away(trip.itinerary, hours, slot)
+  }
+}
+
+// The hours that a trip is laid out by, or none while it's locked. This doesn't call `Trip.status`,
+// or a mistake there would change the rule too.
+fn hours_if_editable(trip: Trip, its_claim: Private<Claim>?, saved_hours: MealHours) -> MealHours? {
+  filed = inside(its_claim else return saved_hours)
+  if filed.status() is :waiting { return none }
+  if filed.count_versions() == 0 { return saved_hours }
+  if trip.correction?.of_version != filed.count_versions() { return none }
+  if filed.status() is :accepted {
+    filed.statement.hours
+  } else {
+    filed.prior.last()?.statement.hours
+  }
 }
 
 // A meal that has been questioned on any of a person's claims is only paid with an answer, which

@@ -307,8 +307,9 @@ test "a meal can't have the rate of a place that was left, or one from another d
 }
 
 const rule_on_meals_taken = "a claim leaves out just the meals that another pays or calls provided"
+const rule_on_marks = "a claim pays no meal that a trip which can be edited shows as provided"
 
-test "a meal that a standing claim says was provided isn't paid on another trip" {
+test "a meal that a claim says was provided isn't paid on another trip, whatever its status" {
   (status, lunch) =
     (each(Status.waiting, Status.accepted, Status.returned, Status.withdrawn), slot(1, :lunch))
   var before = State {}, morning = Trip { ..day_trip(1), provided: [lunch] }
@@ -322,8 +323,20 @@ test "a meal that a standing claim says was provided isn't paid on another trip"
   if status is :waiting | :accepted {
     expect paying == rule_on_meals_taken and leaving is none
   } else {
-    expect paying is none and leaving == rule_on_meals_taken
+    expect paying == rule_on_marks and leaving == rule_on_meals_taken
   }
+}
+
+test "a draft's mark stops a payment if it's the same person's, and they were away for that meal" {
+  (owner, marked, returned) =
+    (each("ann", "bo"), each(slot(1, :lunch), slot(1, :breakfast)), each(at(1, 14), at(1, 12, 30)))
+  var before = State {}, draft = Trip { ..day_trip(1), provided: [marked] }
+  (draft.itinerary.left, draft.itinerary.returned) = (at(1, 6), returned)
+  before.destinations.insert("oslo", oslo())
+  before.trips.insert("draft", Private(owner, draft))
+  broken = objection_from(before, "ann", :traveler, db => force_submit(edit db, "1", day_trip(1)))
+  is_stopped = owner == "ann" and marked.meal is :lunch and returned == at(1, 14)
+  expect if is_stopped { broken == rule_on_marks } else { broken is none }
 }
 
 test "a claim can't say that a meal was provided while another pays it" {
@@ -417,6 +430,16 @@ test "an accepted version holds its meals until it's replaced, and a waiting cor
   } else {
     expect paying is none and leaving == rule_on_meals_taken and marking is none
   }
+}
+
+test "an open correction's mark stops a payment, by the hours of the version that it corrects" {
+  is_open = each(true, false)
+  var before = after_acceptance(), hosted = Trip { ..two_days(), provided: [slot(2, :lunch)] }
+  hosted.itinerary.returned = at(2, 12, 45)
+  if is_open { hosted.correction = Correction { of_version: 1 } }
+  before.trips.put("1", Private("ann", hosted))
+  broken = objection_from(before, "ann", :traveler, db => force_submit(edit db, "2", day_trip(2)))
+  expect if is_open { broken == rule_on_marks } else { broken is none }
 }
 
 test "a correction has a reason, and differs by more than a stop's id" {

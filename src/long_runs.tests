@@ -187,6 +187,7 @@ fn Run.act_on(edit self, index: Int) {
   if is_allowed {
     expect status == 200
     @model.apply(index, request)
+    if kind is :submit { @check_nothing_provided_is_claimed(actor, @ids[index]) }
   } else {
     expect status == refusal_status(actor, trip, kind)
   }
@@ -406,6 +407,18 @@ fn Run.check_what_is_paid(self) {
   }
 
   expect Set.of(paid_meals).size == paid_meals.size
+}
+
+// This too goes only by the server: no screen of theirs calls provided a meal that was just
+// claimed.
+fn Run.check_nothing_provided_is_claimed(self, traveler: Person, id: Str) {
+  client = @client(traveler)
+  claimed = client.send(Server.my_trips.one(id)).statement.lines
+  paid = claimed.filter(line => line.outcome is :paid).map(line => line.slot)
+  for row in client.send(Server.my_trips.list()) {
+    shown = client.send(Server.my_trips.one(row.id)).statement.lines
+    expect not shown.any(line => line.outcome is :provided and paid.has(line.slot))
+  }
 }
 
 // ## From the model's terms to the server's

@@ -133,6 +133,16 @@ fn Model.agrees_with_others(self, trip: Journey) -> Bool {
   not @held_by_others(trip).any(row => row.outcome is :paid and free.has(row.meal))
 }
 
+// Whether the trip would pay a meal that another of that person's now shows as provided.
+pub fn Model.pays_a_marked_meal(self, trip: Journey) -> Bool {
+  paid = @rows(trip).filter(row => row.outcome is :paid).map(row => row.meal)
+  @journeys
+    .filter(other => other.owner == trip.owner and other.number != trip.number)
+    .filter(other => not other.is_deleted)
+    .flat_map(other => @rows(other))
+    .any(row => row.outcome is :provided and paid.has(row.meal))
+}
+
 fn Model.is_worth_submitting(self, trip: Journey) -> Bool {
   was = trip.versions.last() else return total_of(@rows(trip)) > 0
   trip.has_reason and (trip.plan != was.plan or @rows(trip) != was.rows)
@@ -148,8 +158,11 @@ pub fn Model.allows(self, actor: Person, trip: Journey, request: Request) -> Boo
     :explain | :discard => may_edit and trip.correction is not none
     :mark(meal, _) => may_edit and trip.plan.has_day_of(meal)
     :answer(meal) => may_edit and @shows_thread(trip, meal)
-    :submit =>
-      may_edit and @is_worth_submitting(trip) and @is_settled(trip) and @agrees_with_others(trip)
+    :submit => may_edit
+      and @is_worth_submitting(trip)
+      and @is_settled(trip)
+      and @agrees_with_others(trip)
+      and not @pays_a_marked_meal(trip)
     :withdraw => actor == trip.owner and trip.status() is :waiting
     :accept => may_decide
     :send_back(meals) => may_decide

@@ -261,6 +261,12 @@ pub State is saved_state.Stored {
     )
     proved require kept_meals_taken
 
+    kept_marks = tx.keeps_rule(
+      "a claim pays no meal that a trip which can be edited shows as provided",
+      claim_rules.pays_no_marked_meal(before, after),
+    )
+    proved require kept_marks
+
     kept_answers = tx.keeps_rule(
       "a questioned meal is only paid once it's been answered",
       claim_rules.pays_only_answered_meals(before, after),
