@@ -15,7 +15,8 @@
 - A meal is paid only if the traveler was away at its hour and it wasn't provided.
 - A meal is paid at the rate of the place last reached.
 - Nobody is paid for the same meal on two trips, or twice on one.
-- No waiting or accepted claim pays a meal that another of that person's trips says was provided. If the mark was submitted first, the meal is left unpaid. If the payment was, the trip with the mark is refused until the two agree.
+- No claim is submitted that pays a meal which any of that person's trips then shows as provided. If the mark is on a waiting or accepted claim, the meal is left unpaid. If it's on a trip or an open correction that's a draft, returned or withdrawn, the claim is refused until the two agree.
+- A mark that's made after a claim was submitted doesn't change that claim, or hold it up. But the trip with the mark is refused for as long as that claim pays the meal.
 
 ### Trips and claims
 - Only the traveler can change their itinerary, or what they've claimed.
@@ -60,6 +61,7 @@ A question belongs to that person's meal: the traveler, the date, and breakfast,
 - Two trips overlap if each leaves before the other returns, or if both list the same meal. Leaving on the minute that the other returns isn't enough. A screen goes by the times and meals of the version or the correction that it shows.
 - On that card, an accepted trip counts as its latest accepted version. An open correction is a line of its own, marked as one. Each is listed only if it overlaps, and the accepted version comes first in a tie.
 - An approver's screen for a claim has the same card, made from what was last submitted. It leaves out a trip that was deleted, or a correction that was discarded, straight after being returned, since the claim's history already shows that.
+- A trip that's held up by another's mark names that meal and that trip, one meal at a time, and says to mark it here or clear it there. A mark only counts while its own screen shows it, so not once its trip is deleted, its correction is discarded, or the traveler is no longer away at that hour. A correction may still clear a mark that its own accepted version has.
 - Two claims may both call a meal provided. If an accepted claim paid it, a later trip can't be submitted until its mark is cleared or a correction of that claim is accepted, and the traveler is told so.
 - A person has up to 500 trips that haven't been accepted, counting any that they submitted and then deleted. A trip can be submitted up to 50 times, counting its corrections. A trip that's being corrected still counts as accepted.
 - A trip's year, and that of a change of rates, has to have four digits.

@@ -678,7 +678,7 @@ spec fn is_or_may_be_paid(row: Private<Claim>?, owner: Str, slot: Slot) -> Bool 
       or (filed.status() is :waiting and pays(filed.statement.lines, slot)))
 }
 
-spec fn pays(lines: [Line], slot: Slot) -> Bool {
+pub spec fn pays(lines: [Line], slot: Slot) -> Bool {
   any line in lines { line.slot == slot and line.outcome is :paid }
 }
 

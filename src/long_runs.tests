@@ -38,8 +38,8 @@ test "the server agrees with the model through a long run" (seed: u32) {
 test "a long run has each request allowed and refused, and claims that overlap" {
   set_time_limit(5m)
   play(() => {
-    run = long_run(1, length: 700)
-    expect run.tried.size == Kind.all.size * 2
+    run = long_run(2, length: 700)
+    expect run.tried.size == Kind.all.size * 2 and run.has_met_a_mark
     accepted = run.model.journeys.filter(trip => trip.status() is :accepted)
     for month in [3, 4] { expect accepted.any(trip => trip.versions[0].month == month) }
     expect accepted.any(trip => trip.history.any(step => step.0 is :returned))
@@ -71,7 +71,8 @@ type Kind =
   | discard
 
 // `places` and `ids` are the server's ids for the model's tariffs and journeys. `tried` has each
-// kind of request that was made, with whether it was allowed.
+// kind of request that was made, with whether it was allowed. It `has_met_a_mark` once a trip was
+// sent in that would pay a meal which another shows as provided.
 data Run {
   dice: random.Rng,
   clients: List<TestClient>,
@@ -79,6 +80,7 @@ data Run {
   model: Model,
   ids: List<Text> = [],
   tried: Set<(Kind, Bool)> = Set(),
+  has_met_a_mark: Bool = false,
 }
 
 // The first half is on March 31, and the second is on April 1, after a restart.
@@ -190,6 +192,12 @@ fn Run.act_on(edit self, index: Int) {
     if kind is :submit { @check_nothing_provided_is_claimed(actor, @ids[index]) }
   } else {
     expect status == refusal_status(actor, trip, kind)
+    if kind is :submit
+        and actor == trip.owner
+        and not trip.is_locked()
+        and @model.pays_a_marked_meal(trip) {
+      @has_met_a_mark = true
+    }
   }
 
   @tried.add((kind, is_allowed))

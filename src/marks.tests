@@ -1,15 +1,20 @@
 // A meal that one trip shows as provided isn't paid on another, whatever the first one's status.
+import calls { Edit }
 import test_tabs { css }
 import server/scenarios { TestClient }
+import ../share/meals { clock_time }
+import ../share/policy { first_policy }
+import ../share/status { Status }
 import ./account { joined }
 import ./company { Company }
-import ./corrections { answer_on, change_to, correct, day_in, give_reason, meal_on, on }
+import ./corrections { answer_on, change_to, correct, day_in, discard_it, give_reason, meal_on, on }
 import ./main { play }
+import ./my_trips
+import ./office
 import ./overlaps { evening, withdraw }
 import ./review { approve, question }
-import ./submitting { seen_by, send_in, submitted }
+import ./submitting { quoted_to, seen_by, send_in, submitted }
 import ./trips { total }
-import ./my_trips
 
 with scenarios
 
@@ -97,5 +102,56 @@ test "a later mark leaves a submitted claim alone, and holds up its correction" 
     mark_dinner(firm.ann, id)
     send_in(firm.ann, id)
     expect total(firm.ann, id) == 40
+  })
+}
+
+test "a correction's mark counts while it's open, by the hours that the correction has" {
+  set_time_limit(2m)
+  status = each(Status.draft, Status.returned, Status.withdrawn)
+  play(() => {
+    firm = company.set_up()
+    audit = submitted(firm.ann, firm.to_oslo("Audit", on(2, 6), on(2, 17)))
+    approve(firm.pat, audit)
+    correct(firm.ann, audit)
+    change_to(firm.ann, audit, day_in(firm.oslo, "Audit"))
+    mark_dinner(firm.ann, audit)
+    give_reason(firm.ann, audit)
+    if status is not :draft { send_in(firm.ann, audit) }
+    if status is :returned { question(firm.pat, audit, [meal_on(2, :lunch)]) }
+    if status is :withdrawn { withdraw(firm.ann, audit) }
+    dine_after_the_audit(firm)
+
+    id = firm.ann.send(Server.trips.add(evening(firm)))
+    expect send_in(firm.ann, id) fails e
+      and e.message.contains(
+        "Dinner on 2026-02-02 is marked as provided on your correction of Audit."
+      )
+    discard_it(firm.ann, audit)
+    send_in(firm.ann, id)
+    expect total(firm.ann, id) == 60.50
+  })
+}
+
+fn dine_after_the_audit(firm: Company) {
+  var later = copy first_policy
+  later.hours.dinner = clock_time(23, 0)
+  _ = firm.admin.send(Server.office.set_policy(Edit.of(first_policy, later)))
+}
+
+test "a mark that a new meal hour has taken off its screen holds nothing up" {
+  play(() => {
+    firm = company.set_up()
+    _ = hosted_audit(firm)
+    dine_after_the_audit(firm)
+    expect total(firm.ann, submitted(firm.ann, evening(firm))) == 60.50
+  })
+}
+
+test "a screen that was opened before the mark was made can't submit its meal" {
+  play(() => {
+    firm = company.set_up()
+    seen = quoted_to(firm.ann, firm.ann.send(Server.trips.add(evening(firm))))
+    _ = hosted_audit(firm)
+    expect firm.ann.send(Server.submitting.submit(seen)) fails e and e.message == marked_on_audit
   })
 }

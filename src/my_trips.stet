@@ -13,7 +13,7 @@ import ./entry { Entry }
 import ./history { Amendment, Event, Thread, Versions }
 import ./office
 import ./overlaps { Overlap }
-import ./pricing { Disagreement }
+import ./pricing { Disagreement, Mark }
 import ./records { Claim, Trip }
 import ./state { State }
 import ./years
@@ -118,7 +118,11 @@ export query one(user: User, db: State, now: Now, id: Text, version: Int? = none
     status,
     entered: Entry(trip.itinerary),
     statement: laid_out,
-    obstacle: obstacle(db, who, id, trip, filed, laid_out, questions, now),
+    obstacle: if status.is_standing() {
+      none
+    } else {
+      obstacle(db, who, id, trip, filed, laid_out, questions, now)
+    },
     events: if filed is some(found) { history.events(db, found) } else { [] },
     threads: history.threads(db, id, said),
     questions,
@@ -162,6 +166,12 @@ pub fn obstacle(
     }
   }
 
+  claim if result is none {
+    every other_id: Text {
+      other_id == id or not claim_rules.has_mark_on(db, other_id, who.id, laid_out.lines)
+    }
+  }
+
   // Earlier releases saved such trips.
   if years.is_short(laid_out.itinerary.left.date) {
     return "Change the itinerary, and enter all four digits of the year."
@@ -173,6 +183,10 @@ pub fn obstacle(
   }
 
   if pricing.disagreement(db, who, id, laid_out) is some(found) { return advice_on(found) }
+  if pricing.mark_elsewhere(db, who, id, laid_out.lines) is some(mark) {
+    return advice_on_mark(mark)
+  }
+
   if filed?.accepted() is some(accepted) {
     if laid_out.lines == accepted.lines and laid_out.itinerary.is_same_as(accepted.itinerary) {
       return "Nothing has changed since the accepted version."
@@ -201,4 +215,14 @@ fn advice_on(found: Disagreement) -> Text {
   }
 
   "{slot.meal.title} on {slot.date} is marked as provided, but your claim for {purpose} pays it. {remedy}"
+}
+
+fn advice_on_mark(mark: Mark) -> Text {
+  other: Text = if mark.is_on_correction {
+    "your correction of {mark.purpose}"
+  } else {
+    mark.purpose
+  }
+
+  "{mark.slot.meal.title} on {mark.slot.date} is marked as provided on {other}. Mark it here too, or clear the mark there."
 }

@@ -2,9 +2,10 @@
 import ../share/meals { MealHours, Slot }
 import ../share/rates { Destination, Rate }
 import ../share/statement { Line, Statement, accounts_for }
+import ../share/status { Status }
 import ./access { Viewer }
 import ./allowance { Facts }
-import ./claim_rules { has_meal, pays_provided_meal, pays_same_meal }
+import ./claim_rules { has_mark_on, has_meal, pays_provided_meal, pays_same_meal }
 import ./meal_rules
 import ./records { Claim, Trip }
 import ./state { State }
@@ -157,6 +158,46 @@ pub fn disagreement(db: State, who: Viewer, id: Str, laid_out: Statement) -> Dis
   }
 
   none
+}
+
+// A meal that a trip would pay, and the name of another trip that shows it as provided.
+pub data Mark { slot: Slot, purpose: Text, is_on_correction: Bool }
+
+// This looks at the trips that can be edited, since a meal that any other marks is already taken.
+pub fn mark_elsewhere(db: State, who: Viewer, id: Str, lines: [Line]) -> Mark? {
+  claim (result is not none)
+    == any other_id: Text { other_id != id and has_mark_on(db, other_id, who.id, lines) }
+
+  paid = Set.of(lines.filter(line => line.outcome is :paid).map(line => line.slot))
+  prove every slot: Slot { paid.has(slot) == claim_rules.pays(lines, slot) }
+  ids = access.trip_ids(db, who)
+  for done, other_id in ids {
+    invariant every i in 0..done { ids[i] == id or not has_mark_on(db, ids[i], who.id, lines) }
+
+    if other_id == id { continue }
+    stored = db.trips.get(other_id) else continue
+    other = access.own(who, stored) else panic("the index has only their own trips")
+    if not other.provided.any(slot => paid.has(slot)) { continue }
+    if mark_among(db, other, access.own_claim(db, who, other_id), paid) is some(mark) {
+      prove has_mark_on(db, other_id, who.id, lines)
+      return mark
+    }
+  }
+
+  none
+}
+
+fn mark_among(db: State, trip: Trip, filed: Claim?, meals: Set<Slot>) -> Mark? {
+  (accepted, is_on_correction) = (filed?.accepted(), trip.open_correction(filed) is not none)
+  if filed?.status() == Status.waiting or (accepted is not none and not is_on_correction) {
+    return none
+  }
+
+  hours = hours_for(db, accepted)
+  slot = try trip.provided.first_where(
+    it => meals.has(it) and trip.itinerary.is_away_at(it.falls_at(hours))
+  )
+  Mark { slot, purpose: trip.itinerary.purpose, is_on_correction }
 }
 
 pub fn hours_for(db: State, accepted: Statement?) -> MealHours {

@@ -285,6 +285,10 @@ test "a trip that leaves the meal out says nothing about it, so an earlier reply
 
     send_in(firm.ann, visit)
     withdraw(firm, visit)
+    if is_marked {
+      firm.ann.send(Server.trips.set_provided(visit, [dinner()], false))
+    }
+
     expect words_in(firm.pat.send(Server.review.one(audit)).threads)
       == ["Wasn't this hosted?", "I paid for it."]
     expect total(firm.ann, submitted(firm.ann, evening_in(firm.oslo))) == 45.50

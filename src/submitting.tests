@@ -95,7 +95,10 @@ test "a meal that one trip claims or calls provided isn't paid on another, until
     expect total(firm.pat, submitted(firm.pat, fair)) == 85.50
 
     firm.ann.send(Server.submitting.withdraw(seen_by(firm.ann, first)))
+    expect send_in(firm.ann, second) fails e and e.message.contains("provided on Audit")
+    firm.ann.send(Server.trips.set_provided(first, [slot(3, :lunch)], false))
     send_in(firm.ann, second)
+    firm.ann.send(Server.trips.set_provided(first, [slot(3, :lunch)], true))
     expect send_in(firm.ann, first) fails e and e.message.contains("your claim for Fair pays it")
     firm.ann.send(Server.trips.set_provided(first, [slot(3, :lunch)], false))
     send_in(firm.ann, first)
@@ -113,7 +116,7 @@ fn hosted_fair(firm: Company) -> Text {
 test "a trip isn't submitted while another claim pays a meal that it marks as provided" {
   play(() => {
     firm = company.set_up()
-    (fair, _) = (hosted_fair(firm), submitted(firm.ann, firm.audit()))
+    (_, fair) = (submitted(firm.ann, firm.audit()), hosted_fair(firm))
     expect send_in(firm.ann, fair) fails e and e.message.contains("Lunch on 2027-02-03")
     firm.ann.send(Server.trips.set_provided(fair, [slot(3, :lunch)], false))
     send_in(firm.ann, fair)
