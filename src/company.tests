@@ -1,4 +1,5 @@
 // The company in which most scenes are set. A scene starts on Monday, March 1, 2027.
+import random
 import server/scenarios { TestClient }
 import ../share/meals { When }
 import ./account { joined, signed_in }
@@ -35,3 +36,5 @@ pub fn Company.audit(self) -> Entry {
 pub fn Company.to_oslo(self, purpose: Str, left: When, returned: When) -> Entry {
   Entry { purpose, left, stops: [stop(1, @oslo, left)], returned }
 }
+
+pub fn pick<T: Copy>(edit dice: random.Rng, choices: [T]) -> T { choices[dice.below(choices.size)] }

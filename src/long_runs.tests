@@ -12,7 +12,7 @@ import ../share/statement { Line }
 import ../share/status { Status }
 import ./allowance { at, february, slot }
 import ./answers
-import ./company { stop }
+import ./company { pick, stop }
 import ./corrections
 import ./destinations
 import ./entry { Entry }
@@ -247,8 +247,6 @@ fn Run.send(self, actor: Person, index: Int, request: Request) -> Int {
 }
 
 // ## Drawing
-
-fn pick<T: Copy>(edit dice: random.Rng, choices: [T]) -> T { choices[dice.below(choices.size)] }
 
 // Most requests suit the trip's status, so that a run gets somewhere.
 fn draw_kind(edit dice: random.Rng, trip: Journey) -> Kind {
