@@ -10,6 +10,7 @@
 - An **administrator** also sets the destinations, the rates and the meal hours, invites people and gives out roles. They may approve claims, except their own.
 - A visitor who hasn't signed in sees nothing.
 - Nobody can make an account for themselves by joining. One comes only from an administrator's invitation, or from the server's setting for adding an administrator. A request to join is refused, and sends no mail.
+- Nobody joins by an invitation whose known sender has since been disabled or demoted.
 
 ### Meals
 - A meal is paid only if the traveler was away at its hour and it wasn't provided.
@@ -52,6 +53,7 @@ A question belongs to that person's meal: the traveler, the date, and breakfast,
 - The currency doesn't change once a claim has been submitted.
 
 ## Other rules that a user would notice
+- When an administrator is disabled or loses that role, each unused invitation whose latest link they sent is withdrawn, and restoring them doesn't bring it back. Inviting someone again makes you their sender, but a new link that they ask for themselves changes nothing. People who have joined stay, and so do invitations from before senders were saved.
 - A trip has from 1 to 100 stops, in the order that they were reached, and covers up to 366 days. A day trip's stop is the place that was visited.
 - On the way out, before any place has been reached, the first stop's rate applies. On the way home it's the last stop's.
 - Leaving on a meal's hour earns the meal, and returning on it doesn't. Reaching a place on the hour earns that place's rate.

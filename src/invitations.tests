@@ -1,7 +1,8 @@
 // An invitation lasts only as long as whoever sent it is an administrator.
 import random
+import tasks
 import test_tabs { css }
-import server/scenarios { TestClient, anonymous, checkpoint, kill, start }
+import server/scenarios { TestClient, anonymous, checkpoint, kill, start, wait }
 import ./account { mailed_code, signed_in }
 import ./company { pick }
 import ./main { play }
@@ -55,6 +56,52 @@ test "disabling or demoting an administrator ends the invitations that they sent
       me = signed_in(name).send(Server.account.me())
       expect me.name == name and not me.is_admin
     }
+  })
+}
+
+test "a link that the invitee asks for again still ends with the invitation's sender" {
+  play(() => {
+    (admin, (eve, eve_id)) = (signed_in("admin"), invited("eve", :admin))
+    _ = invite(eve, "di", :admin)
+    wait(11m)
+    since = checkpoint()
+    anonymous().send(Server.reset.send_link("di@example.com"))
+    code = mailed_code("di", since)
+    admin.send(Server.people.set_disabled(eve_id, true))
+    expect not can_join(code)
+
+    afterwards = checkpoint()
+    wait(11m)
+    anonymous().send(Server.reset.send_link("di@example.com"))
+    wait(1m)
+    expect afterwards.outgoing_calls("MAIL di@example.com").is_empty()
+  })
+}
+
+test "an administrator who is removed as they invite, and as a link is used, leaves no invitation" {
+  set_time_limit(2m)
+  (is_demoted, first) = (each(true, false), each(0..3))
+  play(() => {
+    (admin, (eve, eve_id)) = (signed_in("admin"), invited("eve", :admin))
+    joining = Server.reset.set_password(invite(eve, "cy", :admin), "a-password")
+    removing = if is_demoted {
+      Server.people.set_role(eve_id, :traveler)
+    } else {
+      Server.people.set_disabled(eve_id, true)
+    }
+
+    inviting = Server.people.invite("di", "di@example.com", :admin)
+    rivals = [(anonymous(), joining), (copy admin, removing), (eve, inviting)]
+    simulate(only: [], () => {
+      replies = tasks.map_index(
+        3,
+        i => rivals[(first + i) % 3].0.post_call(rivals[(first + i) % 3].1).status(),
+      )
+      (has_joined, is_removed) = (replies[(3 - first) % 3] == 200, replies[(4 - first) % 3] == 200)
+      expect is_removed
+      expect names_listed(admin)
+        == if has_joined { ["Admin", "cy", "eve"] } else { ["Admin", "eve"] }
+    })
   })
 }
 

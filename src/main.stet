@@ -42,6 +42,11 @@ claim never uses members.add_account except [people.add_first_admin, people.Invi
 claim never uses password_reset.invite except [people.Invitation.save]
 claim never uses password_reset.invite_by_hand
 
+// An administrator is only demoted or disabled by the two mutations that end their invitations. An
+// invitation sets the role of someone who hasn't joined, and so has sent none.
+claim never uses members.set_role except [people.set_role, people.Invitation.save]
+claim never uses members.disable except [people.set_disabled]
+
 // Only the two screens ask which trips overlap, so no amount, submission or decision depends on it.
 claim never uses overlaps.with_trip except [my_trips.one]
 claim never uses overlaps.with_claim except [review.one]

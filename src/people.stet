@@ -65,30 +65,39 @@ Invitation is backend.Change {
     member = password_reset.invite(edit tx, @email, members.as_staff(staff), database)
     members.set_role(edit tx, member.id, @role.rank(), members.as_staff(staff), database)
     db.names.put(member.id, @name)
+    db.invited_by.put(member.id, tx.user_id)
+  }
+}
+
+export mutation withdraw(staff: Staff, edit db: State, edit tx: Tx, id: Text) {
+  remove_invitee(staff, edit db, edit tx, id)
+}
+
+export mutation set_role(staff: Staff, edit db: State, edit tx: Tx, id: Text, role: Role) {
+  members.set_role(edit tx, id, role.rank(), members.as_staff(staff), database)
+  if role is not :admin { end_invitations_from(staff, edit db, edit tx, id) }
+}
+
+// For someone who has left. They're signed out and can't sign in, and their rows stay.
+export mutation set_disabled(staff: Staff, edit db: State, edit tx: Tx, id: Text, is_disabled: Bool) {
+  if is_disabled {
+    members.disable(edit tx, id, members.as_staff(staff), database)
+    end_invitations_from(staff, edit db, edit tx, id)
+  } else {
+    members.enable(edit tx, id, members.as_staff(staff), database)
+  }
+}
+
+// Otherwise an administrator could invite a second address of their own, and come back by it.
+fn end_invitations_from(staff: Staff, edit db: State, edit tx: Tx, sender_id: Text) {
+  for id in db.invited_by.all_with_key(it => it.sender, sender_id).keys() {
+    if tx.members.get(id)?.invited == true { remove_invitee(staff, edit db, edit tx, id) }
   }
 }
 
 // Removes someone who hasn't accepted, which ends their link and frees their address.
-export mutation withdraw(staff: Staff, edit db: State, edit tx: Tx, id: Text) {
+fn remove_invitee(staff: Staff, edit db: State, edit tx: Tx, id: Str) {
   members.withdraw_invitation(edit tx, id, members.as_staff(staff), database)
   db.names.remove(id)
-}
-
-export mutation set_role(staff: Staff, edit _db: State, edit tx: Tx, id: Text, role: Role) {
-  members.set_role(edit tx, id, role.rank(), members.as_staff(staff), database)
-}
-
-// For someone who has left. They're signed out and can't sign in, and their rows stay.
-export mutation set_disabled(
-  staff: Staff,
-  edit _db: State,
-  edit tx: Tx,
-  id: Text,
-  is_disabled: Bool,
-) {
-  if is_disabled {
-    members.disable(edit tx, id, members.as_staff(staff), database)
-  } else {
-    members.enable(edit tx, id, members.as_staff(staff), database)
-  }
+  db.invited_by.remove(id)
 }

@@ -25,6 +25,12 @@ pub DestinationIndexes is store.Indexes<Text, Destination> {
   }
 }
 
+pub data SenderIndexes { sender: store.Index<Text> }
+
+pub SenderIndexes is store.Indexes<Text, Text> {
+  fn add_keys(edit self, _invitee_id: Text, sender_id: Text) { @sender.add(sender_id) }
+}
+
 pub data TripIndexes { traveler: store.Index<Text> }
 
 pub TripIndexes is store.Indexes<Text, Private<Trip>> {
@@ -84,6 +90,10 @@ pub type State {
   // A claim has the same id as its trip.
   pub claims: store.Table<Text, Private<Claim>, store.InMemory, ClaimIndexes> = store.Table(),
   pub steps_taken: Int = 0,
+
+  // The id of the administrator who last invited each person, by that person's id. Earlier releases
+  // didn't save it.
+  pub invited_by: store.Table<Text, Text, store.InMemory, SenderIndexes> = store.Table(),
 }
 
 pub State is store.Tables
@@ -113,7 +123,7 @@ pub State is saved_state.Stored {
   // This runs after every change, whichever mutation, job or sign-up made it. If a rule is broken,
   // nothing is saved. Each `proved require` shows that no mutation can break its rule.
   fn rules(before: State, after: State, edit tx: saved_state.Tx) {
-    State { names, policy: _, destinations, trips, claims, steps_taken: _ } = after
+    State { names, policy: _, destinations, trips, claims, steps_taken: _, invited_by: _ } = after
     is_approver = tx.role >= Role.approver.rank()
     is_admin = tx.role >= Role.admin.rank()
 
