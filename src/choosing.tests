@@ -1,10 +1,15 @@
-// Choosing a destination by typing its name.
+// Choosing a destination or a time zone by typing its name.
 import test_tabs { BrowserTab, css }
+import unicode
 import server/scenarios
 import ../share/rates { Destination, Rates }
+import ./account { signed_in }
+import ./allowance
 import ./company { Company }
 import ./destinations
 import ./main { play }
+import ./trips
+import ./my_trips
 
 with scenarios
 
@@ -58,5 +63,76 @@ test "the list says so when it leaves out a match" with test_tabs {
     expect tab.is_visible("Showing 100 of 101 matches. Keep typing to find the rest.")
     tab.type("Stop 1", "city")
     expect offered(tab).size == 100 and not tab.screen().contains("Showing")
+  })
+}
+
+// In each group, the names are part of one another, or alike but for their accents, or hard to put
+// in capitals. The cities are named after the first.
+const namesakes: List<List<Text>> = [
+  ["York", "New York", "York Harbor", "Ork"],
+  ["Córdoba", "Cordoba", "Cordobá"],
+  ["Straße", "Strass"],
+  ["Işık", "İzmir"],
+  ["Άργος", "Αργος"],
+  [" Padded ", "Pad"],
+  ["Ɫake", "서울"],
+]
+
+test "each destination is first for its name, in capitals or not, whatever else there is"
+    with test_tabs {
+  set_time_limit(5m)
+  (names, crowd) = (each(namesakes), each(1, 100))
+  play(() => {
+    firm = company.set_up()
+    ids = names.map(name => add_country(firm, name))
+    add_cities(firm, names[0].trim(), crowd)
+    trip = firm.ann.send(Server.trips.add(firm.audit()))
+    tab = firm.ann.open_tab("/trips/{trip}")
+    for i, padded in names {
+      name = padded.trim()
+      tab.click("Change the itinerary")
+      for typed in [Text(name), unicode.upper(name), unicode.lower(name), "{name} ", Text(name)] {
+        tab.type("Stop 1", typed)
+        expect offered(tab).first() == name
+        tab.press("enter")
+        expect tab.value("Stop 1").trim() == name
+      }
+
+      tab.click("Save")
+      expect firm.ann.send(Server.my_trips.one(trip)).entered.stops[0].destination_id == ids[i]
+    }
+  })
+}
+
+test "the list has every match that isn't retired, or says how many there are" with test_tabs {
+  set_time_limit(5m)
+  count = each(99, 100, 101, 130)
+  play(() => {
+    firm = company.set_up()
+    add_cities(firm, "USA", count)
+    _ = firm.admin.send(Server.destinations.add(Destination {
+      ..allowance.oslo(),
+      name: "USA",
+      is_retired: true,
+    }))
+
+    tab = firm.ann.open_tab("/trips/new")
+    for (typed, matches) in [("usa", count), ("city 99", 1), ("", count + 2)] {
+      tab.type("Stop 1", typed)
+      expect offered(tab).size == min(matches, 100) and not offered(tab).has("USA")
+      expect tab.screen().contains("Showing 100 of {matches} matches.") == (matches > 100)
+    }
+  })
+}
+
+test "a time zone is first for its whole name too, and that list also says when it's cut short"
+    with test_tabs {
+  play(() => {
+    tab = signed_in("admin").open_tab("/rates")
+    tab.click("Hours and settings")
+    tab.type("Office time zone", "gmt")
+    expect offered(tab)[0] == "GMT" and tab.screen().contains("Showing 30 of")
+    tab.type("Office time zone", "pago pago")
+    expect offered(tab) == ["Pacific/Pago_Pago"] and not tab.screen().contains("Showing")
   })
 }
