@@ -50,6 +50,7 @@ A question belongs to that person's meal: the traveler, the date, and breakfast,
 ### Rates
 - Only an administrator changes the destinations, the rates or the meal hours.
 - A destination is never removed, so every trip can still be priced.
+- Every destination that isn't retired can be chosen by its name.
 - The currency doesn't change once a claim has been submitted.
 
 ## Other rules that a user would notice
@@ -85,6 +86,7 @@ A question belongs to that person's meal: the traveler, the date, and breakfast,
 - The approvers' list marks a correction as one, with its difference. A trip stays under Accepted, as its accepted version, while a correction is listed under another status.
 - The traveler's list shows a trip's accepted version, and the state of any open correction. Its sums leave out corrections that haven't been accepted.
 - A retired destination can't be added to a trip, but stays on those that have it. No two destinations share a name.
+- A stop's field lists up to 100 matches, and the time zone's up to 30. Each says how many more there are. One whose whole name was typed comes first, in capitals or not, and then any that differ from it only in their accents. In a stop's field, Enter chooses the first.
 - All rates are in one currency, with two decimals. Changing the currency converts nothing.
 - A claim is on the payroll of the month in which it was accepted, by UTC. A month closes by the server's clock.
 - Each accepted correction is a payroll row of its own, in the month of its acceptance, for its total less the previous version's. A row, a traveler's sum and a month's may be zero or negative, and nothing is carried forward. Each row has its own version's trip name and dates.

@@ -6,6 +6,7 @@ import ../share/rates { Destination, Rates }
 import ./account { signed_in }
 import ./allowance
 import ./company { Company }
+import ./corrections { day_in }
 import ./destinations
 import ./main { play }
 import ./trips
@@ -45,8 +46,7 @@ test "a destination is first for its whole name, though 100 others have that in 
     tab.type("Returned at", "22:00")
     tab.type("Stop 1", typed)
     expect offered(tab)[0] == "USA"
-    tab.press("enter")
-    tab.click("Lay out the meals")
+    tab.press("enter")  // This also sends the form, as it does after any whole name.
     expect tab.texts(css(".total")) == ["$63.00"]
   })
 }
@@ -59,10 +59,11 @@ test "the list says so when it leaves out a match" with test_tabs {
     add_cities(firm, "USA")
     tab = firm.ann.open_tab("/trips/new")
     tab.type("Stop 1", "us")
-    expect offered(tab).size == 100
-    expect tab.is_visible("Showing 100 of 101 matches. Keep typing to find the rest.")
+    expect offered(tab).size == 100 and tab.is_visible("1 more not listed")
+    list = tab.bounding_box(css(".floating-panel"))
+    expect not tab.bounding_box(css(".shortlist small")).overlaps(list)
     tab.type("Stop 1", "city")
-    expect offered(tab).size == 100 and not tab.screen().contains("Showing")
+    expect offered(tab).size == 100 and not tab.screen().contains("not listed")
   })
 }
 
@@ -86,21 +87,34 @@ test "each destination is first for its name, in capitals or not, whatever else 
     firm = company.set_up()
     ids = names.map(name => add_country(firm, name))
     add_cities(firm, names[0].trim(), crowd)
-    trip = firm.ann.send(Server.trips.add(firm.audit()))
-    tab = firm.ann.open_tab("/trips/{trip}")
+    tab = firm.ann.open_tab("/")
     for i, padded in names {
       name = padded.trim()
-      tab.click("Change the itinerary")
-      for typed in [Text(name), unicode.upper(name), unicode.lower(name), "{name} ", Text(name)] {
+      for typed in [Text(name), unicode.upper(name), unicode.lower(name), "{name} "] {
+        trip = firm.ann.send(Server.trips.add(firm.audit()))
+        tab.visit("/trips/{trip}/edit")
         tab.type("Stop 1", typed)
         expect offered(tab).first() == name
         tab.press("enter")
-        expect tab.value("Stop 1").trim() == name
+        if tab.is_visible("Save") { tab.click("Save") }
+        expect firm.ann.send(Server.my_trips.one(trip)).entered.stops[0].destination_id == ids[i]
       }
-
-      tab.click("Save")
-      expect firm.ann.send(Server.my_trips.one(trip)).entered.stops[0].destination_id == ids[i]
     }
+  })
+}
+
+test "typing the name that a stop already has keeps it" with test_tabs {
+  set_time_limit(2m)
+  play(() => {
+    firm = company.set_up()
+    usa = add_country(firm, "USA")
+    add_cities(firm, "USA")
+    trip = firm.ann.send(Server.trips.add(day_in(usa, "Audit")))
+    tab = firm.ann.open_tab("/trips/{trip}/edit")
+    for typed in ["US", "USA"] { tab.type("Stop 1", typed) }
+    expect offered(tab)[0] == "USA"
+    tab.press("enter")
+    expect tab.texts(css(".total")) == ["$63.00"]
   })
 }
 
@@ -120,7 +134,7 @@ test "the list has every match that isn't retired, or says how many there are" w
     for (typed, matches) in [("usa", count), ("city 99", 1), ("", count + 2)] {
       tab.type("Stop 1", typed)
       expect offered(tab).size == min(matches, 100) and not offered(tab).has("USA")
-      expect tab.screen().contains("Showing 100 of {matches} matches.") == (matches > 100)
+      expect tab.is_visible("{matches - 100} more not listed") == (matches > 100)
     }
   })
 }
@@ -131,8 +145,8 @@ test "a time zone is first for its whole name too, and that list also says when 
     tab = signed_in("admin").open_tab("/rates")
     tab.click("Hours and settings")
     tab.type("Office time zone", "gmt")
-    expect offered(tab)[0] == "GMT" and tab.screen().contains("Showing 30 of")
+    expect offered(tab)[0] == "GMT" and tab.screen().contains("more not listed")
     tab.type("Office time zone", "pago pago")
-    expect offered(tab) == ["Pacific/Pago_Pago"] and not tab.screen().contains("Showing")
+    expect offered(tab) == ["Pacific/Pago_Pago"] and not tab.screen().contains("not listed")
   })
 }

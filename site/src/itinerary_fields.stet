@@ -1,12 +1,12 @@
 // The fields of an itinerary, from leaving home to getting back.
 import editing { Draft }
 import icons { Icon }
-import text_search
 import widgets/combobox { Option }
 import ../../share/meals { When }
 import ../../src/destinations { Listed }
 import ../../src/entry { Entry }
 import ./layout { Field }
+import ./shortlist { CountLeftOut }
 
 pub view ItineraryFields(edit trip: Draft<Entry>, places: [Listed]) {
   // Most people reach their first stop on the day that they leave.
@@ -80,26 +80,26 @@ view WhenFields(verb: Str, edit moment: Draft<When>, suffix: Str = "") {
 
 view PlaceField(label: Str, edit chosen: Draft<Text?>, places: [Listed]) {
   var search = ""
-  live offered = places.filter(
-    listed => not listed.destination.is_retired
-      and text_search.contains(listed.destination.name, @search)
-  )
+  live in_use = places.filter(listed => not listed.destination.is_retired).map(option_for)
+  live offered = shortlist.find(@in_use, option => option.label, @search, 100)
 
   <div class="place">
     <label>
       {label}
-      <combobox.SelectField
-        aria-label={label}
-        placeholder="Find a destination"
-        value={edit @chosen}
-        options={@offered[..min(100, @offered.size)].map(option_for)}
-        saved={places
-          .find_where(listed => listed.id == @chosen.text())
-          .map(at => option_for(places[at]))}
-        mode={:auto_highlight}
-        on.search={@search = value}
-        required
-      />
+      <CountLeftOut count={@offered.left_out}>
+        <combobox.SelectField
+          aria-label={label}
+          placeholder="Find a destination"
+          value={edit @chosen}
+          options={@offered.shown}
+          saved={places
+            .find_where(listed => listed.id == @chosen.text())
+            .map(at => option_for(places[at]))}
+          mode={:auto_highlight}
+          on.search={@search = value}
+          required
+        />
+      </CountLeftOut>
     </label>
   </div>
 }

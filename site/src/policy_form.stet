@@ -1,11 +1,11 @@
 // The dialog in which an administrator sets the meal hours, the currency and the time zone.
 import editing { Draft }
-import text_search
 import widgets/combobox
 import widgets/dialog
 import ../../share/policy { Policy }
 import ../../src/office
 import ./layout { Field }
+import ./shortlist { CountLeftOut }
 
 pub view PolicyForm(saved: Policy, on.close) {
   var draft = Draft.of(saved)
@@ -45,21 +45,22 @@ pub view PolicyForm(saved: Policy, on.close) {
 view ZoneField(edit chosen: Draft<Text>) {
   live names = Server.office.zone_names()
   live typed = @chosen.text()
-  live matches =
-    (@names else []).filter(name => text_search.contains(name, @typed.replace(" ", "_")))
+  live matches = shortlist.find(@names else [], name => name, @typed.replace(" ", "_"), 30)
 
   <label>
     "Office time zone"
-    <combobox.Combobox
-      aria-label="Office time zone"
-      form-part={edit @chosen}
-      text={@typed}
-      options={@matches[..min(30, @matches.size)]}
-      on.input={@chosen.set(value)}
-      on.pick={@chosen.set(value)}
-    >
-      view row(name) { {name} }
-    </combobox.Combobox>
+    <CountLeftOut count={@matches.left_out}>
+      <combobox.Combobox
+        aria-label="Office time zone"
+        form-part={edit @chosen}
+        text={@typed}
+        options={@matches.shown}
+        on.input={@chosen.set(value)}
+        on.pick={@chosen.set(value)}
+      >
+        view row(name) { {name} }
+      </combobox.Combobox>
+    </CountLeftOut>
     <small>"A trip can be submitted once its return has passed on this clock."</small>
   </label>
 }
