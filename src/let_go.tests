@@ -2,10 +2,10 @@
 import test_tabs { BrowserTab, css }
 import server/scenarios
 import ./company { Company }
-import ./corrections { day_in }
+import ./corrections { correct, day_in, meal_on, on, submit_correction }
 import ./main { play }
 import ./overlaps { evening, withdraw }
-import ./review { approve }
+import ./review { approve, question }
 import ./submitting { seen_by, submitted }
 
 with scenarios
@@ -69,6 +69,95 @@ test "an accepted claim names that dinner until a correction has it" with test_t
     for (version, total) in [(1, "$15.00"), (2, "$60.50")] {
       tab.visit("/trips/{id}?version={version}")
       expect tab.texts(css(".total")) == [total] and to_claim(tab).is_empty()
+    }
+  })
+}
+
+// ## Every screen, whatever has become of either claim
+
+// How far Evening has got, all of it while Audit had the dinner.
+table Stage           | versions: Int | is_editable: Bool {
+  waiting             | 0             | false
+  returned            | 0             | true
+  withdrawn           | 0             | true
+  accepted            | 1             | false
+  correction_drafted  | 1             | true
+  correction_waiting  | 1             | false
+  correction_accepted | 2             | false
+}
+
+// What then becomes of Audit, and whether that leaves some claim holding the dinner.
+table Fate           | is_held: Bool {
+  waiting            | true
+  accepted           | true
+  returned           | false
+  withdrawn          | false
+  replaced           | true
+  being_cut_short    | true
+  cut_short          | false
+  marked_as_provided | true
+}
+
+fn bring_to(stage: Stage, firm: Company, id: Str) {
+  if stage.versions > 0 { approve(firm.pat, id) }
+  match stage {
+    :waiting | :accepted => {}
+    :returned => question(firm.pat, id, [meal_on(3, :breakfast)])
+    :withdrawn => withdraw(firm.ann, id)
+    :correction_drafted => correct(firm.ann, id)
+    :correction_waiting | :correction_accepted =>
+      submit_correction(firm.ann, id, firm.to_oslo("Evening", on(2, 18), on(3, 13)))
+  }
+
+  if stage is :correction_accepted { approve(firm.pat, id) }
+}
+
+fn meet(fate: Fate, firm: Company, audit: Str) {
+  if fate is :accepted | :being_cut_short | :cut_short | :marked_as_provided {
+    approve(firm.pat, audit)
+  }
+
+  match fate {
+    :waiting | :accepted => {}
+    :returned => question(firm.pat, audit, [meal_on(2, :lunch)])
+    :withdrawn | :replaced => withdraw(firm.ann, audit)
+    :being_cut_short | :cut_short =>
+      submit_correction(firm.ann, audit, firm.to_oslo("Audit", on(2, 6), on(2, 17)))
+    :marked_as_provided => corrections.correct_dinner(firm, audit)
+  }
+
+  if fate is :cut_short | :marked_as_provided { approve(firm.pat, audit) }
+  if fate is :replaced { _ = submitted(firm.ann, day_in(firm.oslo, "Stocktake")) }
+}
+
+test "each screen says only what's so of the dinner, and Ann is told just when she can claim it"
+    with test_tabs {
+  set_time_limit(5m)
+  (stage, fate) = (each(Stage.all), each(Fate.all))
+  play(() => {
+    firm = company.set_up()
+    audit = submitted(firm.ann, day_in(firm.oslo, "Audit"))
+    id = submitted(firm.ann, evening(firm))
+    bring_to(stage, firm, id)
+    meet(fate, firm, audit)
+    due: List<Text> = if fate.is_held { [] } else { ["Dinner on Mon, Feb 2"] }
+    (anns, pats) = (firm.ann.open_tab("/trips/{id}"), firm.pat.open_tab("/claims/{id}"))
+    expect_past_tense(pats)
+    expect to_claim(pats).is_empty()
+    if stage.is_editable {
+      expect anns.screen().lower_ascii().contains("on another trip") == fate.is_held
+      expect anns.screen().contains("covers") == fate.is_held and to_claim(anns).is_empty()
+    } else {
+      expect_past_tense(anns)
+      expect to_claim(anns) == due
+    }
+
+    for version in 1..=stage.versions {
+      anns.visit("/trips/{id}?version={version}")
+      pats.visit("/claims/{id}?version={version}")
+      for tab in [anns, pats] { expect_past_tense(tab) }
+      expect to_claim(anns) == if version == stage.versions { due } else { [] }
+      expect to_claim(pats).is_empty()
     }
   })
 }
