@@ -60,6 +60,8 @@ A question belongs to that person's meal: the traveler, the date, and breakfast,
 - Leaving on a meal's hour earns the meal, and returning on it doesn't. Reaching a place on the hour earns that place's rate.
 - There's one set of meal hours, read on the local clock. Travelers enter each time as the clock showed it where they were, so a date has one breakfast, one lunch and one dinner, even across the date line.
 - Trips may overlap. A meal belongs to the claim that was submitted first, for as long as that one is waiting or accepted. If it lets the meal go, a claim that's already submitted doesn't grow by itself.
+- A screen that shows something as it was submitted says only that such a meal was on another claim at that time. That's every approver's screen, a waiting claim, an accepted version, and the old side of a correction's changes.
+- On a waiting claim or correction, or a latest accepted version, the traveler is also shown each such meal that no other waiting or accepted claim now holds, and told to withdraw and submit again, or to correct. An accepted version stops naming a meal once its own waiting correction holds it. A mark on a trip that can be edited holds nothing, so that meal is named, though it can't be claimed until the mark is cleared.
 - A traveler's screen for a trip has a card of their other trips that overlap it, as they stand now, unless there are none. Each line has a name that links to the trip, its departure and return, its status and its total. Lines go by departure, and then by reference. A deleted trip isn't listed.
 - Two trips overlap if each leaves before the other returns, or if both list the same meal. Leaving on the minute that the other returns isn't enough. A screen goes by the times and meals of the version or the correction that it shows.
 - On that card, an accepted trip counts as its latest accepted version. An open correction is a line of its own, marked as one. Each is listed only if it overlaps, and the accepted version comes first in a tie.

@@ -33,8 +33,11 @@ h1, .trip { overflow-wrap: anywhere }
 .sums { display: grid; gap: 0.25rem; font-variant-numeric: tabular-nums }
 .sums > div { display: flex; align-items: baseline; justify-content: space-between; gap: 1rem }
 .sums dt { color: var(--muted-foreground); font-weight: normal }
+.sums dd { flex: none }
 .difference { padding-top: 0.75rem; border-top: 1px solid var(--border) }
 .changes table { table-layout: fixed; width: 100% }  /* so that the columns of its two tables line up */
+.let-go { display: block }
+.let-go ul { display: grid; grid-template-columns: repeat(auto-fill, minmax(13rem, 1fr)); max-height: 12rem; margin-block: 0.5rem 0; overflow-y: auto }
 .reason { white-space: pre-wrap }
 .reference { overflow-wrap: anywhere }
 .versions [aria-current] { color: inherit; font-weight: 600; text-decoration: none }

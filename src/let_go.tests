@@ -6,7 +6,9 @@ import ./corrections { correct, day_in, meal_on, on, submit_correction }
 import ./main { play }
 import ./overlaps { evening, withdraw }
 import ./review { approve, question }
-import ./submitting { seen_by, submitted }
+import ./submitting { seen_by, send_in, submitted }
+import ./trips
+import ./my_trips
 
 with scenarios
 
@@ -64,12 +66,35 @@ test "an accepted claim names that dinner until a correction has it" with test_t
     tab.click("Correct this claim")
     tab.type("Reason for the correction", "The audit was a mistake.")
     tab.click("Save reason")
+    expect tab.texts(css(".changes td"))
+      == ["Dinner on Feb 2, 2026", "Was on another claim Oslo", "$45.50 Oslo"]
+    first = firm.ann.open_tab("/trips/{id}?version=1")
+    expect first.has_text(css(".let-go"), "use the correction that you've started")
     tab.click("Submit for approval")
+    first.reload()
+    expect to_claim(first).is_empty()
     approve(firm.pat, id)
     for (version, total) in [(1, "$15.00"), (2, "$60.50")] {
       tab.visit("/trips/{id}?version={version}")
       expect tab.texts(css(".total")) == [total] and to_claim(tab).is_empty()
     }
+  })
+}
+
+test "a waiting correction names a meal that only its own accepted version calls provided" {
+  play(() => {
+    firm = company.set_up()
+    ids = [day_in(firm.oslo, "Audit"), evening(firm)].map(it => firm.ann.send(Server.trips.add(it)))
+    for id in ids {
+      firm.ann.send(Server.trips.set_provided(id, [meal_on(2, :dinner)], true))
+      send_in(firm.ann, id)
+    }
+
+    approve(firm.pat, ids[1])
+    corrections.correct_dinner(firm, ids[1], is_provided: false)
+    expect firm.ann.send(Server.my_trips.one(ids[1])).let_go.is_empty()
+    withdraw(firm.ann, ids[0])
+    expect firm.ann.send(Server.my_trips.one(ids[1])).let_go == [meal_on(2, :dinner)]
   })
 }
 
@@ -150,6 +175,8 @@ test "each screen says only what's so of the dinner, and Ann is told just when s
     } else {
       expect_past_tense(anns)
       expect to_claim(anns) == due
+      expect anns.screen().contains("and submit it again")
+        == (stage is :waiting | :correction_waiting and not fate.is_held)
     }
 
     for version in 1..=stage.versions {

@@ -320,6 +320,7 @@ fn Run.compare_trip(self, index: Int) {
     expect shown.quote.total.units == total_of(@model.rows(trip))
     expect shown.events.map(event => (event.status, event.total.units)) == trip.history
     expect shown.overlapping == @card(trip, trip.plan, @model.rows(trip))
+    expect shown.let_go == @model.let_go(trip, @model.rows(trip)).map(slot_of)
   }
 
   if trip.claimed_plan is some(plan) {
@@ -335,6 +336,8 @@ fn Run.compare_trip(self, index: Int) {
     expect filed.overlapping == @card(trip, paid.plan, paid.rows, is_for_approver: true)
     shown = @client(trip.owner).send(Server.my_trips.one(id, i + 1))
     expect shown.overlapping == @card(trip, paid.plan, paid.rows)
+    is_latest = i + 1 == trip.versions.size
+    expect shown.let_go == if is_latest { @model.let_go(trip, paid.rows).map(slot_of) } else { [] }
   }
 }
 

@@ -128,6 +128,15 @@ fn Model.outcome(self, trip: Journey, meal: Int) -> Outcome {
   if is_taken { :on_other_trip } else { :paid }
 }
 
+// The meals that these rows of the trip left to another, and that nothing holds now.
+pub fn Model.let_go(self, trip: Journey, rows: [Row]) -> List<Int> {
+  own: List<Row> = if trip.status() is :waiting { trip.claimed } else { [] }
+  held = (@held_by_others(trip) + own).filter(row => row.outcome is :paid | :provided)
+  rows
+    .filter(row => row.outcome is :on_other_trip and not held.any(it => it.meal == row.meal))
+    .map(row => row.meal)
+}
+
 fn Model.agrees_with_others(self, trip: Journey) -> Bool {
   free = @rows(trip).filter(row => row.outcome is :provided).map(row => row.meal)
   not @held_by_others(trip).any(row => row.outcome is :paid and free.has(row.meal))

@@ -2,6 +2,7 @@
 import fields
 import time
 import server/backend { Now, User }
+import ../share/meals { Slot }
 import ../share/rates { Amount }
 import ../share/statement { Statement }
 import ../share/status { Status }
@@ -67,7 +68,8 @@ pub fn Version.new(id: Str, trip: Trip, filed: Claim?) -> Version {
 // What they agree to submit. The rates, or another trip of theirs, can change the total by itself.
 pub data Quote { version: Version, total: Amount }
 
-// `obstacle` says why the trip can't be submitted yet.
+// `obstacle` says why the trip can't be submitted yet. A claim that's waiting, or the latest
+// accepted version, has the meals that it left to another claim which has since `let_go` of them.
 pub data TripDetail {
   quote: Quote,
   status: Status,
@@ -80,6 +82,7 @@ pub data TripDetail {
   versions: Versions,
   amendment: Amendment?,
   overlapping: List<Overlap>,
+  let_go: List<Slot>,
 }
 
 // With no `version`, this gives the open correction if there is one, and else the latest version.
@@ -113,6 +116,13 @@ export query one(user: User, db: State, now: Now, id: Text, version: Int? = none
     answers.open_questions(id, trip, laid_out, said)
   }
 
+  let_go: List<Slot> = if filed is some(found)
+      and (status is :waiting or shown == found.count_versions()) {
+    pricing.meals_let_go(db, who, id, found, laid_out)
+  } else {
+    []
+  }
+
   TripDetail {
     quote: Quote { version: Version(id, trip, filed), total: laid_out.total() },
     status,
@@ -137,6 +147,7 @@ export query one(user: User, db: State, now: Now, id: Text, version: Int? = none
       open_amendment(trip, filed)
     },
     overlapping: overlaps.with_trip(db, who, id, laid_out),
+    let_go,
   }
 }
 

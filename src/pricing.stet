@@ -65,6 +65,25 @@ pub fn meals_taken(db: State, who: Viewer, apart_from: Str = "") -> Set<Slot> {
   taken
 }
 
+// The meals that `shown`, which is from the claim `filed`, left to another trip that no longer has
+// them. One that a waiting correction of that claim has taken up isn't among them.
+pub fn meals_let_go(db: State, who: Viewer, id: Str, filed: Claim, shown: Statement) -> List<Slot> {
+  claim every slot: Slot {
+    result.has(slot)
+      == (any line in shown.lines { line.slot == slot and line.outcome is :on_other_trip }
+        and not (filed.status() is :waiting and accounts_for(filed.statement.lines, slot))
+        and not any other_id: Text {
+          other_id != id and has_meal(db.claims.row(other_id), who.id, slot)
+        })
+  }
+
+  left = shown.lines.filter(line => line.outcome is :on_other_trip).map(line => line.slot)
+  if left.is_empty() { return [] }
+  var taken = meals_taken(db, who, apart_from: id)
+  if filed.status() is :waiting { add_meals(edit taken, filed.statement) }
+  left.filter(slot => not taken.has(slot))
+}
+
 // The ids of the trips that account for each meal. To price many trips, this reads the claims once,
 // where `meals_taken` would read them again for each correction.
 pub fn meal_holders(db: State, who: Viewer) -> Map<Slot, List<Text>> {

@@ -5,18 +5,19 @@ import extra/data_table
 import ../../share/meals { Slot, When }
 import ../../share/statement { Line, Statement }
 import ../../src/history { Amendment }
-import ./wording { in_full }
+import ./wording { AsOf, in_full }
 
 // For an approver who may ask about the meals, `selected` has those that they've chosen so far.
 pub view Changes(
   amendment: Amendment,
   laid_out: Statement,
+  as_of: AsOf,
   currency: Str,
   selected: List<Slot>? = none,
   on.toggle: Slot,
 ) {
   live legs = itinerary_changes(amendment.was, laid_out)
-  live meals = meal_changes(amendment.was, laid_out, currency)
+  live meals = meal_changes(amendment.was, laid_out, as_of, currency)
 
   <section class="card stack changes" aria-label="What changed">
     <h2>"What changed"</h2>
@@ -108,7 +109,7 @@ fn stop_in(laid_out: Statement, index: Int) -> (Text, Text) {
   (in_full(stop.arrived), laid_out.place_name(stop.destination_id))
 }
 
-fn meal_changes(before: Statement, after: Statement, currency: Str) -> List<Change> {
+fn meal_changes(before: Statement, after: Statement, as_of: AsOf, currency: Str) -> List<Change> {
   (was, now) = (by_slot(before), by_slot(after))
   Set.of(was.keys() + now.keys())
     .into_list()
@@ -116,8 +117,8 @@ fn meal_changes(before: Statement, after: Statement, currency: Str) -> List<Chan
     .sorted_by(slot => slot.position())
     .map(slot => Change {
       name: "{slot.meal.title} on {locale.date(slot.date)}",
-      was: meal_in(before, was.get(slot), currency),
-      now: meal_in(after, now.get(slot), currency),
+      was: meal_in(before, was.get(slot), :submission, currency),
+      now: meal_in(after, now.get(slot), as_of, currency),
       slot,
     })
 }
@@ -126,7 +127,7 @@ fn by_slot(laid_out: Statement) -> Map<Slot, Line> {
   Map.of(laid_out.lines, line => (line.slot, copy line))
 }
 
-fn meal_in(laid_out: Statement, listed: Line?, currency: Str) -> (Text, Text) {
+fn meal_in(laid_out: Statement, listed: Line?, as_of: AsOf, currency: Str) -> (Text, Text) {
   line = listed else return ("Not away", "")
-  (wording.outcome(line, currency), laid_out.place_name(line.destination_id))
+  (wording.outcome(line, as_of, currency), laid_out.place_name(line.destination_id))
 }

@@ -46,7 +46,12 @@ view ClaimScreen(id: Text, version: Int? = none) at "/claims/{id}" in Shell {
       <OverlapCard rows={@detail.overlapping} section="claims" currency={@currency}/>
     </div>
     <aside class="stack">
-      <Summary laid_out={@laid_out} amendment={@detail.amendment} currency={@currency}>
+      <Summary
+        laid_out={@laid_out}
+        as_of={:submission}
+        amendment={@detail.amendment}
+        currency={@currency}
+      >
         if @detail.may_decide {
           <form
             edits={edit @doubts}
@@ -91,6 +96,7 @@ view Meals(detail: ClaimDetail, currency: Str, edit doubts: Draft<List<Question>
     <Changes
       amendment={amendment}
       laid_out={detail.statement}
+      as_of={:submission}
       currency={currency}
       selected={
         if detail.may_decide { @doubts.filter_map(doubt => doubt.slot.value()) } else { none }
@@ -104,12 +110,13 @@ view Meals(detail: ClaimDetail, currency: Str, edit doubts: Draft<List<Question>
       <h2>"Meal by meal"</h2>
       if detail.may_decide { <p>"Select any meal that you want to ask about."</p> }
     </hgroup>
-    <MealGrid laid_out={detail.statement} currency={currency}>
+    <MealGrid laid_out={detail.statement} as_of={:submission} currency={currency}>
       view tile(line) {
         is_chosen = detail.may_decide and is_doubted(line.slot)
         <MealTile
           line={line}
           laid_out={detail.statement}
+          as_of={:submission}
           currency={currency}
           is_questioned={is_chosen}
           has_thread={detail.threads.any(thread => thread.slot == line.slot)}

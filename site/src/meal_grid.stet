@@ -3,11 +3,17 @@ import icons { Icon }
 import locale
 import ../../share/meals { Meal, Slot }
 import ../../share/statement { Line, Statement }
-import ./wording { MealIcon, money, slot_name }
+import ./wording { AsOf, MealIcon, money, slot_name }
 
 // `tile` draws a meal that the traveler was away for, and `under_heading` adds to a column's
 // heading.
-pub view MealGrid(laid_out: Statement, currency: Str, tile: view(Line), under_heading: view(Meal)) {
+pub view MealGrid(
+  laid_out: Statement,
+  as_of: AsOf,
+  currency: Str,
+  tile: view(Line),
+  under_heading: view(Meal),
+) {
   <div class="meal-grid" role="table" aria-label="Meals">
     <div class="headings" role="row">
       <div class="date" role="columnheader"><span class="sr-only">"Day"</span></div>
@@ -42,7 +48,11 @@ pub view MealGrid(laid_out: Statement, currency: Str, tile: view(Line), under_he
   </div>
   if laid_out.lines.any(line => line.outcome is :on_other_trip) {
     <p class="alert">
-      "Another claim already covers some of these meals, so they aren't paid here. Check the dates of both trips."
+      if as_of is :now {
+        "Another claim already covers some of these meals, so they aren't paid here. Check the dates of both trips."
+      } else {
+        "Some of these meals were on another claim when this was submitted, so they aren't paid here."
+      }
     </p>
   }
 }
@@ -51,6 +61,7 @@ pub view MealGrid(laid_out: Statement, currency: Str, tile: view(Line), under_he
 pub view MealTile(
   line: Line,
   laid_out: Statement,
+  as_of: AsOf,
   currency: Str,
   is_questioned: Bool = false,
   has_thread: Bool = false,
@@ -67,7 +78,7 @@ pub view MealTile(
     ...
   >
     <span id={@id}>
-      <strong>{wording.outcome(line, currency)}</strong>
+      <strong>{wording.outcome(line, as_of, currency)}</strong>
       " "
       <small>{laid_out.place_name(line.destination_id)}</small>
       if is_questioned or has_thread {

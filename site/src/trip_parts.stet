@@ -2,10 +2,16 @@
 import locale
 import ../../share/statement { Outcome, Statement }
 import ../../src/history { Amendment, Event, Versions }
-import ./wording { StatusBadge, money }
+import ./wording { AsOf, StatusBadge, money }
 
 // `children` are the buttons that act on the total.
-pub view Summary(laid_out: Statement, amendment: Amendment?, currency: Str, children: view()) {
+pub view Summary(
+  laid_out: Statement,
+  as_of: AsOf,
+  amendment: Amendment?,
+  currency: Str,
+  children: view(),
+) {
   <section class="card stack summary" aria-label="Allowance">
     <div>
       <h2>"Allowance"</h2>
@@ -20,7 +26,7 @@ pub view Summary(laid_out: Statement, amendment: Amendment?, currency: Str, chil
       <Deduction
         laid_out={laid_out}
         outcome={:on_other_trip}
-        reason="on another trip"
+        reason={if as_of is :now { "on another trip" } else { "on another claim when submitted" }}
         currency={currency}
       />
     </dl>

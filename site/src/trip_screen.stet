@@ -13,7 +13,7 @@ import ./shell { Shell }
 import ./threads { Threads }
 import ./trip_actions { Correct, Delete, Discard, NextStep }
 import ./trip_parts { History, Reference, Route, Summary, VersionBadge, VersionList }
-import ./wording { StatusBadge }
+import ./wording { AsOf, StatusBadge, slot_name }
 
 view TripScreen(id: Text, version: Int? = none) at "/trips/{id}" in Shell {
   live trip = await Server.my_trips.one(id, version)
@@ -21,6 +21,7 @@ view TripScreen(id: Text, version: Int? = none) at "/trips/{id}" in Shell {
   live laid_out = @trip.statement
   live currency = @settings.currency
   live may_edit = not @trip.status.is_standing()
+  live as_of = if @may_edit { AsOf.now } else { AsOf.submission }
 
   <title>{@laid_out.itinerary.purpose}</title>
   <header>
@@ -53,8 +54,9 @@ view TripScreen(id: Text, version: Int? = none) at "/trips/{id}" in Shell {
   </header>
   <div class="trip">
     <div class="stack">
+      if not @trip.let_go.is_empty() { <LetGo trip={@trip}/> }
       if not @may_edit and @trip.amendment is some(amendment) {
-        <Changes amendment={amendment} laid_out={@laid_out} currency={@currency}/>
+        <Changes amendment={amendment} laid_out={@laid_out} as_of={@as_of} currency={@currency}/>
       }
       <Threads threads={@trip.threads} currency={@currency}>
         view ending(slot) {
@@ -63,16 +65,16 @@ view TripScreen(id: Text, version: Int? = none) at "/trips/{id}" in Shell {
           }
         }
       </Threads>
-      <Meals id={id} trip={@trip} currency={@currency} may_edit={@may_edit}/>
+      <Meals id={id} trip={@trip} as_of={@as_of} currency={@currency} may_edit={@may_edit}/>
 
       // Above the meals, this would move them each time that one is marked.
       if @may_edit and @trip.amendment is some(amendment) {
-        <Changes amendment={amendment} laid_out={@laid_out} currency={@currency}/>
+        <Changes amendment={amendment} laid_out={@laid_out} as_of={@as_of} currency={@currency}/>
       }
       <OverlapCard rows={@trip.overlapping} section="trips" currency={@currency}/>
     </div>
     <aside class="stack">
-      <Summary laid_out={@laid_out} amendment={@trip.amendment} currency={@currency}>
+      <Summary laid_out={@laid_out} as_of={@as_of} amendment={@trip.amendment} currency={@currency}>
         <NextStep trip={@trip}/>
       </Summary>
       <VersionList versions={@trip.versions} section="trips" id={id} currency={@currency}/>
@@ -82,7 +84,29 @@ view TripScreen(id: Text, version: Int? = none) at "/trips/{id}" in Shell {
   </div>
 }
 
-view Meals(id: Str, trip: TripDetail, currency: Str, may_edit: Bool) {
+view LetGo(trip: TripDetail) {
+  live remedy = match (trip.status, trip.versions.correction) {
+    (:waiting, none) => "withdraw this claim and submit it again"
+    (:waiting, _) => "withdraw this correction and submit it again"
+    (_, none) => "correct this claim"
+    else => "use the correction that you've started"
+  }
+
+  <section class="alert warning let-go" aria-label="Meals to claim">
+    <p>
+      if trip.let_go.size == 1 {
+        "No other claim now has this meal, so nothing pays it. To claim it, unless it was provided, {@remedy}."
+      } else {
+        "No other claim now has these meals, so nothing pays them. To claim any that weren't provided, {@remedy}."
+      }
+    </p>
+    <ul>
+      for slot in trip.let_go key slot.position() { <li>{slot_name(slot)}</li> }
+    </ul>
+  </section>
+}
+
+view Meals(id: Str, trip: TripDetail, as_of: AsOf, currency: Str, may_edit: Bool) {
   <section class="card stack">
     <hgroup>
       <h2>"Meal by meal"</h2>
@@ -90,11 +114,12 @@ view Meals(id: Str, trip: TripDetail, currency: Str, may_edit: Bool) {
         <p>"Mark each meal that was provided, as by a hotel, a host or an airline."</p>
       }
     </hgroup>
-    <MealGrid laid_out={trip.statement} currency={currency}>
+    <MealGrid laid_out={trip.statement} as_of={as_of} currency={currency}>
       view tile(line) {
         <MealTile
           line={line}
           laid_out={trip.statement}
+          as_of={as_of}
           currency={currency}
           is_questioned={trip.questions.any(it => it.answer.slot == line.slot)}
           has_thread={trip.threads.any(thread => thread.slot == line.slot)}

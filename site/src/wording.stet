@@ -40,11 +40,16 @@ pub fn date_range(first: time.Date, last: time.Date) -> Text {
   "{start} – {locale.date(last)}"
 }
 
-pub fn outcome(line: Line, currency: Str) -> Text {
-  match line.outcome {
-    :paid => money(line.rate, currency)
-    :provided => "Provided"
-    :on_other_trip => "On another trip"
+// Whether meals were laid out just now, or when they were submitted. Another claim that had one of
+// them then may since have let it go.
+pub type AsOf = now | submission
+
+pub fn outcome(line: Line, as_of: AsOf, currency: Str) -> Text {
+  match (line.outcome, as_of) {
+    (:paid, _) => money(line.rate, currency)
+    (:provided, _) => "Provided"
+    (:on_other_trip, :now) => "On another trip"
+    (:on_other_trip, :submission) => "Was on another claim"
   }
 }
 
