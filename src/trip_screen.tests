@@ -6,8 +6,10 @@ import ./account { joined, sign_in_by_form }
 import ./allowance { at }
 import ./review { approve }
 import ./company
+import ./corrections { day_in, on }
 import ./destinations
 import ./main { play }
+import ./overlaps { withdraw }
 import ./submitting { submitted }
 import ./trips
 
@@ -118,6 +120,27 @@ test "marking meals as provided, singly or for every day, takes them off the tot
     tab.click("Breakfast: Clear all")
     tab.click("Dinner on Mon, Feb 1")
     expect tab.texts(css(".total, .sums dd")) == ["$150.75", "$150.75"]
+  })
+}
+
+test "Mark all and Clear all take in a lunch that's on another trip" with test_tabs {
+  set_time_limit(2m)
+  play(() => {
+    firm = company.set_up()
+    audit = submitted(firm.ann, day_in(firm.oslo, "Audit"))
+    tour = firm.ann.send(Server.trips.add(firm.to_oslo("Tour", on(2, 6), on(4, 22))))
+    tab = firm.ann.open_tab("/trips/{tour}")
+    expect tab.texts(css(".total")) == ["$171.00"]
+    tab.click("Lunch: Mark all")
+    expect tab.texts(css(".total")) == ["$121.00"] and tab.count(css(".lunch .provided")) == 3
+    expect tab.is_disabled("Submit for approval")
+    expect tab.has_text(css(".summary"), "your claim for Audit pays it")
+
+    withdraw(firm.ann, audit)
+    tab.reload()
+    expect tab.texts(css(".total")) == ["$181.50"] and tab.count(css(".lunch .provided")) == 3
+    tab.click("Lunch: Clear all")
+    expect tab.texts(css(".total")) == ["$256.50"]
   })
 }
 
