@@ -6,7 +6,7 @@ import ./account { joined, sign_in_by_form }
 import ./allowance { at }
 import ./review { approve }
 import ./company
-import ./corrections { day_in, on }
+import ./corrections { day_in, meal_on, on }
 import ./destinations
 import ./main { play }
 import ./overlaps { withdraw }
@@ -141,6 +141,33 @@ test "Mark all and Clear all take in a lunch that's on another trip" with test_t
     expect tab.texts(css(".total")) == ["$181.50"] and tab.count(css(".lunch .provided")) == 3
     tab.click("Lunch: Clear all")
     expect tab.texts(css(".total")) == ["$256.50"]
+  })
+}
+
+type Lunch = paid | marked | on_another_trip | marked_and_on_another_trip
+
+test "however two days' lunches stand, one press marks or clears both, and no other meal"
+    with test_tabs {
+  set_time_limit(2m)
+  lunches = [each(Lunch.all), each(Lunch.all)]
+  play(() => {
+    firm = company.set_up()
+    tour = firm.ann.send(Server.trips.add(firm.to_oslo("Tour", on(2, 6), on(4, 8))))
+    for i, lunch in lunches {
+      if lunch is :on_another_trip | :marked_and_on_another_trip {
+        _ = submitted(firm.ann, day_in(firm.oslo, "Audit", date: 2 + i))
+      }
+
+      if lunch is :marked | :marked_and_on_another_trip {
+        firm.ann.send(Server.trips.set_provided(tour, [meal_on(2 + i, :lunch)], true))
+      }
+    }
+
+    tab = firm.ann.open_tab("/trips/{tour}")
+    if lunches.any(lunch => lunch is :paid | :on_another_trip) { tab.click("Lunch: Mark all") }
+    expect tab.count(css(".lunch .provided")) == 2 and tab.count(css(".provided")) == 2
+    tab.click("Lunch: Clear all")
+    expect tab.count(css(".provided")) == 0 and tab.is_visible("Lunch: Mark all")
   })
 }
 
