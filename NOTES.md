@@ -73,6 +73,7 @@ A question belongs to that person's meal: the traveler, the date, and breakfast,
 - A trip can be planned ahead, but is only submitted once its return has passed on the office's clock, and if it comes to more than nothing. A correction may come to nothing.
 - There's no deadline for claims. A trip follows the present rates for its dates, and today's meal hours, until it's submitted, and again if it's returned or withdrawn.
 - Provided meals go by date, so a mark is dropped if its day leaves the trip. It's only submitted if the traveler was away for its meal.
+- "Mark all" and "Clear all" cover a meal on every day that the traveler was away for it, even where it's on another trip. The button reads "Mark all" while any of those is unmarked, and is left out if there's only one.
 - A claim is returned with at least one question. A question changes no amount. On a correction, it may be about any meal that either version lists, and one about a meal that's dropped needs an answer in words. A correction with no meal to question can't be returned.
 - A trip or a claim shows every question and reply that's been submitted about its meals on any of that person's claims, even those of deleted trips, oldest first. Its meals are those that it lists, those of the version that it corrects, and any that its claim already has a message about. An accepted version shows nothing said after its acceptance. There's no limit on replies but those on trips and submissions.
 - A message from another claim names that claim's trip, as it was last submitted.

@@ -139,16 +139,15 @@ view Meals(id: Str, trip: TripDetail, as_of: AsOf, currency: Str, may_edit: Bool
 
 // Marks one meal on every day, as for a hotel that includes breakfast.
 view EveryDay(id: Str, laid_out: Statement, meal: Meal) {
-  live lines =
-    laid_out.lines.filter(line => line.slot.meal == meal and line.outcome is not :on_other_trip)
-  live has_paid = @lines.any(line => line.outcome is :paid)
-  live label = if @has_paid { "Mark all" } else { "Clear all" }
+  live lines = laid_out.lines.filter(line => line.slot.meal == meal)
+  live has_unmarked = @lines.any(line => line.outcome is not :provided)
+  live label = if @has_unmarked { "Mark all" } else { "Clear all" }
 
   if @lines.size > 1 {
     <button
       class="link small"
       aria-label="{meal.title}: {@label}"
-      on.click={await Server.trips.set_provided(id, @lines.map(line => line.slot), @has_paid)}
+      on.click={await Server.trips.set_provided(id, @lines.map(line => line.slot), @has_unmarked)}
     >
       {@label}
     </button>
