@@ -79,7 +79,13 @@ export mutation set_role(staff: Staff, edit db: State, edit tx: Tx, id: Text, ro
 }
 
 // For someone who has left. They're signed out and can't sign in, and their rows stay.
-export mutation set_disabled(staff: Staff, edit db: State, edit tx: Tx, id: Text, is_disabled: Bool) {
+export mutation set_disabled(
+  staff: Staff,
+  edit db: State,
+  edit tx: Tx,
+  id: Text,
+  is_disabled: Bool,
+) {
   if is_disabled {
     members.disable(edit tx, id, members.as_staff(staff), database)
     end_invitations_from(staff, edit db, edit tx, id)
