@@ -1,7 +1,7 @@
 # Notes
 
 ## Open questions
-- **Should an approver's card of overlapping trips show what hasn't been submitted?** The ticket asks for each trip "whatever its status, as it stands now", and for no deleted ones. But nobody else may see a trip, or a change to one, until it's submitted, and that rule was kept. So an approver's card leaves out drafts, and has a returned or withdrawn trip as it was last submitted. It also still lists, as withdrawn, a trip that was withdrawn and then deleted, or a correction that was withdrawn and then discarded. None of these holds a meal. The traveler's own card is just as the ticket asks.
+None.
 
 ## Rules that always hold
 ### Who may see and do what
@@ -65,7 +65,7 @@ A question belongs to that person's meal: the traveler, the date, and breakfast,
 - A traveler's screen for a trip has a card of their other trips that overlap it, as they stand now, unless there are none. Each line has a name that links to the trip, its departure and return, its status and its total. Lines go by departure, and then by reference. A deleted trip isn't listed.
 - Two trips overlap if each leaves before the other returns, or if both list the same meal. Leaving on the minute that the other returns isn't enough. A screen goes by the times and meals of the version or the correction that it shows.
 - On that card, an accepted trip counts as its latest accepted version. An open correction is a line of its own, marked as one. Each is listed only if it overlaps, and the accepted version comes first in a tie.
-- An approver's screen for a claim has the same card, made from what was last submitted. It leaves out a trip that was deleted, or a correction that was discarded, straight after being returned, since the claim's history already shows that.
+- An approver's screen for a claim has the same card, made from what was last submitted. It leaves out a trip that was deleted, or a correction that was discarded, straight after being returned, since the claim's history already shows that. It has no drafts, and still lists as withdrawn one that was withdrawn and then deleted or discarded.
 - A trip that's held up by another's mark names that meal and that trip, one meal at a time, and says to mark it here or clear it there. A mark only counts while its own screen shows it, so not once its trip is deleted, its correction is discarded, or the traveler is no longer away at that hour. A correction may still clear a mark that its own accepted version has.
 - Two claims may both call a meal provided. If an accepted claim paid it, a later trip can't be submitted until its mark is cleared or a correction of that claim is accepted, and the traveler is told so.
 - A person has up to 500 trips that haven't been accepted, counting any that they submitted and then deleted. A trip can be submitted up to 50 times, counting its corrections. A trip that's being corrected still counts as accepted.
