@@ -68,8 +68,8 @@ pub fn Version.new(id: Str, trip: Trip, filed: Claim?) -> Version {
 // What they agree to submit. The rates, or another trip of theirs, can change the total by itself.
 pub data Quote { version: Version, total: Amount }
 
-// `obstacle` says why the trip can't be submitted yet. A claim that's waiting, or the latest
-// accepted version, has the meals that it left to another claim which has since `let_go` of them.
+// `obstacle` says why the trip can't be submitted yet. On a waiting claim or the latest accepted
+// version, `let_go` has the meals that it left to another claim, and that none holds now.
 pub data TripDetail {
   quote: Quote,
   status: Status,
