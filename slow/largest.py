@@ -5,9 +5,11 @@
 # year is entered afresh, with its dinners answered and its other meals marked as provided. Once
 # that's accepted, it's corrected as often as it may be, each time to another year.
 import datetime
+import pathlib
 import sys
 
 sys.dont_write_bytecode = True
+sys.path.append(str(pathlib.Path(__file__).resolve().parents[1] / "test"))
 from client import accept, call, correct, enter, itinerary, running_server, sign_in, submit
 
 
