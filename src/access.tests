@@ -1,3 +1,4 @@
+import time { YearMonth }
 import server/access_test { Customer }
 import server/scenarios { TestClient, anonymous }
 import server/two_worlds
@@ -5,19 +6,19 @@ import ../share/meals { Slot }
 import ../share/rates { Destination, RateChange }
 import ../share/status { Status }
 import ./account { joined, signed_in }
-import ./allowance { at, february, slot }
 import ./answers
-import ./company { stop }
+import ./company
 import ./corrections { change_to, correct, discard_it, give_reason }
 import ./destinations
 import ./entry { Entry }
+import ./helpers/samples { feb, feb_at, feb_meal, oslo, stop }
 import ./main { play }
+import ./my_trips
 import ./payroll
 import ./people { invited }
 import ./review { approve, question }
 import ./submitting { seen_by, submitted }
 import ./trips
-import ./my_trips
 
 // This fails if a user can see or change what's another's, or use what's only for staff. It finds
 // each export by itself, and what's meant for everyone is listed here.
@@ -67,7 +68,7 @@ test "not even an administrator can tell what's in a trip that hasn't been submi
 fn taken_back(status: Status, traveler: TestClient, admin: TestClient, entered: Entry) -> Text {
   id = submitted(traveler, entered)
   if status is :returned {
-    question(admin, id, [slot(20, :lunch), slot(20, :dinner)])
+    question(admin, id, [feb_meal(20, :lunch), feb_meal(20, :dinner)])
   } else {
     traveler.send(Server.submitting.withdraw(seen_by(traveler, id)))
   }
@@ -92,10 +93,10 @@ test "nobody can tell how a returned or withdrawn trip has been changed, or answ
           ann,
           [withdrawn, returned],
           calls.Edit.of(entered, day_trip("Interview", place, 20)),
-          slot(20, :lunch),
+          feb_meal(20, :lunch),
         )
         ann.post_call(
-          Server.answers.write(returned, slot(20, :lunch), calls.Edit.of("", "It was."))
+          Server.answers.write(returned, feb_meal(20, :lunch), calls.Edit.of("", "It was."))
         )
       },
       () => {
@@ -103,10 +104,10 @@ test "nobody can tell how a returned or withdrawn trip has been changed, or answ
           ann,
           [withdrawn, returned],
           calls.Edit.of(entered, day_trip("Fair", place, 21)),
-          slot(21, :dinner),
+          feb_meal(21, :dinner),
         )
         ann.post_call(
-          Server.answers.write(returned, slot(20, :dinner), calls.Edit.of("", "I paid."))
+          Server.answers.write(returned, feb_meal(20, :dinner), calls.Edit.of("", "I paid."))
         )
       },
     )
@@ -153,9 +154,9 @@ test "deleting a returned trip doesn't show its changes or its answers" with sce
       firm.ann,
       [id],
       calls.Edit.of(entered, day_trip("Interview", firm.riga, 20)),
-      slot(20, :lunch),
+      feb_meal(20, :lunch),
     )
-    _ = firm.ann.send(Server.answers.write(id, slot(20, :dinner), calls.Edit.of("", "I paid.")))
+    _ = firm.ann.send(Server.answers.write(id, feb_meal(20, :dinner), calls.Edit.of("", "I paid.")))
     firm.ann.send(Server.submitting.delete(seen_by(firm.ann, id)))
     kept = firm.pat.send(Server.review.one(id))
     expect kept.statement == was.statement and kept.threads == was.threads
@@ -187,7 +188,7 @@ fn set_up_users(name: Str) -> Customer {
   ((approver, _), (leaver, leaver_id)) =
     (invited("approver-{name}", :approver), invited("left-{name}", :admin))
   add_trips(name, user, admin)
-  _ = approver.send(Server.payroll.for_month(february(1).year_month().plus_months(1)))
+  _ = approver.send(Server.payroll.for_month(YearMonth { year: 2027, month: 3 }))
   expect approver.get("/payroll/2027-03/sheet").status() == 200
   Customer {
     people: [user],
@@ -200,8 +201,8 @@ fn set_up_users(name: Str) -> Customer {
 
 // Every user sees this, so it's told apart by the length of its user's name, and not by that name.
 fn add_place(name: Str, admin: TestClient) -> Text {
-  amounts = allowance.oslo().rates
-  changes = [1, 2].map(day => RateChange { id: day, starts: february(day), rates: amounts })
+  amounts = oslo().rates
+  changes = [1, 2].map(day => RateChange { id: day, starts: feb(day), rates: amounts })
   place = Destination { name: "Port {name.size}", rates: amounts, changes }
   id = admin.send(Server.destinations.add(place))
   _ = admin.send(Server.destinations.change(id, calls.Edit.of(place, place)))
@@ -209,7 +210,12 @@ fn add_place(name: Str, admin: TestClient) -> Text {
 }
 
 fn day_trip(purpose: Str, place: Str, day: Int) -> Entry {
-  Entry { purpose, left: at(day, 8), stops: [stop(1, place, at(day, 9))], returned: at(day, 20) }
+  Entry {
+    purpose,
+    left: feb_at(day, 8),
+    stops: [stop(1, place, feb_at(day, 9))],
+    returned: feb_at(day, 20),
+  }
 }
 
 fn add_trips(name: Str, user: TestClient, admin: TestClient) {
@@ -217,7 +223,7 @@ fn add_trips(name: Str, user: TestClient, admin: TestClient) {
   entered = day_trip("Draft of {name}", place, 1)
   id = user.send(Server.trips.add(entered))
   _ = user.send(Server.trips.change(id, calls.Edit.of(entered, entered)))
-  user.send(Server.trips.set_provided(id, [slot(1, :lunch)], true))
+  user.send(Server.trips.set_provided(id, [feb_meal(1, :lunch)], true))
 
   dropped = submitted(user, day_trip("Mistake of {name}", place, 2))
   user.send(Server.submitting.withdraw(seen_by(user, dropped)))
@@ -229,12 +235,12 @@ fn add_trips(name: Str, user: TestClient, admin: TestClient) {
   correct(user, corrected)
   discard_it(user, corrected)
   correct(user, corrected)
-  user.send(Server.trips.set_provided(corrected, [slot(6, :lunch)], true))
+  user.send(Server.trips.set_provided(corrected, [feb_meal(6, :lunch)], true))
   give_reason(user, corrected, "Hosted, says {name}")
   _ = (user.send(Server.my_trips.one(corrected, 1)), admin.send(Server.review.one(corrected, 1)))
   doubted = submitted(user, day_trip("Returned to {name}", place, 5))
-  question(admin, doubted, [slot(5, :lunch), slot(5, :dinner)])
+  question(admin, doubted, [feb_meal(5, :lunch), feb_meal(5, :dinner)])
   _ = user.send(
-    Server.answers.write(doubted, slot(5, :lunch), calls.Edit.of("", "No, says {name}"))
+    Server.answers.write(doubted, feb_meal(5, :lunch), calls.Edit.of("", "No, says {name}"))
   )
 }

@@ -1,12 +1,12 @@
 import test_tabs { css }
 import server/scenarios
-import ./allowance { at, slot }
-import ./company { Company, stop }
+import ./company { Company }
 import ./entry { Entry }
+import ./helpers/samples { feb_at, feb_meal, stop }
 import ./main { play }
+import ./my_trips
 import ./review { question }
 import ./submitting { seen_by, send_in, submitted }
-import ./my_trips
 
 with scenarios
 
@@ -15,15 +15,15 @@ test "a traveler answers one question and drops the other meal, and the approver
   play(() => {
     firm = company.set_up()
     id = submitted(firm.ann, firm.audit())
-    question(firm.pat, id, [slot(1, :lunch), slot(1, :dinner)])
+    question(firm.pat, id, [feb_meal(1, :lunch), feb_meal(1, :dinner)])
     tab = firm.ann.open_tab("/")
     tab.click("Answer the questions about Audit")
     expect tab.texts(css(".questioned")) == ["$25.00 Oslo", "$45.50 Oslo"]
-    tab.click("Dinner on Mon, Feb 1")
+    tab.click("Dinner on Sun, Feb 1")
     expect tab.texts(css(".answer .status")) == ["Needs an answer", "No longer claimed"]
     expect tab.is_disabled("Submit for approval")
-    tab.type("Answer about Lunch on Mon, Feb 1", "The flight had no food.")
-    tab.click("Save answer about Lunch on Mon, Feb 1")
+    tab.type("Answer about Lunch on Sun, Feb 1", "The flight had no food.")
+    tab.click("Save answer about Lunch on Sun, Feb 1")
     expect firm.pat.send(Server.review.one(id)).threads.all(thread => thread.messages.size == 1)
     tab.click("Submit for approval")
 
@@ -43,12 +43,12 @@ test "a trip can't be submitted while an answer is typed but not saved" with tes
   play(() => {
     firm = company.set_up()
     id = submitted(firm.ann, firm.audit())
-    question(firm.pat, id, [slot(1, :lunch)])
+    question(firm.pat, id, [feb_meal(1, :lunch)])
     tab = firm.ann.open_tab("/trips/{id}")
-    tab.click("Lunch on Mon, Feb 1")
-    tab.type("Answer about Lunch on Mon, Feb 1", "Sorry.")
+    tab.click("Lunch on Sun, Feb 1")
+    tab.type("Answer about Lunch on Sun, Feb 1", "Sorry.")
     expect tab.is_disabled("Submit for approval") and tab.is_visible("Save your answers first.")
-    tab.click("Save answer about Lunch on Mon, Feb 1")
+    tab.click("Save answer about Lunch on Sun, Feb 1")
     expect not tab.is_disabled("Submit for approval")
   })
 }
@@ -56,10 +56,10 @@ test "a trip can't be submitted while an answer is typed but not saved" with tes
 test "a question that's asked again needs a new answer, or a shorter itinerary" {
   play(() => {
     firm = company.set_up()
-    (id, lunch) = (submitted(firm.ann, firm.audit()), slot(3, :lunch))
+    (id, lunch) = (submitted(firm.ann, firm.audit()), feb_meal(3, :lunch))
     question(firm.pat, id, [lunch])
     expect send_in(firm.ann, id) fails e and e.message.contains("Answer each question")
-    expect firm.ann.send(Server.answers.write(id, slot(2, :lunch), Edit.of("", "No."))) fails e
+    expect firm.ann.send(Server.answers.write(id, feb_meal(2, :lunch), Edit.of("", "No."))) fails e
       and e.message.contains("no open question")
     _ = firm.ann.send(Server.answers.write(id, lunch, Edit.of("", "No.")))
     send_in(firm.ann, id)
@@ -68,7 +68,7 @@ test "a question that's asked again needs a new answer, or a shorter itinerary" 
     expect send_in(firm.ann, id) fails e and e.message.contains("Answer each question")
     _ = firm.ann.send(Server.trips.change(id, Edit.of(firm.audit(), Entry {
       ..firm.audit(),
-      returned: at(3, 11),
+      returned: feb_at(3, 11),
     })))
 
     send_in(firm.ann, id)
@@ -79,9 +79,9 @@ test "a question about a meal that wasn't claimed still needs an answer" {
   play(() => {
     firm = company.set_up()
     id = firm.ann.send(Server.trips.add(firm.audit()))
-    firm.ann.send(Server.trips.set_provided(id, [slot(1, :lunch)], true))
+    firm.ann.send(Server.trips.set_provided(id, [feb_meal(1, :lunch)], true))
     send_in(firm.ann, id)
-    question(firm.pat, id, [slot(1, :lunch)])
+    question(firm.pat, id, [feb_meal(1, :lunch)])
     expect send_in(firm.ann, id) fails e and e.message.contains("Answer each question")
   })
 }
@@ -90,7 +90,7 @@ test "deleting a returned trip doesn't erase its questions" {
   play(() => {
     firm = company.set_up()
     id = submitted(firm.ann, firm.audit())
-    question(firm.pat, id, [slot(1, :lunch)])
+    question(firm.pat, id, [feb_meal(1, :lunch)])
     firm.ann.send(Server.submitting.delete(seen_by(firm.ann, id)))
     kept = firm.pat.send(Server.review.one(id))
     expect kept.status is :withdrawn and kept.threads.size == 1
@@ -101,8 +101,8 @@ test "a questioned meal that was dropped needs an answer before it's claimed aga
   play(() => {
     firm = company.set_up()
     id = submitted(firm.ann, firm.audit())
-    question(firm.pat, id, [slot(1, :dinner)])
-    (tab, dinner) = (firm.ann.open_tab("/trips/{id}"), "Dinner on Mon, Feb 1")
+    question(firm.pat, id, [feb_meal(1, :dinner)])
+    (tab, dinner) = (firm.ann.open_tab("/trips/{id}"), "Dinner on Sun, Feb 1")
     for label in [dinner, "Submit for approval", "Withdraw to change it", dinner] {
       tab.click(label)
     }
@@ -118,7 +118,7 @@ test "a questioned meal that was dropped needs an answer before it's claimed aga
 
 // Submits a second trip that pays the dinner, with an answer if it needs one.
 fn submit_evening(firm: Company) -> Text {
-  id = firm.ann.send(Server.trips.add(firm.to_oslo("Evening", at(1, 18), at(1, 20))))
+  id = firm.ann.send(Server.trips.add(firm.to_oslo("Evening", feb_at(1, 18), feb_at(1, 20))))
   for open in firm.ann.send(Server.my_trips.one(id)).questions {
     _ = firm.ann.send(Server.answers.write(id, open.answer.slot, Edit.of("", "I paid.")))
   }
@@ -131,7 +131,7 @@ test "moving a questioned meal to another trip doesn't count as giving it up" {
   play(() => {
     firm = company.set_up()
     id = submitted(firm.ann, firm.audit())
-    question(firm.pat, id, [slot(1, :dinner)])
+    question(firm.pat, id, [feb_meal(1, :dinner)])
     _ = submit_evening(firm)
     expect send_in(firm.ann, id) fails e and e.message.contains("Answer each question")
   })
@@ -140,7 +140,7 @@ test "moving a questioned meal to another trip doesn't count as giving it up" {
 test "a meal that was given up needs an answer if it later turns up on another trip" {
   play(() => {
     firm = company.set_up()
-    (id, dinner) = (submitted(firm.ann, firm.audit()), slot(1, :dinner))
+    (id, dinner) = (submitted(firm.ann, firm.audit()), feb_meal(1, :dinner))
     question(firm.pat, id, [dinner])
     firm.ann.send(Server.trips.set_provided(id, [dinner], true))
     send_in(firm.ann, id)
@@ -167,13 +167,14 @@ test "an approver never reads that a questioned meal is claimed for less than it
   set_time_limit(5m)
   play(() => {
     firm = company.set_up()
-    id = submitted(firm.ann, firm.to_oslo("Audit", at(1, 6), at(1, 22)))
+    id = submitted(firm.ann, firm.to_oslo("Audit", feb_at(1, 6), feb_at(1, 22)))
     for round in rounds {
-      has_dinner = firm.pat.send(Server.review.one(id)).statement.line(slot(1, :dinner)) is not none
+      has_dinner =
+        firm.pat.send(Server.review.one(id)).statement.line(feb_meal(1, :dinner)) is not none
       match round.comeback {
         :withdrawn => firm.ann.send(Server.submitting.withdraw(seen_by(firm.ann, id)))
-        :asked_about_dinner if has_dinner => question(firm.pat, id, [slot(1, :dinner)])
-        :asked_about_dinner | :asked_about_lunch => question(firm.pat, id, [slot(1, :lunch)])
+        :asked_about_dinner if has_dinner => question(firm.pat, id, [feb_meal(1, :dinner)])
+        :asked_about_dinner | :asked_about_lunch => question(firm.pat, id, [feb_meal(1, :lunch)])
       }
 
       second = change_dinner(firm, id, round.dinner)
@@ -193,11 +194,12 @@ test "an approver never reads that a questioned meal is claimed for less than it
 
 // Returns the second trip's id, if it submits one.
 fn change_dinner(firm: Company, id: Str, dinner: Dinner) -> Text? {
-  var entered = firm.to_oslo("Audit", at(1, 6), at(1, if dinner is :at_home { 18 } else { 22 }))
-  if dinner is :in_riga { entered.stops = [stop(1, firm.riga, at(1, 6))] }
+  var entered =
+    firm.to_oslo("Audit", feb_at(1, 6), feb_at(1, if dinner is :at_home { 18 } else { 22 }))
+  if dinner is :in_riga { entered.stops = [stop(1, firm.riga, feb_at(1, 6))] }
   was = firm.ann.send(Server.my_trips.one(id)).entered
   _ = firm.ann.send(Server.trips.change(id, Edit.of(was, entered)))
-  firm.ann.send(Server.trips.set_provided(id, [slot(1, :dinner)], dinner is :provided))
+  firm.ann.send(Server.trips.set_provided(id, [feb_meal(1, :dinner)], dinner is :provided))
   if dinner is not :on_second_trip { return none }
   submit_evening(firm)
 }

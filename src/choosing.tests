@@ -4,13 +4,12 @@ import unicode
 import server/scenarios
 import ../share/rates { Destination, Rates }
 import ./account { signed_in }
-import ./allowance
 import ./company { Company }
-import ./corrections { day_in }
 import ./destinations
+import ./helpers/samples { day_in, oslo }
 import ./main { play }
-import ./trips
 import ./my_trips
+import ./trips
 
 with scenarios
 
@@ -125,7 +124,7 @@ test "the list has every match that isn't retired, or says how many there are" w
     firm = company.set_up()
     add_cities(firm, "USA", count)
     _ = firm.admin.send(Server.destinations.add(Destination {
-      ..allowance.oslo(),
+      ..oslo(),
       name: "USA",
       is_retired: true,
     }))

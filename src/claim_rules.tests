@@ -4,7 +4,7 @@ import ../share/itinerary { Stop }
 import ../share/rates { Amount, Destination, Rate, RateChange, Rates }
 import ../share/remarks { Remark }
 import ../share/status { Status }
-import ./allowance { at, february, oslo, riga, slot }
+import ./helpers/samples { feb, feb_at, feb_meal, oslo, riga }
 import ./pricing
 import ./records { Correction, Step, Trip }
 import ./roles { Role }
@@ -62,7 +62,7 @@ test "only the traveler says what they claim" {
   expect objection(:waiting, "pat", :admin, db => move_to(edit db, :withdrawn, "pat")) == rule
   expect objection(:waiting, "pat", :admin, db => {
     move_to(edit db, :accepted, "pat")
-    rewrite(edit db, filed => { filed.statement.itinerary.returned = at(1, 18) })
+    rewrite(edit db, filed => { filed.statement.itinerary.returned = feb_at(1, 18) })
   }) == rule
 }
 
@@ -200,8 +200,8 @@ test "a trip is locked while its claim is waiting or accepted" {
 
 test "a claim can't have a meal that was provided, or that the traveler was home for" {
   var home_early = day_trip(1)
-  home_early.itinerary.returned = at(1, 18)
-  trip = each(home_early, Trip { ..day_trip(1), provided: [slot(1, :lunch)] })
+  home_early.itinerary.returned = feb_at(1, 18)
+  trip = each(home_early, Trip { ..day_trip(1), provided: [feb_meal(1, :lunch)] })
   expect objection(
     :withdrawn,
     "ann",
@@ -235,8 +235,8 @@ fn objection_to_statement(spoil: fn(edit Statement)) -> Text? {
 test "a claim has its own trip's itinerary and marks, and the saved meal hours" {
   rule = "a claim has its own trip's itinerary and marks, and the saved meal hours"
   expect objection_to_statement(_ => {}) is none
-  expect objection_to_statement(shown => { shown.itinerary.left = at(1, 7, 30) }) == rule
-  expect objection_to_statement(shown => { shown.hours.lunch = at(1, 13).time }) == rule
+  expect objection_to_statement(shown => { shown.itinerary.left = feb_at(1, 7, 30) }) == rule
+  expect objection_to_statement(shown => { shown.hours.lunch = feb_at(1, 13).time }) == rule
   expect objection_to_statement(shown => { shown.lines[0].outcome = :provided }) == rule
 }
 
@@ -257,7 +257,7 @@ test "a claim can't list a meal twice, leave one out, or list one from outside i
   expect objection_to_statement(shown => { _ = shown.lines.remove(which) }) == rule
   expect objection_to_statement(shown => { shown.lines[which] = shown.lines[1 - which] }) == rule
   at_home = Line {
-    slot: slot(1, :breakfast),
+    slot: feb_meal(1, :breakfast),
     destination_id: "oslo",
     rate: 15,
     outcome: :on_other_trip,
@@ -284,14 +284,14 @@ test "a claim can't have a rate or a place's name other than the saved one" {
 test "a meal can't have the rate of a place that was left, or one from another date" {
   var before = State {}, trip = day_trip(1)
   changes: List<RateChange> = [
-    RateChange { id: 1, starts: february(2), rates: Rates { ..riga().rates, dinner: 40 } },
-    RateChange { id: 2, starts: february(1), rates: Rates { ..riga().rates, dinner: 30 } },
+    RateChange { id: 1, starts: feb(2), rates: Rates { ..riga().rates, dinner: 40 } },
+    RateChange { id: 2, starts: feb(1), rates: Rates { ..riga().rates, dinner: 30 } },
   ]
   before.destinations.insert("oslo", oslo())
   before.destinations.insert("riga", Destination { ..riga(), changes })
   trip.itinerary.stops = [
     trip.itinerary.stops[0],
-    Stop { id: 2, destination_id: "riga", arrived: at(1, 19) },
+    Stop { id: 2, destination_id: "riga", arrived: feb_at(1, 19) },
   ]
   dinner: (Str, Rate) = each(("riga", 30), ("oslo", 45.50), ("riga", 20.25), ("riga", 40))
   broken = objection_from(before, "ann", :traveler, db => {
@@ -311,9 +311,9 @@ const rule_on_marks = "a claim pays no meal that a trip which can be edited show
 
 test "a meal that a claim says was provided isn't paid on another trip, whatever its status" {
   (status, lunch) =
-    (each(Status.waiting, Status.accepted, Status.returned, Status.withdrawn), slot(1, :lunch))
+    (each(Status.waiting, Status.accepted, Status.returned, Status.withdrawn), feb_meal(1, :lunch))
   var before = State {}, morning = Trip { ..day_trip(1), provided: [lunch] }
-  morning.itinerary.returned = at(1, 14)
+  morning.itinerary.returned = feb_at(1, 14)
   before.destinations.insert("oslo", oslo())
   force_submit(edit before, "1", morning)
   move_to(edit before, status, "someone")
@@ -328,29 +328,32 @@ test "a meal that a claim says was provided isn't paid on another trip, whatever
 }
 
 test "a draft's mark stops a payment if it's the same person's, and they were away for that meal" {
-  (owner, marked, returned) =
-    (each("ann", "bo"), each(slot(1, :lunch), slot(1, :breakfast)), each(at(1, 14), at(1, 12, 30)))
+  (owner, marked, returned) = (
+    each("ann", "bo"),
+    each(feb_meal(1, :lunch), feb_meal(1, :breakfast)),
+    each(feb_at(1, 14), feb_at(1, 12, 30)),
+  )
   var before = State {}, draft = Trip { ..day_trip(1), provided: [marked] }
-  (draft.itinerary.left, draft.itinerary.returned) = (at(1, 6), returned)
+  (draft.itinerary.left, draft.itinerary.returned) = (feb_at(1, 6), returned)
   before.destinations.insert("oslo", oslo())
   before.trips.insert("draft", Private(owner, draft))
   broken = objection_from(before, "ann", :traveler, db => force_submit(edit db, "1", day_trip(1)))
-  is_stopped = owner == "ann" and marked.meal is :lunch and returned == at(1, 14)
+  is_stopped = owner == "ann" and marked.meal is :lunch and returned == feb_at(1, 14)
   expect if is_stopped { broken == rule_on_marks } else { broken is none }
 }
 
 test "a claim can't say that a meal was provided while another pays it" {
   (hosted, status) =
-    (Trip { ..day_trip(1), provided: [slot(1, :lunch)] }, each(Status.waiting, Status.accepted))
+    (Trip { ..day_trip(1), provided: [feb_meal(1, :lunch)] }, each(Status.waiting, Status.accepted))
   expect objection(status, "ann", :traveler, db => {
-    force_submit(edit db, "2", hosted, [slot(1, :dinner)])
+    force_submit(edit db, "2", hosted, [feb_meal(1, :dinner)])
   }) == "no other claim pays a meal that this one calls provided"
 }
 
 test "a claim can't hide a mark by putting its meal down to another trip" {
   expect objection(:waiting, "ann", :traveler, db => {
-    force_submit(edit db, "2", day_trip(1), [slot(1, :lunch), slot(1, :dinner)])
-    db.trips.put("2", Private("ann", Trip { ..day_trip(1), provided: [slot(1, :lunch)] }))
+    force_submit(edit db, "2", day_trip(1), [feb_meal(1, :lunch), feb_meal(1, :dinner)])
+    db.trips.put("2", Private("ann", Trip { ..day_trip(1), provided: [feb_meal(1, :lunch)] }))
   }) == "a claim has its own trip's itinerary and marks, and the saved meal hours"
 }
 
@@ -364,7 +367,7 @@ fn after_acceptance() -> State {
   dearer.rates.lunch = 30
   db.destinations.put("oslo", dearer)
   db.destinations.insert("riga", riga())
-  db.policy.hours.lunch = at(1, 13).time
+  db.policy.hours.lunch = feb_at(1, 13).time
   db
 }
 
@@ -378,7 +381,7 @@ fn force_correct(edit db: State, trip: Trip, spoil: fn(edit Statement)) {
 
 fn two_days() -> Trip {
   var trip = day_trip(1)
-  trip.itinerary.returned = at(2, 14)
+  trip.itinerary.returned = feb_at(2, 14)
   trip
 }
 
@@ -395,7 +398,7 @@ test "a correction keeps its hours, and the rate of each meal that stays at its 
 
   expect objection_to_correction(two_days(), shown => { shown.lines[0].rate = 30 }) == rule_on_rates
   expect objection_to_correction(two_days(), shown => { shown.lines[3].rate = 25 }) == rule_on_rates
-  expect objection_to_correction(two_days(), shown => { shown.hours.lunch = at(1, 13).time })
+  expect objection_to_correction(two_days(), shown => { shown.hours.lunch = feb_at(1, 13).time })
     == "a claim has its own trip's itinerary and marks, and the saved meal hours"
 
   var moved = day_trip(1)
@@ -411,7 +414,7 @@ test "an accepted version holds its meals until it's replaced, and a waiting cor
   var before = after_acceptance()
   force_correct(edit before, day_trip(2), _ => {})
   if status is not :waiting { move_to(edit before, status, "someone") }
-  (lunch, dinner) = (slot(day, :lunch), slot(day, :dinner))
+  (lunch, dinner) = (feb_meal(day, :lunch), feb_meal(day, :dinner))
   paying = objection_from(before, "ann", :traveler, db => force_submit(edit db, "2", day_trip(day)))
   leaving = objection_from(
     before,
@@ -434,8 +437,8 @@ test "an accepted version holds its meals until it's replaced, and a waiting cor
 
 test "an open correction's mark stops a payment, by the hours of the version that it corrects" {
   is_open = each(true, false)
-  var before = after_acceptance(), hosted = Trip { ..two_days(), provided: [slot(2, :lunch)] }
-  hosted.itinerary.returned = at(2, 12, 45)
+  var before = after_acceptance(), hosted = Trip { ..two_days(), provided: [feb_meal(2, :lunch)] }
+  hosted.itinerary.returned = feb_at(2, 12, 45)
   if is_open { hosted.correction = Correction { of_version: 1 } }
   before.trips.put("1", Private("ann", hosted))
   broken = objection_from(before, "ann", :traveler, db => force_submit(edit db, "2", day_trip(2)))
@@ -478,7 +481,7 @@ fn about_dinner(status: Status, number: Int, amount: Amount = 45.50, text: Str =
   Step {
     ..step(status, "someone"),
     number,
-    remarks: [Remark { slot: slot(1, :dinner), amount, text }],
+    remarks: [Remark { slot: feb_meal(1, :dinner), amount, text }],
   }
 }
 
@@ -510,7 +513,7 @@ test "a claim that pays a questioned meal answers it in words, for at least that
   poor = each(
     Remark { ..answer, text: " " },
     Remark { ..answer, amount: 45.49 },
-    Remark { ..answer, slot: slot(1, :lunch) },
+    Remark { ..answer, slot: feb_meal(1, :lunch) },
   )
 
   expect objection_after([asked], answers: [poor]) == rule_on_answers
@@ -530,7 +533,7 @@ test "an answer on another claim will do, if it's as good and came after the las
 
 test "no answer is needed for a meal that isn't paid, or for someone else's" {
   (asked, hosted) =
-    (about_dinner(:returned, 1), Trip { ..day_trip(1), provided: [slot(1, :dinner)] })
+    (about_dinner(:returned, 1), Trip { ..day_trip(1), provided: [feb_meal(1, :dinner)] })
   expect objection_after([asked], trip: hosted) is none
   expect objection_after([asked], trip: day_trip(2)) is none
   expect objection_after([asked], owner: "bo") is none

@@ -1,8 +1,8 @@
 // An approver reviews a claim, through the page.
 import test_tabs { css }
 import server/scenarios { wait }
-import ./allowance { slot }
 import ./company
+import ./helpers/samples { feb_meal }
 import ./main { play }
 import ./submitting { raise_lunch, seen_by, send_in, submitted }
 import ./trip_screen { Detour, make_detour }
@@ -14,7 +14,7 @@ test "an approver reads a claim and accepts it, and the traveler's screen follow
   play(() => {
     firm = company.set_up()
     id = firm.ann.send(Server.trips.add(firm.audit()))
-    firm.ann.send(Server.trips.set_provided(id, [slot(2, :dinner)], true))
+    firm.ann.send(Server.trips.set_provided(id, [feb_meal(2, :dinner)], true))
     send_in(firm.ann, id)
     (tab, anns_tab) = (firm.pat.open_tab("/claims/{id}"), firm.ann.open_tab("/trips/{id}"))
     expect tab.is_visible("ann (ann@example.com)")
@@ -32,19 +32,19 @@ test "an approver returns a claim with just the meals that they chose" with test
     firm = company.set_up()
     id = submitted(firm.ann, firm.audit())
     tab = firm.pat.open_tab("/claims/{id}")
-    for meal in ["Dinner on Tue, Feb 2", "Lunch on Tue, Feb 2", "Lunch on Mon, Feb 1"] {
+    for meal in ["Dinner on Mon, Feb 2", "Lunch on Mon, Feb 2", "Lunch on Sun, Feb 1"] {
       tab.click(meal)
       tab.type("Question about {meal}", "{meal}?")
     }
 
-    tab.click("Don't ask about Lunch on Tue, Feb 2")
+    tab.click("Don't ask about Lunch on Mon, Feb 2")
     expect not tab.is_visible("Accept the claim")
     tab.click("Return with 2 questions")
     expect tab.texts(css(".message small, .message p")) == [
       "pat questioned $25.00",
-      "Lunch on Mon, Feb 1?",
+      "Lunch on Sun, Feb 1?",
       "pat questioned $20.25",
-      "Dinner on Tue, Feb 2?",
+      "Dinner on Mon, Feb 2?",
     ]
   })
 }
@@ -54,7 +54,7 @@ test "an approver's unsent questions are still there after a detour" with test_t
   play(() => {
     firm = company.set_up()
     tab = firm.pat.open_tab("/claims/{submitted(firm.ann, firm.audit())}")
-    for meal in ["Lunch on Mon, Feb 1", "Dinner on Tue, Feb 2"] {
+    for meal in ["Lunch on Sun, Feb 1", "Dinner on Mon, Feb 2"] {
       tab.click(meal)
       tab.type("Question about {meal}", "{meal}?")
     }
@@ -62,7 +62,7 @@ test "an approver's unsent questions are still there after a detour" with test_t
     make_detour(tab, detour)
     expect tab.texts(css(".questioned")) == ["$25.00 Oslo", "$20.25 Riga"]
     tab.click("Return with 2 questions")
-    expect tab.texts(css(".message p")) == ["Lunch on Mon, Feb 1?", "Dinner on Tue, Feb 2?"]
+    expect tab.texts(css(".message p")) == ["Lunch on Sun, Feb 1?", "Dinner on Mon, Feb 2?"]
   })
 }
 
@@ -71,8 +71,8 @@ test "unsent questions outlast a withdrawal, and Return is stopped once" with te
     firm = company.set_up()
     id = submitted(firm.ann, firm.audit())
     tab = firm.pat.open_tab("/claims/{id}")
-    tab.click("Lunch on Mon, Feb 1")
-    tab.type("Question about Lunch on Mon, Feb 1", "On the plane?")
+    tab.click("Lunch on Sun, Feb 1")
+    tab.type("Question about Lunch on Sun, Feb 1", "On the plane?")
     firm.ann.send(Server.submitting.withdraw(seen_by(firm.ann, id)))
     wait(15s)
     send_in(firm.ann, id)
@@ -106,7 +106,7 @@ test "an approver's own claim has no buttons, and a traveler can't open it" with
     firm = company.set_up()
     id = submitted(firm.pat, firm.audit())
     tab = firm.pat.open_tab("/claims/{id}")
-    expect not tab.is_visible("Accept the claim") and tab.is_disabled("Lunch on Mon, Feb 1")
+    expect not tab.is_visible("Accept the claim") and tab.is_disabled("Lunch on Sun, Feb 1")
     expect firm.ann.open_tab("/claims/{id}").is_visible("Only approvers can review claims.")
   })
 }

@@ -1,12 +1,11 @@
 // Corrections, through the page.
 import test_tabs { BrowserTab, css }
 import server/scenarios
-import ./company
 import ./corrections {
-  accepted_audit, change_to, correct, correct_dinner, corrected_to_nothing, day_in, meal_on, on,
-  submit_correction,
+  accepted_audit, change_to, correct, correct_dinner, corrected_to_nothing, submit_correction,
 }
 import ./entry { Entry }
+import ./helpers/samples { day_in, feb_at, feb_meal, stop }
 import ./main { play }
 import ./review { approve, question }
 
@@ -54,12 +53,12 @@ test "a correction shows each part of the itinerary that changed, and each meal"
   play(() => {
     (firm, audit) = accepted_audit()
     correct(firm.ann, audit)
-    stops = [company.stop(5, firm.oslo, on(2, 6)), company.stop(6, firm.riga, on(2, 17))]
+    stops = [stop(5, firm.oslo, feb_at(2, 6)), stop(6, firm.riga, feb_at(2, 17))]
     change_to(firm.ann, audit, Entry {
       purpose: "Stocktake",
-      left: on(2, 5),
+      left: feb_at(2, 5),
       stops,
-      returned: on(3, 8),
+      returned: feb_at(3, 8),
     })
 
     tab = firm.ann.open_tab("/trips/{audit}")
@@ -80,13 +79,13 @@ test "the list has the accepted version and its correction's state, until that's
   set_time_limit(2m)
   play(() => {
     (firm, audit) = accepted_audit()
-    submit_correction(firm.ann, audit, day_in(firm.riga, "Stocktake", date: 3))
+    submit_correction(firm.ann, audit, day_in(firm.riga, "Stocktake", day: 3))
     (tab, cells) = (firm.ann.open_tab("/"), css("tbody td"))
     expect tab.texts(cells)
       == ["Audit Oslo", "Feb 2, 2026", "Accepted Correction: Waiting", "$85.50"]
     expect tab.texts(css(".stats dd"))
       == ["$0.00", "0 trips", "$0.00", "0 trips", "$85.50", "1 trip"]
-    question(firm.pat, audit, [meal_on(3, :lunch)])
+    question(firm.pat, audit, [feb_meal(3, :lunch)])
     tab.reload()
     expect tab.texts(cells)[2] == "Accepted Correction: Returned"
     tab.click("Answer the questions about Audit")
@@ -144,7 +143,7 @@ test "an approver questions a meal that a correction drops, and the traveler ans
   set_time_limit(2m)
   play(() => {
     (firm, audit) = accepted_audit()
-    submit_correction(firm.ann, audit, firm.to_oslo("Audit", on(3, 8), on(3, 9)))
+    submit_correction(firm.ann, audit, firm.to_oslo("Audit", feb_at(3, 8), feb_at(3, 9)))
     (tab, dinner) = (firm.pat.open_tab("/claims/{audit}"), "Dinner on Mon, Feb 2")
     expect figures(tab) == ["$0.00", "$85.50", "-$85.50"]
     tab.click("Ask about {dinner}")
@@ -179,7 +178,7 @@ test "a traveler's sum and the month's may be negative, and nothing is carried f
 fn earlier_and_hosted() -> BrowserTab {
   (firm, audit) = accepted_audit()
   correct(firm.ann, audit)
-  change_to(firm.ann, audit, Entry { ..day_in(firm.oslo, "Audit"), left: on(2, 5) })
+  change_to(firm.ann, audit, Entry { ..day_in(firm.oslo, "Audit"), left: feb_at(2, 5) })
   tab = firm.ann.open_tab("/trips/{audit}")
   tab.click("Dinner on Mon, Feb 2")
   tab

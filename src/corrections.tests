@@ -1,11 +1,13 @@
-import time
 import server/scenarios { TestClient, day, move_clock }
 import ../share/meals { Meal, Slot, When, clock_time }
 import ../share/policy { first_policy }
 import ../share/rates { Amount, Destination, Rates }
+import ./account
+import ./answers
 import ./company { Company }
 import ./destinations
 import ./entry { Entry }
+import ./helpers/samples { date_at, day_in, feb_at, feb_meal, oslo, stop }
 import ./main { play }
 import ./office
 import ./payroll { sheet_rows }
@@ -13,30 +15,8 @@ import ./people { invited }
 import ./review { approve, question }
 import ./submitting { seen_by, send_in, submitted }
 import ./trips { total }
-import ./account
-import ./allowance
-import ./answers
 
 with scenarios
-
-// These trips are in 2026, and in February unless they say otherwise.
-pub fn on(date: Int, hour: Int, month: Int = 2) -> When {
-  When {
-    date: time.Date.of(2026, month, date) else panic("that's a date"),
-    time: clock_time(hour, 0),
-  }
-}
-
-pub fn meal_on(date: Int, meal: Meal) -> Slot { Slot { date: on(date, 0).date, meal } }
-
-pub fn day_in(place: Str, purpose: Str, date: Int = 2) -> Entry {
-  Entry {
-    purpose,
-    left: on(date, 6),
-    stops: [company.stop(1, place, on(date, 6))],
-    returned: on(date, 22),
-  }
-}
 
 // Ann's Audit was accepted for $85.50 in March 2027, and it's now April.
 pub fn accepted_audit() -> (Company, Text) {
@@ -74,7 +54,7 @@ pub fn submit_correction(traveler: TestClient, id: Str, entered: Entry) {
 
 pub fn correct_dinner(firm: Company, id: Str, is_provided: Bool = true) {
   correct(firm.ann, id)
-  firm.ann.send(Server.trips.set_provided(id, [meal_on(2, :dinner)], is_provided))
+  firm.ann.send(Server.trips.set_provided(id, [feb_meal(2, :dinner)], is_provided))
   give_reason(firm.ann, id)
   send_in(firm.ann, id)
 }
@@ -92,7 +72,7 @@ test "a correction needs a reason, and each that's accepted is a payroll row for
     (firm, audit) = accepted_audit()
     before = firm.pat.send(Server.review.one(audit))
     correct(firm.ann, audit)
-    firm.ann.send(Server.trips.set_provided(audit, [meal_on(2, :dinner)], true))
+    firm.ann.send(Server.trips.set_provided(audit, [feb_meal(2, :dinner)], true))
     expect total(firm.ann, audit) == 40
     expect_refused(firm.ann, audit, "Give a reason")
     give_reason(firm.ann, audit, "The host paid.")
@@ -103,7 +83,7 @@ test "a correction needs a reason, and each that's accepted is a payroll row for
 
     correct(firm.ann, audit)
     expect total(firm.ann, audit) == 40
-    firm.ann.send(Server.trips.set_provided(audit, [meal_on(2, :dinner)], false))
+    firm.ann.send(Server.trips.set_provided(audit, [feb_meal(2, :dinner)], false))
     expect_refused(firm.ann, audit, "Give a reason")
     give_reason(firm.ann, audit)
     send_in(firm.ann, audit)
@@ -122,8 +102,8 @@ test "a trip that's being moved holds both days' meals, until that's withdrawn o
   is_accepted = each(false, true)
   play(() => {
     (firm, audit) = accepted_audit()
-    submit_correction(firm.ann, audit, day_in(firm.oslo, "Stocktake", date: 3))
-    others = [day_in(firm.oslo, "Visit"), day_in(firm.oslo, "Fair", date: 3)].map(
+    submit_correction(firm.ann, audit, day_in(firm.oslo, "Stocktake", day: 3))
+    others = [day_in(firm.oslo, "Visit"), day_in(firm.oslo, "Fair", day: 3)].map(
       entered => firm.ann.send(Server.trips.add(entered))
     )
     expect others.map(id => total(firm.ann, id)) == [0, 0]
@@ -150,7 +130,7 @@ test "a correction keeps its hours and its meals' rates, and other meals take th
       rates: Rates { breakfast: 20, lunch: 30, dinner: 50 },
     }
 
-    _ = firm.admin.send(Server.destinations.change(firm.oslo, Edit.of(allowance.oslo(), dearer)))
+    _ = firm.admin.send(Server.destinations.change(firm.oslo, Edit.of(oslo(), dearer)))
     var earlier = copy first_policy
     earlier.hours.breakfast = clock_time(5, 0)
     _ = firm.admin.send(Server.office.set_policy(Edit.of(first_policy, earlier)))
@@ -159,13 +139,13 @@ test "a correction keeps its hours and its meals' rates, and other meals take th
     give_reason(firm.ann, audit)
     expect total(firm.ann, audit) == 85.50
     expect_refused(firm.ann, audit, "Nothing has changed")
-    change_to(firm.ann, audit, firm.to_oslo("Audit", on(2, 6), on(3, 8)))
+    change_to(firm.ann, audit, firm.to_oslo("Audit", feb_at(2, 6), feb_at(3, 8)))
     expect total(firm.ann, audit) == 105.50
     change_to(firm.ann, audit, day_in(firm.riga, "Audit"))
     expect total(firm.ann, audit) == 40.25
     change_to(firm.ann, audit, Entry {
       ..day_in(firm.oslo, "Audit"),
-      stops: [company.stop(9, firm.oslo, on(2, 6))],
+      stops: [stop(9, firm.oslo, feb_at(2, 6))],
     })
 
     expect_refused(firm.ann, audit, "Nothing has changed")
@@ -175,8 +155,10 @@ test "a correction keeps its hours and its meals' rates, and other meals take th
 test "a correction with no edits gains the meals that another trip has let go" {
   play(() => {
     (firm, _) = accepted_audit()
-    plan = submitted(firm.ann, firm.to_oslo("Plan", on(1, 6, month: 6), on(2, 22, month: 6)))
-    tour = submitted(firm.ann, firm.to_oslo("Tour", on(1, 6, month: 6), on(3, 8, month: 6)))
+    plan =
+      submitted(firm.ann, firm.to_oslo("Plan", date_at("2026-06-01", 6), date_at("2026-06-02", 22)))
+    tour =
+      submitted(firm.ann, firm.to_oslo("Tour", date_at("2026-06-01", 6), date_at("2026-06-03", 8)))
     expect total(firm.ann, plan) == 171 and total(firm.ann, tour) == 15
     firm.ann.send(Server.submitting.withdraw(seen_by(firm.ann, plan)))
     firm.ann.send(Server.submitting.delete(seen_by(firm.ann, plan)))
@@ -193,8 +175,8 @@ test "a correction with no edits gains the meals that another trip has let go" {
 test "a mark that clashes with an accepted claim waits until that claim's correction is accepted" {
   play(() => {
     (firm, audit) = accepted_audit()
-    evening = firm.ann.send(Server.trips.add(firm.to_oslo("Evening", on(2, 18), on(3, 8))))
-    firm.ann.send(Server.trips.set_provided(evening, [meal_on(2, :dinner)], true))
+    evening = firm.ann.send(Server.trips.add(firm.to_oslo("Evening", feb_at(2, 18), feb_at(3, 8))))
+    firm.ann.send(Server.trips.set_provided(evening, [feb_meal(2, :dinner)], true))
     expect_refused(firm.ann, evening, "Correct Audit")
     correct_dinner(firm, audit)
     expect_refused(firm.ann, evening, "Correct Audit")
@@ -211,7 +193,7 @@ test "a mark that clashes with an accepted claim waits until that claim's correc
 test "a discarded correction leaves the accepted version, and the next begins as that" {
   play(() => {
     (firm, audit) = accepted_audit()
-    submit_correction(firm.ann, audit, day_in(firm.riga, "Stocktake", date: 3))
+    submit_correction(firm.ann, audit, day_in(firm.riga, "Stocktake", day: 3))
     firm.ann.send(Server.submitting.withdraw(seen_by(firm.ann, audit)))
     expect firm.ann.send(Server.submitting.delete(seen_by(firm.ann, audit))) fails e
       and e.message.contains("can't be deleted")
@@ -250,7 +232,7 @@ test "only the traveler corrects a claim, one correction at a time, and another 
     approve(firm.admin, board)
     submit_correction(firm.pat, board, day_in(firm.riga, "Board"))
     expect approve(firm.pat, board) fails e and e.kind is :forbidden
-    expect question(firm.pat, board, [meal_on(2, :lunch)]) fails e and e.kind is :forbidden
+    expect question(firm.pat, board, [feb_meal(2, :lunch)]) fails e and e.kind is :forbidden
   })
 }
 
@@ -259,7 +241,7 @@ fn attempts(firm: Company, person: TestClient, id: Str) -> List<Int> {
   shown = firm.ann.send(Server.my_trips.one(id))
   replies = [
     person.post_call(Server.trips.change(id, Edit.of(shown.entered, day_in(firm.riga, "Audit")))),
-    person.post_call(Server.trips.set_provided(id, [meal_on(2, :lunch)], true)),
+    person.post_call(Server.trips.set_provided(id, [feb_meal(2, :lunch)], true)),
     person.post_call(Server.corrections.explain(id, Edit.of("My mistake.", "No reason."))),
     person.post_call(Server.submitting.submit(Seen.of(shown.quote))),
     person.post_call(Server.corrections.discard(Seen.of(shown.quote.version))),
@@ -272,15 +254,15 @@ test "each accepted version reads as it did, to the traveler and the approvers, 
     (firm, audit) = accepted_audit()
     var originals: List<review.ClaimDetail> = [firm.pat.send(Server.review.one(audit))]
     for (date, place) in [(2, copy firm.riga), (3, copy firm.oslo)] {
-      submit_correction(firm.ann, audit, day_in(place, "Audit of day {date}", date: date))
-      question(firm.pat, audit, [meal_on(2, :dinner)])
-      answer_on(firm.ann, audit, meal_on(2, :dinner))
+      submit_correction(firm.ann, audit, day_in(place, "Audit of day {date}", day: date))
+      question(firm.pat, audit, [feb_meal(2, :dinner)])
+      answer_on(firm.ann, audit, feb_meal(2, :dinner))
       send_in(firm.ann, audit)
       approve(firm.pat, audit)
       originals.push(firm.pat.send(Server.review.one(audit)))
     }
 
-    submit_correction(firm.ann, audit, day_in(firm.riga, "Audit", date: 4))
+    submit_correction(firm.ann, audit, day_in(firm.riga, "Audit", day: 4))
     expect originals.map(it => it.statement.total()) == [85.50, 40.25, 85.50]
     expect originals.map(it => it.amendment?.was.total()) == [none, 85.50, 40.25]
     for i, was in originals {
@@ -317,17 +299,17 @@ test "a question on a discarded correction holds up a new one, and any trip that
   is_separate = each(false, true)
   play(() => {
     (firm, audit) = accepted_audit()
-    longer = firm.to_oslo("Audit", on(2, 6), on(3, 13))
+    longer = firm.to_oslo("Audit", feb_at(2, 6), feb_at(3, 13))
     submit_correction(firm.ann, audit, longer)
     expect total(firm.ann, audit) == 125.50
-    question(firm.pat, audit, [meal_on(3, :lunch)])
+    question(firm.pat, audit, [feb_meal(3, :lunch)])
     discard_it(firm.ann, audit)
     expect total(firm.ann, audit) == 85.50 and paid_in_april(firm).is_empty()
     expect words_shown(firm.ann, audit).is_empty()
     expect firm.ann.send(Server.account.me()).to_answer == 0
 
     id = if is_separate {
-      firm.ann.send(Server.trips.add(day_in(firm.oslo, "Fair", date: 3)))
+      firm.ann.send(Server.trips.add(day_in(firm.oslo, "Fair", day: 3)))
     } else {
       correct(firm.ann, audit)
       change_to(firm.ann, audit, longer)
@@ -337,7 +319,7 @@ test "a question on a discarded correction holds up a new one, and any trip that
 
     expect words_shown(firm.ann, id) == ["Wasn't this provided?"]
     expect_refused(firm.ann, id, "Answer each question")
-    answer_on(firm.ann, id, meal_on(3, :lunch))
+    answer_on(firm.ann, id, feb_meal(3, :lunch))
     send_in(firm.ann, id)
   })
 }
@@ -345,13 +327,13 @@ test "a question on a discarded correction holds up a new one, and any trip that
 // This leaves April with -$85.50 for Ann, and $40.25 for Bo.
 pub fn corrected_to_nothing() -> Company {
   ((firm, audit), (bo, _)) = (accepted_audit(), invited("bo"))
-  submit_correction(firm.ann, audit, firm.to_oslo("Audit", on(2, 8), on(2, 9)))
+  submit_correction(firm.ann, audit, firm.to_oslo("Audit", feb_at(2, 8), feb_at(2, 9)))
   expect firm.pat.send(Server.review.one(audit)).statement.lines.is_empty()
-  expect question(firm.pat, audit, [meal_on(3, :dinner)]) fails e
+  expect question(firm.pat, audit, [feb_meal(3, :dinner)]) fails e
     and e.message.contains("isn't on this claim")
-  question(firm.pat, audit, [meal_on(2, :dinner)])
+  question(firm.pat, audit, [feb_meal(2, :dinner)])
   expect_refused(firm.ann, audit, "Answer each question")
-  answer_on(firm.ann, audit, meal_on(2, :dinner))
+  answer_on(firm.ann, audit, feb_meal(2, :dinner))
   send_in(firm.ann, audit)
   approve(firm.pat, audit)
   approve(firm.pat, submitted(bo, day_in(firm.riga, "Visit")))
@@ -369,15 +351,15 @@ test "a correction may come to nothing, and a question about a meal that it drop
 test "a correction needs an answer for a meal that it keeps, if that's been questioned since" {
   play(() => {
     (firm, audit) = accepted_audit()
-    evening = submitted(firm.ann, firm.to_oslo("Evening", on(2, 18), on(3, 8)))
-    question(firm.pat, evening, [meal_on(2, :dinner)])
+    evening = submitted(firm.ann, firm.to_oslo("Evening", feb_at(2, 18), feb_at(3, 8)))
+    question(firm.pat, evening, [feb_meal(2, :dinner)])
     var later = copy first_policy
     later.hours.dinner = clock_time(23, 0)
     _ = firm.admin.send(Server.office.set_policy(Edit.of(first_policy, later)))
     expect words_shown(firm.ann, audit).is_empty()
     expect submit_correction(firm.ann, audit, day_in(firm.oslo, "Stocktake")) fails e
       and e.message.contains("Answer each question")
-    answer_on(firm.ann, audit, meal_on(2, :dinner))
+    answer_on(firm.ann, audit, feb_meal(2, :dinner))
     send_in(firm.ann, audit)
   })
 }
@@ -385,9 +367,9 @@ test "a correction needs an answer for a meal that it keeps, if that's been ques
 test "a correction shows what's been said about a meal that it drops" {
   play(() => {
     (firm, audit) = accepted_audit()
-    evening = submitted(firm.ann, firm.to_oslo("Evening", on(2, 18), on(3, 8)))
-    question(firm.pat, evening, [meal_on(2, :dinner)])
-    submit_correction(firm.ann, audit, firm.to_oslo("Audit", on(2, 6), on(2, 17)))
+    evening = submitted(firm.ann, firm.to_oslo("Evening", feb_at(2, 18), feb_at(3, 8)))
+    question(firm.pat, evening, [feb_meal(2, :dinner)])
+    submit_correction(firm.ann, audit, firm.to_oslo("Audit", feb_at(2, 6), feb_at(2, 17)))
     expect words_shown(firm.ann, audit) == ["Wasn't this provided?"]
     expect firm.pat.send(Server.review.one(audit)).threads.size == 1
   })

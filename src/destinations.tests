@@ -2,7 +2,7 @@ import test_tabs { css, open_tab }
 import server/scenarios { anonymous }
 import ../share/rates { RateChange }
 import ./account { joined, sign_in_by_form, signed_in }
-import ./allowance { february, oslo }
+import ./helpers/samples { feb, oslo }
 import ./main { play }
 import ./office
 import ./people { invited }
@@ -81,7 +81,7 @@ test "a change is refused if it's out of date, or gives one day two sets of rate
 test "new rates can't start in a year that was typed short" with scenarios {
   play(() => {
     admin = signed_in("admin")
-    var later = RateChange { id: 1, starts: february(1), rates: oslo().rates }
+    var later = RateChange { id: 1, starts: feb(1), rates: oslo().rates }
     later.starts.year = 28
     mistyped = Destination { ..oslo(), changes: [later] }
     expect admin.send(Server.destinations.add(mistyped)) fails e

@@ -3,13 +3,13 @@ import server/private_rows { Private }
 import server/saved_state
 import ../share/remarks { Remark }
 import ../share/status { Status }
-import ./allowance { oslo, slot }
+import ./helpers/samples { feb_meal, oslo }
 import ./pricing
 import ./records { Step }
 import ./state { day_trip }
 
 fn step(status: Status, minute: Int, text: Str, number: Int = 0) -> Step {
-  remarks: List<Remark> = [Remark { slot: slot(1, :dinner), amount: 45.50, text }]
+  remarks: List<Remark> = [Remark { slot: feb_meal(1, :dinner), amount: 45.50, text }]
   Step { status, by_id: "", at: Moment.epoch() + 1m * minute, total: 70.50, remarks, number }
 }
 

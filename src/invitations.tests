@@ -4,7 +4,7 @@ import tasks
 import test_tabs { css }
 import server/scenarios { TestClient, anonymous, checkpoint, kill, start, wait }
 import ./account { mailed_code, signed_in }
-import ./company { pick }
+import ./helpers/samples { pick }
 import ./main { play }
 import ./people { id_of, invited }
 import ./reset

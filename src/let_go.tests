@@ -2,13 +2,14 @@
 import test_tabs { BrowserTab, css }
 import server/scenarios
 import ./company { Company }
-import ./corrections { correct, day_in, meal_on, on, submit_correction }
+import ./corrections { correct, submit_correction }
+import ./helpers/samples { day_in, feb_at, feb_meal }
 import ./main { play }
+import ./my_trips
 import ./overlaps { evening, withdraw }
 import ./review { approve, question }
 import ./submitting { seen_by, send_in, submitted }
 import ./trips
-import ./my_trips
 
 with scenarios
 
@@ -86,7 +87,7 @@ test "a waiting correction names a meal that only its own accepted version calls
     firm = company.set_up()
     ids = [day_in(firm.oslo, "Audit"), evening(firm)].map(it => firm.ann.send(Server.trips.add(it)))
     for id in ids {
-      firm.ann.send(Server.trips.set_provided(id, [meal_on(2, :dinner)], true))
+      firm.ann.send(Server.trips.set_provided(id, [feb_meal(2, :dinner)], true))
       send_in(firm.ann, id)
     }
 
@@ -94,7 +95,7 @@ test "a waiting correction names a meal that only its own accepted version calls
     corrections.correct_dinner(firm, ids[1], is_provided: false)
     expect firm.ann.send(Server.my_trips.one(ids[1])).let_go.is_empty()
     withdraw(firm.ann, ids[0])
-    expect firm.ann.send(Server.my_trips.one(ids[1])).let_go == [meal_on(2, :dinner)]
+    expect firm.ann.send(Server.my_trips.one(ids[1])).let_go == [feb_meal(2, :dinner)]
   })
 }
 
@@ -127,11 +128,11 @@ fn bring_to(stage: Stage, firm: Company, id: Str) {
   if stage.versions > 0 { approve(firm.pat, id) }
   match stage {
     :waiting | :accepted => {}
-    :returned => question(firm.pat, id, [meal_on(3, :breakfast)])
+    :returned => question(firm.pat, id, [feb_meal(3, :breakfast)])
     :withdrawn => withdraw(firm.ann, id)
     :correction_drafted => correct(firm.ann, id)
     :correction_waiting | :correction_accepted =>
-      submit_correction(firm.ann, id, firm.to_oslo("Evening", on(2, 18), on(3, 13)))
+      submit_correction(firm.ann, id, firm.to_oslo("Evening", feb_at(2, 18), feb_at(3, 13)))
   }
 
   if stage is :correction_accepted { approve(firm.pat, id) }
@@ -144,10 +145,10 @@ fn meet(fate: Fate, firm: Company, audit: Str) {
 
   match fate {
     :waiting | :accepted => {}
-    :returned => question(firm.pat, audit, [meal_on(2, :lunch)])
+    :returned => question(firm.pat, audit, [feb_meal(2, :lunch)])
     :withdrawn | :replaced => withdraw(firm.ann, audit)
     :being_cut_short | :cut_short =>
-      submit_correction(firm.ann, audit, firm.to_oslo("Audit", on(2, 6), on(2, 17)))
+      submit_correction(firm.ann, audit, firm.to_oslo("Audit", feb_at(2, 6), feb_at(2, 17)))
     :marked_as_provided => corrections.correct_dinner(firm, audit)
   }
 

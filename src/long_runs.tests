@@ -10,12 +10,12 @@ import ../share/policy { Policy }
 import ../share/rates { Amount, Destination, RateChange, Rates }
 import ../share/statement { Line }
 import ../share/status { Status }
-import ./allowance { at, february, slot }
 import ./answers
-import ./company { pick, stop }
+import ./company
 import ./corrections
 import ./destinations
 import ./entry { Entry }
+import ./helpers/samples { feb, feb_at, feb_meal, pick, stop }
 import ./main { play }
 import ./model { Journey, Model, Person, Plan, Request, Row, Tariff, Visit, total_of }
 import ./my_trips
@@ -157,11 +157,7 @@ fn Run.change_hours(edit self) {
 
 fn Run.change_rates(edit self, place: Int) {
   tariff = draw_tariff(edit @dice)
-  later = RateChange {
-    id: 1,
-    starts: february(tariff.later_day + 1),
-    rates: rates_of(tariff.later),
-  }
+  later = RateChange { id: 1, starts: feb(tariff.later_day + 1), rates: rates_of(tariff.later) }
 
   was = @client(:admin).send(Server.destinations.one(@places[place]))
   now = Destination { name: was.name, rates: rates_of(tariff.first), changes: [later] }
@@ -478,9 +474,9 @@ fn Run.card(
   })
 }
 
-fn time_of(hour: Int) -> When { at(hour / 24 + 1, hour % 24) }
+fn time_of(hour: Int) -> When { feb_at(hour / 24 + 1, hour % 24) }
 
-fn slot_of(meal: Int) -> Slot { slot(meal / 3 + 1, Meal.all[meal % 3]) }
+fn slot_of(meal: Int) -> Slot { feb_meal(meal / 3 + 1, Meal.all[meal % 3]) }
 
 fn rates_of(cents: [Int]) -> Rates {
   amounts = cents.map(count => Amount.units(count))

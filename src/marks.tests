@@ -7,7 +7,8 @@ import ../share/policy { first_policy }
 import ../share/status { Status }
 import ./account { joined }
 import ./company { Company }
-import ./corrections { answer_on, change_to, correct, day_in, discard_it, give_reason, meal_on, on }
+import ./corrections { answer_on, change_to, correct, discard_it, give_reason }
+import ./helpers/samples { day_in, feb_at, feb_meal }
 import ./main { play }
 import ./my_trips
 import ./office
@@ -19,7 +20,7 @@ import ./trips { total }
 with scenarios
 
 fn mark_dinner(traveler: TestClient, id: Str, is_provided: Bool = true) {
-  traveler.send(Server.trips.set_provided(id, [meal_on(2, :dinner)], is_provided))
+  traveler.send(Server.trips.set_provided(id, [feb_meal(2, :dinner)], is_provided))
 }
 
 // A draft of Ann's, which has its dinner marked as provided.
@@ -41,7 +42,7 @@ test "a dinner that was provided isn't paid elsewhere when its claim is returned
     send_in(firm.ann, audit)
     id = firm.ann.send(Server.trips.add(evening(firm)))
     expect total(firm.ann, audit) == 40 and total(firm.ann, id) == 15
-    question(firm.pat, audit, [meal_on(2, :lunch)])
+    question(firm.pat, audit, [feb_meal(2, :lunch)])
     expect send_in(firm.ann, id) fails e and e.message == marked_on_audit
 
     tab = firm.ann.open_tab("/trips/{id}")
@@ -50,7 +51,7 @@ test "a dinner that was provided isn't paid elsewhere when its claim is returned
     tab.click("Dinner on Mon, Feb 2")
     tab.click("Submit for approval")
     expect tab.texts(css(".history .number")) == ["$15.00"]
-    answer_on(firm.ann, audit, meal_on(2, :lunch))
+    answer_on(firm.ann, audit, feb_meal(2, :lunch))
     send_in(firm.ann, audit)
     expect total(firm.ann, audit) == 40
   })
@@ -75,7 +76,7 @@ test "a mark on a draft or a withdrawn trip holds up its own traveler, for as lo
       :clear_the_mark => mark_dinner(firm.ann, audit, is_provided: false)
       :delete_the_trip => firm.ann.send(Server.submitting.delete(seen_by(firm.ann, audit)))
       :return_before_dinner =>
-        change_to(firm.ann, audit, firm.to_oslo("Audit", on(2, 6), on(2, 18)))
+        change_to(firm.ann, audit, firm.to_oslo("Audit", feb_at(2, 6), feb_at(2, 18)))
     }
 
     send_in(firm.ann, id)
@@ -95,7 +96,7 @@ test "a later mark leaves a submitted claim alone, and holds up its correction" 
     expect total(firm.ann, id) == 60.50
 
     correct(firm.ann, id)
-    change_to(firm.ann, id, firm.to_oslo("Evening", on(2, 18), on(3, 13)))
+    change_to(firm.ann, id, firm.to_oslo("Evening", feb_at(2, 18), feb_at(3, 13)))
     give_reason(firm.ann, id)
     expect total(firm.ann, id) == 85.50
     expect send_in(firm.ann, id) fails e and e.message == marked_on_audit
@@ -110,14 +111,14 @@ test "a correction's mark counts while it's open, by the hours that the correcti
   status = each(Status.draft, Status.returned, Status.withdrawn)
   play(() => {
     firm = company.set_up()
-    audit = submitted(firm.ann, firm.to_oslo("Audit", on(2, 6), on(2, 17)))
+    audit = submitted(firm.ann, firm.to_oslo("Audit", feb_at(2, 6), feb_at(2, 17)))
     approve(firm.pat, audit)
     correct(firm.ann, audit)
     change_to(firm.ann, audit, day_in(firm.oslo, "Audit"))
     mark_dinner(firm.ann, audit)
     give_reason(firm.ann, audit)
     if status is not :draft { send_in(firm.ann, audit) }
-    if status is :returned { question(firm.pat, audit, [meal_on(2, :lunch)]) }
+    if status is :returned { question(firm.pat, audit, [feb_meal(2, :lunch)]) }
     if status is :withdrawn { withdraw(firm.ann, audit) }
     dine_after_the_audit(firm)
 

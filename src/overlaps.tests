@@ -6,16 +6,15 @@ import ../share/meals { MealHours, When, clock_time }
 import ../share/policy { Policy, first_policy }
 import ./account { joined }
 import ./company { Company }
-import ./corrections {
-  accepted_audit, change_to, correct, day_in, discard_it, meal_on, on, submit_correction,
-}
+import ./corrections { accepted_audit, change_to, correct, discard_it, submit_correction }
 import ./entry { Entry }
+import ./helpers/samples { day_in, feb_at, feb_meal }
 import ./main { play }
+import ./my_trips
 import ./office
 import ./review { approve, question }
 import ./submitting { seen_by, submitted }
 import ./trips { total }
-import ./my_trips
 
 with scenarios
 
@@ -37,11 +36,7 @@ fn card_on_both(firm: Company, id: Str) -> List<Text> {
   lines
 }
 
-fn past(hour: When, minutes: Int) -> When {
-  When { ..hour, time: clock_time(hour.time.hour, minutes) }
-}
-
-pub fn evening(firm: Company) -> Entry { firm.to_oslo("Evening", on(2, 18), on(3, 8)) }
+pub fn evening(firm: Company) -> Entry { firm.to_oslo("Evening", feb_at(2, 18), feb_at(3, 8)) }
 
 pub fn withdraw(traveler: TestClient, id: Str) {
   traveler.send(Server.submitting.withdraw(seen_by(traveler, id)))
@@ -84,8 +79,8 @@ test "an approver's card has a trip as it was last submitted, and no draft" with
     tab = firm.pat.open_tab("/claims/{audit}")
     expect card(tab).is_empty()
     submitting.send_in(firm.ann, id)
-    question(firm.pat, id, [meal_on(3, :breakfast)])
-    change_to(firm.ann, id, day_in(firm.riga, "Interview", date: 9))
+    question(firm.pat, id, [feb_meal(3, :breakfast)])
+    change_to(firm.ann, id, day_in(firm.riga, "Interview", day: 9))
     expect card_at(tab, "/claims/{audit}") == [evening_line("Returned")]
     correct(firm.ann, audit)
     expect card_at(tab, "/claims/{id}") == [audit_line]
@@ -126,10 +121,10 @@ test "leaving on the minute of a return isn't an overlap, and nor is someone els
   set_time_limit(2m)
   play(() => {
     (firm, _) = accepted_audit()
-    id = firm.ann.send(Server.trips.add(firm.to_oslo("Late", on(2, 22), on(3, 8))))
+    id = firm.ann.send(Server.trips.add(firm.to_oslo("Late", feb_at(2, 22), feb_at(3, 8))))
     tab = firm.ann.open_tab("/trips/{id}")
     expect card(tab).is_empty() and total(firm.ann, id) == 15
-    change_to(firm.ann, id, firm.to_oslo("Late", past(on(2, 21), 59), on(3, 8)))
+    change_to(firm.ann, id, firm.to_oslo("Late", feb_at(2, 21, 59), feb_at(3, 8)))
     expect card_at(tab, "/trips/{id}") == [audit_line] and total(firm.ann, id) == 15
 
     bo = joined("bo")
@@ -144,8 +139,8 @@ test "lines go by departure, and trips that only overlap a third don't list each
   set_time_limit(2m)
   play(() => {
     (firm, _) = accepted_audit()
-    fair = submitted(firm.ann, day_in(firm.oslo, "Fair", date: 3))
-    tour = submitted(firm.ann, firm.to_oslo("Tour", on(1, 18), on(4, 8)))
+    fair = submitted(firm.ann, day_in(firm.oslo, "Fair", day: 3))
+    tour = submitted(firm.ann, firm.to_oslo("Tour", feb_at(1, 18), feb_at(4, 8)))
     expect card_on_both(firm, tour)
       == [audit_line, "Fair | Feb 3, 2026, 6:00 AM | Feb 3, 2026, 10:00 PM | Waiting | $85.50"]
     expect card_on_both(firm, fair)
@@ -157,13 +152,13 @@ test "a correction is a line of its own, and each version has its own card" with
   set_time_limit(2m)
   play(() => {
     (firm, audit) = accepted_audit()
-    fair = submitted(firm.ann, firm.to_oslo("Fair", on(3, 12), on(3, 22)))
-    submit_correction(firm.ann, audit, firm.to_oslo("Audit", on(2, 6), on(3, 13)))
+    fair = submitted(firm.ann, firm.to_oslo("Fair", feb_at(3, 12), feb_at(3, 22)))
+    submit_correction(firm.ann, audit, firm.to_oslo("Audit", feb_at(2, 6), feb_at(3, 13)))
     longer = "Feb 2, 2026, 6:00 AM | Feb 3, 2026, 1:00 PM"
     correction_line: Text = "Audit Correction | {longer} | Waiting | $100.50"
     expect card_on_both(firm, fair) == [correction_line]
 
-    supper = firm.ann.send(Server.trips.add(firm.to_oslo("Supper", on(2, 18), on(2, 21))))
+    supper = firm.ann.send(Server.trips.add(firm.to_oslo("Supper", feb_at(2, 18), feb_at(2, 21))))
     tab = firm.ann.open_tab("/trips/{supper}")
     expect card(tab) == [audit_line, correction_line]
     tab.click(css(".overlaps tr:first-child a"))
@@ -188,11 +183,11 @@ test "trips overlap if they list the same meal, though their times are apart" wi
   set_time_limit(2m)
   play(() => {
     (firm, _) = accepted_audit()
-    dawn = submitted(firm.ann, firm.to_oslo("Dawn", on(5, 6), past(on(5, 7), 30)))
+    dawn = submitted(firm.ann, firm.to_oslo("Dawn", feb_at(5, 6), feb_at(5, 7, 30)))
     hours = MealHours { ..first_policy.hours, breakfast: clock_time(8, 0) }
     later = Edit.of(first_policy, Policy { ..first_policy, hours })
     _ = firm.admin.send(Server.office.set_policy(later))
-    id = firm.ann.send(Server.trips.add(firm.to_oslo("Morning", past(on(5, 7), 45), on(5, 13))))
+    id = firm.ann.send(Server.trips.add(firm.to_oslo("Morning", feb_at(5, 7, 45), feb_at(5, 13))))
     tab = firm.ann.open_tab("/trips/{id}")
     expect tab.texts(css(".total, .sums dt")) == ["$25.00", "Away for 2 meals", "1 on another trip"]
     expect card(tab) == ["Dawn | Feb 5, 2026, 6:00 AM | Feb 5, 2026, 7:30 AM | Waiting | $15.00"]
@@ -208,8 +203,8 @@ test "a traveler sees a returned correction as they've changed it, until it's di
     (firm, audit) = accepted_audit()
     id = submitted(firm.ann, evening(firm))
     submit_correction(firm.ann, audit, day_in(firm.oslo, "Stocktake"))
-    question(firm.pat, audit, [meal_on(2, :lunch)])
-    change_to(firm.ann, audit, firm.to_oslo("Count", on(2, 5), past(on(2, 18), 30)))
+    question(firm.pat, audit, [feb_meal(2, :lunch)])
+    change_to(firm.ann, audit, firm.to_oslo("Count", feb_at(2, 5), feb_at(2, 18, 30)))
 
     // The accepted version takes no meals from its own correction.
     expect card(firm.ann.open_tab("/trips/{id}")) == [
@@ -231,10 +226,10 @@ test "a correction's line leaves out a meal that another trip also said was prov
     corrections.correct_dinner(firm, audit)
     approve(firm.pat, audit)
     id = firm.ann.send(Server.trips.add(evening(firm)))
-    firm.ann.send(Server.trips.set_provided(id, [meal_on(2, :dinner)], true))
+    firm.ann.send(Server.trips.set_provided(id, [feb_meal(2, :dinner)], true))
     submitting.send_in(firm.ann, id)
     correct(firm.ann, audit)
-    firm.ann.send(Server.trips.set_provided(audit, [meal_on(2, :dinner)], false))
+    firm.ann.send(Server.trips.set_provided(audit, [feb_meal(2, :dinner)], false))
     lines = firm.ann.send(Server.my_trips.one(id)).overlapping
     expect lines.map(line => (line.status, line.total)) == [(:accepted, 40), (:draft, 40)]
   })

@@ -4,8 +4,8 @@ import server/private_rows { Private }
 import server/saved_state { fake_tx }
 import server/scenarios { TestClient, anonymous, checkpoint, move_clock }
 import ../share/policy { Policy, first_policy }
-import ./allowance { at, oslo, slot }
 import ./company { Company }
+import ./helpers/samples { feb_at, feb_meal, oslo }
 import ./main { play }
 import ./my_trips
 import ./office
@@ -22,9 +22,9 @@ with scenarios
 fn busy_month() -> Company {
   firm = company.set_up()
   approve(firm.pat, submitted(firm.ann, firm.audit()))
-  approve(firm.admin, submitted(firm.pat, firm.to_oslo("=Board", at(5, 18), at(5, 22))))
-  approve(firm.pat, submitted(firm.ann, firm.to_oslo("Visit", at(9, 6), at(9, 14))))
-  _ = submitted(firm.ann, firm.to_oslo("Fair", at(13, 9), at(13, 14)))
+  approve(firm.admin, submitted(firm.pat, firm.to_oslo("=Board", feb_at(5, 18), feb_at(5, 22))))
+  approve(firm.pat, submitted(firm.ann, firm.to_oslo("Visit", feb_at(9, 6), feb_at(9, 14))))
+  _ = submitted(firm.ann, firm.to_oslo("Fair", feb_at(13, 9), feb_at(13, 14)))
   firm
 }
 
@@ -54,9 +54,9 @@ test "the sheet has the same claims, runs no formula, and is only for approvers"
       "Traveler,Email,Trip,Accepted on,Accepted by,Amount,Currency,Left on,Returned on,Reference,Version\r\n"
     )
     expect sheet_rows(firm.pat, "2027-03") == [
-      "ann,ann@example.com,Audit,2027-03-01,pat,150.75,USD,2027-02-01,2027-02-03,{anns[0].id},1",
-      "pat,pat@example.com,'=Board,2027-03-01,Admin,45.50,USD,2027-02-05,2027-02-05,{pats[0].id},1",
-      "ann,ann@example.com,Visit,2027-03-01,pat,40.00,USD,2027-02-09,2027-02-09,{anns[1].id},1",
+      "ann,ann@example.com,Audit,2027-03-01,pat,150.75,USD,2026-02-01,2026-02-03,{anns[0].id},1",
+      "pat,pat@example.com,'=Board,2027-03-01,Admin,45.50,USD,2026-02-05,2026-02-05,{pats[0].id},1",
+      "ann,ann@example.com,Visit,2027-03-01,pat,40.00,USD,2026-02-09,2026-02-09,{anns[1].id},1",
     ]
     expect firm.ann.get("/payroll/2027-03/sheet").status() == 403
     expect anonymous().get("/payroll/2027-03/sheet").status() == 401
@@ -75,7 +75,7 @@ fn with_acceptance(now: Moment, zone: Str) -> State {
   db.destinations.insert("oslo", oslo())
   db.trips.insert("1", Private("ann", day_trip(1)))
   statement = pricing.statement_for(db, day_trip(1), Set())
-  latest = Step { status: :waiting, by_id: "ann", at: moment("2027-02-02T09:00:00Z"), total: 70.50 }
+  latest = Step { status: :waiting, by_id: "ann", at: moment("2026-02-02T09:00:00Z"), total: 70.50 }
   db.claims.insert("1", Private("ann", Claim { email: "", statement, earlier: [], latest }))
   var tx = fake_tx("pat", now, Role.approver.rank())
   review.accept(edit db, edit tx, Seen.of(Submission { id: "1", steps: 1 }))
@@ -115,9 +115,9 @@ fn accept_correction(edit db: State, trip: Trip, now: Moment) {
 test "each version is a row for its difference, even in one moment or after the clock goes back" {
   (march, april) = (moment("2027-03-31T09:00:00Z"), moment("2027-04-01T09:00:00Z"))
   var db = with_acceptance(march, "UTC")
-  accept_correction(edit db, Trip { ..day_trip(2), provided: [slot(2, :dinner)] }, april)
-  accept_correction(edit db, Trip { ..day_trip(3), provided: [slot(3, :dinner)] }, april)
-  accept_correction(edit db, Trip { ..day_trip(4), provided: [slot(4, :lunch)] }, march - 1h)
+  accept_correction(edit db, Trip { ..day_trip(2), provided: [feb_meal(2, :dinner)] }, april)
+  accept_correction(edit db, Trip { ..day_trip(3), provided: [feb_meal(3, :dinner)] }, april)
+  accept_correction(edit db, Trip { ..day_trip(4), provided: [feb_meal(4, :lunch)] }, march - 1h)
   pat = access.writer(fake_tx("pat", april, Role.approver.rank()))
   rows = ["2027-03", "2027-04", "2027-05"].map(month => {
     payments_in(db, pat, month_named(month)).map(paid => (paid.version, paid.left.day, paid.total))
@@ -144,7 +144,7 @@ test "a month closes at midnight UTC, wherever the office is or moves to" {
     at_home = Policy { ..first_policy, zone: home }
     _ = firm.admin.send(Server.office.set_policy(Edit.of(first_policy, at_home)))
     audit = submitted(firm.ann, firm.audit())
-    visit = submitted(firm.ann, firm.to_oslo("Visit", at(9, 6), at(9, 14)))
+    visit = submitted(firm.ann, firm.to_oslo("Visit", feb_at(9, 6), feb_at(9, 14)))
 
     set_clock("2027-03-31T23:59:58Z")
     approve(firm.pat, audit)
@@ -167,8 +167,8 @@ test "a month closes at midnight UTC, wherever the office is or moves to" {
     expect closed.payments.map(paid => paid.total) == [150.75]
     expect opened.payments.map(paid => paid.total) == [40]
     expect sheet_rows(firm.pat, "2027-03")
-      == ["ann,ann@example.com,Audit,2027-03-31,pat,150.75,USD,2027-02-01,2027-02-03,{audit},1"]
+      == ["ann,ann@example.com,Audit,2027-03-31,pat,150.75,USD,2026-02-01,2026-02-03,{audit},1"]
     expect sheet_rows(firm.pat, "2027-04")
-      == ["ann,ann@example.com,Visit,2027-04-01,pat,40.00,USD,2027-02-09,2027-02-09,{visit},1"]
+      == ["ann,ann@example.com,Visit,2027-04-01,pat,40.00,USD,2026-02-09,2026-02-09,{visit},1"]
   })
 }

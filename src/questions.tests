@@ -2,7 +2,6 @@
 import calls { Edit }
 import random
 import test_tabs { BrowserTab, css }
-import time
 import server/scenarios { TestClient, move_clock }
 import ../share/meals { Slot, When, clock_time }
 import ../share/rates { Amount }
@@ -10,6 +9,7 @@ import ../share/status { Status }
 import ./answers
 import ./company { Company }
 import ./entry { Entry }
+import ./helpers/samples { day_in, feb_meal }
 import ./history { Thread }
 import ./main { play }
 import ./my_trips { TripDetail }
@@ -20,18 +20,9 @@ import ./trips { total }
 
 with scenarios
 
-fn february(day: Int) -> time.Date { time.Date.of(2026, 2, day) else panic("that's in February") }
-
-fn dinner() -> Slot { Slot { date: february(2), meal: :dinner } }
+fn dinner() -> Slot { feb_meal(2, :dinner) }
 
 const dinner_name = "Dinner on Mon, Feb 2"
-
-// In Oslo this comes to $85.50, of which dinner is $45.50. In Riga, it's $40.25 and $20.25.
-fn day_in(place: Str, purpose: Str, from: Int = 6, to: Int = 22, day: Int = 2) -> Entry {
-  left = When { date: february(day), time: clock_time(from, 0) }
-  returned = When { date: february(day), time: clock_time(to, 0) }
-  Entry { purpose, left, stops: [company.stop(1, place, left)], returned }
-}
 
 fn evening_in(place: Str) -> Entry { day_in(place, "Evening", from: 18, to: 20) }
 

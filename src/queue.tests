@@ -1,7 +1,7 @@
 import test_tabs { css }
 import server/scenarios { wait }
-import ./allowance { at, slot }
 import ./company
+import ./helpers/samples { feb_at, feb_meal }
 import ./main { play }
 import ./review { approve, question }
 import ./submitting { submitted }
@@ -13,13 +13,13 @@ test "the queue has what's waiting, oldest first, and counts what each person ha
     with test_tabs {
   play(() => {
     firm = company.set_up()
-    _ = submitted(firm.ann, firm.to_oslo("Visit", at(9, 6), at(9, 14)))
-    _ = submitted(firm.pat, firm.to_oslo("Board", at(5, 18), at(5, 22)))
+    _ = submitted(firm.ann, firm.to_oslo("Visit", feb_at(9, 6), feb_at(9, 14)))
+    _ = submitted(firm.pat, firm.to_oslo("Board", feb_at(5, 18), feb_at(5, 22)))
     _ = submitted(firm.ann, firm.audit())
-    _ = firm.ann.send(Server.trips.add(firm.to_oslo("Secret", at(11, 6), at(11, 9))))
-    approve(firm.pat, submitted(firm.ann, firm.to_oslo("Course", at(12, 6), at(12, 9))))
-    question(firm.pat, submitted(firm.ann, firm.to_oslo("Fair", at(13, 9), at(13, 14))), [
-      slot(13, :lunch),
+    _ = firm.ann.send(Server.trips.add(firm.to_oslo("Secret", feb_at(11, 6), feb_at(11, 9))))
+    approve(firm.pat, submitted(firm.ann, firm.to_oslo("Course", feb_at(12, 6), feb_at(12, 9))))
+    question(firm.pat, submitted(firm.ann, firm.to_oslo("Fair", feb_at(13, 9), feb_at(13, 14))), [
+      feb_meal(13, :lunch),
     ])
 
     (tab, cells) = (firm.pat.open_tab("/claims"), css("tbody a, tbody strong"))

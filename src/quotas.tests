@@ -1,8 +1,8 @@
 // What one account can pile up without an approver's help.
 import server/scenarios
-import ./allowance { at }
 import ./company
 import ./corrections { discard_it, submit_correction }
+import ./helpers/samples { feb_at }
 import ./main { play }
 import ./review { approve }
 import ./submitting { seen_by, send_in, submitted }
@@ -18,7 +18,7 @@ test "a person has up to 500 trips that aren't accepted, counting claims that th
     firm.ann.send(Server.submitting.withdraw(seen_by(firm.ann, given_up)))
     firm.ann.send(Server.submitting.delete(seen_by(firm.ann, given_up)))
     waiting = submitted(firm.ann, firm.audit())
-    adding = Server.trips.add(firm.to_oslo("Visit", at(9, 6), at(9, 14)))
+    adding = Server.trips.add(firm.to_oslo("Visit", feb_at(9, 6), feb_at(9, 14)))
     drafts = List.filled_by(498, _ => firm.ann.send(adding))
     expect firm.ann.send(adding) fails e and e.message.contains("500 trips")
     _ = firm.pat.send(adding)
@@ -26,7 +26,7 @@ test "a person has up to 500 trips that aren't accepted, counting claims that th
     approve(firm.pat, waiting)
 
     // It's still accepted.
-    submit_correction(firm.ann, waiting, firm.to_oslo("Audit", at(1, 6), at(1, 22)))
+    submit_correction(firm.ann, waiting, firm.to_oslo("Audit", feb_at(1, 6), feb_at(1, 22)))
     firm.ann.send(Server.submitting.delete(seen_by(firm.ann, drafts[0])))
     for _ in 0..2 { _ = firm.ann.send(adding) }
     expect firm.ann.send(adding) fails e and e.message.contains("500 trips")
@@ -54,7 +54,7 @@ test "a correction's submissions count toward its trip's 50, and it can still be
     firm = company.set_up()
     id = submitted(firm.ann, firm.audit())
     approve(firm.pat, id)
-    shorter = firm.to_oslo("Audit", at(1, 6), at(1, 22))
+    shorter = firm.to_oslo("Audit", feb_at(1, 6), feb_at(1, 22))
     for _ in 0..49 {
       submit_correction(firm.ann, id, shorter)
       firm.ann.send(Server.submitting.withdraw(seen_by(firm.ann, id)))

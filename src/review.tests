@@ -1,6 +1,6 @@
 import server/scenarios { TestClient }
-import ./allowance { slot }
 import ./company
+import ./helpers/samples { feb_meal }
 import ./main { play }
 import ./submitting { quoted_to, raise_lunch, seen_by, send_in, submitted }
 import ./trips { total }
@@ -27,13 +27,13 @@ test "an accepted claim is final, for the traveler, the approvers and the rates"
     approve(firm.pat, id)
     raise_lunch(firm)
     expect total(firm.ann, id) == 150.75
-    expect question(firm.admin, id, [slot(1, :lunch)]) fails e
+    expect question(firm.admin, id, [feb_meal(1, :lunch)]) fails e
       and e.message == "This claim has already been accepted."
     attempts = [
       Server.submitting.withdraw(seen_by(firm.ann, id)),
       Server.submitting.delete(seen_by(firm.ann, id)),
       Server.submitting.submit(quoted_to(firm.ann, id)),
-      Server.trips.set_provided(id, [slot(1, :lunch)], true),
+      Server.trips.set_provided(id, [feb_meal(1, :lunch)], true),
     ]
     for call in attempts {
       expect firm.ann.send(call) fails e and e.message.contains("been accepted")
@@ -45,7 +45,7 @@ test "a traveler can't review any claim, and an approver can't decide their own"
   play(() => {
     firm = company.set_up()
     id = submitted(firm.pat, firm.audit())
-    (seen, asked) = (reviewed(firm.pat, id), Question { slot: slot(1, :lunch), text: "Why?" })
+    (seen, asked) = (reviewed(firm.pat, id), Question { slot: feb_meal(1, :lunch), text: "Why?" })
     expect firm.ann.send(Server.review.one(id)) fails e and e.kind is :forbidden
     expect not firm.pat.send(Server.review.one(id)).may_decide
     for caller in [copy firm.ann, copy firm.pat] {
@@ -62,11 +62,11 @@ test "a claim is only returned with a question about each of some of its meals" 
     firm = company.set_up()
     id = submitted(firm.ann, firm.audit())
     expect question(firm.pat, id, []) fails e and e.message.contains("at least one meal")
-    expect question(firm.pat, id, [slot(1, :breakfast)]) fails e
+    expect question(firm.pat, id, [feb_meal(1, :breakfast)]) fails e
       and e.message.contains("isn't on this claim")
-    expect question(firm.pat, id, [slot(1, :lunch), slot(1, :lunch)]) fails e
+    expect question(firm.pat, id, [feb_meal(1, :lunch), feb_meal(1, :lunch)]) fails e
       and e.message.contains("one question")
-    blank = Question { slot: slot(1, :lunch), text: " " }
+    blank = Question { slot: feb_meal(1, :lunch), text: " " }
     expect firm.pat.send(Server.review.send_back(reviewed(firm.pat, id), [blank])) fails e
       and e.message.contains("Write a question")
   })
@@ -76,9 +76,9 @@ test "a question changes no meal, and approvers don't see changes until they're 
   play(() => {
     firm = company.set_up()
     id = submitted(firm.ann, firm.audit())
-    question(firm.pat, id, [slot(1, :lunch)])
+    question(firm.pat, id, [feb_meal(1, :lunch)])
     expect total(firm.ann, id) == 150.75
-    firm.ann.send(Server.trips.set_provided(id, [slot(1, :lunch)], true))
+    firm.ann.send(Server.trips.set_provided(id, [feb_meal(1, :lunch)], true))
     expect firm.pat.send(Server.review.one(id)).statement.total() == 150.75
     send_in(firm.ann, id)
     expect firm.pat.send(Server.review.one(id)).statement.total() == 125.75

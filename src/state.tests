@@ -2,15 +2,22 @@
 // would notice if a rule were weakened or removed.
 import ../share/itinerary { Itinerary, Stop }
 import ../share/rates { Rate, RateChange, Rates }
-import ./allowance { at, february }
+import ./helpers/samples { feb, feb_at }
 
 fn destination(name: Str, rate: Rate) -> Destination {
   Destination { name, rates: Rates { breakfast: rate, lunch: rate, dinner: rate } }
 }
 
 pub fn day_trip(day: Int) -> Trip {
-  stops: List<Stop> = [Stop { id: 1, destination_id: "oslo", arrived: at(day, 9) }]
-  Trip { itinerary: Itinerary { purpose: "Audit", left: at(day, 8), stops, returned: at(day, 20) } }
+  stops: List<Stop> = [Stop { id: 1, destination_id: "oslo", arrived: feb_at(day, 9) }]
+  Trip {
+    itinerary: Itinerary {
+      purpose: "Audit",
+      left: feb_at(day, 8),
+      stops,
+      returned: feb_at(day, 20),
+    },
+  }
 }
 
 // Returns whether the rules let this user make the edit.
@@ -38,7 +45,7 @@ test "only an administrator changes the rates, and nobody removes a destination"
 }
 
 test "new rates start in a four-digit year" {
-  var place = destination("Oslo", 10), starts = february(1)
+  var place = destination("Oslo", 10), starts = feb(1)
   starts.year = each(999, 1000)
   place.changes.push(RateChange { id: 1, starts, rates: place.rates })
   expect is_allowed("bo", :admin, db => db.destinations.put("oslo", place)) == (starts.year == 1000)

@@ -2,10 +2,10 @@ import calls { Edit }
 import server/scenarios { TestClient, wait }
 import ../share/meals { When, clock_time }
 import ../share/policy { first_policy }
-import ./allowance { at, slot }
 import ./company { Company }
 import ./destinations
 import ./entry
+import ./helpers/samples { date_at, feb_at, feb_meal, oslo }
 import ./main { play }
 import ./office
 import ./trips { total }
@@ -33,9 +33,9 @@ pub fn submitted(traveler: TestClient, entered: entry.Entry) -> Text {
 
 // This adds $10 to the audit, which has two lunches in Oslo.
 pub fn raise_lunch(firm: Company) {
-  var dearer = allowance.oslo()
+  var dearer = oslo()
   dearer.rates.lunch = 30
-  _ = firm.admin.send(Server.destinations.change(firm.oslo, Edit.of(allowance.oslo(), dearer)))
+  _ = firm.admin.send(Server.destinations.change(firm.oslo, Edit.of(oslo(), dearer)))
 }
 
 test "a waiting claim keeps its rates and locks its trip, until it's withdrawn" {
@@ -48,7 +48,7 @@ test "a waiting claim keeps its rates and locks its trip, until it's withdrawn" 
       and e.message.contains("Withdraw it first")
     seen = seen_by(firm.ann, id)
     for call in [
-      Server.trips.set_provided(id, [slot(1, :lunch)], true),
+      Server.trips.set_provided(id, [feb_meal(1, :lunch)], true),
       Server.submitting.delete(seen),
       Server.submitting.submit(quoted_to(firm.ann, id)),
     ] {
@@ -73,11 +73,11 @@ test "a trip can't be submitted before it's over, or with nothing to claim" {
   play(() => {
     firm = company.set_up()
     soon = When { date: firm.ann.send(Server.office.today()), time: clock_time(9, 5) }
-    id = firm.ann.send(Server.trips.add(firm.to_oslo("Fair", at(28, 8), soon)))
+    id = firm.ann.send(Server.trips.add(firm.to_oslo("Fair", date_at("2027-02-28", 8), soon)))
     expect send_in(firm.ann, id) fails e and e.message.contains("once your return has passed")
     wait(5m)
     send_in(firm.ann, id)
-    expect submitted(firm.ann, firm.to_oslo("Errand", at(1, 8), at(1, 11))) fails e
+    expect submitted(firm.ann, firm.to_oslo("Errand", feb_at(1, 8), feb_at(1, 11))) fails e
       and e.message.contains("nothing to claim")
   })
 }
@@ -86,9 +86,9 @@ test "a meal that one trip claims or calls provided isn't paid on another, until
   play(() => {
     firm = company.set_up()
     first = firm.ann.send(Server.trips.add(firm.audit()))
-    fair = firm.to_oslo("Fair", at(3, 6), at(3, 22))
+    fair = firm.to_oslo("Fair", feb_at(3, 6), feb_at(3, 22))
     second = firm.ann.send(Server.trips.add(fair))
-    firm.ann.send(Server.trips.set_provided(first, [slot(3, :lunch)], true))
+    firm.ann.send(Server.trips.set_provided(first, [feb_meal(3, :lunch)], true))
     expect total(firm.ann, second) == 85.50
     send_in(firm.ann, first)
     expect total(firm.ann, second) == 45.50
@@ -96,11 +96,11 @@ test "a meal that one trip claims or calls provided isn't paid on another, until
 
     firm.ann.send(Server.submitting.withdraw(seen_by(firm.ann, first)))
     expect send_in(firm.ann, second) fails e and e.message.contains("provided on Audit")
-    firm.ann.send(Server.trips.set_provided(first, [slot(3, :lunch)], false))
+    firm.ann.send(Server.trips.set_provided(first, [feb_meal(3, :lunch)], false))
     send_in(firm.ann, second)
-    firm.ann.send(Server.trips.set_provided(first, [slot(3, :lunch)], true))
+    firm.ann.send(Server.trips.set_provided(first, [feb_meal(3, :lunch)], true))
     expect send_in(firm.ann, first) fails e and e.message.contains("your claim for Fair pays it")
-    firm.ann.send(Server.trips.set_provided(first, [slot(3, :lunch)], false))
+    firm.ann.send(Server.trips.set_provided(first, [feb_meal(3, :lunch)], false))
     send_in(firm.ann, first)
     expect total(firm.ann, second) == 85.50 and total(firm.ann, first) == 130.75
   })
@@ -108,8 +108,8 @@ test "a meal that one trip claims or calls provided isn't paid on another, until
 
 // This shares breakfast and lunch with the audit, and has lunch marked as provided.
 fn hosted_fair(firm: Company) -> Text {
-  id = firm.ann.send(Server.trips.add(firm.to_oslo("Fair", at(3, 6), at(3, 22))))
-  firm.ann.send(Server.trips.set_provided(id, [slot(3, :lunch)], true))
+  id = firm.ann.send(Server.trips.add(firm.to_oslo("Fair", feb_at(3, 6), feb_at(3, 22))))
+  firm.ann.send(Server.trips.set_provided(id, [feb_meal(3, :lunch)], true))
   id
 }
 
@@ -117,8 +117,8 @@ test "a trip isn't submitted while another claim pays a meal that it marks as pr
   play(() => {
     firm = company.set_up()
     (_, fair) = (submitted(firm.ann, firm.audit()), hosted_fair(firm))
-    expect send_in(firm.ann, fair) fails e and e.message.contains("Lunch on 2027-02-03")
-    firm.ann.send(Server.trips.set_provided(fair, [slot(3, :lunch)], false))
+    expect send_in(firm.ann, fair) fails e and e.message.contains("Lunch on 2026-02-03")
+    firm.ann.send(Server.trips.set_provided(fair, [feb_meal(3, :lunch)], false))
     send_in(firm.ann, fair)
     expect total(firm.ann, fair) == 45.50
   })
@@ -128,10 +128,10 @@ test "a meal that two claims call provided stays unpaid when one of them takes t
   play(() => {
     firm = company.set_up()
     (fair, audit) = (hosted_fair(firm), firm.ann.send(Server.trips.add(firm.audit())))
-    firm.ann.send(Server.trips.set_provided(audit, [slot(3, :lunch)], true))
+    firm.ann.send(Server.trips.set_provided(audit, [feb_meal(3, :lunch)], true))
     for id in [copy audit, copy fair] { send_in(firm.ann, id) }
     firm.ann.send(Server.submitting.withdraw(seen_by(firm.ann, audit)))
-    firm.ann.send(Server.trips.set_provided(audit, [slot(3, :lunch)], false))
+    firm.ann.send(Server.trips.set_provided(audit, [feb_meal(3, :lunch)], false))
     send_in(firm.ann, audit)
     expect total(firm.ann, audit) == 138.75
   })
@@ -140,12 +140,17 @@ test "a meal that two claims call provided stays unpaid when one of them takes t
 test "moving lunch doesn't pay it again on a later trip that day" {
   play(() => {
     firm = company.set_up()
-    expect total(firm.ann, submitted(firm.ann, firm.to_oslo("Morning", at(1, 8), at(1, 13)))) == 25
+    expect total(
+      firm.ann,
+      submitted(firm.ann, firm.to_oslo("Morning", feb_at(1, 8), feb_at(1, 13))),
+    ) == 25
     var later = copy first_policy
     later.hours.lunch = clock_time(14, 0)
     _ = firm.admin.send(Server.office.set_policy(Edit.of(first_policy, later)))
-    expect total(firm.ann, submitted(firm.ann, firm.to_oslo("Afternoon", at(1, 13, 30), at(1, 22))))
-      == 45.50
+    expect total(
+      firm.ann,
+      submitted(firm.ann, firm.to_oslo("Afternoon", feb_at(1, 13, 30), feb_at(1, 22))),
+    ) == 45.50
   })
 }
 
@@ -164,7 +169,7 @@ test "it's the office's clock that says whether a trip is over" {
   play(() => {
     firm = company.set_up()
     noon = When { date: firm.ann.send(Server.office.today()), time: clock_time(12, 0) }
-    id = firm.ann.send(Server.trips.add(firm.to_oslo("Fair", at(28, 8), noon)))
+    id = firm.ann.send(Server.trips.add(firm.to_oslo("Fair", date_at("2027-02-28", 8), noon)))
     expect send_in(firm.ann, id) fails e and e.message.contains("(UTC)")
     in_tokyo = policy.Policy { ..first_policy, zone: "Asia/Tokyo" }
     _ = firm.admin.send(Server.office.set_policy(Edit.of(first_policy, in_tokyo)))
@@ -179,7 +184,7 @@ test "a late Delete or Withdraw doesn't undo what the traveler has done since" {
     withdrawing = Server.submitting.withdraw(seen_by(firm.ann, id))
     firm.ann.send(withdrawing)
     deleting = Server.submitting.delete(seen_by(firm.ann, id))
-    firm.ann.send(Server.trips.set_provided(id, [slot(1, :lunch)], true))
+    firm.ann.send(Server.trips.set_provided(id, [feb_meal(1, :lunch)], true))
     expect firm.ann.send(deleting) fails e and e.code == "changed_elsewhere"
     send_in(firm.ann, id)
     expect firm.ann.send(withdrawing) fails e and e.code == "changed_elsewhere"

@@ -2,12 +2,11 @@
 import tasks
 import test_tabs { css }
 import server/scenarios { kill, start, wait }
-import ./allowance { at, slot }
-import ./company { stop }
+import ./company
 import ./corrections {
-  accepted_audit, change_to, correct, correct_dinner, day_in, give_reason, paid_in_april,
-  submit_correction,
+  accepted_audit, change_to, correct, correct_dinner, give_reason, paid_in_april, submit_correction,
 }
+import ./helpers/samples { date_at, day_in, feb_at, feb_meal, stop }
 import ./main { play }
 import ./my_trips
 import ./payroll
@@ -36,7 +35,7 @@ test "when a claim is accepted, returned and withdrawn at once, just one of thos
   play(() => {
     firm = company.set_up()
     id = submitted(firm.ann, firm.audit())
-    asked = Question { slot: slot(1, :lunch), text: "Why?" }
+    asked = Question { slot: feb_meal(1, :lunch), text: "Why?" }
     rivals = [
       (copy firm.pat, Server.review.accept(reviewed(firm.pat, id)), "accepted"),
       (copy firm.admin, Server.review.send_back(reviewed(firm.admin, id), [asked]), "returned"),
@@ -60,9 +59,9 @@ test "when a claim is accepted, returned and withdrawn at once, just one of thos
 test "a second trip that's submitted as the first is questioned doesn't get its meal unanswered" {
   play(() => {
     firm = company.set_up()
-    evening = firm.ann.send(Server.trips.add(firm.to_oslo("Evening", at(1, 18), at(1, 20))))
+    evening = firm.ann.send(Server.trips.add(firm.to_oslo("Evening", feb_at(1, 18), feb_at(1, 20))))
     submitting = Server.submitting.submit(quoted_to(firm.ann, evening))
-    asked = Question { slot: slot(1, :dinner), text: "Why?" }
+    asked = Question { slot: feb_meal(1, :dinner), text: "Why?" }
     asking = Server.review.send_back(reviewed(firm.pat, submitted(firm.ann, firm.audit())), [asked])
     rivals = [(copy firm.pat, asking), (copy firm.ann, submitting)]
     simulate(only: [], () => {
@@ -75,9 +74,9 @@ test "of a correction and a trip that reach for the same meals at once, only one
   play(() => {
     (firm, audit) = accepted_audit()
     correct(firm.ann, audit)
-    change_to(firm.ann, audit, day_in(firm.oslo, "Audit", date: 3))
+    change_to(firm.ann, audit, day_in(firm.oslo, "Audit", day: 3))
     give_reason(firm.ann, audit)
-    fair = firm.ann.send(Server.trips.add(day_in(firm.oslo, "Fair", date: 3)))
+    fair = firm.ann.send(Server.trips.add(day_in(firm.oslo, "Fair", day: 3)))
     quotes = [quoted_to(firm.ann, audit), quoted_to(firm.ann, fair)]
     first = each(0, 1)
     simulate(only: [], () => {
@@ -172,8 +171,7 @@ test "the longest trip, with the most stops, can be accepted, corrected and show
   set_time_limit(2m)
   play(() => {
     firm = company.set_up()
-    var posting = firm.to_oslo("Posting", at(1, 6), at(1, 22))
-    posting.left.date.year = 2026
+    var posting = firm.to_oslo("Posting", feb_at(1, 6), date_at("2027-02-01", 22))
     posting.stops = List.filled_by(100, i => stop(i, firm.oslo, posting.left))
     id = submitted(firm.ann, posting)
     approve(firm.pat, id)

@@ -3,13 +3,12 @@ import calls
 import test_tabs { BrowserTab, css }
 import server/scenarios { wait }
 import ./account { joined, sign_in_by_form }
-import ./allowance { at }
-import ./review { approve }
 import ./company
-import ./corrections { day_in, meal_on, on }
 import ./destinations
+import ./helpers/samples { day_in, feb_at, feb_meal, riga }
 import ./main { play }
 import ./overlaps { withdraw }
+import ./review { approve }
 import ./submitting { submitted }
 import ./trips
 
@@ -27,17 +26,17 @@ test "a traveler enters a trip, mends a mistake, and sees it meal by meal" with 
   play(() => {
     tab = company.set_up().ann.open_tab("/trips/new")
     tab.type("What was the trip for?", "Audit")
-    tab.type("Left on", "2027-02-01")
+    tab.type("Left on", "2026-02-01")
     tab.type("Left at", "08:00")
-    expect tab.value("Arrived on, stop 1") == "2027-02-01"
-    fill_stop(tab, 1, "osl", "2027-02-01", "14:00")
+    expect tab.value("Arrived on, stop 1") == "2026-02-01"
+    fill_stop(tab, 1, "osl", "2026-02-01", "14:00")
     tab.click("Add a stop after stop 1")
-    fill_stop(tab, 2, "rig", "2027-02-04", "16:00")
-    tab.type("Returned on", "2027-02-03")
+    fill_stop(tab, 2, "rig", "2026-02-04", "16:00")
+    tab.type("Returned on", "2026-02-03")
     tab.type("Returned at", "13:00")
     tab.click("Lay out the meals")
     expect tab.is_visible("Stop 2 is after you returned.")
-    tab.type("Arrived on, stop 2", "2027-02-02")
+    tab.type("Arrived on, stop 2", "2026-02-02")
     tab.click("Lay out the meals")
 
     expect tab.texts(css(".tile")).chunks(3).map(day => day.join(" | ")) == [
@@ -46,12 +45,12 @@ test "a traveler enters a trip, mends a mistake, and sees it meal by meal" with 
       "$8.00 Riga | $12.00 Riga | Not away",
     ]
     expect tab.texts(css(".day .day-total")) == ["$70.50", "$60.25", "$20.00"]
-    expect tab.texts(css(".total")) == ["$150.75"] and tab.is_visible("Feb 1 – Feb 3, 2027")
+    expect tab.texts(css(".total")) == ["$150.75"] and tab.is_visible("Feb 1 – Feb 3, 2026")
     expect tab.texts(css(".route li")) == [
-      "Left Mon, Feb 1, 8:00 AM",
-      "Oslo Mon, Feb 1, 2:00 PM",
-      "Riga Tue, Feb 2, 4:00 PM",
-      "Returned Wed, Feb 3, 1:00 PM",
+      "Left Sun, Feb 1, 8:00 AM",
+      "Oslo Sun, Feb 1, 2:00 PM",
+      "Riga Mon, Feb 2, 4:00 PM",
+      "Returned Tue, Feb 3, 1:00 PM",
     ]
   })
 }
@@ -75,16 +74,16 @@ test "a half-entered itinerary is still there after a detour" with test_tabs {
   (detour, is_new) = (each(Detour.reload, Detour.link_and_back), each(true, false))
   play(() => {
     firm = company.set_up()
-    id = firm.ann.send(Server.trips.add(firm.to_oslo("Visit", at(9, 6), at(9, 14))))
+    id = firm.ann.send(Server.trips.add(firm.to_oslo("Visit", feb_at(9, 6), feb_at(9, 14))))
     tab = firm.ann.open_tab(if is_new { "/trips/new" } else { "/trips/{id}/edit" })
     tab.type("What was the trip for?", "Audit")
-    tab.type("Left on", "2027-02-01")
+    tab.type("Left on", "2026-02-01")
     tab.type("Left at", "08:00")
-    fill_stop(tab, 1, "osl", "2027-02-01", "14:00")
+    fill_stop(tab, 1, "osl", "2026-02-01", "14:00")
     tab.click("Add a stop after stop 1")
-    fill_stop(tab, 2, "rig", "2027-02-02", "16:00")
+    fill_stop(tab, 2, "rig", "2026-02-02", "16:00")
     make_detour(tab, detour)
-    tab.type("Returned on", "2027-02-03")
+    tab.type("Returned on", "2026-02-03")
     tab.type("Returned at", "13:00")
     tab.click(if is_new { "Lay out the meals" } else { "Save" })
     expect tab.texts(css("h1, .total")) == ["Audit", "$150.75"]
@@ -111,14 +110,14 @@ test "marking meals as provided, singly or for every day, takes them off the tot
   play(() => {
     firm = company.set_up()
     tab = firm.ann.open_tab("/trips/{firm.ann.send(Server.trips.add(firm.audit()))}")
-    tab.click("Dinner on Mon, Feb 1")
+    tab.click("Dinner on Sun, Feb 1")
     tab.click("Breakfast: Mark all")
     expect tab.texts(css(".provided")) == ["Provided Oslo", "Provided Oslo", "Provided Riga"]
     expect tab.texts(css(".day .day-total")) == ["$25.00", "$45.25", "$12.00"]
     expect tab.texts(css(".sums dt")) == ["Away for 7 meals", "3 provided"]
     expect tab.texts(css(".total, .sums dd")) == ["$82.25", "$150.75", "-$68.50"]
     tab.click("Breakfast: Clear all")
-    tab.click("Dinner on Mon, Feb 1")
+    tab.click("Dinner on Sun, Feb 1")
     expect tab.texts(css(".total, .sums dd")) == ["$150.75", "$150.75"]
   })
 }
@@ -128,7 +127,7 @@ test "Mark all and Clear all take in a lunch that's on another trip" with test_t
   play(() => {
     firm = company.set_up()
     audit = submitted(firm.ann, day_in(firm.oslo, "Audit"))
-    tour = firm.ann.send(Server.trips.add(firm.to_oslo("Tour", on(2, 6), on(4, 22))))
+    tour = firm.ann.send(Server.trips.add(firm.to_oslo("Tour", feb_at(2, 6), feb_at(4, 22))))
     tab = firm.ann.open_tab("/trips/{tour}")
     expect tab.texts(css(".total")) == ["$171.00"]
     tab.click("Lunch: Mark all")
@@ -152,14 +151,14 @@ test "however two days' lunches stand, one press marks or clears both, and no ot
   lunches = [each(Lunch.all), each(Lunch.all)]
   play(() => {
     firm = company.set_up()
-    tour = firm.ann.send(Server.trips.add(firm.to_oslo("Tour", on(2, 6), on(4, 8))))
+    tour = firm.ann.send(Server.trips.add(firm.to_oslo("Tour", feb_at(2, 6), feb_at(4, 8))))
     for i, lunch in lunches {
       if lunch is :on_another_trip | :marked_and_on_another_trip {
-        _ = submitted(firm.ann, day_in(firm.oslo, "Audit", date: 2 + i))
+        _ = submitted(firm.ann, day_in(firm.oslo, "Audit", day: 2 + i))
       }
 
       if lunch is :marked | :marked_and_on_another_trip {
-        firm.ann.send(Server.trips.set_provided(tour, [meal_on(2 + i, :lunch)], true))
+        firm.ann.send(Server.trips.set_provided(tour, [feb_meal(2 + i, :lunch)], true))
       }
     }
 
@@ -193,9 +192,9 @@ test "a traveler submits a trip, withdraws it and deletes it" with test_tabs {
   play(() => {
     firm = company.set_up()
     tab = firm.ann.open_tab("/trips/{firm.ann.send(Server.trips.add(firm.audit()))}")
-    tab.click("Lunch on Mon, Feb 1")
+    tab.click("Lunch on Sun, Feb 1")
     tab.click("Submit for approval")
-    expect tab.is_visible("Waiting") and tab.is_disabled("Lunch on Mon, Feb 1")
+    expect tab.is_visible("Waiting") and tab.is_disabled("Lunch on Sun, Feb 1")
     expect not tab.is_visible("Change the itinerary") and not tab.is_visible("Delete")
     tab.click("Withdraw to change it")
     expect tab.texts(css(".history strong, .history .number"))
@@ -209,14 +208,14 @@ test "a traveler submits a trip, withdraws it and deletes it" with test_tabs {
 test "the list has a traveler's own trips, latest first, and adds them up" with test_tabs {
   play(() => {
     firm = company.set_up()
-    _ = firm.ann.send(Server.trips.add(firm.to_oslo("Fair", at(3, 6), at(3, 22))))
-    _ = firm.ann.send(Server.trips.add(firm.to_oslo("Visit", at(9, 6), at(9, 14))))
+    _ = firm.ann.send(Server.trips.add(firm.to_oslo("Fair", feb_at(3, 6), feb_at(3, 22))))
+    _ = firm.ann.send(Server.trips.add(firm.to_oslo("Visit", feb_at(9, 6), feb_at(9, 14))))
     for traveler in [copy firm.ann, copy firm.pat] { _ = submitted(traveler, firm.audit()) }
     tab = firm.ann.open_tab("/")
     expect tab.texts(css("tbody td")).chunks(4).map(row => row.join(" | ")) == [
-      "Visit Oslo | Feb 9, 2027 | Draft | $40.00",
-      "Fair Oslo | Feb 3, 2027 | Draft | $45.50",
-      "Audit Oslo → Riga | Feb 1 – Feb 3, 2027 | Waiting | $150.75",
+      "Visit Oslo | Feb 9, 2026 | Draft | $40.00",
+      "Fair Oslo | Feb 3, 2026 | Draft | $45.50",
+      "Audit Oslo → Riga | Feb 1 – Feb 3, 2026 | Waiting | $150.75",
     ]
     expect tab.texts(css(".stats dd"))
       == ["$85.50", "2 trips", "$150.75", "1 trip", "$0.00", "0 trips"]
@@ -233,12 +232,12 @@ test "a traveler is told what to do about a provided meal that another claim pay
     firm = company.set_up()
     audit = submitted(firm.ann, firm.audit())
     if is_accepted { approve(firm.pat, audit) }
-    fair = firm.ann.send(Server.trips.add(firm.to_oslo("Fair", at(3, 6), at(3, 22))))
+    fair = firm.ann.send(Server.trips.add(firm.to_oslo("Fair", feb_at(3, 6), feb_at(3, 22))))
     tab = firm.ann.open_tab("/trips/{fair}")
-    tab.click("Lunch on Wed, Feb 3")
+    tab.click("Lunch on Tue, Feb 3")
     expect tab.has_text(css(".summary"), "your claim for Audit pays it")
     expect tab.has_text(css(".summary"), advice) and tab.is_disabled("Submit for approval")
-    tab.click("Lunch on Wed, Feb 3")
+    tab.click("Lunch on Tue, Feb 3")
     tab.click("Submit for approval")
     expect tab.texts(css(".history .number")) == ["$45.50"]
   })
@@ -250,14 +249,12 @@ test "a stop that's added in the middle leaves the others alone, even a retired 
   play(() => {
     firm = company.set_up()
     id = firm.ann.send(Server.trips.add(firm.audit()))
-    var retired = allowance.riga()
+    var retired = riga()
     retired.is_retired = true
-    _ = firm.admin.send(
-      Server.destinations.change(firm.riga, calls.Edit.of(allowance.riga(), retired))
-    )
+    _ = firm.admin.send(Server.destinations.change(firm.riga, calls.Edit.of(riga(), retired)))
     tab = firm.ann.open_tab("/trips/{id}/edit")
     tab.click("Add a stop after stop 1")
-    fill_stop(tab, 2, "osl", "2027-02-02", "09:00")
+    fill_stop(tab, 2, "osl", "2026-02-02", "09:00")
     tab.click("Save")
     expect tab.texts(css(".route strong")) == ["Left", "Oslo", "Oslo", "Riga", "Returned"]
   })

@@ -1,8 +1,8 @@
 import server/scenarios { TestClient }
 import ../share/rates { Amount, Destination }
-import ./allowance { at, slot }
-import ./company { Company, stop }
+import ./company { Company }
 import ./destinations
+import ./helpers/samples { feb_at, feb_meal, riga, stop }
 import ./main { play }
 import ./my_trips
 
@@ -18,13 +18,15 @@ test "a provided meal is taken off once, however often it's marked, and can be p
     id = firm.ann.send(Server.trips.add(firm.audit()))
     expect total(firm.ann, id) == 150.75
     for _ in 0..2 {
-      firm.ann.send(Server.trips.set_provided(id, [slot(1, :dinner), slot(3, :lunch)], true))
+      firm.ann.send(
+        Server.trips.set_provided(id, [feb_meal(1, :dinner), feb_meal(3, :lunch)], true)
+      )
     }
 
     expect total(firm.ann, id) == 93.25
-    firm.ann.send(Server.trips.set_provided(id, [slot(3, :lunch)], false))
+    firm.ann.send(Server.trips.set_provided(id, [feb_meal(3, :lunch)], false))
     expect total(firm.ann, id) == 105.25
-    expect firm.ann.send(Server.trips.set_provided(id, [slot(4, :lunch)], true)) fails e
+    expect firm.ann.send(Server.trips.set_provided(id, [feb_meal(4, :lunch)], true)) fails e
       and e.message.contains("isn't on this trip")
   })
 }
@@ -33,9 +35,12 @@ test "a meal stays provided when the itinerary changes around it" {
   play(() => {
     firm = company.set_up()
     id = firm.ann.send(Server.trips.add(firm.audit()))
-    firm.ann.send(Server.trips.set_provided(id, [slot(1, :dinner)], true))
+    firm.ann.send(Server.trips.set_provided(id, [feb_meal(1, :dinner)], true))
     _ = firm.ann.send(
-      Server.trips.change(id, Edit.of(firm.audit(), firm.to_oslo("Audit", at(1, 6), at(1, 22))))
+      Server.trips.change(
+        id,
+        Edit.of(firm.audit(), firm.to_oslo("Audit", feb_at(1, 6), feb_at(1, 22))),
+      )
     )
     expect total(firm.ann, id) == 40
   })
@@ -45,8 +50,8 @@ test "a mark is dropped when its day leaves the trip" {
   play(() => {
     firm = company.set_up()
     id = firm.ann.send(Server.trips.add(firm.audit()))
-    firm.ann.send(Server.trips.set_provided(id, [slot(3, :lunch)], true))
-    shorter = firm.to_oslo("Audit", at(1, 6), at(1, 22))
+    firm.ann.send(Server.trips.set_provided(id, [feb_meal(3, :lunch)], true))
+    shorter = firm.to_oslo("Audit", feb_at(1, 6), feb_at(1, 22))
     _ = firm.ann.send(Server.trips.change(id, Edit.of(firm.audit(), shorter)))
     _ = firm.ann.send(Server.trips.change(id, Edit.of(shorter, firm.audit())))
     expect total(firm.ann, id) == 150.75
@@ -69,11 +74,11 @@ test "an itinerary that can't be right is refused, with the reason" {
     expect refusal(firm, trip => { trip.stops[0].destination_id = "atlantis" })
       == "Choose a destination."
     expect refusal(firm, trip => { trip.stops[0].destination_id = none }) == "Choose a destination."
-    expect refusal(firm, trip => { trip.stops[0].arrived = at(1, 7, 59) })
+    expect refusal(firm, trip => { trip.stops[0].arrived = feb_at(1, 7, 59) })
       == "Stop 1 is before you left."
-    expect refusal(firm, trip => { trip.stops[1].arrived = at(1, 13) })
+    expect refusal(firm, trip => { trip.stops[1].arrived = feb_at(1, 13) })
       == "Stop 2 is before you reached stop 1."
-    expect refusal(firm, trip => { trip.stops[1].arrived = at(3, 13, 1) })
+    expect refusal(firm, trip => { trip.stops[1].arrived = feb_at(3, 13, 1) })
       == "Stop 2 is after you returned."
     for days in [365, 366] {
       answer = refusal(firm, trip => {
@@ -84,7 +89,7 @@ test "an itinerary that can't be right is refused, with the reason" {
     }
 
     expect refusal(firm, trip => {
-      trip.stops = List.filled_by(101, i => stop(i, firm.oslo, at(2, 9)))
+      trip.stops = List.filled_by(101, i => stop(i, firm.oslo, feb_at(2, 9)))
     }) == "A trip can have up to 100 stops."
   })
 }
@@ -105,7 +110,7 @@ test "a retired destination stays on the trips that have it, and can't be added 
   play(() => {
     firm = company.set_up()
     id = firm.ann.send(Server.trips.add(firm.audit()))
-    retiring = Edit.of(allowance.riga(), Destination { ..allowance.riga(), is_retired: true })
+    retiring = Edit.of(riga(), Destination { ..riga(), is_retired: true })
     _ = firm.admin.send(Server.destinations.change(firm.riga, retiring))
     _ = firm.ann.send(Server.trips.change(id, Edit.of(firm.audit(), Entry {
       ..firm.audit(),
@@ -120,11 +125,11 @@ test "not even an approver or an administrator can see or change someone else's 
   play(() => {
     firm = company.set_up()
     id = firm.ann.send(Server.trips.add(firm.audit()))
-    shorter = Edit.of(firm.audit(), Entry { ..firm.audit(), returned: at(3, 6) })
+    shorter = Edit.of(firm.audit(), Entry { ..firm.audit(), returned: feb_at(3, 6) })
     for other in [copy firm.pat, copy firm.admin] {
       expect other.send(Server.my_trips.one(id)) fails e and e.kind is :not_found
       expect other.send(Server.trips.change(id, shorter)) fails e and e.kind is :not_found
-      expect other.send(Server.trips.set_provided(id, [slot(1, :lunch)], true)) fails e
+      expect other.send(Server.trips.set_provided(id, [feb_meal(1, :lunch)], true)) fails e
         and e.kind is :not_found
     }
   })
