@@ -5,17 +5,17 @@ import server/two_worlds
 import ../share/meals { Slot }
 import ../share/rates { Destination, RateChange }
 import ../share/status { Status }
-import ./account { joined, signed_in }
 import ./answers
-import ./company
 import ./corrections { change_to, correct, discard_it, give_reason }
 import ./destinations
 import ./entry { Entry }
+import ./helpers/clients { invited, joined, signed_in }
+import ./helpers/company
 import ./helpers/samples { feb, feb_at, feb_meal, oslo, stop }
 import ./main { play }
 import ./my_trips
 import ./payroll
-import ./people { invited }
+import ./people
 import ./review { approve, question }
 import ./submitting { seen_by, submitted }
 import ./trips
@@ -82,7 +82,7 @@ test "nobody can tell how a returned or withdrawn trip has been changed, or answ
   two_worlds.run(play, worlds => {
     (admin, ann) = (signed_in("admin"), joined("ann"))
     place = add_place("ann", admin)
-    entered = day_trip("Audit", place, 20)
+    entered = day_trip("Visit", place, 20)
     (withdrawn, returned) =
       (taken_back(:withdrawn, ann, admin, entered), taken_back(:returned, ann, admin, entered))
     _ = worlds.secretly_either(
@@ -120,7 +120,7 @@ test "nobody can tell that a correction has been started, or what's in it" with 
   two_worlds.run(play, worlds => {
     (admin, ann) = (signed_in("admin"), joined("ann"))
     place = add_place("ann", admin)
-    id = submitted(ann, day_trip("Audit", place, 20))
+    id = submitted(ann, day_trip("Visit", place, 20))
     approve(admin, id)
     correct(ann, id)
     _ = worlds.secretly_either(
@@ -147,7 +147,7 @@ fn revise(traveler: TestClient, ids: [Str], change: calls.Edit<Entry>, provided:
 test "deleting a returned trip doesn't show its changes or its answers" with scenarios {
   play(() => {
     firm = company.set_up()
-    entered = day_trip("Audit", firm.oslo, 20)
+    entered = day_trip("Visit", firm.oslo, 20)
     id = taken_back(:returned, firm.ann, firm.admin, entered)
     was = firm.pat.send(Server.review.one(id))
     revise(

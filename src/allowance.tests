@@ -1,5 +1,5 @@
 import ../share/itinerary { Stop }
-import ../share/meals { When, clock_time, usual_hours }
+import ../share/meals { When, usual_hours }
 import ../share/rates { Amount, RateChange, Rates }
 import ./helpers/samples { feb, feb_at, feb_meal, oslo, riga }
 
@@ -9,7 +9,7 @@ fn trip(left: When, stops: [(Str, When)], returned: When) -> Facts {
   places["riga"] = riga()
   route = stops.map(((destination_id, arrived)) => Stop { id: 0, destination_id, arrived })
   Facts {
-    itinerary: Itinerary { purpose: "Audit", left, stops: route, returned },
+    itinerary: Itinerary { purpose: "Visit", left, stops: route, returned },
     places,
     hours: usual_hours,
     provided: [],

@@ -1,7 +1,7 @@
 import test_tabs { css }
 import server/scenarios
-import ./company { Company }
 import ./entry { Entry }
+import ./helpers/company { Company }
 import ./helpers/samples { feb_at, feb_meal, stop }
 import ./main { play }
 import ./my_trips
@@ -14,10 +14,10 @@ test "a traveler answers one question and drops the other meal, and the approver
     with test_tabs {
   play(() => {
     firm = company.set_up()
-    id = submitted(firm.ann, firm.audit())
+    id = submitted(firm.ann, firm.roadshow())
     question(firm.pat, id, [feb_meal(1, :lunch), feb_meal(1, :dinner)])
     tab = firm.ann.open_tab("/")
-    tab.click("Answer the questions about Audit")
+    tab.click("Answer the questions about Roadshow")
     expect tab.texts(css(".questioned")) == ["$25.00 Oslo", "$45.50 Oslo"]
     tab.click("Dinner on Sun, Feb 1")
     expect tab.texts(css(".answer .status")) == ["Needs an answer", "No longer claimed"]
@@ -42,7 +42,7 @@ test "a traveler answers one question and drops the other meal, and the approver
 test "a trip can't be submitted while an answer is typed but not saved" with test_tabs {
   play(() => {
     firm = company.set_up()
-    id = submitted(firm.ann, firm.audit())
+    id = submitted(firm.ann, firm.roadshow())
     question(firm.pat, id, [feb_meal(1, :lunch)])
     tab = firm.ann.open_tab("/trips/{id}")
     tab.click("Lunch on Sun, Feb 1")
@@ -56,7 +56,7 @@ test "a trip can't be submitted while an answer is typed but not saved" with tes
 test "a question that's asked again needs a new answer, or a shorter itinerary" {
   play(() => {
     firm = company.set_up()
-    (id, lunch) = (submitted(firm.ann, firm.audit()), feb_meal(3, :lunch))
+    (id, lunch) = (submitted(firm.ann, firm.roadshow()), feb_meal(3, :lunch))
     question(firm.pat, id, [lunch])
     expect send_in(firm.ann, id) fails e and e.message.contains("Answer each question")
     expect firm.ann.send(Server.answers.write(id, feb_meal(2, :lunch), Edit.of("", "No."))) fails e
@@ -66,8 +66,8 @@ test "a question that's asked again needs a new answer, or a shorter itinerary" 
 
     question(firm.pat, id, [lunch])
     expect send_in(firm.ann, id) fails e and e.message.contains("Answer each question")
-    _ = firm.ann.send(Server.trips.change(id, Edit.of(firm.audit(), Entry {
-      ..firm.audit(),
+    _ = firm.ann.send(Server.trips.change(id, Edit.of(firm.roadshow(), Entry {
+      ..firm.roadshow(),
       returned: feb_at(3, 11),
     })))
 
@@ -78,7 +78,7 @@ test "a question that's asked again needs a new answer, or a shorter itinerary" 
 test "a question about a meal that wasn't claimed still needs an answer" {
   play(() => {
     firm = company.set_up()
-    id = firm.ann.send(Server.trips.add(firm.audit()))
+    id = firm.ann.send(Server.trips.add(firm.roadshow()))
     firm.ann.send(Server.trips.set_provided(id, [feb_meal(1, :lunch)], true))
     send_in(firm.ann, id)
     question(firm.pat, id, [feb_meal(1, :lunch)])
@@ -89,7 +89,7 @@ test "a question about a meal that wasn't claimed still needs an answer" {
 test "deleting a returned trip doesn't erase its questions" {
   play(() => {
     firm = company.set_up()
-    id = submitted(firm.ann, firm.audit())
+    id = submitted(firm.ann, firm.roadshow())
     question(firm.pat, id, [feb_meal(1, :lunch)])
     firm.ann.send(Server.submitting.delete(seen_by(firm.ann, id)))
     kept = firm.pat.send(Server.review.one(id))
@@ -100,7 +100,7 @@ test "deleting a returned trip doesn't erase its questions" {
 test "a questioned meal that was dropped needs an answer before it's claimed again" with test_tabs {
   play(() => {
     firm = company.set_up()
-    id = submitted(firm.ann, firm.audit())
+    id = submitted(firm.ann, firm.roadshow())
     question(firm.pat, id, [feb_meal(1, :dinner)])
     (tab, dinner) = (firm.ann.open_tab("/trips/{id}"), "Dinner on Sun, Feb 1")
     for label in [dinner, "Submit for approval", "Withdraw to change it", dinner] {
@@ -117,8 +117,8 @@ test "a questioned meal that was dropped needs an answer before it's claimed aga
 }
 
 // Submits a second trip that pays the dinner, with an answer if it needs one.
-fn submit_evening(firm: Company) -> Text {
-  id = firm.ann.send(Server.trips.add(firm.to_oslo("Evening", feb_at(1, 18), feb_at(1, 20))))
+fn submit_supper(firm: Company) -> Text {
+  id = firm.ann.send(Server.trips.add(firm.to_oslo("Supper", feb_at(1, 18), feb_at(1, 20))))
   for open in firm.ann.send(Server.my_trips.one(id)).questions {
     _ = firm.ann.send(Server.answers.write(id, open.answer.slot, Edit.of("", "I paid.")))
   }
@@ -130,9 +130,9 @@ fn submit_evening(firm: Company) -> Text {
 test "moving a questioned meal to another trip doesn't count as giving it up" {
   play(() => {
     firm = company.set_up()
-    id = submitted(firm.ann, firm.audit())
+    id = submitted(firm.ann, firm.roadshow())
     question(firm.pat, id, [feb_meal(1, :dinner)])
-    _ = submit_evening(firm)
+    _ = submit_supper(firm)
     expect send_in(firm.ann, id) fails e and e.message.contains("Answer each question")
   })
 }
@@ -140,13 +140,13 @@ test "moving a questioned meal to another trip doesn't count as giving it up" {
 test "a meal that was given up needs an answer if it later turns up on another trip" {
   play(() => {
     firm = company.set_up()
-    (id, dinner) = (submitted(firm.ann, firm.audit()), feb_meal(1, :dinner))
+    (id, dinner) = (submitted(firm.ann, firm.roadshow()), feb_meal(1, :dinner))
     question(firm.pat, id, [dinner])
     firm.ann.send(Server.trips.set_provided(id, [dinner], true))
     send_in(firm.ann, id)
     firm.ann.send(Server.submitting.withdraw(seen_by(firm.ann, id)))
     firm.ann.send(Server.trips.set_provided(id, [dinner], false))
-    _ = submit_evening(firm)
+    _ = submit_supper(firm)
     expect send_in(firm.ann, id) fails e and e.message.contains("Answer each question")
   })
 }
@@ -167,7 +167,7 @@ test "an approver never reads that a questioned meal is claimed for less than it
   set_time_limit(5m)
   play(() => {
     firm = company.set_up()
-    id = submitted(firm.ann, firm.to_oslo("Audit", feb_at(1, 6), feb_at(1, 22)))
+    id = submitted(firm.ann, firm.to_oslo("Roadshow", feb_at(1, 6), feb_at(1, 22)))
     for round in rounds {
       has_dinner =
         firm.pat.send(Server.review.one(id)).statement.line(feb_meal(1, :dinner)) is not none
@@ -195,13 +195,13 @@ test "an approver never reads that a questioned meal is claimed for less than it
 // Returns the second trip's id, if it submits one.
 fn change_dinner(firm: Company, id: Str, dinner: Dinner) -> Text? {
   var entered =
-    firm.to_oslo("Audit", feb_at(1, 6), feb_at(1, if dinner is :at_home { 18 } else { 22 }))
+    firm.to_oslo("Roadshow", feb_at(1, 6), feb_at(1, if dinner is :at_home { 18 } else { 22 }))
   if dinner is :in_riga { entered.stops = [stop(1, firm.riga, feb_at(1, 6))] }
   was = firm.ann.send(Server.my_trips.one(id)).entered
   _ = firm.ann.send(Server.trips.change(id, Edit.of(was, entered)))
   firm.ann.send(Server.trips.set_provided(id, [feb_meal(1, :dinner)], dinner is :provided))
   if dinner is not :on_second_trip { return none }
-  submit_evening(firm)
+  submit_supper(firm)
 }
 
 // Each thread ends with the traveler's reply, which has words unless the meal was given up.

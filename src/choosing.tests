@@ -3,9 +3,9 @@ import test_tabs { BrowserTab, css }
 import unicode
 import server/scenarios
 import ../share/rates { Destination, Rates }
-import ./account { signed_in }
-import ./company { Company }
 import ./destinations
+import ./helpers/clients { signed_in }
+import ./helpers/company { Company }
 import ./helpers/samples { day_in, oslo }
 import ./main { play }
 import ./my_trips
@@ -39,7 +39,7 @@ test "a destination is first for its whole name, though 100 others have that in 
     _ = add_country(firm, "USA")
     add_cities(firm, "USA")
     tab = firm.ann.open_tab("/trips/new")
-    tab.type("What was the trip for?", "Audit")
+    tab.type("What was the trip for?", "Visit")
     for date in ["Left on", "Arrived on, stop 1", "Returned on"] { tab.type(date, "2026-02-02") }
     for hour in ["Left at", "Arrived at, stop 1"] { tab.type(hour, "06:00") }
     tab.type("Returned at", "22:00")
@@ -90,7 +90,7 @@ test "each destination is first for its name, in capitals or not, whatever else 
     for i, padded in names {
       name = padded.trim()
       for typed in [Text(name), unicode.upper(name), unicode.lower(name), "{name} "] {
-        trip = firm.ann.send(Server.trips.add(firm.audit()))
+        trip = firm.ann.send(Server.trips.add(firm.roadshow()))
         tab.visit("/trips/{trip}/edit")
         tab.type("Stop 1", typed)
         expect offered(tab).first() == name
@@ -108,7 +108,7 @@ test "typing the name that a stop already has keeps it" with test_tabs {
     firm = company.set_up()
     usa = add_country(firm, "USA")
     add_cities(firm, "USA")
-    trip = firm.ann.send(Server.trips.add(day_in(usa, "Audit")))
+    trip = firm.ann.send(Server.trips.add(day_in(usa, "Visit")))
     tab = firm.ann.open_tab("/trips/{trip}/edit")
     for typed in ["US", "USA"] { tab.type("Stop 1", typed) }
     expect offered(tab)[0] == "USA"

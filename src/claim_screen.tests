@@ -1,10 +1,10 @@
 // An approver reviews a claim, through the page.
 import test_tabs { css }
 import server/scenarios { wait }
-import ./company
+import ./helpers/company
 import ./helpers/samples { feb_meal }
 import ./main { play }
-import ./submitting { raise_lunch, seen_by, send_in, submitted }
+import ./submitting { seen_by, send_in, submitted }
 import ./trip_screen { Detour, make_detour }
 import ./trips
 
@@ -13,7 +13,7 @@ with scenarios
 test "an approver reads a claim and accepts it, and the traveler's screen follows" with test_tabs {
   play(() => {
     firm = company.set_up()
-    id = firm.ann.send(Server.trips.add(firm.audit()))
+    id = firm.ann.send(Server.trips.add(firm.roadshow()))
     firm.ann.send(Server.trips.set_provided(id, [feb_meal(2, :dinner)], true))
     send_in(firm.ann, id)
     (tab, anns_tab) = (firm.pat.open_tab("/claims/{id}"), firm.ann.open_tab("/trips/{id}"))
@@ -30,7 +30,7 @@ test "an approver reads a claim and accepts it, and the traveler's screen follow
 test "an approver returns a claim with just the meals that they chose" with test_tabs {
   play(() => {
     firm = company.set_up()
-    id = submitted(firm.ann, firm.audit())
+    id = submitted(firm.ann, firm.roadshow())
     tab = firm.pat.open_tab("/claims/{id}")
     for meal in ["Dinner on Mon, Feb 2", "Lunch on Mon, Feb 2", "Lunch on Sun, Feb 1"] {
       tab.click(meal)
@@ -53,7 +53,7 @@ test "an approver's unsent questions are still there after a detour" with test_t
   detour = each(Detour.reload, Detour.link_and_back)
   play(() => {
     firm = company.set_up()
-    tab = firm.pat.open_tab("/claims/{submitted(firm.ann, firm.audit())}")
+    tab = firm.pat.open_tab("/claims/{submitted(firm.ann, firm.roadshow())}")
     for meal in ["Lunch on Sun, Feb 1", "Dinner on Mon, Feb 2"] {
       tab.click(meal)
       tab.type("Question about {meal}", "{meal}?")
@@ -69,7 +69,7 @@ test "an approver's unsent questions are still there after a detour" with test_t
 test "unsent questions outlast a withdrawal, and Return is stopped once" with test_tabs {
   play(() => {
     firm = company.set_up()
-    id = submitted(firm.ann, firm.audit())
+    id = submitted(firm.ann, firm.roadshow())
     tab = firm.pat.open_tab("/claims/{id}")
     tab.click("Lunch on Sun, Feb 1")
     tab.type("Question about Lunch on Sun, Feb 1", "On the plane?")
@@ -87,11 +87,11 @@ test "unsent questions outlast a withdrawal, and Return is stopped once" with te
 test "Accept is stopped once if the claim was swapped while it was on the screen" with test_tabs {
   play(() => {
     firm = company.set_up()
-    id = submitted(firm.ann, firm.audit())
+    id = submitted(firm.ann, firm.roadshow())
     tab = firm.pat.open_tab("/claims/{id}")
     firm.ann.send(Server.submitting.withdraw(seen_by(firm.ann, id)))
     wait(15s)
-    raise_lunch(firm)
+    firm.raise_lunch()
     send_in(firm.ann, id)
     wait(15s)
     tab.click("Accept the claim")
@@ -104,7 +104,7 @@ test "Accept is stopped once if the claim was swapped while it was on the screen
 test "an approver's own claim has no buttons, and a traveler can't open it" with test_tabs {
   play(() => {
     firm = company.set_up()
-    id = submitted(firm.pat, firm.audit())
+    id = submitted(firm.pat, firm.roadshow())
     tab = firm.pat.open_tab("/claims/{id}")
     expect not tab.is_visible("Accept the claim") and tab.is_disabled("Lunch on Sun, Feb 1")
     expect firm.ann.open_tab("/claims/{id}").is_visible("Only approvers can review claims.")

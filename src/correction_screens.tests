@@ -178,7 +178,7 @@ test "a traveler's sum and the month's may be negative, and nothing is carried f
 fn earlier_and_hosted() -> BrowserTab {
   (firm, audit) = accepted_audit()
   correct(firm.ann, audit)
-  change_to(firm.ann, audit, Entry { ..day_in(firm.oslo, "Audit"), left: feb_at(2, 5) })
+  change_to(firm.ann, audit, Entry { ..firm.audit(), left: feb_at(2, 5) })
   tab = firm.ann.open_tab("/trips/{audit}")
   tab.click("Dinner on Mon, Feb 2")
   tab

@@ -1,17 +1,14 @@
 import server/scenarios { TestClient, day, move_clock }
-import ../share/meals { Meal, Slot, When, clock_time }
-import ../share/policy { first_policy }
+import ../share/meals { Slot, clock_time }
 import ../share/rates { Amount, Destination, Rates }
 import ./account
 import ./answers
-import ./company { Company }
-import ./destinations
 import ./entry { Entry }
-import ./helpers/samples { date_at, day_in, feb_at, feb_meal, oslo, stop }
+import ./helpers/clients { invited }
+import ./helpers/company { Company }
+import ./helpers/samples { date_at, day_in, feb_at, feb_meal, stop }
 import ./main { play }
-import ./office
 import ./payroll { sheet_rows }
-import ./people { invited }
 import ./review { approve, question }
 import ./submitting { seen_by, send_in, submitted }
 import ./trips { total }
@@ -22,7 +19,7 @@ with scenarios
 pub fn accepted_audit() -> (Company, Text) {
   move_clock(day * 30)
   firm = company.set_up()
-  audit = submitted(firm.ann, day_in(firm.oslo, "Audit"))
+  audit = submitted(firm.ann, firm.audit())
   approve(firm.pat, audit)
   move_clock(day)
   (firm, audit)
@@ -130,10 +127,8 @@ test "a correction keeps its hours and its meals' rates, and other meals take th
       rates: Rates { breakfast: 20, lunch: 30, dinner: 50 },
     }
 
-    _ = firm.admin.send(Server.destinations.change(firm.oslo, Edit.of(oslo(), dearer)))
-    var earlier = copy first_policy
-    earlier.hours.breakfast = clock_time(5, 0)
-    _ = firm.admin.send(Server.office.set_policy(Edit.of(first_policy, earlier)))
+    firm.change_destination(firm.oslo, place => { place = dearer })
+    firm.change_policy(it => { it.hours.breakfast = clock_time(5, 0) })
 
     correct(firm.ann, audit)
     give_reason(firm.ann, audit)
@@ -143,10 +138,7 @@ test "a correction keeps its hours and its meals' rates, and other meals take th
     expect total(firm.ann, audit) == 105.50
     change_to(firm.ann, audit, day_in(firm.riga, "Audit"))
     expect total(firm.ann, audit) == 40.25
-    change_to(firm.ann, audit, Entry {
-      ..day_in(firm.oslo, "Audit"),
-      stops: [stop(9, firm.oslo, feb_at(2, 6))],
-    })
+    change_to(firm.ann, audit, Entry { ..firm.audit(), stops: [stop(9, firm.oslo, feb_at(2, 6))] })
 
     expect_refused(firm.ann, audit, "Nothing has changed")
   })
@@ -175,7 +167,7 @@ test "a correction with no edits gains the meals that another trip has let go" {
 test "a mark that clashes with an accepted claim waits until that claim's correction is accepted" {
   play(() => {
     (firm, audit) = accepted_audit()
-    evening = firm.ann.send(Server.trips.add(firm.to_oslo("Evening", feb_at(2, 18), feb_at(3, 8))))
+    evening = firm.ann.send(Server.trips.add(firm.evening()))
     firm.ann.send(Server.trips.set_provided(evening, [feb_meal(2, :dinner)], true))
     expect_refused(firm.ann, evening, "Correct Audit")
     correct_dinner(firm, audit)
@@ -205,7 +197,7 @@ test "a discarded correction leaves the accepted version, and the next begins as
 
     correct(firm.ann, audit)
     afresh = firm.ann.send(Server.my_trips.one(audit))
-    expect afresh.status is :draft and afresh.entered == day_in(firm.oslo, "Audit")
+    expect afresh.status is :draft and afresh.entered == firm.audit()
   })
 }
 
@@ -351,11 +343,9 @@ test "a correction may come to nothing, and a question about a meal that it drop
 test "a correction needs an answer for a meal that it keeps, if that's been questioned since" {
   play(() => {
     (firm, audit) = accepted_audit()
-    evening = submitted(firm.ann, firm.to_oslo("Evening", feb_at(2, 18), feb_at(3, 8)))
+    evening = submitted(firm.ann, firm.evening())
     question(firm.pat, evening, [feb_meal(2, :dinner)])
-    var later = copy first_policy
-    later.hours.dinner = clock_time(23, 0)
-    _ = firm.admin.send(Server.office.set_policy(Edit.of(first_policy, later)))
+    firm.change_policy(it => { it.hours.dinner = clock_time(23, 0) })
     expect words_shown(firm.ann, audit).is_empty()
     expect submit_correction(firm.ann, audit, day_in(firm.oslo, "Stocktake")) fails e
       and e.message.contains("Answer each question")
@@ -367,7 +357,7 @@ test "a correction needs an answer for a meal that it keeps, if that's been ques
 test "a correction shows what's been said about a meal that it drops" {
   play(() => {
     (firm, audit) = accepted_audit()
-    evening = submitted(firm.ann, firm.to_oslo("Evening", feb_at(2, 18), feb_at(3, 8)))
+    evening = submitted(firm.ann, firm.evening())
     question(firm.pat, evening, [feb_meal(2, :dinner)])
     submit_correction(firm.ann, audit, firm.to_oslo("Audit", feb_at(2, 6), feb_at(2, 17)))
     expect words_shown(firm.ann, audit) == ["Wasn't this provided?"]

@@ -3,10 +3,11 @@ import random
 import tasks
 import test_tabs { css }
 import server/scenarios { TestClient, anonymous, checkpoint, kill, start, wait }
-import ./account { mailed_code, signed_in }
+import ./account
+import ./helpers/clients { id_of, invited, mailed_code, signed_in }
 import ./helpers/samples { pick }
 import ./main { play }
-import ./people { id_of, invited }
+import ./people
 import ./reset
 import ./roles { Role }
 

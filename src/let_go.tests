@@ -1,12 +1,12 @@
 // What the screens say of a meal that was left to another claim, which may since have let it go.
 import test_tabs { BrowserTab, css }
 import server/scenarios
-import ./company { Company }
 import ./corrections { correct, submit_correction }
+import ./helpers/company { Company }
 import ./helpers/samples { day_in, feb_at, feb_meal }
 import ./main { play }
 import ./my_trips
-import ./overlaps { evening, withdraw }
+import ./overlaps { withdraw }
 import ./review { approve, question }
 import ./submitting { seen_by, send_in, submitted }
 import ./trips
@@ -26,8 +26,8 @@ fn expect_past_tense(tab: BrowserTab) {
 
 // Ann's Evening leaves its dinner to her Audit, which she then deletes. This gives Evening's id.
 fn evening_left_short(firm: Company) -> Text {
-  audit = submitted(firm.ann, day_in(firm.oslo, "Audit"))
-  id = submitted(firm.ann, evening(firm))
+  audit = submitted(firm.ann, firm.audit())
+  id = submitted(firm.ann, firm.evening())
   expect to_claim(firm.ann.open_tab("/trips/{id}")).is_empty()
   withdraw(firm.ann, audit)
   firm.ann.send(Server.submitting.delete(seen_by(firm.ann, audit)))
@@ -85,7 +85,7 @@ test "an accepted claim names that dinner until a correction has it" with test_t
 test "a waiting correction names a meal that only its own accepted version calls provided" {
   play(() => {
     firm = company.set_up()
-    ids = [day_in(firm.oslo, "Audit"), evening(firm)].map(it => firm.ann.send(Server.trips.add(it)))
+    ids = [firm.audit(), firm.evening()].map(it => firm.ann.send(Server.trips.add(it)))
     for id in ids {
       firm.ann.send(Server.trips.set_provided(id, [feb_meal(2, :dinner)], true))
       send_in(firm.ann, id)
@@ -162,8 +162,8 @@ test "each screen says only what's so of the dinner, and Ann is told just when s
   (stage, fate) = (each(Stage.all), each(Fate.all))
   play(() => {
     firm = company.set_up()
-    audit = submitted(firm.ann, day_in(firm.oslo, "Audit"))
-    id = submitted(firm.ann, evening(firm))
+    audit = submitted(firm.ann, firm.audit())
+    id = submitted(firm.ann, firm.evening())
     bring_to(stage, firm, id)
     meet(fate, firm, audit)
     due: List<Text> = if fate.is_held { [] } else { ["Dinner on Mon, Feb 2"] }

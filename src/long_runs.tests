@@ -11,10 +11,10 @@ import ../share/rates { Amount, Destination, RateChange, Rates }
 import ../share/statement { Line }
 import ../share/status { Status }
 import ./answers
-import ./company
 import ./corrections
 import ./destinations
 import ./entry { Entry }
+import ./helpers/company
 import ./helpers/samples { feb, feb_at, feb_meal, pick, stop }
 import ./main { play }
 import ./model { Journey, Model, Person, Plan, Request, Row, Tariff, Visit, total_of }
@@ -439,7 +439,7 @@ fn Run.entry(self, plan: Plan) -> Entry {
     stop(i, @places[plan.visits[i].place], time_of(plan.visits[i].arrived))
   })
 
-  Entry { purpose: "Audit", left: time_of(plan.left), stops, returned: time_of(plan.returned) }
+  Entry { purpose: "Visit", left: time_of(plan.left), stops, returned: time_of(plan.returned) }
 }
 
 fn Run.lines(self, rows: [Row]) -> List<Line> {
@@ -460,7 +460,7 @@ fn Run.card(
 ) -> List<Overlap> {
   @model.card(trip, plan, rows, is_for_approver).map(line => Overlap {
     id: @ids[line.number],
-    purpose: "Audit",
+    purpose: "Visit",
     left: time_of(line.plan.left),
     returned: time_of(line.plan.returned),
     status: line.status,

@@ -1,18 +1,15 @@
 // A meal that one trip shows as provided isn't paid on another, whatever the first one's status.
-import calls { Edit }
 import test_tabs { css }
 import server/scenarios { TestClient }
 import ../share/meals { clock_time }
-import ../share/policy { first_policy }
 import ../share/status { Status }
-import ./account { joined }
-import ./company { Company }
 import ./corrections { answer_on, change_to, correct, discard_it, give_reason }
-import ./helpers/samples { day_in, feb_at, feb_meal }
+import ./helpers/clients { joined }
+import ./helpers/company { Company }
+import ./helpers/samples { feb_at, feb_meal }
 import ./main { play }
 import ./my_trips
-import ./office
-import ./overlaps { evening, withdraw }
+import ./overlaps { withdraw }
 import ./review { approve, question }
 import ./submitting { quoted_to, seen_by, send_in, submitted }
 import ./trips { total }
@@ -25,7 +22,7 @@ fn mark_dinner(traveler: TestClient, id: Str, is_provided: Bool = true) {
 
 // A draft of Ann's, which has its dinner marked as provided.
 fn hosted_audit(firm: Company) -> Text {
-  id = firm.ann.send(Server.trips.add(day_in(firm.oslo, "Audit")))
+  id = firm.ann.send(Server.trips.add(firm.audit()))
   mark_dinner(firm.ann, id)
   id
 }
@@ -40,7 +37,7 @@ test "a dinner that was provided isn't paid elsewhere when its claim is returned
     firm = company.set_up()
     audit = hosted_audit(firm)
     send_in(firm.ann, audit)
-    id = firm.ann.send(Server.trips.add(evening(firm)))
+    id = firm.ann.send(Server.trips.add(firm.evening()))
     expect total(firm.ann, audit) == 40 and total(firm.ann, id) == 15
     question(firm.pat, audit, [feb_meal(2, :lunch)])
     expect send_in(firm.ann, id) fails e and e.message == marked_on_audit
@@ -64,14 +61,14 @@ test "a mark on a draft or a withdrawn trip holds up its own traveler, for as lo
   (was_submitted, remedy) = (each(false, true), each(Remedy.all))
   play(() => {
     (firm, bo) = (company.set_up(), joined("bo"))
-    (id, audit) = (firm.ann.send(Server.trips.add(evening(firm))), hosted_audit(firm))
+    (id, audit) = (firm.ann.send(Server.trips.add(firm.evening())), hosted_audit(firm))
     if was_submitted {
       send_in(firm.ann, audit)
       withdraw(firm.ann, audit)
     }
 
     expect send_in(firm.ann, id) fails e and e.message == marked_on_audit
-    expect total(bo, submitted(bo, evening(firm))) == 60.50
+    expect total(bo, submitted(bo, firm.evening())) == 60.50
     match remedy {
       :clear_the_mark => mark_dinner(firm.ann, audit, is_provided: false)
       :delete_the_trip => firm.ann.send(Server.submitting.delete(seen_by(firm.ann, audit)))
@@ -87,7 +84,7 @@ test "a mark on a draft or a withdrawn trip holds up its own traveler, for as lo
 test "a later mark leaves a submitted claim alone, and holds up its correction" {
   play(() => {
     firm = company.set_up()
-    id = submitted(firm.ann, evening(firm))
+    id = submitted(firm.ann, firm.evening())
     before = firm.pat.send(Server.review.one(id))
     _ = hosted_audit(firm)
     expect firm.pat.send(Server.review.one(id)) == before
@@ -114,15 +111,15 @@ test "a correction's mark counts while it's open, by the hours that the correcti
     audit = submitted(firm.ann, firm.to_oslo("Audit", feb_at(2, 6), feb_at(2, 17)))
     approve(firm.pat, audit)
     correct(firm.ann, audit)
-    change_to(firm.ann, audit, day_in(firm.oslo, "Audit"))
+    change_to(firm.ann, audit, firm.audit())
     mark_dinner(firm.ann, audit)
     give_reason(firm.ann, audit)
     if status is not :draft { send_in(firm.ann, audit) }
     if status is :returned { question(firm.pat, audit, [feb_meal(2, :lunch)]) }
     if status is :withdrawn { withdraw(firm.ann, audit) }
-    dine_after_the_audit(firm)
+    firm.change_policy(it => { it.hours.dinner = clock_time(23, 0) })  // after Audit's return
 
-    id = firm.ann.send(Server.trips.add(evening(firm)))
+    id = firm.ann.send(Server.trips.add(firm.evening()))
     expect send_in(firm.ann, id) fails e
       and e.message.contains(
         "Dinner on 2026-02-02 is marked as provided on your correction of Audit."
@@ -133,25 +130,19 @@ test "a correction's mark counts while it's open, by the hours that the correcti
   })
 }
 
-fn dine_after_the_audit(firm: Company) {
-  var later = copy first_policy
-  later.hours.dinner = clock_time(23, 0)
-  _ = firm.admin.send(Server.office.set_policy(Edit.of(first_policy, later)))
-}
-
 test "a mark that a new meal hour has taken off its screen holds nothing up" {
   play(() => {
     firm = company.set_up()
     _ = hosted_audit(firm)
-    dine_after_the_audit(firm)
-    expect total(firm.ann, submitted(firm.ann, evening(firm))) == 60.50
+    firm.change_policy(it => { it.hours.dinner = clock_time(23, 0) })  // after Audit's return
+    expect total(firm.ann, submitted(firm.ann, firm.evening())) == 60.50
   })
 }
 
 test "a screen that was opened before the mark was made can't submit its meal" {
   play(() => {
     firm = company.set_up()
-    seen = quoted_to(firm.ann, firm.ann.send(Server.trips.add(evening(firm))))
+    seen = quoted_to(firm.ann, firm.ann.send(Server.trips.add(firm.evening())))
     _ = hosted_audit(firm)
     expect firm.ann.send(Server.submitting.submit(seen)) fails e and e.message == marked_on_audit
   })

@@ -1,8 +1,7 @@
 import test_tabs { css }
 import server/scenarios
-import ./account { signed_in }
+import ./helpers/clients { invited, signed_in }
 import ./main { play }
-import ./people { invited }
 
 test "an administrator moves lunch, and a traveler's open screen follows"
     with scenarios, test_tabs {

@@ -1,17 +1,13 @@
 // The card of overlapping trips, through the page.
-import calls { Edit }
 import test_tabs { BrowserTab, css }
 import server/scenarios { TestClient }
-import ../share/meals { MealHours, When, clock_time }
-import ../share/policy { Policy, first_policy }
-import ./account { joined }
-import ./company { Company }
+import ../share/meals { clock_time }
 import ./corrections { accepted_audit, change_to, correct, discard_it, submit_correction }
-import ./entry { Entry }
+import ./helpers/clients { joined }
+import ./helpers/company { Company }
 import ./helpers/samples { day_in, feb_at, feb_meal }
 import ./main { play }
 import ./my_trips
-import ./office
 import ./review { approve, question }
 import ./submitting { seen_by, submitted }
 import ./trips { total }
@@ -36,8 +32,6 @@ fn card_on_both(firm: Company, id: Str) -> List<Text> {
   lines
 }
 
-pub fn evening(firm: Company) -> Entry { firm.to_oslo("Evening", feb_at(2, 18), feb_at(3, 8)) }
-
 pub fn withdraw(traveler: TestClient, id: Str) {
   traveler.send(Server.submitting.withdraw(seen_by(traveler, id)))
 }
@@ -57,7 +51,7 @@ test "an approver goes from a claim to the one that it overlaps, and sees its st
   set_time_limit(2m)
   play(() => {
     (firm, audit) = accepted_audit()
-    id = submitted(firm.ann, evening(firm))
+    id = submitted(firm.ann, firm.evening())
     tab = firm.pat.open_tab("/claims/{id}")
     expect card(tab) == [audit_line]
     tab.click("Audit")
@@ -75,7 +69,7 @@ test "an approver's card has a trip as it was last submitted, and no draft" with
   set_time_limit(2m)
   play(() => {
     (firm, audit) = accepted_audit()
-    id = firm.ann.send(Server.trips.add(evening(firm)))
+    id = firm.ann.send(Server.trips.add(firm.evening()))
     tab = firm.pat.open_tab("/claims/{audit}")
     expect card(tab).is_empty()
     submitting.send_in(firm.ann, id)
@@ -93,7 +87,7 @@ test "an approver isn't told that a withdrawn trip was deleted" with test_tabs {
   set_time_limit(2m)
   play(() => {
     (firm, audit) = accepted_audit()
-    id = submitted(firm.ann, evening(firm))
+    id = submitted(firm.ann, firm.evening())
     withdraw(firm.ann, id)
     tab = firm.pat.open_tab("/claims/{audit}")
     expect card(tab) == [evening_line("Withdrawn")]
@@ -106,7 +100,7 @@ test "a draft and an accepted trip list each other, until the draft is deleted" 
   set_time_limit(2m)
   play(() => {
     (firm, audit) = accepted_audit()
-    id = firm.ann.send(Server.trips.add(evening(firm)))
+    id = firm.ann.send(Server.trips.add(firm.evening()))
     tab = firm.ann.open_tab("/trips/{id}")
     expect card(tab) == [audit_line]
     tab.click("Audit")
@@ -184,9 +178,7 @@ test "trips overlap if they list the same meal, though their times are apart" wi
   play(() => {
     (firm, _) = accepted_audit()
     dawn = submitted(firm.ann, firm.to_oslo("Dawn", feb_at(5, 6), feb_at(5, 7, 30)))
-    hours = MealHours { ..first_policy.hours, breakfast: clock_time(8, 0) }
-    later = Edit.of(first_policy, Policy { ..first_policy, hours })
-    _ = firm.admin.send(Server.office.set_policy(later))
+    firm.change_policy(it => { it.hours.breakfast = clock_time(8, 0) })
     id = firm.ann.send(Server.trips.add(firm.to_oslo("Morning", feb_at(5, 7, 45), feb_at(5, 13))))
     tab = firm.ann.open_tab("/trips/{id}")
     expect tab.texts(css(".total, .sums dt")) == ["$25.00", "Away for 2 meals", "1 on another trip"]
@@ -201,7 +193,7 @@ test "a traveler sees a returned correction as they've changed it, until it's di
   set_time_limit(2m)
   play(() => {
     (firm, audit) = accepted_audit()
-    id = submitted(firm.ann, evening(firm))
+    id = submitted(firm.ann, firm.evening())
     submit_correction(firm.ann, audit, day_in(firm.oslo, "Stocktake"))
     question(firm.pat, audit, [feb_meal(2, :lunch)])
     change_to(firm.ann, audit, firm.to_oslo("Count", feb_at(2, 5), feb_at(2, 18, 30)))
@@ -225,7 +217,7 @@ test "a correction's line leaves out a meal that another trip also said was prov
     (firm, audit) = accepted_audit()
     corrections.correct_dinner(firm, audit)
     approve(firm.pat, audit)
-    id = firm.ann.send(Server.trips.add(evening(firm)))
+    id = firm.ann.send(Server.trips.add(firm.evening()))
     firm.ann.send(Server.trips.set_provided(id, [feb_meal(2, :dinner)], true))
     submitting.send_in(firm.ann, id)
     correct(firm.ann, audit)
@@ -254,8 +246,8 @@ test "an unsent question stays with its claim when an approver follows the card"
   set_time_limit(2m)
   play(() => {
     firm = company.set_up()
-    _ = submitted(firm.ann, day_in(firm.oslo, "Audit"))
-    tab = firm.pat.open_tab("/claims/{submitted(firm.ann, evening(firm))}")
+    _ = submitted(firm.ann, firm.audit())
+    tab = firm.pat.open_tab("/claims/{submitted(firm.ann, firm.evening())}")
     tab.click("Dinner on Mon, Feb 2")
     tab.type("Question about Dinner on Mon, Feb 2", "Is this the audit's?")
     tab.click("Audit")

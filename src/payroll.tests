@@ -1,14 +1,12 @@
-import calls { Edit, Seen }
+import calls { Seen }
 import test_tabs { css }
 import server/private_rows { Private }
 import server/saved_state { fake_tx }
 import server/scenarios { TestClient, anonymous, checkpoint, move_clock }
-import ../share/policy { Policy, first_policy }
-import ./company { Company }
+import ./helpers/company { Company }
 import ./helpers/samples { feb_at, feb_meal, oslo }
 import ./main { play }
 import ./my_trips
-import ./office
 import ./pricing
 import ./records { Claim, Step, Trip }
 import ./review { Submission, approve }
@@ -21,7 +19,7 @@ with scenarios
 // Ann has two accepted claims and one that's waiting, and Pat has one that's accepted.
 fn busy_month() -> Company {
   firm = company.set_up()
-  approve(firm.pat, submitted(firm.ann, firm.audit()))
+  approve(firm.pat, submitted(firm.ann, firm.roadshow()))
   approve(firm.admin, submitted(firm.pat, firm.to_oslo("=Board", feb_at(5, 18), feb_at(5, 22))))
   approve(firm.pat, submitted(firm.ann, firm.to_oslo("Visit", feb_at(9, 6), feb_at(9, 14))))
   _ = submitted(firm.ann, firm.to_oslo("Fair", feb_at(13, 9), feb_at(13, 14)))
@@ -54,7 +52,7 @@ test "the sheet has the same claims, runs no formula, and is only for approvers"
       "Traveler,Email,Trip,Accepted on,Accepted by,Amount,Currency,Left on,Returned on,Reference,Version\r\n"
     )
     expect sheet_rows(firm.pat, "2027-03") == [
-      "ann,ann@example.com,Audit,2027-03-01,pat,150.75,USD,2026-02-01,2026-02-03,{anns[0].id},1",
+      "ann,ann@example.com,Roadshow,2027-03-01,pat,150.75,USD,2026-02-01,2026-02-03,{anns[0].id},1",
       "pat,pat@example.com,'=Board,2027-03-01,Admin,45.50,USD,2026-02-05,2026-02-05,{pats[0].id},1",
       "ann,ann@example.com,Visit,2027-03-01,pat,40.00,USD,2026-02-09,2026-02-09,{anns[1].id},1",
     ]
@@ -141,23 +139,18 @@ test "a month closes at midnight UTC, wherever the office is or moves to" {
   play(() => {
     set_clock("2027-03-31T23:00:00Z")
     (firm, march) = (company.set_up(), month_named("2027-03"))
-    at_home = Policy { ..first_policy, zone: home }
-    _ = firm.admin.send(Server.office.set_policy(Edit.of(first_policy, at_home)))
-    audit = submitted(firm.ann, firm.audit())
+    firm.change_policy(it => { it.zone = home })
+    roadshow = submitted(firm.ann, firm.roadshow())
     visit = submitted(firm.ann, firm.to_oslo("Visit", feb_at(9, 6), feb_at(9, 14)))
 
     set_clock("2027-03-31T23:59:58Z")
-    approve(firm.pat, audit)
+    approve(firm.pat, roadshow)
     closing = firm.pat.send(Server.payroll.for_month(none))
     expect closing.month == march and not closing.is_closed
 
     set_clock("2027-04-01T00:00:00Z")
     approve(firm.pat, visit)
-    _ = firm.admin.send(Server.office.set_policy(Edit.of(at_home, Policy {
-      ..at_home,
-      zone: later,
-    })))
-
+    firm.change_policy(it => { it.zone = later })
     (closed, opened) = (
       firm.pat.send(Server.payroll.for_month(march)),
       firm.pat.send(Server.payroll.for_month(none)),
@@ -166,8 +159,9 @@ test "a month closes at midnight UTC, wherever the office is or moves to" {
     expect opened.month == month_named("2027-04") and not opened.is_closed
     expect closed.payments.map(paid => paid.total) == [150.75]
     expect opened.payments.map(paid => paid.total) == [40]
-    expect sheet_rows(firm.pat, "2027-03")
-      == ["ann,ann@example.com,Audit,2027-03-31,pat,150.75,USD,2026-02-01,2026-02-03,{audit},1"]
+    expect sheet_rows(firm.pat, "2027-03") == [
+      "ann,ann@example.com,Roadshow,2027-03-31,pat,150.75,USD,2026-02-01,2026-02-03,{roadshow},1",
+    ]
     expect sheet_rows(firm.pat, "2027-04")
       == ["ann,ann@example.com,Visit,2027-04-01,pat,40.00,USD,2026-02-09,2026-02-09,{visit},1"]
   })

@@ -3,17 +3,17 @@ import calls { Edit }
 import random
 import test_tabs { BrowserTab, css }
 import server/scenarios { TestClient, move_clock }
-import ../share/meals { Slot, When, clock_time }
+import ../share/meals { Slot }
 import ../share/rates { Amount }
 import ../share/status { Status }
 import ./answers
-import ./company { Company }
 import ./entry { Entry }
+import ./helpers/clients { invited }
+import ./helpers/company { Company }
 import ./helpers/samples { day_in, feb_meal }
 import ./history { Thread }
 import ./main { play }
 import ./my_trips { TripDetail }
-import ./people { invited }
 import ./review { Question, approve, reviewed }
 import ./submitting { seen_by, send_in, submitted }
 import ./trips { total }
@@ -24,7 +24,7 @@ fn dinner() -> Slot { feb_meal(2, :dinner) }
 
 const dinner_name = "Dinner on Mon, Feb 2"
 
-fn evening_in(place: Str) -> Entry { day_in(place, "Evening", from: 18, to: 20) }
+fn supper_in(place: Str) -> Entry { day_in(place, "Supper", from: 18, to: 20) }
 
 fn ask(firm: Company, id: Str, text: Str) {
   firm.pat.send(Server.review.send_back(reviewed(firm.pat, id), [
@@ -35,7 +35,7 @@ fn ask(firm: Company, id: Str, text: Str) {
 // Ann has submitted Audit, and Pat has returned it with a question about dinner.
 fn returned_audit() -> (Company, Text) {
   firm = company.set_up()
-  audit = submitted(firm.ann, day_in(firm.oslo, "Audit"))
+  audit = submitted(firm.ann, firm.audit())
   ask(firm, audit, "Wasn't this hosted?")
   (firm, audit)
 }
@@ -98,21 +98,21 @@ test "a second trip with the meal needs an answer, and the first still needs its
     with test_tabs {
   play(() => {
     (firm, audit) = returned_audit()
-    evening = enter(firm, evening_in(firm.oslo))
-    expect total(firm.ann, evening) == 45.50
-    expect_held_up(firm, evening)
-    answer(firm, evening)
-    send_in(firm.ann, evening)
+    supper = enter(firm, supper_in(firm.oslo))
+    expect total(firm.ann, supper) == 45.50
+    expect_held_up(firm, supper)
+    answer(firm, supper)
+    send_in(firm.ann, supper)
 
     expect total(firm.ann, audit) == 40
     expect read_by_ann(firm, audit) == [
       "pat questioned $45.50",
       "Wasn't this hosted?",
-      "ann claimed $45.50 (from Evening)",
+      "ann claimed $45.50 (from Supper)",
       "I paid for it.",
     ]
     expect_held_up(firm, audit)
-    answer(firm, audit, "It's on Evening now.")
+    answer(firm, audit, "It's on Supper now.")
     send_in(firm.ann, audit)
   })
 }
@@ -179,12 +179,12 @@ test "a question isn't about another person's dinner, or another day's" {
 test "an answer that's never submitted is shown to nobody, and goes with its trip" with test_tabs {
   play(() => {
     (firm, audit) = returned_audit()
-    evening = enter(firm, evening_in(firm.oslo))
-    answer(firm, evening)
+    supper = enter(firm, supper_in(firm.oslo))
+    answer(firm, supper)
     expect read_by_pat(firm, audit) == ["pat questioned $45.50", "Wasn't this hosted?"]
-    expect firm.pat.send(Server.review.one(evening)) fails e and e.kind is :not_found
-    delete(firm, evening)
-    afresh = enter(firm, evening_in(firm.oslo))
+    expect firm.pat.send(Server.review.one(supper)) fails e and e.kind is :not_found
+    delete(firm, supper)
+    afresh = enter(firm, supper_in(firm.oslo))
     expect read_by_ann(firm, afresh) == from_audit
     expect_held_up(firm, afresh)
   })
@@ -195,10 +195,10 @@ test "a message names its trip as that was submitted, and a trip shows only its 
   play(() => {
     (firm, audit) = returned_audit()
     change(firm, audit, day_in(firm.oslo, "Interview"))
-    (morning, evening) =
-      (submitted(firm.ann, day_in(firm.oslo, "Morning", to: 9)), enter(firm, evening_in(firm.oslo)))
-    mark_dinner(firm, evening)
-    expect read_by_ann(firm, evening) == from_audit
+    (morning, supper) =
+      (submitted(firm.ann, day_in(firm.oslo, "Morning", to: 9)), enter(firm, supper_in(firm.oslo)))
+    mark_dinner(firm, supper)
+    expect read_by_ann(firm, supper) == from_audit
     expect read_by_ann(firm, morning).is_empty() and read_by_pat(firm, morning).is_empty()
   })
 }
@@ -207,32 +207,32 @@ test "a question doesn't stop another claim's acceptance, and that claim shows n
     with test_tabs {
   play(() => {
     firm = company.set_up()
-    evening = submitted(firm.ann, evening_in(firm.oslo))
-    accepting = Server.review.accept(reviewed(firm.pat, evening))
-    audit = submitted(firm.ann, day_in(firm.oslo, "Audit"))
+    supper = submitted(firm.ann, supper_in(firm.oslo))
+    accepting = Server.review.accept(reviewed(firm.pat, supper))
+    audit = submitted(firm.ann, firm.audit())
     ask(firm, audit, "Why two trips?")
     firm.pat.send(accepting)
     move_clock(-1h)
     answer(firm, audit, "I went out again.")
     send_in(firm.ann, audit)
-    for shown in [read_by_ann(firm, evening), read_by_pat(firm, evening)] {
+    for shown in [read_by_ann(firm, supper), read_by_pat(firm, supper)] {
       expect shown == ["pat asked (from Audit)", "Why two trips?"]
     }
 
-    expect total(firm.ann, evening) == 45.50 and read_by_pat(firm, audit).size == 4
+    expect total(firm.ann, supper) == 45.50 and read_by_pat(firm, audit).size == 4
   })
 }
 
 test "an answer that was saved before a new question has to be saved again" with test_tabs {
   play(() => {
     (firm, audit) = returned_audit()
-    evening = enter(firm, evening_in(firm.oslo))
-    for id in [copy audit, copy evening] { answer(firm, id) }
+    supper = enter(firm, supper_in(firm.oslo))
+    for id in [copy audit, copy supper] { answer(firm, id) }
     send_in(firm.ann, audit)
     move_clock(-1h)
     ask(firm, audit, "The host says otherwise.")
-    expect_held_up(firm, evening)
-    tab = firm.ann.open_tab("/trips/{evening}")
+    expect_held_up(firm, supper)
+    tab = firm.ann.open_tab("/trips/{supper}")
     expect tab.texts(css(".answer .status")) == ["Asked again, so save it again"]
     expect tab.value("Answer about {dinner_name}") == "I paid for it."
     tab.click("Save answer about {dinner_name}")
@@ -245,16 +245,16 @@ test "a later reply for more stands for any trip but the one that was questioned
   play(() => {
     (firm, audit) = returned_audit()
     change(firm, audit, day_in(firm.riga, "Audit"))
-    (cheap, dear) = (enter(firm, evening_in(firm.riga)), enter(firm, evening_in(firm.oslo)))
+    (cheap, dear) = (enter(firm, supper_in(firm.riga)), enter(firm, supper_in(firm.oslo)))
     for id in [copy audit, copy cheap, copy dear] {
       answer(firm, id)
       send_in(firm.ann, id)
       withdraw(firm, id)
     }
 
-    change(firm, audit, day_in(firm.oslo, "Audit"))
+    change(firm, audit, firm.audit())
     expect_held_up(firm, audit)
-    change(firm, cheap, evening_in(firm.oslo))
+    change(firm, cheap, supper_in(firm.oslo))
     send_in(firm.ann, cheap)
   })
 }
@@ -282,7 +282,7 @@ test "a trip that leaves the meal out says nothing about it, so an earlier reply
 
     expect words_in(firm.pat.send(Server.review.one(audit)).threads)
       == ["Wasn't this hosted?", "I paid for it."]
-    expect total(firm.ann, submitted(firm.ann, evening_in(firm.oslo))) == 45.50
+    expect total(firm.ann, submitted(firm.ann, supper_in(firm.oslo))) == 45.50
   })
 }
 

@@ -1,6 +1,6 @@
 import test_tabs { css }
 import server/scenarios { wait }
-import ./company
+import ./helpers/company
 import ./helpers/samples { feb_at, feb_meal }
 import ./main { play }
 import ./review { approve, question }
@@ -15,7 +15,7 @@ test "the queue has what's waiting, oldest first, and counts what each person ha
     firm = company.set_up()
     _ = submitted(firm.ann, firm.to_oslo("Visit", feb_at(9, 6), feb_at(9, 14)))
     _ = submitted(firm.pat, firm.to_oslo("Board", feb_at(5, 18), feb_at(5, 22)))
-    _ = submitted(firm.ann, firm.audit())
+    _ = submitted(firm.ann, firm.roadshow())
     _ = firm.ann.send(Server.trips.add(firm.to_oslo("Secret", feb_at(11, 6), feb_at(11, 9))))
     approve(firm.pat, submitted(firm.ann, firm.to_oslo("Course", feb_at(12, 6), feb_at(12, 9))))
     question(firm.pat, submitted(firm.ann, firm.to_oslo("Fair", feb_at(13, 9), feb_at(13, 14))), [
@@ -23,7 +23,7 @@ test "the queue has what's waiting, oldest first, and counts what each person ha
     ])
 
     (tab, cells) = (firm.pat.open_tab("/claims"), css("tbody a, tbody strong"))
-    expect tab.texts(cells) == ["Visit", "$40.00", "Board", "$45.50", "Audit", "$150.75"]
+    expect tab.texts(cells) == ["Visit", "$40.00", "Board", "$45.50", "Roadshow", "$150.75"]
     expect tab.texts(css("nav .badge")) == ["2"]
     anns_tab = firm.ann.open_tab("/")
     expect anns_tab.texts(css("nav .badge")) == ["1"]
@@ -36,7 +36,7 @@ test "the queue has what's waiting, oldest first, and counts what each person ha
     tab.click("Waiting")
     tab.type("Search", "ann riga")
     wait(2s)
-    expect tab.texts(cells) == ["Audit", "$150.75"]
+    expect tab.texts(cells) == ["Roadshow", "$150.75"]
 
     second =
       firm.pat.send(Server.queue.list(:waiting, Query { sort: "-total", page: 2, page_size: 2 }))
@@ -49,7 +49,7 @@ test "the keyboard can find out what the menu's count and its sign-out icon mean
   set_time_limit(2m)
   play(() => {
     firm = company.set_up()
-    _ = submitted(firm.ann, firm.audit())
+    _ = submitted(firm.ann, firm.roadshow())
     tab = firm.pat.open_tab("/account")
     for (previous, tip) in [("My trips", "1 waiting for you"), ("Your account", "Sign out")] {
       tab.press_in(previous, "tab")

@@ -1,7 +1,7 @@
 // What one account can pile up without an approver's help.
 import server/scenarios
-import ./company
 import ./corrections { discard_it, submit_correction }
+import ./helpers/company
 import ./helpers/samples { feb_at }
 import ./main { play }
 import ./review { approve }
@@ -14,10 +14,10 @@ test "a person has up to 500 trips that aren't accepted, counting claims that th
   set_time_limit(5m)
   play(() => {
     firm = company.set_up()
-    given_up = submitted(firm.ann, firm.audit())
+    given_up = submitted(firm.ann, firm.roadshow())
     firm.ann.send(Server.submitting.withdraw(seen_by(firm.ann, given_up)))
     firm.ann.send(Server.submitting.delete(seen_by(firm.ann, given_up)))
-    waiting = submitted(firm.ann, firm.audit())
+    waiting = submitted(firm.ann, firm.roadshow())
     adding = Server.trips.add(firm.to_oslo("Visit", feb_at(9, 6), feb_at(9, 14)))
     drafts = List.filled_by(498, _ => firm.ann.send(adding))
     expect firm.ann.send(adding) fails e and e.message.contains("500 trips")
@@ -26,7 +26,7 @@ test "a person has up to 500 trips that aren't accepted, counting claims that th
     approve(firm.pat, waiting)
 
     // It's still accepted.
-    submit_correction(firm.ann, waiting, firm.to_oslo("Audit", feb_at(1, 6), feb_at(1, 22)))
+    submit_correction(firm.ann, waiting, firm.to_oslo("Roadshow", feb_at(1, 6), feb_at(1, 22)))
     firm.ann.send(Server.submitting.delete(seen_by(firm.ann, drafts[0])))
     for _ in 0..2 { _ = firm.ann.send(adding) }
     expect firm.ann.send(adding) fails e and e.message.contains("500 trips")
@@ -37,7 +37,7 @@ test "a trip is submitted up to 50 times, and can still be deleted after that" {
   set_time_limit(5m)
   play(() => {
     firm = company.set_up()
-    id = firm.ann.send(Server.trips.add(firm.audit()))
+    id = firm.ann.send(Server.trips.add(firm.roadshow()))
     for _ in 0..50 {
       send_in(firm.ann, id)
       firm.ann.send(Server.submitting.withdraw(seen_by(firm.ann, id)))
@@ -52,9 +52,9 @@ test "a correction's submissions count toward its trip's 50, and it can still be
   set_time_limit(5m)
   play(() => {
     firm = company.set_up()
-    id = submitted(firm.ann, firm.audit())
+    id = submitted(firm.ann, firm.roadshow())
     approve(firm.pat, id)
-    shorter = firm.to_oslo("Audit", feb_at(1, 6), feb_at(1, 22))
+    shorter = firm.to_oslo("Roadshow", feb_at(1, 6), feb_at(1, 22))
     for _ in 0..49 {
       submit_correction(firm.ann, id, shorter)
       firm.ann.send(Server.submitting.withdraw(seen_by(firm.ann, id)))

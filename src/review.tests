@@ -1,8 +1,8 @@
 import server/scenarios { TestClient }
-import ./company
+import ./helpers/company
 import ./helpers/samples { feb_meal }
 import ./main { play }
-import ./submitting { quoted_to, raise_lunch, seen_by, send_in, submitted }
+import ./submitting { quoted_to, seen_by, send_in, submitted }
 import ./trips { total }
 
 with scenarios
@@ -23,9 +23,9 @@ pub fn question(approver: TestClient, id: Str, slots: [Slot]) {
 test "an accepted claim is final, for the traveler, the approvers and the rates" {
   play(() => {
     firm = company.set_up()
-    id = submitted(firm.ann, firm.audit())
+    id = submitted(firm.ann, firm.roadshow())
     approve(firm.pat, id)
-    raise_lunch(firm)
+    firm.raise_lunch()
     expect total(firm.ann, id) == 150.75
     expect question(firm.admin, id, [feb_meal(1, :lunch)]) fails e
       and e.message == "This claim has already been accepted."
@@ -44,7 +44,7 @@ test "an accepted claim is final, for the traveler, the approvers and the rates"
 test "a traveler can't review any claim, and an approver can't decide their own" {
   play(() => {
     firm = company.set_up()
-    id = submitted(firm.pat, firm.audit())
+    id = submitted(firm.pat, firm.roadshow())
     (seen, asked) = (reviewed(firm.pat, id), Question { slot: feb_meal(1, :lunch), text: "Why?" })
     expect firm.ann.send(Server.review.one(id)) fails e and e.kind is :forbidden
     expect not firm.pat.send(Server.review.one(id)).may_decide
@@ -60,7 +60,7 @@ test "a traveler can't review any claim, and an approver can't decide their own"
 test "a claim is only returned with a question about each of some of its meals" {
   play(() => {
     firm = company.set_up()
-    id = submitted(firm.ann, firm.audit())
+    id = submitted(firm.ann, firm.roadshow())
     expect question(firm.pat, id, []) fails e and e.message.contains("at least one meal")
     expect question(firm.pat, id, [feb_meal(1, :breakfast)]) fails e
       and e.message.contains("isn't on this claim")
@@ -75,7 +75,7 @@ test "a claim is only returned with a question about each of some of its meals" 
 test "a question changes no meal, and approvers don't see changes until they're submitted" {
   play(() => {
     firm = company.set_up()
-    id = submitted(firm.ann, firm.audit())
+    id = submitted(firm.ann, firm.roadshow())
     question(firm.pat, id, [feb_meal(1, :lunch)])
     expect total(firm.ann, id) == 150.75
     firm.ann.send(Server.trips.set_provided(id, [feb_meal(1, :lunch)], true))
@@ -88,12 +88,12 @@ test "a question changes no meal, and approvers don't see changes until they're 
 test "an approver can't accept a claim that was withdrawn, or resubmitted, since they read it" {
   play(() => {
     firm = company.set_up()
-    id = submitted(firm.ann, firm.audit())
+    id = submitted(firm.ann, firm.roadshow())
     accepting = Server.review.accept(reviewed(firm.pat, id))
     firm.ann.send(Server.submitting.withdraw(seen_by(firm.ann, id)))
     expect firm.pat.send(accepting) fails e
       and e.message == "This claim has already been withdrawn."
-    raise_lunch(firm)
+    firm.raise_lunch()
     send_in(firm.ann, id)
     expect firm.pat.send(accepting) fails e and e.code == "changed_elsewhere"
   })

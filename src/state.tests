@@ -12,7 +12,7 @@ pub fn day_trip(day: Int) -> Trip {
   stops: List<Stop> = [Stop { id: 1, destination_id: "oslo", arrived: feb_at(day, 9) }]
   Trip {
     itinerary: Itinerary {
-      purpose: "Audit",
+      purpose: "Visit",
       left: feb_at(day, 8),
       stops,
       returned: feb_at(day, 20),

@@ -1,11 +1,9 @@
 import calls { Edit }
 import server/scenarios { TestClient, wait }
 import ../share/meals { When, clock_time }
-import ../share/policy { first_policy }
-import ./company { Company }
-import ./destinations
 import ./entry
-import ./helpers/samples { date_at, feb_at, feb_meal, oslo }
+import ./helpers/company { Company }
+import ./helpers/samples { date_at, feb_at, feb_meal }
 import ./main { play }
 import ./office
 import ./trips { total }
@@ -31,20 +29,13 @@ pub fn submitted(traveler: TestClient, entered: entry.Entry) -> Text {
   id
 }
 
-// This adds $10 to the audit, which has two lunches in Oslo.
-pub fn raise_lunch(firm: Company) {
-  var dearer = oslo()
-  dearer.rates.lunch = 30
-  _ = firm.admin.send(Server.destinations.change(firm.oslo, Edit.of(oslo(), dearer)))
-}
-
 test "a waiting claim keeps its rates and locks its trip, until it's withdrawn" {
   play(() => {
     firm = company.set_up()
-    id = submitted(firm.ann, firm.audit())
-    raise_lunch(firm)
+    id = submitted(firm.ann, firm.roadshow())
+    firm.raise_lunch()
     expect total(firm.ann, id) == 150.75
-    expect firm.ann.send(Server.trips.change(id, Edit.of(firm.audit(), firm.audit()))) fails e
+    expect firm.ann.send(Server.trips.change(id, Edit.of(firm.roadshow(), firm.roadshow()))) fails e
       and e.message.contains("Withdraw it first")
     seen = seen_by(firm.ann, id)
     for call in [
@@ -63,8 +54,8 @@ test "a waiting claim keeps its rates and locks its trip, until it's withdrawn" 
 test "a trip isn't submitted for a total that the traveler hasn't seen" {
   play(() => {
     firm = company.set_up()
-    seen = quoted_to(firm.ann, firm.ann.send(Server.trips.add(firm.audit())))
-    raise_lunch(firm)
+    seen = quoted_to(firm.ann, firm.ann.send(Server.trips.add(firm.roadshow())))
+    firm.raise_lunch()
     expect firm.ann.send(Server.submitting.submit(seen)) fails e and e.code == "changed_elsewhere"
   })
 }
@@ -85,7 +76,7 @@ test "a trip can't be submitted before it's over, or with nothing to claim" {
 test "a meal that one trip claims or calls provided isn't paid on another, until that lets it go" {
   play(() => {
     firm = company.set_up()
-    first = firm.ann.send(Server.trips.add(firm.audit()))
+    first = firm.ann.send(Server.trips.add(firm.roadshow()))
     fair = firm.to_oslo("Fair", feb_at(3, 6), feb_at(3, 22))
     second = firm.ann.send(Server.trips.add(fair))
     firm.ann.send(Server.trips.set_provided(first, [feb_meal(3, :lunch)], true))
@@ -95,7 +86,7 @@ test "a meal that one trip claims or calls provided isn't paid on another, until
     expect total(firm.pat, submitted(firm.pat, fair)) == 85.50
 
     firm.ann.send(Server.submitting.withdraw(seen_by(firm.ann, first)))
-    expect send_in(firm.ann, second) fails e and e.message.contains("provided on Audit")
+    expect send_in(firm.ann, second) fails e and e.message.contains("provided on Roadshow")
     firm.ann.send(Server.trips.set_provided(first, [feb_meal(3, :lunch)], false))
     send_in(firm.ann, second)
     firm.ann.send(Server.trips.set_provided(first, [feb_meal(3, :lunch)], true))
@@ -106,7 +97,7 @@ test "a meal that one trip claims or calls provided isn't paid on another, until
   })
 }
 
-// This shares breakfast and lunch with the audit, and has lunch marked as provided.
+// This shares breakfast and lunch with Roadshow, and has lunch marked as provided.
 fn hosted_fair(firm: Company) -> Text {
   id = firm.ann.send(Server.trips.add(firm.to_oslo("Fair", feb_at(3, 6), feb_at(3, 22))))
   firm.ann.send(Server.trips.set_provided(id, [feb_meal(3, :lunch)], true))
@@ -116,7 +107,7 @@ fn hosted_fair(firm: Company) -> Text {
 test "a trip isn't submitted while another claim pays a meal that it marks as provided" {
   play(() => {
     firm = company.set_up()
-    (_, fair) = (submitted(firm.ann, firm.audit()), hosted_fair(firm))
+    (_, fair) = (submitted(firm.ann, firm.roadshow()), hosted_fair(firm))
     expect send_in(firm.ann, fair) fails e and e.message.contains("Lunch on 2026-02-03")
     firm.ann.send(Server.trips.set_provided(fair, [feb_meal(3, :lunch)], false))
     send_in(firm.ann, fair)
@@ -127,13 +118,13 @@ test "a trip isn't submitted while another claim pays a meal that it marks as pr
 test "a meal that two claims call provided stays unpaid when one of them takes that back" {
   play(() => {
     firm = company.set_up()
-    (fair, audit) = (hosted_fair(firm), firm.ann.send(Server.trips.add(firm.audit())))
-    firm.ann.send(Server.trips.set_provided(audit, [feb_meal(3, :lunch)], true))
-    for id in [copy audit, copy fair] { send_in(firm.ann, id) }
-    firm.ann.send(Server.submitting.withdraw(seen_by(firm.ann, audit)))
-    firm.ann.send(Server.trips.set_provided(audit, [feb_meal(3, :lunch)], false))
-    send_in(firm.ann, audit)
-    expect total(firm.ann, audit) == 138.75
+    (fair, roadshow) = (hosted_fair(firm), firm.ann.send(Server.trips.add(firm.roadshow())))
+    firm.ann.send(Server.trips.set_provided(roadshow, [feb_meal(3, :lunch)], true))
+    for id in [copy roadshow, copy fair] { send_in(firm.ann, id) }
+    firm.ann.send(Server.submitting.withdraw(seen_by(firm.ann, roadshow)))
+    firm.ann.send(Server.trips.set_provided(roadshow, [feb_meal(3, :lunch)], false))
+    send_in(firm.ann, roadshow)
+    expect total(firm.ann, roadshow) == 138.75
   })
 }
 
@@ -144,9 +135,7 @@ test "moving lunch doesn't pay it again on a later trip that day" {
       firm.ann,
       submitted(firm.ann, firm.to_oslo("Morning", feb_at(1, 8), feb_at(1, 13))),
     ) == 25
-    var later = copy first_policy
-    later.hours.lunch = clock_time(14, 0)
-    _ = firm.admin.send(Server.office.set_policy(Edit.of(first_policy, later)))
+    firm.change_policy(it => { it.hours.lunch = clock_time(14, 0) })
     expect total(
       firm.ann,
       submitted(firm.ann, firm.to_oslo("Afternoon", feb_at(1, 13, 30), feb_at(1, 22))),
@@ -157,10 +146,9 @@ test "moving lunch doesn't pay it again on a later trip that day" {
 test "the currency is fixed once a claim has been submitted" {
   play(() => {
     firm = company.set_up()
-    in_euros = policy.Policy { ..first_policy, currency: "EUR" }
-    _ = firm.admin.send(Server.office.set_policy(Edit.of(first_policy, in_euros)))
-    _ = submitted(firm.ann, firm.audit())
-    expect firm.admin.send(Server.office.set_policy(Edit.of(in_euros, first_policy))) fails e
+    firm.change_policy(it => { it.currency = "EUR" })
+    _ = submitted(firm.ann, firm.roadshow())
+    expect firm.change_policy(it => { it.currency = "USD" }) fails e
       and e.message.contains("submitted in EUR")
   })
 }
@@ -171,8 +159,7 @@ test "it's the office's clock that says whether a trip is over" {
     noon = When { date: firm.ann.send(Server.office.today()), time: clock_time(12, 0) }
     id = firm.ann.send(Server.trips.add(firm.to_oslo("Fair", date_at("2027-02-28", 8), noon)))
     expect send_in(firm.ann, id) fails e and e.message.contains("(UTC)")
-    in_tokyo = policy.Policy { ..first_policy, zone: "Asia/Tokyo" }
-    _ = firm.admin.send(Server.office.set_policy(Edit.of(first_policy, in_tokyo)))
+    firm.change_policy(it => { it.zone = "Asia/Tokyo" })
     send_in(firm.ann, id)
   })
 }
@@ -180,7 +167,7 @@ test "it's the office's clock that says whether a trip is over" {
 test "a late Delete or Withdraw doesn't undo what the traveler has done since" {
   play(() => {
     firm = company.set_up()
-    id = submitted(firm.ann, firm.audit())
+    id = submitted(firm.ann, firm.roadshow())
     withdrawing = Server.submitting.withdraw(seen_by(firm.ann, id))
     firm.ann.send(withdrawing)
     deleting = Server.submitting.delete(seen_by(firm.ann, id))

@@ -2,15 +2,16 @@
 import tasks
 import test_tabs { css }
 import server/scenarios { kill, start, wait }
-import ./company
 import ./corrections {
   accepted_audit, change_to, correct, correct_dinner, give_reason, paid_in_april, submit_correction,
 }
+import ./helpers/clients { invited }
+import ./helpers/company
 import ./helpers/samples { date_at, day_in, feb_at, feb_meal, stop }
 import ./main { play }
 import ./my_trips
 import ./payroll
-import ./people { invited }
+import ./people
 import ./review { Question, approve, reviewed }
 import ./submitting { quoted_to, seen_by, submitted }
 import ./trips { total }
@@ -20,7 +21,8 @@ with scenarios
 test "of three trips with the same meals that are submitted at once, only one gets in" {
   play(() => {
     firm = company.set_up()
-    quotes = [1, 2, 3].map(_ => quoted_to(firm.ann, firm.ann.send(Server.trips.add(firm.audit()))))
+    quotes =
+      [1, 2, 3].map(_ => quoted_to(firm.ann, firm.ann.send(Server.trips.add(firm.roadshow()))))
     simulate(only: [], () => {
       replies = tasks.map_index(3, i => firm.ann.post_call(Server.submitting.submit(quotes[i])))
       expect replies.map(reply => reply.status()).sorted() == [200, 400, 400]
@@ -34,7 +36,7 @@ test "of three trips with the same meals that are submitted at once, only one ge
 test "when a claim is accepted, returned and withdrawn at once, just one of those happens" {
   play(() => {
     firm = company.set_up()
-    id = submitted(firm.ann, firm.audit())
+    id = submitted(firm.ann, firm.roadshow())
     asked = Question { slot: feb_meal(1, :lunch), text: "Why?" }
     rivals = [
       (copy firm.pat, Server.review.accept(reviewed(firm.pat, id)), "accepted"),
@@ -59,10 +61,11 @@ test "when a claim is accepted, returned and withdrawn at once, just one of thos
 test "a second trip that's submitted as the first is questioned doesn't get its meal unanswered" {
   play(() => {
     firm = company.set_up()
-    evening = firm.ann.send(Server.trips.add(firm.to_oslo("Evening", feb_at(1, 18), feb_at(1, 20))))
-    submitting = Server.submitting.submit(quoted_to(firm.ann, evening))
+    supper = firm.ann.send(Server.trips.add(firm.to_oslo("Supper", feb_at(1, 18), feb_at(1, 20))))
+    submitting = Server.submitting.submit(quoted_to(firm.ann, supper))
     asked = Question { slot: feb_meal(1, :dinner), text: "Why?" }
-    asking = Server.review.send_back(reviewed(firm.pat, submitted(firm.ann, firm.audit())), [asked])
+    asking =
+      Server.review.send_back(reviewed(firm.pat, submitted(firm.ann, firm.roadshow())), [asked])
     rivals = [(copy firm.pat, asking), (copy firm.ann, submitting)]
     simulate(only: [], () => {
       expect tasks.map_index(2, i => rivals[i].0.post_call(rivals[i].1).status()) == [200, 400]
@@ -133,7 +136,7 @@ test "a late Accept, Correct or Discard doesn't act on a correction that its sen
 test "a trip is submitted once, whatever the network does" with test_tabs {
   play(() => {
     firm = company.set_up()
-    tab = firm.ann.open_tab("/trips/{firm.ann.send(Server.trips.add(firm.audit()))}")
+    tab = firm.ann.open_tab("/trips/{firm.ann.send(Server.trips.add(firm.roadshow()))}")
     tab.set_network(each(:lost_request(1), :lost_reply(1), :repeat(5s)))
     tab.click("Submit for approval")
     wait(45s)
@@ -146,7 +149,7 @@ test "an acceptance is paid once and keeps its meals, through crashes and a rest
   set_time_limit(2m)
   play(() => {
     firm = company.set_up()
-    accepting = Server.review.accept(reviewed(firm.pat, submitted(firm.ann, firm.audit())))
+    accepting = Server.review.accept(reviewed(firm.pat, submitted(firm.ann, firm.roadshow())))
     same_call = firm.pat.with_header("idempotency-key", "first-acceptance")
     _ = simulate(() => same_call.post_call(accepting))
     same_call.send(accepting)
@@ -154,14 +157,14 @@ test "an acceptance is paid once and keeps its meals, through crashes and a rest
     start([])
     expect firm.pat.send(Server.payroll.for_month(none)).payments.map(paid => paid.total)
       == [150.75]
-    expect total(firm.ann, firm.ann.send(Server.trips.add(firm.audit()))) == 0
+    expect total(firm.ann, firm.ann.send(Server.trips.add(firm.roadshow()))) == 0
   })
 }
 
 test "an approver who is demoted while reading a claim can't accept it" {
   play(() => {
     (firm, (cy, cy_id)) = (company.set_up(), invited("cy", :approver))
-    accepting = Server.review.accept(reviewed(cy, submitted(firm.ann, firm.audit())))
+    accepting = Server.review.accept(reviewed(cy, submitted(firm.ann, firm.roadshow())))
     firm.admin.send(Server.people.set_role(cy_id, :traveler))
     expect cy.send(accepting) fails e and e.kind is :forbidden
   })

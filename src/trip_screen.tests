@@ -1,11 +1,10 @@
 // A traveler enters a trip and marks its meals, through the page.
-import calls
 import test_tabs { BrowserTab, css }
 import server/scenarios { wait }
-import ./account { joined, sign_in_by_form }
-import ./company
-import ./destinations
-import ./helpers/samples { day_in, feb_at, feb_meal, riga }
+import ./account { sign_in_by_form }
+import ./helpers/clients { joined }
+import ./helpers/company
+import ./helpers/samples { day_in, feb_at, feb_meal }
 import ./main { play }
 import ./overlaps { withdraw }
 import ./review { approve }
@@ -25,7 +24,7 @@ test "a traveler enters a trip, mends a mistake, and sees it meal by meal" with 
   set_time_limit(2m)
   play(() => {
     tab = company.set_up().ann.open_tab("/trips/new")
-    tab.type("What was the trip for?", "Audit")
+    tab.type("What was the trip for?", "Roadshow")
     tab.type("Left on", "2026-02-01")
     tab.type("Left at", "08:00")
     expect tab.value("Arrived on, stop 1") == "2026-02-01"
@@ -76,7 +75,7 @@ test "a half-entered itinerary is still there after a detour" with test_tabs {
     firm = company.set_up()
     id = firm.ann.send(Server.trips.add(firm.to_oslo("Visit", feb_at(9, 6), feb_at(9, 14))))
     tab = firm.ann.open_tab(if is_new { "/trips/new" } else { "/trips/{id}/edit" })
-    tab.type("What was the trip for?", "Audit")
+    tab.type("What was the trip for?", "Roadshow")
     tab.type("Left on", "2026-02-01")
     tab.type("Left at", "08:00")
     fill_stop(tab, 1, "osl", "2026-02-01", "14:00")
@@ -86,7 +85,7 @@ test "a half-entered itinerary is still there after a detour" with test_tabs {
     tab.type("Returned on", "2026-02-03")
     tab.type("Returned at", "13:00")
     tab.click(if is_new { "Lay out the meals" } else { "Save" })
-    expect tab.texts(css("h1, .total")) == ["Audit", "$150.75"]
+    expect tab.texts(css("h1, .total")) == ["Roadshow", "$150.75"]
     tab.visit("/trips/new")
     expect tab.value("What was the trip for?") == ""
   })
@@ -109,7 +108,7 @@ test "a half-entered itinerary is gone after Cancel, and isn't shown to the next
 test "marking meals as provided, singly or for every day, takes them off the total" with test_tabs {
   play(() => {
     firm = company.set_up()
-    tab = firm.ann.open_tab("/trips/{firm.ann.send(Server.trips.add(firm.audit()))}")
+    tab = firm.ann.open_tab("/trips/{firm.ann.send(Server.trips.add(firm.roadshow()))}")
     tab.click("Dinner on Sun, Feb 1")
     tab.click("Breakfast: Mark all")
     expect tab.texts(css(".provided")) == ["Provided Oslo", "Provided Oslo", "Provided Riga"]
@@ -126,7 +125,7 @@ test "Mark all and Clear all take in a lunch that's on another trip" with test_t
   set_time_limit(2m)
   play(() => {
     firm = company.set_up()
-    audit = submitted(firm.ann, day_in(firm.oslo, "Audit"))
+    audit = submitted(firm.ann, firm.audit())
     tour = firm.ann.send(Server.trips.add(firm.to_oslo("Tour", feb_at(2, 6), feb_at(4, 22))))
     tab = firm.ann.open_tab("/trips/{tour}")
     expect tab.texts(css(".total")) == ["$171.00"]
@@ -154,7 +153,7 @@ test "however two days' lunches stand, one press marks or clears both, and no ot
     tour = firm.ann.send(Server.trips.add(firm.to_oslo("Tour", feb_at(2, 6), feb_at(4, 8))))
     for i, lunch in lunches {
       if lunch is :on_another_trip | :marked_and_on_another_trip {
-        _ = submitted(firm.ann, day_in(firm.oslo, "Audit", day: 2 + i))
+        _ = submitted(firm.ann, day_in(firm.oslo, "Visit", day: 2 + i))
       }
 
       if lunch is :marked | :marked_and_on_another_trip {
@@ -173,7 +172,7 @@ test "however two days' lunches stand, one press marks or clears both, and no ot
 test "removing a stop prices its meals at the stop before" with test_tabs {
   play(() => {
     firm = company.set_up()
-    tab = firm.ann.open_tab("/trips/{firm.ann.send(Server.trips.add(firm.audit()))}")
+    tab = firm.ann.open_tab("/trips/{firm.ann.send(Server.trips.add(firm.roadshow()))}")
     tab.click("Change the itinerary")
     expect tab.value("Stop 2") == "Riga"
     tab.click("Remove stop 2")
@@ -191,7 +190,7 @@ test "with no destinations, a traveler is told who has to add one" with test_tab
 test "a traveler submits a trip, withdraws it and deletes it" with test_tabs {
   play(() => {
     firm = company.set_up()
-    tab = firm.ann.open_tab("/trips/{firm.ann.send(Server.trips.add(firm.audit()))}")
+    tab = firm.ann.open_tab("/trips/{firm.ann.send(Server.trips.add(firm.roadshow()))}")
     tab.click("Lunch on Sun, Feb 1")
     tab.click("Submit for approval")
     expect tab.is_visible("Waiting") and tab.is_disabled("Lunch on Sun, Feb 1")
@@ -210,12 +209,12 @@ test "the list has a traveler's own trips, latest first, and adds them up" with 
     firm = company.set_up()
     _ = firm.ann.send(Server.trips.add(firm.to_oslo("Fair", feb_at(3, 6), feb_at(3, 22))))
     _ = firm.ann.send(Server.trips.add(firm.to_oslo("Visit", feb_at(9, 6), feb_at(9, 14))))
-    for traveler in [copy firm.ann, copy firm.pat] { _ = submitted(traveler, firm.audit()) }
+    for traveler in [copy firm.ann, copy firm.pat] { _ = submitted(traveler, firm.roadshow()) }
     tab = firm.ann.open_tab("/")
     expect tab.texts(css("tbody td")).chunks(4).map(row => row.join(" | ")) == [
       "Visit Oslo | Feb 9, 2026 | Draft | $40.00",
       "Fair Oslo | Feb 3, 2026 | Draft | $45.50",
-      "Audit Oslo → Riga | Feb 1 – Feb 3, 2026 | Waiting | $150.75",
+      "Roadshow Oslo → Riga | Feb 1 – Feb 3, 2026 | Waiting | $150.75",
     ]
     expect tab.texts(css(".stats dd"))
       == ["$85.50", "2 trips", "$150.75", "1 trip", "$0.00", "0 trips"]
@@ -227,15 +226,15 @@ test "the list has a traveler's own trips, latest first, and adds them up" with 
 }
 
 test "a traveler is told what to do about a provided meal that another claim pays" with test_tabs {
-  (is_accepted, advice) = each((false, "Withdraw that one"), (true, "Correct Audit"))
+  (is_accepted, advice) = each((false, "Withdraw that one"), (true, "Correct Roadshow"))
   play(() => {
     firm = company.set_up()
-    audit = submitted(firm.ann, firm.audit())
-    if is_accepted { approve(firm.pat, audit) }
+    roadshow = submitted(firm.ann, firm.roadshow())
+    if is_accepted { approve(firm.pat, roadshow) }
     fair = firm.ann.send(Server.trips.add(firm.to_oslo("Fair", feb_at(3, 6), feb_at(3, 22))))
     tab = firm.ann.open_tab("/trips/{fair}")
     tab.click("Lunch on Tue, Feb 3")
-    expect tab.has_text(css(".summary"), "your claim for Audit pays it")
+    expect tab.has_text(css(".summary"), "your claim for Roadshow pays it")
     expect tab.has_text(css(".summary"), advice) and tab.is_disabled("Submit for approval")
     tab.click("Lunch on Tue, Feb 3")
     tab.click("Submit for approval")
@@ -248,10 +247,8 @@ test "a stop that's added in the middle leaves the others alone, even a retired 
   set_time_limit(2m)
   play(() => {
     firm = company.set_up()
-    id = firm.ann.send(Server.trips.add(firm.audit()))
-    var retired = riga()
-    retired.is_retired = true
-    _ = firm.admin.send(Server.destinations.change(firm.riga, calls.Edit.of(riga(), retired)))
+    id = firm.ann.send(Server.trips.add(firm.roadshow()))
+    firm.change_destination(firm.riga, place => { place.is_retired = true })
     tab = firm.ann.open_tab("/trips/{id}/edit")
     tab.click("Add a stop after stop 1")
     fill_stop(tab, 2, "osl", "2026-02-02", "09:00")

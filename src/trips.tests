@@ -1,8 +1,7 @@
 import server/scenarios { TestClient }
-import ../share/rates { Amount, Destination }
-import ./company { Company }
-import ./destinations
-import ./helpers/samples { feb_at, feb_meal, riga, stop }
+import ../share/rates { Amount }
+import ./helpers/company { Company }
+import ./helpers/samples { feb_at, feb_meal, stop }
 import ./main { play }
 import ./my_trips
 
@@ -15,7 +14,7 @@ pub fn total(traveler: TestClient, id: Str) -> Amount {
 test "a provided meal is taken off once, however often it's marked, and can be put back" {
   play(() => {
     firm = company.set_up()
-    id = firm.ann.send(Server.trips.add(firm.audit()))
+    id = firm.ann.send(Server.trips.add(firm.roadshow()))
     expect total(firm.ann, id) == 150.75
     for _ in 0..2 {
       firm.ann.send(
@@ -34,12 +33,12 @@ test "a provided meal is taken off once, however often it's marked, and can be p
 test "a meal stays provided when the itinerary changes around it" {
   play(() => {
     firm = company.set_up()
-    id = firm.ann.send(Server.trips.add(firm.audit()))
+    id = firm.ann.send(Server.trips.add(firm.roadshow()))
     firm.ann.send(Server.trips.set_provided(id, [feb_meal(1, :dinner)], true))
     _ = firm.ann.send(
       Server.trips.change(
         id,
-        Edit.of(firm.audit(), firm.to_oslo("Audit", feb_at(1, 6), feb_at(1, 22))),
+        Edit.of(firm.roadshow(), firm.to_oslo("Roadshow", feb_at(1, 6), feb_at(1, 22))),
       )
     )
     expect total(firm.ann, id) == 40
@@ -49,17 +48,17 @@ test "a meal stays provided when the itinerary changes around it" {
 test "a mark is dropped when its day leaves the trip" {
   play(() => {
     firm = company.set_up()
-    id = firm.ann.send(Server.trips.add(firm.audit()))
+    id = firm.ann.send(Server.trips.add(firm.roadshow()))
     firm.ann.send(Server.trips.set_provided(id, [feb_meal(3, :lunch)], true))
-    shorter = firm.to_oslo("Audit", feb_at(1, 6), feb_at(1, 22))
-    _ = firm.ann.send(Server.trips.change(id, Edit.of(firm.audit(), shorter)))
-    _ = firm.ann.send(Server.trips.change(id, Edit.of(shorter, firm.audit())))
+    shorter = firm.to_oslo("Roadshow", feb_at(1, 6), feb_at(1, 22))
+    _ = firm.ann.send(Server.trips.change(id, Edit.of(firm.roadshow(), shorter)))
+    _ = firm.ann.send(Server.trips.change(id, Edit.of(shorter, firm.roadshow())))
     expect total(firm.ann, id) == 150.75
   })
 }
 
 fn refusal(firm: Company, spoil: fn(edit Entry)) -> Text {
-  var entered = firm.audit()
+  var entered = firm.roadshow()
   spoil(edit entered)
   _ = firm.ann.send(Server.trips.add(entered)) catch e { return e.message }
   "accepted"
@@ -109,11 +108,10 @@ test "a trip's year has to be written in full" {
 test "a retired destination stays on the trips that have it, and can't be added to another" {
   play(() => {
     firm = company.set_up()
-    id = firm.ann.send(Server.trips.add(firm.audit()))
-    retiring = Edit.of(riga(), Destination { ..riga(), is_retired: true })
-    _ = firm.admin.send(Server.destinations.change(firm.riga, retiring))
-    _ = firm.ann.send(Server.trips.change(id, Edit.of(firm.audit(), Entry {
-      ..firm.audit(),
+    id = firm.ann.send(Server.trips.add(firm.roadshow()))
+    firm.change_destination(firm.riga, place => { place.is_retired = true })
+    _ = firm.ann.send(Server.trips.change(id, Edit.of(firm.roadshow(), Entry {
+      ..firm.roadshow(),
       purpose: "Review",
     })))
 
@@ -124,8 +122,8 @@ test "a retired destination stays on the trips that have it, and can't be added 
 test "not even an approver or an administrator can see or change someone else's trip" {
   play(() => {
     firm = company.set_up()
-    id = firm.ann.send(Server.trips.add(firm.audit()))
-    shorter = Edit.of(firm.audit(), Entry { ..firm.audit(), returned: feb_at(3, 6) })
+    id = firm.ann.send(Server.trips.add(firm.roadshow()))
+    shorter = Edit.of(firm.roadshow(), Entry { ..firm.roadshow(), returned: feb_at(3, 6) })
     for other in [copy firm.pat, copy firm.admin] {
       expect other.send(Server.my_trips.one(id)) fails e and e.kind is :not_found
       expect other.send(Server.trips.change(id, shorter)) fails e and e.kind is :not_found
