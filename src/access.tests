@@ -6,18 +6,21 @@ import ../share/meals { Slot }
 import ../share/rates { Destination, RateChange }
 import ../share/status { Status }
 import ./answers
-import ./corrections { change_to, correct, discard_it, give_reason }
+import ./corrections
 import ./destinations
 import ./entry { Entry }
 import ./helpers/clients { invited, joined, signed_in }
 import ./helpers/company
 import ./helpers/samples { feb, feb_at, feb_meal, oslo, stop }
+import ./helpers/travelers {
+  answer, change_to, delete_trip, discard_correction, enter, give_reason, mark, seen_stamp,
+  start_correction, submitted, withdraw_claim,
+}
 import ./main { play }
 import ./my_trips
 import ./payroll
 import ./people
 import ./review { approve, question }
-import ./submitting { seen_by, submitted }
 import ./trips
 
 // This fails if a user can see or change what's another's, or use what's only for staff. It finds
@@ -70,7 +73,7 @@ fn taken_back(status: Status, traveler: TestClient, admin: TestClient, entered: 
   if status is :returned {
     question(admin, id, [feb_meal(20, :lunch), feb_meal(20, :dinner)])
   } else {
-    traveler.send(Server.submitting.withdraw(seen_by(traveler, id)))
+    withdraw_claim(traveler, id)
   }
 
   id
@@ -122,11 +125,11 @@ test "nobody can tell that a correction has been started, or what's in it" with 
     place = add_place("ann", admin)
     id = submitted(ann, day_trip("Visit", place, 20))
     approve(admin, id)
-    correct(ann, id)
+    start_correction(ann, id)
     _ = worlds.secretly_either(
       owner: ann,
       outsiders: [admin],
-      () => ann.post_call(Server.corrections.discard(seen_by(ann, id))),
+      () => ann.post_call(Server.corrections.discard(seen_stamp(ann, id))),
       () => {
         change_to(ann, id, day_trip("Interview", place, 21))
         ann.post_call(Server.corrections.explain(id, calls.Edit.of("", "It was an interview.")))
@@ -139,7 +142,7 @@ test "nobody can tell that a correction has been started, or what's in it" with 
 fn revise(traveler: TestClient, ids: [Str], change: calls.Edit<Entry>, provided: Slot) {
   for id in ids {
     _ = traveler.send(Server.trips.change(id, change))
-    traveler.send(Server.trips.set_provided(id, [provided], true))
+    mark(traveler, id, provided)
   }
 }
 
@@ -156,8 +159,8 @@ test "deleting a returned trip doesn't show its changes or its answers" with sce
       calls.Edit.of(entered, day_trip("Interview", firm.riga, 20)),
       feb_meal(20, :lunch),
     )
-    _ = firm.ann.send(Server.answers.write(id, feb_meal(20, :dinner), calls.Edit.of("", "I paid.")))
-    firm.ann.send(Server.submitting.delete(seen_by(firm.ann, id)))
+    answer(firm.ann, id, feb_meal(20, :dinner), text: "I paid.")
+    delete_trip(firm.ann, id)
     kept = firm.pat.send(Server.review.one(id))
     expect kept.statement == was.statement and kept.threads == was.threads
     expect kept.events.map(event => event.total) == [70.50, 70.50, 70.50]
@@ -168,9 +171,7 @@ test "deleting a returned trip doesn't show its changes or its answers" with sce
 fn use_each_export(admin: TestClient, place: Str) {
   add_trips("bruno", invited("bruno").0, admin)
   entered = day_trip("Board", place, 20)
-  _ = admin.send(
-    Server.trips.change(admin.send(Server.trips.add(entered)), calls.Edit.of(entered, entered))
-  )
+  _ = admin.send(Server.trips.change(enter(admin, entered), calls.Edit.of(entered, entered)))
 }
 
 const only_for_approvers = "/_calls/review/* /_calls/queue/* /_calls/payroll/* /payroll/*"
@@ -221,26 +222,24 @@ fn day_trip(purpose: Str, place: Str, day: Int) -> Entry {
 fn add_trips(name: Str, user: TestClient, admin: TestClient) {
   place = add_place(name, admin)
   entered = day_trip("Draft of {name}", place, 1)
-  id = user.send(Server.trips.add(entered))
+  id = enter(user, entered)
   _ = user.send(Server.trips.change(id, calls.Edit.of(entered, entered)))
-  user.send(Server.trips.set_provided(id, [feb_meal(1, :lunch)], true))
+  mark(user, id, feb_meal(1, :lunch))
 
   dropped = submitted(user, day_trip("Mistake of {name}", place, 2))
-  user.send(Server.submitting.withdraw(seen_by(user, dropped)))
-  user.send(Server.submitting.delete(seen_by(user, dropped)))
+  withdraw_claim(user, dropped)
+  delete_trip(user, dropped)
   _ = submitted(user, day_trip("Claim of {name}", place, 3))
   approve(admin, submitted(user, day_trip("Accepted for {name}", place, 4)))
   corrected = submitted(user, day_trip("Corrected by {name}", place, 6))
   approve(admin, corrected)
-  correct(user, corrected)
-  discard_it(user, corrected)
-  correct(user, corrected)
-  user.send(Server.trips.set_provided(corrected, [feb_meal(6, :lunch)], true))
+  start_correction(user, corrected)
+  discard_correction(user, corrected)
+  start_correction(user, corrected)
+  mark(user, corrected, feb_meal(6, :lunch))
   give_reason(user, corrected, "Hosted, says {name}")
   _ = (user.send(Server.my_trips.one(corrected, 1)), admin.send(Server.review.one(corrected, 1)))
   doubted = submitted(user, day_trip("Returned to {name}", place, 5))
   question(admin, doubted, [feb_meal(5, :lunch), feb_meal(5, :dinner)])
-  _ = user.send(
-    Server.answers.write(doubted, feb_meal(5, :lunch), calls.Edit.of("", "No, says {name}"))
-  )
+  answer(user, doubted, feb_meal(5, :lunch), text: "No, says {name}")
 }

@@ -3,10 +3,12 @@ import server/scenarios
 import ./entry { Entry }
 import ./helpers/company { Company }
 import ./helpers/samples { feb_at, feb_meal, stop }
+import ./helpers/travelers {
+  answer, change_to, delete_trip, enter, expect_refused, mark, send_in, submitted, withdraw_claim,
+}
 import ./main { play }
 import ./my_trips
 import ./review { question }
-import ./submitting { seen_by, send_in, submitted }
 
 with scenarios
 
@@ -58,18 +60,15 @@ test "a question that's asked again needs a new answer, or a shorter itinerary" 
     firm = company.set_up()
     (id, lunch) = (submitted(firm.ann, firm.roadshow()), feb_meal(3, :lunch))
     question(firm.pat, id, [lunch])
-    expect send_in(firm.ann, id) fails e and e.message.contains("Answer each question")
-    expect firm.ann.send(Server.answers.write(id, feb_meal(2, :lunch), Edit.of("", "No."))) fails e
+    expect_refused(firm.ann, id, "Answer each question")
+    expect answer(firm.ann, id, feb_meal(2, :lunch), text: "No.") fails e
       and e.message.contains("no open question")
-    _ = firm.ann.send(Server.answers.write(id, lunch, Edit.of("", "No.")))
+    answer(firm.ann, id, lunch, text: "No.")
     send_in(firm.ann, id)
 
     question(firm.pat, id, [lunch])
-    expect send_in(firm.ann, id) fails e and e.message.contains("Answer each question")
-    _ = firm.ann.send(Server.trips.change(id, Edit.of(firm.roadshow(), Entry {
-      ..firm.roadshow(),
-      returned: feb_at(3, 11),
-    })))
+    expect_refused(firm.ann, id, "Answer each question")
+    change_to(firm.ann, id, Entry { ..firm.roadshow(), returned: feb_at(3, 11) })
 
     send_in(firm.ann, id)
   })
@@ -78,11 +77,11 @@ test "a question that's asked again needs a new answer, or a shorter itinerary" 
 test "a question about a meal that wasn't claimed still needs an answer" {
   play(() => {
     firm = company.set_up()
-    id = firm.ann.send(Server.trips.add(firm.roadshow()))
-    firm.ann.send(Server.trips.set_provided(id, [feb_meal(1, :lunch)], true))
+    id = enter(firm.ann, firm.roadshow())
+    mark(firm.ann, id, feb_meal(1, :lunch))
     send_in(firm.ann, id)
     question(firm.pat, id, [feb_meal(1, :lunch)])
-    expect send_in(firm.ann, id) fails e and e.message.contains("Answer each question")
+    expect_refused(firm.ann, id, "Answer each question")
   })
 }
 
@@ -91,7 +90,7 @@ test "deleting a returned trip doesn't erase its questions" {
     firm = company.set_up()
     id = submitted(firm.ann, firm.roadshow())
     question(firm.pat, id, [feb_meal(1, :lunch)])
-    firm.ann.send(Server.submitting.delete(seen_by(firm.ann, id)))
+    delete_trip(firm.ann, id)
     kept = firm.pat.send(Server.review.one(id))
     expect kept.status is :withdrawn and kept.threads.size == 1
   })
@@ -118,9 +117,9 @@ test "a questioned meal that was dropped needs an answer before it's claimed aga
 
 // Submits a second trip that pays the dinner, with an answer if it needs one.
 fn submit_supper(firm: Company) -> Text {
-  id = firm.ann.send(Server.trips.add(firm.to_oslo("Supper", feb_at(1, 18), feb_at(1, 20))))
+  id = enter(firm.ann, firm.to_oslo("Supper", feb_at(1, 18), feb_at(1, 20)))
   for open in firm.ann.send(Server.my_trips.one(id)).questions {
-    _ = firm.ann.send(Server.answers.write(id, open.answer.slot, Edit.of("", "I paid.")))
+    answer(firm.ann, id, open.answer.slot, text: "I paid.")
   }
 
   send_in(firm.ann, id)
@@ -133,7 +132,7 @@ test "moving a questioned meal to another trip doesn't count as giving it up" {
     id = submitted(firm.ann, firm.roadshow())
     question(firm.pat, id, [feb_meal(1, :dinner)])
     _ = submit_supper(firm)
-    expect send_in(firm.ann, id) fails e and e.message.contains("Answer each question")
+    expect_refused(firm.ann, id, "Answer each question")
   })
 }
 
@@ -142,12 +141,12 @@ test "a meal that was given up needs an answer if it later turns up on another t
     firm = company.set_up()
     (id, dinner) = (submitted(firm.ann, firm.roadshow()), feb_meal(1, :dinner))
     question(firm.pat, id, [dinner])
-    firm.ann.send(Server.trips.set_provided(id, [dinner], true))
+    mark(firm.ann, id, dinner)
     send_in(firm.ann, id)
-    firm.ann.send(Server.submitting.withdraw(seen_by(firm.ann, id)))
-    firm.ann.send(Server.trips.set_provided(id, [dinner], false))
+    withdraw_claim(firm.ann, id)
+    mark(firm.ann, id, dinner, is_provided: false)
     _ = submit_supper(firm)
-    expect send_in(firm.ann, id) fails e and e.message.contains("Answer each question")
+    expect_refused(firm.ann, id, "Answer each question")
   })
 }
 
@@ -172,7 +171,7 @@ test "an approver never reads that a questioned meal is claimed for less than it
       has_dinner =
         firm.pat.send(Server.review.one(id)).statement.line(feb_meal(1, :dinner)) is not none
       match round.comeback {
-        :withdrawn => firm.ann.send(Server.submitting.withdraw(seen_by(firm.ann, id)))
+        :withdrawn => withdraw_claim(firm.ann, id)
         :asked_about_dinner if has_dinner => question(firm.pat, id, [feb_meal(1, :dinner)])
         :asked_about_dinner | :asked_about_lunch => question(firm.pat, id, [feb_meal(1, :lunch)])
       }
@@ -180,14 +179,12 @@ test "an approver never reads that a questioned meal is claimed for less than it
       second = change_dinner(firm, id, round.dinner)
       shown = firm.ann.send(Server.my_trips.one(id))
       for open in shown.questions.filter(it => round.answers_unasked or not it.is_settled) {
-        _ = firm.ann.send(Server.answers.write(id, open.answer.slot, Edit.of("", "It's right.")))
+        answer(firm.ann, id, open.answer.slot, text: "It's right.")
       }
 
       send_in(firm.ann, id)
       check_last_words(firm, id)
-      if second is some(other) {
-        firm.ann.send(Server.submitting.withdraw(seen_by(firm.ann, other)))
-      }
+      if second is some(other) { withdraw_claim(firm.ann, other) }
     }
   })
 }
@@ -197,9 +194,8 @@ fn change_dinner(firm: Company, id: Str, dinner: Dinner) -> Text? {
   var entered =
     firm.to_oslo("Roadshow", feb_at(1, 6), feb_at(1, if dinner is :at_home { 18 } else { 22 }))
   if dinner is :in_riga { entered.stops = [stop(1, firm.riga, feb_at(1, 6))] }
-  was = firm.ann.send(Server.my_trips.one(id)).entered
-  _ = firm.ann.send(Server.trips.change(id, Edit.of(was, entered)))
-  firm.ann.send(Server.trips.set_provided(id, [feb_meal(1, :dinner)], dinner is :provided))
+  change_to(firm.ann, id, entered)
+  mark(firm.ann, id, feb_meal(1, :dinner), is_provided: dinner is :provided)
   if dinner is not :on_second_trip { return none }
   submit_supper(firm)
 }

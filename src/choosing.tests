@@ -7,9 +7,9 @@ import ./destinations
 import ./helpers/clients { signed_in }
 import ./helpers/company { Company }
 import ./helpers/samples { day_in, oslo }
+import ./helpers/travelers { enter }
 import ./main { play }
 import ./my_trips
-import ./trips
 
 with scenarios
 
@@ -90,7 +90,7 @@ test "each destination is first for its name, in capitals or not, whatever else 
     for i, padded in names {
       name = padded.trim()
       for typed in [Text(name), unicode.upper(name), unicode.lower(name), "{name} "] {
-        trip = firm.ann.send(Server.trips.add(firm.roadshow()))
+        trip = enter(firm.ann, firm.roadshow())
         tab.visit("/trips/{trip}/edit")
         tab.type("Stop 1", typed)
         expect offered(tab).first() == name
@@ -108,7 +108,7 @@ test "typing the name that a stop already has keeps it" with test_tabs {
     firm = company.set_up()
     usa = add_country(firm, "USA")
     add_cities(firm, "USA")
-    trip = firm.ann.send(Server.trips.add(day_in(usa, "Visit")))
+    trip = enter(firm.ann, day_in(usa, "Visit"))
     tab = firm.ann.open_tab("/trips/{trip}/edit")
     for typed in ["US", "USA"] { tab.type("Stop 1", typed) }
     expect offered(tab)[0] == "USA"

@@ -3,18 +3,17 @@ import test_tabs { css }
 import server/scenarios { wait }
 import ./helpers/company
 import ./helpers/samples { feb_meal }
+import ./helpers/travelers { enter, mark, send_in, submitted, withdraw_claim }
 import ./main { play }
-import ./submitting { seen_by, send_in, submitted }
 import ./trip_screen { Detour, make_detour }
-import ./trips
 
 with scenarios
 
 test "an approver reads a claim and accepts it, and the traveler's screen follows" with test_tabs {
   play(() => {
     firm = company.set_up()
-    id = firm.ann.send(Server.trips.add(firm.roadshow()))
-    firm.ann.send(Server.trips.set_provided(id, [feb_meal(2, :dinner)], true))
+    id = enter(firm.ann, firm.roadshow())
+    mark(firm.ann, id, feb_meal(2, :dinner))
     send_in(firm.ann, id)
     (tab, anns_tab) = (firm.pat.open_tab("/claims/{id}"), firm.ann.open_tab("/trips/{id}"))
     expect tab.is_visible("ann (ann@example.com)")
@@ -73,7 +72,7 @@ test "unsent questions outlast a withdrawal, and Return is stopped once" with te
     tab = firm.pat.open_tab("/claims/{id}")
     tab.click("Lunch on Sun, Feb 1")
     tab.type("Question about Lunch on Sun, Feb 1", "On the plane?")
-    firm.ann.send(Server.submitting.withdraw(seen_by(firm.ann, id)))
+    withdraw_claim(firm.ann, id)
     wait(15s)
     send_in(firm.ann, id)
     wait(15s)
@@ -89,7 +88,7 @@ test "Accept is stopped once if the claim was swapped while it was on the screen
     firm = company.set_up()
     id = submitted(firm.ann, firm.roadshow())
     tab = firm.pat.open_tab("/claims/{id}")
-    firm.ann.send(Server.submitting.withdraw(seen_by(firm.ann, id)))
+    withdraw_claim(firm.ann, id)
     wait(15s)
     firm.raise_lunch()
     send_in(firm.ann, id)

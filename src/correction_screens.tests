@@ -1,11 +1,10 @@
 // Corrections, through the page.
 import test_tabs { BrowserTab, css }
 import server/scenarios
-import ./corrections {
-  accepted_audit, change_to, correct, correct_dinner, corrected_to_nothing, submit_correction,
-}
+import ./corrections { accepted_audit, corrected_to_nothing }
 import ./entry { Entry }
-import ./helpers/samples { day_in, feb_at, feb_meal, stop }
+import ./helpers/samples { audit_dinner, day_in, feb_at, feb_meal, stop }
+import ./helpers/travelers { change_to, start_correction, submit_corrected_mark, submit_correction }
 import ./main { play }
 import ./review { approve, question }
 
@@ -52,7 +51,7 @@ test "a traveler corrects a dinner, gives a reason, and can then read both versi
 test "a correction shows each part of the itinerary that changed, and each meal" with test_tabs {
   play(() => {
     (firm, audit) = accepted_audit()
-    correct(firm.ann, audit)
+    start_correction(firm.ann, audit)
     stops = [stop(5, firm.oslo, feb_at(2, 6)), stop(6, firm.riga, feb_at(2, 17))]
     change_to(firm.ann, audit, Entry {
       purpose: "Stocktake",
@@ -110,7 +109,7 @@ test "an approver finds a correction with its difference, reads what changed, an
   set_time_limit(2m)
   play(() => {
     (firm, audit) = accepted_audit()
-    correct_dinner(firm, audit)
+    submit_corrected_mark(firm.ann, audit, audit_dinner)
     (tab, cells) = (firm.pat.open_tab("/claims?show=accepted"), css("tbody .badge, tbody strong"))
     expect tab.texts(cells) == ["$85.50"]
     tab.click("Audit")
@@ -126,7 +125,7 @@ test "an approver finds a correction with its difference, reads what changed, an
     tab.visit("/claims?show=accepted")
     expect tab.texts(cells) == ["Correction, difference -$45.50", "$40.00"]
 
-    correct_dinner(firm, audit, is_provided: false)
+    submit_corrected_mark(firm.ann, audit, audit_dinner, is_provided: false)
     approve(firm.pat, audit)
     tab.visit("/payroll")
     expect tab.texts(css("tbody strong, .amount")) == ["$0.00", "-$45.50", "$45.50"]
@@ -177,7 +176,7 @@ test "a traveler's sum and the month's may be negative, and nothing is carried f
 // Ann has moved Audit's departure to 05:00, and marked its dinner as provided.
 fn earlier_and_hosted() -> BrowserTab {
   (firm, audit) = accepted_audit()
-  correct(firm.ann, audit)
+  start_correction(firm.ann, audit)
   change_to(firm.ann, audit, Entry { ..firm.audit(), left: feb_at(2, 5) })
   tab = firm.ann.open_tab("/trips/{audit}")
   tab.click("Dinner on Mon, Feb 2")

@@ -1,17 +1,21 @@
 import server/scenarios { TestClient, day, move_clock }
-import ../share/meals { Slot, clock_time }
+import ../share/meals { clock_time }
 import ../share/rates { Amount, Destination, Rates }
 import ./account
-import ./answers
 import ./entry { Entry }
 import ./helpers/clients { invited }
 import ./helpers/company { Company }
-import ./helpers/samples { date_at, day_in, feb_at, feb_meal, stop }
+import ./helpers/samples { audit_dinner, date_at, day_in, feb_at, feb_meal, stop }
+import ./helpers/travelers {
+  answer, change_to, delete_trip, discard_correction, enter, expect_refused, give_reason, mark,
+  seen_stamp, send_in, start_correction, submit_corrected_mark, submit_correction, submitted,
+  trip_total, withdraw_claim,
+}
 import ./main { play }
 import ./payroll { sheet_rows }
 import ./review { approve, question }
-import ./submitting { seen_by, send_in, submitted }
-import ./trips { total }
+import ./submitting
+import ./trips
 
 with scenarios
 
@@ -25,52 +29,17 @@ pub fn accepted_audit() -> (Company, Text) {
   (firm, audit)
 }
 
-pub fn correct(traveler: TestClient, id: Str) {
-  traveler.send(Server.corrections.start(seen_by(traveler, id)))
-}
-
-pub fn give_reason(traveler: TestClient, id: Str, reason: Str = "My mistake.") {
-  _ = traveler.send(Server.corrections.explain(id, Edit.of("", reason)))
-}
-
-pub fn discard_it(traveler: TestClient, id: Str) {
-  traveler.send(Server.corrections.discard(seen_by(traveler, id)))
-}
-
-pub fn change_to(traveler: TestClient, id: Str, entered: Entry) {
-  was = traveler.send(Server.my_trips.one(id)).entered
-  _ = traveler.send(Server.trips.change(id, Edit.of(was, entered)))
-}
-
-pub fn submit_correction(traveler: TestClient, id: Str, entered: Entry) {
-  correct(traveler, id)
-  change_to(traveler, id, entered)
-  give_reason(traveler, id)
-  send_in(traveler, id)
-}
-
-pub fn correct_dinner(firm: Company, id: Str, is_provided: Bool = true) {
-  correct(firm.ann, id)
-  firm.ann.send(Server.trips.set_provided(id, [feb_meal(2, :dinner)], is_provided))
-  give_reason(firm.ann, id)
-  send_in(firm.ann, id)
-}
-
 pub fn paid_in_april(firm: Company) -> List<Amount> {
   firm.pat.send(Server.payroll.for_month(none)).payments.map(paid => paid.total)
-}
-
-fn expect_refused(traveler: TestClient, id: Str, words: Str) {
-  expect send_in(traveler, id) fails e and e.message.contains(words)
 }
 
 test "a correction needs a reason, and each that's accepted is a payroll row for its difference" {
   play(() => {
     (firm, audit) = accepted_audit()
     before = firm.pat.send(Server.review.one(audit))
-    correct(firm.ann, audit)
-    firm.ann.send(Server.trips.set_provided(audit, [feb_meal(2, :dinner)], true))
-    expect total(firm.ann, audit) == 40
+    start_correction(firm.ann, audit)
+    mark(firm.ann, audit, audit_dinner)
+    expect trip_total(firm.ann, audit) == 40
     expect_refused(firm.ann, audit, "Give a reason")
     give_reason(firm.ann, audit, "The host paid.")
     expect firm.pat.send(Server.review.one(audit)) == before
@@ -78,9 +47,9 @@ test "a correction needs a reason, and each that's accepted is a payroll row for
     expect paid_in_april(firm).is_empty()
     approve(firm.pat, audit)
 
-    correct(firm.ann, audit)
-    expect total(firm.ann, audit) == 40
-    firm.ann.send(Server.trips.set_provided(audit, [feb_meal(2, :dinner)], false))
+    start_correction(firm.ann, audit)
+    expect trip_total(firm.ann, audit) == 40
+    mark(firm.ann, audit, audit_dinner, is_provided: false)
     expect_refused(firm.ann, audit, "Give a reason")
     give_reason(firm.ann, audit)
     send_in(firm.ann, audit)
@@ -101,17 +70,17 @@ test "a trip that's being moved holds both days' meals, until that's withdrawn o
     (firm, audit) = accepted_audit()
     submit_correction(firm.ann, audit, day_in(firm.oslo, "Stocktake", day: 3))
     others = [day_in(firm.oslo, "Visit"), day_in(firm.oslo, "Fair", day: 3)].map(
-      entered => firm.ann.send(Server.trips.add(entered))
+      entered => enter(firm.ann, entered)
     )
-    expect others.map(id => total(firm.ann, id)) == [0, 0]
+    expect others.map(id => trip_total(firm.ann, id)) == [0, 0]
     if is_accepted {
       approve(firm.pat, audit)
-      expect others.map(id => total(firm.ann, id)) == [85.50, 0]
+      expect others.map(id => trip_total(firm.ann, id)) == [85.50, 0]
       expect sheet_rows(firm.pat, "2027-04")
         == ["ann,ann@example.com,Stocktake,2027-04-01,pat,0.00,USD,2026-02-03,2026-02-03,{audit},2"]
     } else {
-      firm.ann.send(Server.submitting.withdraw(seen_by(firm.ann, audit)))
-      expect others.map(id => total(firm.ann, id)) == [0, 85.50]
+      withdraw_claim(firm.ann, audit)
+      expect others.map(id => trip_total(firm.ann, id)) == [0, 85.50]
     }
 
     expect sheet_rows(firm.pat, "2027-03")
@@ -130,14 +99,14 @@ test "a correction keeps its hours and its meals' rates, and other meals take th
     firm.change_destination(firm.oslo, place => { place = dearer })
     firm.change_policy(it => { it.hours.breakfast = clock_time(5, 0) })
 
-    correct(firm.ann, audit)
+    start_correction(firm.ann, audit)
     give_reason(firm.ann, audit)
-    expect total(firm.ann, audit) == 85.50
+    expect trip_total(firm.ann, audit) == 85.50
     expect_refused(firm.ann, audit, "Nothing has changed")
     change_to(firm.ann, audit, firm.to_oslo("Audit", feb_at(2, 6), feb_at(3, 8)))
-    expect total(firm.ann, audit) == 105.50
+    expect trip_total(firm.ann, audit) == 105.50
     change_to(firm.ann, audit, day_in(firm.riga, "Audit"))
-    expect total(firm.ann, audit) == 40.25
+    expect trip_total(firm.ann, audit) == 40.25
     change_to(firm.ann, audit, Entry { ..firm.audit(), stops: [stop(9, firm.oslo, feb_at(2, 6))] })
 
     expect_refused(firm.ann, audit, "Nothing has changed")
@@ -151,12 +120,12 @@ test "a correction with no edits gains the meals that another trip has let go" {
       submitted(firm.ann, firm.to_oslo("Plan", date_at("2026-06-01", 6), date_at("2026-06-02", 22)))
     tour =
       submitted(firm.ann, firm.to_oslo("Tour", date_at("2026-06-01", 6), date_at("2026-06-03", 8)))
-    expect total(firm.ann, plan) == 171 and total(firm.ann, tour) == 15
-    firm.ann.send(Server.submitting.withdraw(seen_by(firm.ann, plan)))
-    firm.ann.send(Server.submitting.delete(seen_by(firm.ann, plan)))
+    expect trip_total(firm.ann, plan) == 171 and trip_total(firm.ann, tour) == 15
+    withdraw_claim(firm.ann, plan)
+    delete_trip(firm.ann, plan)
     approve(firm.pat, tour)
-    correct(firm.ann, tour)
-    expect total(firm.ann, tour) == 186
+    start_correction(firm.ann, tour)
+    expect trip_total(firm.ann, tour) == 186
     give_reason(firm.ann, tour)
     send_in(firm.ann, tour)
     approve(firm.pat, tour)
@@ -167,18 +136,18 @@ test "a correction with no edits gains the meals that another trip has let go" {
 test "a mark that clashes with an accepted claim waits until that claim's correction is accepted" {
   play(() => {
     (firm, audit) = accepted_audit()
-    evening = firm.ann.send(Server.trips.add(firm.evening()))
-    firm.ann.send(Server.trips.set_provided(evening, [feb_meal(2, :dinner)], true))
+    evening = enter(firm.ann, firm.evening())
+    mark(firm.ann, evening, audit_dinner)
     expect_refused(firm.ann, evening, "Correct Audit")
-    correct_dinner(firm, audit)
+    submit_corrected_mark(firm.ann, audit, audit_dinner)
     expect_refused(firm.ann, evening, "Correct Audit")
     approve(firm.pat, audit)
     send_in(firm.ann, evening)
-    expect total(firm.ann, evening) == 15
+    expect trip_total(firm.ann, evening) == 15
 
     // Evening now says that it was provided, so Audit can't have it back.
-    correct_dinner(firm, audit, is_provided: false)
-    expect total(firm.ann, audit) == 40
+    submit_corrected_mark(firm.ann, audit, audit_dinner, is_provided: false)
+    expect trip_total(firm.ann, audit) == 40
   })
 }
 
@@ -186,16 +155,15 @@ test "a discarded correction leaves the accepted version, and the next begins as
   play(() => {
     (firm, audit) = accepted_audit()
     submit_correction(firm.ann, audit, day_in(firm.riga, "Stocktake", day: 3))
-    firm.ann.send(Server.submitting.withdraw(seen_by(firm.ann, audit)))
-    expect firm.ann.send(Server.submitting.delete(seen_by(firm.ann, audit))) fails e
-      and e.message.contains("can't be deleted")
-    discard_it(firm.ann, audit)
+    withdraw_claim(firm.ann, audit)
+    expect delete_trip(firm.ann, audit) fails e and e.message.contains("can't be deleted")
+    discard_correction(firm.ann, audit)
     standing = firm.ann.send(Server.my_trips.one(audit))
     expect standing.status is :accepted and standing.statement.total() == 85.50
     expect standing.events.map(event => event.total) == [85.50, 85.50, 40.25, 40.25]
     expect_refused(firm.ann, audit, "been accepted")
 
-    correct(firm.ann, audit)
+    start_correction(firm.ann, audit)
     afresh = firm.ann.send(Server.my_trips.one(audit))
     expect afresh.status is :draft and afresh.entered == firm.audit()
   })
@@ -206,21 +174,24 @@ test "only the traveler corrects a claim, one correction at a time, and another 
     ((firm, audit), (bo, _)) = (accepted_audit(), invited("bo"))
     others = [bo, copy firm.pat, copy firm.admin]
     for other in others {
-      expect other.send(Server.corrections.start(seen_by(firm.ann, audit))) fails e
+      expect other.send(Server.corrections.start(seen_stamp(firm.ann, audit))) fails e
         and e.kind is :not_found
     }
 
-    correct_dinner(firm, audit)
-    expect correct(firm.ann, audit) fails e and e.message.contains("already has an open correction")
+    submit_corrected_mark(firm.ann, audit, audit_dinner)
+    expect start_correction(firm.ann, audit) fails e
+      and e.message.contains("already has an open correction")
     expect attempts(firm, firm.ann, audit) == [400, 400, 400, 400, 400]
-    firm.ann.send(Server.submitting.withdraw(seen_by(firm.ann, audit)))
-    expect correct(firm.ann, audit) fails e and e.message.contains("already has an open correction")
+    withdraw_claim(firm.ann, audit)
+    expect start_correction(firm.ann, audit) fails e
+      and e.message.contains("already has an open correction")
     for other in others {
       expect attempts(firm, other, audit) == [404, 404, 404, 404, 404]
     }
 
     board = submitted(firm.pat, day_in(firm.oslo, "Board"))
-    expect correct(firm.pat, board) fails e and e.message.contains("Only an accepted claim")
+    expect start_correction(firm.pat, board) fails e
+      and e.message.contains("Only an accepted claim")
     approve(firm.admin, board)
     submit_correction(firm.pat, board, day_in(firm.riga, "Board"))
     expect approve(firm.pat, board) fails e and e.kind is :forbidden
@@ -247,8 +218,8 @@ test "each accepted version reads as it did, to the traveler and the approvers, 
     var originals: List<review.ClaimDetail> = [firm.pat.send(Server.review.one(audit))]
     for (date, place) in [(2, copy firm.riga), (3, copy firm.oslo)] {
       submit_correction(firm.ann, audit, day_in(place, "Audit of day {date}", day: date))
-      question(firm.pat, audit, [feb_meal(2, :dinner)])
-      answer_on(firm.ann, audit, feb_meal(2, :dinner))
+      question(firm.pat, audit, [audit_dinner])
+      answer(firm.ann, audit, audit_dinner)
       send_in(firm.ann, audit)
       approve(firm.pat, audit)
       originals.push(firm.pat.send(Server.review.one(audit)))
@@ -278,10 +249,6 @@ test "each accepted version reads as it did, to the traveler and the approvers, 
 
 // ## Questions
 
-pub fn answer_on(traveler: TestClient, id: Str, slot: Slot) {
-  _ = traveler.send(Server.answers.write(id, slot, Edit.of("", "That's right.")))
-}
-
 fn words_shown(traveler: TestClient, id: Str) -> List<Text> {
   threads = traveler.send(Server.my_trips.one(id)).threads
   threads.flat_map(thread => thread.messages.map(message => Text(message.remark.text)))
@@ -293,17 +260,17 @@ test "a question on a discarded correction holds up a new one, and any trip that
     (firm, audit) = accepted_audit()
     longer = firm.to_oslo("Audit", feb_at(2, 6), feb_at(3, 13))
     submit_correction(firm.ann, audit, longer)
-    expect total(firm.ann, audit) == 125.50
+    expect trip_total(firm.ann, audit) == 125.50
     question(firm.pat, audit, [feb_meal(3, :lunch)])
-    discard_it(firm.ann, audit)
-    expect total(firm.ann, audit) == 85.50 and paid_in_april(firm).is_empty()
+    discard_correction(firm.ann, audit)
+    expect trip_total(firm.ann, audit) == 85.50 and paid_in_april(firm).is_empty()
     expect words_shown(firm.ann, audit).is_empty()
     expect firm.ann.send(Server.account.me()).to_answer == 0
 
     id = if is_separate {
-      firm.ann.send(Server.trips.add(day_in(firm.oslo, "Fair", day: 3)))
+      enter(firm.ann, day_in(firm.oslo, "Fair", day: 3))
     } else {
-      correct(firm.ann, audit)
+      start_correction(firm.ann, audit)
       change_to(firm.ann, audit, longer)
       give_reason(firm.ann, audit)
       audit
@@ -311,7 +278,7 @@ test "a question on a discarded correction holds up a new one, and any trip that
 
     expect words_shown(firm.ann, id) == ["Wasn't this provided?"]
     expect_refused(firm.ann, id, "Answer each question")
-    answer_on(firm.ann, id, feb_meal(3, :lunch))
+    answer(firm.ann, id, feb_meal(3, :lunch))
     send_in(firm.ann, id)
   })
 }
@@ -323,9 +290,9 @@ pub fn corrected_to_nothing() -> Company {
   expect firm.pat.send(Server.review.one(audit)).statement.lines.is_empty()
   expect question(firm.pat, audit, [feb_meal(3, :dinner)]) fails e
     and e.message.contains("isn't on this claim")
-  question(firm.pat, audit, [feb_meal(2, :dinner)])
+  question(firm.pat, audit, [audit_dinner])
   expect_refused(firm.ann, audit, "Answer each question")
-  answer_on(firm.ann, audit, feb_meal(2, :dinner))
+  answer(firm.ann, audit, audit_dinner)
   send_in(firm.ann, audit)
   approve(firm.pat, audit)
   approve(firm.pat, submitted(bo, day_in(firm.riga, "Visit")))
@@ -344,12 +311,12 @@ test "a correction needs an answer for a meal that it keeps, if that's been ques
   play(() => {
     (firm, audit) = accepted_audit()
     evening = submitted(firm.ann, firm.evening())
-    question(firm.pat, evening, [feb_meal(2, :dinner)])
+    question(firm.pat, evening, [audit_dinner])
     firm.change_policy(it => { it.hours.dinner = clock_time(23, 0) })
     expect words_shown(firm.ann, audit).is_empty()
     expect submit_correction(firm.ann, audit, day_in(firm.oslo, "Stocktake")) fails e
       and e.message.contains("Answer each question")
-    answer_on(firm.ann, audit, feb_meal(2, :dinner))
+    answer(firm.ann, audit, audit_dinner)
     send_in(firm.ann, audit)
   })
 }
@@ -358,7 +325,7 @@ test "a correction shows what's been said about a meal that it drops" {
   play(() => {
     (firm, audit) = accepted_audit()
     evening = submitted(firm.ann, firm.evening())
-    question(firm.pat, evening, [feb_meal(2, :dinner)])
+    question(firm.pat, evening, [audit_dinner])
     submit_correction(firm.ann, audit, firm.to_oslo("Audit", feb_at(2, 6), feb_at(2, 17)))
     expect words_shown(firm.ann, audit) == ["Wasn't this provided?"]
     expect firm.pat.send(Server.review.one(audit)).threads.size == 1

@@ -1,15 +1,15 @@
 // What the screens say of a meal that was left to another claim, which may since have let it go.
 import test_tabs { BrowserTab, css }
 import server/scenarios
-import ./corrections { correct, submit_correction }
 import ./helpers/company { Company }
-import ./helpers/samples { day_in, feb_at, feb_meal }
+import ./helpers/samples { audit_dinner, day_in, feb_at, feb_meal }
+import ./helpers/travelers {
+  delete_trip, enter, mark, send_in, start_correction, submit_corrected_mark, submit_correction,
+  submitted, withdraw_claim,
+}
 import ./main { play }
 import ./my_trips
-import ./overlaps { withdraw }
 import ./review { approve, question }
-import ./submitting { seen_by, send_in, submitted }
-import ./trips
 
 with scenarios
 
@@ -29,8 +29,8 @@ fn evening_left_short(firm: Company) -> Text {
   audit = submitted(firm.ann, firm.audit())
   id = submitted(firm.ann, firm.evening())
   expect to_claim(firm.ann.open_tab("/trips/{id}")).is_empty()
-  withdraw(firm.ann, audit)
-  firm.ann.send(Server.submitting.delete(seen_by(firm.ann, audit)))
+  withdraw_claim(firm.ann, audit)
+  delete_trip(firm.ann, audit)
   id
 }
 
@@ -85,17 +85,17 @@ test "an accepted claim names that dinner until a correction has it" with test_t
 test "a waiting correction names a meal that only its own accepted version calls provided" {
   play(() => {
     firm = company.set_up()
-    ids = [firm.audit(), firm.evening()].map(it => firm.ann.send(Server.trips.add(it)))
+    ids = [firm.audit(), firm.evening()].map(it => enter(firm.ann, it))
     for id in ids {
-      firm.ann.send(Server.trips.set_provided(id, [feb_meal(2, :dinner)], true))
+      mark(firm.ann, id, audit_dinner)
       send_in(firm.ann, id)
     }
 
     approve(firm.pat, ids[1])
-    corrections.correct_dinner(firm, ids[1], is_provided: false)
+    submit_corrected_mark(firm.ann, ids[1], audit_dinner, is_provided: false)
     expect firm.ann.send(Server.my_trips.one(ids[1])).let_go.is_empty()
-    withdraw(firm.ann, ids[0])
-    expect firm.ann.send(Server.my_trips.one(ids[1])).let_go == [feb_meal(2, :dinner)]
+    withdraw_claim(firm.ann, ids[0])
+    expect firm.ann.send(Server.my_trips.one(ids[1])).let_go == [audit_dinner]
   })
 }
 
@@ -129,8 +129,8 @@ fn bring_to(stage: Stage, firm: Company, id: Str) {
   match stage {
     :waiting | :accepted => {}
     :returned => question(firm.pat, id, [feb_meal(3, :breakfast)])
-    :withdrawn => withdraw(firm.ann, id)
-    :correction_drafted => correct(firm.ann, id)
+    :withdrawn => withdraw_claim(firm.ann, id)
+    :correction_drafted => start_correction(firm.ann, id)
     :correction_waiting | :correction_accepted =>
       submit_correction(firm.ann, id, firm.to_oslo("Evening", feb_at(2, 18), feb_at(3, 13)))
   }
@@ -146,10 +146,10 @@ fn meet(fate: Fate, firm: Company, audit: Str) {
   match fate {
     :waiting | :accepted => {}
     :returned => question(firm.pat, audit, [feb_meal(2, :lunch)])
-    :withdrawn | :replaced => withdraw(firm.ann, audit)
+    :withdrawn | :replaced => withdraw_claim(firm.ann, audit)
     :being_cut_short | :cut_short =>
       submit_correction(firm.ann, audit, firm.to_oslo("Audit", feb_at(2, 6), feb_at(2, 17)))
-    :marked_as_provided => corrections.correct_dinner(firm, audit)
+    :marked_as_provided => submit_corrected_mark(firm.ann, audit, audit_dinner)
   }
 
   if fate is :cut_short | :marked_as_provided { approve(firm.pat, audit) }

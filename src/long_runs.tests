@@ -16,6 +16,7 @@ import ./destinations
 import ./entry { Entry }
 import ./helpers/company
 import ./helpers/samples { feb, feb_at, feb_meal, pick, stop }
+import ./helpers/travelers { enter }
 import ./main { play }
 import ./model { Journey, Model, Person, Plan, Request, Row, Tariff, Visit, total_of }
 import ./my_trips
@@ -143,7 +144,7 @@ fn Run.take_turn(edit self) {
 fn Run.add_trip(edit self) {
   (owner, plan) =
     (pick(edit @dice, [Person.ann, :ann, :pat, :admin]), draw_plan(edit @dice, @ids.size / 3))
-  @ids.push(@client(owner).send(Server.trips.add(@entry(plan))))
+  @ids.push(enter(@client(owner), @entry(plan)))
   @model.journeys.push(Journey { number: @model.journeys.size, owner, plan })
 }
 

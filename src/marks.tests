@@ -1,29 +1,26 @@
 // A meal that one trip shows as provided isn't paid on another, whatever the first one's status.
 import test_tabs { css }
-import server/scenarios { TestClient }
+import server/scenarios
 import ../share/meals { clock_time }
 import ../share/status { Status }
-import ./corrections { answer_on, change_to, correct, discard_it, give_reason }
 import ./helpers/clients { joined }
 import ./helpers/company { Company }
-import ./helpers/samples { feb_at, feb_meal }
+import ./helpers/samples { audit_dinner, feb_at, feb_meal }
+import ./helpers/travelers {
+  answer, change_to, delete_trip, discard_correction, enter, give_reason, mark, seen_quote, send_in,
+  start_correction, submitted, trip_total, withdraw_claim,
+}
 import ./main { play }
 import ./my_trips
-import ./overlaps { withdraw }
 import ./review { approve, question }
-import ./submitting { quoted_to, seen_by, send_in, submitted }
-import ./trips { total }
+import ./submitting
 
 with scenarios
 
-fn mark_dinner(traveler: TestClient, id: Str, is_provided: Bool = true) {
-  traveler.send(Server.trips.set_provided(id, [feb_meal(2, :dinner)], is_provided))
-}
-
 // A draft of Ann's, which has its dinner marked as provided.
 fn hosted_audit(firm: Company) -> Text {
-  id = firm.ann.send(Server.trips.add(firm.audit()))
-  mark_dinner(firm.ann, id)
+  id = enter(firm.ann, firm.audit())
+  mark(firm.ann, id, audit_dinner)
   id
 }
 
@@ -37,8 +34,8 @@ test "a dinner that was provided isn't paid elsewhere when its claim is returned
     firm = company.set_up()
     audit = hosted_audit(firm)
     send_in(firm.ann, audit)
-    id = firm.ann.send(Server.trips.add(firm.evening()))
-    expect total(firm.ann, audit) == 40 and total(firm.ann, id) == 15
+    id = enter(firm.ann, firm.evening())
+    expect trip_total(firm.ann, audit) == 40 and trip_total(firm.ann, id) == 15
     question(firm.pat, audit, [feb_meal(2, :lunch)])
     expect send_in(firm.ann, id) fails e and e.message == marked_on_audit
 
@@ -48,9 +45,9 @@ test "a dinner that was provided isn't paid elsewhere when its claim is returned
     tab.click("Dinner on Mon, Feb 2")
     tab.click("Submit for approval")
     expect tab.texts(css(".history .number")) == ["$15.00"]
-    answer_on(firm.ann, audit, feb_meal(2, :lunch))
+    answer(firm.ann, audit, feb_meal(2, :lunch))
     send_in(firm.ann, audit)
-    expect total(firm.ann, audit) == 40
+    expect trip_total(firm.ann, audit) == 40
   })
 }
 
@@ -61,23 +58,23 @@ test "a mark on a draft or a withdrawn trip holds up its own traveler, for as lo
   (was_submitted, remedy) = (each(false, true), each(Remedy.all))
   play(() => {
     (firm, bo) = (company.set_up(), joined("bo"))
-    (id, audit) = (firm.ann.send(Server.trips.add(firm.evening())), hosted_audit(firm))
+    (id, audit) = (enter(firm.ann, firm.evening()), hosted_audit(firm))
     if was_submitted {
       send_in(firm.ann, audit)
-      withdraw(firm.ann, audit)
+      withdraw_claim(firm.ann, audit)
     }
 
     expect send_in(firm.ann, id) fails e and e.message == marked_on_audit
-    expect total(bo, submitted(bo, firm.evening())) == 60.50
+    expect trip_total(bo, submitted(bo, firm.evening())) == 60.50
     match remedy {
-      :clear_the_mark => mark_dinner(firm.ann, audit, is_provided: false)
-      :delete_the_trip => firm.ann.send(Server.submitting.delete(seen_by(firm.ann, audit)))
+      :clear_the_mark => mark(firm.ann, audit, audit_dinner, is_provided: false)
+      :delete_the_trip => delete_trip(firm.ann, audit)
       :return_before_dinner =>
         change_to(firm.ann, audit, firm.to_oslo("Audit", feb_at(2, 6), feb_at(2, 18)))
     }
 
     send_in(firm.ann, id)
-    expect total(firm.ann, id) == 60.50
+    expect trip_total(firm.ann, id) == 60.50
   })
 }
 
@@ -90,16 +87,16 @@ test "a later mark leaves a submitted claim alone, and holds up its correction" 
     expect firm.pat.send(Server.review.one(id)) == before
     expect firm.ann.send(Server.my_trips.one(id)).obstacle is none
     approve(firm.pat, id)
-    expect total(firm.ann, id) == 60.50
+    expect trip_total(firm.ann, id) == 60.50
 
-    correct(firm.ann, id)
+    start_correction(firm.ann, id)
     change_to(firm.ann, id, firm.to_oslo("Evening", feb_at(2, 18), feb_at(3, 13)))
     give_reason(firm.ann, id)
-    expect total(firm.ann, id) == 85.50
+    expect trip_total(firm.ann, id) == 85.50
     expect send_in(firm.ann, id) fails e and e.message == marked_on_audit
-    mark_dinner(firm.ann, id)
+    mark(firm.ann, id, audit_dinner)
     send_in(firm.ann, id)
-    expect total(firm.ann, id) == 40
+    expect trip_total(firm.ann, id) == 40
   })
 }
 
@@ -110,23 +107,23 @@ test "a correction's mark counts while it's open, by the hours that the correcti
     firm = company.set_up()
     audit = submitted(firm.ann, firm.to_oslo("Audit", feb_at(2, 6), feb_at(2, 17)))
     approve(firm.pat, audit)
-    correct(firm.ann, audit)
+    start_correction(firm.ann, audit)
     change_to(firm.ann, audit, firm.audit())
-    mark_dinner(firm.ann, audit)
+    mark(firm.ann, audit, audit_dinner)
     give_reason(firm.ann, audit)
     if status is not :draft { send_in(firm.ann, audit) }
     if status is :returned { question(firm.pat, audit, [feb_meal(2, :lunch)]) }
-    if status is :withdrawn { withdraw(firm.ann, audit) }
+    if status is :withdrawn { withdraw_claim(firm.ann, audit) }
     firm.change_policy(it => { it.hours.dinner = clock_time(23, 0) })  // after Audit's return
 
-    id = firm.ann.send(Server.trips.add(firm.evening()))
+    id = enter(firm.ann, firm.evening())
     expect send_in(firm.ann, id) fails e
       and e.message.contains(
         "Dinner on 2026-02-02 is marked as provided on your correction of Audit."
       )
-    discard_it(firm.ann, audit)
+    discard_correction(firm.ann, audit)
     send_in(firm.ann, id)
-    expect total(firm.ann, id) == 60.50
+    expect trip_total(firm.ann, id) == 60.50
   })
 }
 
@@ -135,14 +132,14 @@ test "a mark that a new meal hour has taken off its screen holds nothing up" {
     firm = company.set_up()
     _ = hosted_audit(firm)
     firm.change_policy(it => { it.hours.dinner = clock_time(23, 0) })  // after Audit's return
-    expect total(firm.ann, submitted(firm.ann, firm.evening())) == 60.50
+    expect trip_total(firm.ann, submitted(firm.ann, firm.evening())) == 60.50
   })
 }
 
 test "a screen that was opened before the mark was made can't submit its meal" {
   play(() => {
     firm = company.set_up()
-    seen = quoted_to(firm.ann, firm.ann.send(Server.trips.add(firm.evening())))
+    seen = seen_quote(firm.ann, enter(firm.ann, firm.evening()))
     _ = hosted_audit(firm)
     expect firm.ann.send(Server.submitting.submit(seen)) fails e and e.message == marked_on_audit
   })

@@ -1,16 +1,18 @@
 // The card of overlapping trips, through the page.
 import test_tabs { BrowserTab, css }
-import server/scenarios { TestClient }
+import server/scenarios
 import ../share/meals { clock_time }
-import ./corrections { accepted_audit, change_to, correct, discard_it, submit_correction }
+import ./corrections { accepted_audit }
 import ./helpers/clients { joined }
 import ./helpers/company { Company }
-import ./helpers/samples { day_in, feb_at, feb_meal }
+import ./helpers/samples { audit_dinner, day_in, feb_at, feb_meal }
+import ./helpers/travelers {
+  change_to, delete_trip, discard_correction, enter, mark, send_in, start_correction,
+  submit_corrected_mark, submit_correction, submitted, trip_total, withdraw_claim,
+}
 import ./main { play }
 import ./my_trips
 import ./review { approve, question }
-import ./submitting { seen_by, submitted }
-import ./trips { total }
 
 with scenarios
 
@@ -30,14 +32,6 @@ fn card_on_both(firm: Company, id: Str) -> List<Text> {
   lines = card(firm.ann.open_tab("/trips/{id}"))
   expect card(firm.pat.open_tab("/claims/{id}")) == lines
   lines
-}
-
-pub fn withdraw(traveler: TestClient, id: Str) {
-  traveler.send(Server.submitting.withdraw(seen_by(traveler, id)))
-}
-
-fn delete(traveler: TestClient, id: Str) {
-  traveler.send(Server.submitting.delete(seen_by(traveler, id)))
 }
 
 const audit_line = "Audit | Feb 2, 2026, 6:00 AM | Feb 2, 2026, 10:00 PM | Accepted | $85.50"
@@ -69,16 +63,16 @@ test "an approver's card has a trip as it was last submitted, and no draft" with
   set_time_limit(2m)
   play(() => {
     (firm, audit) = accepted_audit()
-    id = firm.ann.send(Server.trips.add(firm.evening()))
+    id = enter(firm.ann, firm.evening())
     tab = firm.pat.open_tab("/claims/{audit}")
     expect card(tab).is_empty()
-    submitting.send_in(firm.ann, id)
+    send_in(firm.ann, id)
     question(firm.pat, id, [feb_meal(3, :breakfast)])
     change_to(firm.ann, id, day_in(firm.riga, "Interview", day: 9))
     expect card_at(tab, "/claims/{audit}") == [evening_line("Returned")]
-    correct(firm.ann, audit)
+    start_correction(firm.ann, audit)
     expect card_at(tab, "/claims/{id}") == [audit_line]
-    delete(firm.ann, id)
+    delete_trip(firm.ann, id)
     expect card_at(tab, "/claims/{audit}").is_empty()
   })
 }
@@ -88,10 +82,10 @@ test "an approver isn't told that a withdrawn trip was deleted" with test_tabs {
   play(() => {
     (firm, audit) = accepted_audit()
     id = submitted(firm.ann, firm.evening())
-    withdraw(firm.ann, id)
+    withdraw_claim(firm.ann, id)
     tab = firm.pat.open_tab("/claims/{audit}")
     expect card(tab) == [evening_line("Withdrawn")]
-    delete(firm.ann, id)
+    delete_trip(firm.ann, id)
     expect card_at(tab, "/claims/{audit}") == [evening_line("Withdrawn")]
   })
 }
@@ -100,12 +94,12 @@ test "a draft and an accepted trip list each other, until the draft is deleted" 
   set_time_limit(2m)
   play(() => {
     (firm, audit) = accepted_audit()
-    id = firm.ann.send(Server.trips.add(firm.evening()))
+    id = enter(firm.ann, firm.evening())
     tab = firm.ann.open_tab("/trips/{id}")
     expect card(tab) == [audit_line]
     tab.click("Audit")
     expect tab.is_visible("Reference {audit}") and card(tab) == [evening_line("Draft")]
-    delete(firm.ann, id)
+    delete_trip(firm.ann, id)
     expect card_at(tab, "/trips/{audit}").is_empty()
   })
 }
@@ -115,11 +109,11 @@ test "leaving on the minute of a return isn't an overlap, and nor is someone els
   set_time_limit(2m)
   play(() => {
     (firm, _) = accepted_audit()
-    id = firm.ann.send(Server.trips.add(firm.to_oslo("Late", feb_at(2, 22), feb_at(3, 8))))
+    id = enter(firm.ann, firm.to_oslo("Late", feb_at(2, 22), feb_at(3, 8)))
     tab = firm.ann.open_tab("/trips/{id}")
-    expect card(tab).is_empty() and total(firm.ann, id) == 15
+    expect card(tab).is_empty() and trip_total(firm.ann, id) == 15
     change_to(firm.ann, id, firm.to_oslo("Late", feb_at(2, 21, 59), feb_at(3, 8)))
-    expect card_at(tab, "/trips/{id}") == [audit_line] and total(firm.ann, id) == 15
+    expect card_at(tab, "/trips/{id}") == [audit_line] and trip_total(firm.ann, id) == 15
 
     bo = joined("bo")
     bos = submitted(bo, day_in(firm.oslo, "Visit"))
@@ -152,7 +146,7 @@ test "a correction is a line of its own, and each version has its own card" with
     correction_line: Text = "Audit Correction | {longer} | Waiting | $100.50"
     expect card_on_both(firm, fair) == [correction_line]
 
-    supper = firm.ann.send(Server.trips.add(firm.to_oslo("Supper", feb_at(2, 18), feb_at(2, 21))))
+    supper = enter(firm.ann, firm.to_oslo("Supper", feb_at(2, 18), feb_at(2, 21)))
     tab = firm.ann.open_tab("/trips/{supper}")
     expect card(tab) == [audit_line, correction_line]
     tab.click(css(".overlaps tr:first-child a"))
@@ -179,7 +173,7 @@ test "trips overlap if they list the same meal, though their times are apart" wi
     (firm, _) = accepted_audit()
     dawn = submitted(firm.ann, firm.to_oslo("Dawn", feb_at(5, 6), feb_at(5, 7, 30)))
     firm.change_policy(it => { it.hours.breakfast = clock_time(8, 0) })
-    id = firm.ann.send(Server.trips.add(firm.to_oslo("Morning", feb_at(5, 7, 45), feb_at(5, 13))))
+    id = enter(firm.ann, firm.to_oslo("Morning", feb_at(5, 7, 45), feb_at(5, 13)))
     tab = firm.ann.open_tab("/trips/{id}")
     expect tab.texts(css(".total, .sums dt")) == ["$25.00", "Away for 2 meals", "1 on another trip"]
     expect card(tab) == ["Dawn | Feb 5, 2026, 6:00 AM | Feb 5, 2026, 7:30 AM | Waiting | $15.00"]
@@ -207,7 +201,7 @@ test "a traveler sees a returned correction as they've changed it, until it's di
       audit_line,
       "Stocktake Correction | Feb 2, 2026, 6:00 AM | Feb 2, 2026, 10:00 PM | Returned | $85.50",
     ]
-    discard_it(firm.ann, audit)
+    discard_correction(firm.ann, audit)
     expect card_on_both(firm, id) == [audit_line]
   })
 }
@@ -215,13 +209,13 @@ test "a traveler sees a returned correction as they've changed it, until it's di
 test "a correction's line leaves out a meal that another trip also said was provided" {
   play(() => {
     (firm, audit) = accepted_audit()
-    corrections.correct_dinner(firm, audit)
+    submit_corrected_mark(firm.ann, audit, audit_dinner)
     approve(firm.pat, audit)
-    id = firm.ann.send(Server.trips.add(firm.evening()))
-    firm.ann.send(Server.trips.set_provided(id, [feb_meal(2, :dinner)], true))
-    submitting.send_in(firm.ann, id)
-    correct(firm.ann, audit)
-    firm.ann.send(Server.trips.set_provided(audit, [feb_meal(2, :dinner)], false))
+    id = enter(firm.ann, firm.evening())
+    mark(firm.ann, id, audit_dinner)
+    send_in(firm.ann, id)
+    start_correction(firm.ann, audit)
+    mark(firm.ann, audit, audit_dinner, is_provided: false)
     lines = firm.ann.send(Server.my_trips.one(id)).overlapping
     expect lines.map(line => (line.status, line.total)) == [(:accepted, 40), (:draft, 40)]
   })
@@ -231,9 +225,7 @@ test "a long card has a second page, and lines that leave together go by referen
   set_time_limit(2m)
   play(() => {
     (firm, audit) = accepted_audit()
-    for n in reverse 1..=27 {
-      _ = firm.ann.send(Server.trips.add(day_in(firm.oslo, "Copy {n}")))
-    }
+    for n in reverse 1..=27 { _ = enter(firm.ann, day_in(firm.oslo, "Copy {n}")) }
 
     (tab, names) = (firm.ann.open_tab("/trips/{audit}"), css(".overlaps td a"))
     expect tab.texts(names) == List.filled_by(25, i => "Copy {27 - i}")

@@ -5,6 +5,7 @@ import server/saved_state { fake_tx }
 import server/scenarios { TestClient, anonymous, checkpoint, move_clock }
 import ./helpers/company { Company }
 import ./helpers/samples { feb_at, feb_meal, oslo }
+import ./helpers/travelers { submitted }
 import ./main { play }
 import ./my_trips
 import ./pricing
@@ -12,7 +13,6 @@ import ./records { Claim, Step, Trip }
 import ./review { Submission, approve }
 import ./roles { Role }
 import ./state { day_trip }
-import ./submitting { submitted }
 
 with scenarios
 

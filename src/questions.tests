@@ -3,24 +3,23 @@ import calls { Edit }
 import random
 import test_tabs { BrowserTab, css }
 import server/scenarios { TestClient, move_clock }
-import ../share/meals { Slot }
 import ../share/rates { Amount }
 import ../share/status { Status }
 import ./answers
 import ./entry { Entry }
 import ./helpers/clients { invited }
 import ./helpers/company { Company }
-import ./helpers/samples { day_in, feb_meal }
+import ./helpers/samples { audit_dinner, day_in }
+import ./helpers/travelers {
+  answer, change_to, delete_trip, enter, expect_refused, mark, send_in, submitted, trip_total,
+  withdraw_claim,
+}
 import ./history { Thread }
 import ./main { play }
 import ./my_trips { TripDetail }
 import ./review { Question, approve, reviewed }
-import ./submitting { seen_by, send_in, submitted }
-import ./trips { total }
 
 with scenarios
-
-fn dinner() -> Slot { feb_meal(2, :dinner) }
 
 const dinner_name = "Dinner on Mon, Feb 2"
 
@@ -28,7 +27,7 @@ fn supper_in(place: Str) -> Entry { day_in(place, "Supper", from: 18, to: 20) }
 
 fn ask(firm: Company, id: Str, text: Str) {
   firm.pat.send(Server.review.send_back(reviewed(firm.pat, id), [
-    Question { slot: dinner(), text },
+    Question { slot: audit_dinner, text },
   ]))
 }
 
@@ -38,33 +37,6 @@ fn returned_audit() -> (Company, Text) {
   audit = submitted(firm.ann, firm.audit())
   ask(firm, audit, "Wasn't this hosted?")
   (firm, audit)
-}
-
-fn enter(firm: Company, entered: Entry) -> Text { firm.ann.send(Server.trips.add(entered)) }
-
-fn change(firm: Company, id: Str, entered: Entry) {
-  was = firm.ann.send(Server.my_trips.one(id)).entered
-  _ = firm.ann.send(Server.trips.change(id, Edit.of(was, entered)))
-}
-
-fn mark_dinner(firm: Company, id: Str, is_provided: Bool = true) {
-  firm.ann.send(Server.trips.set_provided(id, [dinner()], is_provided))
-}
-
-fn answer(firm: Company, id: Str, text: Str = "I paid for it.") {
-  _ = firm.ann.send(Server.answers.write(id, dinner(), Edit.of("", text)))
-}
-
-fn withdraw(firm: Company, id: Str) {
-  firm.ann.send(Server.submitting.withdraw(seen_by(firm.ann, id)))
-}
-
-fn delete(firm: Company, id: Str) {
-  firm.ann.send(Server.submitting.delete(seen_by(firm.ann, id)))
-}
-
-fn expect_held_up(firm: Company, id: Str) {
-  expect send_in(firm.ann, id) fails e and e.message.contains("Answer each question")
 }
 
 fn messages(tab: BrowserTab) -> List<Text> { tab.texts(css(".message small, .message p")) }
@@ -77,9 +49,9 @@ const from_audit: List<Text> = ["pat questioned $45.50 (from Audit)", "Wasn't th
 test "a trip that's deleted and entered afresh still has its question" with test_tabs {
   play(() => {
     (firm, audit) = returned_audit()
-    delete(firm, audit)
-    visit = enter(firm, day_in(firm.oslo, "Visit"))
-    expect_held_up(firm, visit)
+    delete_trip(firm.ann, audit)
+    visit = enter(firm.ann, day_in(firm.oslo, "Visit"))
+    expect_refused(firm.ann, visit, "Answer each question")
     tab = firm.ann.open_tab("/trips/{visit}")
     expect tab.texts(css(".total")) == ["$85.50"] and messages(tab) == from_audit
     expect tab.is_disabled("Submit for approval") and tab.is_visible("Needs an answer")
@@ -98,21 +70,21 @@ test "a second trip with the meal needs an answer, and the first still needs its
     with test_tabs {
   play(() => {
     (firm, audit) = returned_audit()
-    supper = enter(firm, supper_in(firm.oslo))
-    expect total(firm.ann, supper) == 45.50
-    expect_held_up(firm, supper)
-    answer(firm, supper)
+    supper = enter(firm.ann, supper_in(firm.oslo))
+    expect trip_total(firm.ann, supper) == 45.50
+    expect_refused(firm.ann, supper, "Answer each question")
+    answer(firm.ann, supper, audit_dinner)
     send_in(firm.ann, supper)
 
-    expect total(firm.ann, audit) == 40
+    expect trip_total(firm.ann, audit) == 40
     expect read_by_ann(firm, audit) == [
       "pat questioned $45.50",
       "Wasn't this hosted?",
       "ann claimed $45.50 (from Supper)",
       "I paid for it.",
     ]
-    expect_held_up(firm, audit)
-    answer(firm, audit, "It's on Supper now.")
+    expect_refused(firm.ann, audit, "Answer each question")
+    answer(firm.ann, audit, audit_dinner, text: "It's on Supper now.")
     send_in(firm.ann, audit)
   })
 }
@@ -121,43 +93,43 @@ test "a trip that doesn't pay the meal shows the question, and needs no answer u
     with test_tabs {
   play(() => {
     (firm, audit) = returned_audit()
-    delete(firm, audit)
-    visit = enter(firm, day_in(firm.oslo, "Visit"))
-    mark_dinner(firm, visit)
+    delete_trip(firm.ann, audit)
+    visit = enter(firm.ann, day_in(firm.oslo, "Visit"))
+    mark(firm.ann, visit, audit_dinner)
     send_in(firm.ann, visit)
-    expect total(firm.ann, visit) == 40 and read_by_pat(firm, visit) == from_audit
-    withdraw(firm, visit)
-    mark_dinner(firm, visit, is_provided: false)
-    expect total(firm.ann, visit) == 85.50
-    expect_held_up(firm, visit)
+    expect trip_total(firm.ann, visit) == 40 and read_by_pat(firm, visit) == from_audit
+    withdraw_claim(firm.ann, visit)
+    mark(firm.ann, visit, audit_dinner, is_provided: false)
+    expect trip_total(firm.ann, visit) == 85.50
+    expect_refused(firm.ann, visit, "Answer each question")
   })
 }
 
 test "a reply stands for another trip, up to the amount that it was for" {
   play(() => {
     (firm, audit) = returned_audit()
-    change(firm, audit, day_in(firm.riga, "Audit"))
-    answer(firm, audit)
+    change_to(firm.ann, audit, day_in(firm.riga, "Audit"))
+    answer(firm.ann, audit, audit_dinner)
     send_in(firm.ann, audit)
-    expect total(firm.ann, audit) == 40.25
-    withdraw(firm, audit)
-    delete(firm, audit)
-    expect_held_up(firm, enter(firm, day_in(firm.oslo, "Visit")))
-    expect total(firm.ann, submitted(firm.ann, day_in(firm.riga, "Visit"))) == 40.25
+    expect trip_total(firm.ann, audit) == 40.25
+    withdraw_claim(firm.ann, audit)
+    delete_trip(firm.ann, audit)
+    expect_refused(firm.ann, enter(firm.ann, day_in(firm.oslo, "Visit")), "Answer each question")
+    expect trip_total(firm.ann, submitted(firm.ann, day_in(firm.riga, "Visit"))) == 40.25
   })
 }
 
 test "a meal that was given up needs an answer before another trip pays it" {
   play(() => {
     (firm, audit) = returned_audit()
-    mark_dinner(firm, audit)
+    mark(firm.ann, audit, audit_dinner)
     send_in(firm.ann, audit)
-    expect total(firm.ann, audit) == 40
-    withdraw(firm, audit)
-    delete(firm, audit)
-    visit = enter(firm, day_in(firm.oslo, "Visit"))
-    expect total(firm.ann, visit) == 85.50
-    expect_held_up(firm, visit)
+    expect trip_total(firm.ann, audit) == 40
+    withdraw_claim(firm.ann, audit)
+    delete_trip(firm.ann, audit)
+    visit = enter(firm.ann, day_in(firm.oslo, "Visit"))
+    expect trip_total(firm.ann, visit) == 85.50
+    expect_refused(firm.ann, visit, "Answer each question")
   })
 }
 
@@ -165,12 +137,12 @@ test "a question isn't about another person's dinner, or another day's" {
   play(() => {
     (firm, _) = returned_audit()
     for (traveler, day) in [(invited("bo").0, 2), (copy firm.ann, 3)] {
-      id = traveler.send(Server.trips.add(day_in(firm.oslo, "Visit", day: day)))
+      id = enter(traveler, day_in(firm.oslo, "Visit", day: day))
       expect traveler.send(Server.my_trips.one(id)).threads.is_empty()
-      expect traveler.send(Server.answers.write(id, dinner(), Edit.of("", "No."))) fails e
+      expect answer(traveler, id, audit_dinner, text: "No.") fails e
         and e.message.contains("no open question")
       send_in(traveler, id)
-      expect total(traveler, id) == 85.50
+      expect trip_total(traveler, id) == 85.50
         and firm.pat.send(Server.review.one(id)).threads.is_empty()
     }
   })
@@ -179,14 +151,14 @@ test "a question isn't about another person's dinner, or another day's" {
 test "an answer that's never submitted is shown to nobody, and goes with its trip" with test_tabs {
   play(() => {
     (firm, audit) = returned_audit()
-    supper = enter(firm, supper_in(firm.oslo))
-    answer(firm, supper)
+    supper = enter(firm.ann, supper_in(firm.oslo))
+    answer(firm.ann, supper, audit_dinner)
     expect read_by_pat(firm, audit) == ["pat questioned $45.50", "Wasn't this hosted?"]
     expect firm.pat.send(Server.review.one(supper)) fails e and e.kind is :not_found
-    delete(firm, supper)
-    afresh = enter(firm, supper_in(firm.oslo))
+    delete_trip(firm.ann, supper)
+    afresh = enter(firm.ann, supper_in(firm.oslo))
     expect read_by_ann(firm, afresh) == from_audit
-    expect_held_up(firm, afresh)
+    expect_refused(firm.ann, afresh, "Answer each question")
   })
 }
 
@@ -194,10 +166,12 @@ test "a message names its trip as that was submitted, and a trip shows only its 
     with test_tabs {
   play(() => {
     (firm, audit) = returned_audit()
-    change(firm, audit, day_in(firm.oslo, "Interview"))
-    (morning, supper) =
-      (submitted(firm.ann, day_in(firm.oslo, "Morning", to: 9)), enter(firm, supper_in(firm.oslo)))
-    mark_dinner(firm, supper)
+    change_to(firm.ann, audit, day_in(firm.oslo, "Interview"))
+    (morning, supper) = (
+      submitted(firm.ann, day_in(firm.oslo, "Morning", to: 9)),
+      enter(firm.ann, supper_in(firm.oslo)),
+    )
+    mark(firm.ann, supper, audit_dinner)
     expect read_by_ann(firm, supper) == from_audit
     expect read_by_ann(firm, morning).is_empty() and read_by_pat(firm, morning).is_empty()
   })
@@ -213,25 +187,25 @@ test "a question doesn't stop another claim's acceptance, and that claim shows n
     ask(firm, audit, "Why two trips?")
     firm.pat.send(accepting)
     move_clock(-1h)
-    answer(firm, audit, "I went out again.")
+    answer(firm.ann, audit, audit_dinner, text: "I went out again.")
     send_in(firm.ann, audit)
     for shown in [read_by_ann(firm, supper), read_by_pat(firm, supper)] {
       expect shown == ["pat asked (from Audit)", "Why two trips?"]
     }
 
-    expect total(firm.ann, supper) == 45.50 and read_by_pat(firm, audit).size == 4
+    expect trip_total(firm.ann, supper) == 45.50 and read_by_pat(firm, audit).size == 4
   })
 }
 
 test "an answer that was saved before a new question has to be saved again" with test_tabs {
   play(() => {
     (firm, audit) = returned_audit()
-    supper = enter(firm, supper_in(firm.oslo))
-    for id in [copy audit, copy supper] { answer(firm, id) }
+    supper = enter(firm.ann, supper_in(firm.oslo))
+    for id in [copy audit, copy supper] { answer(firm.ann, id, audit_dinner) }
     send_in(firm.ann, audit)
     move_clock(-1h)
     ask(firm, audit, "The host says otherwise.")
-    expect_held_up(firm, supper)
+    expect_refused(firm.ann, supper, "Answer each question")
     tab = firm.ann.open_tab("/trips/{supper}")
     expect tab.texts(css(".answer .status")) == ["Asked again, so save it again"]
     expect tab.value("Answer about {dinner_name}") == "I paid for it."
@@ -244,17 +218,17 @@ test "an answer that was saved before a new question has to be saved again" with
 test "a later reply for more stands for any trip but the one that was questioned" {
   play(() => {
     (firm, audit) = returned_audit()
-    change(firm, audit, day_in(firm.riga, "Audit"))
-    (cheap, dear) = (enter(firm, supper_in(firm.riga)), enter(firm, supper_in(firm.oslo)))
+    change_to(firm.ann, audit, day_in(firm.riga, "Audit"))
+    (cheap, dear) = (enter(firm.ann, supper_in(firm.riga)), enter(firm.ann, supper_in(firm.oslo)))
     for id in [copy audit, copy cheap, copy dear] {
-      answer(firm, id)
+      answer(firm.ann, id, audit_dinner)
       send_in(firm.ann, id)
-      withdraw(firm, id)
+      withdraw_claim(firm.ann, id)
     }
 
-    change(firm, audit, firm.audit())
-    expect_held_up(firm, audit)
-    change(firm, cheap, supper_in(firm.oslo))
+    change_to(firm.ann, audit, firm.audit())
+    expect_refused(firm.ann, audit, "Answer each question")
+    change_to(firm.ann, cheap, supper_in(firm.oslo))
     send_in(firm.ann, cheap)
   })
 }
@@ -263,26 +237,24 @@ test "a trip that leaves the meal out says nothing about it, so an earlier reply
   is_marked = each(true, false)
   play(() => {
     (firm, audit) = returned_audit()
-    answer(firm, audit)
+    answer(firm.ann, audit, audit_dinner)
     send_in(firm.ann, audit)
-    withdraw(firm, audit)
-    visit = enter(firm, day_in(firm.oslo, "Visit"))
+    withdraw_claim(firm.ann, audit)
+    visit = enter(firm.ann, day_in(firm.oslo, "Visit"))
     if is_marked {
-      mark_dinner(firm, visit)
+      mark(firm.ann, visit, audit_dinner)
     } else {
-      answer(firm, visit, "Never sent.")
-      change(firm, visit, day_in(firm.oslo, "Visit", to: 18))
+      answer(firm.ann, visit, audit_dinner, text: "Never sent.")
+      change_to(firm.ann, visit, day_in(firm.oslo, "Visit", to: 18))
     }
 
     send_in(firm.ann, visit)
-    withdraw(firm, visit)
-    if is_marked {
-      firm.ann.send(Server.trips.set_provided(visit, [dinner()], false))
-    }
+    withdraw_claim(firm.ann, visit)
+    if is_marked { mark(firm.ann, visit, audit_dinner, is_provided: false) }
 
     expect words_in(firm.pat.send(Server.review.one(audit)).threads)
       == ["Wasn't this hosted?", "I paid for it."]
-    expect total(firm.ann, submitted(firm.ann, supper_in(firm.oslo))) == 45.50
+    expect trip_total(firm.ann, submitted(firm.ann, supper_in(firm.oslo))) == 45.50
   })
 }
 
@@ -332,7 +304,7 @@ test "whichever trip pays a questioned dinner, it's been answered, and everyone 
 }
 
 fn attempt(firm: Company, traveler: TestClient) -> Attempt {
-  Attempt { id: traveler.send(Server.trips.add(day_in(firm.oslo, "Visit"))) }
+  Attempt { id: enter(traveler, day_in(firm.oslo, "Visit")) }
 }
 
 // An acceptance is rare, since no other trip can pay the dinner after it.
@@ -356,21 +328,21 @@ fn Diary.make(edit self, firm: Company, index: Int, move: Move, turn: Int) {
   (id, shown, text) = (copy @trips[index].id, @shown(index), Text("Said on turn {turn}"))
   match move {
     :enter_afresh => {
-      @traveler.send(Server.submitting.delete(seen_by(@traveler, id)))
+      delete_trip(@traveler, id)
       @trips[index] = attempt(firm, @traveler)
     }
     :to_riga | :to_oslo => {
       entered = day_in(if move is :to_riga { firm.riga } else { firm.oslo }, "Visit")
-      _ = @traveler.send(Server.trips.change(id, Edit.of(shown.entered, entered)))
+      change_to(@traveler, id, entered)
     }
-    :mark | :unmark => @traveler.send(Server.trips.set_provided(id, [dinner()], move is :mark))
+    :mark | :unmark => mark(@traveler, id, audit_dinner, is_provided: move is :mark)
     :write => if not @said.is_empty() {
       was = @trips[index].written?.text else ""
-      _ = @traveler.send(Server.answers.write(id, dinner(), Edit.of(was, text)))
+      _ = @traveler.send(Server.answers.write(id, audit_dinner, Edit.of(was, text)))
       @trips[index].written = Note { turn, text }
     }
-    :submit => @submit(index, shown.statement.line(dinner())?.amount() else 0)
-    :withdraw => @traveler.send(Server.submitting.withdraw(seen_by(@traveler, id)))
+    :submit => @submit(index, shown.statement.line(audit_dinner)?.amount() else 0)
+    :withdraw => withdraw_claim(@traveler, id)
     :ask => {
       ask(firm, id, text)
       @said.push(Note { turn, text, is_question: true })

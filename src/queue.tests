@@ -2,10 +2,9 @@ import test_tabs { css }
 import server/scenarios { wait }
 import ./helpers/company
 import ./helpers/samples { feb_at, feb_meal }
+import ./helpers/travelers { enter, submitted }
 import ./main { play }
 import ./review { approve, question }
-import ./submitting { submitted }
-import ./trips
 
 with scenarios
 
@@ -16,7 +15,7 @@ test "the queue has what's waiting, oldest first, and counts what each person ha
     _ = submitted(firm.ann, firm.to_oslo("Visit", feb_at(9, 6), feb_at(9, 14)))
     _ = submitted(firm.pat, firm.to_oslo("Board", feb_at(5, 18), feb_at(5, 22)))
     _ = submitted(firm.ann, firm.roadshow())
-    _ = firm.ann.send(Server.trips.add(firm.to_oslo("Secret", feb_at(11, 6), feb_at(11, 9))))
+    _ = enter(firm.ann, firm.to_oslo("Secret", feb_at(11, 6), feb_at(11, 9)))
     approve(firm.pat, submitted(firm.ann, firm.to_oslo("Course", feb_at(12, 6), feb_at(12, 9))))
     question(firm.pat, submitted(firm.ann, firm.to_oslo("Fair", feb_at(13, 9), feb_at(13, 14))), [
       feb_meal(13, :lunch),

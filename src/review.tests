@@ -1,9 +1,12 @@
 import server/scenarios { TestClient }
 import ./helpers/company
 import ./helpers/samples { feb_meal }
+import ./helpers/travelers {
+  mark, seen_quote, seen_stamp, send_in, submitted, trip_total, withdraw_claim,
+}
 import ./main { play }
-import ./submitting { quoted_to, seen_by, send_in, submitted }
-import ./trips { total }
+import ./submitting
+import ./trips
 
 with scenarios
 
@@ -26,13 +29,13 @@ test "an accepted claim is final, for the traveler, the approvers and the rates"
     id = submitted(firm.ann, firm.roadshow())
     approve(firm.pat, id)
     firm.raise_lunch()
-    expect total(firm.ann, id) == 150.75
+    expect trip_total(firm.ann, id) == 150.75
     expect question(firm.admin, id, [feb_meal(1, :lunch)]) fails e
       and e.message == "This claim has already been accepted."
     attempts = [
-      Server.submitting.withdraw(seen_by(firm.ann, id)),
-      Server.submitting.delete(seen_by(firm.ann, id)),
-      Server.submitting.submit(quoted_to(firm.ann, id)),
+      Server.submitting.withdraw(seen_stamp(firm.ann, id)),
+      Server.submitting.delete(seen_stamp(firm.ann, id)),
+      Server.submitting.submit(seen_quote(firm.ann, id)),
       Server.trips.set_provided(id, [feb_meal(1, :lunch)], true),
     ]
     for call in attempts {
@@ -77,8 +80,8 @@ test "a question changes no meal, and approvers don't see changes until they're 
     firm = company.set_up()
     id = submitted(firm.ann, firm.roadshow())
     question(firm.pat, id, [feb_meal(1, :lunch)])
-    expect total(firm.ann, id) == 150.75
-    firm.ann.send(Server.trips.set_provided(id, [feb_meal(1, :lunch)], true))
+    expect trip_total(firm.ann, id) == 150.75
+    mark(firm.ann, id, feb_meal(1, :lunch))
     expect firm.pat.send(Server.review.one(id)).statement.total() == 150.75
     send_in(firm.ann, id)
     expect firm.pat.send(Server.review.one(id)).statement.total() == 125.75
@@ -90,7 +93,7 @@ test "an approver can't accept a claim that was withdrawn, or resubmitted, since
     firm = company.set_up()
     id = submitted(firm.ann, firm.roadshow())
     accepting = Server.review.accept(reviewed(firm.pat, id))
-    firm.ann.send(Server.submitting.withdraw(seen_by(firm.ann, id)))
+    withdraw_claim(firm.ann, id)
     expect firm.pat.send(accepting) fails e
       and e.message == "This claim has already been withdrawn."
     firm.raise_lunch()

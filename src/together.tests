@@ -2,27 +2,27 @@
 import tasks
 import test_tabs { css }
 import server/scenarios { kill, start, wait }
-import ./corrections {
-  accepted_audit, change_to, correct, correct_dinner, give_reason, paid_in_april, submit_correction,
-}
+import ./corrections { accepted_audit, paid_in_april }
 import ./helpers/clients { invited }
 import ./helpers/company
-import ./helpers/samples { date_at, day_in, feb_at, feb_meal, stop }
+import ./helpers/samples { audit_dinner, date_at, day_in, feb_at, feb_meal, stop }
+import ./helpers/travelers {
+  change_to, enter, give_reason, seen_quote, seen_stamp, start_correction, submit_corrected_mark,
+  submit_correction, submitted, trip_total, withdraw_claim,
+}
 import ./main { play }
 import ./my_trips
 import ./payroll
 import ./people
 import ./review { Question, approve, reviewed }
-import ./submitting { quoted_to, seen_by, submitted }
-import ./trips { total }
+import ./submitting
 
 with scenarios
 
 test "of three trips with the same meals that are submitted at once, only one gets in" {
   play(() => {
     firm = company.set_up()
-    quotes =
-      [1, 2, 3].map(_ => quoted_to(firm.ann, firm.ann.send(Server.trips.add(firm.roadshow()))))
+    quotes = [1, 2, 3].map(_ => seen_quote(firm.ann, enter(firm.ann, firm.roadshow())))
     simulate(only: [], () => {
       replies = tasks.map_index(3, i => firm.ann.post_call(Server.submitting.submit(quotes[i])))
       expect replies.map(reply => reply.status()).sorted() == [200, 400, 400]
@@ -41,7 +41,7 @@ test "when a claim is accepted, returned and withdrawn at once, just one of thos
     rivals = [
       (copy firm.pat, Server.review.accept(reviewed(firm.pat, id)), "accepted"),
       (copy firm.admin, Server.review.send_back(reviewed(firm.admin, id), [asked]), "returned"),
-      (copy firm.ann, Server.submitting.withdraw(seen_by(firm.ann, id)), "withdrawn"),
+      (copy firm.ann, Server.submitting.withdraw(seen_stamp(firm.ann, id)), "withdrawn"),
     ]
     first = each(0..3)
     simulate(only: [], () => {
@@ -61,8 +61,8 @@ test "when a claim is accepted, returned and withdrawn at once, just one of thos
 test "a second trip that's submitted as the first is questioned doesn't get its meal unanswered" {
   play(() => {
     firm = company.set_up()
-    supper = firm.ann.send(Server.trips.add(firm.to_oslo("Supper", feb_at(1, 18), feb_at(1, 20))))
-    submitting = Server.submitting.submit(quoted_to(firm.ann, supper))
+    supper = enter(firm.ann, firm.to_oslo("Supper", feb_at(1, 18), feb_at(1, 20)))
+    submitting = Server.submitting.submit(seen_quote(firm.ann, supper))
     asked = Question { slot: feb_meal(1, :dinner), text: "Why?" }
     asking =
       Server.review.send_back(reviewed(firm.pat, submitted(firm.ann, firm.roadshow())), [asked])
@@ -76,11 +76,11 @@ test "a second trip that's submitted as the first is questioned doesn't get its 
 test "of a correction and a trip that reach for the same meals at once, only one gets them" {
   play(() => {
     (firm, audit) = accepted_audit()
-    correct(firm.ann, audit)
+    start_correction(firm.ann, audit)
     change_to(firm.ann, audit, day_in(firm.oslo, "Audit", day: 3))
     give_reason(firm.ann, audit)
-    fair = firm.ann.send(Server.trips.add(day_in(firm.oslo, "Fair", day: 3)))
-    quotes = [quoted_to(firm.ann, audit), quoted_to(firm.ann, fair)]
+    fair = enter(firm.ann, day_in(firm.oslo, "Fair", day: 3))
+    quotes = [seen_quote(firm.ann, audit), seen_quote(firm.ann, fair)]
     first = each(0, 1)
     simulate(only: [], () => {
       replies = tasks.map_index(
@@ -90,19 +90,19 @@ test "of a correction and a trip that reach for the same meals at once, only one
       expect replies.map(reply => reply.status()).sorted() == [200, 400]
     })
 
-    expect total(firm.ann, audit) + total(firm.ann, fair) == 85.50
+    expect trip_total(firm.ann, audit) + trip_total(firm.ann, fair) == 85.50
   })
 }
 
 test "a correction that's accepted twice and withdrawn at once is paid once, or not at all" {
   play(() => {
     (firm, audit) = accepted_audit()
-    correct_dinner(firm, audit)
+    submit_corrected_mark(firm.ann, audit, audit_dinner)
     accepting = Server.review.accept(reviewed(firm.pat, audit))
     rivals = [
       (copy firm.pat, copy accepting),
       (copy firm.admin, accepting),
-      (copy firm.ann, Server.submitting.withdraw(seen_by(firm.ann, audit))),
+      (copy firm.ann, Server.submitting.withdraw(seen_stamp(firm.ann, audit))),
     ]
     first = each(0..3)
     simulate(only: [], () => {
@@ -121,14 +121,14 @@ test "a late Accept, Correct or Discard doesn't act on a correction that its sen
   play(() => {
     (firm, audit) = accepted_audit()
     accepting = Server.review.accept(reviewed(firm.pat, audit))
-    starting = Server.corrections.start(seen_by(firm.ann, audit))
+    starting = Server.corrections.start(seen_stamp(firm.ann, audit))
     firm.ann.send(starting)
-    discarding = Server.corrections.discard(seen_by(firm.ann, audit))
+    discarding = Server.corrections.discard(seen_stamp(firm.ann, audit))
     firm.ann.send(discarding)
     expect firm.ann.send(starting) fails e and e.code == "changed_elsewhere"
-    correct_dinner(firm, audit)
+    submit_corrected_mark(firm.ann, audit, audit_dinner)
     expect firm.pat.send(accepting) fails e and e.code == "changed_elsewhere"
-    firm.ann.send(Server.submitting.withdraw(seen_by(firm.ann, audit)))
+    withdraw_claim(firm.ann, audit)
     expect firm.ann.send(discarding) fails e and e.code == "changed_elsewhere"
   })
 }
@@ -136,7 +136,7 @@ test "a late Accept, Correct or Discard doesn't act on a correction that its sen
 test "a trip is submitted once, whatever the network does" with test_tabs {
   play(() => {
     firm = company.set_up()
-    tab = firm.ann.open_tab("/trips/{firm.ann.send(Server.trips.add(firm.roadshow()))}")
+    tab = firm.ann.open_tab("/trips/{enter(firm.ann, firm.roadshow())}")
     tab.set_network(each(:lost_request(1), :lost_reply(1), :repeat(5s)))
     tab.click("Submit for approval")
     wait(45s)
@@ -157,7 +157,7 @@ test "an acceptance is paid once and keeps its meals, through crashes and a rest
     start([])
     expect firm.pat.send(Server.payroll.for_month(none)).payments.map(paid => paid.total)
       == [150.75]
-    expect total(firm.ann, firm.ann.send(Server.trips.add(firm.roadshow()))) == 0
+    expect trip_total(firm.ann, enter(firm.ann, firm.roadshow())) == 0
   })
 }
 

@@ -5,11 +5,9 @@ import ./account { sign_in_by_form }
 import ./helpers/clients { joined }
 import ./helpers/company
 import ./helpers/samples { day_in, feb_at, feb_meal }
+import ./helpers/travelers { enter, mark, submitted, withdraw_claim }
 import ./main { play }
-import ./overlaps { withdraw }
 import ./review { approve }
-import ./submitting { submitted }
-import ./trips
 
 with scenarios
 
@@ -73,7 +71,7 @@ test "a half-entered itinerary is still there after a detour" with test_tabs {
   (detour, is_new) = (each(Detour.reload, Detour.link_and_back), each(true, false))
   play(() => {
     firm = company.set_up()
-    id = firm.ann.send(Server.trips.add(firm.to_oslo("Visit", feb_at(9, 6), feb_at(9, 14))))
+    id = enter(firm.ann, firm.to_oslo("Visit", feb_at(9, 6), feb_at(9, 14)))
     tab = firm.ann.open_tab(if is_new { "/trips/new" } else { "/trips/{id}/edit" })
     tab.type("What was the trip for?", "Roadshow")
     tab.type("Left on", "2026-02-01")
@@ -108,7 +106,7 @@ test "a half-entered itinerary is gone after Cancel, and isn't shown to the next
 test "marking meals as provided, singly or for every day, takes them off the total" with test_tabs {
   play(() => {
     firm = company.set_up()
-    tab = firm.ann.open_tab("/trips/{firm.ann.send(Server.trips.add(firm.roadshow()))}")
+    tab = firm.ann.open_tab("/trips/{enter(firm.ann, firm.roadshow())}")
     tab.click("Dinner on Sun, Feb 1")
     tab.click("Breakfast: Mark all")
     expect tab.texts(css(".provided")) == ["Provided Oslo", "Provided Oslo", "Provided Riga"]
@@ -126,7 +124,7 @@ test "Mark all and Clear all take in a lunch that's on another trip" with test_t
   play(() => {
     firm = company.set_up()
     audit = submitted(firm.ann, firm.audit())
-    tour = firm.ann.send(Server.trips.add(firm.to_oslo("Tour", feb_at(2, 6), feb_at(4, 22))))
+    tour = enter(firm.ann, firm.to_oslo("Tour", feb_at(2, 6), feb_at(4, 22)))
     tab = firm.ann.open_tab("/trips/{tour}")
     expect tab.texts(css(".total")) == ["$171.00"]
     tab.click("Lunch: Mark all")
@@ -134,7 +132,7 @@ test "Mark all and Clear all take in a lunch that's on another trip" with test_t
     expect tab.is_disabled("Submit for approval")
     expect tab.has_text(css(".summary"), "your claim for Audit pays it")
 
-    withdraw(firm.ann, audit)
+    withdraw_claim(firm.ann, audit)
     tab.reload()
     expect tab.texts(css(".total")) == ["$181.50"] and tab.count(css(".lunch .provided")) == 3
     tab.click("Lunch: Clear all")
@@ -150,14 +148,14 @@ test "however two days' lunches stand, one press marks or clears both, and no ot
   lunches = [each(Lunch.all), each(Lunch.all)]
   play(() => {
     firm = company.set_up()
-    tour = firm.ann.send(Server.trips.add(firm.to_oslo("Tour", feb_at(2, 6), feb_at(4, 8))))
+    tour = enter(firm.ann, firm.to_oslo("Tour", feb_at(2, 6), feb_at(4, 8)))
     for i, lunch in lunches {
       if lunch is :on_another_trip | :marked_and_on_another_trip {
         _ = submitted(firm.ann, day_in(firm.oslo, "Visit", day: 2 + i))
       }
 
       if lunch is :marked | :marked_and_on_another_trip {
-        firm.ann.send(Server.trips.set_provided(tour, [feb_meal(2 + i, :lunch)], true))
+        mark(firm.ann, tour, feb_meal(2 + i, :lunch))
       }
     }
 
@@ -172,7 +170,7 @@ test "however two days' lunches stand, one press marks or clears both, and no ot
 test "removing a stop prices its meals at the stop before" with test_tabs {
   play(() => {
     firm = company.set_up()
-    tab = firm.ann.open_tab("/trips/{firm.ann.send(Server.trips.add(firm.roadshow()))}")
+    tab = firm.ann.open_tab("/trips/{enter(firm.ann, firm.roadshow())}")
     tab.click("Change the itinerary")
     expect tab.value("Stop 2") == "Riga"
     tab.click("Remove stop 2")
@@ -190,7 +188,7 @@ test "with no destinations, a traveler is told who has to add one" with test_tab
 test "a traveler submits a trip, withdraws it and deletes it" with test_tabs {
   play(() => {
     firm = company.set_up()
-    tab = firm.ann.open_tab("/trips/{firm.ann.send(Server.trips.add(firm.roadshow()))}")
+    tab = firm.ann.open_tab("/trips/{enter(firm.ann, firm.roadshow())}")
     tab.click("Lunch on Sun, Feb 1")
     tab.click("Submit for approval")
     expect tab.is_visible("Waiting") and tab.is_disabled("Lunch on Sun, Feb 1")
@@ -207,8 +205,8 @@ test "a traveler submits a trip, withdraws it and deletes it" with test_tabs {
 test "the list has a traveler's own trips, latest first, and adds them up" with test_tabs {
   play(() => {
     firm = company.set_up()
-    _ = firm.ann.send(Server.trips.add(firm.to_oslo("Fair", feb_at(3, 6), feb_at(3, 22))))
-    _ = firm.ann.send(Server.trips.add(firm.to_oslo("Visit", feb_at(9, 6), feb_at(9, 14))))
+    _ = enter(firm.ann, firm.to_oslo("Fair", feb_at(3, 6), feb_at(3, 22)))
+    _ = enter(firm.ann, firm.to_oslo("Visit", feb_at(9, 6), feb_at(9, 14)))
     for traveler in [copy firm.ann, copy firm.pat] { _ = submitted(traveler, firm.roadshow()) }
     tab = firm.ann.open_tab("/")
     expect tab.texts(css("tbody td")).chunks(4).map(row => row.join(" | ")) == [
@@ -231,7 +229,7 @@ test "a traveler is told what to do about a provided meal that another claim pay
     firm = company.set_up()
     roadshow = submitted(firm.ann, firm.roadshow())
     if is_accepted { approve(firm.pat, roadshow) }
-    fair = firm.ann.send(Server.trips.add(firm.to_oslo("Fair", feb_at(3, 6), feb_at(3, 22))))
+    fair = enter(firm.ann, firm.to_oslo("Fair", feb_at(3, 6), feb_at(3, 22)))
     tab = firm.ann.open_tab("/trips/{fair}")
     tab.click("Lunch on Tue, Feb 3")
     expect tab.has_text(css(".summary"), "your claim for Roadshow pays it")
@@ -247,7 +245,7 @@ test "a stop that's added in the middle leaves the others alone, even a retired 
   set_time_limit(2m)
   play(() => {
     firm = company.set_up()
-    id = firm.ann.send(Server.trips.add(firm.roadshow()))
+    id = enter(firm.ann, firm.roadshow())
     firm.change_destination(firm.riga, place => { place.is_retired = true })
     tab = firm.ann.open_tab("/trips/{id}/edit")
     tab.click("Add a stop after stop 1")

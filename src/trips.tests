@@ -1,31 +1,27 @@
-import server/scenarios { TestClient }
-import ../share/rates { Amount }
+import server/scenarios
 import ./helpers/company { Company }
 import ./helpers/samples { feb_at, feb_meal, stop }
+import ./helpers/travelers { change_to, enter, mark, trip_total }
 import ./main { play }
 import ./my_trips
 
 with scenarios
 
-pub fn total(traveler: TestClient, id: Str) -> Amount {
-  traveler.send(Server.my_trips.one(id)).statement.total()
-}
-
 test "a provided meal is taken off once, however often it's marked, and can be put back" {
   play(() => {
     firm = company.set_up()
-    id = firm.ann.send(Server.trips.add(firm.roadshow()))
-    expect total(firm.ann, id) == 150.75
+    id = enter(firm.ann, firm.roadshow())
+    expect trip_total(firm.ann, id) == 150.75
     for _ in 0..2 {
       firm.ann.send(
         Server.trips.set_provided(id, [feb_meal(1, :dinner), feb_meal(3, :lunch)], true)
       )
     }
 
-    expect total(firm.ann, id) == 93.25
-    firm.ann.send(Server.trips.set_provided(id, [feb_meal(3, :lunch)], false))
-    expect total(firm.ann, id) == 105.25
-    expect firm.ann.send(Server.trips.set_provided(id, [feb_meal(4, :lunch)], true)) fails e
+    expect trip_total(firm.ann, id) == 93.25
+    mark(firm.ann, id, feb_meal(3, :lunch), is_provided: false)
+    expect trip_total(firm.ann, id) == 105.25
+    expect mark(firm.ann, id, feb_meal(4, :lunch)) fails e
       and e.message.contains("isn't on this trip")
   })
 }
@@ -33,34 +29,29 @@ test "a provided meal is taken off once, however often it's marked, and can be p
 test "a meal stays provided when the itinerary changes around it" {
   play(() => {
     firm = company.set_up()
-    id = firm.ann.send(Server.trips.add(firm.roadshow()))
-    firm.ann.send(Server.trips.set_provided(id, [feb_meal(1, :dinner)], true))
-    _ = firm.ann.send(
-      Server.trips.change(
-        id,
-        Edit.of(firm.roadshow(), firm.to_oslo("Roadshow", feb_at(1, 6), feb_at(1, 22))),
-      )
-    )
-    expect total(firm.ann, id) == 40
+    id = enter(firm.ann, firm.roadshow())
+    mark(firm.ann, id, feb_meal(1, :dinner))
+    change_to(firm.ann, id, firm.to_oslo("Roadshow", feb_at(1, 6), feb_at(1, 22)))
+    expect trip_total(firm.ann, id) == 40
   })
 }
 
 test "a mark is dropped when its day leaves the trip" {
   play(() => {
     firm = company.set_up()
-    id = firm.ann.send(Server.trips.add(firm.roadshow()))
-    firm.ann.send(Server.trips.set_provided(id, [feb_meal(3, :lunch)], true))
+    id = enter(firm.ann, firm.roadshow())
+    mark(firm.ann, id, feb_meal(3, :lunch))
     shorter = firm.to_oslo("Roadshow", feb_at(1, 6), feb_at(1, 22))
-    _ = firm.ann.send(Server.trips.change(id, Edit.of(firm.roadshow(), shorter)))
-    _ = firm.ann.send(Server.trips.change(id, Edit.of(shorter, firm.roadshow())))
-    expect total(firm.ann, id) == 150.75
+    change_to(firm.ann, id, shorter)
+    change_to(firm.ann, id, firm.roadshow())
+    expect trip_total(firm.ann, id) == 150.75
   })
 }
 
 fn refusal(firm: Company, spoil: fn(edit Entry)) -> Text {
   var entered = firm.roadshow()
   spoil(edit entered)
-  _ = firm.ann.send(Server.trips.add(entered)) catch e { return e.message }
+  _ = enter(firm.ann, entered) catch e { return e.message }
   "accepted"
 }
 
@@ -108,12 +99,9 @@ test "a trip's year has to be written in full" {
 test "a retired destination stays on the trips that have it, and can't be added to another" {
   play(() => {
     firm = company.set_up()
-    id = firm.ann.send(Server.trips.add(firm.roadshow()))
+    id = enter(firm.ann, firm.roadshow())
     firm.change_destination(firm.riga, place => { place.is_retired = true })
-    _ = firm.ann.send(Server.trips.change(id, Edit.of(firm.roadshow(), Entry {
-      ..firm.roadshow(),
-      purpose: "Review",
-    })))
+    change_to(firm.ann, id, Entry { ..firm.roadshow(), purpose: "Review" })
 
     expect refusal(firm, _ => {}) == "Riga is no longer offered. Choose another."
   })
@@ -122,13 +110,12 @@ test "a retired destination stays on the trips that have it, and can't be added 
 test "not even an approver or an administrator can see or change someone else's trip" {
   play(() => {
     firm = company.set_up()
-    id = firm.ann.send(Server.trips.add(firm.roadshow()))
+    id = enter(firm.ann, firm.roadshow())
     shorter = Edit.of(firm.roadshow(), Entry { ..firm.roadshow(), returned: feb_at(3, 6) })
     for other in [copy firm.pat, copy firm.admin] {
       expect other.send(Server.my_trips.one(id)) fails e and e.kind is :not_found
       expect other.send(Server.trips.change(id, shorter)) fails e and e.kind is :not_found
-      expect other.send(Server.trips.set_provided(id, [feb_meal(1, :lunch)], true)) fails e
-        and e.kind is :not_found
+      expect mark(other, id, feb_meal(1, :lunch)) fails e and e.kind is :not_found
     }
   })
 }

@@ -14,6 +14,9 @@ pub fn feb_at(day: Int, hour: Int, minute: Int = 0) -> When {
 
 pub fn feb_meal(day: Int, meal: Meal) -> Slot { Slot { date: feb(day), meal } }
 
+// Most tests of marks and questions are about this meal, which is $45.50 of Audit's $85.50.
+pub const audit_dinner = feb_meal(2, :dinner)
+
 // For the few tests that need another month, as in `date_at("2027-02-28", 8)`.
 pub fn date_at(date: Str, hour: Int) -> When {
   When { date: time.Date.parse(date) else panic("that's a date"), time: clock_time(hour, 0) }
