@@ -9,6 +9,7 @@ import ./answers
 import ./corrections
 import ./destinations
 import ./entry { Entry }
+import ./helpers/approvers { approve, question }
 import ./helpers/clients { invited, joined, signed_in }
 import ./helpers/company
 import ./helpers/samples { feb, feb_at, feb_meal, oslo, stop }
@@ -20,7 +21,7 @@ import ./main { play }
 import ./my_trips
 import ./payroll
 import ./people
-import ./review { approve, question }
+import ./review
 import ./trips
 
 // This fails if a user can see or change what's another's, or use what's only for staff. It finds

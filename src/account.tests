@@ -1,14 +1,9 @@
-import test_tabs { BrowserTab, css, open_tab }
+import test_tabs { css, open_tab }
 import server/scenarios { anonymous, checkpoint, wait }
+import ./helpers/browser { sign_in_by_form }
 import ./helpers/clients { joined, mailed_code, signed_in }
 import ./main { play }
 import ./people
-
-pub fn sign_in_by_form(tab: BrowserTab, name: Str, password: Str) {
-  tab.type("Email", "{name}@example.com")
-  tab.type("Password", password)
-  tab.click("Sign in")
-}
 
 test "signing in takes the right password, which its owner can change" with scenarios, test_tabs {
   play(() => {

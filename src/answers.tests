@@ -1,6 +1,7 @@
 import test_tabs { css }
 import server/scenarios
 import ./entry { Entry }
+import ./helpers/approvers { question }
 import ./helpers/company { Company }
 import ./helpers/samples { feb_at, feb_meal, stop }
 import ./helpers/travelers {
@@ -8,7 +9,7 @@ import ./helpers/travelers {
 }
 import ./main { play }
 import ./my_trips
-import ./review { question }
+import ./review
 
 with scenarios
 

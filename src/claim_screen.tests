@@ -1,11 +1,11 @@
 // An approver reviews a claim, through the page.
 import test_tabs { css }
 import server/scenarios { wait }
+import ./helpers/browser { Detour, make_detour }
 import ./helpers/company
 import ./helpers/samples { feb_meal }
 import ./helpers/travelers { enter, mark, send_in, submitted, withdraw_claim }
 import ./main { play }
-import ./trip_screen { Detour, make_detour }
 
 with scenarios
 

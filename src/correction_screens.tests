@@ -1,18 +1,17 @@
 // Corrections, through the page.
 import test_tabs { BrowserTab, css }
 import server/scenarios
-import ./corrections { accepted_audit, corrected_to_nothing }
 import ./entry { Entry }
+import ./helpers/approvers { approve, question }
+import ./helpers/browser { rows_of }
 import ./helpers/samples { audit_dinner, day_in, feb_at, feb_meal, stop }
+import ./helpers/scenes { accepted_audit, corrected_to_nothing }
 import ./helpers/travelers { change_to, start_correction, submit_corrected_mark, submit_correction }
 import ./main { play }
-import ./review { approve, question }
 
 with scenarios
 
-fn changes(tab: BrowserTab) -> List<Text> {
-  tab.texts(css(".changes td")).chunks(3).map(row => row.join(" | "))
-}
+fn changes(tab: BrowserTab) -> List<Text> { rows_of(tab, ".changes td", 3) }
 
 // The total, the total that was accepted before, and the difference.
 fn figures(tab: BrowserTab) -> List<Text> { tab.texts(css(".total, .difference dd")) }

@@ -1,37 +1,24 @@
-import server/scenarios { TestClient, day, move_clock }
+import server/scenarios { TestClient, day }
 import ../share/meals { clock_time }
-import ../share/rates { Amount, Destination, Rates }
+import ../share/rates { Destination, Rates }
 import ./account
 import ./entry { Entry }
+import ./helpers/approvers { approve, paid_this_month, question, sheet_rows }
 import ./helpers/clients { invited }
 import ./helpers/company { Company }
 import ./helpers/samples { audit_dinner, date_at, day_in, feb_at, feb_meal, stop }
+import ./helpers/scenes { accepted_audit, corrected_to_nothing }
 import ./helpers/travelers {
   answer, change_to, delete_trip, discard_correction, enter, expect_refused, give_reason, mark,
   seen_stamp, send_in, start_correction, submit_corrected_mark, submit_correction, submitted,
   trip_total, withdraw_claim,
 }
 import ./main { play }
-import ./payroll { sheet_rows }
-import ./review { approve, question }
+import ./review
 import ./submitting
 import ./trips
 
 with scenarios
-
-// Ann's Audit was accepted for $85.50 in March 2027, and it's now April.
-pub fn accepted_audit() -> (Company, Text) {
-  move_clock(day * 30)
-  firm = company.set_up()
-  audit = submitted(firm.ann, firm.audit())
-  approve(firm.pat, audit)
-  move_clock(day)
-  (firm, audit)
-}
-
-pub fn paid_in_april(firm: Company) -> List<Amount> {
-  firm.pat.send(Server.payroll.for_month(none)).payments.map(paid => paid.total)
-}
 
 test "a correction needs a reason, and each that's accepted is a payroll row for its difference" {
   play(() => {
@@ -44,7 +31,7 @@ test "a correction needs a reason, and each that's accepted is a payroll row for
     give_reason(firm.ann, audit, "The host paid.")
     expect firm.pat.send(Server.review.one(audit)) == before
     send_in(firm.ann, audit)
-    expect paid_in_april(firm).is_empty()
+    expect paid_this_month(firm.pat).is_empty()
     approve(firm.pat, audit)
 
     start_correction(firm.ann, audit)
@@ -129,7 +116,7 @@ test "a correction with no edits gains the meals that another trip has let go" {
     give_reason(firm.ann, tour)
     send_in(firm.ann, tour)
     approve(firm.pat, tour)
-    expect paid_in_april(firm) == [15, 171]
+    expect paid_this_month(firm.pat) == [15, 171]
   })
 }
 
@@ -263,7 +250,7 @@ test "a question on a discarded correction holds up a new one, and any trip that
     expect trip_total(firm.ann, audit) == 125.50
     question(firm.pat, audit, [feb_meal(3, :lunch)])
     discard_correction(firm.ann, audit)
-    expect trip_total(firm.ann, audit) == 85.50 and paid_in_april(firm).is_empty()
+    expect trip_total(firm.ann, audit) == 85.50 and paid_this_month(firm.pat).is_empty()
     expect words_shown(firm.ann, audit).is_empty()
     expect firm.ann.send(Server.account.me()).to_answer == 0
 
@@ -283,26 +270,10 @@ test "a question on a discarded correction holds up a new one, and any trip that
   })
 }
 
-// This leaves April with -$85.50 for Ann, and $40.25 for Bo.
-pub fn corrected_to_nothing() -> Company {
-  ((firm, audit), (bo, _)) = (accepted_audit(), invited("bo"))
-  submit_correction(firm.ann, audit, firm.to_oslo("Audit", feb_at(2, 8), feb_at(2, 9)))
-  expect firm.pat.send(Server.review.one(audit)).statement.lines.is_empty()
-  expect question(firm.pat, audit, [feb_meal(3, :dinner)]) fails e
-    and e.message.contains("isn't on this claim")
-  question(firm.pat, audit, [audit_dinner])
-  expect_refused(firm.ann, audit, "Answer each question")
-  answer(firm.ann, audit, audit_dinner)
-  send_in(firm.ann, audit)
-  approve(firm.pat, audit)
-  approve(firm.pat, submitted(bo, day_in(firm.riga, "Visit")))
-  firm
-}
-
 test "a correction may come to nothing, and a question about a meal that it drops needs an answer" {
   play(() => {
     firm = corrected_to_nothing()
-    expect paid_in_april(firm) == [-85.50, 40.25]
+    expect paid_this_month(firm.pat) == [-85.50, 40.25]
     expect sheet_rows(firm.pat, "2027-05").is_empty()
   })
 }

@@ -1,12 +1,11 @@
 import test_tabs { css, open_tab }
 import server/scenarios { anonymous }
 import ../share/rates { RateChange }
-import ./account { sign_in_by_form }
+import ./helpers/browser { Detour, make_detour, sign_in_by_form }
 import ./helpers/clients { invited, joined, signed_in }
 import ./helpers/samples { feb, oslo }
 import ./main { play }
 import ./office
-import ./trip_screen { Detour, make_detour }
 
 test "a traveler who signs in sees each destination's rates, and a visitor doesn't"
     with scenarios, test_tabs {

@@ -1,6 +1,7 @@
 // What the screens say of a meal that was left to another claim, which may since have let it go.
 import test_tabs { BrowserTab, css }
 import server/scenarios
+import ./helpers/approvers { approve, question }
 import ./helpers/company { Company }
 import ./helpers/samples { audit_dinner, day_in, feb_at, feb_meal }
 import ./helpers/travelers {
@@ -9,7 +10,6 @@ import ./helpers/travelers {
 }
 import ./main { play }
 import ./my_trips
-import ./review { approve, question }
 
 with scenarios
 

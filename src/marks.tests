@@ -3,6 +3,7 @@ import test_tabs { css }
 import server/scenarios
 import ../share/meals { clock_time }
 import ../share/status { Status }
+import ./helpers/approvers { approve, question }
 import ./helpers/clients { joined }
 import ./helpers/company { Company }
 import ./helpers/samples { audit_dinner, feb_at, feb_meal }
@@ -12,7 +13,7 @@ import ./helpers/travelers {
 }
 import ./main { play }
 import ./my_trips
-import ./review { approve, question }
+import ./review
 import ./submitting
 
 with scenarios

@@ -2,22 +2,23 @@
 import test_tabs { BrowserTab, css }
 import server/scenarios
 import ../share/meals { clock_time }
-import ./corrections { accepted_audit }
+import ./helpers/approvers { approve, question }
+import ./helpers/browser { rows_of }
 import ./helpers/clients { joined }
 import ./helpers/company { Company }
 import ./helpers/samples { audit_dinner, day_in, feb_at, feb_meal }
+import ./helpers/scenes { accepted_audit }
 import ./helpers/travelers {
   change_to, delete_trip, discard_correction, enter, mark, send_in, start_correction,
   submit_corrected_mark, submit_correction, submitted, trip_total, withdraw_claim,
 }
 import ./main { play }
 import ./my_trips
-import ./review { approve, question }
 
 with scenarios
 
 fn card(tab: BrowserTab) -> List<Text> {
-  lines = tab.texts(css(".overlaps td")).chunks(5).map(row => row.join(" | "))
+  lines = rows_of(tab, ".overlaps td", 5)
   expect tab.screen().contains("Overlapping trips") == not lines.is_empty()
   lines
 }

@@ -2,7 +2,8 @@ import calls { Seen }
 import test_tabs { css }
 import server/private_rows { Private }
 import server/saved_state { fake_tx }
-import server/scenarios { TestClient, anonymous, checkpoint, move_clock }
+import server/scenarios { anonymous, checkpoint, move_clock }
+import ./helpers/approvers { approve, sheet_rows }
 import ./helpers/company { Company }
 import ./helpers/samples { feb_at, feb_meal, oslo }
 import ./helpers/travelers { submitted }
@@ -10,7 +11,7 @@ import ./main { play }
 import ./my_trips
 import ./pricing
 import ./records { Claim, Step, Trip }
-import ./review { Submission, approve }
+import ./review { Submission }
 import ./roles { Role }
 import ./state { day_trip }
 
@@ -127,10 +128,6 @@ test "each version is a row for its difference, even in one moment or after the 
 
 fn set_clock(text: Str) {
   move_clock(Duration.from_ms(moment(text).ms() - checkpoint().at))
-}
-
-pub fn sheet_rows(approver: TestClient, month: Str) -> List<Text> {
-  approver.get("/payroll/{month}/sheet").body.replace(`"`, "").lines()[1..].map(row => Text(row))
 }
 
 test "a month closes at midnight UTC, wherever the office is or moves to" {

@@ -7,6 +7,7 @@ import ../share/rates { Amount }
 import ../share/status { Status }
 import ./answers
 import ./entry { Entry }
+import ./helpers/approvers { approve, question, seen_submission }
 import ./helpers/clients { invited }
 import ./helpers/company { Company }
 import ./helpers/samples { audit_dinner, day_in }
@@ -17,7 +18,7 @@ import ./helpers/travelers {
 import ./history { Thread }
 import ./main { play }
 import ./my_trips { TripDetail }
-import ./review { Question, approve, reviewed }
+import ./review
 
 with scenarios
 
@@ -25,17 +26,11 @@ const dinner_name = "Dinner on Mon, Feb 2"
 
 fn supper_in(place: Str) -> Entry { day_in(place, "Supper", from: 18, to: 20) }
 
-fn ask(firm: Company, id: Str, text: Str) {
-  firm.pat.send(Server.review.send_back(reviewed(firm.pat, id), [
-    Question { slot: audit_dinner, text },
-  ]))
-}
-
 // Ann has submitted Audit, and Pat has returned it with a question about dinner.
 fn returned_audit() -> (Company, Text) {
   firm = company.set_up()
   audit = submitted(firm.ann, firm.audit())
-  ask(firm, audit, "Wasn't this hosted?")
+  question(firm.pat, audit, [audit_dinner], text: "Wasn't this hosted?")
   (firm, audit)
 }
 
@@ -182,9 +177,9 @@ test "a question doesn't stop another claim's acceptance, and that claim shows n
   play(() => {
     firm = company.set_up()
     supper = submitted(firm.ann, supper_in(firm.oslo))
-    accepting = Server.review.accept(reviewed(firm.pat, supper))
+    accepting = Server.review.accept(seen_submission(firm.pat, supper))
     audit = submitted(firm.ann, firm.audit())
-    ask(firm, audit, "Why two trips?")
+    question(firm.pat, audit, [audit_dinner], text: "Why two trips?")
     firm.pat.send(accepting)
     move_clock(-1h)
     answer(firm.ann, audit, audit_dinner, text: "I went out again.")
@@ -204,7 +199,7 @@ test "an answer that was saved before a new question has to be saved again" with
     for id in [copy audit, copy supper] { answer(firm.ann, id, audit_dinner) }
     send_in(firm.ann, audit)
     move_clock(-1h)
-    ask(firm, audit, "The host says otherwise.")
+    question(firm.pat, audit, [audit_dinner], text: "The host says otherwise.")
     expect_refused(firm.ann, supper, "Answer each question")
     tab = firm.ann.open_tab("/trips/{supper}")
     expect tab.texts(css(".answer .status")) == ["Asked again, so save it again"]
@@ -344,7 +339,7 @@ fn Diary.make(edit self, firm: Company, index: Int, move: Move, turn: Int) {
     :submit => @submit(index, shown.statement.line(audit_dinner)?.amount() else 0)
     :withdraw => withdraw_claim(@traveler, id)
     :ask => {
-      ask(firm, id, text)
+      question(firm.pat, id, [audit_dinner], text: text)
       @said.push(Note { turn, text, is_question: true })
     }
     :accept => {

@@ -1,10 +1,10 @@
 import test_tabs { css }
 import server/scenarios { wait }
+import ./helpers/approvers { approve, question }
 import ./helpers/company
 import ./helpers/samples { feb_at, feb_meal }
 import ./helpers/travelers { enter, submitted }
 import ./main { play }
-import ./review { approve, question }
 
 with scenarios
 

@@ -1,5 +1,6 @@
 // What one account can pile up without an approver's help.
 import server/scenarios
+import ./helpers/approvers { approve }
 import ./helpers/company
 import ./helpers/samples { feb_at }
 import ./helpers/travelers {
@@ -7,7 +8,6 @@ import ./helpers/travelers {
   withdraw_claim,
 }
 import ./main { play }
-import ./review { approve }
 import ./trips
 
 with scenarios

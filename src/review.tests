@@ -1,4 +1,5 @@
-import server/scenarios { TestClient }
+import server/scenarios
+import ./helpers/approvers { approve, question, seen_submission }
 import ./helpers/company
 import ./helpers/samples { feb_meal }
 import ./helpers/travelers {
@@ -9,19 +10,6 @@ import ./submitting
 import ./trips
 
 with scenarios
-
-pub fn reviewed(approver: TestClient, id: Str) -> Seen<Submission> {
-  Seen.of(approver.send(Server.review.one(id)).submission)
-}
-
-pub fn approve(approver: TestClient, id: Str) {
-  approver.send(Server.review.accept(reviewed(approver, id)))
-}
-
-pub fn question(approver: TestClient, id: Str, slots: [Slot]) {
-  questions = slots.map(meal => Question { slot: meal, text: "Wasn't this provided?" })
-  approver.send(Server.review.send_back(reviewed(approver, id), questions))
-}
 
 test "an accepted claim is final, for the traveler, the approvers and the rates" {
   play(() => {
@@ -48,7 +36,8 @@ test "a traveler can't review any claim, and an approver can't decide their own"
   play(() => {
     firm = company.set_up()
     id = submitted(firm.pat, firm.roadshow())
-    (seen, asked) = (reviewed(firm.pat, id), Question { slot: feb_meal(1, :lunch), text: "Why?" })
+    (seen, asked) =
+      (seen_submission(firm.pat, id), Question { slot: feb_meal(1, :lunch), text: "Why?" })
     expect firm.ann.send(Server.review.one(id)) fails e and e.kind is :forbidden
     expect not firm.pat.send(Server.review.one(id)).may_decide
     for caller in [copy firm.ann, copy firm.pat] {
@@ -70,7 +59,7 @@ test "a claim is only returned with a question about each of some of its meals" 
     expect question(firm.pat, id, [feb_meal(1, :lunch), feb_meal(1, :lunch)]) fails e
       and e.message.contains("one question")
     blank = Question { slot: feb_meal(1, :lunch), text: " " }
-    expect firm.pat.send(Server.review.send_back(reviewed(firm.pat, id), [blank])) fails e
+    expect firm.pat.send(Server.review.send_back(seen_submission(firm.pat, id), [blank])) fails e
       and e.message.contains("Write a question")
   })
 }
@@ -92,7 +81,7 @@ test "an approver can't accept a claim that was withdrawn, or resubmitted, since
   play(() => {
     firm = company.set_up()
     id = submitted(firm.ann, firm.roadshow())
-    accepting = Server.review.accept(reviewed(firm.pat, id))
+    accepting = Server.review.accept(seen_submission(firm.pat, id))
     withdraw_claim(firm.ann, id)
     expect firm.pat.send(accepting) fails e
       and e.message == "This claim has already been withdrawn."

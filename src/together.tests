@@ -2,19 +2,20 @@
 import tasks
 import test_tabs { css }
 import server/scenarios { kill, start, wait }
-import ./corrections { accepted_audit, paid_in_april }
+import ./corrections
+import ./helpers/approvers { approve, paid_this_month, seen_submission }
 import ./helpers/clients { invited }
 import ./helpers/company
 import ./helpers/samples { audit_dinner, date_at, day_in, feb_at, feb_meal, stop }
+import ./helpers/scenes { accepted_audit }
 import ./helpers/travelers {
   change_to, enter, give_reason, seen_quote, seen_stamp, start_correction, submit_corrected_mark,
   submit_correction, submitted, trip_total, withdraw_claim,
 }
 import ./main { play }
 import ./my_trips
-import ./payroll
 import ./people
-import ./review { Question, approve, reviewed }
+import ./review { Question }
 import ./submitting
 
 with scenarios
@@ -39,8 +40,12 @@ test "when a claim is accepted, returned and withdrawn at once, just one of thos
     id = submitted(firm.ann, firm.roadshow())
     asked = Question { slot: feb_meal(1, :lunch), text: "Why?" }
     rivals = [
-      (copy firm.pat, Server.review.accept(reviewed(firm.pat, id)), "accepted"),
-      (copy firm.admin, Server.review.send_back(reviewed(firm.admin, id), [asked]), "returned"),
+      (copy firm.pat, Server.review.accept(seen_submission(firm.pat, id)), "accepted"),
+      (
+        copy firm.admin,
+        Server.review.send_back(seen_submission(firm.admin, id), [asked]),
+        "returned",
+      ),
       (copy firm.ann, Server.submitting.withdraw(seen_stamp(firm.ann, id)), "withdrawn"),
     ]
     first = each(0..3)
@@ -64,8 +69,10 @@ test "a second trip that's submitted as the first is questioned doesn't get its 
     supper = enter(firm.ann, firm.to_oslo("Supper", feb_at(1, 18), feb_at(1, 20)))
     submitting = Server.submitting.submit(seen_quote(firm.ann, supper))
     asked = Question { slot: feb_meal(1, :dinner), text: "Why?" }
-    asking =
-      Server.review.send_back(reviewed(firm.pat, submitted(firm.ann, firm.roadshow())), [asked])
+    asking = Server.review.send_back(
+      seen_submission(firm.pat, submitted(firm.ann, firm.roadshow())),
+      [asked],
+    )
     rivals = [(copy firm.pat, asking), (copy firm.ann, submitting)]
     simulate(only: [], () => {
       expect tasks.map_index(2, i => rivals[i].0.post_call(rivals[i].1).status()) == [200, 400]
@@ -98,7 +105,7 @@ test "a correction that's accepted twice and withdrawn at once is paid once, or 
   play(() => {
     (firm, audit) = accepted_audit()
     submit_corrected_mark(firm.ann, audit, audit_dinner)
-    accepting = Server.review.accept(reviewed(firm.pat, audit))
+    accepting = Server.review.accept(seen_submission(firm.pat, audit))
     rivals = [
       (copy firm.pat, copy accepting),
       (copy firm.admin, accepting),
@@ -112,7 +119,7 @@ test "a correction that's accepted twice and withdrawn at once is paid once, or 
       )
       expect replies.sorted() == [200, 400, 400]
       was_withdrawn = replies[2 - first] == 200
-      expect paid_in_april(firm) == if was_withdrawn { [] } else { [-45.50] }
+      expect paid_this_month(firm.pat) == if was_withdrawn { [] } else { [-45.50] }
     })
   })
 }
@@ -120,7 +127,7 @@ test "a correction that's accepted twice and withdrawn at once is paid once, or 
 test "a late Accept, Correct or Discard doesn't act on a correction that its sender hasn't seen" {
   play(() => {
     (firm, audit) = accepted_audit()
-    accepting = Server.review.accept(reviewed(firm.pat, audit))
+    accepting = Server.review.accept(seen_submission(firm.pat, audit))
     starting = Server.corrections.start(seen_stamp(firm.ann, audit))
     firm.ann.send(starting)
     discarding = Server.corrections.discard(seen_stamp(firm.ann, audit))
@@ -149,14 +156,14 @@ test "an acceptance is paid once and keeps its meals, through crashes and a rest
   set_time_limit(2m)
   play(() => {
     firm = company.set_up()
-    accepting = Server.review.accept(reviewed(firm.pat, submitted(firm.ann, firm.roadshow())))
+    accepting =
+      Server.review.accept(seen_submission(firm.pat, submitted(firm.ann, firm.roadshow())))
     same_call = firm.pat.with_header("idempotency-key", "first-acceptance")
     _ = simulate(() => same_call.post_call(accepting))
     same_call.send(accepting)
     kill()
     start([])
-    expect firm.pat.send(Server.payroll.for_month(none)).payments.map(paid => paid.total)
-      == [150.75]
+    expect paid_this_month(firm.pat) == [150.75]
     expect trip_total(firm.ann, enter(firm.ann, firm.roadshow())) == 0
   })
 }
@@ -164,7 +171,7 @@ test "an acceptance is paid once and keeps its meals, through crashes and a rest
 test "an approver who is demoted while reading a claim can't accept it" {
   play(() => {
     (firm, (cy, cy_id)) = (company.set_up(), invited("cy", :approver))
-    accepting = Server.review.accept(reviewed(cy, submitted(firm.ann, firm.roadshow())))
+    accepting = Server.review.accept(seen_submission(cy, submitted(firm.ann, firm.roadshow())))
     firm.admin.send(Server.people.set_role(cy_id, :traveler))
     expect cy.send(accepting) fails e and e.kind is :forbidden
   })

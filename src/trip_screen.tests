@@ -1,13 +1,13 @@
 // A traveler enters a trip and marks its meals, through the page.
 import test_tabs { BrowserTab, css }
 import server/scenarios { wait }
-import ./account { sign_in_by_form }
+import ./helpers/approvers { approve }
+import ./helpers/browser { Detour, make_detour, rows_of, sign_in_by_form }
 import ./helpers/clients { joined }
 import ./helpers/company
 import ./helpers/samples { day_in, feb_at, feb_meal }
 import ./helpers/travelers { enter, mark, submitted, withdraw_claim }
 import ./main { play }
-import ./review { approve }
 
 with scenarios
 
@@ -36,7 +36,7 @@ test "a traveler enters a trip, mends a mistake, and sees it meal by meal" with 
     tab.type("Arrived on, stop 2", "2026-02-02")
     tab.click("Lay out the meals")
 
-    expect tab.texts(css(".tile")).chunks(3).map(day => day.join(" | ")) == [
+    expect rows_of(tab, ".tile", 3) == [
       "Not away | $25.00 Oslo | $45.50 Oslo",
       "$15.00 Oslo | $25.00 Oslo | $20.25 Riga",
       "$8.00 Riga | $12.00 Riga | Not away",
@@ -50,20 +50,6 @@ test "a traveler enters a trip, mends a mistake, and sees it meal by meal" with 
       "Returned Tue, Feb 3, 1:00 PM",
     ]
   })
-}
-
-// These are the ways to leave a form by accident, or to look something up.
-pub type Detour = reload | link_and_back
-
-pub fn make_detour(tab: BrowserTab, detour: Detour) {
-  wait(2s)
-  match detour {
-    :reload => tab.reload()
-    :link_and_back => {
-      tab.click("Rates")
-      tab.back()
-    }
-  }
 }
 
 test "a half-entered itinerary is still there after a detour" with test_tabs {
@@ -209,7 +195,7 @@ test "the list has a traveler's own trips, latest first, and adds them up" with 
     _ = enter(firm.ann, firm.to_oslo("Visit", feb_at(9, 6), feb_at(9, 14)))
     for traveler in [copy firm.ann, copy firm.pat] { _ = submitted(traveler, firm.roadshow()) }
     tab = firm.ann.open_tab("/")
-    expect tab.texts(css("tbody td")).chunks(4).map(row => row.join(" | ")) == [
+    expect rows_of(tab, "tbody td", 4) == [
       "Visit Oslo | Feb 9, 2026 | Draft | $40.00",
       "Fair Oslo | Feb 3, 2026 | Draft | $45.50",
       "Roadshow Oslo → Riga | Feb 1 – Feb 3, 2026 | Waiting | $150.75",
