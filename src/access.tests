@@ -12,7 +12,7 @@ import ./entry { Entry }
 import ./helpers/approvers { approve, question }
 import ./helpers/clients { invited, joined, signed_in }
 import ./helpers/company
-import ./helpers/samples { feb, feb_at, feb_meal, oslo, stop }
+import ./helpers/samples { day_in, feb, feb_meal, oslo }
 import ./helpers/travelers {
   answer, change_to, delete_trip, discard_correction, enter, give_reason, mark, seen_stamp,
   start_correction, submitted, withdraw_claim,
@@ -61,8 +61,8 @@ test "not even an administrator can tell what's in a trip that hasn't been submi
     _ = worlds.secretly_either(
       owner: ann,
       outsiders: [admin],
-      () => ann.post_call(Server.trips.add(day_trip("Interview", place, 20))),
-      () => ann.post_call(Server.trips.add(day_trip("Fair", place, 21))),
+      () => ann.post_call(Server.trips.add(day_in(place, "Interview", day: 20))),
+      () => ann.post_call(Server.trips.add(day_in(place, "Fair", day: 21))),
     )
     use_each_export(admin, place)
   })
@@ -86,7 +86,7 @@ test "nobody can tell how a returned or withdrawn trip has been changed, or answ
   two_worlds.run(play, worlds => {
     (admin, ann) = (signed_in("admin"), joined("ann"))
     place = add_place("ann", admin)
-    entered = day_trip("Visit", place, 20)
+    entered = day_in(place, "Visit", day: 20)
     (withdrawn, returned) =
       (taken_back(:withdrawn, ann, admin, entered), taken_back(:returned, ann, admin, entered))
     _ = worlds.secretly_either(
@@ -96,7 +96,7 @@ test "nobody can tell how a returned or withdrawn trip has been changed, or answ
         revise(
           ann,
           [withdrawn, returned],
-          calls.Edit.of(entered, day_trip("Interview", place, 20)),
+          calls.Edit.of(entered, day_in(place, "Interview", day: 20)),
           feb_meal(20, :lunch),
         )
         ann.post_call(
@@ -107,7 +107,7 @@ test "nobody can tell how a returned or withdrawn trip has been changed, or answ
         revise(
           ann,
           [withdrawn, returned],
-          calls.Edit.of(entered, day_trip("Fair", place, 21)),
+          calls.Edit.of(entered, day_in(place, "Fair", day: 21)),
           feb_meal(21, :dinner),
         )
         ann.post_call(
@@ -124,7 +124,7 @@ test "nobody can tell that a correction has been started, or what's in it" with 
   two_worlds.run(play, worlds => {
     (admin, ann) = (signed_in("admin"), joined("ann"))
     place = add_place("ann", admin)
-    id = submitted(ann, day_trip("Visit", place, 20))
+    id = submitted(ann, day_in(place, "Visit", day: 20))
     approve(admin, id)
     start_correction(ann, id)
     _ = worlds.secretly_either(
@@ -132,7 +132,7 @@ test "nobody can tell that a correction has been started, or what's in it" with 
       outsiders: [admin],
       () => ann.post_call(Server.corrections.discard(seen_stamp(ann, id))),
       () => {
-        change_to(ann, id, day_trip("Interview", place, 21))
+        change_to(ann, id, day_in(place, "Interview", day: 21))
         ann.post_call(Server.corrections.explain(id, calls.Edit.of("", "It was an interview.")))
       },
     )
@@ -151,27 +151,27 @@ fn revise(traveler: TestClient, ids: [Str], change: calls.Edit<Entry>, provided:
 test "deleting a returned trip doesn't show its changes or its answers" with scenarios {
   play(() => {
     firm = company.set_up()
-    entered = day_trip("Visit", firm.oslo, 20)
+    entered = day_in(firm.oslo, "Visit", day: 20)
     id = taken_back(:returned, firm.ann, firm.admin, entered)
     was = firm.pat.send(Server.review.one(id))
     revise(
       firm.ann,
       [id],
-      calls.Edit.of(entered, day_trip("Interview", firm.riga, 20)),
+      calls.Edit.of(entered, day_in(firm.riga, "Interview", day: 20)),
       feb_meal(20, :lunch),
     )
     answer(firm.ann, id, feb_meal(20, :dinner), text: "I paid.")
     delete_trip(firm.ann, id)
     kept = firm.pat.send(Server.review.one(id))
     expect kept.statement == was.statement and kept.threads == was.threads
-    expect kept.events.map(event => event.total) == [70.50, 70.50, 70.50]
+    expect kept.events.map(event => event.total) == [85.50, 85.50, 85.50]
   })
 }
 
 // The outsiders make up their own calls from these.
 fn use_each_export(admin: TestClient, place: Str) {
   add_trips("bruno", invited("bruno").0, admin)
-  entered = day_trip("Board", place, 20)
+  entered = day_in(place, "Board", day: 20)
   _ = admin.send(Server.trips.change(enter(admin, entered), calls.Edit.of(entered, entered)))
 }
 
@@ -211,28 +211,19 @@ fn add_place(name: Str, admin: TestClient) -> Text {
   id
 }
 
-fn day_trip(purpose: Str, place: Str, day: Int) -> Entry {
-  Entry {
-    purpose,
-    left: feb_at(day, 8),
-    stops: [stop(1, place, feb_at(day, 9))],
-    returned: feb_at(day, 20),
-  }
-}
-
 fn add_trips(name: Str, user: TestClient, admin: TestClient) {
   place = add_place(name, admin)
-  entered = day_trip("Draft of {name}", place, 1)
+  entered = day_in(place, "Draft of {name}", day: 1)
   id = enter(user, entered)
   _ = user.send(Server.trips.change(id, calls.Edit.of(entered, entered)))
   mark(user, id, feb_meal(1, :lunch))
 
-  dropped = submitted(user, day_trip("Mistake of {name}", place, 2))
+  dropped = submitted(user, day_in(place, "Mistake of {name}", day: 2))
   withdraw_claim(user, dropped)
   delete_trip(user, dropped)
-  _ = submitted(user, day_trip("Claim of {name}", place, 3))
-  approve(admin, submitted(user, day_trip("Accepted for {name}", place, 4)))
-  corrected = submitted(user, day_trip("Corrected by {name}", place, 6))
+  _ = submitted(user, day_in(place, "Claim of {name}", day: 3))
+  approve(admin, submitted(user, day_in(place, "Accepted for {name}", day: 4)))
+  corrected = submitted(user, day_in(place, "Corrected by {name}", day: 6))
   approve(admin, corrected)
   start_correction(user, corrected)
   discard_correction(user, corrected)
@@ -240,7 +231,7 @@ fn add_trips(name: Str, user: TestClient, admin: TestClient) {
   mark(user, corrected, feb_meal(6, :lunch))
   give_reason(user, corrected, "Hosted, says {name}")
   _ = (user.send(Server.my_trips.one(corrected, 1)), admin.send(Server.review.one(corrected, 1)))
-  doubted = submitted(user, day_trip("Returned to {name}", place, 5))
-  question(admin, doubted, [feb_meal(5, :lunch), feb_meal(5, :dinner)])
-  answer(user, doubted, feb_meal(5, :lunch), text: "No, says {name}")
+  questioned = submitted(user, day_in(place, "Returned to {name}", day: 5))
+  question(admin, questioned, [feb_meal(5, :lunch), feb_meal(5, :dinner)])
+  answer(user, questioned, feb_meal(5, :lunch), text: "No, says {name}")
 }

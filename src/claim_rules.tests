@@ -1,58 +1,21 @@
 // These break each rule about claims on purpose, and check which rule objects.
-import server/saved_state
 import ../share/itinerary { Stop }
 import ../share/rates { Amount, Destination, Rate, RateChange, Rates }
 import ../share/remarks { Remark }
 import ../share/status { Status }
 import ./helpers/samples { feb, feb_at, feb_meal, oslo, riga }
-import ./pricing
+import ./helpers/saved_rows {
+  broken_rule, claim_with, day_trip, force_claim, force_correction, force_submit, move_to, rewrite,
+  state_with_oslo, step,
+}
 import ./records { Correction, Step, Trip }
 import ./roles { Role }
-import ./state { day_trip }
-
-fn step(status: Status, by_id: Str) -> Step {
-  Step { status, by_id, at: Moment.epoch(), total: 70.50, number: 1 }
-}
-
-// Saves a trip of Ann's and a claim for lunch and dinner on February 1, with no checks at all.
-fn force_claim(edit db: State, id: Str, latest: Step, trip: Trip = day_trip(1)) {
-  statement = pricing.statement_for(db, day_trip(1), Set())
-  db.trips.put(id, Private("ann", trip))
-  db.claims.put(id, Private("ann", Claim { email: "", statement, earlier: [], latest }))
-}
-
-// Submits a trip of Ann's, priced as if her other claims had the meals in `taken`.
-fn force_submit(edit db: State, id: Str, trip: Trip, taken: [Slot] = []) {
-  statement = pricing.statement_for(db, trip, Set.of(taken))
-  latest = Step { ..step(:waiting, "ann"), total: statement.total() }
-  db.trips.put(id, Private("ann", trip))
-  db.claims.put(id, Private("ann", Claim { email: "", statement, earlier: [], latest }))
-}
-
-fn rewrite(edit db: State, make_edit: fn(edit Claim)) {
-  var filed = copy inside(db.claims.get("1") else panic("there's one claim"))
-  make_edit(edit filed)
-  db.claims.put("1", Private("ann", filed))
-}
-
-fn move_to(edit db: State, status: Status, by_id: Str) {
-  rewrite(edit db, filed => { filed = filed.followed_by(step(status, by_id)) })
-}
 
 // Starts from one claim of Ann's that has this status, and returns the rule that the edit breaks.
 fn objection(status: Status, user_id: Str, role: Role, make_edit: fn(edit State)) -> Text? {
-  var before = State {}
-  before.destinations.insert("oslo", oslo())
+  var before = state_with_oslo()
   force_claim(edit before, "1", step(status, "someone"))
-  objection_from(before, user_id, role, make_edit)
-}
-
-fn objection_from(before: State, user_id: Str, role: Role, make_edit: fn(edit State)) -> Text? {
-  var after = copy before, tx = saved_state.fake_tx(user_id, Moment.epoch(), role.rank())
-  after.steps_taken += 1
-  make_edit(edit after)
-  saved_state.run_rules(before, after, edit tx)
-  tx.broken_rule.map(rule => "{rule.text()}")
+  broken_rule(before, user_id, role, make_edit)
 }
 
 test "only the traveler says what they claim" {
@@ -84,13 +47,12 @@ test "an accepted claim can't be withdrawn or removed" {
 }
 
 test "no later step drops, alters or makes up an accepted version" {
-  var before = State {}
-  before.destinations.insert("oslo", oslo())
+  var before = state_with_oslo()
   force_claim(edit before, "1", step(:accepted, "pat"))
   move_to(edit before, :waiting, "ann")
   (next, user_id) = each((Status.withdrawn, "ann"), (Status.accepted, "pat"))
   spoiling = each(0..5)
-  broken = objection_from(before, user_id, :approver, db => {
+  broken = broken_rule(before, user_id, :approver, db => {
     move_to(edit db, next, user_id)
     rewrite(edit db, filed => match spoiling {
       0 => {}
@@ -180,12 +142,11 @@ test "no change gives someone over 500 trips that aren't accepted" {
 }
 
 test "no change submits a trip for the 51st time" {
-  var before = State {}
-  before.destinations.insert("oslo", oslo())
+  var before = state_with_oslo()
   force_claim(edit before, "1", step(:withdrawn, "ann"))
   times = each(49, 50)
   rewrite(edit before, filed => { filed.earlier = List.filled(times, step(:waiting, "ann")) })
-  broken = objection_from(before, "ann", :traveler, db => move_to(edit db, :waiting, "ann"))
+  broken = broken_rule(before, "ann", :traveler, db => move_to(edit db, :waiting, "ann"))
   expect if times == 49 { broken is none } else { broken == rule_on_quotas }
 }
 
@@ -202,12 +163,10 @@ test "a claim can't have a meal that was provided, or that the traveler was home
   var home_early = day_trip(1)
   home_early.itinerary.returned = feb_at(1, 18)
   trip = each(home_early, Trip { ..day_trip(1), provided: [feb_meal(1, :lunch)] })
-  expect objection(
-    :withdrawn,
-    "ann",
-    :traveler,
-    db => force_claim(edit db, "2", step(:waiting, "ann"), trip),
-  ) == "a meal is paid only if the traveler was away and it wasn't provided"
+  expect objection(:withdrawn, "ann", :traveler, db => {
+    force_submit(edit db, "2", day_trip(1))
+    db.trips.put("2", Private("ann", trip))
+  }) == "a meal is paid only if the traveler was away and it wasn't provided"
 }
 
 test "a claim can't have a meal that another standing claim pays" {
@@ -221,14 +180,19 @@ test "a claim can't have a meal that another standing claim pays" {
   }
 }
 
-// Ann submits her returned claim again, with this edit, and a total to match.
+// Makes this edit to the first claim's statement, and gives it a total to match.
+fn spoil_statement(edit db: State, spoil: fn(edit Statement)) {
+  rewrite(edit db, filed => {
+    spoil(edit filed.statement)
+    filed.latest.total = filed.statement.total()
+  })
+}
+
+// Ann submits her returned claim again, with this edit.
 fn objection_to_statement(spoil: fn(edit Statement)) -> Text? {
   objection(:returned, "ann", :traveler, db => {
     move_to(edit db, :waiting, "ann")
-    rewrite(edit db, filed => {
-      spoil(edit filed.statement)
-      filed.latest.total = filed.statement.total()
-    })
+    spoil_statement(edit db, spoil)
   })
 }
 
@@ -241,10 +205,9 @@ test "a claim has its own trip's itinerary and marks, and the saved meal hours" 
 }
 
 test "nobody claims for someone else's trip" {
-  var before = State {}
-  before.destinations.insert("oslo", oslo())
+  var before = state_with_oslo()
   before.trips.insert("1", Private("bo", day_trip(1)))
-  expect objection_from(before, "ann", :admin, db => {
+  expect broken_rule(before, "ann", :admin, db => {
     force_submit(edit db, "1", day_trip(1))
     db.trips.put("1", Private("bo", day_trip(1)))
   }) == "a claim has its own trip's itinerary and marks, and the saved meal hours"
@@ -282,24 +245,22 @@ test "a claim can't have a rate or a place's name other than the saved one" {
 }
 
 test "a meal can't have the rate of a place that was left, or one from another date" {
-  var before = State {}, trip = day_trip(1)
+  var before = state_with_oslo(), trip = day_trip(1)
   changes: List<RateChange> = [
     RateChange { id: 1, starts: feb(2), rates: Rates { ..riga().rates, dinner: 40 } },
     RateChange { id: 2, starts: feb(1), rates: Rates { ..riga().rates, dinner: 30 } },
   ]
-  before.destinations.insert("oslo", oslo())
   before.destinations.insert("riga", Destination { ..riga(), changes })
   trip.itinerary.stops = [
     trip.itinerary.stops[0],
     Stop { id: 2, destination_id: "riga", arrived: feb_at(1, 19) },
   ]
   dinner: (Str, Rate) = each(("riga", 30), ("oslo", 45.50), ("riga", 20.25), ("riga", 40))
-  broken = objection_from(before, "ann", :traveler, db => {
+  broken = broken_rule(before, "ann", :traveler, db => {
     force_submit(edit db, "1", trip)
-    rewrite(edit db, filed => {
-      filed.statement.lines[1].destination_id = dinner.0
-      filed.statement.lines[1].rate = dinner.1
-      filed.latest.total = filed.statement.total()
+    spoil_statement(edit db, shown => {
+      shown.lines[1].destination_id = dinner.0
+      shown.lines[1].rate = dinner.1
     })
   })
 
@@ -312,14 +273,13 @@ const rule_on_marks = "a claim pays no meal that a trip which can be edited show
 test "a meal that a claim says was provided isn't paid on another trip, whatever its status" {
   (status, lunch) =
     (each(Status.waiting, Status.accepted, Status.returned, Status.withdrawn), feb_meal(1, :lunch))
-  var before = State {}, morning = Trip { ..day_trip(1), provided: [lunch] }
+  var before = state_with_oslo(), morning = Trip { ..day_trip(1), provided: [lunch] }
   morning.itinerary.returned = feb_at(1, 14)
-  before.destinations.insert("oslo", oslo())
   force_submit(edit before, "1", morning)
   move_to(edit before, status, "someone")
-  paying = objection_from(before, "ann", :traveler, db => force_submit(edit db, "2", day_trip(1)))
+  paying = broken_rule(before, "ann", :traveler, db => force_submit(edit db, "2", day_trip(1)))
   leaving =
-    objection_from(before, "ann", :traveler, db => force_submit(edit db, "2", day_trip(1), [lunch]))
+    broken_rule(before, "ann", :traveler, db => force_submit(edit db, "2", day_trip(1), [lunch]))
   if status is :waiting | :accepted {
     expect paying == rule_on_meals_taken and leaving is none
   } else {
@@ -333,11 +293,10 @@ test "a draft's mark stops a payment if it's the same person's, and they were aw
     each(feb_meal(1, :lunch), feb_meal(1, :breakfast)),
     each(feb_at(1, 14), feb_at(1, 12, 30)),
   )
-  var before = State {}, draft = Trip { ..day_trip(1), provided: [marked] }
+  var before = state_with_oslo(), draft = Trip { ..day_trip(1), provided: [marked] }
   (draft.itinerary.left, draft.itinerary.returned) = (feb_at(1, 6), returned)
-  before.destinations.insert("oslo", oslo())
   before.trips.insert("draft", Private(owner, draft))
-  broken = objection_from(before, "ann", :traveler, db => force_submit(edit db, "1", day_trip(1)))
+  broken = broken_rule(before, "ann", :traveler, db => force_submit(edit db, "1", day_trip(1)))
   is_stopped = owner == "ann" and marked.meal is :lunch and returned == feb_at(1, 14)
   expect if is_stopped { broken == rule_on_marks } else { broken is none }
 }
@@ -361,22 +320,13 @@ test "a claim can't hide a mark by putting its meal down to another trip" {
 
 // Ann's day trip has been accepted. Since then, Oslo's lunch has risen to $30 and moved to 13:00.
 fn after_acceptance() -> State {
-  var db = State {}, dearer = oslo()
-  db.destinations.insert("oslo", oslo())
+  var db = state_with_oslo(), dearer = oslo()
   force_claim(edit db, "1", step(:accepted, "pat"))
   dearer.rates.lunch = 30
   db.destinations.put("oslo", dearer)
   db.destinations.insert("riga", riga())
   db.policy.hours.lunch = feb_at(1, 13).time
   db
-}
-
-fn force_correct(edit db: State, trip: Trip, spoil: fn(edit Statement)) {
-  was = copy inside(db.claims.get("1") else panic("there's one claim"))
-  var statement = pricing.statement_for(db, trip, Set(), was.accepted())
-  spoil(edit statement)
-  latest = Step { ..step(:waiting, "ann"), total: statement.total(), reason: "My mistake." }
-  db.claims.put("1", Private("ann", Claim { ..was.followed_by(latest), statement }))
 }
 
 fn two_days() -> Trip {
@@ -388,7 +338,10 @@ fn two_days() -> Trip {
 fn objection_to_correction(trip: Trip, spoil: fn(edit Statement)) -> Text? {
   var before = after_acceptance()
   before.trips.put("1", Private("ann", trip))
-  objection_from(before, "ann", :traveler, db => force_correct(edit db, trip, spoil))
+  broken_rule(before, "ann", :traveler, db => {
+    force_correction(edit db, trip)
+    spoil_statement(edit db, spoil)
+  })
 }
 
 test "a correction keeps its hours, and the rate of each meal that stays at its destination" {
@@ -412,17 +365,15 @@ test "an accepted version holds its meals until it's replaced, and a waiting cor
     (each(Status.waiting, Status.returned, Status.withdrawn, Status.accepted), each(1, 2))
   is_held = status is :waiting or (day == 2) == (status is :accepted)
   var before = after_acceptance()
-  force_correct(edit before, day_trip(2), _ => {})
+  force_correction(edit before, day_trip(2))
   if status is not :waiting { move_to(edit before, status, "someone") }
   (lunch, dinner) = (feb_meal(day, :lunch), feb_meal(day, :dinner))
-  paying = objection_from(before, "ann", :traveler, db => force_submit(edit db, "2", day_trip(day)))
-  leaving = objection_from(
-    before,
-    "ann",
-    :traveler,
-    db => force_submit(edit db, "2", day_trip(day), [lunch, dinner]),
-  )
-  marking = objection_from(before, "ann", :traveler, db => force_submit(edit db, "2", Trip {
+  paying = broken_rule(before, "ann", :traveler, db => force_submit(edit db, "2", day_trip(day)))
+  leaving = broken_rule(before, "ann", :traveler, db => force_submit(edit db, "2", day_trip(day), [
+    lunch,
+    dinner,
+  ]))
+  marking = broken_rule(before, "ann", :traveler, db => force_submit(edit db, "2", Trip {
     ..day_trip(day),
     provided: [lunch, dinner],
   }))
@@ -441,7 +392,7 @@ test "an open correction's mark stops a payment, by the hours of the version tha
   hosted.itinerary.returned = feb_at(2, 12, 45)
   if is_open { hosted.correction = Correction { of_version: 1 } }
   before.trips.put("1", Private("ann", hosted))
-  broken = objection_from(before, "ann", :traveler, db => force_submit(edit db, "2", day_trip(2)))
+  broken = broken_rule(before, "ann", :traveler, db => force_submit(edit db, "2", day_trip(2)))
   expect if is_open { broken == rule_on_marks } else { broken is none }
 }
 
@@ -451,8 +402,8 @@ test "a correction has a reason, and differs by more than a stop's id" {
   renumbered.itinerary.stops[0].id = 7
   expect objection_to_correction(each(day_trip(1), renumbered), _ => {}) == rule
   before.trips.put("1", Private("ann", two_days()))
-  expect objection_from(before, "ann", :traveler, db => {
-    force_correct(edit db, two_days(), _ => {})
+  expect broken_rule(before, "ann", :traveler, db => {
+    force_correction(edit db, two_days())
     rewrite(edit db, filed => { filed.latest.reason = " " })
   }) == rule
 }
@@ -463,14 +414,13 @@ test "an accepted trip only changes by a correction of its latest version, and i
     each(Status.waiting, Status.returned, Status.accepted),
   )
   var before = after_acceptance()
-  force_correct(edit before, two_days(), _ => {})
+  force_correction(edit before, two_days())
   if status is not :waiting { move_to(edit before, status, "pat") }
   correcting = Trip { ..two_days(), correction: Correction { of_version: 1 } }
-  broken =
-    objection_from(before, "ann", :admin, db => db.trips.put("1", Private("ann", correcting)))
+  broken = broken_rule(before, "ann", :admin, db => db.trips.put("1", Private("ann", correcting)))
   expect if status is :returned { broken is none } else { broken == rule }
   before.trips.put("1", Private("ann", correcting))
-  expect objection_from(before, "ann", :admin, db => db.trips.remove("1")) == rule
+  expect broken_rule(before, "ann", :admin, db => db.trips.remove("1")) == rule
 }
 
 // ## Questions
@@ -492,15 +442,13 @@ fn objection_after(
   trip: Trip = day_trip(1),
   owner: Str = "ann",
 ) -> Text? {
-  var before = State {}
-  before.destinations.insert("oslo", oslo())
-  statement = pricing.statement_for(before, day_trip(1), Set())
+  var before = state_with_oslo()
   for i, said in steps {
-    filed = Claim { email: "", statement, earlier: [said], latest: step(:withdrawn, owner) }
+    filed = claim_with(before, [said, step(:withdrawn, owner)])
     before.claims.put("earlier {i}", Private(owner, filed))
   }
 
-  objection_from(before, "ann", :traveler, db => {
+  broken_rule(before, "ann", :traveler, db => {
     force_submit(edit db, "1", trip)
     rewrite(edit db, filed => { filed.latest.remarks = answers })
   })

@@ -8,11 +8,7 @@ import ./helpers/clients { invited }
 import ./helpers/company { Company }
 import ./helpers/samples { audit_dinner, date_at, day_in, feb_at, feb_meal, stop }
 import ./helpers/scenes { accepted_audit, corrected_to_nothing }
-import ./helpers/travelers {
-  answer, change_to, delete_trip, discard_correction, enter, expect_refused, give_reason, mark,
-  seen_stamp, send_in, start_correction, submit_corrected_mark, submit_correction, submitted,
-  trip_total, withdraw_claim,
-}
+import ./helpers/travelers { answer, change_to, delete_trip, discard_correction, enter, expect_refused, give_reason, mark, seen_stamp, send_in, start_correction, submit_corrected_mark, submit_correction, submitted, trip_total, withdraw_claim }
 import ./main { play }
 import ./review
 import ./submitting

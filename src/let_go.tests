@@ -4,10 +4,7 @@ import server/scenarios
 import ./helpers/approvers { approve, question }
 import ./helpers/company { Company }
 import ./helpers/samples { audit_dinner, day_in, feb_at, feb_meal }
-import ./helpers/travelers {
-  delete_trip, enter, mark, send_in, start_correction, submit_corrected_mark, submit_correction,
-  submitted, withdraw_claim,
-}
+import ./helpers/travelers { delete_trip, enter, mark, send_in, start_correction, submit_corrected_mark, submit_correction, submitted, withdraw_claim }
 import ./main { play }
 import ./my_trips
 

@@ -234,8 +234,8 @@ fn Run.send(self, actor: Person, index: Int, request: Request) -> Int {
     }
     :discard => client.post_call(Server.corrections.discard(Seen.of(shown.quote.version)))
     :accept => client.post_call(Server.review.accept(submission))
-    :send_back(doubted) => {
-      questions = doubted.map(meal => Question { slot: slot_of(meal), text: "Why?" })
+    :send_back(questioned) => {
+      questions = questioned.map(meal => Question { slot: slot_of(meal), text: "Why?" })
       client.post_call(Server.review.send_back(submission, questions))
     }
   }

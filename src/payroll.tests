@@ -1,19 +1,19 @@
 import calls { Seen }
 import test_tabs { css }
-import server/private_rows { Private }
 import server/saved_state { fake_tx }
 import server/scenarios { anonymous, checkpoint, move_clock }
 import ./helpers/approvers { approve, sheet_rows }
 import ./helpers/company { Company }
-import ./helpers/samples { feb_at, feb_meal, oslo }
+import ./helpers/samples { feb_at, feb_meal }
+import ./helpers/saved_rows {
+  day_trip, first_claim, force_correction, force_submit, state_with_oslo,
+}
 import ./helpers/travelers { submitted }
 import ./main { play }
 import ./my_trips
-import ./pricing
-import ./records { Claim, Step, Trip }
+import ./records { Trip }
 import ./review { Submission }
 import ./roles { Role }
-import ./state { day_trip }
 
 with scenarios
 
@@ -66,18 +66,18 @@ test "the sheet has the same claims, runs no formula, and is only for approvers"
 fn moment(text: Str) -> Moment { time.parse(text) else panic("that's a time") }
 fn month_named(text: Str) -> YearMonth { YearMonth.parse(text) else panic("that's a month") }
 
-// A scene's requests take time to arrive, so this calls the mutations itself to get an exact
-// moment.
-fn with_acceptance(now: Moment, zone: Str) -> State {
-  var db = State {}
-  db.policy.zone = zone
-  db.destinations.insert("oslo", oslo())
-  db.trips.insert("1", Private("ann", day_trip(1)))
-  statement = pricing.statement_for(db, day_trip(1), Set())
-  latest = Step { status: :waiting, by_id: "ann", at: moment("2026-02-02T09:00:00Z"), total: 70.50 }
-  db.claims.insert("1", Private("ann", Claim { email: "", statement, earlier: [], latest }))
+// A scene's requests take time to arrive, so this calls the mutation itself to get an exact moment.
+fn accept_at(edit db: State, now: Moment) {
   var tx = fake_tx("pat", now, Role.approver.rank())
-  review.accept(edit db, edit tx, Seen.of(Submission { id: "1", steps: 1 }))
+  steps = first_claim(db).history().size
+  review.accept(edit db, edit tx, Seen.of(Submission { id: "1", steps }))
+}
+
+fn with_acceptance(now: Moment, zone: Str) -> State {
+  var db = state_with_oslo()
+  db.policy.zone = zone
+  force_submit(edit db, "1", day_trip(1))
+  accept_at(edit db, now)
   db
 }
 
@@ -103,12 +103,8 @@ test "a claim accepted at a month's last moment, or the next one's first, is on 
 
 // Adds a version for a day trip, which is accepted at that moment.
 fn accept_correction(edit db: State, trip: Trip, now: Moment) {
-  var tx = fake_tx("pat", now, Role.approver.rank())
-  was = access.claim_to_read(db, access.writer(tx), "1").record
-  statement = pricing.statement_for(db, trip, Set())
-  step = Step { status: :waiting, by_id: "ann", at: now, total: statement.total() }
-  db.claims.put("1", Private("ann", Claim { ..was.followed_by(step), statement }))
-  review.accept(edit db, edit tx, Seen.of(Submission { id: "1", steps: was.earlier.size + 2 }))
+  force_correction(edit db, trip)
+  accept_at(edit db, now)
 }
 
 test "each version is a row for its difference, even in one moment or after the clock goes back" {

@@ -1,34 +1,18 @@
 // These tests break each rule in `State.rules` on purpose. The mutations never do, so nothing else
 // would notice if a rule were weakened or removed.
-import ../share/itinerary { Itinerary, Stop }
 import ../share/rates { Rate, RateChange, Rates }
-import ./helpers/samples { feb, feb_at }
+import ./helpers/samples { feb }
+import ./helpers/saved_rows { broken_rule, day_trip, state_with_oslo }
 
 fn destination(name: Str, rate: Rate) -> Destination {
   Destination { name, rates: Rates { breakfast: rate, lunch: rate, dinner: rate } }
 }
 
-pub fn day_trip(day: Int) -> Trip {
-  stops: List<Stop> = [Stop { id: 1, destination_id: "oslo", arrived: feb_at(day, 9) }]
-  Trip {
-    itinerary: Itinerary {
-      purpose: "Visit",
-      left: feb_at(day, 8),
-      stops,
-      returned: feb_at(day, 20),
-    },
-  }
-}
-
 // Returns whether the rules let this user make the edit.
 fn is_allowed(user_id: Str, role: Role, make_edit: fn(edit State)) -> Bool {
-  var before = State {}
-  before.destinations.insert("oslo", destination("Oslo", 10))
+  var before = state_with_oslo()
   before.trips.insert("draft", Private("ann", day_trip(1)))
-  var after = copy before, tx = saved_state.fake_tx(user_id, Moment.epoch(), role.rank())
-  make_edit(edit after)
-  saved_state.run_rules(before, after, edit tx)
-  tx.broken_rule is none
+  broken_rule(before, user_id, role, make_edit) is none
 }
 
 test "only an administrator sets someone else's name" {
