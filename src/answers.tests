@@ -4,7 +4,9 @@ import ./entry { Entry }
 import ./helpers/approvers { question }
 import ./helpers/company { Company }
 import ./helpers/samples { feb_at, feb_meal, stop }
-import ./helpers/travelers { answer, change_to, delete_trip, enter, expect_refused, mark, send_in, submitted, withdraw_claim }
+import ./helpers/travelers {
+  answer, change_to, delete_trip, enter, expect_refused, mark, send_in, submitted, withdraw_claim,
+}
 import ./main { play }
 import ./my_trips
 import ./review

@@ -8,11 +8,16 @@ import ./helpers/clients { invited }
 import ./helpers/company { Company }
 import ./helpers/samples { audit_dinner, date_at, day_in, feb_at, feb_meal, stop }
 import ./helpers/scenes { accepted_audit, corrected_to_nothing }
-import ./helpers/travelers { answer, change_to, delete_trip, discard_correction, enter, expect_refused, give_reason, mark, seen_stamp, send_in, start_correction, submit_corrected_mark, submit_correction, submitted, trip_total, withdraw_claim }
+import ./helpers/travelers {
+  answer, change_to, delete_trip, discard_correction, enter, expect_refused, give_reason, mark,
+  seen_stamp, send_in, start_correction, submit_corrected_mark, submit_correction, submitted,
+  trip_total, withdraw_claim,
+}
 import ./main { play }
 import ./review
 import ./submitting
 import ./trips
+import ./payroll
 
 with scenarios
 
@@ -296,5 +301,22 @@ test "a correction shows what's been said about a meal that it drops" {
     submit_correction(firm.ann, audit, firm.to_oslo("Audit", feb_at(2, 6), feb_at(2, 17)))
     expect words_shown(firm.ann, audit) == ["Wasn't this provided?"]
     expect firm.pat.send(Server.review.one(audit)).threads.size == 1
+  })
+}
+
+test "a correction that only renames a trip with no meals can be accepted, and not returned" {
+  play(() => {
+    firm = company.set_up()
+    audit = submitted(firm.ann, firm.audit())
+    approve(firm.pat, audit)
+    submit_correction(firm.ann, audit, day_in(firm.oslo, "Audit", from: 8, to: 9))
+    approve(firm.pat, audit)
+    submit_correction(firm.ann, audit, day_in(firm.oslo, "Errand", from: 8, to: 9))
+    expect question(firm.pat, audit, [audit_dinner]) fails e
+      and e.message == "One of those meals isn't on this claim."
+    approve(firm.pat, audit)
+    rows = firm.pat.send(Server.payroll.for_month(none)).payments
+    expect rows.map(paid => "{paid.purpose} {paid.total}")
+      == ["Audit 85.50", "Audit -85.50", "Errand 0.00"]
   })
 }

@@ -4,7 +4,10 @@ import server/scenarios
 import ./helpers/approvers { approve, question }
 import ./helpers/company { Company }
 import ./helpers/samples { audit_dinner, day_in, feb_at, feb_meal }
-import ./helpers/travelers { delete_trip, enter, mark, send_in, start_correction, submit_corrected_mark, submit_correction, submitted, withdraw_claim }
+import ./helpers/travelers {
+  delete_trip, enter, mark, send_in, start_correction, submit_corrected_mark, submit_correction,
+  submitted, trip_total, withdraw_claim,
+}
 import ./main { play }
 import ./my_trips
 
@@ -93,6 +96,29 @@ test "a waiting correction names a meal that only its own accepted version calls
     expect firm.ann.send(Server.my_trips.one(ids[1])).let_go.is_empty()
     withdraw_claim(firm.ann, ids[0])
     expect firm.ann.send(Server.my_trips.one(ids[1])).let_go == [audit_dinner]
+  })
+}
+
+test "a waiting claim or correction names several meals in order, and says how to claim them"
+    with test_tabs {
+  noun = each("claim", "correction")
+  play(() => {
+    firm = company.set_up()
+    audit = submitted(firm.ann, firm.audit())
+    tour = submitted(firm.ann, firm.to_oslo("Tour", feb_at(2, 12), feb_at(3, 8)))
+    expect trip_total(firm.ann, tour) == 15
+    if noun == "correction" {
+      approve(firm.pat, tour)
+      submit_correction(firm.ann, tour, firm.to_oslo("Tour", feb_at(2, 12), feb_at(3, 13)))
+      expect trip_total(firm.ann, tour) == 40
+    }
+
+    withdraw_claim(firm.ann, audit)
+    tab = firm.ann.open_tab("/trips/{tour}")
+    expect to_claim(tab) == ["Lunch on Mon, Feb 2", "Dinner on Mon, Feb 2"]
+    expect tab.texts(css(".let-go p")) == [
+      "No other claim now has these meals, so nothing pays them. To claim any that weren't provided, withdraw this {noun} and submit it again.",
+    ]
   })
 }
 

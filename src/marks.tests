@@ -7,7 +7,10 @@ import ./helpers/approvers { approve, question }
 import ./helpers/clients { joined }
 import ./helpers/company { Company }
 import ./helpers/samples { audit_dinner, feb_at, feb_meal }
-import ./helpers/travelers { answer, change_to, delete_trip, discard_correction, enter, give_reason, mark, seen_quote, send_in, start_correction, submitted, trip_total, withdraw_claim }
+import ./helpers/travelers {
+  answer, change_to, delete_trip, discard_correction, enter, give_reason, mark, seen_quote, send_in,
+  start_correction, submitted, trip_total, withdraw_claim,
+}
 import ./main { play }
 import ./my_trips
 import ./review

@@ -3,7 +3,6 @@
 // meal is a count of meals from that day's breakfast, and money is in cents.
 import ../share/statement { Outcome }
 import ../share/status { Status }
-import ./helpers/travelers { answer, mark }
 
 // Ann is a traveler, and Pat is an approver.
 pub type Person = ann | pat | admin

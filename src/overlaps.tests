@@ -8,7 +8,10 @@ import ./helpers/clients { joined }
 import ./helpers/company { Company }
 import ./helpers/samples { audit_dinner, day_in, feb_at, feb_meal }
 import ./helpers/scenes { accepted_audit }
-import ./helpers/travelers { change_to, delete_trip, discard_correction, enter, mark, send_in, start_correction, submit_corrected_mark, submit_correction, submitted, trip_total, withdraw_claim }
+import ./helpers/travelers {
+  change_to, delete_trip, discard_correction, enter, mark, send_in, start_correction,
+  submit_corrected_mark, submit_correction, submitted, trip_total, withdraw_claim,
+}
 import ./main { play }
 import ./my_trips
 

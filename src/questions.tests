@@ -11,7 +11,10 @@ import ./helpers/approvers { approve, question, seen_submission }
 import ./helpers/clients { invited }
 import ./helpers/company { Company }
 import ./helpers/samples { audit_dinner, day_in }
-import ./helpers/travelers { answer, change_to, delete_trip, enter, expect_refused, mark, send_in, submitted, trip_total, withdraw_claim }
+import ./helpers/travelers {
+  answer, change_to, delete_trip, enter, expect_refused, mark, send_in, submitted, trip_total,
+  withdraw_claim,
+}
 import ./history { Thread }
 import ./main { play }
 import ./my_trips { TripDetail }

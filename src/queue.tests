@@ -2,7 +2,7 @@ import test_tabs { css }
 import server/scenarios { wait }
 import ./helpers/approvers { approve, question }
 import ./helpers/company
-import ./helpers/samples { feb_at, feb_meal }
+import ./helpers/samples { day_in, feb_at, feb_meal }
 import ./helpers/travelers { enter, submitted }
 import ./main { play }
 
@@ -41,6 +41,26 @@ test "the queue has what's waiting, oldest first, and counts what each person ha
       firm.pat.send(Server.queue.list(:waiting, Query { sort: "-total", page: 2, page_size: 2 }))
     expect second.total == 3 and second.rows.map(row => row.total) == [40]
     expect firm.ann.send(Server.queue.list(:withdrawn, Query {})) fails e and e.kind is :forbidden
+  })
+}
+
+test "the queue sorts by trip, by traveler or by dates, whatever is in capitals" with test_tabs {
+  play(() => {
+    firm = company.set_up()
+    _ = submitted(firm.pat, day_in(firm.riga, "board", day: 5))
+    _ = submitted(firm.ann, day_in(firm.oslo, "Visit", day: 3))
+    _ = submitted(firm.admin, day_in(firm.oslo, "Course", day: 4, to: 14))
+    (tab, names) = (firm.pat.open_tab("/claims"), css("tbody a"))
+    expect tab.texts(names) == ["board", "Visit", "Course"]
+    for (heading, order) in [
+      ("Trip", "board Course Visit"),
+      ("Traveler", "Course Visit board"),
+      ("Dates", "Visit Course board"),
+      ("Dates", "board Course Visit"),
+    ] {
+      tab.click(heading)
+      expect tab.texts(names).join(" ") == order
+    }
   })
 }
 

@@ -3,7 +3,10 @@ import server/scenarios
 import ./helpers/approvers { approve }
 import ./helpers/company
 import ./helpers/samples { feb_at }
-import ./helpers/travelers { delete_trip, discard_correction, enter, expect_refused, send_in, submit_correction, submitted, withdraw_claim }
+import ./helpers/travelers {
+  delete_trip, discard_correction, enter, expect_refused, send_in, submit_correction, submitted,
+  withdraw_claim,
+}
 import ./main { play }
 import ./trips
 

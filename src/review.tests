@@ -2,7 +2,9 @@ import server/scenarios
 import ./helpers/approvers { approve, question, seen_submission }
 import ./helpers/company
 import ./helpers/samples { feb_meal }
-import ./helpers/travelers { mark, seen_quote, seen_stamp, send_in, submitted, trip_total, withdraw_claim }
+import ./helpers/travelers {
+  mark, seen_quote, seen_stamp, send_in, submitted, trip_total, withdraw_claim,
+}
 import ./main { play }
 import ./submitting
 import ./trips

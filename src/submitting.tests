@@ -3,7 +3,10 @@ import server/scenarios { wait }
 import ../share/meals { When, clock_time }
 import ./helpers/company { Company }
 import ./helpers/samples { date_at, feb_at, feb_meal }
-import ./helpers/travelers { enter, expect_refused, mark, seen_quote, seen_stamp, send_in, submitted, trip_total, withdraw_claim }
+import ./helpers/travelers {
+  enter, expect_refused, mark, seen_quote, seen_stamp, send_in, submitted, trip_total,
+  withdraw_claim,
+}
 import ./main { play }
 import ./office
 import ./trips

@@ -8,7 +8,10 @@ import ./helpers/clients { invited }
 import ./helpers/company
 import ./helpers/samples { audit_dinner, date_at, day_in, feb_at, feb_meal, stop }
 import ./helpers/scenes { accepted_audit }
-import ./helpers/travelers { change_to, enter, give_reason, seen_quote, seen_stamp, start_correction, submit_corrected_mark, submit_correction, submitted, trip_total, withdraw_claim }
+import ./helpers/travelers {
+  change_to, enter, give_reason, seen_quote, seen_stamp, start_correction, submit_corrected_mark,
+  submit_correction, submitted, trip_total, withdraw_claim,
+}
 import ./main { play }
 import ./my_trips
 import ./people

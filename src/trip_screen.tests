@@ -126,6 +126,17 @@ test "Mark all and Clear all take in a lunch that's on another trip" with test_t
   })
 }
 
+test "Mark all is only under a meal that the trip has more than once" with test_tabs {
+  play(() => {
+    firm = company.set_up()
+    id = enter(firm.ann, firm.to_oslo("Tour", feb_at(2, 6), feb_at(3, 8)))
+    tab = firm.ann.open_tab("/trips/{id}")
+    expect tab.texts(css(".total")) == ["$100.50"]
+    expect tab.texts(css(".headings button")) == ["Mark all"]
+    expect tab.is_visible("Breakfast: Mark all")
+  })
+}
+
 type Lunch = paid | marked | on_another_trip | marked_and_on_another_trip
 
 test "however two days' lunches stand, one press marks or clears both, and no other meal"

@@ -1,6 +1,6 @@
 import server/scenarios
 import ./helpers/company { Company }
-import ./helpers/samples { feb_at, feb_meal, stop }
+import ./helpers/samples { audit_dinner, day_in, feb_at, feb_meal, stop }
 import ./helpers/travelers { change_to, enter, mark, trip_total }
 import ./main { play }
 import ./my_trips
@@ -117,5 +117,20 @@ test "not even an approver or an administrator can see or change someone else's 
       expect other.send(Server.trips.change(id, shorter)) fails e and e.kind is :not_found
       expect mark(other, id, feb_meal(1, :lunch)) fails e and e.kind is :not_found
     }
+  })
+}
+
+test "a mark outlasts a return that's moved to before its meal, and back" {
+  play(() => {
+    firm = company.set_up()
+    id = enter(firm.ann, firm.audit())
+    mark(firm.ann, id, audit_dinner)
+    expect trip_total(firm.ann, id) == 40
+    for hour in [18, 22] {
+      change_to(firm.ann, id, day_in(firm.oslo, "Audit", to: hour))
+      expect trip_total(firm.ann, id) == 40
+    }
+
+    expect firm.ann.send(Server.my_trips.one(id)).statement.line(audit_dinner)?.outcome == :provided
   })
 }

@@ -22,7 +22,12 @@ pub fn state_with_oslo() -> State {
 pub fn day_trip(day: Int) -> Trip {
   stops: List<Stop> = [Stop { id: 1, destination_id: "oslo", arrived: feb_at(day, 9) }]
   Trip {
-    itinerary: Itinerary { purpose: "Visit", left: feb_at(day, 8), stops, returned: feb_at(day, 20) },
+    itinerary: Itinerary {
+      purpose: "Visit",
+      left: feb_at(day, 8),
+      stops,
+      returned: feb_at(day, 20),
+    },
   }
 }
 
