@@ -71,25 +71,19 @@ fn keeps_submission(old_row: Private<Claim>?, new_row: Private<Claim>?) -> Bool 
 
 // An acceptance with an earlier date could land on a payroll that has already been paid.
 pub fn steps_are_dated_now(before: State, after: State, now: Moment) -> Bool {
-  after.claims.all_changes(before.claims, (_, _, new_row) => {
-    inside(new_row else return true).latest.at == now
-  })
+  every_changed_claim(before, after, filed => filed.latest.at == now)
 }
 
 // Otherwise a new question could pass for one that's already been answered on another claim.
 pub fn steps_are_numbered(before: State, after: State) -> Bool {
-  before.steps_taken <= after.steps_taken
-    and after.claims.all_changes(before.claims, (_, _, new_row) => {
-      before.steps_taken < inside(new_row else return true).latest.number <= after.steps_taken
-    })
+  before.steps_taken <= after.steps_taken and every_changed_claim(before, after, filed => {
+    before.steps_taken < filed.latest.number <= after.steps_taken
+  })
 }
 
 // The queue and the history show a step's total, while the payroll adds up the statement.
 pub fn totals_agree(before: State, after: State) -> Bool {
-  after.claims.all_changes(before.claims, (_, _, new_row) => {
-    filed = inside(new_row else return true)
-    filed.latest.total == filed.statement.total()
-  })
+  every_changed_claim(before, after, filed => filed.latest.total == filed.statement.total())
 }
 
 // Every step keeps the versions that had been accepted, and only a correction follows an
@@ -123,9 +117,8 @@ pub fn stays_within_quotas(before: State, after: State) -> Bool {
     },
   )
 
-  has_room_for_trips and after.claims.all_changes(before.claims, (_, _, new_row) => {
-    filed = inside(new_row else return true)
-    filed.status() is not :waiting or quotas.count_submissions(filed) <= quotas.max_submissions
+  has_room_for_trips and every_submission(before, after, (_, _, filed) => {
+    quotas.count_submissions(filed) <= quotas.max_submissions
   })
 }
 
@@ -143,19 +136,16 @@ pub fn standing_trips_are_locked(before: State, after: State) -> Bool {
 }
 
 pub fn corrections_are_explained(before: State, after: State) -> Bool {
-  after.claims.all_changes(before.claims, (_, _, new_row) => {
-    filed = inside(new_row else return true)
+  every_submission(before, after, (_, _, filed) => {
     kept = filed.prior.last() else return true
     is_same = filed.statement.lines == kept.statement.lines
       and filed.statement.itinerary.is_same_as(kept.statement.itinerary)
-    filed.status() is not :waiting or not (is_same or filed.latest.reason.is_blank())
+    not (is_same or filed.latest.reason.is_blank())
   })
 }
 
 pub fn pays_only_meals_due(before: State, after: State) -> Bool {
-  after.claims.all_changes(before.claims, (id, _, new_row) => {
-    filed = inside(new_row else return true)
-    if filed.status() is not :waiting { return true }
+  every_submission(before, after, (id, _, filed) => {
     stored_trip = after.trips.get(id) else return false
     trip = inside(stored_trip)
     filed.statement.lines.all(line => {
@@ -167,15 +157,16 @@ pub fn pays_only_meals_due(before: State, after: State) -> Bool {
 }
 
 pub fn copies_its_trip(before: State, after: State) -> Bool {
-  after.claims.all_changes(before.claims, (id, _, new_row) => {
-    stored = new_row else return true
-    if inside(stored).status() is not :waiting { return true }
-    stored_trip = after.trips.get(id) else return false
-    stored_trip.owner == stored.owner
-      and inside(stored).statement.itinerary == inside(stored_trip).itinerary
-      and inside(stored).statement.hours == hours_due(after, inside(stored))
-      and meal_rules.follows_marks(inside(stored).statement.lines, inside(stored_trip).provided)
+  every_submission(before, after, (id, owner, filed) => {
+    stored = after.trips.get(id) else return false
+    stored.owner == owner and is_copy_of(inside(stored), hours_due(after, filed), filed.statement)
   })
+}
+
+fn is_copy_of(trip: Trip, hours: MealHours, laid_out: Statement) -> Bool {
+  laid_out.itinerary == trip.itinerary
+    and laid_out.hours == hours
+    and meal_rules.follows_marks(laid_out.lines, trip.provided)
 }
 
 // A correction has the hours of the version that it corrects.
@@ -184,25 +175,19 @@ fn hours_due(db: State, filed: Claim) -> MealHours {
 }
 
 pub fn lists_each_meal_once(before: State, after: State) -> Bool {
-  after.claims.all_changes(before.claims, (_, _, new_row) => {
-    filed = inside(new_row else return true)
+  every_submission(before, after, (_, _, filed) => {
     Statement { lines, itinerary, hours, .. } = filed.statement
-    filed.status() is not :waiting or meal_rules.lists_each_meal_once(lines, itinerary, hours)
+    meal_rules.lists_each_meal_once(lines, itinerary, hours)
   })
 }
 
 // The year 27 is shown as "27", so a meal in it could pass for one that's already been paid.
 pub fn has_full_years(before: State, after: State) -> Bool {
-  after.claims.all_changes(before.claims, (_, _, new_row) => {
-    filed = inside(new_row else return true)
-    filed.status() is not :waiting or filed.statement.itinerary.left.date.year >= 1000
-  })
+  every_submission(before, after, (_, _, filed) => filed.statement.itinerary.left.date.year >= 1000)
 }
 
 pub fn has_saved_rates(before: State, after: State) -> Bool {
-  after.claims.all_changes(before.claims, (_, _, new_row) => {
-    filed = inside(new_row else return true)
-    if filed.status() is not :waiting { return true }
+  every_submission(before, after, (_, _, filed) => {
     kept =
       filed.prior.last() else return agrees_with_places(after.destinations, filed.statement, [])
     agrees_with_places(after.destinations, filed.statement, kept.statement.lines)
@@ -257,34 +242,30 @@ fn has_rate(places: Destinations, line: Line) -> Bool {
 }
 
 pub fn pays_no_meal_twice(before: State, after: State) -> Bool {
-  after.claims.all_changes(before.claims, (id, _, new_row) => {
-    stored = new_row else return true
-    inside(stored).status() is not :waiting or not repeats_a_meal(after, id, stored)
+  every_submission(before, after, (id, owner, filed) => {
+    not repeats_a_meal(after, id, owner, filed.statement)
   })
 }
 
-fn repeats_a_meal(db: State, id: Str, stored: Private<Claim>) -> Bool {
+fn repeats_a_meal(db: State, id: Str, owner: Text, laid_out: Statement) -> Bool {
   claim result == any other_id: Text {
-    other_id != id
-      and pays_same_meal(db.claims.row(other_id), stored.owner, inside(stored).statement)
+    other_id != id and pays_same_meal(db.claims.row(other_id), owner, laid_out)
   }
 
-  claim result or pays_only_free_meals(db, id, stored)
+  claim result or pays_only_free_meals(db, id, owner, laid_out.lines)
 
-  ids = db.claims.all_with_key(it => it.traveler, stored.owner).keys()
+  ids = db.claims.all_with_key(it => it.traveler, owner).keys()
   for done, row in ids {
     invariant every i in 0..done {
-      ids[i] == id
-        or not pays_same_meal(db.claims.row(ids[i]), stored.owner, inside(stored).statement)
+      ids[i] == id or not pays_same_meal(db.claims.row(ids[i]), owner, laid_out)
     }
 
     invariant every i in 0..done {
-      ids[i] == id or shares_no_meal(db.claims.row(ids[i]), stored)
+      ids[i] == id or shares_no_meal(db.claims.row(ids[i]), owner, laid_out.lines)
     }
 
     found = db.claims.get(row) else continue
-    if row != id
-        and any_standing(inside(found), held => inside(stored).statement.pays_a_meal_of(held)) {
+    if row != id and any_standing(inside(found), held => laid_out.pays_a_meal_of(held)) {
       return true
     }
   }
@@ -310,10 +291,8 @@ pub spec fn pays_same_meal(row: Private<Claim>?, owner: Str, laid_out: Statement
 }
 
 pub fn provided_meals_are_unpaid(before: State, after: State) -> Bool {
-  after.claims.all_changes(before.claims, (id, _, new_row) => {
-    stored = new_row else return true
-    inside(stored).status() is not :waiting
-      or not is_paid_elsewhere(after, id, stored.owner, inside(stored).statement)
+  every_submission(before, after, (id, owner, filed) => {
+    not is_paid_elsewhere(after, id, owner, filed.statement)
   })
 }
 
@@ -345,10 +324,8 @@ pub spec fn pays_provided_meal(row: Private<Claim>?, owner: Str, laid_out: State
 // A meal belongs to the standing claim that has it first, whether that pays it or says that it was
 // provided. No other meal is put down to another trip. Any number of claims may call it provided.
 pub fn leaves_out_meals_taken(before: State, after: State) -> Bool {
-  after.claims.all_changes(before.claims, (id, _, new_row) => {
-    stored = new_row else return true
-    inside(stored).status() is not :waiting
-      or leaves_out_others(after, id, stored.owner, inside(stored).statement.lines)
+  every_submission(before, after, (id, owner, filed) => {
+    leaves_out_others(after, id, owner, filed.statement.lines)
   })
 }
 
@@ -421,10 +398,8 @@ pub spec fn has_meal(row: Private<Claim>?, owner: Str, slot: Slot) -> Bool {
 // A mark on a trip that the traveler can still edit holds no meal, so the rule above passes over
 // it.
 pub fn pays_no_marked_meal(before: State, after: State) -> Bool {
-  after.claims.all_changes(before.claims, (id, _, new_row) => {
-    stored = new_row else return true
-    inside(stored).status() is not :waiting
-      or not is_marked_elsewhere(after, id, stored.owner, inside(stored).statement.lines)
+  every_submission(before, after, (id, owner, filed) => {
+    not is_marked_elsewhere(after, id, owner, filed.statement.lines)
   })
 }
 
@@ -489,10 +464,7 @@ fn hours_if_editable(trip: Trip, its_claim: Private<Claim>?, saved_hours: MealHo
 // A meal that has been questioned on any of a person's claims is only paid with an answer, which
 // is either in this submission or has come since the last question.
 pub fn pays_only_answered_meals(before: State, after: State) -> Bool {
-  after.claims.all_changes(before.claims, (_, _, new_row) => {
-    stored = new_row else return true
-    inside(stored).status() is not :waiting or has_answers(before, stored.owner, inside(stored))
-  })
+  every_submission(before, after, (_, owner, filed) => has_answers(before, owner, filed))
 }
 
 fn has_answers(db: State, owner: Text, filed: Claim) -> Bool {
@@ -636,19 +608,20 @@ spec fn passes_rules(
 // This is what `pays_no_meal_twice` tests, by the claim on `repeats_a_meal`.
 spec fn repeats_no_meal(after: State, id: Str, new_row: Private<Claim>?) -> Bool {
   stored = new_row else return true
-  inside(stored).status() is not :waiting or pays_only_free_meals(after, id, stored)
+  inside(stored).status() is not :waiting
+    or pays_only_free_meals(after, id, stored.owner, inside(stored).statement.lines)
 }
 
-spec fn pays_only_free_meals(db: State, id: Str, stored: Private<Claim>) -> Bool {
+spec fn pays_only_free_meals(db: State, id: Str, owner: Str, lines: [Line]) -> Bool {
   every other_id: Text {
-    other_id == id or shares_no_meal(db.claims.row(other_id), stored)
+    other_id == id or shares_no_meal(db.claims.row(other_id), owner, lines)
   }
 }
 
-spec fn shares_no_meal(row: Private<Claim>?, stored: Private<Claim>) -> Bool {
+spec fn shares_no_meal(row: Private<Claim>?, owner: Str, lines: [Line]) -> Bool {
   opaque
   every slot: Slot {
-    not (pays(inside(stored).statement.lines, slot) and is_or_may_be_paid(row, stored.owner, slot))
+    not (pays(lines, slot) and is_or_may_be_paid(row, owner, slot))
   }
 }
 
@@ -683,6 +656,23 @@ pub spec fn pays(lines: [Line], slot: Slot) -> Bool {
 }
 
 // ## Helpers
+
+// Tests each claim that the change has submitted, which is given with its id and its traveler's. A
+// changed claim that's waiting has just been submitted, by `stays_as_submitted`.
+fn every_submission(before: State, after: State, holds: fn(Str, Text, Claim) -> Bool) -> Bool {
+  after.claims.all_changes(before.claims, (id, _, new_row) => {
+    stored = new_row else return true
+    inside(stored).status() is not :waiting or holds(id, stored.owner, inside(stored))
+  })
+}
+
+// Tests each claim that the change has added or edited, as it is afterwards.
+fn every_changed_claim(before: State, after: State, holds: fn(Claim) -> Bool) -> Bool {
+  after.claims.all_changes(
+    before.claims,
+    (_, _, new_row) => holds(inside(new_row else return true)),
+  )
+}
 
 fn is_decided(filed: Claim) -> Bool { filed.status() is :accepted | :returned }
 
