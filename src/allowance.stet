@@ -1,10 +1,10 @@
 // Works out what a trip earns. Nothing here reads the store, the clock or who is asking.
 import time
 import ../share/itinerary { Itinerary }
-import ../share/meals { Meal, MealHours, Slot }
+import ../share/meals { MealHours, Slot }
 import ../share/rates { Destination, Rate }
 import ../share/statement { Line, Outcome, Statement }
-import ./meal_rules { rate_of, was_away }
+import ./rules/meal_rules { rate_of, was_away }
 
 // All that an allowance depends on. A correction has `kept_rates`, by meal and destination id.
 pub data Facts {

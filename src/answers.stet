@@ -6,11 +6,11 @@ import ../share/rates { Amount }
 import ../share/remarks { Remark, RemarkText }
 import ../share/statement { Line, Statement }
 import ./access { Viewer }
-import ./claim_rules { covers, has_every_answer, is_answered, was_said }
 import ./discussion
-import ./meal_rules
 import ./pricing
 import ./records { Answer, Claim, Said, Trip }
+import ./rules/meal_rules
+import ./rules/terms { covers, has_every_answer, is_answered }
 import ./state { State }
 import ./trips
 

@@ -3,8 +3,8 @@
 import ../share/meals { Slot }
 import ../share/statement { Statement }
 import ./access { Viewer }
-import ./claim_rules { has_said, was_said }
 import ./records { Claim, Said }
+import ./rules/terms { has_said, was_said }
 import ./state { State }
 
 // Gives the oldest first. It covers the meals that the trip lists, those of any version that it

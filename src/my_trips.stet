@@ -8,7 +8,6 @@ import ../share/statement { Statement }
 import ../share/status { Status }
 import ./access { Viewer }
 import ./answers { OpenQuestion }
-import ./claim_rules
 import ./discussion
 import ./entry { Entry }
 import ./history { Amendment, Event, Thread, Versions }
@@ -16,6 +15,7 @@ import ./office
 import ./overlaps { Overlap }
 import ./pricing { Disagreement, Mark }
 import ./records { Claim, Trip }
+import ./rules/terms
 import ./state { State }
 import ./years
 
@@ -172,14 +172,13 @@ pub fn obstacle(
 ) -> Text? {
   claim if result is none {
     every other_id: Text {
-      other_id == id
-        or not claim_rules.pays_provided_meal(db.claims.row(other_id), who.id, laid_out)
+      other_id == id or not terms.pays_provided_meal(db.claims.row(other_id), who.id, laid_out)
     }
   }
 
   claim if result is none {
     every other_id: Text {
-      other_id == id or not claim_rules.has_mark_on(db, other_id, who.id, laid_out.lines)
+      other_id == id or not terms.has_mark_on(db, other_id, who.id, laid_out.lines)
     }
   }
 

@@ -6,9 +6,9 @@ import ../share/rates { Amount }
 import ../share/statement { Statement }
 import ../share/status { Status }
 import ./access { Viewer }
-import ./claim_rules { has_meal }
 import ./pricing
 import ./records { Claim }
+import ./rules/terms { has_meal }
 import ./state { State }
 
 // One line of the card. An accepted trip has the number of its latest `version`.

@@ -11,9 +11,10 @@ import ../share/rates { Amount }
 import ../share/statement { Line }
 import ./access { Viewer }
 import ./account
-import ./claim_rules { saved_versions }
 import ./records { Accepted }
 import ./roles { Role }
+import ./rules/claim_rules
+import ./rules/terms { saved_versions }
 import ./state { database, State }
 
 // `id` is the trip's, and is its reference. `total` is this version's, less the previous one's.

@@ -5,9 +5,9 @@ import ../share/statement { Line, Statement, accounts_for }
 import ../share/status { Status }
 import ./access { Viewer }
 import ./allowance { Facts }
-import ./claim_rules { has_mark_on, has_meal, pays_provided_meal, pays_same_meal }
-import ./meal_rules
 import ./records { Claim, Trip }
+import ./rules/meal_rules
+import ./rules/terms { has_mark_on, has_meal, pays_provided_meal, pays_same_meal }
 import ./state { State }
 
 // For a trip that hasn't been accepted, or for a correction. One that's waiting keeps the statement
@@ -188,7 +188,7 @@ pub fn mark_elsewhere(db: State, who: Viewer, id: Str, lines: [Line]) -> Mark? {
     == any other_id: Text { other_id != id and has_mark_on(db, other_id, who.id, lines) }
 
   paid = Set.of(lines.filter(line => line.outcome is :paid).map(line => line.slot))
-  prove every slot: Slot { paid.has(slot) == claim_rules.pays(lines, slot) }
+  prove every slot: Slot { paid.has(slot) == terms.pays(lines, slot) }
   ids = access.trip_ids(db, who)
   for done, other_id in ids {
     invariant every i in 0..done { ids[i] == id or not has_mark_on(db, ids[i], who.id, lines) }
@@ -233,7 +233,7 @@ pub fn statement_for(
   claim result.itinerary == trip.itinerary and result.hours == hours
   claim meal_rules.is_complete(result.lines, trip.itinerary, hours)
   claim meal_rules.follows_marks(result.lines, trip.provided)
-  claim claim_rules.is_at_saved_rates(db.destinations, result, accepted?.lines else [])
+  claim terms.is_at_saved_rates(db.destinations, result, accepted?.lines else [])
   claim every line in result.lines {
     if line.outcome is :paid {
       trip.itinerary.is_away_at(line.slot.falls_at(hours))

@@ -9,9 +9,10 @@ import server/store
 import ../share/policy { Policy, first_policy }
 import ../share/rates { Destination }
 import ../share/status { Status }
-import ./claim_rules
 import ./records { Claim, Trip }
 import ./roles { Role }
+import ./rules/claim_rules
+import ./rules/terms
 
 // A form shows the message that follows each `where`.
 pub type UserName = Text
@@ -64,7 +65,7 @@ fn add_months(edit index: store.Index<(Int, Int)>, filed: Claim) {
   claim every month: (Int, Int) {
     index.has(month)
       == ((old index).has(month)
-        or any kept in claim_rules.versions_in(filed) { month_key(kept.step.at) == month })
+        or any kept in terms.versions_in(filed) { month_key(kept.step.at) == month })
   }
 
   versions = filed.versions()

@@ -4,11 +4,11 @@ import server/backend { Tx }
 import server/private_rows { Private }
 import ./access
 import ./answers
-import ./claim_rules
 import ./my_trips { Quote, Version }
 import ./pricing
 import ./quotas
 import ./records { Claim, Correction, Step, Trip }
+import ./rules/terms
 import ./state { State }
 import ./trips
 
@@ -53,7 +53,7 @@ export mutation submit(edit db: State, edit tx: Tx, seen: Seen<Quote>) {
   trips.save(edit db, tx, id, Trip { ..trip, answers: [], correction })
 
   // The other claims are as they were when the trip was priced.
-  prove claim_rules.fits_other_claims(db, id, who.id, lines)
+  prove terms.fits_other_claims(db, id, who.id, lines)
 }
 
 export mutation withdraw(edit db: State, edit tx: Tx, seen: Seen<Version>) {

@@ -1,15 +1,15 @@
 // These break each rule about claims on purpose, and check which rule objects.
-import ../share/itinerary { Stop }
-import ../share/rates { Amount, Destination, Rate, RateChange, Rates }
-import ../share/remarks { Remark }
-import ../share/status { Status }
-import ./helpers/samples { feb, feb_at, feb_meal, oslo, riga }
-import ./helpers/saved_rows {
+import ../../share/itinerary { Stop }
+import ../../share/rates { Amount, Destination, Rate, RateChange, Rates }
+import ../../share/remarks { Remark }
+import ../../share/status { Status }
+import ../helpers/samples { feb, feb_at, feb_meal, oslo, riga }
+import ../helpers/saved_rows {
   broken_rule, claim_with, day_trip, force_claim, force_correction, force_submit, move_to, rewrite,
   state_with_oslo, step,
 }
-import ./records { Correction, Step, Trip }
-import ./roles { Role }
+import ../records { Correction, Step, Trip }
+import ../roles { Role }
 
 // Starts from one claim of Ann's that has this status, and returns the rule that the edit breaks.
 fn objection(status: Status, user_id: Str, role: Role, make_edit: fn(edit State)) -> Text? {

@@ -1,10 +1,10 @@
 // What the lines of a statement have to be. The claims in allowance.stet and the rules on every
 // change both use these, and the code that prices a trip mustn't. They go by the standard library's
 // moments, so they don't share its arithmetic on times.
-import ../share/itinerary { Itinerary, Stop }
-import ../share/meals { MealHours, Slot }
-import ../share/rates { Destination, Rate }
-import ../share/statement { Line }
+import ../../share/itinerary { Itinerary, Stop }
+import ../../share/meals { MealHours, Slot }
+import ../../share/rates { Destination, Rate }
+import ../../share/statement { Line }
 
 // There's one line for each meal that the traveler was away for, and none for any other.
 pub fn lists_each_meal_once(lines: [Line], route: Itinerary, hours: MealHours) -> Bool {
