@@ -14,10 +14,10 @@ import ./helpers/travelers {
   trip_total, withdraw_claim,
 }
 import ./main { play }
+import ./payroll
 import ./review
 import ./submitting
 import ./trips
-import ./payroll
 
 with scenarios
 

@@ -13,7 +13,7 @@ import ./access { Viewer }
 import ./account
 import ./records { Accepted }
 import ./roles { Role }
-import ./rules/claim_rules
+import ./rules/history_rules
 import ./rules/terms { saved_versions }
 import ./state { database, State }
 
@@ -275,7 +275,7 @@ pub proof fn rows_never_change(
   version: Int,
   month: YearMonth,
 ) {
-  require claim_rules.keeps_versions(before.claims.row(id), after.claims.row(id))
+  require history_rules.keeps_versions(before.claims.row(id), after.claims.row(id))
   claim if was_accepted_in(before, id, version, month) {
     was_accepted_in(after, id, version, month)
       and row_cents(after, id, version) == row_cents(before, id, version)

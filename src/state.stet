@@ -11,7 +11,10 @@ import ../share/rates { Destination }
 import ../share/status { Status }
 import ./records { Claim, Trip }
 import ./roles { Role }
-import ./rules/claim_rules
+import ./rules/history_rules
+import ./rules/other_trip_rules
+import ./rules/price_rules
+import ./rules/question_rules
 import ./rules/terms
 
 // A form shows the message that follows each `where`.
@@ -166,121 +169,121 @@ pub State is saved_state.Stored {
 
     kept_statements = tx.keeps_rule(
       "only the traveler says what they claim",
-      claim_rules.only_traveler_claims(before, after, tx.user_id),
+      history_rules.only_traveler_claims(before, after, tx.user_id),
     )
     proved require kept_statements
 
     kept_decisions = tx.keeps_rule(
       "only another approver decides a waiting claim",
-      claim_rules.only_approver_decides(before, after, tx.user_id, is_approver),
+      history_rules.only_approver_decides(before, after, tx.user_id, is_approver),
     )
     proved require kept_decisions
 
     kept_accepted = tx.keeps_rule(
       "an accepted version never changes",
-      claim_rules.accepted_is_final(before, after),
+      history_rules.accepted_is_final(before, after),
     )
     proved require kept_accepted
 
     kept_history = tx.keeps_rule(
       "a claim's history only grows",
-      claim_rules.history_only_grows(before, after, tx.user_id),
+      history_rules.history_only_grows(before, after, tx.user_id),
     )
     proved require kept_history
 
     kept_as_submitted = tx.keeps_rule(
       "a claim stays as it was submitted",
-      claim_rules.stays_as_submitted(before, after),
+      history_rules.stays_as_submitted(before, after),
     )
     proved require kept_as_submitted
 
     kept_dates = tx.keeps_rule(
       "a step is dated when it's taken",
-      claim_rules.steps_are_dated_now(before, after, tx.now),
+      history_rules.steps_are_dated_now(before, after, tx.now),
     )
     proved require kept_dates
 
     kept_order = tx.keeps_rule(
       "a step is numbered after every earlier one",
-      claim_rules.steps_are_numbered(before, after),
+      history_rules.steps_are_numbered(before, after),
     )
     proved require kept_order
 
     kept_quotas = tx.keeps_rule(
       "nobody goes over their quota of trips or submissions",
-      claim_rules.stays_within_quotas(before, after),
+      history_rules.stays_within_quotas(before, after),
     )
     proved require kept_quotas
 
     kept_locks = tx.keeps_rule(
       "a trip is locked while its claim stands",
-      claim_rules.standing_trips_are_locked(before, after),
+      history_rules.standing_trips_are_locked(before, after),
     )
     proved require kept_locks
 
     kept_reasons = tx.keeps_rule(
       "a correction changes something, and says why",
-      claim_rules.corrections_are_explained(before, after),
+      history_rules.corrections_are_explained(before, after),
     )
     proved require kept_reasons
 
     kept_meals_due = tx.keeps_rule(
       "a meal is paid only if the traveler was away and it wasn't provided",
-      claim_rules.pays_only_meals_due(before, after),
+      price_rules.pays_only_meals_due(before, after),
     )
     proved require kept_meals_due
 
     kept_copies = tx.keeps_rule(
       "a claim has its own trip's itinerary and marks, and the saved meal hours",
-      claim_rules.copies_its_trip(before, after),
+      price_rules.copies_its_trip(before, after),
     )
     proved require kept_copies
 
     kept_meals_listed = tx.keeps_rule(
       "a claim lists each meal of its trip once",
-      claim_rules.lists_each_meal_once(before, after),
+      price_rules.lists_each_meal_once(before, after),
     )
     proved require kept_meals_listed
 
     kept_years = tx.keeps_rule(
       "a claim's trip starts in a four-digit year",
-      claim_rules.has_full_years(before, after),
+      price_rules.has_full_years(before, after),
     )
     proved require kept_years
 
     kept_prices = tx.keeps_rule(
       "a meal has the saved rate of the place last reached",
-      claim_rules.has_saved_rates(before, after),
+      price_rules.has_saved_rates(before, after),
     )
     proved require kept_prices
 
     kept_meals_once = tx.keeps_rule(
       "nobody is paid for a meal on two trips",
-      claim_rules.pays_no_meal_twice(before, after),
+      other_trip_rules.pays_no_meal_twice(before, after),
     )
     proved require kept_meals_once
 
     kept_provided = tx.keeps_rule(
       "no other claim pays a meal that this one calls provided",
-      claim_rules.provided_meals_are_unpaid(before, after),
+      other_trip_rules.provided_meals_are_unpaid(before, after),
     )
     proved require kept_provided
 
     kept_meals_taken = tx.keeps_rule(
       "a claim leaves out just the meals that another pays or calls provided",
-      claim_rules.leaves_out_meals_taken(before, after),
+      other_trip_rules.leaves_out_meals_taken(before, after),
     )
     proved require kept_meals_taken
 
     kept_marks = tx.keeps_rule(
       "a claim pays no meal that a trip which can be edited shows as provided",
-      claim_rules.pays_no_marked_meal(before, after),
+      other_trip_rules.pays_no_marked_meal(before, after),
     )
     proved require kept_marks
 
     kept_answers = tx.keeps_rule(
       "a questioned meal is only paid once it's been answered",
-      claim_rules.pays_only_answered_meals(before, after),
+      question_rules.pays_only_answered_meals(before, after),
     )
     proved require kept_answers
   }
@@ -289,7 +292,7 @@ pub State is saved_state.Stored {
   fn invariants(before: State, after: State, edit checks: saved_state.Checks) {
     kept_totals = checks.keeps_rule(
       "a claim's total is the sum of its paid meals",
-      claim_rules.totals_agree(before, after),
+      history_rules.totals_agree(before, after),
     )
     proved require kept_totals
   }

@@ -2,7 +2,7 @@
 // would notice if a rule were weakened or removed.
 import ../share/rates { Rate, RateChange, Rates }
 import ./helpers/samples { feb }
-import ./helpers/saved_rows { broken_rule, day_trip, state_with_oslo }
+import ./helpers/saved_rows { day_trip, objection, objection_from, state_with_oslo }
 
 fn destination(name: Str, rate: Rate) -> Destination {
   Destination { name, rates: Rates { breakfast: rate, lunch: rate, dinner: rate } }
@@ -12,7 +12,7 @@ fn destination(name: Str, rate: Rate) -> Destination {
 fn is_allowed(user_id: Str, role: Role, make_edit: fn(edit State)) -> Bool {
   var before = state_with_oslo()
   before.trips.insert("draft", Private("ann", day_trip(1)))
-  broken_rule(before, user_id, role, make_edit) is none
+  objection_from(before, user_id, role, make_edit) is none
 }
 
 test "only an administrator sets someone else's name" {
@@ -46,4 +46,9 @@ test "only the traveler adds, changes or removes their trip" {
     == (user_id == "ann")
   expect is_allowed(user_id, :admin, db => db.trips.remove("draft")) == (user_id == "ann")
   expect not is_allowed(user_id, :admin, db => db.trips.put("draft", Private("bo", day_trip(1))))
+}
+
+test "the currency is fixed once there's a claim" {
+  expect objection(:withdrawn, "bo", :admin, db => { db.policy.currency = "EUR" })
+    == "the currency is fixed once there's a claim"
 }

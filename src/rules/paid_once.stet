@@ -5,7 +5,7 @@ import ../../share/meals { Slot }
 import ../../share/statement { Line }
 import ../records { Claim }
 import ../state { State }
-import ./claim_rules { is_for_own_claim, is_proper_decision, keeps_submission, keeps_versions }
+import ./history_rules { is_for_own_claim, is_proper_decision, keeps_submission, keeps_versions }
 import ./rows { inside }
 import ./terms { pays, versions_in }
 
