@@ -227,12 +227,6 @@ pub State is saved_state.Stored {
     )
     proved require kept_reasons
 
-    kept_meals_due = tx.keeps_rule(
-      "a meal is paid only if the traveler was away and it wasn't provided",
-      price_rules.pays_only_meals_due(before, after),
-    )
-    proved require kept_meals_due
-
     kept_copies = tx.keeps_rule(
       "a claim has its own trip's itinerary and marks, and the saved meal hours",
       price_rules.copies_its_trip(before, after),

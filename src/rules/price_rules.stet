@@ -7,18 +7,6 @@ import ./meal_rules
 import ./rows { every_submission, inside }
 import ./terms { Destinations, has_rate, is_at_saved_rates, is_named }
 
-pub fn pays_only_meals_due(before: State, after: State) -> Bool {
-  every_submission(before, after, (id, _, filed) => {
-    stored_trip = after.trips.get(id) else return false
-    trip = inside(stored_trip)
-    filed.statement.lines.all(line => {
-      line.outcome is not :paid
-        or (trip.itinerary.is_away_at(line.slot.falls_at(hours_due(after, filed)))
-          and not trip.provided.has(line.slot))
-    })
-  })
-}
-
 pub fn copies_its_trip(before: State, after: State) -> Bool {
   every_submission(before, after, (id, owner, filed) => {
     stored = after.trips.get(id) else return false
@@ -72,4 +60,18 @@ fn agrees_with_places(places: Destinations, laid_out: Statement, accepted: [Line
           has_rate(places, line)
         }
     })
+}
+
+// ## What mustn't go wrong
+
+// A meal is paid only if the traveler was away at its hour and it wasn't provided. That needs no
+// rule of its own, since it follows from what `copies_its_trip` and `lists_each_meal_once` test.
+pub proof fn pays_only_meals_due(trip: Trip, hours: MealHours, laid_out: Statement) {
+  require is_copy_of(trip, hours, laid_out)
+  require meal_rules.lists_each_meal_once(laid_out.lines, laid_out.itinerary, laid_out.hours)
+  claim every line in laid_out.lines {
+    if line.outcome is :paid {
+      trip.itinerary.is_away_at(line.slot.falls_at(hours)) and not trip.provided.has(line.slot)
+    }
+  }
 }

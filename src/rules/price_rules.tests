@@ -27,7 +27,7 @@ test "a claim can't have a meal that was provided, or that the traveler was home
   expect objection(:withdrawn, "ann", :traveler, db => {
     force_submit(edit db, "2", day_trip(1))
     db.trips.put("2", Private("ann", trip))
-  }) == "a meal is paid only if the traveler was away and it wasn't provided"
+  }) == rule_on_copies
 }
 
 test "a claim has its own trip's itinerary and marks, and the saved meal hours" {
@@ -69,6 +69,8 @@ test "a claim can't list a meal twice, leave one out, or list one from outside i
   }
 
   expect objection_to_statement(shown => shown.lines.push(at_home)) == rule
+  expect objection_to_statement(shown => shown.lines.push(Line { ..at_home, outcome: :paid }))
+    == rule
 }
 
 test "a claim can't be for a year that was typed short" {
