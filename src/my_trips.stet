@@ -10,6 +10,7 @@ import ./access { Viewer }
 import ./answers { OpenQuestion }
 import ./discussion
 import ./entry { Entry }
+import ./held_meals
 import ./history { Amendment, Event, Thread, Versions }
 import ./office
 import ./overlaps { Overlap }
@@ -35,7 +36,7 @@ pub TripRow is fields.Fields
 
 export query list(user: User, db: State) -> List<TripRow> {
   who = access.viewer(user)
-  taken = pricing.meals_taken(db, who)
+  taken = held_meals.meals_taken(db, who)
   access.trip_ids(db, who).map(id => {
     (trip, filed) = (access.trip(db, who, id), access.own_claim(db, who, id))
     laid_out = filed?.accepted() else pricing.current_statement(db, trip, filed, taken)
@@ -103,7 +104,7 @@ export query one(user: User, db: State, now: Now, id: Text, version: Int? = none
   accepted: Claim? = if shown is some(number) { access.version_of(filed, number) } else { none }
   status = accepted?.status() else trip.status(filed)
   laid_out = accepted?.statement
-    else pricing.current_statement(db, trip, filed, pricing.meals_taken(db, who, apart_from: id))
+    else pricing.current_statement(db, trip, filed, held_meals.meals_taken(db, who, apart_from: id))
   said = if accepted is some(found) {
     discussion.about_claim(db, who, who.id, found)
   } else {
@@ -118,7 +119,7 @@ export query one(user: User, db: State, now: Now, id: Text, version: Int? = none
 
   let_go: List<Slot> = if filed is some(found)
       and (status is :waiting or shown == found.count_versions()) {
-    pricing.meals_let_go(db, who, id, found, laid_out)
+    held_meals.meals_let_go(db, who, id, found, laid_out)
   } else {
     []
   }

@@ -6,6 +6,7 @@ import ../share/rates { Amount }
 import ../share/statement { Statement }
 import ../share/status { Status }
 import ./access { Viewer }
+import ./held_meals
 import ./pricing
 import ./records { Claim }
 import ./rules/terms { has_meal }
@@ -86,13 +87,13 @@ fn among_editable(db: State, who: Viewer, id: Str, span: Span) -> List<Overlap> 
   }
 
   if nearby.is_empty() { return [] }
-  holders = pricing.meal_holders(db, who)
+  holders = held_meals.meal_holders(db, who)
   var found = List<Overlap>()
   for other_id in nearby {
     invariant has_only_other_trips(db, who.id, id, found)
 
     (trip, filed) = (access.trip(db, who, other_id), access.own_claim(db, who, other_id))
-    taken = pricing.taken_from(other_id, trip, holders)
+    taken = held_meals.taken_from(other_id, trip, holders)
     laid_out = pricing.statement_for(db, trip, taken, filed?.accepted())
     if span.overlaps(laid_out) {
       found.push(line_for(other_id, laid_out, trip.status(filed), filed?.count_versions() else 0))

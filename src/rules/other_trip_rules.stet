@@ -84,7 +84,7 @@ fn leaves_out_others(db: State, id: Str, owner: Text, lines: [Line]) -> Bool {
   })
 }
 
-// This doesn't call `pricing.meals_taken`, or a mistake there would change the rule too.
+// This doesn't call `held_meals.meals_taken`, or a mistake there would change the rule too.
 fn meals_elsewhere(db: State, id: Str, owner: Text) -> Set<Slot> {
   claim every slot: Slot { result.has(slot) == is_elsewhere(db, id, owner, slot) }
 
