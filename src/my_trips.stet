@@ -8,13 +8,14 @@ import ../share/statement { Statement }
 import ../share/status { Status }
 import ./access { Viewer }
 import ./answers { OpenQuestion }
+import ./clashes
 import ./discussion
 import ./entry { Entry }
 import ./held_meals
 import ./history { Amendment, Event, Thread, Versions }
 import ./office
 import ./overlaps { Overlap }
-import ./pricing { Disagreement, Mark }
+import ./pricing
 import ./records { Claim, Trip }
 import ./rules/terms
 import ./state { State }
@@ -193,10 +194,9 @@ pub fn obstacle(
     return "You can submit this once your return has passed on the office's clock ({db.policy.zone})."
   }
 
-  if pricing.disagreement(db, who, id, laid_out) is some(found) { return advice_on(found) }
-  if pricing.mark_elsewhere(db, who, id, laid_out.lines) is some(mark) {
-    return advice_on_mark(mark)
-  }
+  clash = clashes.marked_here_paid_elsewhere(db, who, id, laid_out)
+    else clashes.paid_here_marked_elsewhere(db, who, id, laid_out.lines)
+  if clash is some(found) { return found.advice() }
 
   if filed?.accepted() is some(accepted) {
     if laid_out.lines == accepted.lines and laid_out.itinerary.is_same_as(accepted.itinerary) {
@@ -217,23 +217,3 @@ pub fn obstacle(
   none
 }
 
-fn advice_on(found: Disagreement) -> Text {
-  (slot, purpose) = (found.slot, found.purpose)
-  remedy = if found.is_accepted {
-    "Correct {purpose} and wait for that to be accepted, or clear the mark here."
-  } else {
-    "Withdraw that one and mark it there too, or clear the mark here."
-  }
-
-  "{slot.meal.title} on {slot.date} is marked as provided, but your claim for {purpose} pays it. {remedy}"
-}
-
-fn advice_on_mark(mark: Mark) -> Text {
-  other: Text = if mark.is_on_correction {
-    "your correction of {mark.purpose}"
-  } else {
-    mark.purpose
-  }
-
-  "{mark.slot.meal.title} on {mark.slot.date} is marked as provided on {other}. Mark it here too, or clear the mark there."
-}

@@ -32,7 +32,9 @@ pub fn Trip.status(self, filed: Claim?) -> Status {
   found = filed else return :draft
   if found.status() is :waiting or found.count_versions() == 0 { return found.status() }
   open = @open_correction(filed) else return :accepted
-  if open.was_submitted { found.status() } else { :draft }
+
+  // An acceptance closes its correction, so it's never the status of one that's open.
+  if open.was_submitted and found.status() is not :accepted { found.status() } else { :draft }
 }
 
 pub fn Trip.answer_about(self, slot: Slot) -> Answer {
