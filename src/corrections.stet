@@ -5,14 +5,14 @@ import server/backend { Tx }
 import ../share/remarks { RemarkText }
 import ../share/statement { Statement }
 import ./access
-import ./my_trips { Version }
 import ./records { Correction, Trip }
+import ./stamps { Stamp }
 import ./state { State }
 import ./submitting
 import ./trips
 
 // This leaves the claim alone, so approvers can't tell that a correction has been started.
-export mutation start(edit db: State, edit tx: Tx, seen: Seen<Version>) {
+export mutation start(edit db: State, edit tx: Tx, seen: Seen<Stamp>) {
   (who, id) = (access.writer(tx), seen.value.id)
   trip = access.trip(db, who, id)
   filed = access.own_claim(db, who, id) else fail not_accepted()
@@ -21,7 +21,7 @@ export mutation start(edit db: State, edit tx: Tx, seen: Seen<Version>) {
     fail calls.invalid("This claim already has an open correction.")
   }
 
-  seen.check_unchanged(Version(id, trip, filed))
+  seen.check_unchanged(Stamp(id, trip, filed))
   correction = Correction { of_version: filed.count_versions() }
   trips.save(edit db, tx, id, Trip { ..reset_to(accepted, trip), correction })
 }
@@ -41,11 +41,11 @@ export mutation explain(
   reason
 }
 
-export mutation discard(edit db: State, edit tx: Tx, seen: Seen<Version>) {
+export mutation discard(edit db: State, edit tx: Tx, seen: Seen<Stamp>) {
   (who, id) = (access.writer(tx), seen.value.id)
   (trip, filed) = (access.editable_trip(db, who, id), access.own_claim(db, who, id))
   accepted = filed?.accepted() else fail none_open()
-  seen.check_unchanged(Version(id, trip, filed))
+  seen.check_unchanged(Stamp(id, trip, filed))
   submitting.give_up(edit db, tx, id, filed)
   trips.save(edit db, tx, id, reset_to(accepted, trip))
 }

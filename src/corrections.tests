@@ -18,6 +18,7 @@ import ./payroll
 import ./review
 import ./submitting
 import ./trips
+import ./my_trips
 
 with scenarios
 

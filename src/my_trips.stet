@@ -18,6 +18,7 @@ import ./overlaps { Overlap }
 import ./pricing
 import ./records { Claim, Trip }
 import ./rules/terms
+import ./stamps { Quote, Stamp }
 import ./state { State }
 import ./years
 
@@ -54,21 +55,6 @@ export query list(user: User, db: State) -> List<TripRow> {
     }
   })
 }
-
-// The trip that a traveler was looking at when they chose to act on it. `steps` counts its claim's
-// history.
-pub data Version { id: Text, revision: Int, steps: Int }
-
-pub fn Version.new(id: Str, trip: Trip, filed: Claim?) -> Version {
-  Version {
-    id,
-    revision: trip.revision,
-    steps: if filed is some(found) { found.earlier.size + 1 } else { 0 },
-  }
-}
-
-// What they agree to submit. The rates, or another trip of theirs, can change the total by itself.
-pub data Quote { version: Version, total: Amount }
 
 // `obstacle` says why the trip can't be submitted yet. On a waiting claim or the latest accepted
 // version, `let_go` has the meals that it left to another claim, and that none holds now.
@@ -126,7 +112,7 @@ export query one(user: User, db: State, now: Now, id: Text, version: Int? = none
   }
 
   TripDetail {
-    quote: Quote { version: Version(id, trip, filed), total: laid_out.total() },
+    quote: Quote { version: Stamp(id, trip, filed), total: laid_out.total() },
     status,
     entered: Entry(trip.itinerary),
     statement: laid_out,

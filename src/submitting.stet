@@ -4,11 +4,12 @@ import server/backend { Tx }
 import server/private_rows { Private }
 import ./access
 import ./answers
-import ./my_trips { Quote, Version }
+import ./my_trips
 import ./pricing
 import ./quotas
 import ./records { Claim, Correction, Step, Trip }
 import ./rules/terms
+import ./stamps { Quote, Stamp }
 import ./state { State }
 import ./trips
 
@@ -16,7 +17,7 @@ export mutation submit(edit db: State, edit tx: Tx, seen: Seen<Quote>) {
   (who, id) = (access.writer(tx), seen.value.version.id)
   (trip, filed) = (access.editable_trip(db, who, id), access.own_claim(db, who, id))
   statement = pricing.statement_to_submit(db, who, id, trip, filed?.accepted())
-  seen.check_unchanged(Quote { version: Version(id, trip, filed), total: statement.total() })
+  seen.check_unchanged(Quote { version: Stamp(id, trip, filed), total: statement.total() })
   questions = answers.to_submit(db, who, id, trip, filed, statement)
   if my_trips.obstacle(db, who, id, trip, filed, statement, questions, tx.now) is some(reason) {
     fail calls.invalid(reason)
@@ -56,7 +57,7 @@ export mutation submit(edit db: State, edit tx: Tx, seen: Seen<Quote>) {
   prove terms.fits_other_claims(db, id, who.id, lines)
 }
 
-export mutation withdraw(edit db: State, edit tx: Tx, seen: Seen<Version>) {
+export mutation withdraw(edit db: State, edit tx: Tx, seen: Seen<Stamp>) {
   (who, id) = (access.writer(tx), seen.value.id)
   trip = access.trip(db, who, id)
   filed = access.own_claim(db, who, id) else fail calls.invalid("This trip hasn't been submitted.")
@@ -64,20 +65,20 @@ export mutation withdraw(edit db: State, edit tx: Tx, seen: Seen<Version>) {
     fail calls.invalid("This claim has already been {filed.status().name}.")
   }
 
-  seen.check_unchanged(Version(id, trip, filed))
+  seen.check_unchanged(Stamp(id, trip, filed))
   number = db.next_step_number()
   db.claims.put(id, Private(who.id, withdrawn(filed, tx, number)))
 }
 
 // The trip's claim stays, so that deleting a trip doesn't erase an approver's questions.
-export mutation delete(edit db: State, edit tx: Tx, seen: Seen<Version>) {
+export mutation delete(edit db: State, edit tx: Tx, seen: Seen<Stamp>) {
   (who, id) = (access.writer(tx), seen.value.id)
   (trip, filed) = (access.editable_trip(db, who, id), access.own_claim(db, who, id))
   if filed?.accepted() is not none {
     fail calls.invalid("This claim has been accepted, so its trip can't be deleted.")
   }
 
-  seen.check_unchanged(Version(id, trip, filed))
+  seen.check_unchanged(Stamp(id, trip, filed))
   give_up(edit db, tx, id, filed)
   db.trips.remove(id)
 }

@@ -8,14 +8,15 @@ import widgets/dialog
 import widgets/toasts
 import ../../share/remarks { RemarkText }
 import ../../src/corrections
-import ../../src/my_trips { TripDetail, Version }
+import ../../src/my_trips { TripDetail }
+import ../../src/stamps { Stamp }
 import ../../src/submitting
 import ./answer_form
 
 pub view NextStep(trip: TripDetail) {
   match trip.status {
     :draft | :returned | :withdrawn => <Submit trip={trip}/>
-    :waiting => <Withdraw version={trip.quote.version}/>
+    :waiting => <Withdraw stamp={trip.quote.version}/>
     :accepted => <p class="status success">"Accepted for payment"</p>
   }
 }
@@ -61,17 +62,17 @@ view ReasonForm(id: Str, reason: RemarkText) {
   </form>
 }
 
-view Withdraw(version: Version) {
-  live decision = calls.deciding_on(version)
+view Withdraw(stamp: Stamp) {
+  live decision = calls.deciding_on(stamp)
 
   <button on.click={await Server.submitting.withdraw(@decision.seen)}>
     <Icon name={icons.undo_2}/>"Withdraw to change it"
   </button>
 }
 
-pub view Delete(version: Version) {
-  live decision = calls.deciding_on(version)
-  live detail = if version.steps > 0 {
+pub view Delete(stamp: Stamp) {
+  live decision = calls.deciding_on(stamp)
+  live detail = if stamp.steps > 0 {
     "Approvers will still see what you submitted, marked as withdrawn."
   } else {
     "This can't be undone."
@@ -95,21 +96,21 @@ pub view Delete(version: Version) {
   </button>
 }
 
-pub view Correct(version: Version) {
-  live decision = calls.deciding_on(version)
+pub view Correct(stamp: Stamp) {
+  live decision = calls.deciding_on(stamp)
 
   <button
     on.click={
       await Server.corrections.start(@decision.seen)
-      router.replace("/trips/{version.id}")
+      router.replace("/trips/{stamp.id}")
     }
   >
     <Icon name={icons.pencil}/>"Correct this claim"
   </button>
 }
 
-pub view Discard(version: Version, is_draft: Bool) {
-  live decision = calls.deciding_on(version)
+pub view Discard(stamp: Stamp, is_draft: Bool) {
+  live decision = calls.deciding_on(stamp)
   live detail = if is_draft {
     "The accepted version will stand."
   } else {

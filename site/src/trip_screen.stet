@@ -39,9 +39,9 @@ view TripScreen(id: Text, version: Int? = none) at "/trips/{id}" in Shell {
     if @may_edit {
       <div class="row">
         if @trip.amendment is none {
-          <Delete version={@trip.quote.version}/>
+          <Delete stamp={@trip.quote.version}/>
         } else {
-          <Discard version={@trip.quote.version} is_draft={@trip.status is :draft}/>
+          <Discard stamp={@trip.quote.version} is_draft={@trip.status is :draft}/>
         }
         <a class="button" href="/trips/{id}/edit">
           <Icon name={icons.pencil}/>"Change the itinerary"
@@ -49,7 +49,7 @@ view TripScreen(id: Text, version: Int? = none) at "/trips/{id}" in Shell {
       </div>
     } else if @trip.versions.shown == @trip.versions.accepted.size
         and @trip.versions.correction is none {
-      <Correct version={@trip.quote.version}/>
+      <Correct stamp={@trip.quote.version}/>
     }
   </header>
   <div class="trip">

@@ -6,7 +6,8 @@ import ../../share/rates { Amount }
 import ../answers
 import ../corrections
 import ../entry { Entry }
-import ../my_trips { Quote, Version }
+import ../my_trips
+import ../stamps { Quote, Stamp }
 import ../submitting
 import ../trips
 
@@ -17,7 +18,7 @@ pub fn trip_total(traveler: TestClient, id: Str) -> Amount {
 }
 
 // What Withdraw, Delete, Correct and Discard send.
-pub fn seen_stamp(traveler: TestClient, id: Str) -> Seen<Version> {
+pub fn seen_stamp(traveler: TestClient, id: Str) -> Seen<Stamp> {
   Seen.of(traveler.send(Server.my_trips.one(id)).quote.version)
 }
 
