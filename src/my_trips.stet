@@ -6,21 +6,18 @@ import ../share/meals { Slot }
 import ../share/rates { Amount }
 import ../share/statement { Statement }
 import ../share/status { Status }
-import ./access { Viewer }
+import ./access
 import ./answers { OpenQuestion }
-import ./clashes
 import ./discussion
 import ./entry { Entry }
 import ./held_meals
 import ./history { Amendment, Event, Thread, Versions }
-import ./office
+import ./obstacles { Candidate }
 import ./overlaps { Overlap }
 import ./pricing
 import ./records { Claim, Trip }
-import ./rules/terms
 import ./stamps { Quote, Stamp }
 import ./state { State }
-import ./years
 
 // A trip that has been accepted is listed as its accepted version, with any open `correction`.
 pub data TripRow {
@@ -119,7 +116,7 @@ export query one(user: User, db: State, now: Now, id: Text, version: Int? = none
     obstacle: if status.is_standing() {
       none
     } else {
-      obstacle(db, who, id, trip, filed, laid_out, questions, now)
+      Candidate { id, trip, filed, laid_out, questions }.obstacle(db, who, now)
     },
     events: if filed is some(found) { history.events(db, found) } else { [] },
     threads: history.threads(db, id, said),
@@ -146,60 +143,5 @@ fn correction_status(trip: Trip, filed: Claim?) -> Status? {
 fn open_amendment(trip: Trip, filed: Claim?) -> Amendment? {
   open = try trip.open_correction(filed)
   Amendment { reason: open.reason, was: try filed?.accepted() }
-}
-
-pub fn obstacle(
-  db: State,
-  who: Viewer,
-  id: Str,
-  trip: Trip,
-  filed: Claim?,
-  laid_out: Statement,
-  questions: [OpenQuestion],
-  now: Moment,
-) -> Text? {
-  claim if result is none {
-    every other_id: Text {
-      other_id == id or not terms.pays_provided_meal(db.claims.row(other_id), who.id, laid_out)
-    }
-  }
-
-  claim if result is none {
-    every other_id: Text {
-      other_id == id or not terms.has_mark_on(db, other_id, who.id, laid_out.lines)
-    }
-  }
-
-  // Earlier releases saved such trips.
-  if years.is_short(laid_out.itinerary.left.date) {
-    return "Change the itinerary, and enter all four digits of the year."
-  }
-
-  (clock, returned) = (office.local_time(db, now), laid_out.itinerary.returned)
-  if (clock.date, clock.time) < (returned.date, returned.time) {
-    return "You can submit this once your return has passed on the office's clock ({db.policy.zone})."
-  }
-
-  clash = clashes.marked_here_paid_elsewhere(db, who, id, laid_out)
-    else clashes.paid_here_marked_elsewhere(db, who, id, laid_out.lines)
-  if clash is some(found) { return found.advice() }
-
-  if filed?.accepted() is some(accepted) {
-    if laid_out.lines == accepted.lines and laid_out.itinerary.is_same_as(accepted.itinerary) {
-      return "Nothing has changed since the accepted version."
-    }
-
-    if (trip.open_correction(filed)?.reason else "").is_blank() {
-      return "Give a reason for the correction."
-    }
-  } else if laid_out.total() == 0 {
-    return "There's nothing to claim on this trip."
-  }
-
-  if not questions.all(question => question.is_settled) {
-    return "Answer each question, or stop claiming its meal."
-  }
-
-  none
 }
 

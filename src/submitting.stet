@@ -4,7 +4,7 @@ import server/backend { Tx }
 import server/private_rows { Private }
 import ./access
 import ./answers
-import ./my_trips
+import ./obstacles { Candidate }
 import ./pricing
 import ./quotas
 import ./records { Claim, Correction, Step, Trip }
@@ -19,9 +19,8 @@ export mutation submit(edit db: State, edit tx: Tx, seen: Seen<Quote>) {
   statement = pricing.statement_to_submit(db, who, id, trip, filed?.accepted())
   seen.check_unchanged(Quote { version: Stamp(id, trip, filed), total: statement.total() })
   questions = answers.to_submit(db, who, id, trip, filed, statement)
-  if my_trips.obstacle(db, who, id, trip, filed, statement, questions, tx.now) is some(reason) {
-    fail calls.invalid(reason)
-  }
+  candidate = Candidate { id, trip, filed, laid_out: statement, questions }
+  if candidate.obstacle(db, who, tx.now) is some(reason) { fail calls.invalid(reason) }
 
   email = tx.members.get(who.id)?.name else panic("the caller has an account")
   earlier = filed?.history() else []
