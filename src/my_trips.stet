@@ -6,7 +6,7 @@ import ../share/meals { Slot }
 import ../share/rates { Amount }
 import ../share/statement { Statement }
 import ../share/status { Status }
-import ./access
+import ./access { Viewer }
 import ./answers { OpenQuestion }
 import ./discussion
 import ./entry { Entry }
@@ -15,7 +15,7 @@ import ./history { Amendment, Event, Thread, Versions }
 import ./obstacles { Candidate }
 import ./overlaps { Overlap }
 import ./pricing
-import ./records { Claim, Trip }
+import ./records { Claim, Said, Trip }
 import ./stamps { Quote, Stamp }
 import ./state { State }
 
@@ -38,7 +38,7 @@ export query list(user: User, db: State) -> List<TripRow> {
   taken = held_meals.meals_taken(db, who)
   access.trip_ids(db, who).map(id => {
     (trip, filed) = (access.trip(db, who, id), access.own_claim(db, who, id))
-    laid_out = filed?.accepted() else pricing.current_statement(db, trip, filed, taken)
+    laid_out = listed_statement(db, trip, filed, taken)
     correction = correction_status(trip, filed)
     TripRow {
       id,
@@ -51,6 +51,13 @@ export query list(user: User, db: State) -> List<TripRow> {
       correction,
     }
   })
+}
+
+// A trip's accepted version, or else its waiting claim. Any other trip is priced afresh.
+fn listed_statement(db: State, trip: Trip, filed: Claim?, taken: Set<Slot>) -> Statement {
+  if filed?.accepted() is some(accepted) { return accepted }
+  if filed is some(found) and found.status() is :waiting { return found.statement }
+  pricing.statement_for(db, trip, taken)
 }
 
 // `obstacle` says why the trip can't be submitted yet. On a waiting claim or the latest accepted
@@ -79,45 +86,22 @@ export query one(user: User, db: State, now: Now, id: Text, version: Int? = none
 
   who = access.viewer(user)
   (trip, filed) = (access.trip(db, who, id), access.own_claim(db, who, id))
-  shown = if version is none and trip.status(filed) is :accepted {
-    filed?.count_versions()
+  screen = if version is not none or trip.status(filed) is :accepted {
+    accepted_screen(db, who, id, filed, version)
+  } else if filed is some(found) and found.status() is :waiting {
+    waiting_screen(db, who, id, trip, found)
   } else {
-    version
+    editable_screen(db, who, id, trip, filed, now)
   }
 
-  accepted: Claim? = if shown is some(number) { access.version_of(filed, number) } else { none }
-  status = accepted?.status() else trip.status(filed)
-  laid_out = accepted?.statement
-    else pricing.current_statement(db, trip, filed, held_meals.meals_taken(db, who, apart_from: id))
-  said = if accepted is some(found) {
-    discussion.about_claim(db, who, who.id, found)
-  } else {
-    discussion.about(db, who, who.id, filed, laid_out, filed?.accepted())
-  }
-
-  questions: List<OpenQuestion> = if status.is_standing() {
-    []
-  } else {
-    answers.open_questions(id, trip, laid_out, said)
-  }
-
-  let_go: List<Slot> = if filed is some(found)
-      and (status is :waiting or shown == found.count_versions()) {
-    held_meals.meals_let_go(db, who, id, found, laid_out)
-  } else {
-    []
-  }
-
+  Screen { status, statement, said, amendment, shown, let_go, questions, obstacle } = take screen
+  overlapping = overlaps.with_trip(db, who, id, statement)
   TripDetail {
-    quote: Quote { version: Stamp(id, trip, filed), total: laid_out.total() },
+    quote: Quote { version: Stamp(id, trip, filed), total: statement.total() },
     status,
     entered: Entry(trip.itinerary),
-    statement: laid_out,
-    obstacle: if status.is_standing() {
-      none
-    } else {
-      Candidate { id, trip, filed, laid_out, questions }.obstacle(db, who, now)
-    },
+    statement,
+    obstacle,
     events: if filed is some(found) { history.events(db, found) } else { [] },
     threads: history.threads(db, id, said),
     questions,
@@ -126,13 +110,76 @@ export query one(user: User, db: State, now: Now, id: Text, version: Int? = none
       shown,
       correction: correction_status(trip, filed),
     },
-    amendment: if accepted is some(found) {
-      history.amendment(found)
-    } else {
-      open_amendment(trip, filed)
-    },
-    overlapping: overlaps.with_trip(db, who, id, laid_out),
+    amendment,
+    overlapping,
     let_go,
+  }
+}
+
+// What differs between a trip's three screens. `shown` is the number of an accepted version.
+data Screen {
+  status: Status,
+  statement: Statement,
+  said: List<Said>,
+  amendment: Amendment?,
+  shown: Int? = none,
+  let_go: List<Slot> = [],
+  questions: List<OpenQuestion> = [],
+  obstacle: Text? = none,
+}
+
+// A version as it was accepted. With no `version`, it's the latest.
+fn accepted_screen(db: State, who: Viewer, id: Str, filed: Claim?, version: Int?) -> Screen {
+  latest = filed?.count_versions() else 0
+  shown = version else latest
+  accepted = access.version_of(filed, shown)
+  let_go: List<Slot> = if filed is some(found) and shown == latest {
+    held_meals.meals_let_go(db, who, id, found, accepted.statement)
+  } else {
+    []
+  }
+
+  Screen {
+    status: :accepted,
+    statement: accepted.statement,
+    said: discussion.about_claim(db, who, who.id, accepted),
+    amendment: history.amendment(accepted),
+    shown,
+    let_go,
+  }
+}
+
+// A claim or a correction as it was submitted.
+fn waiting_screen(db: State, who: Viewer, id: Str, trip: Trip, filed: Claim) -> Screen {
+  Screen {
+    status: :waiting,
+    statement: filed.statement,
+    said: discussion.about_claim(db, who, who.id, filed),
+    amendment: open_amendment(trip, filed),
+    let_go: held_meals.meals_let_go(db, who, id, filed, filed.statement),
+  }
+}
+
+// A trip or a correction that's a draft, returned or withdrawn, as it would be submitted now.
+fn editable_screen(
+  db: State,
+  who: Viewer,
+  id: Str,
+  trip: Trip,
+  filed: Claim?,
+  now: Moment,
+) -> Screen {
+  laid_out = pricing.statement_to_submit(db, who, id, trip, filed?.accepted())
+  said = discussion.about(db, who, who.id, filed, laid_out, filed?.accepted())
+  questions = answers.open_questions(id, trip, laid_out, said)
+  obstacle = Candidate { id, trip, filed, laid_out, questions }.obstacle(db, who, now)
+  Screen {
+    status: trip.status(filed),
+    statement: laid_out,
+    said,
+    amendment: open_amendment(trip, filed),
+    questions,
+    obstacle,
   }
 }
 
@@ -144,4 +191,3 @@ fn open_amendment(trip: Trip, filed: Claim?) -> Amendment? {
   open = try trip.open_correction(filed)
   Amendment { reason: open.reason, was: try filed?.accepted() }
 }
-

@@ -1,21 +1,14 @@
-// Gathers from the store what a trip's allowance depends on.
+// Prices a trip, by gathering from the store what its allowance depends on.
 import ../share/meals { MealHours, Slot }
 import ../share/rates { Destination, Rate }
 import ../share/statement { Line, Statement }
 import ./access { Viewer }
 import ./allowance { Facts }
 import ./held_meals
-import ./records { Claim, Trip }
+import ./records { Trip }
 import ./rules/meal_rules
 import ./rules/terms { has_meal, pays_same_meal }
 import ./state { State }
-
-// For a trip that hasn't been accepted, or for a correction. One that's waiting keeps the statement
-// that was submitted, and any other is priced afresh.
-pub fn current_statement(db: State, trip: Trip, filed: Claim?, taken: Set<Slot>) -> Statement {
-  if filed is some(found) and found.status() is :waiting { return found.statement }
-  statement_for(db, trip, taken, filed?.accepted())
-}
 
 // `accepted` is the version that this corrects, if it's a correction.
 pub fn statement_to_submit(
