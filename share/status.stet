@@ -8,7 +8,9 @@ pub table Status | title: Str {
   withdrawn      | "Withdrawn"
 }
 
-// Whether the claim has been paid or may yet be, which locks its trip and reserves its meals.
+// Whether what has this status has been paid or may yet be, and so can't be edited. It doesn't say
+// whether a claim holds any meals, since an accepted version goes on holding its own while its
+// correction is returned or withdrawn.
 pub fn Status.is_standing(self) -> Bool {
   claim result == (self is not :draft | :returned | :withdrawn)
 

@@ -8,7 +8,7 @@ import ../../src/history { Amendment }
 import ./wording { AsOf, in_full }
 
 // For an approver who may ask about the meals, `selected` has those that they've chosen so far.
-pub view Changes(
+pub view WhatChanged(
   amendment: Amendment,
   laid_out: Statement,
   as_of: AsOf,

@@ -8,7 +8,7 @@ import ../../share/meals { Slot }
 import ../../share/remarks
 import ../../src/office
 import ../../src/review { ClaimDetail, Question, Submission }
-import ./changes { Changes }
+import ./changes { WhatChanged }
 import ./meal_grid { MealGrid, MealTile }
 import ./overlap_card { OverlapCard }
 import ./shell { Shell }
@@ -23,7 +23,7 @@ view ClaimScreen(id: Text, version: Int? = none) at "/claims/{id}" in Shell {
   live currency = @settings.currency
   live decision = calls.deciding_on(@detail.submission)
   live noun = if @detail.amendment is none { "claim" } else { "correction" }
-  var doubts = Draft<List<Question>>.blank()
+  var questions = Draft<List<Question>>.blank()
 
   <title>"{@detail.traveler}: {@laid_out.itinerary.purpose}"</title>
   <header>
@@ -42,7 +42,7 @@ view ClaimScreen(id: Text, version: Int? = none) at "/claims/{id}" in Shell {
   </header>
   <div class="trip">
     <div class="stack">
-      <Meals detail={@detail} currency={@currency} doubts={edit @doubts}/>
+      <Meals detail={@detail} currency={@currency} questions={edit @questions}/>
       <OverlapCard rows={@detail.overlapping} section="claims" currency={@currency}/>
     </div>
     <aside class="stack">
@@ -54,7 +54,7 @@ view ClaimScreen(id: Text, version: Int? = none) at "/claims/{id}" in Shell {
       >
         if @detail.may_decide {
           <form
-            edits={edit @doubts}
+            edits={edit @questions}
             key={id}
             on.submit={
               await Server.review.send_back(@decision.seen, form)
@@ -63,12 +63,12 @@ view ClaimScreen(id: Text, version: Int? = none) at "/claims/{id}" in Shell {
             }
           >
             <drafts.Autosave name="questions"/>
-            if @doubts.is_empty() {
+            if @questions.is_empty() {
               <Accept seen={@decision.seen} noun={@noun}/>
             } else {
-              <DoubtFields doubts={edit @doubts}/>
+              <QuestionFields questions={edit @questions}/>
               <button class="primary">
-                "Return with {@doubts.size.with_noun("question", "questions")}"
+                "Return with {@questions.size.with_noun("question", "questions")}"
               </button>
             }
           </form>
@@ -84,22 +84,22 @@ view ClaimScreen(id: Text, version: Int? = none) at "/claims/{id}" in Shell {
 }
 
 // A meal that a correction drops has no tile, so it's selected from among the changes.
-view Meals(detail: ClaimDetail, currency: Str, edit doubts: Draft<List<Question>>) {
-  fn is_doubted(slot: Slot) -> Bool { @doubts.any(doubt => doubt.slot.value() == slot) }
+view Meals(detail: ClaimDetail, currency: Str, edit questions: Draft<List<Question>>) {
+  fn is_chosen(slot: Slot) -> Bool { @questions.any(question => question.slot.value() == slot) }
 
   fn toggle(slot: Slot) {
-    if is_doubted(slot) { return @doubts.retain(doubt => doubt.slot.value() != slot) }
-    @doubts.add().slot.set(slot)
+    if is_chosen(slot) { return @questions.retain(question => question.slot.value() != slot) }
+    @questions.add().slot.set(slot)
   }
 
   if detail.amendment is some(amendment) {
-    <Changes
+    <WhatChanged
       amendment={amendment}
       laid_out={detail.statement}
       as_of={:submission}
       currency={currency}
       selected={
-        if detail.may_decide { @doubts.filter_map(doubt => doubt.slot.value()) } else { none }
+        if detail.may_decide { @questions.filter_map(question => question.slot.value()) } else { none }
       }
       on.toggle={toggle(value)}
     />
@@ -112,15 +112,15 @@ view Meals(detail: ClaimDetail, currency: Str, edit doubts: Draft<List<Question>
     </hgroup>
     <MealGrid laid_out={detail.statement} as_of={:submission} currency={currency}>
       view tile(line) {
-        is_chosen = detail.may_decide and is_doubted(line.slot)
+        is_questioned = detail.may_decide and is_chosen(line.slot)
         <MealTile
           line={line}
           laid_out={detail.statement}
           as_of={:submission}
           currency={currency}
-          is_questioned={is_chosen}
+          is_questioned={is_questioned}
           has_thread={detail.threads.any(thread => thread.slot == line.slot)}
-          aria-pressed={is_chosen}
+          aria-pressed={is_questioned}
           disabled={not detail.may_decide}
           on.click={toggle(line.slot)}
         />
@@ -145,9 +145,9 @@ view Accept(seen: Seen<Submission>, noun: Str) {
   </small>
 }
 
-view DoubtFields(edit doubts: Draft<List<Question>>) {
-  for i, doubt in @doubts {
-    name = slot_name(doubt.slot.value() else panic("a question is added with its meal"))
+view QuestionFields(edit questions: Draft<List<Question>>) {
+  for i, question in @questions {
+    name = slot_name(question.slot.value() else panic("a question is added with its meal"))
     <div>
       <label>
         {name}
@@ -155,7 +155,7 @@ view DoubtFields(edit doubts: Draft<List<Question>>) {
           aria-label="Question about {name}"
           placeholder="What do you want to ask?"
           maxlength={remarks.max_length}
-          value={edit @doubts[i].text}
+          value={edit @questions[i].text}
           required
         ></textarea>
       </label>
@@ -163,7 +163,7 @@ view DoubtFields(edit doubts: Draft<List<Question>>) {
         type="button"
         class="link small"
         aria-label="Don't ask about {name}"
-        on.click={_ = @doubts.remove(i)}
+        on.click={_ = @questions.remove(i)}
       >
         "Don't ask"
       </button>

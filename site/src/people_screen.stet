@@ -39,7 +39,7 @@ view PeopleScreen() at "/people" in Shell {
         "name" => <NameCell person={person}/>
         "email" => "{person.email}"
         "role" => "{person.role.title}"
-        else => if person.may_change { <Changes person={person}/> }
+        else => if person.may_change { <PersonMenu person={person}/> }
       }
     }
   </data_table.DataTable>
@@ -54,7 +54,7 @@ view NameCell(person: Person) {
   </span>
 }
 
-view Changes(person: Person) {
+view PersonMenu(person: Person) {
   <menus.Menu class="ghost icon" aria-label="Change {person.email}">
     view label() { <Icon name={icons.ellipsis}/> }
     for role in Role.all.filter(it => it != person.role) key role {

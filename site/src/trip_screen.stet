@@ -6,7 +6,7 @@ import ../../src/my_trips { TripDetail }
 import ../../src/office
 import ../../src/trips
 import ./answer_form { AnswerForm }
-import ./changes { Changes }
+import ./changes { WhatChanged }
 import ./meal_grid { MealGrid, MealTile }
 import ./overlap_card { OverlapCard }
 import ./shell { Shell }
@@ -56,7 +56,7 @@ view TripScreen(id: Text, version: Int? = none) at "/trips/{id}" in Shell {
     <div class="stack">
       if not @trip.let_go.is_empty() { <LetGo trip={@trip}/> }
       if not @may_edit and @trip.amendment is some(amendment) {
-        <Changes amendment={amendment} laid_out={@laid_out} as_of={@as_of} currency={@currency}/>
+        <WhatChanged amendment={amendment} laid_out={@laid_out} as_of={@as_of} currency={@currency}/>
       }
       <Threads threads={@trip.threads} currency={@currency}>
         view ending(slot) {
@@ -69,7 +69,7 @@ view TripScreen(id: Text, version: Int? = none) at "/trips/{id}" in Shell {
 
       // Above the meals, this would move them each time that one is marked.
       if @may_edit and @trip.amendment is some(amendment) {
-        <Changes amendment={amendment} laid_out={@laid_out} as_of={@as_of} currency={@currency}/>
+        <WhatChanged amendment={amendment} laid_out={@laid_out} as_of={@as_of} currency={@currency}/>
       }
       <OverlapCard rows={@trip.overlapping} section="trips" currency={@currency}/>
     </div>
