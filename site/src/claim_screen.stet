@@ -43,7 +43,7 @@ view ClaimScreen(id: Text, version: Int? = none) at "/claims/{id}" in Shell {
   <div class="trip">
     <div class="stack">
       <Meals detail={@detail} currency={@currency} questions={edit @questions}/>
-      <OverlapCard rows={@detail.overlapping} section="claims" currency={@currency}/>
+      <OverlapCard rows={@detail.overlapping} section={:claims} currency={@currency}/>
     </div>
     <aside class="stack">
       <Summary
@@ -76,7 +76,7 @@ view ClaimScreen(id: Text, version: Int? = none) at "/claims/{id}" in Shell {
           <small class="muted">"Another approver has to decide your own claim."</small>
         }
       </Summary>
-      <VersionList versions={@detail.versions} section="claims" id={id} currency={@currency}/>
+      <VersionList versions={@detail.versions} section={:claims} id={id} currency={@currency}/>
       <Route laid_out={@laid_out}/>
       <History events={@detail.events} currency={@currency}/>
     </aside>

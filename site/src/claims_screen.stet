@@ -7,6 +7,7 @@ import ../../share/status { Status }
 import ../../src/office
 import ../../src/queue { ClaimRow }
 import ./shell { Shell }
+import ./trip_link { TripLink }
 import ./wording { money }
 
 const statuses: List<Status> = [:waiting, :returned, :accepted, :withdrawn]
@@ -69,11 +70,9 @@ view ClaimsScreen(
 view Cell(row: ClaimRow, field: Str, currency: Str) {
   match field {
     "purpose" => <div class="two-lines">
-      if row.version is some(number) {
-        <a class="row-link" href="/claims/{row.id}?version={number}">{row.purpose}</a>
-      } else {
-        <a class="row-link" href="/claims/{row.id}">{row.purpose}</a>
-      }
+      <TripLink class="row-link" section={:claims} id={row.id} version={row.version}>
+        {row.purpose}
+      </TripLink>
       " "<small>{row.route}</small>
       if row.difference is some(difference) {
         " "<span class="badge">"Correction, difference {money(difference, currency)}"</span>

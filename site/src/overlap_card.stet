@@ -1,10 +1,10 @@
 // The traveler's other trips that overlap the one on the screen.
 import extra/data_table
 import ../../src/overlaps { Overlap }
+import ./trip_link { Section, TripLink }
 import ./wording { StatusBadge, in_full, money }
 
-// `section` is the first part of the screen's address.
-pub view OverlapCard(rows: List<Overlap>, section: Str, currency: Str) {
+pub view OverlapCard(rows: List<Overlap>, section: Section, currency: Str) {
   live columns = [
     data_table.column("purpose", "Trip", sortable: false, cell_class: "wrap"),
     data_table.column("departure", "Left", sortable: false, has_data: false),
@@ -35,14 +35,11 @@ pub view OverlapCard(rows: List<Overlap>, section: Str, currency: Str) {
   }
 }
 
-// With no version, a link would open the trip's correction, if it has one.
-view Name(row: Overlap, section: Str) {
+view Name(row: Overlap, section: Section) {
   <div class="two-lines">
-    if row.version is some(number) {
-      <a class="row-link" href="/{section}/{row.id}?version={number}">{row.purpose}</a>
-    } else {
-      <a class="row-link" href="/{section}/{row.id}">{row.purpose}</a>
-    }
+    <TripLink class="row-link" section={section} id={row.id} version={row.version}>
+      {row.purpose}
+    </TripLink>
     if row.is_correction { " " <span class="badge">"Correction"</span> }
   </div>
 }

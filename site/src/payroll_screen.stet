@@ -6,6 +6,7 @@ import extra/data_table
 import ../../src/office
 import ../../src/payroll { Payment }
 import ./shell { Shell }
+import ./trip_link { TripLink }
 import ./wording { money }
 
 view PayrollScreen(month: YearMonth? = none) at "/payroll" in Shell {
@@ -74,7 +75,9 @@ view Payments(payments: List<Payment>, currency: Str) {
     view cell(paid, field) {
       match field {
         "purpose" => <div class="two-lines">
-          <a class="row-link" href="/claims/{paid.id}?version={paid.version}">{paid.purpose}</a>
+          <TripLink class="row-link" section={:claims} id={paid.id} version={paid.version}>
+            {paid.purpose}
+          </TripLink>
           " "
           <small>
             {wording.date_range(paid.left, paid.returned)}

@@ -2,6 +2,7 @@
 import locale
 import ../../share/statement { Outcome, Statement }
 import ../../src/history { Amendment, Event, Versions }
+import ./trip_link { Section, TripLink }
 import ./wording { AsOf, StatusBadge, money }
 
 // `children` are the buttons that act on the total.
@@ -89,8 +90,7 @@ pub view VersionBadge(versions: Versions) {
 
 pub view Reference(id: Str) { <p class="reference"><small>"Reference {id}"</small></p> }
 
-// `section` is the first part of the screen's address.
-pub view VersionList(versions: Versions, section: Str, id: Str, currency: Str) {
+pub view VersionList(versions: Versions, section: Section, id: Str, currency: Str) {
   if versions.accepted.size > 1 or versions.correction is not none {
     <section class="card stack" aria-label="Versions">
       <h2>"Versions"</h2>
@@ -98,12 +98,14 @@ pub view VersionList(versions: Versions, section: Str, id: Str, currency: Str) {
         for kept in versions.accepted {
           <li>
             <div>
-              <a
-                href="/{section}/{id}?version={kept.version}"
+              <TripLink
+                section={section}
+                id={id}
+                version={kept.version}
                 aria-current={if versions.shown == kept.version { "page" }}
               >
                 "Version {kept.version}"
-              </a>
+              </TripLink>
               <small>"Accepted {locale.moment_date(kept.at)}"</small>
               if kept.version == versions.accepted.size { <small>"This version stands."</small> }
             </div>
@@ -113,9 +115,13 @@ pub view VersionList(versions: Versions, section: Str, id: Str, currency: Str) {
         if versions.correction is some(current) {
           <li>
             <div>
-              <a href="/{section}/{id}" aria-current={if versions.shown is none { "page" }}>
+              <TripLink
+                section={section}
+                id={id}
+                aria-current={if versions.shown is none { "page" }}
+              >
                 "Correction"
-              </a>
+              </TripLink>
             </div>
             <StatusBadge current={current}/>
           </li>

@@ -71,13 +71,13 @@ view TripScreen(id: Text, version: Int? = none) at "/trips/{id}" in Shell {
       if @may_edit and @trip.amendment is some(amendment) {
         <WhatChanged amendment={amendment} laid_out={@laid_out} as_of={@as_of} currency={@currency}/>
       }
-      <OverlapCard rows={@trip.overlapping} section="trips" currency={@currency}/>
+      <OverlapCard rows={@trip.overlapping} section={:trips} currency={@currency}/>
     </div>
     <aside class="stack">
       <Summary laid_out={@laid_out} as_of={@as_of} amendment={@trip.amendment} currency={@currency}>
         <NextStep trip={@trip}/>
       </Summary>
-      <VersionList versions={@trip.versions} section="trips" id={id} currency={@currency}/>
+      <VersionList versions={@trip.versions} section={:trips} id={id} currency={@currency}/>
       <Route laid_out={@laid_out}/>
       <History events={@trip.events} currency={@currency}/>
     </aside>
