@@ -5,19 +5,18 @@ import extra/data_table
 import ../../share/meals { Slot, When }
 import ../../share/statement { Line, Statement }
 import ../../src/history { Amendment }
-import ./wording { AsOf, in_full }
+import ./shown_statement { ShownStatement }
+import ./wording { in_full }
 
 // For an approver who may ask about the meals, `selected` has those that they've chosen so far.
 pub view WhatChanged(
   amendment: Amendment,
-  laid_out: Statement,
-  as_of: AsOf,
-  currency: Str,
+  shown: ShownStatement,
   selected: List<Slot>? = none,
   on.toggle: Slot,
 ) {
-  live legs = itinerary_changes(amendment.was, laid_out)
-  live meals = meal_changes(amendment.was, laid_out, as_of, currency)
+  live legs = itinerary_changes(amendment.was, shown.laid_out)
+  live meals = meal_changes(amendment.was, shown)
 
   <section class="card stack changes" aria-label="What changed">
     <h2>"What changed"</h2>
@@ -109,16 +108,17 @@ fn stop_in(laid_out: Statement, index: Int) -> (Text, Text) {
   (in_full(stop.arrived), laid_out.place_name(stop.destination_id))
 }
 
-fn meal_changes(before: Statement, after: Statement, as_of: AsOf, currency: Str) -> List<Change> {
-  (was, now) = (by_slot(before), by_slot(after))
+fn meal_changes(accepted: Statement, after: ShownStatement) -> List<Change> {
+  before = ShownStatement { laid_out: accepted, as_of: :submission, currency: after.currency }
+  (was, now) = (by_slot(accepted), by_slot(after.laid_out))
   Set.of(was.keys() + now.keys())
     .into_list()
     .filter(slot => was.get(slot) != now.get(slot))
     .sorted_by(slot => slot.position())
     .map(slot => Change {
       name: "{slot.meal.title} on {locale.date(slot.date)}",
-      was: meal_in(before, was.get(slot), :submission, currency),
-      now: meal_in(after, now.get(slot), as_of, currency),
+      was: meal_in(before, was.get(slot)),
+      now: meal_in(after, now.get(slot)),
       slot,
     })
 }
@@ -127,7 +127,7 @@ fn by_slot(laid_out: Statement) -> Map<Slot, Line> {
   Map.of(laid_out.lines, line => (line.slot, copy line))
 }
 
-fn meal_in(laid_out: Statement, listed: Line?, as_of: AsOf, currency: Str) -> (Text, Text) {
+fn meal_in(shown: ShownStatement, listed: Line?) -> (Text, Text) {
   line = listed else return ("Not away", "")
-  (wording.outcome(line, as_of, currency), laid_out.place_name(line.destination_id))
+  (shown.outcome(line), shown.laid_out.place_name(line.destination_id))
 }

@@ -12,6 +12,7 @@ import ./changes { WhatChanged }
 import ./meal_grid { MealGrid, MealTile }
 import ./overlap_card { OverlapCard }
 import ./shell { Shell }
+import ./shown_statement { ShownStatement }
 import ./threads { Threads }
 import ./trip_parts { History, Reference, Route, Summary, VersionBadge, VersionList }
 import ./wording { StatusBadge, slot_name }
@@ -19,22 +20,25 @@ import ./wording { StatusBadge, slot_name }
 view ClaimScreen(id: Text, version: Int? = none) at "/claims/{id}" in Shell {
   live detail = await Server.review.one(id, version)
   live settings = await Server.office.current_policy()
-  live laid_out = @detail.statement
-  live currency = @settings.currency
+  live shown = ShownStatement {
+    laid_out: @detail.statement,
+    as_of: :submission,
+    currency: @settings.currency,
+  }
   live decision = calls.deciding_on(@detail.submission)
   live noun = if @detail.amendment is none { "claim" } else { "correction" }
   var questions = Draft<List<Question>>.blank()
 
-  <title>"{@detail.traveler}: {@laid_out.itinerary.purpose}"</title>
+  <title>"{@detail.traveler}: {@detail.statement.itinerary.purpose}"</title>
   <header>
     <hgroup>
-      <h1>{@laid_out.itinerary.purpose}</h1>
+      <h1>{@detail.statement.itinerary.purpose}</h1>
       <p class="row">
         <StatusBadge current={@detail.status}/>
         <VersionBadge versions={@detail.versions}/>
         <span><strong>{@detail.traveler}</strong>" ({@detail.email})"</span>
         <span>
-          {wording.date_range(@laid_out.itinerary.left.date, @laid_out.itinerary.returned.date)}
+          {wording.date_range(@detail.statement.itinerary.left.date, @detail.statement.itinerary.returned.date)}
         </span>
       </p>
       <Reference id={id}/>
@@ -42,16 +46,11 @@ view ClaimScreen(id: Text, version: Int? = none) at "/claims/{id}" in Shell {
   </header>
   <div class="trip">
     <div class="stack">
-      <Meals detail={@detail} currency={@currency} questions={edit @questions}/>
-      <OverlapCard rows={@detail.overlapping} section={:claims} currency={@currency}/>
+      <Meals detail={@detail} shown={@shown} questions={edit @questions}/>
+      <OverlapCard rows={@detail.overlapping} section={:claims} currency={@shown.currency}/>
     </div>
     <aside class="stack">
-      <Summary
-        laid_out={@laid_out}
-        as_of={:submission}
-        amendment={@detail.amendment}
-        currency={@currency}
-      >
+      <Summary shown={@shown} amendment={@detail.amendment}>
         if @detail.may_decide {
           <form
             edits={edit @questions}
@@ -76,15 +75,15 @@ view ClaimScreen(id: Text, version: Int? = none) at "/claims/{id}" in Shell {
           <small class="muted">"Another approver has to decide your own claim."</small>
         }
       </Summary>
-      <VersionList versions={@detail.versions} section={:claims} id={id} currency={@currency}/>
-      <Route laid_out={@laid_out}/>
-      <History events={@detail.events} currency={@currency}/>
+      <VersionList versions={@detail.versions} section={:claims} id={id} currency={@shown.currency}/>
+      <Route laid_out={@detail.statement}/>
+      <History events={@detail.events} currency={@shown.currency}/>
     </aside>
   </div>
 }
 
 // A meal that a correction drops has no tile, so it's selected from among the changes.
-view Meals(detail: ClaimDetail, currency: Str, edit questions: Draft<List<Question>>) {
+view Meals(detail: ClaimDetail, shown: ShownStatement, edit questions: Draft<List<Question>>) {
   fn is_chosen(slot: Slot) -> Bool { @questions.any(question => question.slot.value() == slot) }
 
   fn toggle(slot: Slot) {
@@ -95,29 +94,25 @@ view Meals(detail: ClaimDetail, currency: Str, edit questions: Draft<List<Questi
   if detail.amendment is some(amendment) {
     <WhatChanged
       amendment={amendment}
-      laid_out={detail.statement}
-      as_of={:submission}
-      currency={currency}
+      shown={shown}
       selected={
         if detail.may_decide { @questions.filter_map(question => question.slot.value()) } else { none }
       }
       on.toggle={toggle(value)}
     />
   }
-  <Threads threads={detail.threads} currency={currency}/>
+  <Threads threads={detail.threads} currency={shown.currency}/>
   <section class="card stack">
     <hgroup>
       <h2>"Meal by meal"</h2>
       if detail.may_decide { <p>"Select any meal that you want to ask about."</p> }
     </hgroup>
-    <MealGrid laid_out={detail.statement} as_of={:submission} currency={currency}>
+    <MealGrid shown={shown}>
       view tile(line) {
         is_questioned = detail.may_decide and is_chosen(line.slot)
         <MealTile
           line={line}
-          laid_out={detail.statement}
-          as_of={:submission}
-          currency={currency}
+          shown={shown}
           is_questioned={is_questioned}
           has_thread={detail.threads.any(thread => thread.slot == line.slot)}
           aria-pressed={is_questioned}

@@ -2,41 +2,37 @@
 import locale
 import ../../share/statement { Outcome, Statement }
 import ../../src/history { Amendment, Event, Versions }
+import ./shown_statement { ShownStatement }
 import ./trip_link { Section, TripLink }
-import ./wording { AsOf, StatusBadge, money }
+import ./wording { StatusBadge, money }
 
 // `children` are the buttons that act on the total.
-pub view Summary(
-  laid_out: Statement,
-  as_of: AsOf,
-  amendment: Amendment?,
-  currency: Str,
-  children: view(),
-) {
+pub view Summary(shown: ShownStatement, amendment: Amendment?, children: view()) {
   <section class="card stack summary" aria-label="Allowance">
     <div>
       <h2>"Allowance"</h2>
-      <p class="total">{money(laid_out.total(), currency)}</p>
+      <p class="total">{shown.money(shown.laid_out.total())}</p>
     </div>
     <dl class="sums">
       <div>
-        <dt>"Away for {laid_out.lines.size.with_noun("meal", "meals")}"</dt>
-        <dd>{money(laid_out.lines.sum(line => line.rate), currency)}</dd>
+        <dt>"Away for {shown.laid_out.lines.size.with_noun("meal", "meals")}"</dt>
+        <dd>{shown.money(shown.laid_out.lines.sum(line => line.rate))}</dd>
       </div>
-      <Deduction laid_out={laid_out} outcome={:provided} reason="provided" currency={currency}/>
+      <Deduction shown={shown} outcome={:provided} reason="provided"/>
       <Deduction
-        laid_out={laid_out}
+        shown={shown}
         outcome={:on_other_trip}
-        reason={if as_of is :now { "on another trip" } else { "on another claim when submitted" }}
-        currency={currency}
+        reason={
+          if shown.as_of is :now { "on another trip" } else { "on another claim when submitted" }
+        }
       />
     </dl>
     if amendment is some(corrected) {
       <dl class="sums difference">
-        <div><dt>"Accepted before"</dt><dd>{money(corrected.was.total(), currency)}</dd></div>
+        <div><dt>"Accepted before"</dt><dd>{shown.money(corrected.was.total())}</dd></div>
         <div>
           <dt>"Difference"</dt>
-          <dd><strong>{money(laid_out.total() - corrected.was.total(), currency)}</strong></dd>
+          <dd><strong>{shown.money(shown.laid_out.total() - corrected.was.total())}</strong></dd>
         </div>
       </dl>
     }
@@ -44,13 +40,13 @@ pub view Summary(
   </section>
 }
 
-view Deduction(laid_out: Statement, outcome: Outcome, reason: Str, currency: Str) {
-  live lines = laid_out.lines.filter(line => line.outcome == outcome)
+view Deduction(shown: ShownStatement, outcome: Outcome, reason: Str) {
+  live lines = shown.laid_out.lines.filter(line => line.outcome == outcome)
 
   if not @lines.is_empty() {
     <div>
       <dt>"{@lines.size} {reason}"</dt>
-      <dd>{money(-@lines.sum(line => line.rate), currency)}</dd>
+      <dd>{shown.money(-@lines.sum(line => line.rate))}</dd>
     </div>
   }
 }

@@ -10,28 +10,31 @@ import ./changes { WhatChanged }
 import ./meal_grid { MealGrid, MealTile }
 import ./overlap_card { OverlapCard }
 import ./shell { Shell }
+import ./shown_statement { ShownStatement }
 import ./threads { Threads }
 import ./trip_actions { Correct, Delete, Discard, NextStep }
 import ./trip_parts { History, Reference, Route, Summary, VersionBadge, VersionList }
-import ./wording { AsOf, StatusBadge, slot_name }
+import ./wording { StatusBadge, slot_name }
 
 view TripScreen(id: Text, version: Int? = none) at "/trips/{id}" in Shell {
   live trip = await Server.my_trips.one(id, version)
   live settings = await Server.office.current_policy()
-  live laid_out = @trip.statement
-  live currency = @settings.currency
   live may_edit = not @trip.status.is_standing()
-  live as_of = if @may_edit { AsOf.now } else { AsOf.submission }
+  live shown = ShownStatement {
+    laid_out: @trip.statement,
+    as_of: if @may_edit { :now } else { :submission },
+    currency: @settings.currency,
+  }
 
-  <title>{@laid_out.itinerary.purpose}</title>
+  <title>{@trip.statement.itinerary.purpose}</title>
   <header>
     <hgroup>
-      <h1>{@laid_out.itinerary.purpose}</h1>
+      <h1>{@trip.statement.itinerary.purpose}</h1>
       <p class="row">
         <StatusBadge current={@trip.status}/>
         <VersionBadge versions={@trip.versions}/>
         <span>
-          {wording.date_range(@laid_out.itinerary.left.date, @laid_out.itinerary.returned.date)}
+          {wording.date_range(@trip.statement.itinerary.left.date, @trip.statement.itinerary.returned.date)}
         </span>
       </p>
       <Reference id={id}/>
@@ -56,30 +59,30 @@ view TripScreen(id: Text, version: Int? = none) at "/trips/{id}" in Shell {
     <div class="stack">
       if not @trip.let_go.is_empty() { <LetGo trip={@trip}/> }
       if not @may_edit and @trip.amendment is some(amendment) {
-        <WhatChanged amendment={amendment} laid_out={@laid_out} as_of={@as_of} currency={@currency}/>
+        <WhatChanged amendment={amendment} shown={@shown}/>
       }
-      <Threads threads={@trip.threads} currency={@currency}>
+      <Threads threads={@trip.threads} currency={@shown.currency}>
         view ending(slot) {
           if @trip.questions.first_where(it => it.answer.slot == slot) is some(open) {
             <AnswerForm trip_id={id} open={open}/>
           }
         }
       </Threads>
-      <Meals id={id} trip={@trip} as_of={@as_of} currency={@currency} may_edit={@may_edit}/>
+      <Meals id={id} trip={@trip} shown={@shown} may_edit={@may_edit}/>
 
       // Above the meals, this would move them each time that one is marked.
       if @may_edit and @trip.amendment is some(amendment) {
-        <WhatChanged amendment={amendment} laid_out={@laid_out} as_of={@as_of} currency={@currency}/>
+        <WhatChanged amendment={amendment} shown={@shown}/>
       }
-      <OverlapCard rows={@trip.overlapping} section={:trips} currency={@currency}/>
+      <OverlapCard rows={@trip.overlapping} section={:trips} currency={@shown.currency}/>
     </div>
     <aside class="stack">
-      <Summary laid_out={@laid_out} as_of={@as_of} amendment={@trip.amendment} currency={@currency}>
+      <Summary shown={@shown} amendment={@trip.amendment}>
         <NextStep trip={@trip}/>
       </Summary>
-      <VersionList versions={@trip.versions} section={:trips} id={id} currency={@currency}/>
-      <Route laid_out={@laid_out}/>
-      <History events={@trip.events} currency={@currency}/>
+      <VersionList versions={@trip.versions} section={:trips} id={id} currency={@shown.currency}/>
+      <Route laid_out={@trip.statement}/>
+      <History events={@trip.events} currency={@shown.currency}/>
     </aside>
   </div>
 }
@@ -106,7 +109,7 @@ view LetGo(trip: TripDetail) {
   </section>
 }
 
-view Meals(id: Str, trip: TripDetail, as_of: AsOf, currency: Str, may_edit: Bool) {
+view Meals(id: Str, trip: TripDetail, shown: ShownStatement, may_edit: Bool) {
   <section class="card stack">
     <hgroup>
       <h2>"Meal by meal"</h2>
@@ -114,13 +117,11 @@ view Meals(id: Str, trip: TripDetail, as_of: AsOf, currency: Str, may_edit: Bool
         <p>"Mark each meal that was provided, as by a hotel, a host or an airline."</p>
       }
     </hgroup>
-    <MealGrid laid_out={trip.statement} as_of={as_of} currency={currency}>
+    <MealGrid shown={shown}>
       view tile(line) {
         <MealTile
           line={line}
-          laid_out={trip.statement}
-          as_of={as_of}
-          currency={currency}
+          shown={shown}
           is_questioned={trip.questions.any(it => it.answer.slot == line.slot)}
           has_thread={trip.threads.any(thread => thread.slot == line.slot)}
           aria-pressed={line.outcome is :provided}

@@ -4,7 +4,6 @@ import locale
 import time
 import ../../share/meals { Meal, Slot, When }
 import ../../share/rates { Amount }
-import ../../share/statement { Line }
 import ../../share/status { Status }
 
 // This keeps both decimals in any currency, so that the amounts on a screen add up to its total.
@@ -38,19 +37,6 @@ pub fn date_range(first: time.Date, last: time.Date) -> Text {
   }
 
   "{start} – {locale.date(last)}"
-}
-
-// Whether meals were laid out just now, or when they were submitted. Another claim that had one of
-// them then may since have let it go.
-pub type AsOf = now | submission
-
-pub fn outcome(line: Line, as_of: AsOf, currency: Str) -> Text {
-  match (line.outcome, as_of) {
-    (:paid, _) => money(line.rate, currency)
-    (:provided, _) => "Provided"
-    (:on_other_trip, :now) => "On another trip"
-    (:on_other_trip, :submission) => "Was on another claim"
-  }
 }
 
 table tone(current: Status) -> Literal {
