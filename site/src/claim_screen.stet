@@ -14,8 +14,8 @@ import ./overlap_card { OverlapCard }
 import ./shell { Shell }
 import ./shown_statement { ShownStatement }
 import ./threads { Threads }
-import ./trip_parts { History, Reference, Route, Summary, VersionBadge, VersionList }
-import ./wording { StatusBadge, slot_name }
+import ./trip_parts { SideColumn, TripHeading }
+import ./wording { slot_name }
 
 view ClaimScreen(id: Text, version: Int? = none) at "/claims/{id}" in Shell {
   live detail = await Server.review.one(id, version)
@@ -30,55 +30,51 @@ view ClaimScreen(id: Text, version: Int? = none) at "/claims/{id}" in Shell {
   var questions = Draft<List<Question>>.blank()
 
   <title>"{@detail.traveler}: {@detail.statement.itinerary.purpose}"</title>
-  <header>
-    <hgroup>
-      <h1>{@detail.statement.itinerary.purpose}</h1>
-      <p class="row">
-        <StatusBadge current={@detail.status}/>
-        <VersionBadge versions={@detail.versions}/>
-        <span><strong>{@detail.traveler}</strong>" ({@detail.email})"</span>
-        <span>
-          {wording.date_range(@detail.statement.itinerary.left.date, @detail.statement.itinerary.returned.date)}
-        </span>
-      </p>
-      <Reference id={id}/>
-    </hgroup>
-  </header>
+  <TripHeading
+    id={id}
+    route={@detail.statement.itinerary}
+    status={@detail.status}
+    versions={@detail.versions}
+  >
+    view traveler() { <span><strong>{@detail.traveler}</strong>" ({@detail.email})"</span> }
+  </TripHeading>
   <div class="trip">
     <div class="stack">
       <Meals detail={@detail} shown={@shown} questions={edit @questions}/>
       <OverlapCard rows={@detail.overlapping} section={:claims} currency={@shown.currency}/>
     </div>
-    <aside class="stack">
-      <Summary shown={@shown} amendment={@detail.amendment}>
-        if @detail.may_decide {
-          <form
-            edits={edit @questions}
-            key={id}
-            on.submit={
-              await Server.review.send_back(@decision.seen, form)
-              form.reset()
-              toasts.show("The {@noun} has been returned.", kind: :success)
-            }
-          >
-            <drafts.Autosave name="questions"/>
-            if @questions.is_empty() {
-              <Accept seen={@decision.seen} noun={@noun}/>
-            } else {
-              <QuestionFields questions={edit @questions}/>
-              <button class="primary">
-                "Return with {@questions.size.with_noun("question", "questions")}"
-              </button>
-            }
-          </form>
-        } else if @detail.status is :waiting {
-          <small class="muted">"Another approver has to decide your own claim."</small>
-        }
-      </Summary>
-      <VersionList versions={@detail.versions} section={:claims} id={id} currency={@shown.currency}/>
-      <Route laid_out={@detail.statement}/>
-      <History events={@detail.events} currency={@shown.currency}/>
-    </aside>
+    <SideColumn
+      section={:claims}
+      id={id}
+      shown={@shown}
+      amendment={@detail.amendment}
+      versions={@detail.versions}
+      events={@detail.events}
+    >
+      if @detail.may_decide {
+        <form
+          edits={edit @questions}
+          key={id}
+          on.submit={
+            await Server.review.send_back(@decision.seen, form)
+            form.reset()
+            toasts.show("The {@noun} has been returned.", kind: :success)
+          }
+        >
+          <drafts.Autosave name="questions"/>
+          if @questions.is_empty() {
+            <Accept seen={@decision.seen} noun={@noun}/>
+          } else {
+            <QuestionFields questions={edit @questions}/>
+            <button class="primary">
+              "Return with {@questions.size.with_noun("question", "questions")}"
+            </button>
+          }
+        </form>
+      } else if @detail.status is :waiting {
+        <small class="muted">"Another approver has to decide your own claim."</small>
+      }
+    </SideColumn>
   </div>
 }
 
@@ -96,7 +92,7 @@ view Meals(detail: ClaimDetail, shown: ShownStatement, edit questions: Draft<Lis
       amendment={amendment}
       shown={shown}
       selected={
-        if detail.may_decide { @questions.filter_map(question => question.slot.value()) } else { none }
+        if detail.may_decide { @questions.filter_map(it => it.slot.value()) } else { none }
       }
       on.toggle={toggle(value)}
     />

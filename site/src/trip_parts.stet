@@ -1,13 +1,56 @@
-// What a trip's screen shows around its meals.
+// The heading and the side column, which a traveler's screen and an approver's share.
 import locale
+import ../../share/itinerary { Itinerary }
 import ../../share/statement { Outcome, Statement }
+import ../../share/status { Status }
 import ../../src/history { Amendment, Event, Versions }
 import ./shown_statement { ShownStatement }
 import ./trip_link { Section, TripLink }
 import ./wording { StatusBadge, money }
 
+// `traveler` says whose trip it is, and `children` are the buttons beside the heading.
+pub view TripHeading(
+  id: Str,
+  route: Itinerary,
+  status: Status,
+  versions: Versions,
+  traveler: view(),
+  children: view(),
+) {
+  <header>
+    <hgroup>
+      <h1>{route.purpose}</h1>
+      <p class="row">
+        <StatusBadge current={status}/>
+        <VersionBadge versions={versions}/>
+        traveler()
+        <span>{wording.date_range(route.left.date, route.returned.date)}</span>
+      </p>
+      <p class="reference"><small>"Reference {id}"</small></p>
+    </hgroup>
+    children()
+  </header>
+}
+
 // `children` are the buttons that act on the total.
-pub view Summary(shown: ShownStatement, amendment: Amendment?, children: view()) {
+pub view SideColumn(
+  section: Section,
+  id: Str,
+  shown: ShownStatement,
+  amendment: Amendment?,
+  versions: Versions,
+  events: [Event],
+  children: view(),
+) {
+  <aside class="stack">
+    <Summary shown={shown} amendment={amendment}>children()</Summary>
+    <VersionList versions={versions} section={section} id={id} currency={shown.currency}/>
+    <Route laid_out={shown.laid_out}/>
+    <History events={events} currency={shown.currency}/>
+  </aside>
+}
+
+view Summary(shown: ShownStatement, amendment: Amendment?, children: view()) {
   <section class="card stack summary" aria-label="Allowance">
     <div>
       <h2>"Allowance"</h2>
@@ -51,7 +94,7 @@ view Deduction(shown: ShownStatement, outcome: Outcome, reason: Str) {
   }
 }
 
-pub view Route(laid_out: Statement) {
+view Route(laid_out: Statement) {
   <section class="card stack" aria-label="Itinerary">
     <h2>"Itinerary"</h2>
     <ol class="route">
@@ -74,7 +117,7 @@ pub view Route(laid_out: Statement) {
 
 // Says which version or correction is on the screen. A claim that's never been corrected has no
 // need.
-pub view VersionBadge(versions: Versions) {
+view VersionBadge(versions: Versions) {
   if versions.shown is some(number) {
     if versions.accepted.size > 1 or versions.correction is not none {
       <span class="badge">"Version {number} of {versions.accepted.size}"</span>
@@ -84,9 +127,7 @@ pub view VersionBadge(versions: Versions) {
   }
 }
 
-pub view Reference(id: Str) { <p class="reference"><small>"Reference {id}"</small></p> }
-
-pub view VersionList(versions: Versions, section: Section, id: Str, currency: Str) {
+view VersionList(versions: Versions, section: Section, id: Str, currency: Str) {
   if versions.accepted.size > 1 or versions.correction is not none {
     <section class="card stack" aria-label="Versions">
       <h2>"Versions"</h2>
@@ -127,7 +168,7 @@ pub view VersionList(versions: Versions, section: Section, id: Str, currency: St
   }
 }
 
-pub view History(events: [Event], currency: Str) {
+view History(events: [Event], currency: Str) {
   if not events.is_empty() {
     <section class="card stack" aria-label="History">
       <h2>"History"</h2>

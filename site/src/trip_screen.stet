@@ -13,8 +13,8 @@ import ./shell { Shell }
 import ./shown_statement { ShownStatement }
 import ./threads { Threads }
 import ./trip_actions { Correct, Delete, Discard, NextStep }
-import ./trip_parts { History, Reference, Route, Summary, VersionBadge, VersionList }
-import ./wording { StatusBadge, slot_name }
+import ./trip_parts { SideColumn, TripHeading }
+import ./wording { slot_name }
 
 view TripScreen(id: Text, version: Int? = none) at "/trips/{id}" in Shell {
   live trip = await Server.my_trips.one(id, version)
@@ -27,18 +27,12 @@ view TripScreen(id: Text, version: Int? = none) at "/trips/{id}" in Shell {
   }
 
   <title>{@trip.statement.itinerary.purpose}</title>
-  <header>
-    <hgroup>
-      <h1>{@trip.statement.itinerary.purpose}</h1>
-      <p class="row">
-        <StatusBadge current={@trip.status}/>
-        <VersionBadge versions={@trip.versions}/>
-        <span>
-          {wording.date_range(@trip.statement.itinerary.left.date, @trip.statement.itinerary.returned.date)}
-        </span>
-      </p>
-      <Reference id={id}/>
-    </hgroup>
+  <TripHeading
+    id={id}
+    route={@trip.statement.itinerary}
+    status={@trip.status}
+    versions={@trip.versions}
+  >
     if @may_edit {
       <div class="row">
         if @trip.amendment is none {
@@ -54,7 +48,7 @@ view TripScreen(id: Text, version: Int? = none) at "/trips/{id}" in Shell {
         and @trip.versions.correction is none {
       <Correct stamp={@trip.quote.version}/>
     }
-  </header>
+  </TripHeading>
   <div class="trip">
     <div class="stack">
       if not @trip.let_go.is_empty() { <LetGo trip={@trip}/> }
@@ -76,14 +70,16 @@ view TripScreen(id: Text, version: Int? = none) at "/trips/{id}" in Shell {
       }
       <OverlapCard rows={@trip.overlapping} section={:trips} currency={@shown.currency}/>
     </div>
-    <aside class="stack">
-      <Summary shown={@shown} amendment={@trip.amendment}>
-        <NextStep trip={@trip}/>
-      </Summary>
-      <VersionList versions={@trip.versions} section={:trips} id={id} currency={@shown.currency}/>
-      <Route laid_out={@trip.statement}/>
-      <History events={@trip.events} currency={@shown.currency}/>
-    </aside>
+    <SideColumn
+      section={:trips}
+      id={id}
+      shown={@shown}
+      amendment={@trip.amendment}
+      versions={@trip.versions}
+      events={@trip.events}
+    >
+      <NextStep trip={@trip}/>
+    </SideColumn>
   </div>
 }
 
