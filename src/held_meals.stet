@@ -1,5 +1,5 @@
-// Finds which of a traveler's claims hold each meal, and which meals have been let go. A claim holds
-// the meals that its waiting submission or its latest accepted version pays or calls provided.
+// Finds which of a traveler's claims hold each meal, and which meals have been let go. A claim
+// holds the meals that its waiting submission or its accepted version pays or calls provided.
 import ../share/meals { Slot }
 import ../share/statement { Statement, accounts_for }
 import ./access { Viewer }

@@ -1,5 +1,5 @@
-// Gives a scene a client for each person in it. `Server.FILE.NAME(…)` makes the call that the page
-// would. A client's `send` sends it and returns the result, or fails as it would on the page.
+// Gives a scene a client for each person in it. `Server.FILE.NAME(…)` makes the call that the
+// page would. A client's `send` sends it and returns the result, or fails as it would on the page.
 // `post_call` returns the whole reply.
 import server/scenarios {
   Checkpoint, TestClient, anonymous, as_user, becomes_true, checkpoint, last_as_reply,
