@@ -17,5 +17,6 @@ pub fn count_unaccepted(db: State, traveler_id: Text) -> Int {
 }
 
 pub fn count_submissions(filed: Claim) -> Int {
-  filed.history().count(step => step.status is :waiting)
+  earlier = filed.earlier.count(step => step.status is :waiting)
+  if filed.status() is :waiting { earlier + 1 } else { earlier }
 }
