@@ -13,7 +13,7 @@
 - A meal is paid only if the traveler was away at its hour and it wasn't provided.
 - A meal is paid at the rate of the place last reached.
 - Nobody is paid for the same meal on two trips, or twice on one, however any correction ends. So a trip's accepted version holds its meals against other trips until a correction is accepted, and a waiting claim or correction holds its own too.
-- A claim isn't submitted while it and another of that person's trips disagree about whether a meal was provided. If a waiting or accepted claim has the mark, the meal is left unpaid. If the mark is on a trip or an open correction that's a draft, returned or withdrawn, a claim that would pay the meal is refused. A mark that's made after a claim was submitted doesn't change that claim or hold it up, but the trip with the mark is refused for as long as that claim pays the meal.
+- No claim is submitted that pays a meal which any of that person's trips then shows as provided. If a waiting or accepted claim has the mark, the meal is left unpaid. If the mark is on a trip or an open correction that's a draft, returned or withdrawn, the claim is refused until the two agree. A mark that's made after a claim was submitted doesn't change that claim or hold it up, but the trip with the mark is refused for as long as that claim pays the meal.
 - A destination is never removed, so every trip can still be priced. Each that isn't retired can be chosen by its name.
 - The currency doesn't change once a claim has been submitted.
 
