@@ -4,7 +4,7 @@ import tasks
 import test_tabs { css }
 import server/scenarios { TestClient, anonymous, checkpoint, kill, start, wait }
 import ./account
-import ./helpers/clients { id_of, invited, mailed_code, signed_in }
+import ./helpers/clients { id_of, invitation_code, invited, mailed_code, signed_in }
 import ./helpers/samples { pick }
 import ./main { play }
 import ./people
@@ -12,13 +12,6 @@ import ./reset
 import ./roles { Role }
 
 with scenarios
-
-// Returns the code in the link that they're mailed.
-fn invite(sender: TestClient, name: Str, role: Role) -> Text {
-  since = checkpoint()
-  sender.send(Server.people.invite(name, "{name}@example.com", role))
-  mailed_code(name, since)
-}
 
 fn can_join(code: Str) -> Bool {
   anonymous().send(Server.reset.set_password(code, "a-password")) catch refusal {
@@ -39,9 +32,9 @@ test "disabling or demoting an administrator ends the invitations that they sent
   (removal, restoral) = each(("Disable", "Enable"), ("Make approver", "Make administrator"))
   play(() => {
     (admin, (eve, _)) = (signed_in("admin"), invited("eve", :admin))
-    expect can_join(invite(eve, "cy", :traveler))
-    (for_di, _) = (invite(eve, "di", :admin), invite(eve, "ed", :traveler))
-    for_ed = invite(admin, "ed", :traveler)
+    expect can_join(invitation_code(eve, "cy", :traveler))
+    (for_di, _) = (invitation_code(eve, "di", :admin), invitation_code(eve, "ed", :traveler))
+    for_ed = invitation_code(admin, "ed", :traveler)
 
     tab = admin.open_tab("/people")
     for choice in [removal, restoral] {
@@ -52,7 +45,7 @@ test "disabling or demoting an administrator ends the invitations that they sent
       expect names_listed(admin) == ["Admin", "cy", "ed", "eve"]
     }
 
-    expect can_join(invite(admin, "di", :traveler)) and can_join(for_ed)
+    expect can_join(invitation_code(admin, "di", :traveler)) and can_join(for_ed)
     for name in ["cy", "di", "ed"] {
       me = signed_in(name).send(Server.account.me())
       expect me.name == name and not me.is_admin
@@ -63,7 +56,7 @@ test "disabling or demoting an administrator ends the invitations that they sent
 test "a link that the invitee asks for again still ends with the invitation's sender" {
   play(() => {
     (admin, (eve, eve_id)) = (signed_in("admin"), invited("eve", :admin))
-    _ = invite(eve, "di", :admin)
+    _ = invitation_code(eve, "di", :admin)
     wait(11m)
     since = checkpoint()
     anonymous().send(Server.reset.send_link("di@example.com"))
@@ -84,7 +77,7 @@ test "an administrator who is removed as they invite, and as a link is used, lea
   (is_demoted, first) = (each(true, false), each(0..3))
   play(() => {
     (admin, (eve, eve_id)) = (signed_in("admin"), invited("eve", :admin))
-    joining = Server.reset.set_password(invite(eve, "cy", :admin), "a-password")
+    joining = Server.reset.set_password(invitation_code(eve, "cy", :admin), "a-password")
     removing = if is_demoted {
       Server.people.set_role(eve_id, :traveler)
     } else {
@@ -194,7 +187,7 @@ fn Roster.make(edit self, move: Move, actor: Int, target: Int, role: Role) {
 }
 
 fn invitee(client: TestClient, sender: Int, name: Text, role: Role) -> Someone {
-  Someone { name, role, sender, code: invite(client, name, role), has_working_link: true }
+  Someone { name, role, sender, code: invitation_code(client, name, role), has_working_link: true }
 }
 
 fn Roster.try_link(edit self, target: Int) {

@@ -17,13 +17,19 @@ pub fn signed_in(name: Str) -> TestClient {
 
 // Returns someone whom the admin has invited, and their account's id.
 pub fn invited(name: Str, role: Role = :traveler) -> (TestClient, Text) {
-  (admin, since) = (signed_in("admin"), checkpoint())
-  admin.send(Server.people.invite(name, "{name}@example.com", role))
-  anonymous().send(Server.reset.set_password(mailed_code(name, since), "a-password"))
+  admin = signed_in("admin")
+  anonymous().send(Server.reset.set_password(invitation_code(admin, name, role), "a-password"))
   (signed_in(name), id_of(admin, name))
 }
 
 pub fn joined(name: Str) -> TestClient { invited(name).0 }
+
+// Sends an invitation, and returns the code in the link that they're mailed.
+pub fn invitation_code(sender: TestClient, name: Str, role: Role) -> Text {
+  since = checkpoint()
+  sender.send(Server.people.invite(name, "{name}@example.com", role))
+  mailed_code(name, since)
+}
 
 pub fn id_of(staff: TestClient, name: Str) -> Text {
   everyone = staff.send(Server.people.list())
