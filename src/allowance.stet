@@ -114,7 +114,7 @@ table outcome_for(is_on_other_trip: Bool, is_provided: Bool) -> Outcome {
 }
 
 // ## The rules, as the claims state them
-// The rest are in meal_rules.stet.
+// The rest are in rules/meal_rules.stet.
 
 spec fn is_due(facts: Facts, slot: Slot) -> Bool {
   not facts.provided.has(slot) and not facts.on_other_trips.has(slot)
