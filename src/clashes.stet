@@ -21,10 +21,8 @@ pub data Clash { slot: Slot, other_trip: Text, elsewhere: Elsewhere }
 pub fn Clash.advice(self) -> Text {
   marked: Text = "{@slot.meal.title} on {@slot.date} is marked as provided"
   match @elsewhere {
-    :paid_by_accepted_claim =>
-      "{marked}, but your claim for {@other_trip} pays it. Correct {@other_trip} and wait for that to be accepted, or clear the mark here."
-    :paid_by_waiting_claim =>
-      "{marked}, but your claim for {@other_trip} pays it. Withdraw that one and mark it there too, or clear the mark here."
+    :paid_by_accepted_claim => "{marked}, but your claim for {@other_trip} pays it. Correct {@other_trip} and wait for that to be accepted, or clear the mark here."
+    :paid_by_waiting_claim => "{marked}, but your claim for {@other_trip} pays it. Withdraw that one and mark it there too, or clear the mark here."
     :marked_on_trip => "{marked} on {@other_trip}. Mark it here too, or clear the mark there."
     :marked_on_correction =>
       "{marked} on your correction of {@other_trip}. Mark it here too, or clear the mark there."

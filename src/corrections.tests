@@ -14,11 +14,11 @@ import ./helpers/travelers {
   trip_total, withdraw_claim,
 }
 import ./main { play }
+import ./my_trips
 import ./payroll
 import ./review
 import ./submitting
 import ./trips
-import ./my_trips
 
 with scenarios
 

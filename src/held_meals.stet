@@ -36,13 +36,7 @@ pub fn meals_taken(db: State, who: Viewer, apart_from: Str = "") -> Set<Slot> {
 
 // The meals that `shown`, which is from the claim `filed`, left to another trip that no longer has
 // them. One that a waiting correction of that claim has taken up isn't among them.
-pub fn meals_let_go(
-  db: State,
-  who: Viewer,
-  id: Str,
-  filed: Claim,
-  shown: Statement,
-) -> List<Slot> {
+pub fn meals_let_go(db: State, who: Viewer, id: Str, filed: Claim, shown: Statement) -> List<Slot> {
   claim every slot: Slot {
     result.has(slot)
       == (any line in shown.lines { line.slot == slot and line.outcome is :on_other_trip }
@@ -109,11 +103,7 @@ fn add_holder(edit holders: Map<Slot, List<Text>>, id: Text, held: Set<Slot>) {
 }
 
 // The meals on this trip's days that another trip accounts for.
-pub fn taken_from(
-  id: Str,
-  trip: Trip,
-  holders: Map<Slot, List<Text>>,
-) -> Set<Slot> {
+pub fn taken_from(id: Str, trip: Trip, holders: Map<Slot, List<Text>>) -> Set<Slot> {
   Set.of(allowance.slots_on(trip.itinerary.days()).filter(slot => {
     holders.get(slot) is some(ids) and ids.any(holder => holder != id)
   }))

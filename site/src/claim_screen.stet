@@ -25,6 +25,7 @@ view ClaimScreen(id: Text, version: Int? = none) at "/claims/{id}" in Shell {
     as_of: :submission,
     currency: @settings.currency,
   }
+
   live decision = calls.deciding_on(@detail.submission)
   live noun = if @detail.amendment is none { "claim" } else { "correction" }
   var questions = Draft<List<Question>>.blank()
@@ -36,7 +37,9 @@ view ClaimScreen(id: Text, version: Int? = none) at "/claims/{id}" in Shell {
     status={@detail.status}
     versions={@detail.versions}
   >
-    view traveler() { <span><strong>{@detail.traveler}</strong>" ({@detail.email})"</span> }
+    view traveler() {
+      <span><strong>{@detail.traveler}</strong>" ({@detail.email})"</span>
+    }
   </TripHeading>
   <div class="trip">
     <div class="stack">
@@ -83,7 +86,10 @@ view Meals(detail: ClaimDetail, shown: ShownStatement, edit questions: Draft<Lis
   fn is_chosen(slot: Slot) -> Bool { @questions.any(question => question.slot.value() == slot) }
 
   fn toggle(slot: Slot) {
-    if is_chosen(slot) { return @questions.retain(question => question.slot.value() != slot) }
+    if is_chosen(slot) {
+      return @questions.retain(question => question.slot.value() != slot)
+    }
+
     @questions.add().slot.set(slot)
   }
 
@@ -91,9 +97,7 @@ view Meals(detail: ClaimDetail, shown: ShownStatement, edit questions: Draft<Lis
     <WhatChanged
       amendment={amendment}
       shown={shown}
-      selected={
-        if detail.may_decide { @questions.filter_map(it => it.slot.value()) } else { none }
-      }
+      selected={if detail.may_decide { @questions.filter_map(it => it.slot.value()) } else { none }}
       on.toggle={toggle(value)}
     />
   }
